@@ -1,6 +1,7 @@
 // The motor's timeline. Every pulse is added through Track.run, which keeps to the motor's limits
 // whatever it's asked for.
 import ./motor { Motor, Percent }
+import ./rules
 
 pub data Pulse { from: Duration, until: Duration, strength: Percent }
 
@@ -19,6 +20,12 @@ fn Gauge.after(self, motor: Motor, pulse: Pulse) -> Gauge {
   Gauge { stops_at: pulse.until, run_time }
 }
 
+spec fn Gauge.measures(self, motor: Motor, pulses: [Pulse]) -> Bool {
+  @run_time.micros() == rules.run_time(motor, pulses)
+    and @run_time >= 0s
+    and @stops_at == if pulses.last() is some(last) { last.until } else { -motor.rest }
+}
+
 pub type Track {
   pub readonly motor: Motor,
 
@@ -27,7 +34,16 @@ pub type Track {
   pub readonly pulses: List<Pulse>,
   gauge_now: Gauge,
   gauge_at_end: Gauge,
+
+  // Everything that the motor has played, which only the proofs keep.
+  pub readonly played: ProofOnly<List<Pulse>> = proof_only([]),
 }
+  claim rules.keeps_running_limit(@motor, @played + @pulses)
+  claim every pulse in @pulses { @motor.can_run_at(pulse.strength) }
+  claim rules.are_in_order(@pulses) and every pulse in @played { pulse.from < pulse.until }
+  claim every pulse in @pulses { @now <= pulse.from and pulse.until <= @gauge_at_end.stops_at }
+  claim @now >= 0s and @gauge_now.stops_at <= @now
+  claim @gauge_now.measures(@motor, @played) and @gauge_at_end.measures(@motor, @played + @pulses)
 
 pub fn Track.new(motor: Motor) -> Track {
   rested = Gauge { stops_at: -motor.rest, run_time: 0s }
@@ -39,13 +55,27 @@ pub fn Track.stops_at(self) -> Duration { @gauge_at_end.stops_at }
 // Takes the plan as played up to the given time, and discards the rest of it.
 pub fn Track.advance(edit self, now: Duration) {
   require now >= @now
+  claim @played == old @played + rules.cut_at(old @pulses, now)
+  claim @now == now and @pulses.is_empty() and @stops_at() <= now and @motor == old @motor
 
   var gauge = @gauge_now
-  for pulse in @pulses {
-    if pulse.from >= now { break }
-    gauge = gauge.after(@motor, Pulse { ..pulse, until: min(pulse.until, now) })
+  for index, pulse in @pulses {
+    spec done = @played + rules.cut_at(@pulses[..index], now)
+
+    invariant gauge.measures(@motor, done) and gauge.stops_at <= now
+    invariant rules.keeps_running_limit(@motor, done)
+    invariant if index == 0 or @pulses[index - 1].until <= now {
+      done == @played + @pulses[..index]
+    }
+
+    proof rules.prefix_keeps_limit(@motor, @played + @pulses, @played.size + index + 1)
+    prove (@played + @pulses)[..@played.size + index + 1] == @played + @pulses[..index] + [pulse]
+    if pulse.from < now {
+      gauge = gauge.after(@motor, Pulse { ..pulse, until: min(pulse.until, now) })
+    }
   }
 
+  @played = proof_only(@played + rules.cut_at(@pulses, now))
   @now = now
   @pulses.clear()
   @gauge_now = gauge
@@ -67,6 +97,12 @@ pub fn Track.ready_at(self, earliest: Duration, needed: Duration, limit: Duratio
 // Plays as much of a pattern's pulse as the limit allows, and returns the time that it got to.
 pub fn Track.run(edit self, wanted: Pulse, limit: Duration) -> Duration {
   require wanted.from >= max(@now, @stops_at()) and wanted.strength > 0
+  claim @now == old @now and @played == old @played and @motor == old @motor
+  claim @stops_at() <= result <= max(wanted.from, wanted.until)
+  claim every time: Duration {
+    wanted.from <= time < result
+      or rules.pulse_strength_at(@pulses, time) == rules.pulse_strength_at(old @pulses, time)
+  }
 
   until = min(wanted.until, wanted.from + @time_left(wanted.from, limit))
   if until <= wanted.from { return wanted.from }
@@ -79,8 +115,24 @@ pub fn Track.run(edit self, wanted: Pulse, limit: Duration) -> Duration {
 
 // Returns the plan as changes of strength. The first is for now, and the last turns the motor off.
 pub fn Track.changes(self) -> List<Change> {
+  claim result.size > 0 and result[0].at == @now and result[result.size - 1].strength == 0
+  claim every i in 1..result.size { result[i - 1].at < result[i].at }
+  claim every change in result { change.strength == 0 or @motor.can_run_at(change.strength) }
+  claim every time: Duration {
+    rules.strength_at(result, time) == rules.pulse_strength_at(@pulses, time)
+  }
+
   var changes: List<Change> = [Change { at: @now, strength: 0 }]
-  for pulse in @pulses {
+  for index, pulse in @pulses {
+    invariant changes.size > 0 and changes[0].at == @now and changes[changes.size - 1].strength == 0
+    invariant every i in 1..changes.size { changes[i - 1].at < changes[i].at }
+    invariant changes[changes.size - 1].at
+      <= if index == 0 { @now } else { @pulses[index - 1].until }
+    invariant every change in changes { change.strength == 0 or @motor.can_run_at(change.strength) }
+    invariant every time: Duration {
+      rules.strength_at(changes, time) == rules.pulse_strength_at(@pulses[..index], time)
+    }
+
     add_change(edit changes, Change { at: pulse.from, strength: pulse.strength })
     add_change(edit changes, Change { at: pulse.until, strength: 0 })
   }
@@ -89,7 +141,14 @@ pub fn Track.changes(self) -> List<Change> {
 }
 
 // Adds a change in place of any at the same time, unless it would leave the strength as it is.
-pub fn add_change(edit changes: List<Change>, change: Change) {
+fn add_change(edit changes: List<Change>, change: Change) {
+  require changes.is_empty() or changes[changes.size - 1].at <= change.at
+  proved require every i in 1..changes.size { changes[i - 1].at < changes[i].at }
+  claim every time: Duration {
+    rules.strength_at(changes, time)
+      == if time >= change.at { change.strength } else { rules.strength_at(old changes, time) }
+  }
+
   if changes.last()?.at == change.at { _ = changes.pop() }
   if changes.last()?.strength != change.strength { changes.push(change) }
 }

@@ -1,0 +1,38 @@
+// This file is only here for its proofs. The package's users can't import it.
+import ./mixing/motor { Motor }
+import ./mixing/rules { micros_between }
+import ./mixing/track { Pulse, Track }
+
+spec fn time_on(pulses: [Pulse]) -> Int { pulses.sum(p => micros_between(p.from, p.until)) }
+
+spec fn has_no_rest(motor: Motor, pulses: [Pulse]) -> Bool {
+  every i in 1..pulses.size {
+    micros_between(pulses[i - 1].until, pulses[i].from) < motor.rest.micros()
+  }
+}
+
+// The running-time limit as the motor feels it. Take any stretch of what it has played and is about
+// to play. Unless there's a whole rest in it, the motor is on for no more than max_run.
+pub proof fn never_overheats(track: Track, first: Int, end: Int) {
+  spec all = track.played + track.pulses
+
+  require 0 <= first < end <= all.size, has_no_rest(track.motor, all[first..end])
+
+  claim time_on(all[first..end]) <= track.motor.max_run.micros()
+
+  rules.prefix_keeps_limit(track.motor, all, end)
+  run_time_covers(track.motor, all[..end], first)
+  prove all[..end][first..] == all[first..end]
+}
+
+proof fn run_time_covers(motor: Motor, pulses: [Pulse], first: Int) {
+  require every pulse in pulses { pulse.from < pulse.until }
+  require 0 <= first <= pulses.size, has_no_rest(motor, pulses[first..])
+  claim time_on(pulses[first..]) <= rules.run_time(motor, pulses)
+
+  if pulses.size > 0 {
+    earlier = pulses[..pulses.size - 1]
+    run_time_covers(motor, earlier, min(first, earlier.size))
+    prove if first < pulses.size { pulses[first..] == earlier[first..] + [pulses[earlier.size]] }
+  }
+}
