@@ -1,0 +1,38 @@
+// Feedback as its developer designs it, for any motor.
+import ./motor { Delay, Length, Percent }
+
+// A strength of 0 is silence.
+pub data Step { strength: Percent, length: Length }
+
+pub fn Step.on(strength: Percent, length: Length) -> Step { Step { strength, length } }
+
+pub fn Step.off(length: Length) -> Step { Step { strength: 0, length } }
+
+pub type Kind = tick | alert
+
+pub data Pattern {
+  // Patterns with the same name count as the same feedback, even if their steps differ.
+  name: Text,
+  kind: Kind,
+
+  // A higher number goes first, and interrupts a lower one.
+  priority: Int,
+
+  // How long after its event the pattern may still start.
+  max_delay: Delay,
+  steps: List<Step>,
+} where not steps.is_empty(), "a pattern needs a step"
+
+// A light tick for each notch of a picker or a slider.
+pub fn Pattern.detent(name: Str, strength: Percent = 40) -> Pattern {
+  Pattern { name, kind: :tick, priority: 10, max_delay: 30ms, steps: [Step.on(strength, 8ms)] }
+}
+
+// A firm tick for a button or a switch.
+pub fn Pattern.click(name: Str, strength: Percent = 80) -> Pattern {
+  Pattern { name, kind: :tick, priority: 20, max_delay: 50ms, steps: [Step.on(strength, 15ms)] }
+}
+
+pub fn Pattern.alert(name: Str, steps: [Step], priority: Int = 100) -> Pattern {
+  Pattern { name, kind: :alert, priority, max_delay: 2s, steps }
+}

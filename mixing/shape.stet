@@ -1,0 +1,87 @@
+// Adapts a pattern to what one motor can play.
+import ./motor { Motor, Percent }
+import ./pattern { Pattern, Step }
+import ./track { Pulse }
+
+// An adapted pattern. Its times count from its start, and it's silent between its pulses.
+pub type Shape { pub readonly pulses: List<Pulse> = [], pub readonly length: Duration = 0s }
+
+fn Shape.add(edit self, strength: Percent, length: Duration) {
+  require length >= 0s
+
+  from = @length
+  @length += length
+  if strength > 0 { @pulses.push(Pulse { from, until: @length, strength }) }
+}
+
+// Returns how long the shape has been silent at its end.
+fn Shape.last_gap(self) -> Duration { @length - (@pulses.last()?.until else 0s) }
+
+// Returns how long the shape runs the motor before it first lets it rest.
+pub fn Shape.first_run(self, motor: Motor) -> Duration {
+  var total = 0s
+  for index, pulse in @pulses {
+    if index > 0 and pulse.from - @pulses[index - 1].until >= motor.rest { break }
+    total += pulse.until - pulse.from
+  }
+
+  total
+}
+
+// Returns how long this pattern may run the motor between two rests.
+pub fn run_limit(pattern: Pattern, motor: Motor) -> Duration {
+  if pattern.kind is :alert { motor.max_run } else { motor.max_run - motor.alert_reserve }
+}
+
+// Returns a shape that the motor can play in full once it has rested.
+pub fn adapt(pattern: Pattern, motor: Motor) -> Shape {
+  var shape = Shape {}, run_time = 0s
+  limit = run_limit(pattern, motor)
+  for steps in pattern.steps.chunks_by(step => step.strength > 0) {
+    if steps[0].strength == 0 {
+      shape.add(0, max(length_of(steps), motor.min_gap))
+      if shape.last_gap() >= motor.rest { run_time = 0s }
+      continue
+    }
+
+    // Resting in a gap that the pattern already has keeps its pulses whole.
+    if run_time > 0s and run_time + max(length_of(steps), motor.min_pulse) > limit {
+      shape.add(0, motor.rest - shape.last_gap())
+      run_time = 0s
+    }
+
+    run_time += shape.add_burst(steps, motor, limit)
+  }
+
+  shape
+}
+
+// Adds steps that have no silence between them, with a rest after each limit of running. Returns
+// the length of the part after the last rest.
+fn Shape.add_burst(edit self, steps: [Step], motor: Motor, limit: Duration) -> Duration {
+  var run_time = 0s
+  for step in steps {
+    var left: Duration = step.length
+    while left > 0s {
+      if run_time == limit {
+        @add(0, motor.rest)
+        run_time = 0s
+      }
+
+      part = min(left, limit - run_time)
+      @add(step.strength, part)
+      run_time += part
+      left -= part
+    }
+  }
+
+  if run_time >= motor.min_pulse { return run_time }
+  @add(steps[steps.size - 1].strength, motor.min_pulse - run_time)
+  motor.min_pulse
+}
+
+fn length_of(steps: [Step]) -> Duration {
+  var total = 0s
+  for step in steps { total += step.length }
+  total
+}

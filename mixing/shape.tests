@@ -1,0 +1,53 @@
+import ./samples { buzzer, crisp, show }
+import ./track { Track }
+
+// Returns what the motor plays for the pattern, followed by the pattern's whole length.
+fn played(pattern: Pattern, motor: Motor) -> Text {
+  shape = adapt(pattern, motor)
+  var track = Track.new(motor)
+  for pulse in shape.pulses {
+    expect track.run(pulse, run_limit(pattern, motor)) == pulse.until
+  }
+
+  "{show(track.changes())} in {shape.length}"
+}
+
+fn alert(steps: [Step]) -> Pattern { Pattern.alert("alert", steps) }
+
+test "a pattern that the motor can play is left as it is" {
+  pattern = alert([Step.off(7ms), Step.on(30, 2ms), Step.on(90, 3ms), Step.off(5ms)])
+  expect played(pattern, crisp) == "0:0 7:30 9:90 12:0 in 17ms"
+}
+
+test "pulses and gaps that are too short to feel are stretched" {
+  pattern = alert([Step.on(30, 1ms), Step.on(90, 1ms), Step.off(1ms), Step.on(50, 1ms)])
+  expect played(pattern, crisp) == "0:30 1:90 5:0 10:50 15:0 in 15ms"
+}
+
+test "an on-off motor keeps the rhythm and loses the strengths" {
+  pattern = alert([Step.on(30, 40ms), Step.on(90, 40ms), Step.off(50ms), Step.on(10, 8ms)])
+  expect played(pattern, buzzer) == "0:100 80:0 130:100 150:0 in 150ms"
+}
+
+test "a gap grows into a rest if the next pulse wouldn't fit" {
+  pattern = alert([Step.on(80, 300ms), Step.off(20ms), Step.on(80, 201ms)])
+  expect played(pattern, crisp) == "0:80 300:0 400:80 601:0 in 601ms"
+  expect adapt(pattern, crisp).first_run(crisp) == 300ms
+}
+
+test "pulses that just fit need no rest" {
+  pattern = alert([Step.on(80, 300ms), Step.off(20ms), Step.on(80, 200ms)])
+  expect played(pattern, crisp) == "0:80 300:0 320:80 520:0 in 520ms"
+  expect adapt(pattern, crisp).first_run(crisp) == 500ms
+}
+
+test "a pulse that's longer than the motor may run is split by rests" {
+  pattern = alert([Step.on(80, 1001ms)])
+  expect played(pattern, crisp) == "0:80 500:0 600:80 1100:0 1200:80 1205:0 in 1.205s"
+}
+
+test "only an alert may use the reserve" {
+  motor = Motor { ..crisp, alert_reserve: 490ms }
+  expect played(Pattern.click("click"), motor) == "0:80 10:0 110:80 115:0 in 115ms"
+  expect played(alert([Step.on(80, 15ms)]), motor) == "0:80 15:0 in 15ms"
+}
