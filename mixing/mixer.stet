@@ -1,0 +1,119 @@
+// Decides what the motor plays. Each call plans afresh from the present: ticks and alerts get the
+// motor one after another, in order of priority.
+import ./motor { Motor }
+import ./schedule { Event, Omission, Reason, Request, Schedule }
+import ./shape { run_limit }
+import ./track { Pulse, Track }
+import ./voice { Voice }
+
+pub type TimeError = went_backward | event_in_future
+
+TimeError is Shown {
+  fn text(self) -> Text {
+    match self {
+      :went_backward => "the time is earlier than one that the mixer was given before"
+      :event_in_future => "an event is later than the present time"
+    }
+  }
+}
+
+pub type Mixer {
+  track: Track,
+
+  // The ticks and alerts that are playing or planned, in order of time.
+  foreground: List<Voice> = [],
+
+  // When the last of them ends, with the gap that sets it apart from whatever follows.
+  free_at: Duration = 0s,
+
+  // The same, if nothing that's only planned were played.
+  free_at_once: Duration = 0s,
+}
+
+pub fn Mixer.new(motor: Motor) -> Mixer { Mixer { track: Track.new(motor) } }
+
+// Takes the events since the last call, and returns a schedule that replaces the last one from now
+// on. The mixer assumes that the motor followed the last one until now.
+pub fn Mixer.mix(edit self, events: [Event], now: Duration) -> Schedule fails TimeError {
+  if now < @track.now { fail :went_backward }
+  if events.any(event => event.at > now) { fail :event_in_future }
+
+  var waiting = @advance(now), omissions = List<Omission>()
+  for event in events {
+    match event.action {
+      :play(pattern) => {
+        request = Request { pattern, at: event.at }
+        if Voice.accept(request, @track.motor, now) is some(voice) {
+          waiting.push(voice)
+        } else {
+          omissions.push(Omission { request, reason: :too_late, at: now, start: none })
+        }
+      }
+    }
+  }
+
+  waiting.sort_by(voice => (-i128(voice.priority()), not voice.has_started(now), voice.request.at))
+  for voice in take waiting {
+    if @place(voice) is some(omission) { omissions.push(omission) }
+  }
+
+  Schedule {
+    changes: @track.changes(),
+    plays: @foreground.map(voice => voice.as_play()),
+    omissions,
+  }
+}
+
+// Moves on to the given time and clears the plan. Returns the ticks and alerts that haven't ended.
+fn Mixer.advance(edit self, now: Duration) -> List<Voice> {
+  @track.advance(now)
+  var unfinished = replace(edit @foreground, [])
+  for voice in unfinished {
+    if voice.has_started(now) { @free_at_once = min(voice.end(), now) + @track.motor.min_gap }
+  }
+
+  @free_at = max(@free_at_once, now)
+  unfinished.retain(voice => voice.end() > now)
+  unfinished
+}
+
+// Plans a tick or an alert after those that have been planned, or says why it can't be.
+fn Mixer.place(edit self, take voice: Voice) -> Omission? {
+  now = @track.now
+  motor = @track.motor
+  if voice.has_started(now) {
+    if @foreground.first() is some(other) { return voice.omit(:interrupted(other.name()), now) }
+  } else {
+    limit = run_limit(voice.request.pattern, motor)
+    start = @track.ready_at(@free_at, voice.shape.first_run(motor), limit)
+    if not voice.move_to(start) {
+      reason = @reason_for_delay(voice.request)
+      return voice.omit(reason, now)
+    }
+  }
+
+  play_in_full(edit @track, voice)
+  @free_at = voice.end() + motor.min_gap
+  @foreground.push(voice)
+  none
+}
+
+fn Mixer.reason_for_delay(self, request: Request) -> Reason {
+  if @foreground.last() is some(other) and @free_at > request.at + request.pattern.max_delay {
+    return :busy(other.name())
+  }
+
+  :motor_not_ready
+}
+
+// Adds what's left of a tick or an alert to the track.
+fn play_in_full(edit track: Track, voice: Voice) {
+  limit = run_limit(voice.request.pattern, track.motor)
+  for pulse in voice.shape.pulses {
+    from = max(voice.start + pulse.from, track.now)
+    until = voice.start + pulse.until
+    if from < until and track.run(Pulse { ..pulse, from, until }, limit) != until {
+      panic("a tick or an alert only starts when the motor can play all of it")
+    }
+  }
+}

@@ -1,0 +1,110 @@
+import ./pattern { Pattern, Step }
+import ./samples { click, crisp, detent, reasons, show, warning }
+
+// Asks for these patterns at this very time.
+fn Mixer.ask(edit self, patterns: [Pattern], now: Duration) -> Schedule {
+  @mix(patterns.map(pattern => Event.play(pattern, now)), now)
+}
+
+test "a click plays at once" {
+  var mixer = Mixer.new(crisp)
+  schedule = mixer.ask([click], 10ms)
+  expect show(schedule.changes) == "10:80 25:0"
+  expect schedule.plays.map(play => (play.start, play.end)) == [(10ms, 25ms)]
+  expect schedule.omissions.is_empty()
+}
+
+test "a later schedule carries on from where the last had got to" {
+  var mixer = Mixer.new(crisp)
+  expect show(mixer.ask([warning], 0ms).changes) == "0:70 100:0 150:70 250:0"
+  expect show(mixer.ask([], 60ms).changes) == "60:70 100:0 150:70 250:0"
+  expect show(mixer.ask([], 120ms).changes) == "120:0 150:70 250:0"
+
+  ended = mixer.ask([], 250ms)
+  expect show(ended.changes) == "250:0" and ended.plays.is_empty() and ended.omissions.is_empty()
+}
+
+test "a tick may use all of its allowed delay, and no more" {
+  var mixer = Mixer.new(crisp)
+  late = mixer.mix([Event.play(detent, 0ms)], 30ms + 1us)
+  expect reasons(late.omissions) == "detent: arrived too late" and late.plays.is_empty()
+  expect show(mixer.mix([Event.play(detent, 10ms)], 40ms).changes) == "40:40 48:0"
+}
+
+test "the higher priority goes first, and a gap keeps the two apart" {
+  var mixer = Mixer.new(crisp)
+  expect show(mixer.ask([detent, click], 0ms).changes) == "0:80 15:0 20:40 28:0"
+}
+
+test "of equal priorities the earlier event goes first, and then the first in the list" {
+  var mixer = Mixer.new(crisp)
+  events =
+    [("a", 2ms), ("b", 1ms), ("c", 2ms)].map(((name, at)) => Event.play(Pattern.click(name), at))
+  expect mixer.mix(events, 2ms).plays.map(play => play.request.pattern.name) == ["b", "a", "c"]
+}
+
+test "a tick doesn't play in an alert's gap, though it would fit" {
+  var mixer = Mixer.new(crisp)
+  _ = mixer.ask([warning], 0ms)
+  schedule = mixer.ask([click], 110ms)
+  expect show(schedule.changes) == "110:0 150:70 250:0"
+  expect reasons(schedule.omissions) == "click: couldn't wait for warning"
+  expect show(mixer.ask([click], 205ms).changes) == "205:70 250:0 255:80 270:0"
+}
+
+test "silence at an alert's start and end is kept too" {
+  var mixer = Mixer.new(crisp)
+  alert = Pattern.alert("alert", [Step.off(15ms), Step.on(90, 10ms), Step.off(15ms)])
+  expect show(mixer.ask([click, alert], 0ms).changes) == "0:0 15:90 25:0 45:80 60:0"
+}
+
+test "an alert interrupts a lower one, and waits for an equal one" {
+  var mixer = Mixer.new(crisp)
+  _ = mixer.ask([warning], 0ms)
+  equal = Pattern.alert("equal", [Step.on(50, 40ms)])
+  expect show(mixer.ask([equal], 20ms).changes) == "20:70 100:0 150:70 250:0 255:50 295:0"
+
+  schedule = mixer.ask([Pattern.alert("alarm", [Step.on(100, 30ms)], priority: 200)], 50ms)
+  expect show(schedule.changes) == "50:0 55:100 85:0 90:50 130:0"
+  expect reasons(schedule.omissions) == "warning: interrupted by alarm"
+  expect schedule.omissions[0].start == 0ms and schedule.omissions[0].at == 50ms
+}
+
+test "a request that can't be played interrupts nothing" {
+  var mixer = Mixer.new(crisp)
+  _ = mixer.ask([warning], 0ms)
+  schedule = mixer.ask([Pattern { ..click, priority: 200, max_delay: 0s }], 50ms)
+  expect show(schedule.changes) == "50:70 100:0 150:70 250:0"
+  expect reasons(schedule.omissions) == "click: couldn't wait for the motor"
+}
+
+test "a planned tick gives way to an alert that comes before it starts" {
+  var mixer = Mixer.new(crisp)
+  _ = mixer.ask([click, detent], 0ms)
+  schedule = mixer.ask([warning], 17ms)
+  expect show(schedule.changes) == "17:0 20:70 120:0 170:70 270:0"
+  expect reasons(schedule.omissions) == "detent: couldn't wait for warning"
+}
+
+test "an alert waits for a rest rather than be cut short, and no tick spoils that rest" {
+  var mixer = Mixer.new(crisp)
+  _ = mixer.ask([Pattern.alert("long", [Step.on(50, 400ms)])], 0ms)
+  schedule = mixer.ask([warning, click], 410ms)
+  expect show(schedule.changes) == "410:0 500:70 600:0 650:70 750:0"
+  expect reasons(schedule.omissions) == "click: couldn't wait for warning"
+}
+
+test "a wrong time is refused, and changes nothing" {
+  var mixer = Mixer.new(crisp)
+  _ = mixer.ask([warning], 10ms)
+  expect mixer.ask([click], 9ms) fails :went_backward
+  expect mixer.mix([Event.play(click, 21ms)], 20ms) fails :event_in_future
+  expect show(mixer.ask([], 10ms).changes) == "10:70 110:0 160:70 260:0"
+}
+
+test "the extremes of priority are in order" {
+  var mixer = Mixer.new(crisp)
+  lowest = Pattern { ..detent, priority: Int.min_value() }
+  highest = Pattern { ..click, priority: Int.max_value() }
+  expect show(mixer.ask([lowest, highest], 0ms).changes) == "0:80 15:0 20:40 28:0"
+}

@@ -1,0 +1,52 @@
+// What goes into a mixer, and what comes out.
+import ./pattern { Pattern }
+import ./track { Change }
+
+pub type Action = play(Pattern)
+
+// Something that happened in the interface. Every time in this package counts from one origin of
+// the caller's choice, such as when the app started.
+pub data Event { at: Duration, action: Action }
+
+pub fn Event.play(pattern: Pattern, at: Duration) -> Event { Event { at, action: :play(pattern) } }
+
+// A pattern that was asked for, and when.
+pub data Request { pattern: Pattern, at: Duration }
+
+pub data Play { request: Request, start: Duration, end: Duration }
+
+pub type Reason =
+  // Its allowed delay had passed by the time that the mixer was given it.
+  | too_late
+  // It couldn't wait for this pattern, which has at least its priority.
+  | busy(Text)
+  // It couldn't wait for the motor to fall silent or to rest.
+  | motor_not_ready
+  // This pattern of higher priority cut it short.
+  | interrupted(Text)
+
+Reason is Shown {
+  fn text(self) -> Text {
+    match self {
+      :too_late => "arrived too late"
+      :busy(name) => "couldn't wait for {name}"
+      :motor_not_ready => "couldn't wait for the motor"
+      :interrupted(name) => "interrupted by {name}"
+    }
+  }
+}
+
+// A request that was given up at the time `at`. If a part of it had been played, `start` says from
+// when.
+pub data Omission { request: Request, reason: Reason, at: Duration, start: Duration? }
+
+pub data Schedule {
+  // What the motor is to do, in order of time. The last change turns it off.
+  changes: List<Change>,
+
+  // The requests that those changes play.
+  plays: List<Play>,
+
+  // An omission is final, so it's only reported once.
+  omissions: List<Omission>,
+}
