@@ -1,9 +1,10 @@
 // Decides what the motor plays. Each call plans afresh from the present: ticks and alerts get the
 // motor one after another, in order of priority.
 import ./motor { Motor }
+import ./queue { Queue }
 import ./schedule { Event, Omission, Reason, Request, Schedule }
 import ./shape { run_limit }
-import ./track { Pulse, Track }
+import ./track { Change, Pulse, Track }
 import ./voice { Voice }
 
 pub type TimeError = went_backward | event_in_future
@@ -38,30 +39,29 @@ pub fn Mixer.mix(edit self, events: [Event], now: Duration) -> Schedule fails Ti
   if now < @track.now { fail :went_backward }
   if events.any(event => event.at > now) { fail :event_in_future }
 
-  var waiting = @advance(now), omissions = List<Omission>()
-  for event in events {
-    match event.action {
-      :play(pattern) => {
-        request = Request { pattern, at: event.at }
-        if Voice.accept(request, @track.motor, now) is some(voice) {
-          waiting.push(voice)
-        } else {
-          omissions.push(Omission { request, reason: :too_late, at: now, start: none })
-        }
-      }
-    }
-  }
+  @replan(events, now)
+}
 
-  waiting.sort_by(voice => (-i128(voice.priority()), not voice.has_started(now), voice.request.at))
-  for voice in take waiting {
+// Returns a schedule that turns the motor off now. Unlike mix, it can't fail, whatever the time is.
+pub fn Mixer.cancel_all(edit self, now: Duration) -> Schedule {
+  // Stopping sooner than the mixer thinks is safe, but forgetting what it has played wouldn't be.
+  latest = max(now, @track.now)
+  schedule = @replan([Event.cancel_all(latest)], latest)
+  Schedule { ..schedule, changes: [Change { at: now, strength: 0 }] }
+}
+
+fn Mixer.replan(edit self, events: [Event], now: Duration) -> Schedule {
+  var queue = Queue { voices: @advance(now) }
+  for event in events { queue.apply(event, @track.motor, now) }
+
+  queue.sort(now)
+  var omissions = take queue.omissions
+  for voice in take queue.voices {
     if @place(voice) is some(omission) { omissions.push(omission) }
   }
 
-  Schedule {
-    changes: @track.changes(),
-    plays: @foreground.map(voice => voice.as_play()),
-    omissions,
-  }
+  plays = @foreground.map(voice => voice.as_play())
+  Schedule { changes: @track.changes(), plays, omissions }
 }
 
 // Moves on to the given time and clears the plan. Returns the ticks and alerts that haven't ended.

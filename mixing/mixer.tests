@@ -108,3 +108,37 @@ test "the extremes of priority are in order" {
   highest = Pattern { ..click, priority: Int.max_value() }
   expect show(mixer.ask([lowest, highest], 0ms).changes) == "0:80 15:0 20:40 28:0"
 }
+
+test "canceling a pattern ends its requests, and lets the others move up" {
+  var mixer = Mixer.new(crisp)
+  _ = mixer.ask([warning, warning, Pattern.alert("notice", [Step.on(50, 40ms)], priority: 50)], 0ms)
+  schedule = mixer.mix([Event.cancel("warning", 20ms), Event.cancel("unknown", 20ms)], 20ms)
+  expect show(schedule.changes) == "20:0 25:50 65:0"
+  expect reasons(schedule.omissions) == "warning: canceled, warning: canceled"
+  expect schedule.omissions.map(omission => omission.start) == [some(0ms), none]
+}
+
+test "a cancel applies to the events before it in the list, and not to those after" {
+  var mixer = Mixer.new(crisp)
+  events = [Event.play(warning, 0ms), Event.cancel_all(0ms), Event.play(click, 0ms)]
+  schedule = mixer.mix(events, 0ms)
+  expect show(schedule.changes) == "0:80 15:0"
+  expect reasons(schedule.omissions) == "warning: canceled"
+}
+
+test "canceling everything turns the motor off, even if the clock has gone back" {
+  var mixer = Mixer.new(crisp)
+  _ = mixer.ask([warning, warning], 20ms)
+  now = each(-5ms, 10ms, 20ms, 60ms)
+  schedule = mixer.cancel_all(now)
+  expect schedule.changes == [Change { at: now, strength: 0 }] and schedule.plays.is_empty()
+  expect reasons(schedule.omissions) == "warning: canceled, warning: canceled"
+  expect show(mixer.ask([], 60ms).changes) == "60:0"
+}
+
+test "canceling doesn't make the mixer forget how long the motor has run" {
+  var mixer = Mixer.new(crisp)
+  _ = mixer.ask([Pattern.alert("long", [Step.on(50, 500ms)])], 0ms)
+  _ = mixer.cancel_all(400ms)
+  expect mixer.ask([warning], 400ms).plays[0].start == 500ms
+}

@@ -2,13 +2,21 @@
 import ./pattern { Pattern }
 import ./track { Change }
 
-pub type Action = play(Pattern)
+pub type Action =
+  | play(Pattern)
+  // Ends every request for the pattern of this name, whether it's playing or waiting.
+  | cancel(Text)
+  | cancel_all
 
 // Something that happened in the interface. Every time in this package counts from one origin of
 // the caller's choice, such as when the app started.
 pub data Event { at: Duration, action: Action }
 
 pub fn Event.play(pattern: Pattern, at: Duration) -> Event { Event { at, action: :play(pattern) } }
+
+pub fn Event.cancel(name: Str, at: Duration) -> Event { Event { at, action: :cancel(name) } }
+
+pub fn Event.cancel_all(at: Duration) -> Event { Event { at, action: :cancel_all } }
 
 // A pattern that was asked for, and when.
 pub data Request { pattern: Pattern, at: Duration }
@@ -24,6 +32,7 @@ pub type Reason =
   | motor_not_ready
   // This pattern of higher priority cut it short.
   | interrupted(Text)
+  | canceled
 
 Reason is Shown {
   fn text(self) -> Text {
@@ -32,6 +41,7 @@ Reason is Shown {
       :busy(name) => "couldn't wait for {name}"
       :motor_not_ready => "couldn't wait for the motor"
       :interrupted(name) => "interrupted by {name}"
+      :canceled => "canceled"
     }
   }
 }
