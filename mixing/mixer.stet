@@ -18,17 +18,38 @@ TimeError is Shown {
   }
 }
 
+// What the ticks and alerts so far require of the next ones.
+type Spacing {
+  // When the last of them ends, with the gap that sets it apart from whatever follows.
+  free_at: Duration = 0s,
+
+  // For a tick's name, the time until which others of that name are merged into it.
+  crowded_until: Map<Text, Duration> = Map(),
+}
+
+fn Spacing.note(edit self, voice: Voice, end: Duration, motor: Motor) {
+  @free_at = end + motor.min_gap
+  if voice.request.pattern.kind is :tick(spacing) {
+    @crowded_until[voice.name()] = max(voice.start + spacing, @free_at)
+  }
+}
+
+fn Spacing.is_crowded(self, voice: Voice, now: Duration) -> Bool {
+  voice.request.pattern.kind is :tick(_)
+    and @crowded_until.get(voice.name()) is some(until)
+    and now < until
+}
+
 pub type Mixer {
   track: Track,
 
   // The ticks and alerts that are playing or planned, in order of time.
   foreground: List<Voice> = [],
 
-  // When the last of them ends, with the gap that sets it apart from whatever follows.
-  free_at: Duration = 0s,
-
-  // The same, if nothing that's only planned were played.
-  free_at_once: Duration = 0s,
+  // A plan may be discarded, so the next one starts from the spacing of what has really been
+  // played.
+  played: Spacing = Spacing {},
+  planned: Spacing = Spacing {},
 }
 
 pub fn Mixer.new(motor: Motor) -> Mixer { Mixer { track: Track.new(motor) } }
@@ -69,10 +90,11 @@ fn Mixer.advance(edit self, now: Duration) -> List<Voice> {
   @track.advance(now)
   var unfinished = replace(edit @foreground, [])
   for voice in unfinished {
-    if voice.has_started(now) { @free_at_once = min(voice.end(), now) + @track.motor.min_gap }
+    if voice.has_started(now) { @played.note(voice, min(voice.end(), now), @track.motor) }
   }
 
-  @free_at = max(@free_at_once, now)
+  @played.crowded_until.retain((_, until) => until > now)
+  @planned = Spacing { ..@played, free_at: max(@played.free_at, now) }
   unfinished.retain(voice => voice.end() > now)
   unfinished
 }
@@ -84,8 +106,10 @@ fn Mixer.place(edit self, take voice: Voice) -> Omission? {
   if voice.has_started(now) {
     if @foreground.first() is some(other) { return voice.omit(:interrupted(other.name()), now) }
   } else {
+    if @planned.is_crowded(voice, now) { return voice.omit(:merged, now) }
+
     limit = run_limit(voice.request.pattern, motor)
-    start = @track.ready_at(@free_at, voice.shape.first_run(motor), limit)
+    start = @track.ready_at(@planned.free_at, voice.shape.first_run(motor), limit)
     if not voice.move_to(start) {
       reason = @reason_for_delay(voice.request)
       return voice.omit(reason, now)
@@ -93,13 +117,14 @@ fn Mixer.place(edit self, take voice: Voice) -> Omission? {
   }
 
   play_in_full(edit @track, voice)
-  @free_at = voice.end() + motor.min_gap
+  @planned.note(voice, voice.end(), motor)
   @foreground.push(voice)
   none
 }
 
 fn Mixer.reason_for_delay(self, request: Request) -> Reason {
-  if @foreground.last() is some(other) and @free_at > request.at + request.pattern.max_delay {
+  deadline = request.at + request.pattern.max_delay
+  if @foreground.last() is some(other) and @planned.free_at > deadline {
     return :busy(other.name())
   }
 

@@ -1,5 +1,5 @@
 import ./pattern { Pattern, Step }
-import ./samples { click, crisp, detent, reasons, show, warning }
+import ./samples { buzzer, click, crisp, detent, reasons, show, warning }
 
 // Asks for these patterns at this very time.
 fn Mixer.ask(edit self, patterns: [Pattern], now: Duration) -> Schedule {
@@ -141,4 +141,49 @@ test "canceling doesn't make the mixer forget how long the motor has run" {
   _ = mixer.ask([Pattern.alert("long", [Step.on(50, 500ms)])], 0ms)
   _ = mixer.cancel_all(400ms)
   expect mixer.ask([warning], 400ms).plays[0].start == 500ms
+}
+
+test "a hundred detents at once become one" {
+  var mixer = Mixer.new(crisp)
+  schedule = mixer.ask(List.filled(100, detent), 0ms)
+  expect show(schedule.changes) == "0:40 8:0"
+  expect schedule.omissions.size == 99 and schedule.omissions.all(each => each.reason is :merged)
+}
+
+// Asks for a detent every 2 ms, and returns when those that weren't merged start.
+fn spin(motor: Motor) -> List<Int> {
+  var mixer = Mixer.new(motor), starts = List<Int>()
+  for ms in 0..100 by 2 {
+    schedule = mixer.ask([detent], ms * 1ms)
+    expect schedule.omissions.all(omission => omission.reason is :merged)
+    if schedule.omissions.is_empty() { starts.push(schedule.plays[0].start.ms()) }
+  }
+
+  starts
+}
+
+test "a spin is thinned to the tick's spacing, or to the pace of a slower motor" {
+  expect spin(crisp) == [0, 30, 60, 90]
+  expect spin(buzzer) == [0, 40, 80]
+}
+
+test "ticks of different names aren't merged, and nor are alerts" {
+  var mixer = Mixer.new(crisp)
+  expect mixer.ask([detent, Pattern.detent("other")], 0ms).plays.size == 2
+  expect mixer.ask([warning, warning], 1s).plays.size == 2
+}
+
+test "a tick isn't merged into one that was never felt" {
+  var mixer = Mixer.new(crisp)
+  _ = mixer.ask([detent], 0ms)
+  _ = mixer.cancel_all(0ms)
+  schedule = mixer.mix([Event.play(detent, -1s), Event.play(detent, 1ms)], 1ms)
+  expect show(schedule.changes) == "1:40 9:0"
+}
+
+test "a warning is felt in full among a hundred detents" {
+  var mixer = Mixer.new(crisp)
+  schedule = mixer.ask(List.filled(50, detent) + [warning] + List.filled(50, detent), 0ms)
+  expect show(schedule.changes) == "0:70 100:0 150:70 250:0"
+  expect schedule.omissions.count(omission => omission.reason == :busy("warning")) == 100
 }

@@ -8,7 +8,10 @@ pub fn Step.on(strength: Percent, length: Length) -> Step { Step { strength, len
 
 pub fn Step.off(length: Length) -> Step { Step { strength: 0, length } }
 
-pub type Kind = tick | alert
+pub type Kind =
+  // Ticks of the same name start at least this far apart, and those in between are merged.
+  | tick(Delay)
+  | alert
 
 pub data Pattern {
   // Patterns with the same name count as the same feedback, even if their steps differ.
@@ -25,12 +28,24 @@ pub data Pattern {
 
 // A light tick for each notch of a picker or a slider.
 pub fn Pattern.detent(name: Str, strength: Percent = 40) -> Pattern {
-  Pattern { name, kind: :tick, priority: 10, max_delay: 30ms, steps: [Step.on(strength, 8ms)] }
+  Pattern {
+    name,
+    kind: :tick(30ms),
+    priority: 10,
+    max_delay: 30ms,
+    steps: [Step.on(strength, 8ms)],
+  }
 }
 
 // A firm tick for a button or a switch.
 pub fn Pattern.click(name: Str, strength: Percent = 80) -> Pattern {
-  Pattern { name, kind: :tick, priority: 20, max_delay: 50ms, steps: [Step.on(strength, 15ms)] }
+  Pattern {
+    name,
+    kind: :tick(30ms),
+    priority: 20,
+    max_delay: 50ms,
+    steps: [Step.on(strength, 15ms)],
+  }
 }
 
 pub fn Pattern.alert(name: Str, steps: [Step], priority: Int = 100) -> Pattern {

@@ -26,6 +26,8 @@ pub data Play { request: Request, start: Duration, end: Duration }
 pub type Reason =
   // Its allowed delay had passed by the time that the mixer was given it.
   | too_late
+  // It's a tick, and one of the same name that's waiting or was just played stands for it.
+  | merged
   // It couldn't wait for this pattern, which has at least its priority.
   | busy(Text)
   // It couldn't wait for the motor to fall silent or to rest.
@@ -38,6 +40,7 @@ Reason is Shown {
   fn text(self) -> Text {
     match self {
       :too_late => "arrived too late"
+      :merged => "merged into another"
       :busy(name) => "couldn't wait for {name}"
       :motor_not_ready => "couldn't wait for the motor"
       :interrupted(name) => "interrupted by {name}"
