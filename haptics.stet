@@ -30,5 +30,7 @@ pub type Schedule = schedule.Schedule
 pub type Change = track.Change
 pub type Request = schedule.Request
 pub type Play = schedule.Play
+pub type Pause = schedule.Pause
+pub type PauseReason = schedule.PauseReason
 pub type Omission = schedule.Omission
 pub type Reason = schedule.Reason

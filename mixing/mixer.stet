@@ -1,6 +1,7 @@
 // Decides what the motor plays. Each call plans afresh from the present: ticks and alerts get the
-// motor one after another, in order of priority.
-import ./motor { Motor }
+// motor one after another, in order of priority, and textures get the time that's left.
+import ./background { Background }
+import ./motor { Motor, Percent }
 import ./queue { Queue }
 import ./schedule { Event, Omission, Reason, Request, Schedule }
 import ./shape { run_limit }
@@ -42,9 +43,11 @@ fn Spacing.is_crowded(self, voice: Voice, now: Duration) -> Bool {
 
 pub type Mixer {
   track: Track,
+  texture_share: Percent,
 
   // The ticks and alerts that are playing or planned, in order of time.
   foreground: List<Voice> = [],
+  background: Background,
 
   // A plan may be discarded, so the next one starts from the spacing of what has really been
   // played.
@@ -52,7 +55,10 @@ pub type Mixer {
   planned: Spacing = Spacing {},
 }
 
-pub fn Mixer.new(motor: Motor) -> Mixer { Mixer { track: Track.new(motor) } }
+// texture_share is how much of a texture's strength is left beneath a tick or an alert.
+pub fn Mixer.new(motor: Motor, texture_share: Percent = 25) -> Mixer {
+  Mixer { track: Track.new(motor), texture_share, background: Background.of([]) }
+}
 
 // Takes the events since the last call, and returns a schedule that replaces the last one from now
 // on. The mixer assumes that the motor followed the last one until now.
@@ -75,17 +81,21 @@ fn Mixer.replan(edit self, events: [Event], now: Duration) -> Schedule {
   var queue = Queue { voices: @advance(now) }
   for event in events { queue.apply(event, @track.motor, now) }
 
+  @background = Background.of(queue.voices.filter(voice => voice.is_texture()))
+  queue.voices.retain(voice => not voice.is_texture())
   queue.sort(now)
   var omissions = take queue.omissions
   for voice in take queue.voices {
     if @place(voice) is some(omission) { omissions.push(omission) }
   }
 
-  plays = @foreground.map(voice => voice.as_play())
-  Schedule { changes: @track.changes(), plays, omissions }
+  pauses = @background.play(edit @track, @planned.free_at)
+  plays =
+    @foreground.map(voice => voice.as_play()) + @background.voices.map(voice => voice.as_play())
+  Schedule { changes: @track.changes(), plays, pauses, omissions }
 }
 
-// Moves on to the given time and clears the plan. Returns the ticks and alerts that haven't ended.
+// Moves on to the given time and clears the plan. Returns the voices that haven't ended.
 fn Mixer.advance(edit self, now: Duration) -> List<Voice> {
   @track.advance(now)
   var unfinished = replace(edit @foreground, [])
@@ -95,6 +105,8 @@ fn Mixer.advance(edit self, now: Duration) -> List<Voice> {
 
   @played.crowded_until.retain((_, until) => until > now)
   @planned = Spacing { ..@played, free_at: max(@played.free_at, now) }
+  unfinished.extend(@background.voices)
+  @background = Background.of([])
   unfinished.retain(voice => voice.end() > now)
   unfinished
 }
@@ -116,7 +128,7 @@ fn Mixer.place(edit self, take voice: Voice) -> Omission? {
     }
   }
 
-  play_in_full(edit @track, voice)
+  play_in_full(edit @track, voice, @background, @texture_share)
   @planned.note(voice, voice.end(), motor)
   @foreground.push(voice)
   none
@@ -132,13 +144,17 @@ fn Mixer.reason_for_delay(self, request: Request) -> Reason {
 }
 
 // Adds what's left of a tick or an alert to the track.
-fn play_in_full(edit track: Track, voice: Voice) {
+fn play_in_full(edit track: Track, voice: Voice, background: Background, share: Percent) {
   limit = run_limit(voice.request.pattern, track.motor)
   for pulse in voice.shape.pulses {
-    from = max(voice.start + pulse.from, track.now)
+    var from = max(voice.start + pulse.from, track.now)
     until = voice.start + pulse.until
-    if from < until and track.run(Pulse { ..pulse, from, until }, limit) != until {
-      panic("a tick or an alert only starts when the motor can play all of it")
+    while from < until {
+      part = background.blend(Pulse { ..pulse, from, until }, share)
+      from = track.run(part, limit)
+      if from != part.until {
+        panic("a tick or an alert only starts if the motor can play it all")
+      }
     }
   }
 }

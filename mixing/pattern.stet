@@ -11,6 +11,8 @@ pub fn Step.off(length: Length) -> Step { Step { strength: 0, length } }
 pub type Kind =
   // Ticks of the same name start at least this far apart, and those in between are merged.
   | tick(Delay)
+  // The steps repeat in the background for this long. Asking again renews them without a break.
+  | texture(Length)
   | alert
 
 pub data Pattern {
@@ -18,7 +20,8 @@ pub data Pattern {
   name: Text,
   kind: Kind,
 
-  // A higher number goes first, and interrupts a lower one.
+  // A higher number goes first, and interrupts a lower one. Textures are only compared with each
+  // other, since they always give way to ticks and alerts.
   priority: Int,
 
   // How long after its event the pattern may still start.
@@ -46,6 +49,10 @@ pub fn Pattern.click(name: Str, strength: Percent = 80) -> Pattern {
     max_delay: 50ms,
     steps: [Step.on(strength, 15ms)],
   }
+}
+
+pub fn Pattern.texture(name: Str, steps: [Step], length: Length, priority: Int = 0) -> Pattern {
+  Pattern { name, kind: :texture(length), priority, max_delay: 100ms, steps }
 }
 
 pub fn Pattern.alert(name: Str, steps: [Step], priority: Int = 100) -> Pattern {

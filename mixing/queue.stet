@@ -14,12 +14,22 @@ pub fn Queue.apply(edit self, event: Event, motor: Motor, now: Duration) {
 }
 
 fn Queue.add(edit self, take request: Request, motor: Motor, now: Duration) {
-  voice = Voice.accept(request, motor, now) else {
+  var voice = Voice.accept(request, motor, now) else {
     @omissions.push(Omission { request, reason: :too_late, at: now, start: none })
     return
   }
 
+  if voice.is_texture()
+      and @voices.first_where(each => is_renewed_by(each, voice)) is some(earlier) {
+    voice.carry_on_from(earlier)
+    @omit_where(each => is_renewed_by(each, voice), :renewed, now)
+  }
+
   @voices.push(voice)
+}
+
+fn is_renewed_by(earlier: Voice, later: Voice) -> Bool {
+  earlier.is_texture() and earlier.name() == later.name()
 }
 
 fn Queue.omit_where(edit self, matches: pure fn(Voice) -> Bool, reason: Reason, now: Duration) {

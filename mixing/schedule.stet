@@ -34,6 +34,8 @@ pub type Reason =
   | motor_not_ready
   // This pattern of higher priority cut it short.
   | interrupted(Text)
+  // It's a texture, and a newer request for it has taken over.
+  | renewed
   | canceled
 
 Reason is Shown {
@@ -44,6 +46,7 @@ Reason is Shown {
       :busy(name) => "couldn't wait for {name}"
       :motor_not_ready => "couldn't wait for the motor"
       :interrupted(name) => "interrupted by {name}"
+      :renewed => "renewed"
       :canceled => "canceled"
     }
   }
@@ -53,12 +56,27 @@ Reason is Shown {
 // when.
 pub data Omission { request: Request, reason: Reason, at: Duration, start: Duration? }
 
+pub type PauseReason =
+  // It's lowered beneath the pulses of ticks and alerts, and silent in their gaps.
+  | lowered
+  // Another texture is felt in its place.
+  | outranked
+  // The motor has to fall silent or to rest.
+  | motor_not_ready
+  // What's left of a pulse is shorter than the motor can play.
+  | too_short
+
+// A stretch in which a texture keeps its place in time, but isn't felt in full.
+pub data Pause { texture: Text, from: Duration, until: Duration, reason: PauseReason }
+
 pub data Schedule {
   // What the motor is to do, in order of time. The last change turns it off.
   changes: List<Change>,
 
-  // The requests that those changes play.
+  // The requests that those changes play, and the stretches of textures that they leave out. Like
+  // the changes, they're replaced by the next schedule's.
   plays: List<Play>,
+  pauses: List<Pause>,
 
   // An omission is final, so it's only reported once.
   omissions: List<Omission>,

@@ -3,6 +3,8 @@ import ./motor { Motor, Percent }
 import ./pattern { Pattern, Step }
 import ./track { Pulse }
 
+const forever = Duration.from_ms(Int.max_value())
+
 // An adapted pattern. Its times count from its start, and it's silent between its pulses.
 pub type Shape { pub readonly pulses: List<Pulse> = [], pub readonly length: Duration = 0s }
 
@@ -28,6 +30,15 @@ pub fn Shape.first_run(self, motor: Motor) -> Duration {
   total
 }
 
+// Returns the pulse or the silence that starts at an offset within the shape.
+pub fn Shape.part_at(self, offset: Duration) -> Pulse {
+  next = @pulses.get(@pulses.partition_point(pulse => pulse.until <= offset))
+    else return Pulse { from: offset, until: @length, strength: 0 }
+
+  if offset < next.from { return Pulse { from: offset, until: next.from, strength: 0 } }
+  Pulse { ..next, from: offset }
+}
+
 // Returns how long this pattern may run the motor between two rests.
 pub fn run_limit(pattern: Pattern, motor: Motor) -> Duration {
   if pattern.kind is :alert { motor.max_run } else { motor.max_run - motor.alert_reserve }
@@ -36,7 +47,9 @@ pub fn run_limit(pattern: Pattern, motor: Motor) -> Duration {
 // Returns a shape that the motor can play in full once it has rested.
 pub fn adapt(pattern: Pattern, motor: Motor) -> Shape {
   var shape = Shape {}, run_time = 0s
-  limit = run_limit(pattern, motor)
+
+  // A texture's rests depend on what else has been played, so they're left until it's played.
+  limit = if pattern.kind is :texture(_) { forever } else { run_limit(pattern, motor) }
   for steps in pattern.steps.chunks_by(step => step.strength > 0) {
     if steps[0].strength == 0 {
       shape.add(0, max(length_of(steps), motor.min_gap))

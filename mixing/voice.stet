@@ -2,17 +2,21 @@
 import ./motor { Motor }
 import ./schedule { Omission, Play, Reason, Request }
 import ./shape { Shape, adapt }
+import ./track { Pulse }
 
 pub type Voice {
   pub readonly request: Request,
   pub readonly shape: Shape,
   pub readonly start: Duration,
+
+  // When a texture's steps began to repeat, which is before its start if it renews another.
+  pub readonly loop_origin: Duration,
 }
 
 // Returns none if it's too late to play the request.
 pub fn Voice.accept(request: Request, motor: Motor, now: Duration) -> Voice? {
   if not allows_start(request, now) { return none }
-  Voice { request, shape: adapt(request.pattern, motor), start: now }
+  Voice { request, shape: adapt(request.pattern, motor), start: now, loop_origin: now }
 }
 
 // Moves the start, unless the request can't wait that long. Returns whether it did.
@@ -22,6 +26,8 @@ pub fn Voice.move_to(edit self, start: Duration) -> Bool {
   true
 }
 
+pub fn Voice.carry_on_from(edit self, earlier: Voice) { @loop_origin = earlier.loop_origin }
+
 fn allows_start(request: Request, start: Duration) -> Bool {
   request.at <= start <= request.at + request.pattern.max_delay
 }
@@ -30,7 +36,18 @@ pub fn Voice.name(self) -> Str { @request.pattern.name }
 
 pub fn Voice.priority(self) -> Int { @request.pattern.priority }
 
-pub fn Voice.end(self) -> Duration { @start + @shape.length }
+pub fn Voice.is_texture(self) -> Bool { @request.pattern.kind is :texture(_) }
+
+pub fn Voice.end(self) -> Duration {
+  @start + if @request.pattern.kind is :texture(length) { length } else { @shape.length }
+}
+
+// Returns the pulse or the silence that a texture has from this time on.
+pub fn Voice.loop_at(self, time: Duration) -> Pulse {
+  elapsed = time - @loop_origin
+  part = @shape.part_at(elapsed - elapsed.round_down(@shape.length))
+  Pulse { ..part, from: time, until: min(time + (part.until - part.from), @end()) }
+}
 
 // A voice that's due exactly now hasn't started, since a new schedule replaces that instant too.
 pub fn Voice.has_started(self, now: Duration) -> Bool { @start < now }

@@ -1,0 +1,90 @@
+// Textures, which get whatever the ticks and alerts leave. Only one is felt at a time.
+import ./motor { Percent }
+import ./schedule { Pause, PauseReason }
+import ./shape { run_limit }
+import ./track { Pulse, Track }
+import ./voice { Voice }
+
+// The first of these voices that hasn't ended is the one that's felt.
+pub type Background { pub readonly voices: List<Voice> }
+
+pub fn Background.of(take voices: List<Voice>) -> Background {
+  // Among equals the newest leads. The name settles a tie, so that a renewal can't change the
+  // order.
+  voices.sort_by(voice => (-i128(voice.priority()), -voice.loop_origin, voice.name()))
+  Background { voices }
+}
+
+// Returns a pulse of a tick or an alert with a share of the texture beneath it. The result ends
+// early if the texture changes.
+pub fn Background.blend(self, pulse: Pulse, share: Percent) -> Pulse {
+  voice = @voices.first_where(each => each.end() > pulse.from) else return pulse
+  beneath = voice.loop_at(pulse.from)
+  Pulse {
+    from: pulse.from,
+    until: min(pulse.until, beneath.until),
+    strength: min(pulse.strength + beneath.strength * share / 100, 100),
+  }
+}
+
+// Plays the textures from free_at on, and returns the times when one isn't felt in full.
+pub fn Background.play(self, edit track: Track, free_at: Duration) -> List<Pause> {
+  var pauses = List<Pause>(), turn = track.now
+  for voice in @voices {
+    add_pause(edit pauses, voice, track.now, turn, :outranked)
+    add_pause(edit pauses, voice, turn, free_at, :lowered)
+    play_texture(edit track, edit pauses, voice, max(turn, free_at))
+    turn = max(turn, voice.end())
+  }
+
+  pauses
+}
+
+fn play_texture(edit track: Track, edit pauses: List<Pause>, voice: Voice, from: Duration) {
+  motor = track.motor
+  limit = run_limit(voice.request.pattern, motor)
+  var time = from
+  while time < voice.end() {
+    part = voice.loop_at(time)
+    can_carry_on = track.stops_at() == time and track.time_left(time, limit) > 0s
+    ready = if can_carry_on { time } else { track.ready_at(time, motor.min_pulse, limit) }
+    if part.strength == 0 {
+      time = part.until
+    } else if ready > time {
+      add_pause(edit pauses, voice, time, ready, :motor_not_ready)
+      time = ready
+    } else if not can_carry_on and not stays_on(voice, time, time + motor.min_pulse) {
+      add_pause(edit pauses, voice, time, part.until, :too_short)
+      time = part.until
+    } else {
+      time = track.run(part, limit)
+    }
+  }
+}
+
+fn stays_on(voice: Voice, from: Duration, until: Duration) -> Bool {
+  if until > voice.end() { return false }
+
+  var time = from
+  while time < until {
+    part = voice.loop_at(time)
+    if part.strength == 0 { return false }
+    time = part.until
+  }
+
+  true
+}
+
+// Adds the part of this stretch that comes before the texture's end, if there is any.
+fn add_pause(
+  edit pauses: List<Pause>,
+  voice: Voice,
+  from: Duration,
+  until: Duration,
+  reason: PauseReason,
+) {
+  end = min(until, voice.end())
+  if from < end {
+    pauses.push(Pause { texture: voice.name(), from, until: end, reason })
+  }
+}

@@ -1,0 +1,86 @@
+import ./mixer { Mixer }
+import ./motor { Motor }
+import ./pattern { Pattern, Step }
+import ./samples { click, crisp, reasons, show, warning }
+import ./schedule { Event, Schedule }
+
+const rumble = Pattern.texture("rumble", [Step.on(40, 10ms)], 400ms)
+const ridges = Pattern.texture("ridges", [Step.on(60, 20ms), Step.off(10ms)], 80ms)
+
+fn Mixer.play(edit self, patterns: [Pattern], now: Duration) -> Schedule {
+  @mix(patterns.map(pattern => Event.play(pattern, now)), now)
+}
+
+fn pauses_of(schedule: Schedule) -> Text {
+  schedule.pauses.map(p => "{p.texture} {p.reason.name} {p.from.ms()}-{p.until.ms()}").join(", ")
+}
+
+test "a texture repeats for its length" {
+  var mixer = Mixer.new(crisp)
+  schedule = mixer.play([ridges], 5ms)
+  expect show(schedule.changes) == "5:60 25:0 35:60 55:0 65:60 85:0" and schedule.pauses.is_empty()
+}
+
+test "rumble is lowered beneath an alert, stays out of its gap, and then comes back" {
+  var mixer = Mixer.new(crisp)
+  _ = mixer.play([rumble], 0ms)
+  schedule = mixer.play([warning], 50ms)
+  expect show(schedule.changes) == "50:0 55:80 155:0 205:80 305:0 310:40 400:0"
+  expect pauses_of(schedule) == "rumble lowered 50-310"
+}
+
+test "even a texture of the highest priority stays out of an alert's gap" {
+  var mixer = Mixer.new(crisp, texture_share: 0)
+  schedule = mixer.play([Pattern { ..rumble, priority: 999 }, warning], 0ms)
+  expect show(schedule.changes) == "0:70 100:0 150:70 250:0 255:40 400:0"
+}
+
+test "a tick and a texture together don't exceed the motor's strength" {
+  var mixer = Mixer.new(Motor { ..crisp, max_strength: 90 }, texture_share: 100)
+  expect show(mixer.play([click, ridges], 0ms).changes).starts_with("0:90 15:0 ")
+}
+
+test "a long texture pauses for the motor's rests" {
+  var mixer = Mixer.new(crisp)
+  schedule = mixer.play([Pattern { ..rumble, kind: :texture(1150ms) }], 0ms)
+  expect show(schedule.changes) == "0:40 500:0 600:40 1100:0"
+  expect pauses_of(schedule) == "rumble motor_not_ready 500-600, rumble motor_not_ready 1100-1150"
+}
+
+test "the reserve lets an alert start without waiting for a rest" {
+  (reserve, start) = each((0ms, 490ms), (200ms, 390ms))
+  var mixer = Mixer.new(Motor { ..crisp, alert_reserve: reserve })
+  _ = mixer.play([rumble], 0ms)
+  expect mixer.play([warning], 390ms).plays[0].start == start
+}
+
+test "renewing a texture extends it, and keeps its rhythm" {
+  var mixer = Mixer.new(crisp)
+  _ = mixer.play([ridges], 0ms)
+  schedule = mixer.play([ridges], 18ms)
+  expect show(schedule.changes) == "18:60 20:0 30:60 50:0 60:60 80:0 90:60 98:0"
+  expect reasons(schedule.omissions) == "ridges: renewed"
+}
+
+test "the higher texture is felt until it ends, and of equals the newer" {
+  var mixer = Mixer.new(crisp)
+  _ = mixer.play([rumble], 0ms)
+  schedule = mixer.play([ridges], 10ms)
+  expect show(schedule.changes) == "10:60 30:0 40:60 60:0 70:60 90:40 400:0"
+  expect pauses_of(schedule) == "rumble outranked 10-90"
+  expect show(mixer.play([Pattern { ..rumble, priority: 1 }], 20ms).changes) == "20:40 420:0"
+}
+
+test "a sliver of a pulse isn't played" {
+  var mixer = Mixer.new(crisp)
+  schedule = mixer.play([Pattern { ..ridges, kind: :texture(34ms) }], 0ms)
+  expect show(schedule.changes) == "0:60 20:0" and pauses_of(schedule) == "ridges too_short 30-34"
+}
+
+test "a texture can be canceled, and a late one doesn't renew it" {
+  var mixer = Mixer.new(crisp)
+  _ = mixer.play([rumble], 0ms)
+  expect show(mixer.mix([Event.play(rumble, 1ms)], 200ms).changes) == "200:40 400:0"
+  schedule = mixer.mix([Event.cancel("rumble", 210ms)], 210ms)
+  expect show(schedule.changes) == "210:0" and reasons(schedule.omissions) == "rumble: canceled"
+}
