@@ -46,6 +46,8 @@ pub fn run_limit(pattern: Pattern, motor: Motor) -> Duration {
 
 // Returns a shape that the motor can play in full once it has rested.
 pub fn adapt(pattern: Pattern, motor: Motor) -> Shape {
+  if pattern.kind is :texture(_) and motor.drive is :on_off { return pulsed(pattern.steps, motor) }
+
   var shape = Shape {}, run_time = 0s
 
   // A texture's rests depend on what else has been played, so they're left until it's played.
@@ -91,6 +93,59 @@ fn Shape.add_burst(edit self, steps: [Step], motor: Motor, limit: Duration) -> D
   if run_time >= motor.min_pulse { return run_time }
   @add(steps[steps.size - 1].strength, motor.min_pulse - run_time)
   motor.min_pulse
+}
+
+// Adapts a texture for an on-off motor, which can only feel weaker by being on for less of the
+// time.
+fn pulsed(steps: [Step], motor: Motor) -> Shape {
+  var shape = Shape {}
+  if can_keep_rhythm(steps, motor) {
+    for step in steps { shape.add_cycles(step.strength, step.length, motor) }
+  } else {
+    strength = mean_strength(steps)
+    shape.add_cycles(strength, shortest_cycle(strength, motor), motor)
+  }
+
+  shape
+}
+
+fn can_keep_rhythm(steps: [Step], motor: Motor) -> Bool {
+  // Without a silence, steps that are too short to pulse would add up to a motor that's always on.
+  has_silence = steps.any(step => step.strength == 0)
+  steps.all(step => {
+    step.length >= shortest_cycle(step.strength, motor)
+      or (has_silence and step.strength > 0 and step.length >= motor.min_pulse)
+  })
+}
+
+// Returns the shortest pulse and gap in which the motor is on for this percentage of the time.
+fn shortest_cycle(strength: Percent, motor: Motor) -> Duration {
+  if strength == 0 { return motor.min_gap }
+  if strength == 100 { return motor.min_pulse }
+  for_pulse = (motor.min_pulse.micros() * 100).ceil_div(strength)
+  for_gap = (motor.min_gap.micros() * 100).ceil_div(100 - strength)
+  max(for_pulse, for_gap) * 1us
+}
+
+// Fills a length with as many cycles as fit, or with one solid pulse if none does.
+fn Shape.add_cycles(edit self, strength: Percent, length: Duration, motor: Motor) {
+  cycle = shortest_cycle(strength, motor)
+  if strength is 0 | 100 or length < cycle { return @add(strength, length) }
+
+  count = length / cycle
+  period = length / count
+  pulse = period * strength / 100
+  for _ in 0..count {
+    @add(strength, pulse)
+    @add(0, period - pulse)
+  }
+
+  @add(0, length - period * count)
+}
+
+// This rounds up, so that a faint texture doesn't become silence.
+fn mean_strength(steps: [Step]) -> Percent {
+  steps.sum(step => step.strength * step.length.micros()).ceil_div(length_of(steps).micros())
 }
 
 fn length_of(steps: [Step]) -> Duration {

@@ -51,3 +51,23 @@ test "only an alert may use the reserve" {
   expect played(Pattern.click("click"), motor) == "0:80 10:0 110:80 115:0 in 115ms"
   expect played(alert([Step.on(80, 15ms)]), motor) == "0:80 15:0 in 15ms"
 }
+
+fn on_buzzer(steps: [Step]) -> Text { played(Pattern.texture("texture", steps, 1s), buzzer) }
+
+test "an on-off motor plays a texture's strength as a share of the time" {
+  expect on_buzzer([Step.on(25, 10ms)]) == "0:100 20:0 in 80ms"
+  expect on_buzzer([Step.on(80, 10ms)]) == "0:100 80:0 in 100ms"
+  expect on_buzzer([Step.on(100, 10ms)]) == "0:100 20:0 in 20ms"
+  expect on_buzzer([Step.on(50, 100ms), Step.on(25, 80ms)])
+    == "0:100 25:0 50:100 75:0 100:100 120:0 in 180ms"
+}
+
+test "an on-off motor keeps a texture's rhythm if it's slow enough" {
+  expect on_buzzer([Step.on(80, 60ms), Step.off(400ms)]) == "0:100 60:0 in 460ms"
+}
+
+test "a texture that's too fine for an on-off motor is played at its mean strength" {
+  expect on_buzzer([Step.on(50, 4ms), Step.off(4ms)]) == "0:100 20:0 in 80ms"
+  expect on_buzzer([Step.on(1, 1ms), Step.off(1s)]) == "0:100 20:0 in 2s"
+  expect on_buzzer([Step.off(1ms)]) == "0:0 in 20ms"
+}
