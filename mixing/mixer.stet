@@ -1,9 +1,11 @@
 // Decides what the motor plays. Each call plans afresh from the present: ticks and alerts get the
 // motor one after another, in order of priority, and textures get the time that's left.
+part preview
+
 import ./background { Background }
 import ./motor { Motor, Percent }
 import ./queue { Queue }
-import ./schedule { Event, Omission, Reason, Request, Schedule }
+import ./schedule { Event, Omission, Pause, Reason, Request, Schedule }
 import ./shape { run_limit }
 import ./track { Change, Pulse, Track }
 import ./voice { Voice }
