@@ -124,7 +124,7 @@ fn shortest_cycle(strength: Percent, motor: Motor) -> Duration {
   if strength == 100 { return motor.min_pulse }
   for_pulse = (motor.min_pulse.micros() * 100).ceil_div(strength)
   for_gap = (motor.min_gap.micros() * 100).ceil_div(100 - strength)
-  max(for_pulse, for_gap) * 1us
+  (max(for_pulse, for_gap) * 1us).round_up(1ms)
 }
 
 // Fills a length with as many cycles as fit, or with one solid pulse if none does.
@@ -133,8 +133,10 @@ fn Shape.add_cycles(edit self, strength: Percent, length: Duration, motor: Motor
   if strength is 0 | 100 or length < cycle { return @add(strength, length) }
 
   count = length / cycle
-  period = length / count
-  pulse = period * strength / 100
+
+  // Many drivers count in milliseconds, and would round finer times up or down as they liked.
+  period = (length / count).round_down(1ms)
+  pulse = max((period * strength / 100).round_down(1ms), motor.min_pulse)
   for _ in 0..count {
     @add(strength, pulse)
     @add(0, period - pulse)

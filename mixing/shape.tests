@@ -71,3 +71,10 @@ test "a texture that's too fine for an on-off motor is played at its mean streng
   expect on_buzzer([Step.on(1, 1ms), Step.off(1s)]) == "0:100 20:0 in 2s"
   expect on_buzzer([Step.off(1ms)]) == "0:0 in 20ms"
 }
+
+test "pulsing a texture keeps to whole milliseconds" {
+  expect on_buzzer([Step.on(30, 10ms)]) == "0:100 20:0 in 67ms"
+  shape = adapt(Pattern.texture("texture", [Step.on(33, 200ms)], 1s), buzzer)
+  expect shape.pulses.map(pulse => (pulse.from, pulse.until))
+    == [(0ms, 21ms), (66ms, 87ms), (132ms, 153ms)]
+}
