@@ -84,3 +84,11 @@ test "a texture can be canceled, and a late one doesn't renew it" {
   schedule = mixer.mix([Event.cancel("rumble", 210ms)], 210ms)
   expect show(schedule.changes) == "210:0" and reasons(schedule.omissions) == "rumble: canceled"
 }
+
+test "a texture that takes over in the middle of a pulse may leave it short" {
+  var mixer = Mixer.new(crisp)
+  _ = mixer.play([rumble], 0ms)
+  brief = Pattern.texture("brief", [Step.on(60, 5ms)], 2ms, priority: 2)
+  hush = Pattern.texture("hush", [Step.off(5ms)], 1s, priority: 1)
+  expect show(mixer.play([brief, hush], 1ms).changes) == "1:60 3:0"
+}

@@ -187,3 +187,23 @@ test "a warning is felt in full among a hundred detents" {
   expect show(schedule.changes) == "0:70 100:0 150:70 250:0"
   expect schedule.omissions.count(omission => omission.reason == :busy("warning")) == 100
 }
+
+test "a clock that counts from long ago gives the same schedule" {
+  years = each(57, 30_000)
+  now = years * 365 * 24h
+  var mixer = Mixer.new(crisp)
+  changes = mixer.ask([warning, click], now).changes
+  expect show(changes.map(change => Change { ..change, at: change.at - now }))
+    == "0:70 100:0 150:70 250:0"
+}
+
+test "the motor ends up off even where times and limits run out of range" {
+  forever = Duration.from_ms(Int.max_value())
+  patient = Pattern { ..warning, max_delay: forever }
+  rumble = Pattern.texture("rumble", [Step.on(40, 10ms)], 1s)
+  var mixer = Mixer.new(Motor { ..each(crisp, buzzer), max_run: each(500ms, forever) })
+  for now in [0s, forever - 400ms, forever - 1us, forever] {
+    schedule = mixer.ask([patient, patient, rumble, Pattern { ..click, kind: :tick(forever) }], now)
+    expect schedule.changes.last()?.strength == 0
+  }
+}
