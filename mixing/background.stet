@@ -1,6 +1,7 @@
 // Textures, which get whatever the ticks and alerts leave. Only one is felt at a time.
 import ./motor { Percent }
-import ./schedule { Pause, PauseReason }
+import ./rules
+import ./schedule { Pause, PauseReason, Request }
 import ./shape { run_limit }
 import ./track { Pulse, Track }
 import ./voice { Voice }
@@ -9,6 +10,11 @@ import ./voice { Voice }
 pub type Background { pub readonly voices: List<Voice> }
 
 pub fn Background.of(take voices: List<Voice>) -> Background {
+  claim result.voices.size == old voices.size
+  claim every request: Request {
+    rules.times_held(result.voices, request) == rules.times_held(old voices, request)
+  }
+
   // Among equals the newest leads. The name settles a tie, so that a renewal can't change the
   // order.
   voices.sort_by(voice => (-i128(voice.priority()), -voice.loop_origin, voice.name()))
@@ -29,8 +35,14 @@ pub fn Background.blend(self, pulse: Pulse, share: Percent) -> Pulse {
 
 // Plays the textures from free_at on, and returns the times when one isn't felt in full.
 pub fn Background.play(self, edit track: Track, free_at: Duration) -> List<Pause> {
+  claim track.extends(old track, free_at)
+  claim if @voices.is_empty() { identical(track, old track) }
+
   var pauses = List<Pause>(), turn = track.now
   for voice in @voices {
+    invariant track.extends(old track, free_at)
+    invariant if @voices.is_empty() { identical(track, old track) }
+
     add_pause(edit pauses, voice, track.now, turn, :outranked)
     add_pause(edit pauses, voice, turn, free_at, :lowered)
     play_texture(edit track, edit pauses, voice, max(turn, free_at))
@@ -41,10 +53,14 @@ pub fn Background.play(self, edit track: Track, free_at: Duration) -> List<Pause
 }
 
 fn play_texture(edit track: Track, edit pauses: List<Pause>, voice: Voice, from: Duration) {
+  claim track.extends(old track, from)
+
   motor = track.motor
   limit = run_limit(voice.request.pattern, motor)
   var time = from
   while time < voice.end() {
+    invariant time >= from and track.extends(old track, from)
+
     part = voice.loop_at(time)
     can_carry_on = track.stops_at() == time and track.time_left(time, limit) > 0s
     ready = if can_carry_on { time } else { track.ready_at(time, motor.min_pulse, limit) }

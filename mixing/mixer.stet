@@ -5,7 +5,8 @@ part preview
 import ./background { Background }
 import ./motor { Motor, Percent }
 import ./queue { Queue }
-import ./schedule { Event, Omission, Pause, Reason, Request, Schedule }
+import ./rules
+import ./schedule { Event, Omission, Pause, Play, Reason, Request, Schedule }
 import ./shape { run_limit }
 import ./track { Change, Pulse, Track }
 import ./voice { Voice }
@@ -65,6 +66,9 @@ pub fn Mixer.new(motor: Motor, texture_share: Percent = 25) -> Mixer {
 // Takes the events since the last call, and returns a schedule that replaces the last one from now
 // on. The mixer assumes that the motor followed the last one until now.
 pub fn Mixer.mix(edit self, events: [Event], now: Duration) -> Schedule fails TimeError {
+  claim fails == (now < old @track.now or events.any(event => event.at > now))
+  claim if fails { identical(self, old self) } else { @is_replanned(old self, events, now, result) }
+
   if now < @track.now { fail :went_backward }
   if events.any(event => event.at > now) { fail :event_in_future }
 
@@ -73,48 +77,125 @@ pub fn Mixer.mix(edit self, events: [Event], now: Duration) -> Schedule fails Ti
 
 // Returns a schedule that turns the motor off now. Unlike mix, it can't fail, whatever the time is.
 pub fn Mixer.cancel_all(edit self, now: Duration) -> Schedule {
+  claim result.changes == [Change { at: now, strength: 0 }] and result.plays.is_empty()
+  claim @voices().is_empty() and @track.pulses.is_empty()
+  claim @track.carries_on(old @track, max(now, old @track.now))
+  claim every request: Request {
+    rules.times_omitted(result.omissions, request)
+      == rules.times_unfinished((old self).voices(), request, @track.now)
+  }
+
   // Stopping sooner than the mixer thinks is safe, but forgetting what it has played wouldn't be.
   latest = max(now, @track.now)
   schedule = @replan([Event.cancel_all(latest)], latest)
   Schedule { ..schedule, changes: [Change { at: now, strength: 0 }] }
 }
 
-fn Mixer.replan(edit self, events: [Event], now: Duration) -> Schedule {
-  var queue = Queue { voices: @advance(now) }
-  for event in events { queue.apply(event, @track.motor, now) }
+// What a call promises, given the mixer as it was before and the schedule that it returns.
+spec fn Mixer.is_replanned(
+  self,
+  before: Mixer,
+  events: [Event],
+  now: Duration,
+  schedule: Schedule,
+) -> Bool {
+  // The schedule is the plan of a track that remembers all that has been played, so it keeps the
+  // track's limits.
+  @track.carries_on(before.track, now)
+    and @track.is_played_by(schedule.changes)
+    and schedule.plays == @voices().map(voice => voice.as_play())
+    and (every play in schedule.plays { rules.starts_in_time(play.request, play.start) })
+    // Whatever was unfinished or is asked for is either played or omitted, and nothing else is.
+    and (every request: Request {
+      rules.times_played(schedule.plays, request) + rules.times_omitted(schedule.omissions, request)
+        == rules.times_unfinished(before.voices(), request, now)
+          + rules.times_asked(events, request)
+    })
+    and (schedule.plays.size > 0 or @track.pulses.is_empty())
+    and (events.last()?.action != some(:cancel_all) or schedule.plays.is_empty())
+}
 
-  @background = Background.of(queue.voices.filter(voice => voice.is_texture()))
-  queue.voices.retain(voice => not voice.is_texture())
+fn Mixer.replan(edit self, events: [Event], now: Duration) -> Schedule {
+  claim @is_replanned(old self, events, now, result)
+
+  var queue = Queue { voices: @advance(now) }
+  queue.apply(events, @track.motor, now)
   queue.sort(now)
-  var omissions = take queue.omissions
-  for voice in take queue.voices {
-    if @place(voice) is some(omission) { omissions.push(omission) }
+
+  // The textures have to be known first, since they're blended into the ticks and alerts.
+  @background = Background.of(queue.voices.filter(voice => voice.is_texture()))
+  dropped = @place_all(queue.voices.filter(voice => not voice.is_texture()))
+  pauses = @background.play(edit @track, @planned.free_at)
+  prove every request: Request {
+    rules.times_held(@background.voices, request)
+        + rules.times_held(@foreground, request)
+        + rules.times_omitted(dropped, request)
+      == rules.times_held(queue.voices, request)
   }
 
-  pauses = @background.play(edit @track, @planned.free_at)
-  plays =
-    @foreground.map(voice => voice.as_play()) + @background.voices.map(voice => voice.as_play())
-  Schedule { changes: @track.changes(), plays, pauses, omissions }
+  omissions = queue.omissions + dropped
+  Schedule { changes: @track.changes(), plays: plays_of(@voices()), pauses, omissions }
 }
+
+fn Mixer.voices(self) -> List<Voice> { @foreground + @background.voices }
 
 // Moves on to the given time and clears the plan. Returns the voices that haven't ended.
 fn Mixer.advance(edit self, now: Duration) -> List<Voice> {
+  claim @track.carries_on(old @track, now) and @track.pulses.is_empty() and @foreground.is_empty()
+  claim every request: Request {
+    rules.times_held(result, request) == rules.times_unfinished((old self).voices(), request, now)
+  }
+
   @track.advance(now)
-  var unfinished = replace(edit @foreground, [])
-  for voice in unfinished {
+  for voice in @foreground {
     if voice.has_started(now) { @played.note(voice, min(voice.end(), now), @track.motor) }
   }
 
   @played.crowded_until.retain((_, until) => until > now)
   @planned = Spacing { ..@played, free_at: max(@played.free_at, now) }
-  unfinished.extend(@background.voices)
+  unfinished = @voices().filter(voice => voice.end() > now)
+  @foreground.clear()
   @background = Background.of([])
-  unfinished.retain(voice => voice.end() > now)
   unfinished
+}
+
+// Plans ticks and alerts in the order given, and returns those that are left out.
+fn Mixer.place_all(edit self, voices: [Voice]) -> List<Omission> {
+  claim @track.extends(old @track, @track.now) and identical(@background, old @background)
+  claim if @foreground.is_empty() { identical(self, old self) }
+  claim @foreground.size <= old @foreground.size + voices.size
+  claim every request: Request {
+    rules.times_held(@foreground, request) + rules.times_omitted(result, request)
+      == rules.times_held(old @foreground, request) + rules.times_held(voices, request)
+  }
+
+  var omissions = List<Omission>()
+  for index, voice in voices {
+    invariant @track.extends(old @track, @track.now) and identical(@background, old @background)
+    invariant if @foreground.is_empty() { identical(self, old self) }
+    invariant @foreground.size <= old @foreground.size + index
+    invariant every request: Request {
+      rules.times_held(@foreground, request) + rules.times_omitted(omissions, request)
+        == rules.times_held(old @foreground, request) + rules.times_held(voices[..index], request)
+    }
+
+    if @place(voice) is some(omission) { omissions.push(omission) }
+  }
+
+  omissions
 }
 
 // Plans a tick or an alert after those that have been planned, or says why it can't be.
 fn Mixer.place(edit self, take voice: Voice) -> Omission? {
+  claim @track.extends(old @track, @track.now) and identical(@background, old @background)
+  claim if result is some(omission) {
+    omission.request == (old voice).request and identical(self, old self)
+  } else {
+    @foreground.size == old @foreground.size + 1
+      and @foreground[..@foreground.size - 1] == old @foreground
+      and @foreground[@foreground.size - 1].request == (old voice).request
+  }
+
   now = @track.now
   motor = @track.motor
   if voice.has_started(now) {
@@ -145,8 +226,20 @@ fn Mixer.reason_for_delay(self, request: Request) -> Reason {
   :motor_not_ready
 }
 
+fn plays_of(voices: [Voice]) -> List<Play> {
+  claim result == voices.map(voice => voice.as_play())
+  claim every play in result { rules.starts_in_time(play.request, play.start) }
+  claim every request: Request {
+    rules.times_played(result, request) == rules.times_held(voices, request)
+  }
+
+  voices.map(voice => voice.as_play())
+}
+
 // Adds what's left of a tick or an alert to the track.
 fn play_in_full(edit track: Track, voice: Voice, background: Background, share: Percent) {
+  claim track.extends(old track, track.now)
+
   limit = run_limit(voice.request.pattern, track.motor)
   for pulse in voice.shape.pulses {
     var from = max(voice.start + pulse.from, track.now)

@@ -1,19 +1,42 @@
 // The requests that want the motor, while a call's events are being applied to them.
 import ./motor { Motor }
+import ./rules
 import ./schedule { Event, Omission, Reason, Request }
 import ./voice { Voice }
 
 pub data Queue { voices: List<Voice>, omissions: List<Omission> = [] }
 
-pub fn Queue.apply(edit self, event: Event, motor: Motor, now: Duration) {
-  match event.action {
-    :play(pattern) => @add(Request { pattern, at: event.at }, motor, now)
-    :cancel(name) => @omit_where(voice => voice.name() == name, :canceled, now)
-    :cancel_all => @omit_where(_ => true, :canceled, now)
+pub spec fn Queue.tally(self, request: Request) -> Int {
+  rules.times_held(@voices, request) + rules.times_omitted(@omissions, request)
+}
+
+pub fn Queue.apply(edit self, events: [Event], motor: Motor, now: Duration) {
+  claim every request: Request {
+    @tally(request) == (old self).tally(request) + rules.times_asked(events, request)
+  }
+
+  claim if events.last()?.action is some(:cancel_all) { @voices.is_empty() }
+
+  for index, event in events {
+    invariant every request: Request {
+      @tally(request) == (old self).tally(request) + rules.times_asked(events[..index], request)
+    }
+
+    invariant if index > 0 and events[index - 1].action is :cancel_all { @voices.is_empty() }
+
+    match event.action {
+      :play(pattern) => @add(Request { pattern, at: event.at }, motor, now)
+      :cancel(name) => @omit_where(voice => voice.name() == name, :canceled, now)
+      :cancel_all => @omit_where(_ => true, :canceled, now)
+    }
   }
 }
 
-fn Queue.add(edit self, take request: Request, motor: Motor, now: Duration) {
+fn Queue.add(edit self, request: Request, motor: Motor, now: Duration) {
+  claim every other: Request {
+    @tally(other) == (old self).tally(other) + if other == request { 1 } else { 0 }
+  }
+
   var voice = Voice.accept(request, motor, now) else {
     @omissions.push(Omission { request, reason: :too_late, at: now, start: none })
     return
@@ -33,15 +56,17 @@ fn is_renewed_by(earlier: Voice, later: Voice) -> Bool {
 }
 
 fn Queue.omit_where(edit self, matches: pure fn(Voice) -> Bool, reason: Reason, now: Duration) {
-  for voice in @voices {
-    if matches(voice) { @omissions.push(voice.omit(reason, now)) }
-  }
+  claim every request: Request { @tally(request) == (old self).tally(request) }
 
+  @omissions.append(@voices.filter(matches).map(voice => voice.omit(reason, now)))
   @voices.retain(voice => not matches(voice))
 }
 
 // Puts the highest priority first. Among equals, what has started leads, and then the earliest
 // event.
 pub fn Queue.sort(edit self, now: Duration) {
+  claim every request: Request { @tally(request) == (old self).tally(request) }
+  claim @voices.size == old @voices.size
+
   @voices.sort_by(voice => (-i128(voice.priority()), not voice.has_started(now), voice.request.at))
 }

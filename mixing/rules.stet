@@ -1,7 +1,9 @@
 // The terms in which the package's claims are stated. None of this is compiled, and it shares no
 // logic with the code that it judges.
 import ./motor { Motor }
+import ./schedule { Event, Omission, Play, Request }
 import ./track { Change, Pulse }
+import ./voice { Voice }
 
 // The strength at which a motor that follows these changes runs at the given time.
 pub spec fn strength_at(changes: [Change], time: Duration) -> Int {
@@ -58,4 +60,34 @@ pub spec fn cut_at(pulses: [Pulse], time: Duration) -> [Pulse] {
 pub proof fn prefix_keeps_limit(motor: Motor, pulses: [Pulse], size: Int) {
   require keeps_running_limit(motor, pulses), 0 <= size <= pulses.size
   claim keeps_running_limit(motor, pulses[..size])
+}
+
+pub spec fn starts_in_time(request: Request, start: Duration) -> Bool {
+  0 <= micros_between(request.at, start) <= request.pattern.max_delay.micros()
+}
+
+// Equal requests can't be told apart, so the claims that nothing is lost count them.
+
+pub spec fn times_asked(events: [Event], request: Request) -> Int {
+  events.count(
+    event => event.at == request.at
+      and event.action is :play(pattern)
+      and pattern == request.pattern
+  )
+}
+
+pub spec fn times_held(voices: [Voice], request: Request) -> Int {
+  voices.count(voice => voice.request == request)
+}
+
+pub spec fn times_unfinished(voices: [Voice], request: Request, now: Duration) -> Int {
+  voices.count(voice => voice.request == request and voice.end() > now)
+}
+
+pub spec fn times_played(plays: [Play], request: Request) -> Int {
+  plays.count(play => play.request == request)
+}
+
+pub spec fn times_omitted(omissions: [Omission], request: Request) -> Int {
+  omissions.count(omission => omission.request == request)
 }

@@ -52,11 +52,41 @@ pub fn Track.new(motor: Motor) -> Track {
 
 pub fn Track.stops_at(self) -> Duration { @gauge_at_end.stops_at }
 
+// Whether this track has played what the earlier one had played or planned up to the given time.
+pub spec fn Track.carries_on(self, earlier: Track, now: Duration) -> Bool {
+  @now == now
+    and @motor == earlier.motor
+    and @played == earlier.played + rules.cut_at(earlier.pulses, now)
+}
+
+// Whether these changes start now, play just what's planned, and end with the motor off.
+pub spec fn Track.is_played_by(self, changes: [Change]) -> Bool {
+  changes.size > 0
+    and changes[0].at == @now
+    and changes[changes.size - 1].strength == 0
+    and (every i in 1..changes.size { changes[i - 1].at < changes[i].at })
+    and (every change in changes { change.strength == 0 or @motor.can_run_at(change.strength) })
+    and every time: Duration { rules.strength_at(changes, time) == @strength_at(time) }
+}
+
+// Whether this is the earlier track, with nothing changed but the plan from the given time on.
+pub spec fn Track.extends(self, earlier: Track, from: Duration) -> Bool {
+  @now == earlier.now
+    and @played == earlier.played
+    and @motor == earlier.motor
+    and every time: Duration {
+      time >= from or @strength_at(time) == earlier.strength_at(time)
+    }
+}
+
+pub spec fn Track.strength_at(self, time: Duration) -> Int {
+  rules.pulse_strength_at(@pulses, time)
+}
+
 // Takes the plan as played up to the given time, and discards the rest of it.
 pub fn Track.advance(edit self, now: Duration) {
   require now >= @now
-  claim @played == old @played + rules.cut_at(old @pulses, now)
-  claim @now == now and @pulses.is_empty() and @stops_at() <= now and @motor == old @motor
+  claim @carries_on(old self, now) and @pulses.is_empty() and @stops_at() <= now
 
   var gauge = @gauge_now
   for index, pulse in @pulses {
@@ -115,12 +145,7 @@ pub fn Track.run(edit self, wanted: Pulse, limit: Duration) -> Duration {
 
 // Returns the plan as changes of strength. The first is for now, and the last turns the motor off.
 pub fn Track.changes(self) -> List<Change> {
-  claim result.size > 0 and result[0].at == @now and result[result.size - 1].strength == 0
-  claim every i in 1..result.size { result[i - 1].at < result[i].at }
-  claim every change in result { change.strength == 0 or @motor.can_run_at(change.strength) }
-  claim every time: Duration {
-    rules.strength_at(result, time) == rules.pulse_strength_at(@pulses, time)
-  }
+  claim @is_played_by(result)
 
   var changes: List<Change> = [Change { at: @now, strength: 0 }]
   for index, pulse in @pulses {

@@ -1,5 +1,6 @@
 // A request that the mixer has accepted, from then until it ends or is omitted.
 import ./motor { Motor }
+import ./rules
 import ./schedule { Omission, Play, Reason, Request }
 import ./shape { Shape, adapt }
 import ./track { Pulse }
@@ -12,6 +13,7 @@ pub type Voice {
   // When a texture's steps began to repeat, which is before its start if it renews another.
   pub readonly loop_origin: Duration,
 }
+  claim rules.starts_in_time(@request, @start)
 
 // Returns none if it's too late to play the request.
 pub fn Voice.accept(request: Request, motor: Motor, now: Duration) -> Voice? {
@@ -54,7 +56,7 @@ pub fn Voice.has_started(self, now: Duration) -> Bool { @start < now }
 
 pub fn Voice.as_play(self) -> Play { Play { request: @request, start: @start, end: @end() } }
 
-pub fn Voice.omit(take self, reason: Reason, now: Duration) -> Omission {
+pub fn Voice.omit(self, reason: Reason, now: Duration) -> Omission {
   start = if @has_started(now) { some(@start) } else { none }
   Omission { request: @request, reason, at: now, start }
 }
