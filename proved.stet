@@ -36,3 +36,10 @@ proof fn run_time_covers(motor: Motor, pulses: [Pulse], first: Int) {
     prove if first < pulses.size { pulses[first..] == earlier[first..] + [pulses[earlier.size]] }
   }
 }
+
+// A track's history grows by cut_at, so this says that the history is what the motor really did:
+// all that was planned before the next call's time, and none of the rest.
+pub proof fn history_is_faithful(planned: [Pulse], now: Duration, time: Duration) {
+  claim rules.pulse_strength_at(rules.cut_at(planned, now), time)
+    == if time < now { rules.pulse_strength_at(planned, time) } else { 0 }
+}

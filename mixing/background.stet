@@ -10,7 +10,7 @@ import ./voice { Voice }
 pub type Background { pub readonly voices: List<Voice> }
 
 pub fn Background.of(take voices: List<Voice>) -> Background {
-  claim result.voices.size == old voices.size
+  claim is_permutation(result.voices, old voices)
   claim every request: Request {
     rules.times_held(result.voices, request) == rules.times_held(old voices, request)
   }

@@ -105,6 +105,7 @@ spec fn Mixer.is_replanned(
     and @track.is_played_by(schedule.changes)
     and schedule.plays == @voices().map(voice => voice.as_play())
     and (every play in schedule.plays { rules.starts_in_time(play.request, play.start) })
+    and (every voice in @voices() { voice.is_texture() or rules.keeps_rhythm(@track, voice) })
     // Whatever was unfinished or is asked for is either played or omitted, and nothing else is.
     and (every request: Request {
       rules.times_played(schedule.plays, request) + rules.times_omitted(schedule.omissions, request)
@@ -139,6 +140,14 @@ fn Mixer.replan(edit self, events: [Event], now: Duration) -> Schedule {
 
 fn Mixer.voices(self) -> List<Voice> { @foreground + @background.voices }
 
+// Whether each tick and alert so far is played as it should be, and ends before anything can
+// follow.
+spec fn Mixer.is_foreground_sound(self) -> Bool {
+  (@foreground.size > 0 or @track.pulses.is_empty()) and every voice in @foreground {
+    voice.end() <= @planned.free_at and rules.keeps_rhythm(@track, voice)
+  }
+}
+
 // Moves on to the given time and clears the plan. Returns the voices that haven't ended.
 fn Mixer.advance(edit self, now: Duration) -> List<Voice> {
   claim @track.carries_on(old @track, now) and @track.pulses.is_empty() and @foreground.is_empty()
@@ -161,6 +170,8 @@ fn Mixer.advance(edit self, now: Duration) -> List<Voice> {
 
 // Plans ticks and alerts in the order given, and returns those that are left out.
 fn Mixer.place_all(edit self, voices: [Voice]) -> List<Omission> {
+  proved require @is_foreground_sound()
+  claim @is_foreground_sound()
   claim @track.extends(old @track, @track.now) and identical(@background, old @background)
   claim if @foreground.is_empty() { identical(self, old self) }
   claim @foreground.size <= old @foreground.size + voices.size
@@ -171,6 +182,7 @@ fn Mixer.place_all(edit self, voices: [Voice]) -> List<Omission> {
 
   var omissions = List<Omission>()
   for index, voice in voices {
+    invariant @is_foreground_sound()
     invariant @track.extends(old @track, @track.now) and identical(@background, old @background)
     invariant if @foreground.is_empty() { identical(self, old self) }
     invariant @foreground.size <= old @foreground.size + index
@@ -187,6 +199,8 @@ fn Mixer.place_all(edit self, voices: [Voice]) -> List<Omission> {
 
 // Plans a tick or an alert after those that have been planned, or says why it can't be.
 fn Mixer.place(edit self, take voice: Voice) -> Omission? {
+  proved require @is_foreground_sound()
+  claim @is_foreground_sound()
   claim @track.extends(old @track, @track.now) and identical(@background, old @background)
   claim if result is some(omission) {
     omission.request == (old voice).request and identical(self, old self)
@@ -238,13 +252,33 @@ fn plays_of(voices: [Voice]) -> List<Play> {
 
 // Adds what's left of a tick or an alert to the track.
 fn play_in_full(edit track: Track, voice: Voice, background: Background, share: Percent) {
-  claim track.extends(old track, track.now)
+  proved require every time: Duration { time < voice.start or track.strength_at(time) == 0 }
+  claim track.extends(old track, voice.start) and rules.keeps_rhythm(track, voice)
 
   limit = run_limit(voice.request.pattern, track.motor)
-  for pulse in voice.shape.pulses {
+  for index, pulse in voice.shape.pulses {
+    invariant track.extends(old track, voice.start)
+    invariant every time: Duration {
+      if time >= max(voice.start, track.now) {
+        (track.strength_at(time) > 0)
+          == rules.has_pulse_at(voice.shape.pulses[..index], voice.start, time)
+      }
+    }
+
     var from = max(voice.start + pulse.from, track.now)
     until = voice.start + pulse.until
+    spec before = track
+    spec first = from
     while from < until {
+      invariant first <= from <= max(first, until) and track.extends(before, first)
+      invariant every time: Duration {
+        if first <= time < from {
+          track.strength_at(time) > 0
+        } else {
+          track.strength_at(time) == before.strength_at(time)
+        }
+      }
+
       part = background.blend(Pulse { ..pulse, from, until }, share)
       from = track.run(part, limit)
       if from != part.until {

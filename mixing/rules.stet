@@ -2,7 +2,7 @@
 // logic with the code that it judges.
 import ./motor { Motor }
 import ./schedule { Event, Omission, Play, Request }
-import ./track { Change, Pulse }
+import ./track { Change, Pulse, Track }
 import ./voice { Voice }
 
 // The strength at which a motor that follows these changes runs at the given time.
@@ -90,4 +90,19 @@ pub spec fn times_played(plays: [Play], request: Request) -> Int {
 
 pub spec fn times_omitted(omissions: [Omission], request: Request) -> Int {
   omissions.count(omission => omission.request == request)
+}
+
+// Whether one of these pulses, which count from start, covers the given time.
+pub spec fn has_pulse_at(pulses: [Pulse], start: Duration, time: Duration) -> Bool {
+  any pulse in pulses { start + pulse.from <= time < start + pulse.until }
+}
+
+// Whether, for what's left of a tick or an alert, the motor is on in its pulses and off in its
+// gaps.
+pub spec fn keeps_rhythm(track: Track, voice: Voice) -> Bool {
+  every time: Duration {
+    if max(voice.start, track.now) <= time < voice.end() {
+      (track.strength_at(time) > 0) == has_pulse_at(voice.shape.pulses, voice.start, time)
+    }
+  }
 }

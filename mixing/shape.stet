@@ -7,6 +7,7 @@ const forever = Duration.from_ms(Int.max_value())
 
 // An adapted pattern. Its times count from its start, and it's silent between its pulses.
 pub type Shape { pub readonly pulses: List<Pulse> = [], pub readonly length: Duration = 0s }
+  claim @length >= 0s and every pulse in @pulses { pulse.from >= 0s }
 
 fn Shape.add(edit self, strength: Percent, length: Duration) {
   require length >= 0s

@@ -119,6 +119,9 @@ pub fn Track.time_left(self, from: Duration, limit: Duration) -> Duration {
 
 // Returns the first time, from earliest on, when the motor can start anew and run for needed.
 pub fn Track.ready_at(self, earliest: Duration, needed: Duration, limit: Duration) -> Duration {
+  claim result >= earliest
+  claim every time: Duration { time < result or @strength_at(time) == 0 }
+
   after_gap = max(earliest, @stops_at() + @motor.min_gap)
   if needed <= @time_left(after_gap, limit) { return after_gap }
   max(after_gap, @stops_at() + @motor.rest)
@@ -129,9 +132,13 @@ pub fn Track.run(edit self, wanted: Pulse, limit: Duration) -> Duration {
   require wanted.from >= max(@now, @stops_at()) and wanted.strength > 0
   claim @now == old @now and @played == old @played and @motor == old @motor
   claim @stops_at() <= result <= max(wanted.from, wanted.until)
+  claim result >= wanted.from
   claim every time: Duration {
-    wanted.from <= time < result
-      or rules.pulse_strength_at(@pulses, time) == rules.pulse_strength_at(old @pulses, time)
+    if wanted.from <= time < result {
+      @strength_at(time) > 0
+    } else {
+      @strength_at(time) == (old self).strength_at(time)
+    }
   }
 
   until = min(wanted.until, wanted.from + @time_left(wanted.from, limit))
