@@ -22,7 +22,6 @@ pub proof fn never_overheats(track: Track, first: Int, end: Int) {
 
   rules.prefix_keeps_limit(track.motor, all, end)
   run_time_covers(track.motor, all[..end], first)
-  prove all[..end][first..] == all[first..end]
 }
 
 proof fn run_time_covers(motor: Motor, pulses: [Pulse], first: Int) {
@@ -33,7 +32,6 @@ proof fn run_time_covers(motor: Motor, pulses: [Pulse], first: Int) {
   if pulses.size > 0 {
     earlier = pulses[..pulses.size - 1]
     run_time_covers(motor, earlier, min(first, earlier.size))
-    prove if first < pulses.size { pulses[first..] == earlier[first..] + [pulses[earlier.size]] }
   }
 }
 

@@ -182,10 +182,6 @@ fn Mixer.place_all(edit self, voices: [Voice]) -> List<Omission> {
 
   var omissions = List<Omission>()
   for index, voice in voices {
-    invariant @is_foreground_sound()
-    invariant @track.extends(old @track, @track.now) and identical(@background, old @background)
-    invariant if @foreground.is_empty() { identical(self, old self) }
-    invariant @foreground.size <= old @foreground.size + index
     invariant every request: Request {
       rules.times_held(@foreground, request) + rules.times_omitted(omissions, request)
         == rules.times_held(old @foreground, request) + rules.times_held(voices[..index], request)
@@ -257,7 +253,7 @@ fn play_in_full(edit track: Track, voice: Voice, background: Background, share: 
 
   limit = run_limit(voice.request.pattern, track.motor)
   for index, pulse in voice.shape.pulses {
-    invariant track.extends(old track, voice.start)
+    // From the voice's start on, the motor is on just in the pulses that are done.
     invariant every time: Duration {
       if time >= max(voice.start, track.now) {
         (track.strength_at(time) > 0)

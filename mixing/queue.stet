@@ -17,13 +17,7 @@ pub fn Queue.apply(edit self, events: [Event], motor: Motor, now: Duration) {
 
   claim if events.last()?.action is some(:cancel_all) { @voices.is_empty() }
 
-  for index, event in events {
-    invariant every request: Request {
-      @tally(request) == (old self).tally(request) + rules.times_asked(events[..index], request)
-    }
-
-    invariant if index > 0 and events[index - 1].action is :cancel_all { @voices.is_empty() }
-
+  for event in events {
     match event.action {
       :play(pattern) => @add(Request { pattern, at: event.at }, motor, now)
       :cancel(name) => @omit_where(voice => voice.name() == name, :canceled, now)

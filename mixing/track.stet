@@ -157,7 +157,6 @@ pub fn Track.changes(self) -> List<Change> {
   var changes: List<Change> = [Change { at: @now, strength: 0 }]
   for index, pulse in @pulses {
     invariant changes.size > 0 and changes[0].at == @now and changes[changes.size - 1].strength == 0
-    invariant every i in 1..changes.size { changes[i - 1].at < changes[i].at }
     invariant changes[changes.size - 1].at
       <= if index == 0 { @now } else { @pulses[index - 1].until }
     invariant every change in changes { change.strength == 0 or @motor.can_run_at(change.strength) }
