@@ -15,4 +15,24 @@
 4. The silent gaps of an alert stay silent for as long as the alert plays.
 5. Canceling everything turns the motor off at once, and nothing that was asked for comes back.
 6. Nothing vanishes: whatever is asked for is played, or I'm told why it wasn't.
-7. Ticks and rumble of lower priority can't crowd out a warning.
+7. Ticks and rumble of lower priority never cut a warning short, and hold it up for one rest at most.
+
+## Other rules
+- An omission is final. A request that was dropped behind an alert doesn't come back if that alert is
+  canceled, and an alert that was interrupted isn't played again.
+- An alert whose `max_delay` is shorter than the motor's `rest` can be dropped while the motor rests.
+- A tick or an alert doesn't start unless the motor can play all of it, and nothing lower is played
+  while it waits.
+- A tick or an alert that needs more running time than the motor has gets rests put into it: in its
+  own gaps if that's enough, and otherwise in the middle of a pulse.
+- Among ticks and alerts of equal priority, the earlier event goes first. Among textures, the one that
+  began last is felt, and renewing one doesn't count as beginning.
+- A texture's priority only counts against other textures. Ticks and alerts always go ahead of it.
+- A texture keeps its place in time while it's paused, so a pause doesn't make it end later. A renewed
+  one lasts for the new request's length from then on, with the new request's steps.
+- A texture that's too fine for an on-off motor becomes a steady pulse at its mean strength.
+- A pulse can be shorter than `min_pulse` only if an event comes while it's playing.
+- A cancel takes effect at the call's `now`, whatever its event's time is.
+- A mixer's time starts at 0. If every time given is a whole number of milliseconds, so is every time
+  in a schedule.
+- A step, a texture, `min_pulse` and `rest` are each from 1 ms to an hour long.
