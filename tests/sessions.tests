@@ -299,3 +299,27 @@ test "a preview is what the same events give one call at a time" (seed: u64) {
     expect strength_at(preview.changes, ms * 1ms) == strength
   }
 }
+
+// A real clock doesn't count in whole milliseconds, and a motor's figures needn't either.
+test "odd microseconds neither stop the mixer nor unsettle its plan" (seed: u64) {
+  var rng = random.new(seed)
+  round = random_motor(edit rng)
+  var mixer = Mixer.new(Motor {
+    ..round,
+    min_pulse: round.min_pulse + rng.below(500) * 1us,
+    min_gap: round.min_gap + rng.below(500) * 1us,
+    max_run: round.max_run + rng.between(500, 999) * 1us,
+    rest: round.rest + rng.below(500) * 1us,
+  })
+
+  var now = 0s
+  for call in random_calls(edit rng) {
+    now = max(now, call.now) + rng.below(1000) * 1us
+    before = mixer.mix(call.events, now)
+    now += rng.below(3000) * 1us
+    after = mixer.mix([], now)
+    expect after.omissions.is_empty()
+    expect after.changes[0].strength == strength_at(before.changes, now)
+    expect after.changes[1..] == before.changes.filter(change => change.at > now)
+  }
+}
