@@ -1,5 +1,6 @@
 // A texture that's asked for again on each frame, judged by what the motor would feel.
-import haptics { Event, Mixer, Motor, Pattern, Step }
+import haptics { Drive, Event, Mixer, Motor, Pattern, Step }
+import random { Rng }
 
 const buzzer = Motor { drive: :on_off, min_pulse: 20ms, min_gap: 30ms, max_run: 10s, rest: 100ms }
 const linear = Motor { drive: :variable, min_pulse: 5ms, min_gap: 10ms, max_run: 10s, rest: 100ms }
@@ -104,4 +105,129 @@ test "a strength that wavers still lets the motor rest" {
   felt = drag(motor, 300, wavering)
   expect are_within(felt.pulses, 20ms) and felt.percent_on >= 24.0
   expect longest_run(felt, motor) <= 400ms
+}
+
+test "a strength that touches 0% or 100% is still felt as its mean" {
+  (lowest, length) = (each(0, 96), each(16ms, 32ms, 50ms, 80ms))
+  order = each([0, 1, 2, 3, 4], [0, 4, 0, 4, 2])
+  felt = drag(Motor { ..buzzer, max_run: 1h }, 3000, k => [Step.on(lowest + order[k % 5], length)])
+  expect (felt.percent_on - F64(lowest + 2)).abs() <= 0.5
+}
+
+test "the share of time on follows the strength while the number of steps changes" {
+  length = each(20ms, 50ms, 70ms, 200ms)
+  felt = drag(buzzer, 300, k => List.filled(1 + k % 3, Step.on(30, length)))
+  expect 27.0 <= felt.percent_on <= 33.0
+  expect are_within(felt.pulses, 20ms, 30ms) and are_within(felt.gaps, 30ms, 80ms)
+}
+
+test "steps that are now and then too fine for the motor still make one rhythm" {
+  felt = drag(buzzer, 300, k => [Step.on(60, (29 + k % 3) * 1ms), Step.off((29 + k % 3) * 1ms)])
+  expect are_within(felt.pulses, 20ms, 31ms) and are_within(felt.gaps, 30ms, 47ms)
+}
+
+// The rest draw their motors, steps and paces at random. Most of them take what's right from how
+// the same steps play when they never change.
+
+fn random_motor(edit rng: Rng, drive: Drive) -> Motor {
+  (min_pulse, min_gap) = (rng.between(2, 20) * 1ms, rng.between(2, 30) * 1ms)
+  Motor { drive, min_pulse, min_gap, max_run: 1h, rest: 100ms }
+}
+
+// Half of these are like a real clock's, which doesn't count in whole milliseconds.
+fn random_pace(edit rng: Rng) -> Duration {
+  if rng.chance(0.5) { rng.between(1, 40) * 1ms } else { rng.between(500, 40_000) * 1us }
+}
+
+fn unchanging(motor: Motor, steps: [Step], length: Duration) -> Drag {
+  felt_until([Event.play(Pattern.texture("drag", steps, length + 1s), 0s)], motor, length)
+}
+
+// Whether each length is among the examples, or between two, give or take a millisecond's rounding.
+fn are_like(lengths: [Duration], examples: [Duration]) -> Bool {
+  are_within(lengths, (examples.min() else 0s) - 1ms, (examples.max() else 0s) + 1ms)
+}
+
+test "each pulse and gap keeps its turn and its length while the steps waver" (seed: u64) {
+  var rng = random.new(seed)
+  (motor, pace) = (random_motor(edit rng, :variable), random_pace(edit rng))
+  count = rng.between(1, 3)
+  pulses = List.filled_by(count, _ => motor.min_pulse + rng.below(40) * 1ms)
+  gaps = List.filled_by(count, _ => motor.min_gap + rng.below(40) * 1ms)
+  frames = List.filled_by(3s / pace, _ => {
+    var steps = List<Step>()
+    for i in 0..count {
+      steps.push(Step.on(rng.between(58, 62), pulses[i] + rng.below(3) * 1ms))
+      steps.push(Step.off(gaps[i] + rng.below(3) * 1ms))
+    }
+
+    steps
+  })
+
+  felt = drag(motor, frames.size, k => frames[k], pace)
+  expect felt.gaps.size >= 20
+  if pace == pace.round_down(1ms) {
+    expect (felt.pulses + felt.gaps).all(length => length == length.round_down(1ms))
+  }
+
+  for i, pulse in felt.pulses { expect -1ms <= pulse - pulses[i % count] <= 3ms }
+  for i, gap in felt.gaps { expect -1ms <= gap - gaps[i % count] <= 3ms }
+}
+
+test "an on-off motor plays a wavering strength like the strengths that it's between" (seed: u64) {
+  var rng = random.new(seed)
+  (motor, pace) = (random_motor(edit rng, :on_off), random_pace(edit rng))
+  (lowest, length) = (rng.between(1, 95), rng.between(1, each(60, 1000)) * 1ms)
+  choices: List<List<Step>> = List.filled_by(5, i => [Step.on(lowest + i, length)])
+  examples = choices.map(steps => unchanging(motor, steps, 7s))
+
+  felt = drag(motor, 7s / pace, _ => choices[rng.below(5)], pace)
+  expect are_like(felt.pulses, examples.flat_map(example => example.pulses))
+  expect are_like(felt.gaps, examples.flat_map(example => example.gaps))
+  expect examples.any(example => example.percent_on <= felt.percent_on + 1.0)
+  expect examples.any(example => example.percent_on >= felt.percent_on - 1.0)
+}
+
+test "bursts keep their beat on an on-off motor while their strength wavers" (seed: u64) {
+  var rng = random.new(seed)
+  pace = random_pace(edit rng)
+  (lowest, length) = (rng.between(20, 70), rng.between(50, 600) * 1ms)
+  felt =
+    drag(buzzer, 12s / pace, _ => [Step.on(lowest + rng.below(5), length), Step.off(400ms)], pace)
+
+  beats = felt.starts.filter(start => not felt.starts.any(other => 0s < start - other < 300ms))
+  beat = length + 400ms
+  expect beats.size >= 12
+  for i in 1..beats.size {
+    expect (beats[i] - beats[i - 1] - beat).abs() <= beat * 3 / 100
+  }
+}
+
+test "a large change is felt within a shortest gap and one round of the new steps" (seed: u64) {
+  var rng = random.new(seed)
+  motor = random_motor(edit rng, each(Drive.all))
+  slow = List.filled_by(rng.between(1, 3), _ => Step {
+    strength: [0, 1, 50, 99, 100][rng.below(5)],
+    length: rng.between(1, 3000) * 1ms,
+  })
+
+  quick: List<Step> = [Step.on(100, rng.between(20, 50) * 1ms), Step.off(rng.between(30, 50) * 1ms)]
+  frame = rng.between(1, 200)
+
+  felt = drag(motor, frame + 30, k => if k < frame { slow } else { quick })
+  first = felt.starts.find_where(start => start >= 16ms * frame) else panic("it's never felt")
+  expect felt.starts[first] <= 16ms * frame + motor.min_gap + quick[0].length + quick[1].length
+  expect are_within(felt.pulses[first + 1..], quick[0].length, quick[0].length)
+  expect are_within(felt.gaps[first + 1..], quick[1].length, quick[1].length)
+}
+
+test "renewing with the same steps is the same as one long request" (seed: u64) {
+  var rng = random.new(seed)
+  (motor, pace) = (random_motor(edit rng, each(Drive.all)), random_pace(edit rng))
+  steps = List.filled_by(rng.between(1, 4), _ => Step {
+    strength: rng.below(2) * rng.between(1, 100),
+    length: rng.between(1000, 90_000) * 1us,
+  })
+
+  expect drag(motor, 100, _ => steps, pace) == unchanging(motor, steps, pace * 100)
 }
