@@ -17,7 +17,7 @@ pub fn Background.of(take voices: List<Voice>) -> Background {
 
   // Among equals the newest leads. The name settles a tie, so that a renewal can't change the
   // order.
-  voices.sort_by(voice => (-i128(voice.priority()), -voice.loop_origin, voice.name()))
+  voices.sort_by(voice => (-i128(voice.priority()), -voice.began, voice.name()))
   Background { voices }
 }
 

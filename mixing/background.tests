@@ -1,7 +1,7 @@
 import ./mixer { Mixer }
 import ./motor { Motor }
 import ./pattern { Pattern, Step }
-import ./samples { click, crisp, reasons, show, warning }
+import ./samples { buzzer, click, crisp, reasons, show, warning }
 import ./schedule { Event, Schedule }
 
 const rumble = Pattern.texture("rumble", [Step.on(40, 10ms)], 400ms)
@@ -91,4 +91,45 @@ test "a texture that takes over in the middle of a pulse may leave it short" {
   brief = Pattern.texture("brief", [Step.on(60, 5ms)], 2ms, priority: 2)
   hush = Pattern.texture("hush", [Step.off(5ms)], 1s, priority: 1)
   expect show(mixer.play([brief, hush], 1ms).changes) == "1:60 3:0"
+}
+
+fn ridges_of(steps: [Step]) -> Pattern { Pattern { ..ridges, steps } }
+
+test "other steps go on from the same step, and as far through it" {
+  var mixer = Mixer.new(crisp)
+  _ = mixer.play([ridges], 0ms)
+  schedule = mixer.play([ridges_of([Step.on(70, 40ms), Step.off(5ms)])], 35ms)
+  expect show(schedule.changes) == "35:70 65:0 70:70 110:0"
+}
+
+test "another number of steps goes on in the pulse or gap that's nearest to the same place" {
+  twice = ridges_of([Step.on(70, 8ms), Step.off(20ms), Step.on(90, 8ms), Step.off(20ms)])
+  (now, start) = each((5ms, "5:70 11:0 31:90 "), (15ms, "15:90 17:0 37:70 "), (25ms, "25:0 35:70 "))
+  var mixer = Mixer.new(crisp)
+  _ = mixer.play([ridges], 0ms)
+  expect show(mixer.play([twice], now).changes).starts_with(start)
+}
+
+test "changing a texture's steps doesn't make it the newer one" {
+  var mixer = Mixer.new(crisp)
+  _ = mixer.play([ridges], 0ms)
+  _ = mixer.play([rumble], 1ms)
+  expect show(mixer.play([ridges_of([Step.on(90, 7ms)])], 12ms).changes) == "12:40 401:0"
+}
+
+test "changes that undo each other in one call lose no time" {
+  var mixer = Mixer.new(crisp)
+  _ = mixer.play([ridges], 0ms)
+  other = ridges_of([Step.on(60, 40ms), Step.off(10ms)])
+  expect show(mixer.play([other, ridges, other, ridges], 7ms).changes)
+    .starts_with("7:60 20:0 30:60 ")
+}
+
+test "a silent stretch stops an on-off motor's rhythm until the strength comes back" {
+  var mixer = Mixer.new(buzzer)
+  faint = Pattern.texture("drag", [Step.on(25, 50ms)], 200ms)
+  _ = mixer.play([faint], 0ms)
+  (stop, next) = each((15ms, 160), (50ms, 130))
+  _ = mixer.play([Pattern { ..faint, steps: [Step.off(50ms)] }], stop)
+  expect show(mixer.play([faint], 100ms).changes).starts_with("100:0 {next}:100 ")
 }

@@ -5,8 +5,19 @@ import ./track { Pulse }
 
 const forever = Duration.from_ms(Int.max_value())
 
+// A stretch of a shape.
+pub data Span { from: Duration, until: Duration }
+
+pub fn Span.length(self) -> Duration { @until - @from }
+
 // An adapted pattern. Its times count from its start, and it's silent between its pulses.
-pub type Shape { pub readonly pulses: List<Pulse> = [], pub readonly length: Duration = 0s }
+pub type Shape {
+  pub readonly pulses: List<Pulse> = [],
+  pub readonly length: Duration = 0s,
+
+  // Where each of a texture's steps starts. Steps that are played at their mean count as one.
+  step_starts: List<Duration> = [],
+}
   claim @length >= 0s and every pulse in @pulses { pulse.from >= 0s }
 
 fn Shape.add(edit self, strength: Percent, length: Duration) {
@@ -15,6 +26,15 @@ fn Shape.add(edit self, strength: Percent, length: Duration) {
   from = @length
   @length += length
   if strength > 0 { @pulses.push(Pulse { from, until: @length, strength }) }
+}
+
+// Notes where these steps start, just before they're added. Any stretching goes to the last one.
+fn Shape.mark_steps(edit self, steps: [Step]) {
+  var start = @length
+  for step in steps {
+    @step_starts.push(start)
+    start += step.length
+  }
 }
 
 // Returns how long the shape has been silent at its end.
@@ -40,6 +60,41 @@ pub fn Shape.part_at(self, offset: Duration) -> Pulse {
   Pulse { ..next, from: offset }
 }
 
+pub fn Shape.whole(self) -> Span { Span { from: 0s, until: @length } }
+
+pub fn Shape.step_count(self) -> Int { @step_starts.size }
+
+pub fn Shape.step(self, index: Int) -> Span {
+  Span { from: @step_starts[index], until: @step_starts.get(index + 1) else @length }
+}
+
+pub fn Shape.step_index_at(self, offset: Duration) -> Int {
+  @step_starts.partition_point(start => start <= offset) - 1
+}
+
+// Returns the unbroken stretches of a span in which the motor is on, or those in which it's off.
+pub fn Shape.runs(self, span: Span, is_on: Bool) -> List<Span> {
+  var runs = List<Span>(), from = span.from
+  while from < span.until {
+    part = @part_at(from)
+    until = min(part.until, span.until)
+    if (part.strength > 0) == is_on {
+      if edit runs.last() is some(last) and last.until == from {
+        last.until = until
+      } else {
+        runs.push(Span { from, until })
+      }
+    }
+
+    from = until
+  }
+
+  runs
+}
+
+// Whether it's a single step, in which the motor never changes.
+pub fn Shape.is_steady(self) -> Bool { @step_count() == 1 and @part_at(0s).until == @length }
+
 // Returns how long this pattern may run the motor between two rests.
 pub fn run_limit(pattern: Pattern, motor: Motor) -> Duration {
   if pattern.kind is :alert { motor.max_run } else { motor.max_run - motor.alert_reserve }
@@ -54,6 +109,7 @@ pub fn adapt(pattern: Pattern, motor: Motor) -> Shape {
   // A texture's rests depend on what else has been played, so they're left until it's played.
   limit = if pattern.kind is :texture(_) { forever } else { run_limit(pattern, motor) }
   for steps in pattern.steps.chunks_by(step => step.strength > 0) {
+    if pattern.kind is :texture(_) { shape.mark_steps(steps) }
     if steps[0].strength == 0 {
       shape.add(0, max(length_of(steps), motor.min_gap))
       if shape.last_gap() >= motor.rest { run_time = 0s }
@@ -101,9 +157,11 @@ fn Shape.add_burst(edit self, steps: [Step], motor: Motor, limit: Duration) -> D
 fn pulsed(steps: [Step], motor: Motor) -> Shape {
   var shape = Shape {}
   if can_keep_rhythm(steps, motor) {
+    shape.mark_steps(steps)
     for step in steps { shape.add_cycles(step.strength, step.length, motor) }
   } else {
     strength = mean_strength(steps)
+    shape.step_starts.push(0s)
     shape.add_cycles(strength, shortest_cycle(strength, motor), motor)
   }
 

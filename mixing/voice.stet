@@ -1,5 +1,6 @@
 // A request that the mixer has accepted, from then until it ends or is omitted.
 import ./motor { Motor }
+import ./playhead { Playhead }
 import ./rules
 import ./schedule { Omission, Play, Reason, Request }
 import ./shape { Shape, adapt }
@@ -10,15 +11,17 @@ pub type Voice {
   pub readonly shape: Shape,
   pub readonly start: Duration,
 
-  // When a texture's steps began to repeat, which is before its start if it renews another.
-  pub readonly loop_origin: Duration,
+  // When a texture began, which is before its start if it renews another.
+  pub readonly began: Duration,
+  playhead: Playhead,
 }
   claim rules.starts_in_time(@request, @start)
 
 // Returns none if it's too late to play the request.
 pub fn Voice.accept(request: Request, motor: Motor, now: Duration) -> Voice? {
   if not allows_start(request, now) { return none }
-  Voice { request, shape: adapt(request.pattern, motor), start: now, loop_origin: now }
+  shape = adapt(request.pattern, motor)
+  Voice { request, shape, start: now, began: now, playhead: Playhead.new(now) }
 }
 
 // Moves the start, unless the request can't wait that long. Returns whether it did.
@@ -28,7 +31,14 @@ pub fn Voice.move_to(edit self, start: Duration) -> Bool {
   true
 }
 
-pub fn Voice.carry_on_from(edit self, earlier: Voice) { @loop_origin = earlier.loop_origin }
+// Takes up a texture where the request that this one renews has got to.
+pub fn Voice.carry_on_from(edit self, earlier: Voice) {
+  @began = earlier.began
+  @playhead = earlier.playhead
+  if @request.pattern.steps == earlier.request.pattern.steps { return }
+
+  @playhead = earlier.playhead.carried_over(earlier.shape, @shape, @start)
+}
 
 fn allows_start(request: Request, start: Duration) -> Bool {
   request.at <= start <= request.at + request.pattern.max_delay
@@ -46,9 +56,8 @@ pub fn Voice.end(self) -> Duration {
 
 // Returns the pulse or the silence that a texture has from this time on.
 pub fn Voice.loop_at(self, time: Duration) -> Pulse {
-  elapsed = time - @loop_origin
-  part = @shape.part_at(elapsed - elapsed.round_down(@shape.length))
-  Pulse { ..part, from: time, until: min(time + (part.until - part.from), @end()) }
+  part = @playhead.part_at(@shape, time)
+  Pulse { ..part, until: min(part.until, @end()) }
 }
 
 // A voice that's due exactly now hasn't started, since a new schedule replaces that instant too.

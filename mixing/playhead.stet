@@ -1,0 +1,93 @@
+// Where a texture has got to in its repeating shape, and where it goes on if its steps change.
+import ./shape { Shape, Span }
+import ./track { Pulse }
+
+pub type Playhead {
+  // The shape repeats from this time on, beginning at this offset within it.
+  since: Duration,
+  offset: Duration = 0s,
+
+  // What was rounded off the offset to keep to whole milliseconds. It's given back at the next
+  // change, so that frequent changes don't slow the texture.
+  remainder: Duration = 0s,
+
+  // How far the offset is behind the steps' beat, for the sake of whole pulses and gaps. It's made
+  // up at later changes.
+  lag: Duration = 0s,
+}
+
+pub fn Playhead.new(now: Duration) -> Playhead { Playhead { since: now } }
+
+// Returns the pulse or the silence from this time on.
+pub fn Playhead.part_at(self, shape: Shape, time: Duration) -> Pulse {
+  part = shape.part_at(wrap(@offset + (time - @since), shape))
+  Pulse { ..part, from: time, until: time + (part.until - part.from) }
+}
+
+// Returns the playhead that goes on in the later shape from where this one is in the earlier.
+pub fn Playhead.carried_over(self, earlier: Shape, later: Shape, now: Duration) -> Playhead {
+  // A steady shape is one endless pulse or gap, so time gets no further through it.
+  elapsed = if earlier.is_steady() { 0s } else { now - @since }
+  played = wrap(@offset + elapsed, earlier)
+
+  // Times that have been whole milliseconds so far have to stay so.
+  is_whole = played == played.round_down(1ms)
+  offset = if is_whole { wrap(played + @remainder, earlier) } else { played }
+
+  // If the steps don't pair up, all of them count as one, and there's no beat to keep.
+  are_paired = earlier.step_count() == later.step_count()
+  index = earlier.step_index_at(offset)
+  old_step = if are_paired { earlier.step(index) } else { earlier.whole() }
+  new_step = if are_paired { later.step(index) } else { later.whole() }
+  lag = if are_paired { @lag } else { 0s }
+  on_beat = rescale(offset, old_step, new_step) + lag
+
+  (run, exact) = Place.of(earlier, old_step, offset).counterpart(later, new_step, on_beat)
+  rounded = if is_whole { run.from + (exact - run.from).round_down(1ms) } else { exact }
+
+  // A lag of more than a step is given up, since making it up would skip steps.
+  most_lag = if are_paired { new_step.length() } else { 0s }
+  Playhead {
+    since: now,
+    offset: rounded,
+    remainder: exact - rounded,
+    lag: (on_beat - exact).clamp(-most_lag, most_lag),
+  }
+}
+
+// An offset in a shape, with the step that it's in, and the pulse or the gap of that step.
+type Place { offset: Duration, step: Span, run: Span, is_on: Bool }
+
+fn Place.of(shape: Shape, step: Span, offset: Duration) -> Place {
+  is_on = shape.part_at(offset).strength > 0
+  run = shape.runs(step, is_on).first_where(each => offset < each.until)
+    else panic("the offset is within its step")
+  Place { offset, step, run, is_on }
+}
+
+// Returns the pulse or the gap to go on in within a step of another shape, and the offset in that
+// shape. It's as far through a pulse or a gap as this place is, and as near the beat as can be.
+fn Place.counterpart(self, shape: Shape, step: Span, on_beat: Duration) -> (Span, Duration) {
+  runs = shape.runs(step, @is_on)
+  beat = (step, on_beat.clamp(step.from, step.until))
+
+  // A step may have turned solid or silent. If that's endless, it has only just begun.
+  nearest = runs.min_by(run => (rescale(@offset, @run, run) - on_beat).abs())
+    else return if shape.is_steady() { (step, 0s) } else { beat }
+
+  // A step that's a single pulse or gap in both shapes can make up a lag. It has to have begun, or
+  // what's left of a pulse could be too short to start.
+  if @run == @step and nearest == step and @offset - @step.from >= 1ms { return beat }
+
+  (nearest, rescale(@offset, @run, nearest))
+}
+
+fn wrap(offset: Duration, shape: Shape) -> Duration { offset - offset.round_down(shape.length) }
+
+// Returns the offset that's as far through the later span as this one is through the earlier.
+fn rescale(offset: Duration, earlier: Span, later: Span) -> Duration {
+  done = (offset - earlier.from).micros()
+  micros = later.length().micros().mul_div(done, earlier.length().micros(), :floor)
+    else panic("the offset is within its span")
+  later.from + micros * 1us
+}
