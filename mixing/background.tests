@@ -133,3 +133,31 @@ test "a silent stretch stops an on-off motor's rhythm until the strength comes b
   _ = mixer.play([Pattern { ..faint, steps: [Step.off(50ms)] }], stop)
   expect show(mixer.play([faint], 100ms).changes).starts_with("100:0 {next}:100 ")
 }
+
+test "a pulse that has begun is finished, unless the new request ends first" {
+  (length, changes) = each((80ms, "1:60 5:0"), (2ms, "1:60 3:0"))
+  var mixer = Mixer.new(crisp)
+  _ = mixer.play([ridges], 0ms)
+  silence = Pattern.texture("ridges", [Step.off(10ms)], length)
+  expect show(mixer.play([silence], 1ms).changes) == changes
+  expect show(mixer.play([], 1ms).changes) == changes
+  expect show(mixer.mix([Event.cancel("ridges", 2ms)], 2ms).changes) == "2:0"
+}
+
+test "the next pulse waits for a gap that's cut short, and isn't lost" {
+  var mixer = Mixer.new(crisp)
+  _ = mixer.play([ridges_of([Step.on(60, 5ms), Step.on(60, 100ms)])], 0ms)
+  schedule = mixer.play([ridges_of([Step.on(60, 5ms), Step.off(10ms)])], 75ms)
+  expect show(schedule.changes).starts_with("75:0 80:60 85:0 95:60 ")
+
+  // Nor is it lost by making up for the wait just as it starts.
+  renewed = mixer.play([ridges_of([Step.on(70, 5ms), Step.off(10ms)])], 80ms)
+  expect show(renewed.changes).starts_with("80:70 85:0 ")
+}
+
+test "a gap that has begun is finished before the next pulse, which is whole" {
+  var mixer = Mixer.new(crisp)
+  _ = mixer.play([ridges_of([Step.on(60, 5ms), Step.off(1ms), Step.off(9ms)])], 0ms)
+  schedule = mixer.play([ridges_of([Step.on(60, 5ms), Step.off(9ms), Step.off(1ms)])], 6ms)
+  expect show(schedule.changes).starts_with("6:0 10:60 15:0 25:60 ")
+}
