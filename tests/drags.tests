@@ -231,3 +231,41 @@ test "renewing with the same steps is the same as one long request" (seed: u64) 
 
   expect drag(motor, 100, _ => steps, pace) == unchanging(motor, steps, pace * 100)
 }
+
+fn random_steps(edit rng: Rng) -> List<Step> {
+  List.filled_by(rng.between(1, 3), _ => Step {
+    strength: [0, 100, rng.between(1, 99)][rng.below(3)],
+    length: rng.between(1, [5, 40, 300][rng.below(3)]) * 1ms,
+  })
+}
+
+test "no renewal leaves a pulse or a gap too short, or overworks the motor" (seed: u64) {
+  var rng = random.new(seed)
+  motor = Motor { ..random_motor(edit rng, each(Drive.all)), max_run: rng.between(20, 400) * 1ms }
+  unit = each(1ms, 333us)
+
+  // Renewals come at any pace, even several at once, and may be too short to last until the next.
+  // Only such an end, or other feedback, is an excuse for a short pulse.
+  var events = List<Event>(), excuses = List<Duration>(), now = 0s, steps = random_steps(edit rng)
+  for _ in 0..200 {
+    if rng.chance(0.7) { steps = random_steps(edit rng) }
+    length = rng.between(1, if rng.chance(0.1) { 20 } else { 200 }) * 1ms
+    events.push(Event.play(Pattern.texture("drag", steps, length), now))
+    if rng.chance(0.03) {
+      rumble = Pattern.texture("rumble", random_steps(edit rng), 90ms, priority: rng.between(-1, 1))
+      events.push(Event.play(if rng.chance(0.5) { rumble } else { Pattern.click("click") }, now))
+      excuses.push(now)
+    }
+
+    pace = rng.below(3) * rng.below(15) * unit
+    if length <= pace { excuses.extend([now + length, now + pace]) }
+    now += pace
+  }
+
+  felt = felt_until(events, motor, now)
+  expect are_within(felt.gaps, motor.min_gap)
+  expect longest_run(felt, motor) <= motor.max_run
+  for i, pulse in felt.pulses {
+    expect pulse >= motor.min_pulse or excuses.any(at => 0s < at - felt.starts[i] <= pulse)
+  }
+}
