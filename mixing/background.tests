@@ -161,3 +161,21 @@ test "a gap that has begun is finished before the next pulse, which is whole" {
   schedule = mixer.play([ridges_of([Step.on(60, 5ms), Step.off(9ms), Step.off(1ms)])], 6ms)
   expect show(schedule.changes).starts_with("6:0 10:60 15:0 25:60 ")
 }
+
+test "a texture that isn't felt doesn't wait for what the motor is playing" {
+  above = each(
+    Pattern { ..rumble, kind: :texture(10ms), priority: 1 },
+    Pattern { ..click, steps: [Step.on(80, 5ms)] },
+  )
+  var mixer = Mixer.new(crisp, texture_share: 0)
+  _ = mixer.play([above, ridges_of([Step.on(60, 20ms), Step.off(20ms)])], 0ms)
+  schedule = mixer.play([ridges_of([Step.off(20ms), Step.on(60, 20ms)])], 1ms)
+  expect show(schedule.changes).contains(" 20:60 40:0 ")
+}
+
+test "a texture that changes during a rest keeps its place" {
+  var mixer = Mixer.new(Motor { ..crisp, max_run: 10ms, rest: 15ms })
+  _ = mixer.play([ridges], 0ms)
+  schedule = mixer.play([ridges_of([Step.on(70, 20ms), Step.off(10ms)])], 11ms)
+  expect show(schedule.changes).starts_with("11:0 30:70 ")
+}

@@ -119,8 +119,9 @@ spec fn Mixer.is_replanned(
 fn Mixer.replan(edit self, events: [Event], now: Duration) -> Schedule {
   claim @is_replanned(old self, events, now, result)
 
-  var queue = Queue { voices: @advance(now) }
-  queue.apply(events, @track.motor, now)
+  voices = @advance(now)
+  var queue = Queue { felt: @felt_texture(voices), voices }
+  queue.apply(events, @track, now)
   queue.sort(now)
 
   // The textures have to be known first, since they're blended into the ticks and alerts.
@@ -136,6 +137,12 @@ fn Mixer.replan(edit self, events: [Event], now: Duration) -> Schedule {
 
   omissions = queue.omissions + dropped
   Schedule { changes: @track.changes(), plays: plays_of(@voices()), pauses, omissions }
+}
+
+// Returns the name of the texture that has the motor, given the voices that advance returned.
+fn Mixer.felt_texture(self, voices: [Voice]) -> Text? {
+  if @played.free_at > @track.now { return none }
+  voices.first_where(voice => voice.is_texture())?.name()
 }
 
 fn Mixer.voices(self) -> List<Voice> { @foreground + @background.voices }

@@ -1,11 +1,15 @@
 // Where a texture has got to in its repeating shape, and where it goes on if its steps change.
+import ./motor { Percent }
 import ./shape { Shape, Span }
-import ./track { Pulse }
+import ./track { Pulse, Track }
 
 pub type Playhead {
   // The shape repeats from this time on, beginning at this offset within it.
   since: Duration,
   offset: Duration = 0s,
+
+  // Before then, the motor finishes this pulse and is off for any time that's left.
+  held: Pulse? = none,
 
   // What was rounded off the offset to keep to whole milliseconds. It's given back at the next
   // change, so that frequent changes don't slow the texture.
@@ -20,6 +24,9 @@ pub fn Playhead.new(now: Duration) -> Playhead { Playhead { since: now } }
 
 // Returns the pulse or the silence from this time on.
 pub fn Playhead.part_at(self, shape: Shape, time: Duration) -> Pulse {
+  if @held is some(pulse) and time < pulse.until { return Pulse { ..pulse, from: time } }
+  if time < @since { return Pulse { from: time, until: @since, strength: 0 } }
+
   part = shape.part_at(wrap(@offset + (time - @since), shape))
   Pulse { ..part, from: time, until: time + (part.until - part.from) }
 }
@@ -27,7 +34,7 @@ pub fn Playhead.part_at(self, shape: Shape, time: Duration) -> Pulse {
 // Returns the playhead that goes on in the later shape from where this one is in the earlier.
 pub fn Playhead.carried_over(self, earlier: Shape, later: Shape, now: Duration) -> Playhead {
   // A steady shape is one endless pulse or gap, so time gets no further through it.
-  elapsed = if earlier.is_steady() { 0s } else { now - @since }
+  elapsed = if earlier.is_steady() { 0s } else { max(now - @since, 0s) }
   played = wrap(@offset + elapsed, earlier)
 
   // Times that have been whole milliseconds so far have to stay so.
@@ -39,7 +46,9 @@ pub fn Playhead.carried_over(self, earlier: Shape, later: Shape, now: Duration) 
   index = earlier.step_index_at(offset)
   old_step = if are_paired { earlier.step(index) } else { earlier.whole() }
   new_step = if are_paired { later.step(index) } else { later.whole() }
-  lag = if are_paired { @lag } else { 0s }
+
+  // The lag includes a wait for the motor, of which a part may not have happened.
+  lag = if are_paired { @lag - max(@since - now, 0s) } else { 0s }
   on_beat = rescale(offset, old_step, new_step) + lag
 
   (run, exact) = Place.of(earlier, old_step, offset).counterpart(later, new_step, on_beat)
@@ -53,6 +62,36 @@ pub fn Playhead.carried_over(self, earlier: Shape, later: Shape, now: Duration) 
     remainder: exact - rounded,
     lag: (on_beat - exact).clamp(-most_lag, most_lag),
   }
+}
+
+// Delays a shape that has just been carried over, so that it leaves no pulse or gap too short.
+// The track has no plan yet, and strength is what the earlier shape would be playing now.
+pub fn Playhead.wait_for_motor(edit self, shape: Shape, track: Track, strength: Percent) {
+  motor = track.motor
+  if track.stops_at() == track.now {
+    @since += @shortfall(shape, is_on: true, until: track.starts_at() + motor.min_pulse)
+    @held = Pulse { from: track.now, until: @since, strength }
+    if @part_at(shape, @since).strength == 0 {
+      @since += @shortfall(shape, is_on: false, until: @since + motor.min_gap)
+    }
+  } else if strength == 0 {
+    // If the motor were off in a pulse, that would be a pause, in which a texture keeps its place.
+    @since += @shortfall(shape, is_on: false, until: track.stops_at() + motor.min_gap)
+  }
+
+  @lag += @since - track.now
+}
+
+// Returns by how much the shape fails to stay on, or off, until the given time.
+fn Playhead.shortfall(self, shape: Shape, is_on: Bool, until: Duration) -> Duration {
+  var time = @since
+  while time < until {
+    part = @part_at(shape, time)
+    if (part.strength > 0) != is_on { return until - time }
+    time = part.until
+  }
+
+  0s
 }
 
 // An offset in a shape, with the step that it's in, and the pulse or the gap of that step.

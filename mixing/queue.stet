@@ -1,16 +1,22 @@
 // The requests that want the motor, while a call's events are being applied to them.
-import ./motor { Motor }
 import ./rules
 import ./schedule { Event, Omission, Reason, Request }
+import ./track { Track }
 import ./voice { Voice }
 
-pub data Queue { voices: List<Voice>, omissions: List<Omission> = [] }
+pub data Queue {
+  voices: List<Voice>,
+  omissions: List<Omission> = [],
+
+  // The name of the texture that had the motor when the call came, if one did.
+  felt: Text?,
+}
 
 pub spec fn Queue.tally(self, request: Request) -> Int {
   rules.times_held(@voices, request) + rules.times_omitted(@omissions, request)
 }
 
-pub fn Queue.apply(edit self, events: [Event], motor: Motor, now: Duration) {
+pub fn Queue.apply(edit self, events: [Event], track: Track, now: Duration) {
   claim every request: Request {
     @tally(request) == (old self).tally(request) + rules.times_asked(events, request)
   }
@@ -19,26 +25,26 @@ pub fn Queue.apply(edit self, events: [Event], motor: Motor, now: Duration) {
 
   for event in events {
     match event.action {
-      :play(pattern) => @add(Request { pattern, at: event.at }, motor, now)
+      :play(pattern) => @add(Request { pattern, at: event.at }, track, now)
       :cancel(name) => @omit_where(voice => voice.name() == name, :canceled, now)
       :cancel_all => @omit_where(_ => true, :canceled, now)
     }
   }
 }
 
-fn Queue.add(edit self, request: Request, motor: Motor, now: Duration) {
+fn Queue.add(edit self, request: Request, track: Track, now: Duration) {
   claim every other: Request {
     @tally(other) == (old self).tally(other) + if other == request { 1 } else { 0 }
   }
 
-  var voice = Voice.accept(request, motor, now) else {
+  var voice = Voice.accept(request, track.motor, now) else {
     @omissions.push(Omission { request, reason: :too_late, at: now, start: none })
     return
   }
 
   if voice.is_texture()
       and @voices.first_where(each => is_renewed_by(each, voice)) is some(earlier) {
-    voice.carry_on_from(earlier)
+    voice.carry_on_from(earlier, track, is_felt: @felt == earlier.name())
     @omit_where(each => is_renewed_by(each, voice), :renewed, now)
   }
 

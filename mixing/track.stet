@@ -8,8 +8,8 @@ pub data Pulse { from: Duration, until: Duration, strength: Percent }
 // From this time until the next change, the motor runs at this strength. 0 is off.
 pub data Change { at: Duration, strength: Percent }
 
-// When the latest pulse ends, and how long the motor will then have run since it last rested.
-type Gauge { stops_at: Duration, run_time: Duration }
+// When the motor last starts and stops, and how long it will then have run since it last rested.
+type Gauge { starts_at: Duration, stops_at: Duration, run_time: Duration }
 
 fn Gauge.run_time_at(self, motor: Motor, time: Duration) -> Duration {
   if time - @stops_at >= motor.rest { 0s } else { @run_time }
@@ -17,7 +17,8 @@ fn Gauge.run_time_at(self, motor: Motor, time: Duration) -> Duration {
 
 fn Gauge.after(self, motor: Motor, pulse: Pulse) -> Gauge {
   run_time = @run_time_at(motor, pulse.from) + (pulse.until - pulse.from)
-  Gauge { stops_at: pulse.until, run_time }
+  starts_at = if pulse.from == @stops_at { @starts_at } else { pulse.from }
+  Gauge { starts_at, stops_at: pulse.until, run_time }
 }
 
 spec fn Gauge.measures(self, motor: Motor, pulses: [Pulse]) -> Bool {
@@ -46,9 +47,11 @@ pub type Track {
   claim @gauge_now.measures(@motor, @played) and @gauge_at_end.measures(@motor, @played + @pulses)
 
 pub fn Track.new(motor: Motor) -> Track {
-  rested = Gauge { stops_at: -motor.rest, run_time: 0s }
+  rested = Gauge { starts_at: -motor.rest, stops_at: -motor.rest, run_time: 0s }
   Track { motor, now: 0s, pulses: [], gauge_now: rested, gauge_at_end: rested }
 }
+
+pub fn Track.starts_at(self) -> Duration { @gauge_at_end.starts_at }
 
 pub fn Track.stops_at(self) -> Duration { @gauge_at_end.stops_at }
 

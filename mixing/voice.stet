@@ -4,7 +4,7 @@ import ./playhead { Playhead }
 import ./rules
 import ./schedule { Omission, Play, Reason, Request }
 import ./shape { Shape, adapt }
-import ./track { Pulse }
+import ./track { Pulse, Track }
 
 pub type Voice {
   pub readonly request: Request,
@@ -31,13 +31,17 @@ pub fn Voice.move_to(edit self, start: Duration) -> Bool {
   true
 }
 
-// Takes up a texture where the request that this one renews has got to.
-pub fn Voice.carry_on_from(edit self, earlier: Voice) {
+// Takes up a texture where the request that this one renews has got to. is_felt says whether the
+// track has been playing that request.
+pub fn Voice.carry_on_from(edit self, earlier: Voice, track: Track, is_felt: Bool) {
   @began = earlier.began
   @playhead = earlier.playhead
   if @request.pattern.steps == earlier.request.pattern.steps { return }
 
   @playhead = earlier.playhead.carried_over(earlier.shape, @shape, @start)
+  if is_felt {
+    @playhead.wait_for_motor(@shape, track, earlier.loop_at(@start).strength)
+  }
 }
 
 fn allows_start(request: Request, start: Duration) -> Bool {

@@ -126,6 +126,14 @@ test "steps that are now and then too fine for the motor still make one rhythm" 
   expect are_within(felt.pulses, 20ms, 31ms) and are_within(felt.gaps, 30ms, 47ms)
 }
 
+test "a step that wavers between faint and silent keeps the beat" {
+  (motor, pace) = (Motor { ..linear, min_gap: each(10ms, 30ms) }, each(1ms, 16ms))
+  felt =
+    drag(motor, 4s / pace, k => [Step.on(k % 2, 100ms), Step.on(60, 50ms), Step.off(100ms)], pace)
+  rests = felt.gaps.filter(gap => gap >= 60ms)
+  expect 15 <= rests.size <= 16
+}
+
 // The rest draw their motors, steps and paces at random. Most of them take what's right from how
 // the same steps play when they never change.
 
