@@ -14,10 +14,16 @@ data Drag {
   percent_on: F64 = 0.0,
 }
 
-// Asks for a texture of 100 ms on each frame.
-fn drag(motor: Motor, frames: Int, steps_at: fn(Int) -> List<Step>, pace: Duration = 16ms) -> Drag {
+// Asks for a texture of the given length on each frame.
+fn drag(
+  motor: Motor,
+  frames: Int,
+  steps_at: fn(Int) -> List<Step>,
+  pace: Duration = 16ms,
+  length: Duration = 100ms,
+) -> Drag {
   events =
-    List.filled_by(frames, k => Event.play(Pattern.texture("drag", steps_at(k), 100ms), pace * k))
+    List.filled_by(frames, k => Event.play(Pattern.texture("drag", steps_at(k), length), pace * k))
   felt_until(events, motor, pace * frames)
 }
 
@@ -134,8 +140,7 @@ test "a step that wavers between faint and silent keeps the beat" {
   expect 15 <= rests.size <= 16
 }
 
-// The rest draw their motors, steps and paces at random. Most of them take what's right from how
-// the same steps play when they never change.
+// The rest draw their motors, steps and paces at random.
 
 fn random_motor(edit rng: Rng, drive: Drive) -> Motor {
   (min_pulse, min_gap) = (rng.between(2, 20) * 1ms, rng.between(2, 30) * 1ms)
@@ -237,7 +242,9 @@ test "renewing with the same steps is the same as one long request" (seed: u64) 
     length: rng.between(1000, 90_000) * 1us,
   })
 
-  expect drag(motor, 100, _ => steps, pace) == unchanging(motor, steps, pace * 100)
+  // The first of these is the least that README.md advises.
+  length = each(pace + motor.min_pulse, 100ms)
+  expect drag(motor, 100, _ => steps, pace, length) == unchanging(motor, steps, pace * 100)
 }
 
 fn random_steps(edit rng: Rng) -> List<Step> {
