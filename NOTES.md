@@ -6,16 +6,22 @@
   A data sheet's duty cycle has to be put in those terms.
 - **How can rumble be lowered beneath an alert, yet stay out of its gaps?** Here it's added at
   reduced strength to the alert's pulses, and is silent between them.
+- **May a renewal that changes a texture's priority cut a pulse short?** A renewal mustn't, but the
+  choice of which texture is felt is meant to stay as it is. Here, if the new priority hands the motor
+  to another texture, that one takes over at once, as a new texture would.
 
 ## What must always hold
 1. The motor is never driven harder than it allows, and an on-off motor is only ever on or off.
-2. The motor never runs longer than it may without a rest, however often the schedule is replaced.
-   Every schedule ends with the motor off.
+2. The motor never runs longer than it may without a rest, however often the schedule is replaced
+   or a texture is renewed. Every schedule ends with the motor off.
 3. A tick is felt within its allowed delay, or not at all.
 4. The silent gaps of an alert stay silent for as long as the alert plays.
 5. Canceling everything turns the motor off at once, and nothing that was asked for comes back.
 6. Nothing vanishes: whatever is asked for is played, or I'm told why it wasn't.
 7. Ticks and rumble of lower priority never cut a warning short, and hold it up for one rest at most.
+8. Renewing a texture never leaves a pulse too short to feel, unless the new request ends first.
+9. A texture that I change a little at a time feels like one unbroken texture, at the strength that I
+   asked for.
 
 ## Other rules
 - An omission is final. A request that was dropped behind an alert doesn't come back if that alert is
@@ -31,7 +37,14 @@
 - A texture keeps its place in time while it's paused, so a pause doesn't make it end later. A renewed
   one lasts for the new request's length from then on, with the new request's steps.
 - A texture that's too fine for an on-off motor becomes a steady pulse at its mean strength.
-- A pulse can be shorter than `min_pulse` only if an event comes while it's playing.
+- If a renewed step has no pulse or no gap to carry on in, because it has turned silent or solid, the
+  texture goes on from the same share of the way through that step.
+- A one-step texture at 0% is in an endless gap, and on an on-off motor, one at 100% is in an endless
+  pulse. It gets no further through that until its strength changes.
+- A changing texture can get off its beat by finishing a pulse or a gap. Later changes make that up, by
+  up to a step's length.
+- A pulse can be shorter than `min_pulse` only if, while it's playing, there's a cancel, other feedback
+  takes over, or a renewal ends.
 - A cancel takes effect at the call's `now`, whatever its event's time is.
 - A mixer's time starts at 0. If every time given is a whole number of milliseconds, so is every time
   in a schedule.

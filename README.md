@@ -90,9 +90,26 @@ A pattern has a name, a kind, a priority, a `max_delay` and steps. To change a d
 - **Textures** repeat in the background, and only the highest is felt. Beneath the pulses of a tick or
   an alert, a quarter of a texture's strength is added (`Mixer.new(motor, texture_share: 25)`), and in
   their gaps it's silent. Each call plans a texture to its end, so for a drag or an engine, keep it
-  short and ask for it again while it's wanted. That extends it without breaking its rhythm.
+  short and ask for it again while it's wanted, as below.
 - **On an on-off motor,** ticks and alerts keep their rhythm, and a texture's strength becomes the
   share of the time that the motor is on.
+
+## Drags and engines
+Asking for a texture again before it ends renews it, without breaking its rhythm. Its steps may change
+each time, for example to follow a finger's speed.
+
+**Make each request last for at least the longest time between two renewals, plus `min_pulse`.** With
+frames of 16 ms and a `min_pulse` of 20 ms that's 36 ms, and 100 ms allows for some late frames. A pulse
+doesn't start unless `min_pulse` of the request is left, so a shorter request loses pulses even if it's
+then renewed.
+
+- New steps carry on in the same step, and the same share of the way through its pulse or gap. Halfway
+  through a gap of 980 ms that becomes 30 ms, there are 15 ms to go. So a small change is barely felt,
+  and a large one doesn't wait for the old steps.
+- **If the number of steps differs,** they all count as one step. The texture carries on in the pulse or
+  the gap, whichever it was in, that's nearest to the same share of the way through them.
+- A pulse that has begun lasts for `min_pulse`, even if the new steps are silent, unless the new request
+  ends sooner. Gaps last for `min_gap`.
 
 ## What's proved
 For any motor, patterns and series of calls to `mix` and `cancel_all` that return:
@@ -109,5 +126,6 @@ That the motor has enough running time left for each tick and alert that it star
 call.
 
 The rest is only tested, by examples and by random sessions on random motors: which request wins and
-which reason is given, merging, how textures are played and lowered, `min_pulse` and `min_gap`, the
-reserve, that lower feedback holds up an alert for at most one rest, and `preview`.
+which reason is given, merging, how textures are played, lowered and carried on with new steps,
+`min_pulse` and `min_gap`, the reserve, that lower feedback holds up an alert for at most one rest, and
+`preview`.
