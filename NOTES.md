@@ -1,15 +1,5 @@
 # Notes
 
-## Open questions
-- **Which running-time limit is meant?** The brief names none. Here a motor may be on for `max_run`
-  in all, and then has to be off for `rest` without a break. Shorter silences don't count as rest.
-  A data sheet's duty cycle has to be put in those terms.
-- **How can rumble be lowered beneath an alert, yet stay out of its gaps?** Here it's added at
-  reduced strength to the alert's pulses, and is silent between them.
-- **May a renewal that changes a texture's priority cut a pulse short?** A renewal mustn't, but the
-  choice of which texture is felt is meant to stay as it is. Here, if the new priority hands the motor
-  to another texture, that one takes over at once, as a new texture would.
-
 ## What must always hold
 1. The motor is never driven harder than it allows, and an on-off motor is only ever on or off.
 2. The motor never runs longer than it may without a rest, however often the schedule is replaced
@@ -19,7 +9,8 @@
 5. Canceling everything turns the motor off at once, and nothing that was asked for comes back.
 6. Nothing vanishes: whatever is asked for is played, or I'm told why it wasn't.
 7. Ticks and rumble of lower priority never cut a warning short, and hold it up for one rest at most.
-8. Renewing a texture never leaves a pulse too short to feel, unless the new request ends first.
+8. Renewing a texture never leaves a pulse too short to feel, unless the new request ends first, or
+   its new priority hands the motor to another texture.
 9. A texture that I change a little at a time feels like one unbroken texture, at the strength that I
    asked for.
 
@@ -44,7 +35,7 @@
 - A changing texture can get off its beat by finishing a pulse or a gap. Later changes make that up, by
   up to a step's length.
 - A pulse can be shorter than `min_pulse` only if, while it's playing, there's a cancel, other feedback
-  takes over, or a renewal ends.
+  takes over, a renewal ends, or a renewal's new priority hands the motor to another texture.
 - A cancel takes effect at the call's `now`, whatever its event's time is.
 - A mixer's time starts at 0. If every time given is a whole number of milliseconds, so is every time
   in a schedule.

@@ -68,7 +68,7 @@ and turns the motor off. The limits hold as long as the motor follows the latest
 | `drive` | `:variable` or `:on_off`. |
 | `min_strength`, `max_strength` | Patterns are scaled into this range, which is 1 to 100 by default. An on-off motor runs at `max_strength`. |
 | `min_pulse`, `min_gap` | Shorter pulses and silences are stretched to these. Each tick and alert also gets `min_gap` of silence on both sides. |
-| `max_run`, `rest` | The motor may be on for `max_run` in all, and then has to be off for `rest` without a break. |
+| `max_run`, `rest` | The motor may be on for `max_run` in all, and then has to be off for `rest` without a break. Shorter silences don't count as rest. |
 | `alert_reserve` | The part of `max_run` that only alerts may use, 0 by default. An alert that fits in it needn't wait for the motor to rest from ticks and textures. |
 
 A motor or a pattern that makes no sense, such as one with no steps, panics where it's built.
@@ -109,7 +109,8 @@ then renewed.
 - **If the number of steps differs,** they all count as one step. The texture carries on in the pulse or
   the gap, whichever it was in, that's nearest to the same share of the way through them.
 - A pulse that has begun lasts for `min_pulse`, even if the new steps are silent, unless the new request
-  ends sooner. Gaps last for `min_gap`.
+  ends sooner or its new priority hands the motor to another texture, which takes over at once. Gaps
+  last for `min_gap`.
 
 ## What's proved
 For any motor, patterns and series of calls to `mix` and `cancel_all` that return:

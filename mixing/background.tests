@@ -93,6 +93,13 @@ test "a texture that takes over in the middle of a pulse may leave it short" {
   expect show(mixer.play([brief, hush], 1ms).changes) == "1:60 3:0"
 }
 
+test "a renewal whose priority hands the motor over does so at once, even in a pulse" {
+  var mixer = Mixer.new(crisp)
+  hush = Pattern.texture("hush", [Step.off(5ms)], 1s, priority: -1)
+  _ = mixer.play([ridges, hush], 0ms)
+  expect show(mixer.play([Pattern { ..ridges, priority: -2 }], 1ms).changes) == "1:0"
+}
+
 fn ridges_of(steps: [Step]) -> Pattern { Pattern { ..ridges, steps } }
 
 test "other steps go on from the same step, and as far through it" {
