@@ -140,6 +140,26 @@ test "a step that wavers between faint and silent keeps the beat" {
   expect 15 <= rests.size <= 16
 }
 
+fn throb(strength: Int) -> List<Step> { [Step.on(strength, 100ms), Step.off(100ms)] }
+
+test "a throb that fades out gets weaker to the end" {
+  // The milliseconds of time on so far, at the end of each stretch of 800 ms.
+  totals = List.filled_by(6, i => {
+    frames = 50 * (i + 1)
+    (drag(buzzer, frames, k => throb(60 - k / 5)).percent_on * F64(16 * frames) / 100.0).round()
+  })
+
+  stretches = List.filled_by(6, i => totals[i] - (totals.get(i - 1) else 0.0))
+  for i, ms in [226.0, 186.0, 146.0, 106.0] { expect (stretches[i] - ms).abs() <= 10.0 }
+  expect stretches[4..].all(ms => 75.0 <= ms <= 90.0)
+}
+
+test "a faint throb that wavers has one pulse to each beat" {
+  felt = drag(buzzer, 300, k => throb(18 + k % 5))
+  expect felt.starts.size >= 24 and are_within(felt.pulses, 20ms, 23ms)
+  for i in 1..felt.starts.size { expect 194ms <= felt.starts[i] - felt.starts[i - 1] <= 206ms }
+}
+
 // The rest draw their motors, steps and paces at random.
 
 fn random_motor(edit rng: Rng, drive: Drive) -> Motor {
