@@ -236,6 +236,33 @@ test "bursts keep their beat on an on-off motor while their strength wavers" (se
   }
 }
 
+test "a throb keeps its beat and its share at any strength that wavers" (seed: u64) {
+  var rng = random.new(seed)
+  pace = random_pace(edit rng)
+  (lowest, length) = (each(1, rng.between(1, 96), 96), rng.between(20, 99) * 1ms)
+  felt =
+    drag(buzzer, 6s / pace, _ => [Step.on(lowest + rng.below(5), length), Step.off(200ms)], pace)
+
+  shares = [lowest, lowest + 4].map(strength => max(length * strength / 100, buzzer.min_pulse))
+  expect are_within(felt.pulses, shares[0] - 2ms, shares[1] + 2ms)
+  expect felt.starts.size >= 19
+  for i in 1..felt.starts.size {
+    expect (felt.starts[i] - felt.starts[i - 1] - length - 200ms).abs() <= 6ms
+  }
+}
+
+test "no beat of a throb that's fading out is longer than an earlier one" (seed: u64) {
+  var rng = random.new(seed)
+  pace = random_pace(edit rng)
+  (frames, length) = (rng.between(1, 6) * 1s / pace, rng.between(20, 99) * 1ms)
+  felt = drag(buzzer, frames, k => [Step.on(100 - 100 * k / frames, length), Step.off(200ms)], pace)
+
+  expect felt.pulses.size >= 3
+  for i, pulse in felt.pulses {
+    expect felt.pulses[..i].all(earlier => pulse <= earlier + 1ms)
+  }
+}
+
 test "a large change is felt within a shortest gap and one round of the new steps" (seed: u64) {
   var rng = random.new(seed)
   motor = random_motor(edit rng, each(Drive.all))

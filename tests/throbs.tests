@@ -1,5 +1,6 @@
 // A texture with silences between its pulses, such as a heartbeat, that's asked for once.
 import haptics { Event, Mixer, Motor, Pattern, Step }
+import random { Rng }
 
 const buzzer = Motor { drive: :on_off, min_pulse: 20ms, min_gap: 30ms, max_run: 10s, rest: 100ms }
 
@@ -69,4 +70,110 @@ test "a variable motor plays a faint throb faintly, for the whole of its step" {
   changes = Mixer.new(linear).preview([Event.play(throb, 0s)], 0s).changes
   expect changes.map(change => (change.at, change.strength))
     == [(0ms, 10), (100ms, 0), (200ms, 10), (300ms, 0)]
+}
+
+// The rest draw their motors and steps at random. Half of them don't count in whole milliseconds.
+
+fn random_length(edit rng: Rng, most_ms: Int, unit: Duration) -> Duration {
+  rng.between(0, most_ms * 1ms / unit) * unit
+}
+
+fn random_buzzer(edit rng: Rng, unit: Duration) -> Motor {
+  Motor {
+    ..buzzer,
+    min_pulse: 1ms + random_length(edit rng, 30, unit),
+    min_gap: random_length(edit rng, 40, unit),
+    max_run: 1h,
+  }
+}
+
+// Returns steps whose rhythm the motor can keep. At least one of them is silent.
+fn random_throb(edit rng: Rng, motor: Motor, unit: Duration) -> List<Step> {
+  count = rng.between(2, 6)
+  silent = rng.below(count)
+  List.filled_by(count, index => {
+    extra = random_length(edit rng, [5, 80, 500][rng.below(3)], unit)
+    if index == silent or rng.chance(0.2) { return Step.off(max(motor.min_gap, 1ms) + extra) }
+    Step.on([100, rng.between(1, 10), rng.between(1, 99)][rng.below(3)], motor.min_pulse + extra)
+  })
+}
+
+fn length_of(steps: [Step]) -> Duration { steps.sum(step => step.length.micros()) * 1us }
+
+// Returns the parts of these beats that are between two times.
+fn between(beats: [Beat], from: Duration, until: Duration) -> List<Beat> {
+  parts = beats.map(beat => Beat { from: max(beat.from, from), until: min(beat.until, until) })
+  parts.filter(part => part.from < part.until)
+}
+
+fn time_on(beats: [Beat]) -> Duration { beats.sum(beat => (beat.until - beat.from).micros()) * 1us }
+
+fn rounds_of(steps: [Step], motor: Motor, count: Int) -> List<Beat> {
+  beats_of(Pattern.texture("throb", steps, length_of(steps) * count), motor)
+}
+
+// Returns the pulses that each step has in the first round.
+fn pulses_by_step(steps: [Step], motor: Motor) -> List<List<Beat>> {
+  beats = rounds_of(steps, motor, 2)
+  List.filled_by(steps.size, i => between(beats, length_of(steps[..i]), length_of(steps[..=i])))
+}
+
+test "turning down a throb's pulses never gives it more time on" (seed: u64) {
+  var rng = random.new(seed)
+  unit = each(1ms, 1us)
+  motor = random_buzzer(edit rng, unit)
+  var steps = random_throb(edit rng, motor, unit), least = 1h
+  loop {
+    pulses = pulses_by_step(steps, motor).flat_map(each => each)
+    expect time_on(pulses) <= least
+    least = min(least, time_on(pulses) + pulses.size * 1ms)
+
+    if steps.all(step => step.strength <= 1) { break }
+    for edit step in steps {
+      if step.strength > 1 { step.strength = max(step.strength - rng.below(8), 1) }
+    }
+  }
+}
+
+test "each step of a throb is on for its share of the time, from its start" (seed: u64) {
+  var rng = random.new(seed)
+  unit = each(1ms, 1us)
+  motor = random_buzzer(edit rng, unit)
+  steps = random_throb(edit rng, motor, unit)
+  for index, pulses in pulses_by_step(steps, motor) {
+    step = steps[index]
+    if step.strength == 0 {
+      expect pulses.is_empty()
+      continue
+    }
+
+    expect pulses[0].from == length_of(steps[..index])
+    share = step.length * step.strength / 100
+    wanted = max(share.round_down(1ms), motor.min_pulse)
+    if step.strength == 100 {
+      expect time_on(pulses) == step.length
+    } else if steps[(index + 1) % steps.size].strength > 0
+        and step.length - wanted < motor.min_gap {
+      expect time_on(pulses) == step.length
+    } else if share < motor.min_pulse or step.length - share < motor.min_gap {
+      expect pulses.size == 1 and time_on(pulses) == wanted
+    } else {
+      // Each pulse is rounded, and so is the time from one to the next.
+      expect share - pulses.size * 2ms <= time_on(pulses) <= share
+    }
+  }
+}
+
+test "a throb keeps the motor's minimums, and none of it is left out" (seed: u64) {
+  var rng = random.new(seed)
+  unit = each(1ms, 1us)
+  motor = random_buzzer(edit rng, unit)
+  steps = random_throb(edit rng, motor, unit)
+  beats = rounds_of(steps, motor, 3)
+  for index, beat in beats {
+    expect beat.until - beat.from >= motor.min_pulse
+    expect index == 0 or beat.from - beats[index - 1].until >= motor.min_gap
+  }
+
+  expect time_on(beats) == time_on(rounds_of(steps, motor, 1)) * 3
 }
