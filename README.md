@@ -92,7 +92,18 @@ A pattern has a name, a kind, a priority, a `max_delay` and steps. To change a d
   their gaps it's silent. Each call plans a texture to its end, so for a drag or an engine, keep it
   short and ask for it again while it's wanted, as below.
 - **On an on-off motor,** ticks and alerts keep their rhythm, and a texture's strength becomes the
-  share of the time that the motor is on.
+  share of the time that the motor is on, as below.
+
+## Throbs on an on-off motor
+A texture with a silent step, such as a heartbeat, keeps its rhythm if each step lasts for `min_pulse`,
+or for `min_gap` if it's silent. Otherwise it's played at its mean strength. A step has as many pulses
+and gaps as fit at its strength. If there's no room for even one of each:
+- It's one pulse from the start of the step, for the strength's share of the step, rounded down to
+  whole milliseconds. The rest of the step is silent.
+- That pulse lasts for at least `min_pulse`, so that a faint beat is still felt.
+- **A gap that would be under `min_gap` is filled,** so the pulse runs on into the next one. With a
+  `min_gap` of 30 ms, 80% for 100 ms is an 80 ms pulse before a silent step, and solid before any other.
+  So a step that's shorter than `min_pulse` plus `min_gap` only gets weaker if a silent step follows it.
 
 ## Drags and engines
 Asking for a texture again before it ends renews it, without breaking its rhythm. Its steps may change

@@ -158,7 +158,13 @@ fn pulsed(steps: [Step], motor: Motor) -> Shape {
   var shape = Shape {}
   if can_keep_rhythm(steps, motor) {
     shape.mark_steps(steps)
-    for step in steps { shape.add_cycles(step.strength, step.length, motor) }
+    for index, step in steps {
+      if step.length >= shortest_cycle(step.strength, motor) {
+        shape.add_cycles(step.strength, step.length, motor)
+      } else {
+        shape.add_one_pulse(step, next: steps[(index + 1) % steps.size], motor)
+      }
+    }
   } else {
     strength = mean_strength(steps)
     shape.step_starts.push(0s)
@@ -186,22 +192,38 @@ fn shortest_cycle(strength: Percent, motor: Motor) -> Duration {
   (max(for_pulse, for_gap) * 1us).round_up(1ms)
 }
 
-// Fills a length with as many cycles as fit, or with one solid pulse if none does.
+// Fills a length with as many cycles as fit, which has to be at least one.
 fn Shape.add_cycles(edit self, strength: Percent, length: Duration, motor: Motor) {
-  cycle = shortest_cycle(strength, motor)
-  if strength is 0 | 100 or length < cycle { return @add(strength, length) }
+  if strength is 0 | 100 { return @add(strength, length) }
 
-  count = length / cycle
+  count = length / shortest_cycle(strength, motor)
 
   // Many drivers count in milliseconds, and would round finer times up or down as they liked.
   period = (length / count).round_down(1ms)
-  pulse = max((period * strength / 100).round_down(1ms), motor.min_pulse)
+  pulse = pulse_length(strength, period, motor)
   for _ in 0..count {
     @add(strength, pulse)
     @add(0, period - pulse)
   }
 
   @add(0, length - period * count)
+}
+
+// Adds a step that no cycle fits in. A silent step after it is always long enough to be its gap.
+fn Shape.add_one_pulse(edit self, step: Step, next: Step, motor: Motor) {
+  pulse = pulse_length(step.strength, step.length, motor)
+  gap = step.length - pulse
+
+  // Cutting the pulse to make room isn't always possible, and moving the next would break the beat.
+  if next.strength > 0 and gap < motor.min_gap { return @add(step.strength, step.length) }
+
+  @add(step.strength, pulse)
+  @add(0, gap)
+}
+
+// Returns a strength's share of a period, or the shortest pulse if that's longer.
+fn pulse_length(strength: Percent, period: Duration, motor: Motor) -> Duration {
+  max((period * strength / 100).round_down(1ms), motor.min_pulse)
 }
 
 // This rounds up, so that a faint texture doesn't become silence.

@@ -63,7 +63,7 @@ test "an on-off motor plays a texture's strength as a share of the time" {
 }
 
 test "an on-off motor keeps a texture's rhythm if it's slow enough" {
-  expect on_buzzer([Step.on(80, 60ms), Step.off(400ms)]) == "0:100 60:0 in 460ms"
+  expect on_buzzer([Step.on(80, 60ms), Step.off(400ms)]) == "0:100 48:0 in 460ms"
 }
 
 test "a texture that's too fine for an on-off motor is played at its mean strength" {
