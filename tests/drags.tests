@@ -160,6 +160,17 @@ test "a faint throb that wavers has one pulse to each beat" {
   for i in 1..felt.starts.size { expect 194ms <= felt.starts[i] - felt.starts[i - 1] <= 206ms }
 }
 
+test "a throb that reaches 100% just after a pulse keeps its beat" {
+  length = each(23ms, 100ms, 100_500us)
+  events = [(96, 0ms), (100, length - 500us)].map(((strength, at)) => {
+    Event.play(Pattern.texture("drag", [Step.on(strength, length), Step.off(200ms)], 1s), at)
+  })
+
+  felt = felt_until(events, buzzer, 420ms)
+  expect felt.starts.size == 2 and (felt.starts[1] - length - 200ms).abs() <= 1ms
+  expect felt.pulses[1] == length
+}
+
 // The rest draw their motors, steps and paces at random.
 
 fn random_motor(edit rng: Rng, drive: Drive) -> Motor {
