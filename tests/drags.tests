@@ -262,6 +262,24 @@ test "a throb keeps its beat and its share at any strength that wavers" (seed: u
   }
 }
 
+test "one small change, at any moment, moves a throb's beat no more than its pulse" (seed: u64) {
+  var rng = random.new(seed)
+  motor = random_motor(edit rng, :on_off)
+
+  // The step is too short to hold two pulses at any strength.
+  length = rng.between(motor.min_pulse.ms(), 2 * (motor.min_pulse + motor.min_gap).ms() - 1) * 1ms
+  weaker = each(1, rng.between(1, 96), 96)
+  (before, after) = each((weaker, weaker + 4), (weaker + 4, weaker))
+  for ms in 0..=length.ms() {
+    events = [(before, 0ms), (after, ms * 1ms)].map(((strength, at)) => {
+      Event.play(Pattern.texture("drag", [Step.on(strength, length), Step.off(200ms)], 1s), at)
+    })
+
+    starts = felt_until(events, motor, length + 250ms).starts
+    expect starts.size == 2 and (starts[1] - length - 200ms).abs() <= length * 4 / 100 + 1ms
+  }
+}
+
 test "no beat of a throb that's fading out is longer than an earlier one" (seed: u64) {
   var rng = random.new(seed)
   pace = random_pace(edit rng)
