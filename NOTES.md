@@ -29,7 +29,8 @@
   one lasts for the new request's length from then on, with the new request's steps.
 - A texture that's too fine for an on-off motor becomes a steady pulse at its mean strength.
 - If a renewed step has no pulse or no gap to carry on in, because it has turned silent or solid, the
-  texture goes on from the same share of the way through that step.
+  texture goes on from the same share of the way through that step. But if it was in a gap of under
+  `min_gap` after that step's pulse, it goes on from the end of the step.
 - A one-step texture at 0% is in an endless gap, and on an on-off motor, one at 100% is in an endless
   pulse. It gets no further through that until its strength changes.
 - A changing texture can get off its beat by finishing a pulse or a gap. Later changes make that up, by

@@ -1,5 +1,5 @@
 // Where a texture has got to in its repeating shape, and where it goes on if its steps change.
-import ./motor { Percent }
+import ./motor { Motor, Percent }
 import ./shape { Shape, Span }
 import ./track { Pulse, Track }
 
@@ -32,7 +32,13 @@ pub fn Playhead.part_at(self, shape: Shape, time: Duration) -> Pulse {
 }
 
 // Returns the playhead that goes on in the later shape from where this one is in the earlier.
-pub fn Playhead.carried_over(self, earlier: Shape, later: Shape, now: Duration) -> Playhead {
+pub fn Playhead.carried_over(
+  self,
+  earlier: Shape,
+  later: Shape,
+  motor: Motor,
+  now: Duration,
+) -> Playhead {
   // A steady shape is one endless pulse or gap, so time gets no further through it.
   elapsed = if earlier.is_steady() { 0s } else { max(now - @since, 0s) }
   played = wrap(@offset + elapsed, earlier)
@@ -51,7 +57,7 @@ pub fn Playhead.carried_over(self, earlier: Shape, later: Shape, now: Duration) 
   lag = if are_paired { @lag - max(@since - now, 0s) } else { 0s }
   on_beat = rescale(offset, old_step, new_step) + lag
 
-  (run, exact) = Place.of(earlier, old_step, offset).counterpart(later, new_step, on_beat)
+  (run, exact) = Place.of(earlier, old_step, offset).counterpart(later, new_step, on_beat, motor)
   rounded = if is_whole { run.from + (exact - run.from).round_down(1ms) } else { exact }
 
   // A lag of more than a step is given up, since making it up would skip steps.
@@ -106,9 +112,21 @@ fn Place.of(shape: Shape, step: Span, offset: Duration) -> Place {
 
 // Returns the pulse or the gap to go on in within a step of another shape, and the offset in that
 // shape. It's as far through a pulse or a gap as this place is, and as near the beat as can be.
-fn Place.counterpart(self, shape: Shape, step: Span, on_beat: Duration) -> (Span, Duration) {
+fn Place.counterpart(
+  self,
+  shape: Shape,
+  step: Span,
+  on_beat: Duration,
+  motor: Motor,
+) -> (Span, Duration) {
   runs = shape.runs(step, @is_on)
   beat = (step, on_beat.clamp(step.from, step.until))
+
+  // A gap this short leads into a silent step. If it has shrunk to nothing then its step is over,
+  // since going back into the pulse would mean waiting for a whole gap.
+  if runs.is_empty() and not @is_on and @run != @step and @run.length() < motor.min_gap {
+    return (Span { from: step.until, until: step.until }, step.until)
+  }
 
   // A step may have turned solid or silent. If that's endless, it has only just begun.
   nearest = runs.min_by(run => (rescale(@offset, @run, run) - on_beat).abs())

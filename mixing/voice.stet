@@ -38,7 +38,7 @@ pub fn Voice.carry_on_from(edit self, earlier: Voice, track: Track, is_felt: Boo
   @playhead = earlier.playhead
   if @request.pattern.steps == earlier.request.pattern.steps { return }
 
-  @playhead = earlier.playhead.carried_over(earlier.shape, @shape, @start)
+  @playhead = earlier.playhead.carried_over(earlier.shape, @shape, track.motor, @start)
   if is_felt {
     @playhead.wait_for_motor(@shape, track, earlier.loop_at(@start).strength)
   }
