@@ -55,6 +55,13 @@ test "the next pulse may be the first of the next round" {
   expect on_buzzer([Step.on(10, 100ms), Step.off(100ms), Step.on(strength, 100ms)], 400ms) == beats
 }
 
+test "a step of many pulses rounds each of them, and the time from one to the next" {
+  (strength, count, beats) = each((91, 11, "0-10 12-22 "), (90, 14, "0-9 10-19 "))
+  throb = Pattern.texture("throb", [Step.on(strength, 142ms), Step.off(58ms)], 200ms)
+  felt = beats_of(throb, Motor { ..buzzer, min_pulse: 9ms, min_gap: 1ms })
+  expect felt.size == count and show(felt).starts_with(beats)
+}
+
 test "a faint alert keeps its whole pulses" {
   alert = Pattern.alert("alert", [Step.on(10, 100ms), Step.off(100ms), Step.on(10, 100ms)])
   expect show(beats_of(alert, buzzer)) == "0-100 200-300"
@@ -124,9 +131,13 @@ test "turning down a throb's pulses never gives it more time on" (seed: u64) {
   motor = random_buzzer(edit rng, unit)
   var steps = random_throb(edit rng, motor, unit), least = 1h
   loop {
-    pulses = pulses_by_step(steps, motor).flat_map(each => each)
-    expect time_on(pulses) <= least
-    least = min(least, time_on(pulses) + pulses.size * 1ms)
+    by_step = pulses_by_step(steps, motor)
+    total = time_on(by_step.flat_map(pulses => pulses))
+    expect total <= least
+
+    // Where a step has several pulses, the time from one to the next is rounded too.
+    rounding = by_step.sum(pulses => if pulses.size > 1 { pulses.size * 2 } else { pulses.size })
+    least = min(least, total + rounding * 1ms)
 
     if steps.all(step => step.strength <= 1) { break }
     for edit step in steps {
