@@ -1,5 +1,16 @@
 # Notes
 
+## Open questions
+- **Is rule 10 meant to outrank the rules that stay as they are?** Here it isn't, so turning down can
+  add time on in these cases, with a `min_pulse` of 20 ms and a `min_gap` of 30 ms:
+  - A step reaches 0%, which changes whether the texture is played at its mean strength. 10% and then
+    1%, for 100 ms each, is on for 6% of the time. 10% and then 0% is on for 10%, in shortest pulses.
+  - The weaker texture's gaps are whole rests, and the stronger one has to pause for the motor. With a
+    `rest` of 100 ms and a `max_run` of 200 ms, 100 ms and a silence of 50 ms is on for 26% of the time
+    at 39%, and for 24% at 40%.
+  - For one beat, a renewal changes how many pulses a step has. If 20% of 200 ms becomes 19% in the
+    second of its two pulses, the texture carries on in the one longer pulse that 19% has.
+
 ## What must always hold
 1. The motor is never driven harder than it allows, and an on-off motor is only ever on or off.
 2. The motor never runs longer than it may without a rest, however often the schedule is replaced
@@ -13,6 +24,10 @@
    its new priority hands the motor to another texture.
 9. A texture that I change a little at a time feels like one unbroken texture, at the strength that I
    asked for.
+10. On an on-off motor, turning down the pulses of a throbbing texture never gives it more time on,
+    apart from rounding each pulse to milliseconds.
+11. A texture's silent steps stay silent, unless it's played at its mean strength, and its pulses and
+    gaps keep the motor's minimums.
 
 ## Other rules
 - An omission is final. A request that was dropped behind an alert doesn't come back if that alert is
@@ -28,6 +43,7 @@
 - A texture keeps its place in time while it's paused, so a pause doesn't make it end later. A renewed
   one lasts for the new request's length from then on, with the new request's steps.
 - A texture that's too fine for an on-off motor becomes a steady pulse at its mean strength.
+- A step of several pulses rounds down both their length and their period, so each can lose up to 2 ms.
 - If a renewed step has no pulse or no gap to carry on in, because it has turned silent or solid, the
   texture goes on from the same share of the way through that step. But if it was in a gap of under
   `min_gap` after that step's pulse, it goes on from the end of the step.

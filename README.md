@@ -105,6 +105,9 @@ and gaps as fit at its strength. If there's no room for even one of each:
   `min_gap` of 30 ms, 80% for 100 ms is an 80 ms pulse before a silent step, and solid before any other.
   So a step that's shorter than `min_pulse` plus `min_gap` only gets weaker if a silent step follows it.
 
+Turning a throb's pulses down, as far as 1%, gives a round of its steps no more time on, apart from
+rounding to milliseconds. That doesn't count what's lost to the motor's rests.
+
 ## Drags and engines
 Asking for a texture again before it ends renews it, without breaking its rhythm. Its steps may change
 each time, for example to follow a finger's speed.
@@ -139,5 +142,5 @@ call.
 
 The rest is only tested, by examples and by random sessions on random motors: which request wins and
 which reason is given, merging, how textures are played, lowered and carried on with new steps,
-`min_pulse` and `min_gap`, the reserve, that lower feedback holds up an alert for at most one rest, and
-`preview`.
+that a throb gets its share of time and no more time on as it's turned down, `min_pulse` and `min_gap`,
+the reserve, that lower feedback holds up an alert for at most one rest, and `preview`.
