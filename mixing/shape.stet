@@ -1,6 +1,7 @@
 // Adapts a pattern to what one motor can play.
 import ./motor { Motor, Percent }
 import ./pattern { Pattern, Step }
+import ./rules
 import ./track { Pulse }
 
 const forever = Duration.from_ms(Int.max_value())
@@ -15,27 +16,42 @@ pub type Shape {
   pub readonly pulses: List<Pulse> = [],
   pub readonly length: Duration = 0s,
 
-  // Where each of a texture's steps starts. Steps that are played at their mean count as one.
-  step_starts: List<Duration> = [],
+  // Where each of the pattern's steps starts. Steps that are played at their mean count as one.
+  pub readonly step_starts: List<Duration> = [],
 }
-  claim @length >= 0s and every pulse in @pulses { pulse.from >= 0s }
+  claim @length >= 0s and rules.are_in_order(@pulses)
+  claim every pulse in @pulses { pulse.until <= @length and pulse.strength > 0 }
+  claim every j in 0..@step_starts.size {
+    0s <= @step_starts[j] <= @length and every i in 0..j { @step_starts[i] <= @step_starts[j] }
+  }
+
+// Whether it takes some time, and each offset in it is in one of its steps.
+pub spec fn Shape.is_complete(self) -> Bool {
+  @length > 0s and @step_starts.size > 0 and @step_starts[0] == 0s
+}
+
+// Whether this is the earlier shape with this many more steps, and a part of each.
+spec fn Shape.has_more_steps(self, earlier: Shape, count: Int) -> Bool {
+  @step_starts.size == earlier.step_starts.size + count
+    and earlier.step_starts.is_prefix_of(@step_starts)
+    and @length >= earlier.length
+    and if count == 0 {
+      @length == earlier.length
+    } else {
+      @step_starts[earlier.step_starts.size] == earlier.length and @length > 0s
+    }
+}
 
 fn Shape.add(edit self, strength: Percent, length: Duration) {
   require length >= 0s
 
   from = @length
   @length += length
-  if strength > 0 { @pulses.push(Pulse { from, until: @length, strength }) }
+  if strength > 0 and from < @length { @pulses.push(Pulse { from, until: @length, strength }) }
 }
 
-// Notes where these steps start, just before they're added. Any stretching goes to the last one.
-fn Shape.mark_steps(edit self, steps: [Step]) {
-  var start = @length
-  for step in steps {
-    @step_starts.push(start)
-    start += step.length
-  }
-}
+// Notes that what's added next is for the pattern's next step.
+fn Shape.start_step(edit self) { @step_starts.push(@length) }
 
 // Returns how long the shape has been silent at its end.
 fn Shape.last_gap(self) -> Duration { @length - (@pulses.last()?.until else 0s) }
@@ -102,39 +118,94 @@ pub fn run_limit(pattern: Pattern, motor: Motor) -> Duration {
 
 // Returns a shape that the motor can play in full once it has rested.
 pub fn adapt(pattern: Pattern, motor: Motor) -> Shape {
-  if pattern.kind is :texture(_) and motor.drive is :on_off { return pulsed(pattern.steps, motor) }
+  claim never panics
+  claim terminates
+  claim result.is_complete()
 
-  var shape = Shape {}, run_time = 0s
+  if pattern.kind is :texture(_) and motor.drive is :on_off { return pulsed(pattern.steps, motor) }
 
   // A texture's rests depend on what else has been played, so they're left until it's played.
   limit = if pattern.kind is :texture(_) { forever } else { run_limit(pattern, motor) }
-  for steps in pattern.steps.chunks_by(step => step.strength > 0) {
-    if pattern.kind is :texture(_) { shape.mark_steps(steps) }
-    if steps[0].strength == 0 {
-      shape.add(0, max(length_of(steps), motor.min_gap))
+  stretched(pattern.steps, motor, limit)
+}
+
+// Stretches pulses and gaps to the motor's minimums, and adds the rests that the limit calls for.
+fn stretched(steps: [Step], motor: Motor, limit: Duration) -> Shape {
+  proved require steps.size > 0 and limit >= motor.min_pulse
+  claim result.is_complete()
+
+  var shape = Shape {}, run_time = 0s, done = 0
+  while done < steps.size {
+    invariant if done == 0 {
+      shape.length == 0s and shape.step_starts.is_empty() and run_time == 0s
+    } else {
+      shape.is_complete()
+    }
+
+    alike = leading_alike(steps[done..])
+    done += alike.size
+    if alike[0].strength == 0 {
+      shape.add_silence(alike, motor)
       if shape.last_gap() >= motor.rest { run_time = 0s }
       continue
     }
 
     // Resting in a gap that the pattern already has keeps its pulses whole.
-    if run_time > 0s and run_time + max(length_of(steps), motor.min_pulse) > limit {
-      shape.add(0, motor.rest - shape.last_gap())
+    if run_time > 0s and run_time + max(length_of(alike), motor.min_pulse) > limit {
+      shape.add(0, max(motor.rest - shape.last_gap(), 0s))
       run_time = 0s
     }
 
-    run_time += shape.add_burst(steps, motor, limit)
+    run_time += shape.add_burst(alike, motor, limit)
   }
 
   shape
 }
 
+// Returns the first steps, for as long as they're all silent or none is.
+fn leading_alike(steps: [Step]) -> [Step] {
+  require steps.size > 0
+  claim 0 < result.size <= steps.size and result == steps[..result.size]
+  claim every step in result { (step.strength > 0) == (steps[0].strength > 0) }
+
+  is_on = steps[0].strength > 0
+  steps[..steps.find_where(step => (step.strength > 0) != is_on) else steps.size]
+}
+
+// Adds silent steps as one gap. Any stretching goes to the last of them.
+fn Shape.add_silence(edit self, steps: [Step], motor: Motor) {
+  proved require steps.size > 0
+  claim @has_more_steps(old self, steps.size)
+
+  for index, step in steps {
+    invariant @has_more_steps(old self, index)
+
+    @start_step()
+    @add(0, step.length)
+  }
+
+  @add(0, max(motor.min_gap - length_of(steps), 0s))
+}
+
 // Adds steps that have no silence between them, with a rest after each limit of running. Returns
 // the length of the part after the last rest.
 fn Shape.add_burst(edit self, steps: [Step], motor: Motor, limit: Duration) -> Duration {
+  proved require steps.size > 0 and limit >= motor.min_pulse
+  claim @has_more_steps(old self, steps.size)
+
   var run_time = 0s
-  for step in steps {
+  for index, step in steps {
+    invariant @has_more_steps(old self, index) and 0s <= run_time <= limit
+
+    @start_step()
+    spec before = self
     var left: Duration = step.length
     while left > 0s {
+      invariant @step_starts == before.step_starts
+        and @length >= before.length
+        and 0s <= run_time <= limit
+      invariant left == step.length or @length > 0s
+
       if run_time == limit {
         @add(0, motor.rest)
         run_time = 0s
@@ -155,10 +226,16 @@ fn Shape.add_burst(edit self, steps: [Step], motor: Motor, limit: Duration) -> D
 // Adapts a texture for an on-off motor, which can only feel weaker by being on for less of the
 // time.
 fn pulsed(steps: [Step], motor: Motor) -> Shape {
+  proved require steps.size > 0
+  claim result.is_complete()
+
   var shape = Shape {}
   if can_keep_rhythm(steps, motor) {
-    shape.mark_steps(steps)
     for index, step in steps {
+      invariant shape.step_starts.size == index
+        and if index == 0 { shape.length == 0s } else { shape.is_complete() }
+
+      shape.start_step()
       if step.length >= shortest_cycle(step.strength, motor) {
         shape.add_cycles(step.strength, step.length, motor)
       } else {
@@ -167,7 +244,7 @@ fn pulsed(steps: [Step], motor: Motor) -> Shape {
     }
   } else {
     strength = mean_strength(steps)
-    shape.step_starts.push(0s)
+    shape.start_step()
     shape.add_cycles(strength, shortest_cycle(strength, motor), motor)
   }
 
@@ -194,6 +271,9 @@ fn shortest_cycle(strength: Percent, motor: Motor) -> Duration {
 
 // Fills a length with as many cycles as fit, which has to be at least one.
 fn Shape.add_cycles(edit self, strength: Percent, length: Duration, motor: Motor) {
+  proved require length >= shortest_cycle(strength, motor)
+  claim @length == old @length + length and @step_starts == old @step_starts
+
   if strength is 0 | 100 { return @add(strength, length) }
 
   count = length / shortest_cycle(strength, motor)
@@ -201,7 +281,9 @@ fn Shape.add_cycles(edit self, strength: Percent, length: Duration, motor: Motor
   // Many drivers count in milliseconds, and would round finer times up or down as they liked.
   period = (length / count).round_down(1ms)
   pulse = pulse_length(strength, period, motor)
-  for _ in 0..count {
+  for done in 0..count {
+    invariant @length == old @length + period * done and @step_starts == old @step_starts
+
     @add(strength, pulse)
     @add(0, period - pulse)
   }
@@ -211,6 +293,9 @@ fn Shape.add_cycles(edit self, strength: Percent, length: Duration, motor: Motor
 
 // Adds a step that no cycle fits in. A silent step after it is always long enough to be its gap.
 fn Shape.add_one_pulse(edit self, step: Step, next: Step, motor: Motor) {
+  proved require step.length >= motor.min_pulse
+  claim @length == old @length + step.length and @step_starts == old @step_starts
+
   pulse = pulse_length(step.strength, step.length, motor)
   gap = step.length - pulse
 
@@ -228,7 +313,19 @@ fn pulse_length(strength: Percent, period: Duration, motor: Motor) -> Duration {
 
 // This rounds up, so that a faint texture doesn't become silence.
 fn mean_strength(steps: [Step]) -> Percent {
-  steps.sum(step => step.strength * step.length.micros()).ceil_div(length_of(steps).micros())
+  proved require steps.size > 0
+  claim (result == 0) == steps.all(step => step.strength == 0)
+
+  var weighted: i128 = 0, total: i128 = 0
+  for index, step in steps {
+    invariant 0 <= weighted <= total * 100 and index <= total <= index * 3_600_000_000
+    invariant (weighted == 0) == steps[..index].all(each => each.strength == 0)
+
+    weighted += step.strength * step.length.micros()
+    total += step.length.micros()
+  }
+
+  Int((weighted + total - 1) / total)
 }
 
 fn length_of(steps: [Step]) -> Duration {

@@ -78,3 +78,7 @@ test "pulsing a texture keeps to whole milliseconds" {
   expect shape.pulses.map(pulse => (pulse.from, pulse.until))
     == [(0ms, 21ms), (66ms, 87ms), (132ms, 153ms)]
 }
+
+test "the mean strength of thousands of years of steps doesn't overflow" {
+  expect mean_strength(List.filled(26_000_000, Step.on(99, 1h))) == 99
+}
