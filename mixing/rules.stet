@@ -1,9 +1,14 @@
 // The terms in which the package's claims are stated. None of this is compiled, and it shares no
 // logic with the code that it judges.
 import ./motor { Motor }
+import ./pattern { Pattern, Step }
 import ./schedule { Event, Omission, Play, Request }
+import ./shape { Shape }
 import ./track { Change, Pulse, Track }
 import ./voice { Voice }
+
+// Times stop here, some 36,000 years from their origin, so nothing can be played beyond it.
+pub const end_of_time = Duration.from_ms(Int.max_value())
 
 // The strength at which a motor that follows these changes runs at the given time.
 pub spec fn strength_at(changes: [Change], time: Duration) -> Int {
@@ -90,6 +95,58 @@ pub spec fn times_played(plays: [Play], request: Request) -> Int {
 
 pub spec fn times_omitted(omissions: [Omission], request: Request) -> Int {
   omissions.count(omission => omission.request == request)
+}
+
+// For how many microseconds these pulses run the motor before the given time.
+pub spec fn time_on_before(pulses: [Pulse], time: Duration) -> Int {
+  last = pulses.last() else return 0
+  time_on_before(pulses[..pulses.size - 1], time)
+    + max(micros_between(last.from, min(last.until, time)), 0)
+}
+
+pub proof fn time_on_stops_growing(pulses: [Pulse], end: Duration, later: Duration) {
+  require end <= later and every pulse in pulses { pulse.until <= end }
+  claim time_on_before(pulses, later) == time_on_before(pulses, end)
+}
+
+// Whether a shape's step at this index is what was designed: no shorter, and silent if it was.
+pub spec fn keeps_step(shape: Shape, index: Int, step: Step) -> Bool {
+  0 <= index < shape.step_starts.size
+    and shape.step_starts[index] + step.length <= shape.end_of_step(index)
+    and (step.strength > 0 or every time: Duration {
+      if shape.step_starts[index] <= time < shape.end_of_step(index) {
+        shape.strength_at(time) == 0
+      }
+    })
+}
+
+// Whether the motor is on for all of a step's designed length, even if rests have been put into it.
+pub spec fn plays_step_in_full(shape: Shape, index: Int, step: Step) -> Bool {
+  0 <= index < shape.step_starts.size
+    and (step.strength == 0
+      or shape.length == end_of_time
+      or time_on_before(shape.pulses, shape.end_of_step(index))
+        >= time_on_before(shape.pulses, shape.step_starts[index]) + step.length.micros())
+}
+
+// Whether a motor is too coarse for a texture's steps, which are then played at their mean
+// strength.
+pub spec fn may_be_too_fine(steps: [Step], motor: Motor) -> Bool {
+  motor.drive is :on_off
+    and (steps.all(step => step.strength > 0)
+      or steps.any(
+        step => step.length < if step.strength > 0 { motor.min_pulse } else { motor.min_gap }
+      ))
+}
+
+// Whether a shape has each of a pattern's steps, in order.
+pub spec fn keeps_design(shape: Shape, pattern: Pattern, motor: Motor) -> Bool {
+  is_texture = pattern.kind is :texture(_)
+  (is_texture and may_be_too_fine(pattern.steps, motor))
+    or (shape.step_starts.size == pattern.steps.size and every index, step in pattern.steps {
+      keeps_step(shape, index, step)
+        and ((is_texture and motor.drive is :on_off) or plays_step_in_full(shape, index, step))
+    })
 }
 
 // Whether one of these pulses, which count from start, covers the given time.

@@ -25,28 +25,57 @@ pub type Shape {
     0s <= @step_starts[j] <= @length and every i in 0..j { @step_starts[i] <= @step_starts[j] }
   }
 
+pub spec fn Shape.strength_at(self, offset: Duration) -> Int {
+  rules.pulse_strength_at(@pulses, offset)
+}
+
+pub spec fn Shape.end_of_step(self, index: Int) -> Duration {
+  @step_starts.get(index + 1) else @length
+}
+
 // Whether it takes some time, and each offset in it is in one of its steps.
 pub spec fn Shape.is_complete(self) -> Bool {
   @length > 0s and @step_starts.size > 0 and @step_starts[0] == 0s
 }
 
-// Whether this is the earlier shape with this many more steps, and a part of each.
-spec fn Shape.has_more_steps(self, earlier: Shape, count: Int) -> Bool {
-  @step_starts.size == earlier.step_starts.size + count
+// Whether this is the earlier shape, with nothing changed before that one's end.
+spec fn Shape.extends(self, earlier: Shape) -> Bool {
+  @length >= earlier.length
     and earlier.step_starts.is_prefix_of(@step_starts)
-    and @length >= earlier.length
-    and if count == 0 {
-      @length == earlier.length
-    } else {
-      @step_starts[earlier.step_starts.size] == earlier.length and @length > 0s
+    and every time: Duration {
+      (time >= earlier.length or @strength_at(time) == earlier.strength_at(time))
+        and (time > earlier.length or @time_on_before(time) == earlier.time_on_before(time))
+    }
+}
+
+spec fn Shape.time_on_before(self, time: Duration) -> Int { rules.time_on_before(@pulses, time) }
+
+// Whether this is the earlier shape, followed by these steps in full.
+spec fn Shape.has_added(self, earlier: Shape, steps: [Step]) -> Bool {
+  first = earlier.step_starts.size
+  @extends(earlier)
+    and @step_starts.size == first + steps.size
+    and (@step_starts.get(first) else @length) == earlier.length
+    and every index, step in steps {
+      rules.keeps_step(self, first + index, step)
+        and rules.plays_step_in_full(self, first + index, step)
     }
 }
 
 fn Shape.add(edit self, strength: Percent, length: Duration) {
   require length >= 0s
+  claim @extends(old self) and @length == old @length + length and @step_starts == old @step_starts
+  claim every time: Duration {
+    time < old @length or @strength_at(time) == if time < @length { strength } else { 0 }
+  }
+
+  claim @time_on_before(@length)
+    == @time_on_before(old @length)
+      + if strength > 0 { rules.micros_between(old @length, @length) } else { 0 }
 
   from = @length
   @length += length
+  proof rules.time_on_stops_growing(@pulses, from, @length)
   if strength > 0 and from < @length { @pulses.push(Pulse { from, until: @length, strength }) }
 }
 
@@ -120,7 +149,7 @@ pub fn run_limit(pattern: Pattern, motor: Motor) -> Duration {
 pub fn adapt(pattern: Pattern, motor: Motor) -> Shape {
   claim never panics
   claim terminates
-  claim result.is_complete()
+  claim result.is_complete() and rules.keeps_design(result, pattern, motor)
 
   if pattern.kind is :texture(_) and motor.drive is :on_off { return pulsed(pattern.steps, motor) }
 
@@ -132,15 +161,11 @@ pub fn adapt(pattern: Pattern, motor: Motor) -> Shape {
 // Stretches pulses and gaps to the motor's minimums, and adds the rests that the limit calls for.
 fn stretched(steps: [Step], motor: Motor, limit: Duration) -> Shape {
   proved require steps.size > 0 and limit >= motor.min_pulse
-  claim result.is_complete()
+  claim result.is_complete() and result.has_added(Shape {}, steps)
 
   var shape = Shape {}, run_time = 0s, done = 0
   while done < steps.size {
-    invariant if done == 0 {
-      shape.length == 0s and shape.step_starts.is_empty() and run_time == 0s
-    } else {
-      shape.is_complete()
-    }
+    invariant shape.has_added(Shape {}, steps[..done]) and (done > 0 or run_time == 0s)
 
     alike = leading_alike(steps[done..])
     done += alike.size
@@ -174,11 +199,11 @@ fn leading_alike(steps: [Step]) -> [Step] {
 
 // Adds silent steps as one gap. Any stretching goes to the last of them.
 fn Shape.add_silence(edit self, steps: [Step], motor: Motor) {
-  proved require steps.size > 0
-  claim @has_more_steps(old self, steps.size)
+  proved require steps.size > 0 and every step in steps { step.strength == 0 }
+  claim @has_added(old self, steps)
 
   for index, step in steps {
-    invariant @has_more_steps(old self, index)
+    invariant @has_added(old self, steps[..index])
 
     @start_step()
     @add(0, step.length)
@@ -191,20 +216,23 @@ fn Shape.add_silence(edit self, steps: [Step], motor: Motor) {
 // the length of the part after the last rest.
 fn Shape.add_burst(edit self, steps: [Step], motor: Motor, limit: Duration) -> Duration {
   proved require steps.size > 0 and limit >= motor.min_pulse
-  claim @has_more_steps(old self, steps.size)
+  proved require every step in steps { step.strength > 0 }
+  claim @has_added(old self, steps)
 
   var run_time = 0s
   for index, step in steps {
-    invariant @has_more_steps(old self, index) and 0s <= run_time <= limit
+    invariant @has_added(old self, steps[..index]) and 0s <= run_time <= limit
 
     @start_step()
     spec before = self
     var left: Duration = step.length
     while left > 0s {
-      invariant @step_starts == before.step_starts
-        and @length >= before.length
-        and 0s <= run_time <= limit
-      invariant left == step.length or @length > 0s
+      invariant @step_starts == before.step_starts and @extends(before)
+      invariant 0s <= run_time <= limit and 0s <= left <= step.length
+      invariant @length >= before.length + (step.length - left)
+      invariant @length == forever
+        or @time_on_before(@length)
+          == before.time_on_before(before.length) + (step.length - left).micros()
 
       if run_time == limit {
         @add(0, motor.rest)
@@ -226,14 +254,18 @@ fn Shape.add_burst(edit self, steps: [Step], motor: Motor, limit: Duration) -> D
 // Adapts a texture for an on-off motor, which can only feel weaker by being on for less of the
 // time.
 fn pulsed(steps: [Step], motor: Motor) -> Shape {
-  proved require steps.size > 0
+  proved require steps.size > 0 and motor.drive is :on_off
   claim result.is_complete()
+  claim rules.may_be_too_fine(steps, motor)
+    or (result.step_starts.size == steps.size
+      and every index, step in steps { rules.keeps_step(result, index, step) })
 
   var shape = Shape {}
   if can_keep_rhythm(steps, motor) {
     for index, step in steps {
       invariant shape.step_starts.size == index
         and if index == 0 { shape.length == 0s } else { shape.is_complete() }
+      invariant every i in 0..index { rules.keeps_step(shape, i, steps[i]) }
 
       shape.start_step()
       if step.length >= shortest_cycle(step.strength, motor) {
@@ -272,7 +304,8 @@ fn shortest_cycle(strength: Percent, motor: Motor) -> Duration {
 // Fills a length with as many cycles as fit, which has to be at least one.
 fn Shape.add_cycles(edit self, strength: Percent, length: Duration, motor: Motor) {
   proved require length >= shortest_cycle(strength, motor)
-  claim @length == old @length + length and @step_starts == old @step_starts
+  claim @extends(old self) and @length == old @length + length and @step_starts == old @step_starts
+  claim strength > 0 or every time: Duration { time < old @length or @strength_at(time) == 0 }
 
   if strength is 0 | 100 { return @add(strength, length) }
 
@@ -282,7 +315,9 @@ fn Shape.add_cycles(edit self, strength: Percent, length: Duration, motor: Motor
   period = (length / count).round_down(1ms)
   pulse = pulse_length(strength, period, motor)
   for done in 0..count {
-    invariant @length == old @length + period * done and @step_starts == old @step_starts
+    invariant @extends(old self)
+      and @length == old @length + period * done
+      and @step_starts == old @step_starts
 
     @add(strength, pulse)
     @add(0, period - pulse)
@@ -294,7 +329,9 @@ fn Shape.add_cycles(edit self, strength: Percent, length: Duration, motor: Motor
 // Adds a step that no cycle fits in. A silent step after it is always long enough to be its gap.
 fn Shape.add_one_pulse(edit self, step: Step, next: Step, motor: Motor) {
   proved require step.length >= motor.min_pulse
-  claim @length == old @length + step.length and @step_starts == old @step_starts
+  claim @extends(old self)
+    and @length == old @length + step.length
+    and @step_starts == old @step_starts
 
   pulse = pulse_length(step.strength, step.length, motor)
   gap = step.length - pulse
