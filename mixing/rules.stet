@@ -149,6 +149,43 @@ pub spec fn keeps_design(shape: Shape, pattern: Pattern, motor: Motor) -> Bool {
     })
 }
 
+// For how many microseconds these pulses run the motor from the start of one until the next rest.
+pub spec fn run_ahead(motor: Motor, pulses: [Pulse], index: Int) -> Int {
+  decreases max(pulses.size - index, 0)
+  claim result >= 0
+
+  pulse = pulses.get(index) else return 0
+  length = max(micros_between(pulse.from, pulse.until), 0)
+  next = pulses.get(index + 1) else return length
+  if micros_between(pulse.until, next.from) >= motor.rest.micros() { return length }
+  length + run_ahead(motor, pulses, index + 1)
+}
+
+// Whether each of these pulses either runs on from the one before, or leaves a gap that can be
+// felt.
+pub spec fn keeps_min_gap(motor: Motor, pulses: [Pulse]) -> Bool {
+  every i in 1..pulses.size {
+    pulses[i].from == pulses[i - 1].until
+      or micros_between(pulses[i - 1].until, pulses[i].from) >= motor.min_gap.micros()
+  }
+}
+
+// Whether the motor is off just before this one of the pulses.
+pub spec fn follows_gap(pulses: [Pulse], index: Int) -> Bool {
+  0 <= index < pulses.size and (index == 0 or pulses[index - 1].until < pulses[index].from)
+}
+
+// Whether a rested motor can play a shape as it stands, with at most limit of running between
+// rests.
+pub spec fn suits_motor(shape: Shape, motor: Motor, limit: Duration) -> Bool {
+  keeps_min_gap(motor, shape.pulses) and every index, pulse in shape.pulses {
+    run_ahead(motor, shape.pulses, index) <= limit.micros()
+      and (not follows_gap(shape.pulses, index) or every time: Duration {
+        if pulse.from <= time < pulse.from + motor.min_pulse { shape.strength_at(time) > 0 }
+      })
+  }
+}
+
 // Whether one of these pulses, which count from start, covers the given time.
 pub spec fn has_pulse_at(pulses: [Pulse], start: Duration, time: Duration) -> Bool {
   any pulse in pulses { start + pulse.from <= time < start + pulse.until }

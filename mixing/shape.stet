@@ -62,8 +62,74 @@ spec fn Shape.has_added(self, earlier: Shape, steps: [Step]) -> Bool {
     }
 }
 
+// For how many microseconds the motor has run since its last rest, at the shape's end.
+spec fn Shape.run_time(self, motor: Motor) -> Int {
+  if @length == forever or @last_gap() >= motor.rest { 0 } else { rules.run_time(motor, @pulses) }
+}
+
+// Whether the shape so far suits the motor, provided that its last pulse goes on for owed.
+spec fn Shape.suits_so_far(self, motor: Motor, limit: Duration, owed: Duration) -> Bool {
+  rules.keeps_min_gap(motor, @pulses)
+    and (@pulses.is_empty()
+      or @length == forever
+      or @last_gap() == 0s
+      or @last_gap() >= motor.min_gap)
+    and (limit == forever or runs_within(motor, @pulses, limit))
+    and every index, pulse in @pulses {
+      if rules.follows_gap(@pulses, index) {
+        pulse.from + motor.min_pulse <= @length + owed and every time: Duration {
+          if pulse.from <= time < min(pulse.from + motor.min_pulse, @length) {
+            @strength_at(time) > 0
+          }
+        }
+      }
+    }
+}
+
+spec fn runs_within(motor: Motor, pulses: [Pulse], limit: Duration) -> Bool {
+  pulses.is_empty()
+    or (rules.run_time(motor, pulses) <= limit.micros()
+      and runs_within(motor, pulses[..pulses.size - 1], limit))
+}
+
+proof fn prefix_runs_within(motor: Motor, pulses: [Pulse], limit: Duration, size: Int) {
+  require runs_within(motor, pulses, limit), 0 <= size <= pulses.size
+  claim runs_within(motor, pulses[..size], limit)
+}
+
+// A run that fits the limit when it's counted from its start also does when it's counted from its
+// end.
+proof fn run_ahead_fits(motor: Motor, pulses: [Pulse], limit: Duration, index: Int) {
+  require rules.are_in_order(pulses), 0 <= index < pulses.size
+  require limit == forever or runs_within(motor, pulses, limit)
+  decreases pulses.size - index
+
+  spec length = rules.micros_between(pulses[index].from, pulses[index].until)
+  claim limit == forever
+    or rules.run_time(motor, pulses[..index + 1]) - length + rules.run_ahead(motor, pulses, index)
+      <= limit.micros()
+  claim pulses[index].from.micros() + rules.run_ahead(motor, pulses, index) <= forever.micros()
+  claim rules.run_ahead(motor, pulses, index) <= limit.micros()
+
+  if limit != forever { prefix_runs_within(motor, pulses, limit, index + 1) }
+  run_time_is_not_negative(motor, pulses[..index])
+  if index + 1 < pulses.size { run_ahead_fits(motor, pulses, limit, index + 1) }
+}
+
+proof fn run_time_is_not_negative(motor: Motor, pulses: [Pulse]) {
+  require every pulse in pulses { pulse.from < pulse.until }
+  claim rules.run_time(motor, pulses) >= 0
+}
+
 fn Shape.add(edit self, strength: Percent, length: Duration) {
   require length >= 0s
+  claim @pulses
+    == if strength > 0 and old @length < @length {
+      old @pulses + [Pulse { from: old @length, until: @length, strength }]
+    } else {
+      old @pulses
+    }
+
   claim @extends(old self) and @length == old @length + length and @step_starts == old @step_starts
   claim every time: Duration {
     time < old @length or @strength_at(time) == if time < @length { strength } else { 0 }
@@ -87,8 +153,20 @@ fn Shape.last_gap(self) -> Duration { @length - (@pulses.last()?.until else 0s) 
 
 // Returns how long the shape runs the motor before it first lets it rest.
 pub fn Shape.first_run(self, motor: Motor) -> Duration {
+  claim result.micros() == rules.run_ahead(motor, @pulses, 0)
+
   var total = 0s
   for index, pulse in @pulses {
+    invariant 0s <= total <= if index == 0 { 0s } else { @pulses[index - 1].until }
+    invariant rules.run_ahead(motor, @pulses, 0)
+      == total.micros()
+        + if 0 < index < @pulses.size
+            and @pulses[index].from - @pulses[index - 1].until >= motor.rest {
+              0
+            } else {
+              rules.run_ahead(motor, @pulses, index)
+            }
+
     if index > 0 and pulse.from - @pulses[index - 1].until >= motor.rest { break }
     total += pulse.until - pulse.from
   }
@@ -150,6 +228,7 @@ pub fn adapt(pattern: Pattern, motor: Motor) -> Shape {
   claim never panics
   claim terminates
   claim result.is_complete() and rules.keeps_design(result, pattern, motor)
+  claim pattern.kind is :texture(_) or rules.suits_motor(result, motor, run_limit(pattern, motor))
 
   if pattern.kind is :texture(_) and motor.drive is :on_off { return pulsed(pattern.steps, motor) }
 
@@ -162,10 +241,13 @@ pub fn adapt(pattern: Pattern, motor: Motor) -> Shape {
 fn stretched(steps: [Step], motor: Motor, limit: Duration) -> Shape {
   proved require steps.size > 0 and limit >= motor.min_pulse
   claim result.is_complete() and result.has_added(Shape {}, steps)
+  claim rules.suits_motor(result, motor, limit)
 
   var shape = Shape {}, run_time = 0s, done = 0
   while done < steps.size {
     invariant shape.has_added(Shape {}, steps[..done]) and (done > 0 or run_time == 0s)
+    invariant shape.suits_so_far(motor, limit, 0s) and run_time >= 0s
+    invariant limit == forever or shape.run_time(motor) <= run_time.micros()
 
     alike = leading_alike(steps[done..])
     done += alike.size
@@ -182,6 +264,12 @@ fn stretched(steps: [Step], motor: Motor, limit: Duration) -> Shape {
     }
 
     run_time += shape.add_burst(alike, motor, limit)
+  }
+
+  prove every index in 0..shape.pulses.size {
+    rules.run_ahead(motor, shape.pulses, index) <= limit.micros()
+  } by {
+    run_ahead_fits(motor, shape.pulses, limit, index)
   }
 
   shape
@@ -201,9 +289,12 @@ fn leading_alike(steps: [Step]) -> [Step] {
 fn Shape.add_silence(edit self, steps: [Step], motor: Motor) {
   proved require steps.size > 0 and every step in steps { step.strength == 0 }
   claim @has_added(old self, steps)
+  claim @pulses == old @pulses and @length >= old @length + motor.min_gap
 
   for index, step in steps {
-    invariant @has_added(old self, steps[..index])
+    invariant @has_added(old self, steps[..index]) and @pulses == old @pulses
+    invariant @length.micros()
+      == min((old @length).micros() + micros_of(steps[..index]), forever.micros())
 
     @start_step()
     @add(0, step.length)
@@ -217,11 +308,26 @@ fn Shape.add_silence(edit self, steps: [Step], motor: Motor) {
 fn Shape.add_burst(edit self, steps: [Step], motor: Motor, limit: Duration) -> Duration {
   proved require steps.size > 0 and limit >= motor.min_pulse
   proved require every step in steps { step.strength > 0 }
-  claim @has_added(old self, steps)
+  proved require @suits_so_far(motor, limit, 0s)
+  proved require limit == forever
+    or @run_time(motor) <= 0
+    or @run_time(motor) + max(micros_of(steps), motor.min_pulse.micros()) <= limit.micros()
+  claim @has_added(old self, steps) and @suits_so_far(motor, limit, 0s) and result >= 0s
+  claim limit == forever or @run_time(motor) <= max((old self).run_time(motor), 0) + result.micros()
 
+  spec carried = max(@run_time(motor), 0)
   var run_time = 0s
   for index, step in steps {
     invariant @has_added(old self, steps[..index]) and 0s <= run_time <= limit
+    invariant @suits_so_far(motor, limit, max(motor.min_pulse - run_time, 0s))
+    invariant if run_time == 0s {
+      @suits_so_far(motor, limit, 0s)
+    } else {
+      @length == forever or (@pulses.size > 0 and @last_gap() == 0s)
+    }
+
+    invariant limit == forever or @run_time(motor) <= carried + run_time.micros()
+    invariant run_time.micros() <= micros_of(steps[..index])
 
     @start_step()
     spec before = self
@@ -229,6 +335,15 @@ fn Shape.add_burst(edit self, steps: [Step], motor: Motor, limit: Duration) -> D
     while left > 0s {
       invariant @step_starts == before.step_starts and @extends(before)
       invariant 0s <= run_time <= limit and 0s <= left <= step.length
+      invariant @suits_so_far(motor, limit, max(motor.min_pulse - run_time, 0s))
+      invariant if run_time == 0s {
+        @suits_so_far(motor, limit, 0s)
+      } else {
+        @length == forever or (@pulses.size > 0 and @last_gap() == 0s)
+      }
+
+      invariant limit == forever or @run_time(motor) <= carried + run_time.micros()
+      invariant run_time.micros() + left.micros() <= micros_of(steps[..index + 1])
       invariant @length >= before.length + (step.length - left)
       invariant @length == forever
         or @time_on_before(@length)
@@ -366,7 +481,11 @@ fn mean_strength(steps: [Step]) -> Percent {
 }
 
 fn length_of(steps: [Step]) -> Duration {
+  claim result.micros() == min(micros_of(steps), forever.micros())
+
   var total = 0s
   for step in steps { total += step.length }
   total
 }
+
+spec fn micros_of(steps: [Step]) -> Int { steps.sum(step => step.length.micros()) }
