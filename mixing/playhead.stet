@@ -1,5 +1,6 @@
 // Where a texture has got to in its repeating shape, and where it goes on if its steps change.
 import ./motor { Motor, Percent }
+import ./rules { end_of_time }
 import ./shape { Shape, Span }
 import ./track { Pulse, Track }
 
@@ -22,12 +23,27 @@ pub type Playhead {
 
 pub fn Playhead.new(now: Duration) -> Playhead { Playhead { since: now } }
 
+// The strength that a texture of this shape has at the given time.
+pub spec fn Playhead.strength_at(self, shape: Shape, time: Duration) -> Int {
+  if @held is some(pulse) and time < pulse.until { return pulse.strength }
+  if time < @since or shape.length == 0s { return 0 }
+  shape.strength_at(
+    (@offset.micros() + rules.micros_between(@since, time)).floor_mod(shape.length.micros()) * 1us
+  )
+}
+
 // Returns the pulse or the silence from this time on.
 pub fn Playhead.part_at(self, shape: Shape, time: Duration) -> Pulse {
+  proved require shape.is_complete()
+  claim result.from == time and (time < result.until or result.until == end_of_time)
+  claim every later: Duration {
+    if time <= later < result.until { @strength_at(shape, later) == result.strength }
+  }
+
   if @held is some(pulse) and time < pulse.until { return Pulse { ..pulse, from: time } }
   if time < @since { return Pulse { from: time, until: @since, strength: 0 } }
 
-  part = shape.part_at(wrap(@offset + (time - @since), shape))
+  part = shape.part_at(wrap(@offset.micros() + time.micros() - @since.micros(), shape))
   Pulse { ..part, from: time, until: time + (part.until - part.from) }
 }
 
@@ -39,13 +55,18 @@ pub fn Playhead.carried_over(
   motor: Motor,
   now: Duration,
 ) -> Playhead {
+  proved require earlier.is_complete() and later.is_complete()
+  claim never panics
+  claim terminates
+  claim result.since == now and result.held is none and 0s <= result.offset <= later.length
+
   // A steady shape is one endless pulse or gap, so time gets no further through it.
   elapsed = if earlier.is_steady() { 0s } else { max(now - @since, 0s) }
-  played = wrap(@offset + elapsed, earlier)
+  played = wrap(@offset.micros() + elapsed.micros(), earlier)
 
   // Times that have been whole milliseconds so far have to stay so.
   is_whole = played == played.round_down(1ms)
-  offset = if is_whole { wrap(played + @remainder, earlier) } else { played }
+  offset = if is_whole { wrap((played + @remainder).micros(), earlier) } else { played }
 
   // If the steps don't pair up, all of them count as one, and there's no beat to keep.
   are_paired = earlier.step_count() == later.step_count()
@@ -73,6 +94,10 @@ pub fn Playhead.carried_over(
 // Delays a shape that has just been carried over, so that it leaves no pulse or gap too short.
 // The track has no plan yet, and strength is what the earlier shape would be playing now.
 pub fn Playhead.wait_for_motor(edit self, shape: Shape, track: Track, strength: Percent) {
+  proved require shape.is_complete()
+  claim never panics
+  claim terminates
+
   motor = track.motor
   if track.stops_at() == track.now {
     @since += @shortfall(shape, is_on: true, until: track.starts_at() + motor.min_pulse)
@@ -90,6 +115,8 @@ pub fn Playhead.wait_for_motor(edit self, shape: Shape, track: Track, strength: 
 
 // Returns by how much the shape fails to stay on, or off, until the given time.
 fn Playhead.shortfall(self, shape: Shape, is_on: Bool, until: Duration) -> Duration {
+  proved require shape.is_complete()
+
   var time = @since
   while time < until {
     part = @part_at(shape, time)
@@ -102,8 +129,11 @@ fn Playhead.shortfall(self, shape: Shape, is_on: Bool, until: Duration) -> Durat
 
 // An offset in a shape, with the step that it's in, and the pulse or the gap of that step.
 type Place { offset: Duration, step: Span, run: Span, is_on: Bool }
+  claim @run.has(@offset) and @run.is_within(@step) and @step.from >= 0s
 
 fn Place.of(shape: Shape, step: Span, offset: Duration) -> Place {
+  proved require step.is_within(shape.whole()) and step.has(offset)
+
   is_on = shape.part_at(offset).strength > 0
   run = shape.runs(step, is_on).first_where(each => offset < each.until)
     else panic("the offset is within its step")
@@ -119,6 +149,9 @@ fn Place.counterpart(
   on_beat: Duration,
   motor: Motor,
 ) -> (Span, Duration) {
+  proved require shape.is_complete() and step.is_within(shape.whole())
+  claim result.0.is_within(shape.whole()) and 0s <= result.1 <= shape.length
+
   runs = shape.runs(step, @is_on)
   beat = (step, on_beat.clamp(step.from, step.until))
 
@@ -139,10 +172,19 @@ fn Place.counterpart(
   (nearest, rescale(@offset, @run, nearest))
 }
 
-fn wrap(offset: Duration, shape: Shape) -> Duration { offset - offset.round_down(shape.length) }
+// Returns the offset that a repeating shape has reached after this many microseconds.
+fn wrap(micros: Int, shape: Shape) -> Duration {
+  proved require shape.length > 0s
+  claim 0s <= result < shape.length and result.micros() == micros.floor_mod(shape.length.micros())
+
+  micros.floor_mod(shape.length.micros()) * 1us
+}
 
 // Returns the offset that's as far through the later span as this one is through the earlier.
 fn rescale(offset: Duration, earlier: Span, later: Span) -> Duration {
+  proved require earlier.from >= 0s and earlier.has(offset) and 0s <= later.from <= later.until
+  claim later.from <= result <= later.until
+
   done = (offset - earlier.from).micros()
   micros = later.length().micros().mul_div(done, earlier.length().micros(), :floor)
     else panic("the offset is within its span")

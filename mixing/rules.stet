@@ -30,6 +30,16 @@ pub spec fn are_in_order(pulses: [Pulse]) -> Bool {
   }
 }
 
+pub proof fn strength_is_of_covering_pulse(pulses: [Pulse], time: Duration) {
+  require are_in_order(pulses)
+  claim every pulse in pulses {
+    if pulse.from <= time < pulse.until { pulse_strength_at(pulses, time) == pulse.strength }
+  }
+
+  claim pulse_strength_at(pulses, time) == 0
+    or any pulse in pulses { pulse.from <= time < pulse.until }
+}
+
 pub spec fn micros_between(from: Duration, until: Duration) -> Int {
   until.micros() - from.micros()
 }

@@ -11,6 +11,12 @@ pub data Span { from: Duration, until: Duration }
 
 pub fn Span.length(self) -> Duration { @until - @from }
 
+pub spec fn Span.has(self, offset: Duration) -> Bool { @from <= offset < @until }
+
+pub spec fn Span.is_within(self, outer: Span) -> Bool {
+  outer.from <= @from <= @until <= outer.until
+}
+
 // An adapted pattern. Its times count from its start, and it's silent between its pulses.
 pub type Shape {
   pub readonly pulses: List<Pulse> = [],
@@ -176,6 +182,21 @@ pub fn Shape.first_run(self, motor: Motor) -> Duration {
 
 // Returns the pulse or the silence that starts at an offset within the shape.
 pub fn Shape.part_at(self, offset: Duration) -> Pulse {
+  proved require 0s <= offset < @length
+  claim result.from == offset < result.until <= @length
+  claim every time: Duration {
+    if offset <= time < result.until { @strength_at(time) == result.strength }
+  }
+
+  prove @pulses.is_partitioned(pulse => pulse.until <= offset)
+  prove every time: Duration {
+    (every pulse in @pulses {
+      if pulse.from <= time < pulse.until { @strength_at(time) == pulse.strength }
+    }) and (@strength_at(time) == 0 or any pulse in @pulses { pulse.from <= time < pulse.until })
+  } by {
+    rules.strength_is_of_covering_pulse(@pulses, time)
+  }
+
   next = @pulses.get(@pulses.partition_point(pulse => pulse.until <= offset))
     else return Pulse { from: offset, until: @length, strength: 0 }
 
@@ -188,17 +209,29 @@ pub fn Shape.whole(self) -> Span { Span { from: 0s, until: @length } }
 pub fn Shape.step_count(self) -> Int { @step_starts.size }
 
 pub fn Shape.step(self, index: Int) -> Span {
+  proved require 0 <= index < @step_starts.size
+  claim result.is_within(@whole())
+
   Span { from: @step_starts[index], until: @step_starts.get(index + 1) else @length }
 }
 
 pub fn Shape.step_index_at(self, offset: Duration) -> Int {
+  proved require @is_complete() and 0s <= offset < @length
+  claim 0 <= result < @step_starts.size and @step_starts[result] <= offset < @end_of_step(result)
+
   @step_starts.partition_point(start => start <= offset) - 1
 }
 
 // Returns the unbroken stretches of a span in which the motor is on, or those in which it's off.
 pub fn Shape.runs(self, span: Span, is_on: Bool) -> List<Span> {
+  proved require span.is_within(@whole())
+  claim @are_runs(result, span, is_on)
+
   var runs = List<Span>(), from = span.from
   while from < span.until {
+    invariant span.from <= from <= span.until
+      and @are_runs(runs, Span { ..span, until: from }, is_on)
+
     part = @part_at(from)
     until = min(part.until, span.until)
     if (part.strength > 0) == is_on {
@@ -215,8 +248,24 @@ pub fn Shape.runs(self, span: Span, is_on: Bool) -> List<Span> {
   runs
 }
 
+pub spec fn Shape.are_runs(self, runs: [Span], span: Span, is_on: Bool) -> Bool {
+  (every j in 0..runs.size {
+    span.from <= runs[j].from < runs[j].until <= span.until
+      and every i in 0..j { runs[i].until <= runs[j].from }
+  })
+    and every time: Duration {
+      if span.has(time) {
+        ((@strength_at(time) > 0) == is_on) == any run in runs { run.has(time) }
+      }
+    }
+}
+
 // Whether it's a single step, in which the motor never changes.
-pub fn Shape.is_steady(self) -> Bool { @step_count() == 1 and @part_at(0s).until == @length }
+pub fn Shape.is_steady(self) -> Bool {
+  proved require @is_complete()
+
+  @step_count() == 1 and @part_at(0s).until == @length
+}
 
 // Returns how long this pattern may run the motor between two rests.
 pub fn run_limit(pattern: Pattern, motor: Motor) -> Duration {

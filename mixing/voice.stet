@@ -15,7 +15,7 @@ pub type Voice {
   pub readonly began: Duration,
   playhead: Playhead,
 }
-  claim rules.starts_in_time(@request, @start)
+  claim rules.starts_in_time(@request, @start) and @shape.is_complete()
 
 // Returns none if it's too late to play the request.
 pub fn Voice.accept(request: Request, motor: Motor, now: Duration) -> Voice? {
