@@ -24,6 +24,11 @@ pub fn Background.of(take voices: List<Voice>) -> Background {
 // Returns a pulse of a tick or an alert with a share of the texture beneath it. The result ends
 // early if the texture changes.
 pub fn Background.blend(self, pulse: Pulse, share: Percent) -> Pulse {
+  claim result.from == pulse.from
+    and result.until <= pulse.until
+    and result.strength >= pulse.strength
+  claim pulse.from >= pulse.until or result.from < result.until
+
   voice = @voices.first_where(each => each.end() > pulse.from) else return pulse
   beneath = voice.loop_at(pulse.from)
   Pulse {
@@ -53,12 +58,14 @@ pub fn Background.play(self, edit track: Track, free_at: Duration) -> List<Pause
 }
 
 fn play_texture(edit track: Track, edit pauses: List<Pause>, voice: Voice, from: Duration) {
+  proved require from >= track.now
   claim track.extends(old track, from)
 
   motor = track.motor
   limit = run_limit(voice.request.pattern, motor)
   var time = from
   while time < voice.end() {
+    decreases rules.micros_between(time, voice.end())
     invariant time >= from and track.extends(old track, from)
 
     part = voice.loop_at(time)

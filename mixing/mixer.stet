@@ -3,12 +3,13 @@
 part preview
 
 import ./background { Background }
+import ./foreground { can_finish, can_resume, play_in_full }
 import ./motor { Motor, Percent }
 import ./queue { Queue }
 import ./rules
 import ./schedule { Event, Omission, Pause, Play, Reason, Request, Schedule }
 import ./shape { run_limit }
-import ./track { Change, Pulse, Track }
+import ./track { Change, Track }
 import ./voice { Voice }
 
 pub type TimeError = went_backward | event_in_future
@@ -57,6 +58,13 @@ pub type Mixer {
   played: Spacing = Spacing {},
   planned: Spacing = Spacing {},
 }
+  claim every voice in @foreground {
+    not voice.is_texture()
+      and voice.suits(@track.motor)
+      and voice.end() <= @planned.free_at
+      and can_resume(@track, voice)
+  }
+  claim every voice in @background.voices { voice.is_texture() and voice.suits(@track.motor) }
 
 // texture_share is how much of a texture's strength is left beneath a tick or an alert.
 pub fn Mixer.new(motor: Motor, texture_share: Percent = 25) -> Mixer {
@@ -66,6 +74,8 @@ pub fn Mixer.new(motor: Motor, texture_share: Percent = 25) -> Mixer {
 // Takes the events since the last call, and returns a schedule that replaces the last one from now
 // on. The mixer assumes that the motor followed the last one until now.
 pub fn Mixer.mix(edit self, events: [Event], now: Duration) -> Schedule fails TimeError {
+  claim never panics
+  claim terminates
   claim fails == (now < old @track.now or events.any(event => event.at > now))
   claim if fails { identical(self, old self) } else { @is_replanned(old self, events, now, result) }
 
@@ -77,6 +87,8 @@ pub fn Mixer.mix(edit self, events: [Event], now: Duration) -> Schedule fails Ti
 
 // Returns a schedule that turns the motor off now. Unlike mix, it can't fail, whatever the time is.
 pub fn Mixer.cancel_all(edit self, now: Duration) -> Schedule {
+  claim never panics
+  claim terminates
   claim result.changes == [Change { at: now, strength: 0 }] and result.plays.is_empty()
   claim @voices().is_empty() and @track.pulses.is_empty()
   claim @track.carries_on(old @track, max(now, old @track.now))
@@ -117,6 +129,7 @@ spec fn Mixer.is_replanned(
 }
 
 fn Mixer.replan(edit self, events: [Event], now: Duration) -> Schedule {
+  proved require now >= @track.now
   claim @is_replanned(old self, events, now, result)
 
   voices = @advance(now)
@@ -150,18 +163,32 @@ fn Mixer.voices(self) -> List<Voice> { @foreground + @background.voices }
 // Whether each tick and alert so far is played as it should be, and ends before anything can
 // follow.
 spec fn Mixer.is_foreground_sound(self) -> Bool {
-  (@foreground.size > 0 or @track.pulses.is_empty()) and every voice in @foreground {
-    voice.end() <= @planned.free_at and rules.keeps_rhythm(@track, voice)
-  }
+  @planned.free_at >= @track.now
+    and (@foreground.size > 0
+      or (@track.pulses.is_empty() and @track.gauge_at_end == @track.gauge_now))
+    and every voice in @foreground { rules.keeps_rhythm(@track, voice) }
+}
+
+// Whether a voice suits the motor and, if it has started, the motor can play the rest of it.
+spec fn Mixer.can_place(self, voice: Voice) -> Bool {
+  voice.suits(@track.motor)
+    and (voice.is_texture()
+      or not voice.has_started(@track.now)
+      or (voice.end() > @track.now
+        and can_finish(@track.gauge_now, @track.motor, voice, @track.now)))
 }
 
 // Moves on to the given time and clears the plan. Returns the voices that haven't ended.
 fn Mixer.advance(edit self, now: Duration) -> List<Voice> {
+  proved require now >= @track.now
+  claim every voice in result { @can_place(voice) }
+  claim @planned.free_at >= now and @track.gauge_at_end == @track.gauge_now
   claim @track.carries_on(old @track, now) and @track.pulses.is_empty() and @foreground.is_empty()
   claim every request: Request {
     rules.times_held(result, request) == rules.times_unfinished((old self).voices(), request, now)
   }
 
+  unfinished = @voices().filter(voice => voice.end() > now)
   @track.advance(now)
   for voice in @foreground {
     if voice.has_started(now) { @played.note(voice, min(voice.end(), now), @track.motor) }
@@ -169,7 +196,6 @@ fn Mixer.advance(edit self, now: Duration) -> List<Voice> {
 
   @played.crowded_until.retain((_, until) => until > now)
   @planned = Spacing { ..@played, free_at: max(@played.free_at, now) }
-  unfinished = @voices().filter(voice => voice.end() > now)
   @foreground.clear()
   @background = Background.of([])
   unfinished
@@ -177,6 +203,7 @@ fn Mixer.advance(edit self, now: Duration) -> List<Voice> {
 
 // Plans ticks and alerts in the order given, and returns those that are left out.
 fn Mixer.place_all(edit self, voices: [Voice]) -> List<Omission> {
+  proved require every voice in voices { not voice.is_texture() and @can_place(voice) }
   proved require @is_foreground_sound()
   claim @is_foreground_sound()
   claim @track.extends(old @track, @track.now) and identical(@background, old @background)
@@ -202,6 +229,7 @@ fn Mixer.place_all(edit self, voices: [Voice]) -> List<Omission> {
 
 // Plans a tick or an alert after those that have been planned, or says why it can't be.
 fn Mixer.place(edit self, take voice: Voice) -> Omission? {
+  proved require not voice.is_texture() and @can_place(voice)
   proved require @is_foreground_sound()
   claim @is_foreground_sound()
   claim @track.extends(old @track, @track.now) and identical(@background, old @background)
@@ -251,42 +279,4 @@ fn plays_of(voices: [Voice]) -> List<Play> {
   }
 
   voices.map(voice => voice.as_play())
-}
-
-// Adds what's left of a tick or an alert to the track.
-fn play_in_full(edit track: Track, voice: Voice, background: Background, share: Percent) {
-  proved require every time: Duration { time < voice.start or track.strength_at(time) == 0 }
-  claim track.extends(old track, voice.start) and rules.keeps_rhythm(track, voice)
-
-  limit = run_limit(voice.request.pattern, track.motor)
-  for index, pulse in voice.shape.pulses {
-    // From the voice's start on, the motor is on just in the pulses that are done.
-    invariant every time: Duration {
-      if time >= max(voice.start, track.now) {
-        (track.strength_at(time) > 0)
-          == rules.has_pulse_at(voice.shape.pulses[..index], voice.start, time)
-      }
-    }
-
-    var from = max(voice.start + pulse.from, track.now)
-    until = voice.start + pulse.until
-    spec before = track
-    spec first = from
-    while from < until {
-      invariant first <= from <= max(first, until) and track.extends(before, first)
-      invariant every time: Duration {
-        if first <= time < from {
-          track.strength_at(time) > 0
-        } else {
-          track.strength_at(time) == before.strength_at(time)
-        }
-      }
-
-      part = background.blend(Pulse { ..pulse, from, until }, share)
-      from = track.run(part, limit)
-      if from != part.until {
-        panic("a tick or an alert only starts if the motor can play it all")
-      }
-    }
-  }
 }

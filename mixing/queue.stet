@@ -16,12 +16,20 @@ pub spec fn Queue.tally(self, request: Request) -> Int {
   rules.times_held(@voices, request) + rules.times_omitted(@omissions, request)
 }
 
+// Whether each voice is one of the earlier ones, or else has just been accepted.
+pub spec fn Queue.comes_from(self, earlier: [Voice], track: Track, now: Duration) -> Bool {
+  every voice in @voices {
+    earlier.has(voice) or (voice.start == now and voice.suits(track.motor))
+  }
+}
+
 pub fn Queue.apply(edit self, events: [Event], track: Track, now: Duration) {
   claim every request: Request {
     @tally(request) == (old self).tally(request) + rules.times_asked(events, request)
   }
 
   claim if events.last()?.action is some(:cancel_all) { @voices.is_empty() }
+  claim @comes_from(old @voices, track, now)
 
   for event in events {
     match event.action {
@@ -36,6 +44,8 @@ fn Queue.add(edit self, request: Request, track: Track, now: Duration) {
   claim every other: Request {
     @tally(other) == (old self).tally(other) + if other == request { 1 } else { 0 }
   }
+
+  claim @comes_from(old @voices, track, now)
 
   var voice = Voice.accept(request, track.motor, now) else {
     @omissions.push(Omission { request, reason: :too_late, at: now, start: none })
@@ -66,7 +76,7 @@ fn Queue.omit_where(edit self, matches: pure fn(Voice) -> Bool, reason: Reason, 
 // event.
 pub fn Queue.sort(edit self, now: Duration) {
   claim every request: Request { @tally(request) == (old self).tally(request) }
-  claim @voices.size == old @voices.size
+  claim is_permutation(@voices, old @voices)
 
   @voices.sort_by(voice => (-i128(voice.priority()), not voice.has_started(now), voice.request.at))
 }

@@ -9,9 +9,9 @@ pub data Pulse { from: Duration, until: Duration, strength: Percent }
 pub data Change { at: Duration, strength: Percent }
 
 // When the motor last starts and stops, and how long it will then have run since it last rested.
-type Gauge { starts_at: Duration, stops_at: Duration, run_time: Duration }
+pub data Gauge { starts_at: Duration, stops_at: Duration, run_time: Duration }
 
-fn Gauge.run_time_at(self, motor: Motor, time: Duration) -> Duration {
+pub fn Gauge.run_time_at(self, motor: Motor, time: Duration) -> Duration {
   if time - @stops_at >= motor.rest { 0s } else { @run_time }
 }
 
@@ -19,6 +19,14 @@ fn Gauge.after(self, motor: Motor, pulse: Pulse) -> Gauge {
   run_time = @run_time_at(motor, pulse.from) + (pulse.until - pulse.from)
   starts_at = if pulse.from == @stops_at { @starts_at } else { pulse.from }
   Gauge { starts_at, stops_at: pulse.until, run_time }
+}
+
+// The gauge after the part of these pulses that lies before the given time.
+spec fn Gauge.after_all(self, motor: Motor, pulses: [Pulse], time: Duration) -> Gauge {
+  last = pulses.last() else return self
+  earlier = @after_all(motor, pulses[..pulses.size - 1], time)
+  if last.from >= time { return earlier }
+  earlier.after(motor, Pulse { ..last, until: min(last.until, time) })
 }
 
 spec fn Gauge.measures(self, motor: Motor, pulses: [Pulse]) -> Bool {
@@ -33,8 +41,8 @@ pub type Track {
   // What came before this time has been played, and the pulses are what's planned from it on.
   pub readonly now: Duration,
   pub readonly pulses: List<Pulse>,
-  gauge_now: Gauge,
-  gauge_at_end: Gauge,
+  pub readonly gauge_now: Gauge,
+  pub readonly gauge_at_end: Gauge,
 
   // Everything that the motor has played, which only the proofs keep.
   pub readonly played: ProofOnly<List<Pulse>> = proof_only([]),
@@ -45,6 +53,9 @@ pub type Track {
   claim every pulse in @pulses { @now <= pulse.from and pulse.until <= @gauge_at_end.stops_at }
   claim @now >= 0s and @gauge_now.stops_at <= @now
   claim @gauge_now.measures(@motor, @played) and @gauge_at_end.measures(@motor, @played + @pulses)
+  claim every time: Duration {
+    time < @gauge_at_end.stops_at or @gauge_now.after_all(@motor, @pulses, time) == @gauge_at_end
+  }
 
 pub fn Track.new(motor: Motor) -> Track {
   rested = Gauge { starts_at: -motor.rest, stops_at: -motor.rest, run_time: 0s }
@@ -77,8 +88,10 @@ pub spec fn Track.extends(self, earlier: Track, from: Duration) -> Bool {
   @now == earlier.now
     and @played == earlier.played
     and @motor == earlier.motor
+    and @gauge_now == earlier.gauge_now
     and every time: Duration {
-      time >= from or @strength_at(time) == earlier.strength_at(time)
+      (time >= from or @strength_at(time) == earlier.strength_at(time))
+        and (time > from or @gauge_at(time) == earlier.gauge_at(time))
     }
 }
 
@@ -86,10 +99,16 @@ pub spec fn Track.strength_at(self, time: Duration) -> Int {
   rules.pulse_strength_at(@pulses, time)
 }
 
+// What the gauge will read at the given time, if the plan is followed until then.
+pub spec fn Track.gauge_at(self, time: Duration) -> Gauge {
+  @gauge_now.after_all(@motor, @pulses, time)
+}
+
 // Takes the plan as played up to the given time, and discards the rest of it.
 pub fn Track.advance(edit self, now: Duration) {
   require now >= @now
   claim @carries_on(old self, now) and @pulses.is_empty() and @stops_at() <= now
+  claim @gauge_now == (old self).gauge_at(now) and @gauge_at_end == @gauge_now
 
   var gauge = @gauge_now
   for index, pulse in @pulses {
@@ -97,6 +116,7 @@ pub fn Track.advance(edit self, now: Duration) {
 
     invariant gauge.measures(@motor, done) and gauge.stops_at <= now
     invariant rules.keeps_running_limit(@motor, done)
+    invariant gauge == @gauge_now.after_all(@motor, @pulses[..index], now)
     invariant if index == 0 or @pulses[index - 1].until <= now {
       done == @played + @pulses[..index]
     }
@@ -136,6 +156,20 @@ pub fn Track.run(edit self, wanted: Pulse, limit: Duration) -> Duration {
   claim @now == old @now and @played == old @played and @motor == old @motor
   claim @stops_at() <= result <= max(wanted.from, wanted.until)
   claim result >= wanted.from
+  claim result
+    == max(wanted.from, min(wanted.until, wanted.from + (old self).time_left(wanted.from, limit)))
+  claim @extends(old self, wanted.from)
+  claim if result == wanted.from {
+    identical(self, old self)
+  } else {
+    @gauge_at_end == (old @gauge_at_end).after(@motor, Pulse { ..wanted, until: result })
+      and every time: Duration {
+        time <= wanted.from
+          or @gauge_at(time)
+            == (old @gauge_at_end).after(@motor, Pulse { ..wanted, until: min(time, result) })
+      }
+  }
+
   claim every time: Duration {
     if wanted.from <= time < result {
       @strength_at(time) > 0

@@ -3,7 +3,7 @@ import ./motor { Motor }
 import ./playhead { Playhead }
 import ./rules
 import ./schedule { Omission, Play, Reason, Request }
-import ./shape { Shape, adapt }
+import ./shape { Shape, adapt, run_limit }
 import ./track { Pulse, Track }
 
 pub type Voice {
@@ -17,8 +17,20 @@ pub type Voice {
 }
   claim rules.starts_in_time(@request, @start) and @shape.is_complete()
 
+// Whether its shape is its pattern as adapted to this motor.
+pub spec fn Voice.suits(self, motor: Motor) -> Bool {
+  pattern = @request.pattern
+  rules.keeps_design(@shape, pattern, motor)
+    and (@is_texture() or rules.suits_motor(@shape, motor, run_limit(pattern, motor)))
+}
+
 // Returns none if it's too late to play the request.
 pub fn Voice.accept(request: Request, motor: Motor, now: Duration) -> Voice? {
+  claim (result is not none) == rules.starts_in_time(request, now)
+  claim if result is some(voice) {
+    voice.request == request and voice.start == now and voice.suits(motor)
+  }
+
   if not allows_start(request, now) { return none }
   shape = adapt(request.pattern, motor)
   Voice { request, shape, start: now, began: now, playhead: Playhead.new(now) }
