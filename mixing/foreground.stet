@@ -21,7 +21,10 @@ spec fn is_ready(gauge: Gauge, motor: Motor, voice: Voice, index: Int, time: Dur
   needed = rules.run_ahead(motor, voice.shape.pulses, index)
     - rules.micros_between(voice.start + pulse.from, from)
   limit = run_limit(voice.request.pattern, motor)
-  from == end_of_time or gauge.run_time_at(motor, from).micros() + needed <= limit.micros()
+  starts_anew = from == voice.start + pulse.from and rules.follows_gap(voice.shape.pulses, index)
+  from == end_of_time
+    or (gauge.run_time_at(motor, from).micros() + needed <= limit.micros()
+      and if starts_anew { gauge.stops_at + motor.min_gap <= from } else { gauge.stops_at == from })
 }
 
 // Whether a motor with this gauge can play all that a voice has left at this time.

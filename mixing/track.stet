@@ -48,6 +48,7 @@ pub type Track {
   pub readonly played: ProofOnly<List<Pulse>> = proof_only([]),
 }
   claim rules.keeps_running_limit(@motor, @played + @pulses)
+  claim rules.keeps_min_gap(@motor, @played + @pulses)
   claim every pulse in @pulses { @motor.can_run_at(pulse.strength) }
   claim rules.are_in_order(@pulses) and every pulse in @played { pulse.from < pulse.until }
   claim every pulse in @pulses { @now <= pulse.from and pulse.until <= @gauge_at_end.stops_at }
@@ -115,7 +116,7 @@ pub fn Track.advance(edit self, now: Duration) {
     spec done = @played + rules.cut_at(@pulses[..index], now)
 
     invariant gauge.measures(@motor, done) and gauge.stops_at <= now
-    invariant rules.keeps_running_limit(@motor, done)
+    invariant rules.keeps_running_limit(@motor, done) and rules.keeps_min_gap(@motor, done)
     invariant gauge == @gauge_now.after_all(@motor, @pulses[..index], now)
     invariant if index == 0 or @pulses[index - 1].until <= now {
       done == @played + @pulses[..index]
@@ -153,6 +154,7 @@ pub fn Track.ready_at(self, earliest: Duration, needed: Duration, limit: Duratio
 // Plays as much of a pattern's pulse as the limit allows, and returns the time that it got to.
 pub fn Track.run(edit self, wanted: Pulse, limit: Duration) -> Duration {
   require wanted.from >= max(@now, @stops_at()) and wanted.strength > 0
+  proved require wanted.from == @stops_at() or wanted.from >= @stops_at() + @motor.min_gap
   claim @now == old @now and @played == old @played and @motor == old @motor
   claim @stops_at() <= result <= max(wanted.from, wanted.until)
   claim result >= wanted.from
