@@ -1,7 +1,7 @@
 // This file is only here for its proofs. The package's users can't import it.
 import ./mixing/motor { Motor }
 import ./mixing/rules { micros_between }
-import ./mixing/track { Pulse, Track }
+import ./mixing/track { Gauge, Pulse, Track }
 
 spec fn time_on(pulses: [Pulse]) -> Int { pulses.sum(p => micros_between(p.from, p.until)) }
 
@@ -40,4 +40,29 @@ proof fn run_time_covers(motor: Motor, pulses: [Pulse], first: Int) {
 pub proof fn history_is_faithful(planned: [Pulse], now: Duration, time: Duration) {
   claim rules.pulse_strength_at(rules.cut_at(planned, now), time)
     == if time < now { rules.pulse_strength_at(planned, time) } else { 0 }
+}
+
+// The proofs of min_pulse go by the track's gauge, so this says that the gauge misses no pulse: if
+// the motor is off, and on a microsecond later, it stays on for min_pulse.
+pub proof fn no_pulse_is_too_short(track: Track, start: Duration) {
+  require track.keeps_min_pulse(), track.strength_at(start) > 0
+  require rules.pulse_strength_at(track.played + track.pulses, start - 1us) == 0
+  claim track.is_on_between(start, start + track.motor.min_pulse)
+
+  rules.strength_is_of_covering_pulse(track.pulses, start)
+  gauge_stops_with_a_pulse(track.gauge_now, track.motor, track.pulses, start)
+  is_on_in_each_pulse(track.played + track.pulses, start - 1us)
+}
+
+proof fn gauge_stops_with_a_pulse(gauge: Gauge, motor: Motor, pulses: [Pulse], time: Duration) {
+  claim gauge.after_all(motor, pulses, time) == gauge or any pulse in pulses {
+    pulse.from < time and gauge.after_all(motor, pulses, time).stops_at <= pulse.until
+  }
+}
+
+proof fn is_on_in_each_pulse(pulses: [Pulse], time: Duration) {
+  require every pulse in pulses { pulse.strength > 0 }
+  claim every pulse in pulses {
+    not (pulse.from <= time < pulse.until) or rules.pulse_strength_at(pulses, time) > 0
+  }
 }

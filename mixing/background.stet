@@ -41,11 +41,13 @@ pub fn Background.blend(self, pulse: Pulse, share: Percent) -> Pulse {
 // Plays the textures from free_at on, and returns the times when one isn't felt in full.
 pub fn Background.play(self, edit track: Track, free_at: Duration) -> List<Pause> {
   claim track.extends(old track, free_at)
+  claim if (old track).keeps_min_pulse() { track.keeps_min_pulse() }
   claim if @voices.is_empty() { identical(track, old track) }
 
   var pauses = List<Pause>(), turn = track.now
   for voice in @voices {
     invariant track.extends(old track, free_at)
+    invariant if (old track).keeps_min_pulse() { track.keeps_min_pulse() }
     invariant if @voices.is_empty() { identical(track, old track) }
 
     add_pause(edit pauses, voice, track.now, turn, :outranked)
@@ -60,13 +62,31 @@ pub fn Background.play(self, edit track: Track, free_at: Duration) -> List<Pause
 fn play_texture(edit track: Track, edit pauses: List<Pause>, voice: Voice, from: Duration) {
   proved require from >= track.now
   claim track.extends(old track, from)
+  claim if (old track).keeps_min_pulse() { track.keeps_min_pulse() }
 
   motor = track.motor
   limit = run_limit(voice.request.pattern, motor)
   var time = from
+
+  // When the last pulse that this texture started will have lasted for min_pulse.
+  spec var owed = from
   while time < voice.end() {
     decreases rules.micros_between(time, voice.end())
     invariant time >= from and track.extends(old track, from)
+    invariant owed <= time
+      or (track.stops_at() == time
+        and voice.is_on_between(time, owed)
+        and owed <= time + track.time_left(time, limit))
+    invariant every at: Duration {
+      (old track).strength_at(at) == 0 or track.strength_at(at) > 0
+    }
+
+    invariant every start: Duration {
+      if track.turns_on_at(start) and not (old track).turns_on_at(start) {
+        start + motor.min_pulse <= owed
+          and track.is_on_between(start, min(start + motor.min_pulse, time))
+      }
+    }
 
     part = voice.loop_at(time)
     can_carry_on = track.stops_at() == time and track.time_left(time, limit) > 0s
@@ -80,16 +100,21 @@ fn play_texture(edit track: Track, edit pauses: List<Pause>, voice: Voice, from:
       add_pause(edit pauses, voice, time, part.until, :too_short)
       time = part.until
     } else {
+      spec owed = if can_carry_on { owed } else { time + motor.min_pulse }
       time = track.run(part, limit)
     }
   }
 }
 
 fn stays_on(voice: Voice, from: Duration, until: Duration) -> Bool {
+  claim result == voice.is_on_between(from, until)
+
   if until > voice.end() { return false }
 
   var time = from
   while time < until {
+    invariant time >= from and voice.is_on_between(from, min(time, until))
+
     part = voice.loop_at(time)
     if part.strength == 0 { return false }
     time = part.until

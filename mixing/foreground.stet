@@ -41,6 +41,14 @@ pub spec fn can_resume(track: Track, voice: Voice) -> Bool {
   }
 }
 
+// Whether a voice has a pulse that starts at this time, after a gap.
+spec fn opens_at(voice: Voice, time: Duration) -> Bool {
+  any index in 0..voice.shape.pulses.size {
+    rules.follows_gap(voice.shape.pulses, index)
+      and time == voice.start + voice.shape.pulses[index].from
+  }
+}
+
 // Adds what's left of a tick or an alert to the track.
 pub fn play_in_full(edit track: Track, voice: Voice, background: Background, share: Percent) {
   spec begin = max(voice.start, old track.now)
@@ -51,6 +59,7 @@ pub fn play_in_full(edit track: Track, voice: Voice, background: Background, sha
   claim never panics
   claim terminates
   claim can_resume(track, voice)
+  claim if (old track).keeps_min_pulse() { track.keeps_min_pulse() }
   claim track.extends(old track, voice.start) and rules.keeps_rhythm(track, voice)
 
   limit = run_limit(voice.request.pattern, track.motor)
@@ -62,6 +71,12 @@ pub fn play_in_full(edit track: Track, voice: Voice, background: Background, sha
     }
 
     invariant track.extends(old track, voice.start) and track.stops_at() <= reached
+    invariant every time: Duration {
+      not track.turns_on_at(time)
+        or (old track).turns_on_at(time)
+        or (time >= begin and opens_at(voice, time))
+    }
+
     invariant reached > begin or identical(track, old track)
     invariant not is_due(voice, index, reached)
       or is_ready(track.gauge_at_end, track.motor, voice, index, reached)
@@ -85,6 +100,12 @@ pub fn play_in_full(edit track: Track, voice: Voice, background: Background, sha
       invariant first <= from <= max(first, until) and track.extends(before, first)
       invariant track.stops_at() <= max(reached, from)
         and (from > first or identical(track, before))
+      invariant every time: Duration {
+        not track.turns_on_at(time)
+          or (old track).turns_on_at(time)
+          or (time >= begin and opens_at(voice, time))
+      }
+
       invariant from == first or track.stops_at() == from
       invariant first >= until or is_ready(track.gauge_at_end, track.motor, voice, index, from)
       invariant every time: Duration {
@@ -105,6 +126,20 @@ pub fn play_in_full(edit track: Track, voice: Voice, background: Background, sha
       if from != part.until {
         panic("a tick or an alert only starts if the motor can play it all")
       }
+    }
+  }
+
+  prove every time: Duration {
+    if time >= begin and opens_at(voice, time) {
+      track.is_on_between(time, time + track.motor.min_pulse)
+    }
+  } by {
+    prove every later: Duration {
+      if time <= later < time + track.motor.min_pulse {
+        rules.has_pulse_at(voice.shape.pulses, voice.start, later)
+      }
+    } by {
+      rules.has_pulse_where_on(voice.shape.pulses, voice.start, later)
     }
   }
 }

@@ -115,6 +115,7 @@ spec fn Mixer.is_replanned(
   // track's limits.
   @track.carries_on(before.track, now)
     and @track.is_played_by(schedule.changes)
+    and @track.keeps_min_pulse()
     and schedule.plays == @voices().map(voice => voice.as_play())
     and (every play in schedule.plays { rules.starts_in_time(play.request, play.start) })
     and (every voice in @voices() { voice.is_texture() or rules.keeps_rhythm(@track, voice) })
@@ -164,6 +165,7 @@ fn Mixer.voices(self) -> List<Voice> { @foreground + @background.voices }
 // follow.
 spec fn Mixer.is_foreground_sound(self) -> Bool {
   @planned.free_at >= @track.now
+    and @track.keeps_min_pulse()
     and (@foreground.size > 0
       or (@track.pulses.is_empty() and @track.gauge_at_end == @track.gauge_now))
     and every voice in @foreground { rules.keeps_rhythm(@track, voice) }

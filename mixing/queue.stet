@@ -24,6 +24,7 @@ pub spec fn Queue.comes_from(self, earlier: [Voice], track: Track, now: Duration
 }
 
 pub fn Queue.apply(edit self, events: [Event], track: Track, now: Duration) {
+  proved require now == track.now
   claim every request: Request {
     @tally(request) == (old self).tally(request) + rules.times_asked(events, request)
   }
@@ -41,6 +42,7 @@ pub fn Queue.apply(edit self, events: [Event], track: Track, now: Duration) {
 }
 
 fn Queue.add(edit self, request: Request, track: Track, now: Duration) {
+  proved require now == track.now
   claim every other: Request {
     @tally(other) == (old self).tally(other) + if other == request { 1 } else { 0 }
   }

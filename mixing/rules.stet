@@ -201,6 +201,11 @@ pub spec fn has_pulse_at(pulses: [Pulse], start: Duration, time: Duration) -> Bo
   any pulse in pulses { start + pulse.from <= time < start + pulse.until }
 }
 
+pub proof fn has_pulse_where_on(pulses: [Pulse], start: Duration, time: Duration) {
+  require 0s <= start <= time < end_of_time and pulse_strength_at(pulses, time - start) > 0
+  claim has_pulse_at(pulses, start, time)
+}
+
 // Whether, for what's left of a tick or an alert, the motor is on in its pulses and off in its
 // gaps.
 pub spec fn keeps_rhythm(track: Track, voice: Voice) -> Bool {

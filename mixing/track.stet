@@ -22,7 +22,7 @@ fn Gauge.after(self, motor: Motor, pulse: Pulse) -> Gauge {
 }
 
 // The gauge after the part of these pulses that lies before the given time.
-spec fn Gauge.after_all(self, motor: Motor, pulses: [Pulse], time: Duration) -> Gauge {
+pub spec fn Gauge.after_all(self, motor: Motor, pulses: [Pulse], time: Duration) -> Gauge {
   last = pulses.last() else return self
   earlier = @after_all(motor, pulses[..pulses.size - 1], time)
   if last.from >= time { return earlier }
@@ -50,7 +50,10 @@ pub type Track {
   claim rules.keeps_running_limit(@motor, @played + @pulses)
   claim rules.keeps_min_gap(@motor, @played + @pulses)
   claim every pulse in @pulses { @motor.can_run_at(pulse.strength) }
-  claim rules.are_in_order(@pulses) and every pulse in @played { pulse.from < pulse.until }
+  claim rules.are_in_order(@pulses)
+  claim every pulse in @played {
+    pulse.from < pulse.until <= @now and @motor.can_run_at(pulse.strength)
+  }
   claim every pulse in @pulses { @now <= pulse.from and pulse.until <= @gauge_at_end.stops_at }
   claim @now >= 0s and @gauge_now.stops_at <= @now
   claim @gauge_now.measures(@motor, @played) and @gauge_at_end.measures(@motor, @played + @pulses)
@@ -105,6 +108,22 @@ pub spec fn Track.gauge_at(self, time: Duration) -> Gauge {
   @gauge_now.after_all(@motor, @pulses, time)
 }
 
+// Whether the plan turns the motor on at the given time.
+pub spec fn Track.turns_on_at(self, time: Duration) -> Bool {
+  @strength_at(time) > 0 and @gauge_at(time).stops_at < time
+}
+
+pub spec fn Track.is_on_between(self, from: Duration, until: Duration) -> Bool {
+  every time: Duration { not (from <= time < until) or @strength_at(time) > 0 }
+}
+
+// Whether each pulse that the plan starts lasts for min_pulse.
+pub spec fn Track.keeps_min_pulse(self) -> Bool {
+  every start: Duration {
+    not @turns_on_at(start) or @is_on_between(start, start + @motor.min_pulse)
+  }
+}
+
 // Takes the plan as played up to the given time, and discards the rest of it.
 pub fn Track.advance(edit self, now: Duration) {
   require now >= @now
@@ -117,6 +136,10 @@ pub fn Track.advance(edit self, now: Duration) {
 
     invariant gauge.measures(@motor, done) and gauge.stops_at <= now
     invariant rules.keeps_running_limit(@motor, done) and rules.keeps_min_gap(@motor, done)
+    invariant every each in done {
+      each.from < each.until <= now and @motor.can_run_at(each.strength)
+    }
+
     invariant gauge == @gauge_now.after_all(@motor, @pulses[..index], now)
     invariant if index == 0 or @pulses[index - 1].until <= now {
       done == @played + @pulses[..index]
@@ -161,6 +184,13 @@ pub fn Track.run(edit self, wanted: Pulse, limit: Duration) -> Duration {
   claim result
     == max(wanted.from, min(wanted.until, wanted.from + (old self).time_left(wanted.from, limit)))
   claim @extends(old self, wanted.from)
+  claim every time: Duration {
+    if @turns_on_at(time) {
+      (old self).turns_on_at(time)
+        or (time == wanted.from < result and (old self).stops_at() < time)
+    }
+  }
+
   claim if result == wanted.from {
     identical(self, old self)
   } else {

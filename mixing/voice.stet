@@ -15,7 +15,7 @@ pub type Voice {
   pub readonly began: Duration,
   playhead: Playhead,
 }
-  claim rules.starts_in_time(@request, @start) and @shape.is_complete()
+  claim rules.starts_in_time(@request, @start) and @start >= 0s and @shape.is_complete()
 
 // Whether its shape is its pattern as adapted to this motor.
 pub spec fn Voice.suits(self, motor: Motor) -> Bool {
@@ -26,6 +26,7 @@ pub spec fn Voice.suits(self, motor: Motor) -> Bool {
 
 // Returns none if it's too late to play the request.
 pub fn Voice.accept(request: Request, motor: Motor, now: Duration) -> Voice? {
+  proved require now >= 0s
   claim (result is not none) == rules.starts_in_time(request, now)
   claim if result is some(voice) {
     voice.request == request and voice.start == now and voice.suits(motor)
@@ -38,6 +39,8 @@ pub fn Voice.accept(request: Request, motor: Motor, now: Duration) -> Voice? {
 
 // Moves the start, unless the request can't wait that long. Returns whether it did.
 pub fn Voice.move_to(edit self, start: Duration) -> Bool {
+  proved require start >= 0s
+
   if not allows_start(@request, start) { return false }
   @start = start
   true
@@ -70,8 +73,20 @@ pub fn Voice.end(self) -> Duration {
   @start + if @request.pattern.kind is :texture(length) { length } else { @shape.length }
 }
 
+// The strength that a texture has at the given time, whether or not it's felt.
+pub spec fn Voice.strength_at(self, time: Duration) -> Int { @playhead.strength_at(@shape, time) }
+
+pub spec fn Voice.is_on_between(self, from: Duration, until: Duration) -> Bool {
+  until <= @end() and every time: Duration { not (from <= time < until) or @strength_at(time) > 0 }
+}
+
 // Returns the pulse or the silence that a texture has from this time on.
 pub fn Voice.loop_at(self, time: Duration) -> Pulse {
+  claim result.from == time and result.until <= @end() and (time < result.until or time >= @end())
+  claim every later: Duration {
+    if time <= later < result.until { @strength_at(later) == result.strength }
+  }
+
   part = @playhead.part_at(@shape, time)
   Pulse { ..part, until: min(part.until, @end()) }
 }
