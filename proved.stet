@@ -2,6 +2,7 @@
 import ./mixing/motor { Motor }
 import ./mixing/rules { micros_between }
 import ./mixing/track { Gauge, Pulse, Track }
+import ./mixing/voice { Voice }
 
 spec fn time_on(pulses: [Pulse]) -> Int { pulses.sum(p => micros_between(p.from, p.until)) }
 
@@ -65,4 +66,19 @@ proof fn is_on_in_each_pulse(pulses: [Pulse], time: Duration) {
   claim every pulse in pulses {
     not (pulse.from <= time < pulse.until) or rules.pulse_strength_at(pulses, time) > 0
   }
+}
+
+// A mixer claims that its textures suit the motor, and only run it where they have some strength.
+// They have none in a silent step, once any pulse that was begun before a renewal has been
+// finished.
+pub proof fn silent_steps_stay_silent(texture: Voice, motor: Motor, index: Int, time: Duration) {
+  spec steps = texture.request.pattern.steps
+  spec offset = texture.playhead.offset_at(texture.shape, time)
+
+  require texture.is_texture(), texture.suits(motor), not rules.may_be_too_fine(steps, motor)
+  require 0 <= index < steps.size, steps[index].strength == 0
+  require texture.shape.step_starts[index] <= offset < texture.shape.end_of_step(index)
+
+  claim texture.strength_at(time) == 0
+    or (texture.playhead.is_holding_at(time) and time < texture.start + motor.min_pulse)
 }

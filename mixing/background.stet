@@ -8,6 +8,43 @@ import ./voice { Voice }
 
 // The first of these voices that hasn't ended is the one that's felt.
 pub type Background { pub readonly voices: List<Voice> }
+  claim every j in 0..@voices.size {
+    every i in 0..j { @voices[i].priority() >= @voices[j].priority() }
+  }
+
+// Whether the texture at this index is the one that's felt at the given time.
+pub spec fn Background.is_felt(self, index: Int, time: Duration) -> Bool {
+  0 <= index < @voices.size
+    and time < @voices[index].end()
+    and every i in 0..index { @voices[i].end() <= time }
+}
+
+// Whether the texture that's felt at the given time is in one of its pulses.
+pub spec fn Background.is_on_at(self, time: Duration) -> Bool {
+  any index in 0..@voices.size {
+    @is_felt(index, time) and @voices[index].strength_at(time) > 0
+  }
+}
+
+// Whether all that's left of each texture's pulses is either played, or in one of its pauses.
+pub spec fn Background.is_felt_or_paused(self, track: Track, pauses: [Pause]) -> Bool {
+  every index in 0..@voices.size { @is_one_felt_or_paused(index, track, pauses) }
+}
+
+spec fn Background.is_one_felt_or_paused(self, index: Int, track: Track, pauses: [Pause]) -> Bool {
+  voice = @voices.get(index) else return true
+  every time: Duration {
+    if track.now <= time < voice.end() and voice.strength_at(time) > 0 {
+      (@is_felt(index, time) and track.strength_at(time) > 0) or is_paused(pauses, voice, time)
+    }
+  }
+}
+
+spec fn is_paused(pauses: [Pause], voice: Voice, time: Duration) -> Bool {
+  any pause in pauses {
+    pause.texture == voice.name() and pause.from <= time < pause.until
+  }
+}
 
 pub fn Background.of(take voices: List<Voice>) -> Background {
   claim is_permutation(result.voices, old voices)
@@ -41,11 +78,22 @@ pub fn Background.blend(self, pulse: Pulse, share: Percent) -> Pulse {
 // Plays the textures from free_at on, and returns the times when one isn't felt in full.
 pub fn Background.play(self, edit track: Track, free_at: Duration) -> List<Pause> {
   claim track.extends(old track, free_at)
+  claim every time: Duration {
+    track.strength_at(time) == 0 or (old track).strength_at(time) > 0 or @is_on_at(time)
+  }
+
+  claim @is_felt_or_paused(track, result)
   claim if (old track).keeps_min_pulse() { track.keeps_min_pulse() }
   claim if @voices.is_empty() { identical(track, old track) }
 
   var pauses = List<Pause>(), turn = track.now
-  for voice in @voices {
+  for index, voice in @voices {
+    invariant turn >= track.now and every i in 0..index { @voices[i].end() <= turn }
+    invariant every time: Duration {
+      track.strength_at(time) == 0 or (old track).strength_at(time) > 0 or @is_on_at(time)
+    }
+
+    invariant every i in 0..index { @is_one_felt_or_paused(i, track, pauses) }
     invariant track.extends(old track, free_at)
     invariant if (old track).keeps_min_pulse() { track.keeps_min_pulse() }
     invariant if @voices.is_empty() { identical(track, old track) }
@@ -62,6 +110,19 @@ pub fn Background.play(self, edit track: Track, free_at: Duration) -> List<Pause
 fn play_texture(edit track: Track, edit pauses: List<Pause>, voice: Voice, from: Duration) {
   proved require from >= track.now
   claim track.extends(old track, from)
+  claim (old pauses).is_prefix_of(pauses)
+  claim every time: Duration {
+    if from <= time < voice.end() and voice.strength_at(time) > 0 {
+      track.strength_at(time) > 0 or is_paused(pauses, voice, time)
+    } else {
+      track.strength_at(time) == (old track).strength_at(time)
+    }
+  }
+
+  claim every time: Duration {
+    (old track).strength_at(time) == 0 or track.strength_at(time) > 0
+  }
+
   claim if (old track).keeps_min_pulse() { track.keeps_min_pulse() }
 
   motor = track.motor
@@ -73,6 +134,15 @@ fn play_texture(edit track: Track, edit pauses: List<Pause>, voice: Voice, from:
   while time < voice.end() {
     decreases rules.micros_between(time, voice.end())
     invariant time >= from and track.extends(old track, from)
+    invariant (old pauses).is_prefix_of(pauses)
+    invariant every at: Duration {
+      if from <= at < min(time, voice.end()) and voice.strength_at(at) > 0 {
+        track.strength_at(at) > 0 or is_paused(pauses, voice, at)
+      } else {
+        track.strength_at(at) == (old track).strength_at(at)
+      }
+    }
+
     invariant owed <= time
       or (track.stops_at() == time
         and voice.is_on_between(time, owed)

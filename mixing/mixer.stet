@@ -1,6 +1,6 @@
 // Decides what the motor plays. Each call plans afresh from the present: ticks and alerts get the
 // motor one after another, in order of priority, and textures get the time that's left.
-part preview
+part preview, promises
 
 import ./background { Background }
 import ./foreground { can_finish, can_resume, play_in_full }
@@ -64,7 +64,9 @@ pub type Mixer {
       and voice.end() <= @planned.free_at
       and can_resume(@track, voice)
   }
-  claim every voice in @background.voices { voice.is_texture() and voice.suits(@track.motor) }
+  claim every voice in @background.voices {
+    voice.is_texture() and voice.suits(@track.motor) and voice.start <= @track.now
+  }
 
 // texture_share is how much of a texture's strength is left beneath a tick or an alert.
 pub fn Mixer.new(motor: Motor, texture_share: Percent = 25) -> Mixer {
@@ -103,32 +105,6 @@ pub fn Mixer.cancel_all(edit self, now: Duration) -> Schedule {
   Schedule { ..schedule, changes: [Change { at: now, strength: 0 }] }
 }
 
-// What a call promises, given the mixer as it was before and the schedule that it returns.
-spec fn Mixer.is_replanned(
-  self,
-  before: Mixer,
-  events: [Event],
-  now: Duration,
-  schedule: Schedule,
-) -> Bool {
-  // The schedule is the plan of a track that remembers all that has been played, so it keeps the
-  // track's limits.
-  @track.carries_on(before.track, now)
-    and @track.is_played_by(schedule.changes)
-    and @track.keeps_min_pulse()
-    and schedule.plays == @voices().map(voice => voice.as_play())
-    and (every play in schedule.plays { rules.starts_in_time(play.request, play.start) })
-    and (every voice in @voices() { voice.is_texture() or rules.keeps_rhythm(@track, voice) })
-    // Whatever was unfinished or is asked for is either played or omitted, and nothing else is.
-    and (every request: Request {
-      rules.times_played(schedule.plays, request) + rules.times_omitted(schedule.omissions, request)
-        == rules.times_unfinished(before.voices(), request, now)
-          + rules.times_asked(events, request)
-    })
-    and (schedule.plays.size > 0 or @track.pulses.is_empty())
-    and (events.last()?.action != some(:cancel_all) or schedule.plays.is_empty())
-}
-
 fn Mixer.replan(edit self, events: [Event], now: Duration) -> Schedule {
   proved require now >= @track.now
   claim @is_replanned(old self, events, now, result)
@@ -160,25 +136,6 @@ fn Mixer.felt_texture(self, voices: [Voice]) -> Text? {
 }
 
 fn Mixer.voices(self) -> List<Voice> { @foreground + @background.voices }
-
-// Whether each tick and alert so far is played as it should be, and ends before anything can
-// follow.
-spec fn Mixer.is_foreground_sound(self) -> Bool {
-  @planned.free_at >= @track.now
-    and @track.keeps_min_pulse()
-    and (@foreground.size > 0
-      or (@track.pulses.is_empty() and @track.gauge_at_end == @track.gauge_now))
-    and every voice in @foreground { rules.keeps_rhythm(@track, voice) }
-}
-
-// Whether a voice suits the motor and, if it has started, the motor can play the rest of it.
-spec fn Mixer.can_place(self, voice: Voice) -> Bool {
-  voice.suits(@track.motor)
-    and (voice.is_texture()
-      or not voice.has_started(@track.now)
-      or (voice.end() > @track.now
-        and can_finish(@track.gauge_now, @track.motor, voice, @track.now)))
-}
 
 // Moves on to the given time and clears the plan. Returns the voices that haven't ended.
 fn Mixer.advance(edit self, now: Duration) -> List<Voice> {

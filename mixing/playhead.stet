@@ -26,10 +26,17 @@ pub fn Playhead.new(now: Duration) -> Playhead { Playhead { since: now } }
 // The strength that a texture of this shape has at the given time.
 pub spec fn Playhead.strength_at(self, shape: Shape, time: Duration) -> Int {
   if @held is some(pulse) and time < pulse.until { return pulse.strength }
-  if time < @since or shape.length == 0s { return 0 }
-  shape.strength_at(
-    (@offset.micros() + rules.micros_between(@since, time)).floor_mod(shape.length.micros()) * 1us
-  )
+  if time < @since { 0 } else { shape.strength_at(@offset_at(shape, time)) }
+}
+
+pub spec fn Playhead.offset_at(self, shape: Shape, time: Duration) -> Duration {
+  if shape.length == 0s { return 0s }
+  (@offset.micros() + rules.micros_between(@since, time)).floor_mod(shape.length.micros()) * 1us
+}
+
+// Whether it's still finishing a pulse of earlier steps.
+pub spec fn Playhead.is_holding_at(self, time: Duration) -> Bool {
+  @held is some(pulse) and time < pulse.until
 }
 
 // Returns the pulse or the silence from this time on.
@@ -94,9 +101,11 @@ pub fn Playhead.carried_over(
 // Delays a shape that has just been carried over, so that it leaves no pulse or gap too short.
 // The track has no plan yet, and strength is what the earlier shape would be playing now.
 pub fn Playhead.wait_for_motor(edit self, shape: Shape, track: Track, strength: Percent) {
-  proved require shape.is_complete()
+  proved require shape.is_complete() and @since == track.now and @held is none
+  proved require track.stops_at() <= track.now
   claim never panics
   claim terminates
+  claim not @is_holding_at(track.now + track.motor.min_pulse)
 
   motor = track.motor
   if track.stops_at() == track.now {
@@ -115,7 +124,8 @@ pub fn Playhead.wait_for_motor(edit self, shape: Shape, track: Track, strength: 
 
 // Returns by how much the shape fails to stay on, or off, until the given time.
 fn Playhead.shortfall(self, shape: Shape, is_on: Bool, until: Duration) -> Duration {
-  proved require shape.is_complete()
+  proved require shape.is_complete() and @since >= 0s
+  claim 0s <= result <= max(until - @since, 0s)
 
   var time = @since
   while time < until {

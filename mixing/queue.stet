@@ -23,8 +23,15 @@ pub spec fn Queue.comes_from(self, earlier: [Voice], track: Track, now: Duration
   }
 }
 
+// Whether the track has no plan yet, and each texture has begun and suits its motor.
+pub spec fn Queue.can_be_renewed(self, track: Track) -> Bool {
+  track.stops_at() <= track.now and every voice in @voices {
+    not voice.is_texture() or (voice.start <= track.now and voice.suits(track.motor))
+  }
+}
+
 pub fn Queue.apply(edit self, events: [Event], track: Track, now: Duration) {
-  proved require now == track.now
+  proved require now == track.now and @can_be_renewed(track)
   claim every request: Request {
     @tally(request) == (old self).tally(request) + rules.times_asked(events, request)
   }
@@ -42,7 +49,7 @@ pub fn Queue.apply(edit self, events: [Event], track: Track, now: Duration) {
 }
 
 fn Queue.add(edit self, request: Request, track: Track, now: Duration) {
-  proved require now == track.now
+  proved require now == track.now and @can_be_renewed(track)
   claim every other: Request {
     @tally(other) == (old self).tally(other) + if other == request { 1 } else { 0 }
   }

@@ -32,6 +32,7 @@ pub spec fn Gauge.after_all(self, motor: Motor, pulses: [Pulse], time: Duration)
 spec fn Gauge.measures(self, motor: Motor, pulses: [Pulse]) -> Bool {
   @run_time.micros() == rules.run_time(motor, pulses)
     and @run_time >= 0s
+    and @starts_at <= @stops_at
     and @stops_at == if pulses.last() is some(last) { last.until } else { -motor.rest }
 }
 

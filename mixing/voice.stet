@@ -13,15 +13,20 @@ pub type Voice {
 
   // When a texture began, which is before its start if it renews another.
   pub readonly began: Duration,
-  playhead: Playhead,
+  pub readonly playhead: Playhead,
 }
   claim rules.starts_in_time(@request, @start) and @start >= 0s and @shape.is_complete()
 
-// Whether its shape is its pattern as adapted to this motor.
+// Whether its shape is its pattern as adapted to this motor, and a pulse that it took over from
+// other steps is over within min_pulse.
 pub spec fn Voice.suits(self, motor: Motor) -> Bool {
   pattern = @request.pattern
   rules.keeps_design(@shape, pattern, motor)
-    and (@is_texture() or rules.suits_motor(@shape, motor, run_limit(pattern, motor)))
+    and if @is_texture() {
+      not @playhead.is_holding_at(@start + motor.min_pulse)
+    } else {
+      rules.suits_motor(@shape, motor, run_limit(pattern, motor))
+    }
 }
 
 // Returns none if it's too late to play the request.
@@ -49,6 +54,13 @@ pub fn Voice.move_to(edit self, start: Duration) -> Bool {
 // Takes up a texture where the request that this one renews has got to. is_felt says whether the
 // track has been playing that request.
 pub fn Voice.carry_on_from(edit self, earlier: Voice, track: Track, is_felt: Bool) {
+  proved require @is_texture()
+    and @suits(track.motor)
+    and earlier.is_texture()
+    and earlier.suits(track.motor)
+  proved require max(earlier.start, track.stops_at()) <= @start and @start == track.now
+  claim @suits(track.motor) and @request == old @request and @start == old @start
+
   @began = earlier.began
   @playhead = earlier.playhead
   if @request.pattern.steps == earlier.request.pattern.steps { return }
