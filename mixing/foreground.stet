@@ -59,6 +59,7 @@ pub fn play_in_full(edit track: Track, voice: Voice, background: Background, sha
   claim never panics
   claim terminates
   claim can_resume(track, voice)
+  claim track.stops_at() <= max(begin, voice.end())
   claim every time: Duration { time < voice.end() or track.strength_at(time) == 0 }
   claim if (old track).keeps_min_pulse() { track.keeps_min_pulse() }
   claim track.extends(old track, voice.start) and rules.keeps_rhythm(track, voice)

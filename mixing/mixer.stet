@@ -5,7 +5,7 @@ part preview, promises
 import ./background { Background }
 import ./foreground { can_finish, can_resume, play_in_full }
 import ./motor { Motor, Percent }
-import ./queue { Queue }
+import ./queue { Queue, is_caused_by }
 import ./rules
 import ./schedule { Event, Omission, Pause, Play, Reason, Request, Schedule }
 import ./shape { run_limit }
@@ -61,9 +61,16 @@ pub type Mixer {
   claim every voice in @foreground {
     not voice.is_texture()
       and voice.suits(@track.motor)
-      and voice.end() <= @planned.free_at
+      and voice.end() + @track.motor.min_gap <= @planned.free_at
+      and voice.request.at <= @track.now
       and can_resume(@track, voice)
   }
+  claim every j in 0..@foreground.size {
+    every i in 0..j {
+      @foreground[i].end() + @track.motor.min_gap <= @foreground[j].start
+    }
+  }
+  claim @played.free_at <= @track.now + @track.motor.min_gap
   claim every voice in @background.voices {
     voice.is_texture() and voice.suits(@track.motor) and voice.start <= @track.now
   }
@@ -141,7 +148,7 @@ fn Mixer.voices(self) -> List<Voice> { @foreground + @background.voices }
 fn Mixer.advance(edit self, now: Duration) -> List<Voice> {
   proved require now >= @track.now
   claim every voice in result { @can_place(voice) }
-  claim @planned.free_at >= now and @track.gauge_at_end == @track.gauge_now
+  claim @is_foreground_sound() and rules.count_started(result, now) <= 1
   claim @track.carries_on(old @track, now) and @track.pulses.is_empty() and @foreground.is_empty()
   claim every request: Request {
     rules.times_held(result, request) == rules.times_unfinished((old self).voices(), request, now)
@@ -162,12 +169,18 @@ fn Mixer.advance(edit self, now: Duration) -> List<Voice> {
 
 // Plans ticks and alerts in the order given, and returns those that are left out.
 fn Mixer.place_all(edit self, voices: [Voice]) -> List<Omission> {
+  proved require @foreground.is_empty()
+  proved require every j in 0..voices.size {
+    every i in 0..j { rules.goes_before(voices[i], voices[j], @track.now) }
+  }
+
   proved require every voice in voices { not voice.is_texture() and @can_place(voice) }
   proved require @is_foreground_sound()
   claim @is_foreground_sound()
   claim @track.extends(old @track, @track.now) and identical(@background, old @background)
   claim if @foreground.is_empty() { identical(self, old self) }
   claim @foreground.size <= old @foreground.size + voices.size
+  claim every omission in result { @had_to_omit(omission) }
   claim every request: Request {
     rules.times_held(@foreground, request) + rules.times_omitted(result, request)
       == rules.times_held(old @foreground, request) + rules.times_held(voices, request)
@@ -175,6 +188,11 @@ fn Mixer.place_all(edit self, voices: [Voice]) -> List<Omission> {
 
   var omissions = List<Omission>()
   for index, voice in voices {
+    invariant every omission in omissions { @had_to_omit(omission) }
+    invariant every placed in @foreground {
+      every later in voices[index..] { rules.goes_before(placed, later, @track.now) }
+    }
+
     invariant every request: Request {
       rules.times_held(@foreground, request) + rules.times_omitted(omissions, request)
         == rules.times_held(old @foreground, request) + rules.times_held(voices[..index], request)
@@ -188,16 +206,20 @@ fn Mixer.place_all(edit self, voices: [Voice]) -> List<Omission> {
 
 // Plans a tick or an alert after those that have been planned, or says why it can't be.
 fn Mixer.place(edit self, take voice: Voice) -> Omission? {
+  proved require every other in @foreground { rules.goes_before(other, voice, @track.now) }
   proved require not voice.is_texture() and @can_place(voice)
   proved require @is_foreground_sound()
   claim @is_foreground_sound()
   claim @track.extends(old @track, @track.now) and identical(@background, old @background)
   claim if result is some(omission) {
-    omission.request == (old voice).request and identical(self, old self)
+    omission.request == (old voice).request and identical(self, old self) and @had_to_omit(omission)
   } else {
     @foreground.size == old @foreground.size + 1
       and @foreground[..@foreground.size - 1] == old @foreground
       and @foreground[@foreground.size - 1].request == (old voice).request
+      and @foreground[@foreground.size - 1].has_started(@track.now)
+        == (old voice).has_started(@track.now)
+      and identical(@played, old @played)
   }
 
   now = @track.now

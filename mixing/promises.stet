@@ -16,6 +16,10 @@ spec fn Mixer.is_replanned(
     and @track.keeps_min_pulse()
     and schedule.plays == @voices().map(voice => voice.as_play())
     and @runs_only_for_voices()
+    and @is_in_order_of_priority()
+    and (every omission in schedule.omissions {
+      is_caused_by(omission, events, now) or @had_to_omit(omission)
+    })
     and @background.is_felt_or_paused(@track, schedule.pauses)
     and (every play in schedule.plays { rules.starts_in_time(play.request, play.start) })
     and (every voice in @voices() { voice.is_texture() or rules.keeps_rhythm(@track, voice) })
@@ -27,6 +31,45 @@ spec fn Mixer.is_replanned(
     })
     and (schedule.plays.size > 0 or @track.pulses.is_empty())
     and (events.last()?.action != some(:cancel_all) or schedule.plays.is_empty())
+}
+
+// Whether the ticks and alerts play in order of priority, each within a rest of the one before.
+spec fn Mixer.is_in_order_of_priority(self) -> Bool {
+  every j in 0..@foreground.size {
+    @foreground[j].start
+        <= (if j == 0 { @rested_at() } else { @foreground[j - 1].end() + @track.motor.rest })
+      and every i in 0..j {
+        rules.goes_before(@foreground[i], @foreground[j], @track.now)
+      }
+  }
+}
+
+// When the motor will have rested from all that it has played so far.
+spec fn Mixer.rested_at(self) -> Duration {
+  max(max(@track.now, @played.free_at), @track.gauge_now.stops_at + @track.motor.rest)
+}
+
+// Whether a tick or an alert is left out for the reason given, and never for a lower one's sake.
+spec fn Mixer.had_to_omit(self, omission: Omission) -> Bool {
+  pattern = omission.request.pattern
+  deadline = omission.request.at + pattern.max_delay
+  motor = @track.motor
+  pattern.kind is not :texture(_) and match omission.reason {
+    :interrupted(name) => any other in @foreground {
+      other.name() == name and other.priority() > pattern.priority
+    }
+    :busy(name) => omission.start is none and any other in @foreground {
+      other.name() == name
+        and other.priority() >= pattern.priority
+        and deadline < other.end() + motor.min_gap
+    }
+    :motor_not_ready => omission.start is none
+      and (deadline < @rested_at() or any other in @foreground {
+        other.priority() >= pattern.priority and deadline < other.end() + motor.rest
+      })
+    :merged => omission.start is none and pattern.kind is :tick(_)
+    :too_late | :renewed | :canceled => false
+  }
 }
 
 // Whether the motor is only on in a pulse of a tick or an alert, or else, once those are over, in a
@@ -50,6 +93,13 @@ spec fn Mixer.is_in_foreground_pulse(self, time: Duration) -> Bool {
 // follow.
 spec fn Mixer.is_foreground_sound(self) -> Bool {
   @planned.free_at >= @track.now
+    and @is_in_order_of_priority()
+    and if @foreground.last() is some(last) {
+      @planned.free_at == last.end() + @track.motor.min_gap
+        and max(@track.now, @track.stops_at()) <= last.end()
+    } else {
+      @planned.free_at == max(@played.free_at, @track.now)
+    }
     and @track.keeps_min_pulse()
     and (@foreground.size > 0
       or (@track.pulses.is_empty() and @track.gauge_at_end == @track.gauge_now))
@@ -62,6 +112,7 @@ spec fn Mixer.is_foreground_sound(self) -> Bool {
 // Whether a voice suits the motor and, if it has started, the motor can play the rest of it.
 spec fn Mixer.can_place(self, voice: Voice) -> Bool {
   voice.suits(@track.motor)
+    and voice.request.at <= @track.now
     and (not voice.is_texture() or voice.start <= @track.now)
     and (voice.is_texture()
       or not voice.has_started(@track.now)

@@ -30,6 +30,27 @@ pub spec fn Queue.can_be_renewed(self, track: Track) -> Bool {
   }
 }
 
+// Whether an omission is one that these events call for.
+pub spec fn is_caused_by(omission: Omission, events: [Event], now: Duration) -> Bool {
+  any event in events { is_called_for(omission, event, now) }
+}
+
+pub spec fn is_called_for(omission: Omission, event: Event, now: Duration) -> Bool {
+  omitted = omission.request.pattern
+  match event.action {
+    :cancel_all => omission.reason is :canceled
+    :cancel(name) => omission.reason is :canceled and omitted.name == name
+    :play(pattern) => if rules.starts_in_time(Request { pattern, at: event.at }, now) {
+      omission.reason is :renewed
+        and omitted.name == pattern.name
+        and omitted.kind is :texture(_)
+        and pattern.kind is :texture(_)
+    } else {
+      omission.reason is :too_late and omission.request == Request { pattern, at: event.at }
+    }
+  }
+}
+
 pub fn Queue.apply(edit self, events: [Event], track: Track, now: Duration) {
   proved require now == track.now and @can_be_renewed(track)
   claim every request: Request {
@@ -37,6 +58,11 @@ pub fn Queue.apply(edit self, events: [Event], track: Track, now: Duration) {
   }
 
   claim if events.last()?.action is some(:cancel_all) { @voices.is_empty() }
+  claim rules.count_started(@voices, now) <= rules.count_started(old @voices, now)
+  claim every omission in @omissions {
+    (old @omissions).has(omission) or is_caused_by(omission, events, now)
+  }
+
   claim @comes_from(old @voices, track, now)
 
   for event in events {
@@ -52,6 +78,12 @@ fn Queue.add(edit self, request: Request, track: Track, now: Duration) {
   proved require now == track.now and @can_be_renewed(track)
   claim every other: Request {
     @tally(other) == (old self).tally(other) + if other == request { 1 } else { 0 }
+  }
+
+  claim rules.count_started(@voices, now) <= rules.count_started(old @voices, now)
+  claim every omission in @omissions {
+    (old @omissions).has(omission)
+      or is_called_for(omission, Event.play(request.pattern, request.at), now)
   }
 
   claim @comes_from(old @voices, track, now)
@@ -86,6 +118,16 @@ fn Queue.omit_where(edit self, matches: pure fn(Voice) -> Bool, reason: Reason, 
 pub fn Queue.sort(edit self, now: Duration) {
   claim every request: Request { @tally(request) == (old self).tally(request) }
   claim is_permutation(@voices, old @voices)
+  claim @omissions == old @omissions
+  claim if rules.count_started(@voices, now) <= 1 {
+    every j in 0..@voices.size {
+      every i in 0..j {
+        @voices[i].is_texture()
+          or @voices[j].is_texture()
+          or rules.goes_before(@voices[i], @voices[j], now)
+      }
+    }
+  }
 
   @voices.sort_by(voice => (-i128(voice.priority()), not voice.has_started(now), voice.request.at))
 }

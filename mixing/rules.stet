@@ -81,6 +81,20 @@ pub spec fn starts_in_time(request: Request, start: Duration) -> Bool {
   0 <= micros_between(request.at, start) <= request.pattern.max_delay.micros()
 }
 
+// Whether one tick or alert is to have the motor before another. Among equal priorities, what has
+// started goes on, and then the earlier event goes first.
+pub spec fn goes_before(first: Voice, second: Voice, now: Duration) -> Bool {
+  (first_priority, second_priority) =
+    (first.request.pattern.priority, second.request.pattern.priority)
+  if first_priority != second_priority { return first_priority > second_priority }
+  second.start >= now and (first.start < now or first.request.at <= second.request.at)
+}
+
+// How many of these voices are ticks or alerts that have started.
+pub spec fn count_started(voices: [Voice], now: Duration) -> Int {
+  voices.count(voice => voice.request.pattern.kind is not :texture(_) and voice.start < now)
+}
+
 // Equal requests can't be told apart, so the claims that nothing is lost count them.
 
 pub spec fn times_asked(events: [Event], request: Request) -> Int {
