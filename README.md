@@ -86,7 +86,7 @@ A pattern has a name, a kind, a priority, a `max_delay` and steps. To change a d
 
 - **Ticks and alerts** play one at a time. A higher priority interrupts a lower one, and the others
   wait for up to their `max_delay`. A tick is merged into one of the same name that's waiting or
-  playing, or that started less than its spacing ago.
+  playing, that started less than its spacing ago, or that ended less than `min_gap` ago.
 - **Textures** repeat in the background, and only the highest is felt. Beneath the pulses of a tick or
   an alert, a quarter of a texture's strength is added (`Mixer.new(motor, texture_share: 25)`), and in
   their gaps it's silent. Each call plans a texture to its end, so for a drag or an engine, keep it

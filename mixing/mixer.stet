@@ -35,7 +35,9 @@ type Spacing {
 fn Spacing.note(edit self, voice: Voice, end: Duration, motor: Motor) {
   @free_at = end + motor.min_gap
   if voice.request.pattern.kind is :tick(spacing) {
-    @crowded_until[voice.name()] = max(voice.start + spacing, @free_at)
+    // One that's still playing at end covers that instant too, even on a motor that needs no gap.
+    quiet_at = if end < voice.end() { max(@free_at, end + 1us) } else { @free_at }
+    @crowded_until[voice.name()] = max(voice.start + spacing, quiet_at)
   }
 }
 

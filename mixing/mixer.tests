@@ -173,6 +173,24 @@ test "ticks of different names aren't merged, and nor are alerts" {
   expect mixer.ask([warning, warning], 1s).plays.size == 2
 }
 
+test "a tick is merged into one that's still playing, whatever its priority and the motor's gap" {
+  var mixer = Mixer.new(Motor { ..crisp, min_gap: each(0ms, 5ms) })
+  dense = Pattern { ..click, kind: :tick(0ms) }
+  _ = mixer.ask([dense], 0ms)
+  schedule = mixer.ask([Pattern { ..dense, priority: each(0, 20, 99) }], 10ms)
+  expect show(schedule.changes) == "10:80 15:0"
+    and reasons(schedule.omissions) == "click: merged into another"
+}
+
+test "a tick that has ended stands for another until the motor's gap is over" {
+  (gap, now, changes) =
+    each((0ms, 15ms, "15:80 30:0"), (5ms, 19ms, "19:0"), (5ms, 20ms, "20:80 35:0"))
+  var mixer = Mixer.new(Motor { ..crisp, min_gap: gap })
+  dense = Pattern { ..click, kind: :tick(0ms) }
+  _ = mixer.ask([dense], 0ms)
+  expect show(mixer.ask([dense], now).changes) == changes
+}
+
 test "a tick isn't merged into one that was never felt" {
   var mixer = Mixer.new(crisp)
   _ = mixer.ask([detent], 0ms)
