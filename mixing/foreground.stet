@@ -60,7 +60,12 @@ pub fn play_in_full(edit track: Track, voice: Voice, background: Background, sha
   claim terminates
   claim can_resume(track, voice)
   claim track.stops_at() <= max(begin, voice.end())
-  claim every time: Duration { time < voice.end() or track.strength_at(time) == 0 }
+  claim every time: Duration {
+    time < voice.start
+      or track.strength_at(time) == 0
+      or (time < voice.end() and rules.has_pulse_at(voice.shape.pulses, voice.start, time))
+  }
+
   claim if (old track).keeps_min_pulse() { track.keeps_min_pulse() }
   claim track.extends(old track, voice.start) and rules.keeps_rhythm(track, voice)
 

@@ -6,9 +6,10 @@ import ./background { Background }
 import ./foreground { can_finish, can_resume, play_in_full }
 import ./motor { Motor, Percent }
 import ./queue { Queue, is_caused_by }
-import ./rules
+import ./rules { end_of_time }
 import ./schedule { Event, Omission, Pause, Play, Reason, Request, Schedule }
 import ./shape { run_limit }
+import ./spacing { Spacing }
 import ./track { Change, Track }
 import ./voice { Voice }
 
@@ -23,30 +24,6 @@ TimeError is Shown {
   }
 }
 
-// What the ticks and alerts so far require of the next ones.
-type Spacing {
-  // When the last of them ends, with the gap that sets it apart from whatever follows.
-  free_at: Duration = 0s,
-
-  // For a tick's name, the time until which others of that name are merged into it.
-  crowded_until: Map<Text, Duration> = Map(),
-}
-
-fn Spacing.note(edit self, voice: Voice, end: Duration, motor: Motor) {
-  @free_at = end + motor.min_gap
-  if voice.request.pattern.kind is :tick(spacing) {
-    // One that's still playing at end covers that instant too, even on a motor that needs no gap.
-    quiet_at = if end < voice.end() { max(@free_at, end + 1us) } else { @free_at }
-    @crowded_until[voice.name()] = max(voice.start + spacing, quiet_at)
-  }
-}
-
-fn Spacing.is_crowded(self, voice: Voice, now: Duration) -> Bool {
-  voice.request.pattern.kind is :tick(_)
-    and @crowded_until.get(voice.name()) is some(until)
-    and now < until
-}
-
 pub type Mixer {
   track: Track,
   texture_share: Percent,
@@ -57,8 +34,8 @@ pub type Mixer {
 
   // A plan may be discarded, so the next one starts from the spacing of what has really been
   // played.
-  played: Spacing = Spacing {},
-  planned: Spacing = Spacing {},
+  played: Spacing = Spacing.new(),
+  planned: Spacing = Spacing.new(),
 }
   claim every voice in @foreground {
     not voice.is_texture()
@@ -66,13 +43,11 @@ pub type Mixer {
       and voice.end() + @track.motor.min_gap <= @planned.free_at
       and voice.request.at <= @track.now
       and can_resume(@track, voice)
+      and @played.allows(voice)
   }
-  claim every j in 0..@foreground.size {
-    every i in 0..j {
-      @foreground[i].end() + @track.motor.min_gap <= @foreground[j].start
-    }
-  }
+  claim rules.are_apart(@foreground, @track.motor)
   claim @played.free_at <= @track.now + @track.motor.min_gap
+  claim @played.is_accurate(@track.motor, @track.now)
   claim every voice in @background.voices {
     voice.is_texture() and voice.suits(@track.motor) and voice.start <= @track.now
   }
@@ -151,6 +126,7 @@ fn Mixer.advance(edit self, now: Duration) -> List<Voice> {
   proved require now >= @track.now
   claim every voice in result { @can_place(voice) }
   claim @is_foreground_sound() and rules.count_started(result, now) <= 1
+  claim @remembers(old self)
   claim @track.carries_on(old @track, now) and @track.pulses.is_empty() and @foreground.is_empty()
   claim every request: Request {
     rules.times_held(result, request) == rules.times_unfinished((old self).voices(), request, now)
@@ -158,12 +134,8 @@ fn Mixer.advance(edit self, now: Duration) -> List<Voice> {
 
   unfinished = @voices().filter(voice => voice.end() > now)
   @track.advance(now)
-  for voice in @foreground {
-    if voice.has_started(now) { @played.note(voice, min(voice.end(), now), @track.motor) }
-  }
-
-  @played.crowded_until.retain((_, until) => until > now)
-  @planned = Spacing { ..@played, free_at: max(@played.free_at, now) }
+  @played.advance(@foreground, @track.motor, now)
+  @planned = @played.from(now)
   @foreground.clear()
   @background = Background.of([])
   unfinished
@@ -180,6 +152,7 @@ fn Mixer.place_all(edit self, voices: [Voice]) -> List<Omission> {
   proved require @is_foreground_sound()
   claim @is_foreground_sound()
   claim @track.extends(old @track, @track.now) and identical(@background, old @background)
+  claim identical(@played, old @played)
   claim if @foreground.is_empty() { identical(self, old self) }
   claim @foreground.size <= old @foreground.size + voices.size
   claim every omission in result { @had_to_omit(omission) }
@@ -239,10 +212,24 @@ fn Mixer.place(edit self, take voice: Voice) -> Omission? {
     }
   }
 
-  play_in_full(edit @track, voice, @background, @texture_share)
-  @planned.note(voice, voice.end(), motor)
-  @foreground.push(voice)
+  @append(voice)
   none
+}
+
+// Adds a tick or an alert whose start is settled.
+fn Mixer.append(edit self, take voice: Voice) {
+  proved require @is_foreground_sound() and @can_append(voice)
+  claim @is_foreground_sound() and @foreground == old @foreground + [old voice]
+  claim @track.extends(old @track, @track.now)
+  claim identical(@background, old @background) and identical(@played, old @played)
+
+  play_in_full(edit @track, voice, @background, @texture_share)
+  @planned.note(voice, voice.end(), @track.motor)
+  @foreground.push(voice)
+  prove @foreground[@foreground.size - 1] == old voice
+  prove every i in 0..@foreground.size - 1 { @foreground[i] == (old @foreground)[i] }
+  prove @plays_just_foreground()
+  prove @has_noted_foreground()
 }
 
 fn Mixer.reason_for_delay(self, request: Request) -> Reason {

@@ -16,6 +16,8 @@ spec fn Mixer.is_replanned(
     and @track.keeps_min_pulse()
     and schedule.plays == @voices().map(voice => voice.as_play())
     and @runs_only_for_voices()
+    and @remembers(before)
+    and @merges_ticks()
     and @is_in_order_of_priority()
     and (every omission in schedule.omissions {
       is_caused_by(omission, events, now) or @had_to_omit(omission)
@@ -36,11 +38,38 @@ spec fn Mixer.is_replanned(
 // Whether the ticks and alerts play in order of priority, each within a rest of the one before.
 spec fn Mixer.is_in_order_of_priority(self) -> Bool {
   every j in 0..@foreground.size {
-    @foreground[j].start
-        <= (if j == 0 { @rested_at() } else { @foreground[j - 1].end() + @track.motor.rest })
-      and every i in 0..j {
-        rules.goes_before(@foreground[i], @foreground[j], @track.now)
-      }
+    @foreground[j].start <= @latest_start(j) and every i in 0..j {
+      rules.goes_before(@foreground[i], @foreground[j], @track.now)
+    }
+  }
+}
+
+spec fn Mixer.latest_start(self, index: Int) -> Duration {
+  if @foreground.get(index - 1) is some(previous) {
+    previous.end() + @track.motor.rest
+  } else {
+    @rested_at()
+  }
+}
+
+// Whether this mixer has noted all the ticks and alerts that the earlier one has played by now.
+spec fn Mixer.remembers(self, before: Mixer) -> Bool {
+  @played.plays == before.played.plays + rules.played_until(before.foreground, @track.now)
+    and every voice in before.foreground {
+      not rules.is_tick_under_way(voice, @track.now)
+        or @played.crowds(voice.request.pattern.name, @track.now)
+    }
+}
+
+// Whether no tick waits while another of its name is playing or waiting.
+spec fn Mixer.merges_ticks(self) -> Bool {
+  @track.now == end_of_time or every j in 0..@foreground.size {
+    pattern = @foreground[j].request.pattern
+    pattern.kind is not :tick(_)
+      or @foreground[j].start < @track.now
+      or (not @played.crowds(pattern.name, @track.now) and every i in 0..j {
+        @foreground[i].request.pattern.kind is not :tick(_) or @foreground[i].name() != pattern.name
+      })
   }
 }
 
@@ -67,7 +96,11 @@ spec fn Mixer.had_to_omit(self, omission: Omission) -> Bool {
       and (deadline < @rested_at() or any other in @foreground {
         other.priority() >= pattern.priority and deadline < other.end() + motor.rest
       })
-    :merged => omission.start is none and pattern.kind is :tick(_)
+    :merged => omission.start is none
+      and pattern.kind is :tick(_)
+      and any play in @played.plays + @foreground.map(voice => voice.as_play()) {
+        rules.stands_for(play, pattern.name, @track.now, motor)
+      }
     :too_late | :renewed | :canceled => false
   }
 }
@@ -89,24 +122,58 @@ spec fn Mixer.is_in_foreground_pulse(self, time: Duration) -> Bool {
   any voice in @foreground { rules.has_pulse_at(voice.shape.pulses, voice.start, time) }
 }
 
-// Whether each tick and alert so far is played as it should be, and ends before anything can
-// follow.
+// The rest are for the steps of a call.
+
+// Whether the ticks and alerts so far are planned as they should be.
 spec fn Mixer.is_foreground_sound(self) -> Bool {
-  @planned.free_at >= @track.now
+  @plays_just_foreground()
+    and @has_noted_foreground()
+    and @merges_ticks()
     and @is_in_order_of_priority()
+}
+
+spec fn Mixer.plays_just_foreground(self) -> Bool {
+  @track.keeps_min_pulse()
+    and (every voice in @foreground { rules.keeps_rhythm(@track, voice) })
+    and (every time: Duration {
+      @track.strength_at(time) == 0 or (time < @planned.free_at and @is_in_foreground_pulse(time))
+    })
     and if @foreground.last() is some(last) {
       @planned.free_at == last.end() + @track.motor.min_gap
         and max(@track.now, @track.stops_at()) <= last.end()
     } else {
       @planned.free_at == max(@played.free_at, @track.now)
+        and @track.pulses.is_empty()
+        and @track.gauge_at_end == @track.gauge_now
     }
-    and @track.keeps_min_pulse()
-    and (@foreground.size > 0
-      or (@track.pulses.is_empty() and @track.gauge_at_end == @track.gauge_now))
-    and (every time: Duration {
-      @track.strength_at(time) == 0 or (time < @planned.free_at and @is_in_foreground_pulse(time))
-    })
-    and every voice in @foreground { rules.keeps_rhythm(@track, voice) }
+}
+
+spec fn Mixer.has_noted_foreground(self) -> Bool {
+  now = @track.now
+  @planned.plays == @played.plays + @foreground.map(voice => voice.as_play())
+    and @planned.is_accurate(@track.motor, now)
+    and (now == end_of_time
+      or ((every name: Text { not @played.crowds(name, now) or @planned.crowds(name, now) })
+        and every voice in @foreground {
+          voice.request.pattern.kind is not :tick(_)
+            or @planned.crowds(voice.request.pattern.name, now)
+        }))
+}
+
+// Whether a tick or an alert may come next, at the start that it has.
+spec fn Mixer.can_append(self, voice: Voice) -> Bool {
+  (now, motor) = (@track.now, @track.motor)
+  not voice.is_texture()
+    and @can_place(voice)
+    and (every other in @foreground { rules.goes_before(other, voice, now) })
+    and if voice.has_started(now) {
+      @foreground.is_empty()
+    } else {
+      max(@planned.free_at, @track.stops_at()) <= voice.start <= @latest_start(@foreground.size)
+        and can_finish(@track.gauge_at_end, motor, voice, voice.start)
+        and (voice.request.pattern.kind is not :tick(_)
+          or not @planned.crowds(voice.request.pattern.name, now))
+    }
 }
 
 // Whether a voice suits the motor and, if it has started, the motor can play the rest of it.
@@ -117,5 +184,6 @@ spec fn Mixer.can_place(self, voice: Voice) -> Bool {
     and (voice.is_texture()
       or not voice.has_started(@track.now)
       or (voice.end() > @track.now
+        and @played.allows(voice)
         and can_finish(@track.gauge_now, @track.motor, voice, @track.now)))
 }

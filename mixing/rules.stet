@@ -90,6 +90,49 @@ pub spec fn goes_before(first: Voice, second: Voice, now: Duration) -> Bool {
   second.start >= now and (first.start < now or first.request.at <= second.request.at)
 }
 
+// When another tick of the same name may start, if this is a tick.
+pub spec fn next_tick_at(play: Play) -> Duration? {
+  if play.request.pattern.kind is :tick(spacing) { play.start + spacing } else { none }
+}
+
+// Whether, if these are two ticks of one name, the later keeps the earlier one's spacing.
+pub spec fn are_spaced(earlier: Play, later: Play) -> Bool {
+  earlier.request.pattern.name != later.request.pattern.name
+    or later.request.pattern.kind is not :tick(_)
+    or (earlier.request == later.request and earlier.start == later.start)
+    or next_tick_at(earlier) is not some(next)
+    or next <= later.start
+}
+
+// Whether ticks and alerts follow one another with a gap, and ticks of one name keep their spacing.
+pub spec fn are_apart(voices: [Voice], motor: Motor) -> Bool {
+  every j in 0..voices.size {
+    every i in 0..j {
+      voices[i].end() + motor.min_gap <= voices[j].start
+        and are_spaced(voices[i].as_play(), voices[j].as_play())
+    }
+  }
+}
+
+// Whether this is a tick that another of this name may be merged into, at the given time.
+pub spec fn stands_for(play: Play, name: Text, time: Duration, motor: Motor) -> Bool {
+  play.request.pattern.name == name
+    and next_tick_at(play) is some(next)
+    and (time < next or time <= play.end or time < play.end + motor.min_gap)
+}
+
+// The part of these voices that has been played by the given time.
+pub spec fn played_until(voices: [Voice], now: Duration) -> [Play] {
+  last = voices.last() else return []
+  earlier = played_until(voices[..voices.size - 1], now)
+  if last.start >= now { return earlier }
+  earlier + [Play { request: last.request, start: last.start, end: min(last.end(), now) }]
+}
+
+pub spec fn is_tick_under_way(voice: Voice, now: Duration) -> Bool {
+  voice.request.pattern.kind is :tick(_) and voice.start < now < voice.end()
+}
+
 // How many of these voices are ticks or alerts that have started.
 pub spec fn count_started(voices: [Voice], now: Duration) -> Int {
   voices.count(voice => voice.request.pattern.kind is not :texture(_) and voice.start < now)
