@@ -1,6 +1,6 @@
 // Decides what the motor plays. Each call plans afresh from the present: ticks and alerts get the
 // motor one after another, in order of priority, and textures get the time that's left.
-part preview, promises
+part laws, preview, promises
 
 import ./background { Background }
 import ./foreground { can_finish, can_resume, play_in_full }
@@ -46,6 +46,12 @@ pub type Mixer {
       and @played.allows(voice)
   }
   claim rules.are_apart(@foreground, @track.motor)
+  // The motor is left to rest until the first of them starts.
+  claim every time: Duration {
+    @foreground.is_empty()
+      or time > @foreground[0].start
+      or @track.gauge_at(time) == @track.gauge_now
+  }
   claim @played.free_at <= @track.now + @track.motor.min_gap
   claim @played.is_accurate(@track.motor, @track.now)
   claim every voice in @background.voices {
@@ -76,11 +82,11 @@ pub fn Mixer.cancel_all(edit self, now: Duration) -> Schedule {
   claim never panics
   claim terminates
   claim result.changes == [Change { at: now, strength: 0 }] and result.plays.is_empty()
-  claim @voices().is_empty() and @track.pulses.is_empty()
+  claim @held().is_empty() and @track.pulses.is_empty()
   claim @track.carries_on(old @track, max(now, old @track.now))
   claim every request: Request {
     rules.times_omitted(result.omissions, request)
-      == rules.times_unfinished((old self).voices(), request, @track.now)
+      == rules.times_unfinished((old self).held(), request, @track.now)
   }
 
   // Stopping sooner than the mixer thinks is safe, but forgetting what it has played wouldn't be.
@@ -109,6 +115,15 @@ fn Mixer.replan(edit self, events: [Event], now: Duration) -> Schedule {
       == rules.times_held(queue.voices, request)
   }
 
+  prove every voice in old @foreground {
+    if voice.start < now < voice.end() and not @foreground.has(voice) {
+      rules.is_cut_short(voice, queue.omissions + dropped)
+    }
+  } by {
+    prove rules.is_cut_short(voice, queue.omissions) or queue.voices.has(voice)
+    prove rules.is_cut_short(voice, queue.omissions) or rules.is_cut_short(voice, dropped)
+  }
+
   omissions = queue.omissions + dropped
   Schedule { changes: @track.changes(), plays: plays_of(@voices()), pauses, omissions }
 }
@@ -126,10 +141,11 @@ fn Mixer.advance(edit self, now: Duration) -> List<Voice> {
   proved require now >= @track.now
   claim every voice in result { @can_place(voice) }
   claim @is_foreground_sound() and rules.count_started(result, now) <= 1
-  claim @remembers(old self)
+  claim @remembers(old self) and @rests_while_waiting(old self)
+  claim every voice in old @foreground { voice.end() <= now or result.has(voice) }
   claim @track.carries_on(old @track, now) and @track.pulses.is_empty() and @foreground.is_empty()
   claim every request: Request {
-    rules.times_held(result, request) == rules.times_unfinished((old self).voices(), request, now)
+    rules.times_held(result, request) == rules.times_unfinished((old self).held(), request, now)
   }
 
   unfinished = @voices().filter(voice => voice.end() > now)
@@ -156,6 +172,10 @@ fn Mixer.place_all(edit self, voices: [Voice]) -> List<Omission> {
   claim if @foreground.is_empty() { identical(self, old self) }
   claim @foreground.size <= old @foreground.size + voices.size
   claim every omission in result { @had_to_omit(omission) }
+  claim every voice in voices {
+    not voice.has_started(@track.now) or @foreground.has(voice) or rules.is_cut_short(voice, result)
+  }
+
   claim every request: Request {
     rules.times_held(@foreground, request) + rules.times_omitted(result, request)
       == rules.times_held(old @foreground, request) + rules.times_held(voices, request)
@@ -164,6 +184,12 @@ fn Mixer.place_all(edit self, voices: [Voice]) -> List<Omission> {
   var omissions = List<Omission>()
   for index, voice in voices {
     invariant every omission in omissions { @had_to_omit(omission) }
+    invariant every done in voices[..index] {
+      not done.has_started(@track.now)
+        or @foreground.has(done)
+        or rules.is_cut_short(done, omissions)
+    }
+
     invariant every placed in @foreground {
       every later in voices[index..] { rules.goes_before(placed, later, @track.now) }
     }
@@ -187,7 +213,11 @@ fn Mixer.place(edit self, take voice: Voice) -> Omission? {
   claim @is_foreground_sound()
   claim @track.extends(old @track, @track.now) and identical(@background, old @background)
   claim if result is some(omission) {
-    omission.request == (old voice).request and identical(self, old self) and @had_to_omit(omission)
+    omission.request == (old voice).request
+      and identical(self, old self)
+      and @had_to_omit(omission)
+      and (not (old voice).has_started(@track.now)
+        or (omission.start == (old voice).start and omission.reason is :interrupted(_)))
   } else {
     @foreground.size == old @foreground.size + 1
       and @foreground[..@foreground.size - 1] == old @foreground
@@ -195,6 +225,8 @@ fn Mixer.place(edit self, take voice: Voice) -> Omission? {
       and @foreground[@foreground.size - 1].has_started(@track.now)
         == (old voice).has_started(@track.now)
       and identical(@played, old @played)
+      and (not (old voice).has_started(@track.now)
+        or @foreground[@foreground.size - 1] == old voice)
   }
 
   now = @track.now

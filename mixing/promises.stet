@@ -14,9 +14,16 @@ spec fn Mixer.is_replanned(
   @track.carries_on(before.track, now)
     and @track.is_played_by(schedule.changes)
     and @track.keeps_min_pulse()
-    and schedule.plays == @voices().map(voice => voice.as_play())
+    and schedule.plays == @held().map(voice => voice.as_play())
     and @runs_only_for_voices()
     and @remembers(before)
+    and @rests_while_waiting(before)
+    // What has started goes on as it was planned, or is said to be cut short.
+    and (every voice in before.foreground {
+      not (voice.start < now < voice.end())
+        or @foreground.has(voice)
+        or rules.is_cut_short(voice, schedule.omissions)
+    })
     and @merges_ticks()
     and @is_in_order_of_priority()
     and (every omission in schedule.omissions {
@@ -24,16 +31,17 @@ spec fn Mixer.is_replanned(
     })
     and @background.is_felt_or_paused(@track, schedule.pauses)
     and (every play in schedule.plays { rules.starts_in_time(play.request, play.start) })
-    and (every voice in @voices() { voice.is_texture() or rules.keeps_rhythm(@track, voice) })
+    and (every voice in @held() { voice.is_texture() or rules.keeps_rhythm(@track, voice) })
     // Whatever was unfinished or is asked for is either played or omitted, and nothing else is.
     and (every request: Request {
       rules.times_played(schedule.plays, request) + rules.times_omitted(schedule.omissions, request)
-        == rules.times_unfinished(before.voices(), request, now)
-          + rules.times_asked(events, request)
+        == rules.times_unfinished(before.held(), request, now) + rules.times_asked(events, request)
     })
     and (schedule.plays.size > 0 or @track.pulses.is_empty())
     and (events.last()?.action != some(:cancel_all) or schedule.plays.is_empty())
 }
+
+spec fn Mixer.held(self) -> [Voice] { @foreground + @background.voices }
 
 // Whether the ticks and alerts play in order of priority, each within a rest of the one before.
 spec fn Mixer.is_in_order_of_priority(self) -> Bool {
@@ -76,6 +84,13 @@ spec fn Mixer.merges_ticks(self) -> Bool {
 // When the motor will have rested from all that it has played so far.
 spec fn Mixer.rested_at(self) -> Duration {
   max(max(@track.now, @played.free_at), @track.gauge_now.stops_at + @track.motor.rest)
+}
+
+// Whether the motor has gone on resting, if the earlier mixer's first tick or alert is still to
+// start.
+spec fn Mixer.rests_while_waiting(self, before: Mixer) -> Bool {
+  first = before.foreground.first() else return true
+  first.start < @track.now or @rested_at() <= max(before.rested_at(), @track.now)
 }
 
 // Whether a tick or an alert is left out for the reason given, and never for a lower one's sake.

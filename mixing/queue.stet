@@ -23,6 +23,13 @@ pub spec fn Queue.comes_from(self, earlier: [Voice], track: Track, now: Duration
   }
 }
 
+// Whether each voice that had started is still there as it was, or else is said to be cut short.
+pub spec fn Queue.accounts_for(self, earlier: Queue, now: Duration) -> Bool {
+  earlier.omissions.is_prefix_of(@omissions) and every voice in earlier.voices {
+    voice.start >= now or @voices.has(voice) or rules.is_cut_short(voice, @omissions)
+  }
+}
+
 // Whether the track has no plan yet, and each texture has begun and suits its motor.
 pub spec fn Queue.can_be_renewed(self, track: Track) -> Bool {
   track.stops_at() <= track.now and every voice in @voices {
@@ -63,7 +70,7 @@ pub fn Queue.apply(edit self, events: [Event], track: Track, now: Duration) {
     (old @omissions).has(omission) or is_caused_by(omission, events, now)
   }
 
-  claim @comes_from(old @voices, track, now)
+  claim @comes_from(old @voices, track, now) and @accounts_for(old self, now)
 
   for event in events {
     match event.action {
@@ -86,7 +93,7 @@ fn Queue.add(edit self, request: Request, track: Track, now: Duration) {
       or is_called_for(omission, Event.play(request.pattern, request.at), now)
   }
 
-  claim @comes_from(old @voices, track, now)
+  claim @comes_from(old @voices, track, now) and @accounts_for(old self, now)
 
   var voice = Voice.accept(request, track.motor, now) else {
     @omissions.push(Omission { request, reason: :too_late, at: now, start: none })

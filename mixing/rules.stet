@@ -133,6 +133,13 @@ pub spec fn is_tick_under_way(voice: Voice, now: Duration) -> Bool {
   voice.request.pattern.kind is :tick(_) and voice.start < now < voice.end()
 }
 
+// Whether one of these omissions says that a voice was given up after it had started.
+pub spec fn is_cut_short(voice: Voice, omissions: [Omission]) -> Bool {
+  any omission in omissions {
+    omission.request == voice.request and omission.start == voice.start
+  }
+}
+
 // How many of these voices are ticks or alerts that have started.
 pub spec fn count_started(voices: [Voice], now: Duration) -> Int {
   voices.count(voice => voice.request.pattern.kind is not :texture(_) and voice.start < now)

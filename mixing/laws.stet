@@ -1,0 +1,168 @@
+// Laws that span several calls of mix. Nothing runs this code: it's only here to be proved.
+part of mixer
+
+pub data Call { events: List<Event>, now: Duration }
+
+// Asks for a warning in the first call, and then for any amount of lower feedback. Returns whether
+// every schedule has the warning start within a rest of that call, and go on to its end unchanged.
+pub fn plays_warning(take mixer: Mixer, warning: Request, first: Call, later: [Call]) -> Bool {
+  spec latest = first.now + (old mixer).track.motor.rest
+
+  proved require warning.pattern.kind is :alert and latest <= warning.at + warning.pattern.max_delay
+  proved require every voice in mixer.foreground { voice.priority() < warning.pattern.priority }
+  proved require asks_for(warning, first.events)
+  proved require every call in later {
+    every event in call.events { is_lower(event, warning) }
+  }
+
+  claim if succeeds { result }
+
+  deadline = first.now + mixer.track.motor.rest
+  spec at_first = mixer
+  var schedule = mixer.mix(first.events, first.now)
+  proof warning_takes_the_lead(at_first, mixer, first, schedule, warning, latest)
+  for call in later {
+    invariant mixer.leads_with(warning, latest)
+      and schedule.plays.first() == mixer.foreground[0].as_play()
+    invariant every omission in schedule.omissions { omission.request != warning }
+
+    play = play_of(warning, schedule, deadline) else return false
+    if play.end <= call.now { return true }
+
+    spec before = mixer
+    schedule = mixer.mix(call.events, call.now)
+    proof warning_keeps_the_lead(before, mixer, call, schedule, warning, latest)
+    if play.start < call.now and schedule.plays.first() != play { return false }
+  }
+
+  play_of(warning, schedule, deadline) is not none
+}
+
+fn play_of(warning: Request, schedule: Schedule, deadline: Duration) -> Play? {
+  play = try schedule.plays.first()
+  is_omitted = schedule.omissions.any(omission => omission.request == warning)
+  if play.request == warning and play.start <= deadline and not is_omitted { play } else { none }
+}
+
+// Whether an event is a texture, a tick or an alert of lower priority, or a cancel of something
+// else.
+spec fn is_lower(event: Event, warning: Request) -> Bool {
+  match event.action {
+    :play(pattern) => pattern.kind is :texture(_) or pattern.priority < warning.pattern.priority
+    :cancel(name) => name != warning.pattern.name
+    :cancel_all => false
+  }
+}
+
+// Whether these events ask for the warning once, and all the others are lower.
+spec fn asks_for(warning: Request, events: [Event]) -> Bool {
+  rules.times_asked(events, warning) == 1 and every event in events {
+    is_lower(event, warning) or event == Event.play(warning.pattern, warning.at)
+  }
+}
+
+// Whether a warning is ahead of all else, and is sure to start by latest.
+spec fn Mixer.leads_with(self, warning: Request, latest: Duration) -> Bool {
+  first = @foreground.first() else return false
+  first.request == warning
+    and first.start <= latest
+    and (first.start < @track.now or @rested_at() <= latest)
+    and every i in 1..@foreground.size { @foreground[i].priority() < warning.pattern.priority }
+}
+
+// If nothing else of its priority is held or asked for, the warning is the one request of it that's
+// left.
+proof fn warning_is_first(
+  before: Mixer,
+  after: Mixer,
+  call: Call,
+  schedule: Schedule,
+  warning: Request,
+  latest: Duration,
+) {
+  require after.is_replanned(before, call.events, call.now, schedule)
+  require warning.pattern.kind is :alert, latest <= warning.at + warning.pattern.max_delay
+  require every voice in before.foreground {
+    voice.request == warning or voice.priority() < warning.pattern.priority
+  }
+
+  require every event in call.events {
+    is_lower(event, warning)
+      or (event == Event.play(warning.pattern, warning.at)
+        and rules.starts_in_time(warning, call.now))
+  }
+
+  require rules.times_unfinished(before.held(), warning, call.now)
+      + rules.times_asked(call.events, warning)
+    == 1
+  require after.rested_at() <= latest or any voice in before.foreground {
+    voice.request == warning and voice.start < call.now < voice.end()
+  }
+
+  claim every omission in schedule.omissions { omission.request != warning }
+  claim after.foreground.size > 0 and after.foreground[0].request == warning
+  claim every i in 1..after.foreground.size {
+    after.foreground[i].priority() < warning.pattern.priority
+  }
+
+  prove every voice in after.foreground {
+    voice.request == warning or voice.priority() < warning.pattern.priority
+  } by {
+    prove rules.times_played(schedule.plays, voice.request) > 0
+    prove rules.times_unfinished(before.held(), voice.request, call.now)
+        + rules.times_asked(call.events, voice.request)
+      > 0
+  }
+
+  prove rules.times_played(schedule.plays, warning)
+      + rules.times_omitted(schedule.omissions, warning)
+    == 1
+  prove every omission in schedule.omissions { omission.request != warning } by {
+    prove omission.request != warning or rules.times_played(schedule.plays, warning) == 0
+    prove omission.request != warning
+      or every voice in after.foreground { voice.priority() < warning.pattern.priority }
+  }
+
+  prove rules.times_played(schedule.plays, warning) == 1
+  prove rules.times_held(after.foreground, warning) == 1
+}
+
+proof fn warning_takes_the_lead(
+  before: Mixer,
+  after: Mixer,
+  call: Call,
+  schedule: Schedule,
+  warning: Request,
+  latest: Duration,
+) {
+  require after.is_replanned(before, call.events, call.now, schedule)
+  require warning.pattern.kind is :alert, latest <= warning.at + warning.pattern.max_delay
+  require latest == call.now + before.track.motor.rest,
+    every event in call.events { event.at <= call.now }
+  require every voice in before.foreground { voice.priority() < warning.pattern.priority }
+  require asks_for(warning, call.events)
+  claim after.leads_with(warning, latest)
+  claim every omission in schedule.omissions { omission.request != warning }
+
+  warning_is_first(before, after, call, schedule, warning, latest)
+}
+
+proof fn warning_keeps_the_lead(
+  before: Mixer,
+  after: Mixer,
+  call: Call,
+  schedule: Schedule,
+  warning: Request,
+  latest: Duration,
+) {
+  require after.is_replanned(before, call.events, call.now, schedule), before.track.now <= call.now
+  require warning.pattern.kind is :alert, latest <= warning.at + warning.pattern.max_delay
+  require before.leads_with(warning, latest), call.now < before.foreground[0].end()
+  require every event in call.events { is_lower(event, warning) }
+  claim after.leads_with(warning, latest)
+  claim every omission in schedule.omissions { omission.request != warning }
+  claim before.foreground[0].start >= call.now
+    or after.foreground[0].as_play() == before.foreground[0].as_play()
+
+  warning_is_first(before, after, call, schedule, warning, latest)
+}
