@@ -36,13 +36,6 @@ proof fn run_time_covers(motor: Motor, pulses: [Pulse], first: Int) {
   }
 }
 
-// A track's history grows by cut_at, so this says that the history is what the motor really did:
-// all that was planned before the next call's time, and none of the rest.
-pub proof fn history_is_faithful(planned: [Pulse], now: Duration, time: Duration) {
-  claim rules.pulse_strength_at(rules.cut_at(planned, now), time)
-    == if time < now { rules.pulse_strength_at(planned, time) } else { 0 }
-}
-
 // The proofs of min_pulse go by the track's gauge, so this says that the gauge misses no pulse: if
 // the motor is off, and on a microsecond later, it stays on for min_pulse.
 pub proof fn no_pulse_is_too_short(track: Track, start: Duration) {

@@ -1,6 +1,6 @@
 // Decides what the motor plays. Each call plans afresh from the present: ticks and alerts get the
 // motor one after another, in order of priority, and textures get the time that's left.
-part laws, preview, promises
+part laws, preview, preview_proofs, promises
 
 import ./background { Background }
 import ./foreground { can_finish, can_resume, play_in_full }

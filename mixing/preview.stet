@@ -4,32 +4,143 @@ part of mixer
 // Returns what the motor would do from now on, if each event were given to this mixer at its own
 // time. Events that are already due are given now. The mixer itself doesn't change.
 pub fn Mixer.preview(self, events: [Event], now: Duration) -> Schedule fails TimeError {
-  var mixer = copy self
-  in_order = events.sorted_by(event => event.at)
-  due = in_order.partition_point(event => event.at <= now)
-  var whole = Schedule { changes: [], plays: [], pauses: [], omissions: [] }
-  var latest = mixer.mix(in_order[..due], now)
-  for batch in in_order[due..].chunks_by(event => event.at) {
-    append_settled(edit whole, latest, until: batch[0].at)
-    latest = mixer.mix(batch, batch[0].at)
+  claim never panics
+  claim terminates
+  claim fails == (now < @track.now)
+
+  // The changes are what some track plays after this mixer's past, so they keep a track's limits.
+  claim if succeeds {
+    any track: Track {
+      track.goes_on_from(@track, now) and track.has_played(result.changes, now)
+    }
   }
 
+  claim if succeeds {
+    every play in result.plays { rules.starts_in_time(play.request, play.start) }
+  }
+
+  claim if succeeds {
+    every request: Request {
+      times_reported(result, request) == @times_wanted(events, now, request)
+    }
+  }
+
+  var mixer = copy self
+  in_order = events.sorted_by(event => event.at)
+  var done = count_due(in_order, now)
+  var whole = Schedule { changes: [], plays: [], pauses: [], omissions: [] }
+  var latest = mixer.mix(in_order[..done], now)
+  while done < in_order.size {
+    decreases in_order.size - done
+    invariant 0 <= done <= in_order.size
+      and every event in in_order[done..] { event.at > mixer.track.now }
+    invariant mixer.track.goes_on_from(@track, now) and mixer.track.is_played_by(latest.changes)
+    invariant mixer.track.has_played_until_now(whole.changes, now)
+    invariant latest.plays == mixer.held().map(voice => voice.as_play())
+    invariant every play in whole.plays + latest.plays {
+      rules.starts_in_time(play.request, play.start)
+    }
+
+    invariant every request: Request {
+      times_reported(whole, request) + times_reported(latest, request)
+        == @times_wanted(in_order[..done], now, request)
+    }
+
+    at = in_order[done].at
+    batch = in_order[done..done + count_due(in_order[done..], at)]
+    spec earlier = whole
+    spec last = latest
+    spec before = mixer
+    append_settled(edit whole, latest, until: at)
+    latest = mixer.mix(batch, at)
+    prove every request: Request {
+      rules.times_asked(in_order[..done + batch.size], request)
+        == rules.times_asked(in_order[..done], request) + rules.times_asked(batch, request)
+    }
+
+    done += batch.size
+    proof settles_the_past(
+      before.track, mixer.track, earlier.changes, last.changes, whole.changes, now,
+    )
+    proof counts_unfinished(before.held(), at)
+    prove every request: Request {
+      times_reported(whole, request) + rules.times_unfinished(before.held(), request, at)
+        == times_reported(earlier, request) + times_reported(last, request)
+    }
+  }
+
+  spec settled = whole.changes
   append_settled(edit whole, latest, until: none)
+  proof settles_the_rest(mixer.track, settled, latest.changes, whole.changes, now)
   whole
+}
+
+// Returns how many of these events, which are in order of time, have come by now.
+fn count_due(events: [Event], now: Duration) -> Int {
+  proved require every j in 0..events.size {
+    every i in 0..j { events[i].at <= events[j].at }
+  }
+
+  claim 0 <= result <= events.size
+  claim every index, event in events { (event.at <= now) == (index < result) }
+
+  events.partition_point(event => event.at <= now)
 }
 
 // Adds what a schedule settles before the next one replaces it, or all of it if none does.
 fn append_settled(edit whole: Schedule, next: Schedule, until: Duration?) {
-  for change in next.changes {
-    if until is some(end) and change.at >= end { break }
-    if whole.changes.last()?.strength != change.strength { whole.changes.push(change) }
-  }
+  proved require can_join(whole.changes, next.changes)
+  claim is_joined(whole.changes, old whole.changes, next.changes, until)
+  claim whole.plays
+    == old whole.plays + next.plays.filter(play => play.end <= (until else play.end))
+  claim whole.omissions == old whole.omissions + next.omissions
 
+  append_changes(edit whole.changes, next.changes, until)
   whole.plays.extend(next.plays.filter(play => play.end <= (until else play.end)))
   whole.omissions.extend(next.omissions)
   for pause in next.pauses {
     end = min(pause.until, until else pause.until)
     if pause.from < end { join_pause(edit whole.pauses, Pause { ..pause, until: end }) }
+  }
+}
+
+fn append_changes(edit changes: List<Change>, next: [Change], until: Duration?) {
+  proved require can_join(changes, next)
+  claim is_joined(changes, old changes, next, until)
+
+  for index, change in next {
+    invariant rules.are_in_time_order(changes) and (old changes).is_prefix_of(changes)
+    invariant every each in changes {
+      (old changes).has(each) or (next[..index].has(each) and is_before(each.at, until))
+    }
+
+    invariant if index == 0 {
+      changes == old changes
+    } else {
+      changes.size > 0
+        and changes[changes.size - 1].strength == next[index - 1].strength
+        and changes[changes.size - 1].at <= next[index - 1].at
+        and ((old changes).size > 0 or changes[0] == next[0])
+    }
+
+    invariant every time: Duration {
+      rules.strength_at(changes, time) == rules.strength_at(
+        if index == 0 or time < next[0].at { old changes } else { next[..index] },
+        time,
+      )
+    }
+
+    if until is some(end) and change.at >= end {
+      prove every time: Duration {
+        time >= end or rules.strength_at(next, time) == rules.strength_at(next[..index], time)
+      } by {
+        later_changes_wait(next, index, time)
+      }
+
+      break
+    }
+
+    if changes.last()?.strength != change.strength { changes.push(change) }
   }
 }
 

@@ -16,6 +16,12 @@ pub spec fn strength_at(changes: [Change], time: Duration) -> Int {
   if last.at <= time { last.strength } else { strength_at(changes[..changes.size - 1], time) }
 }
 
+pub spec fn are_in_time_order(changes: [Change]) -> Bool {
+  every j in 0..changes.size {
+    every i in 0..j { changes[i].at < changes[j].at }
+  }
+}
+
 // The same for a motor that plays these pulses.
 pub spec fn pulse_strength_at(pulses: [Pulse], time: Duration) -> Int {
   last = pulses.last() else return 0
@@ -38,6 +44,18 @@ pub proof fn strength_is_of_covering_pulse(pulses: [Pulse], time: Duration) {
 
   claim pulse_strength_at(pulses, time) == 0
     or any pulse in pulses { pulse.from <= time < pulse.until }
+}
+
+pub proof fn strength_of_joined(
+  earlier: [Pulse],
+  later: [Pulse],
+  border: Duration,
+  time: Duration,
+) {
+  require every pulse in earlier { pulse.until <= border }
+  require every pulse in later { pulse.from >= border }
+  claim pulse_strength_at(earlier + later, time)
+    == pulse_strength_at(if time < border { earlier } else { later }, time)
 }
 
 pub spec fn micros_between(from: Duration, until: Duration) -> Int {
@@ -70,6 +88,17 @@ pub spec fn cut_at(pulses: [Pulse], time: Duration) -> [Pulse] {
   } else {
     earlier
   }
+}
+
+// A track's history grows by cut_at, so this says that the history is what the motor really did:
+// all that was planned before the next call's time, and none of the rest.
+pub proof fn history_is_faithful(planned: [Pulse], now: Duration, time: Duration) {
+  claim every pulse in cut_at(planned, now) {
+    any each in planned { each.from == pulse.from }
+  }
+
+  claim pulse_strength_at(cut_at(planned, now), time)
+    == if time < now { pulse_strength_at(planned, time) } else { 0 }
 }
 
 pub proof fn prefix_keeps_limit(motor: Motor, pulses: [Pulse], size: Int) {

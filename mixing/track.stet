@@ -83,7 +83,7 @@ pub spec fn Track.is_played_by(self, changes: [Change]) -> Bool {
   changes.size > 0
     and changes[0].at == @now
     and changes[changes.size - 1].strength == 0
-    and (every i in 1..changes.size { changes[i - 1].at < changes[i].at })
+    and rules.are_in_time_order(changes)
     and (every change in changes { change.strength == 0 or @motor.can_run_at(change.strength) })
     and every time: Duration { rules.strength_at(changes, time) == @strength_at(time) }
 }
@@ -102,6 +102,61 @@ pub spec fn Track.extends(self, earlier: Track, from: Duration) -> Bool {
 
 pub spec fn Track.strength_at(self, time: Duration) -> Int {
   rules.pulse_strength_at(@pulses, time)
+}
+
+// The strength that the motor has had at the given time, or will have.
+pub spec fn Track.felt_at(self, time: Duration) -> Int {
+  rules.pulse_strength_at(@played + @pulses, time)
+}
+
+pub proof fn is_felt_as_planned(track: Track, time: Duration) {
+  claim time < track.now or track.felt_at(time) == track.strength_at(time)
+
+  rules.strength_of_joined(track.played, track.pulses, track.now, time)
+}
+
+pub proof fn keeps_the_past(earlier: Track, later: Track, time: Duration) {
+  require time < later.now, earlier.now <= later.now, later.carries_on(earlier, later.now)
+  claim later.felt_at(time) == earlier.felt_at(time)
+
+  rules.history_is_faithful(earlier.pulses, later.now, time)
+  rules.strength_of_joined(earlier.played, earlier.pulses, earlier.now, time)
+  rules.strength_of_joined(
+    earlier.played,
+    rules.cut_at(earlier.pulses, later.now),
+    earlier.now,
+    time,
+  )
+  rules.strength_of_joined(later.played, later.pulses, later.now, time)
+}
+
+// Whether this track's history begins with all that the earlier one plays up to the given time.
+pub spec fn Track.goes_on_from(self, earlier: Track, from: Duration) -> Bool {
+  @now >= from
+    and @motor == earlier.motor
+    and (earlier.played + rules.cut_at(earlier.pulses, from)).is_prefix_of(@played)
+}
+
+// Whether these changes are all that the motor does from the given time on, and leave it off.
+pub spec fn Track.has_played(self, changes: [Change], from: Duration) -> Bool {
+  @allows_changes(changes, from) and changes.last()?.strength == 0 and every time: Duration {
+    time < from or rules.strength_at(changes, time) == @felt_at(time)
+  }
+}
+
+// Whether these changes are all that the motor has done from the given time until now.
+pub spec fn Track.has_played_until_now(self, changes: [Change], from: Duration) -> Bool {
+  (@allows_changes(changes, from) or (changes.is_empty() and from == @now))
+    and (every change in changes { change.at < @now })
+    and every time: Duration {
+      not (from <= time < @now) or rules.strength_at(changes, time) == @felt_at(time)
+    }
+}
+
+spec fn Track.allows_changes(self, changes: [Change], from: Duration) -> Bool {
+  changes.first()?.at == from
+    and rules.are_in_time_order(changes)
+    and every change in changes { change.strength == 0 or @motor.can_run_at(change.strength) }
 }
 
 // What the gauge will read at the given time, if the plan is followed until then.
@@ -244,7 +299,7 @@ pub fn Track.changes(self) -> List<Change> {
 // Adds a change in place of any at the same time, unless it would leave the strength as it is.
 fn add_change(edit changes: List<Change>, change: Change) {
   require changes.is_empty() or changes[changes.size - 1].at <= change.at
-  proved require every i in 1..changes.size { changes[i - 1].at < changes[i].at }
+  proved require rules.are_in_time_order(changes)
   claim every time: Duration {
     rules.strength_at(changes, time)
       == if time >= change.at { change.strength } else { rules.strength_at(old changes, time) }

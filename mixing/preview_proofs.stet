@@ -1,0 +1,89 @@
+// The terms and lemmas that show a preview to be what its mixer's track plays.
+part of mixer
+
+spec fn times_reported(schedule: Schedule, request: Request) -> Int {
+  rules.times_played(schedule.plays, request) + rules.times_omitted(schedule.omissions, request)
+}
+
+spec fn Mixer.times_wanted(self, events: [Event], now: Duration, request: Request) -> Int {
+  rules.times_unfinished(@held(), request, now) + rules.times_asked(events, request)
+}
+
+proof fn counts_unfinished(voices: [Voice], now: Duration) {
+  spec plays = voices.map(voice => voice.as_play())
+  claim every request: Request {
+    rules.times_played(plays.filter(play => play.end <= now), request)
+        + rules.times_unfinished(voices, request, now)
+      == rules.times_played(plays, request)
+  }
+}
+
+spec fn is_before(time: Duration, until: Duration?) -> Bool { until is not some(end) or time < end }
+
+spec fn can_join(earlier: [Change], next: [Change]) -> Bool {
+  next.size > 0
+    and rules.are_in_time_order(earlier)
+    and rules.are_in_time_order(next)
+    and every change in earlier { change.at < next[0].at }
+}
+
+// Whether these changes are the earlier ones, and then the next ones up to a time.
+spec fn is_joined(changes: [Change], earlier: [Change], next: [Change], until: Duration?) -> Bool {
+  first = next.first() else return false
+  rules.are_in_time_order(changes)
+    and earlier.is_prefix_of(changes)
+    and (earlier.size > 0 or not is_before(first.at, until) or changes.first() == first)
+    and (until is not none or changes.last()?.strength == next[next.size - 1].strength)
+    and (every change in changes {
+      earlier.has(change) or (next.has(change) and is_before(change.at, until))
+    })
+    and every time: Duration {
+      not is_before(time, until)
+        or rules.strength_at(changes, time)
+          == rules.strength_at(if time < first.at { earlier } else { next }, time)
+    }
+}
+
+proof fn later_changes_wait(changes: [Change], size: Int, time: Duration) {
+  require 0 <= size <= changes.size, every i in size..changes.size { time < changes[i].at }
+  claim rules.strength_at(changes, time) == rules.strength_at(changes[..size], time)
+}
+
+proof fn settles_the_past(
+  before: Track,
+  after: Track,
+  settled: [Change],
+  replaced: [Change],
+  joined: [Change],
+  from: Duration,
+) {
+  require from <= before.now < after.now, after.carries_on(before, after.now)
+  require before.has_played_until_now(settled, from), before.is_played_by(replaced)
+  require is_joined(joined, settled, replaced, after.now)
+  claim after.has_played_until_now(joined, from)
+
+  prove every time: Duration {
+    if from <= time < after.now { rules.strength_at(joined, time) == after.felt_at(time) }
+  } by {
+    track.keeps_the_past(before, after, time)
+    track.is_felt_as_planned(before, time)
+  }
+}
+
+proof fn settles_the_rest(
+  last: Track,
+  settled: [Change],
+  latest: [Change],
+  joined: [Change],
+  from: Duration,
+) {
+  require from <= last.now, last.has_played_until_now(settled, from), last.is_played_by(latest)
+  require is_joined(joined, settled, latest, none)
+  claim last.has_played(joined, from)
+
+  prove every time: Duration {
+    time < from or rules.strength_at(joined, time) == last.felt_at(time)
+  } by {
+    track.is_felt_as_planned(last, time)
+  }
+}
