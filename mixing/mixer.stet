@@ -104,10 +104,15 @@ fn Mixer.replan(edit self, events: [Event], now: Duration) -> Schedule {
   queue.apply(events, @track, now)
   queue.sort(now)
 
+  prove every voice in queue.voices {
+    voice.is_texture() or voice.start >= now or (old @foreground).has(voice)
+  }
+
   // The textures have to be known first, since they're blended into the ticks and alerts.
   @background = Background.of(queue.voices.filter(voice => voice.is_texture()))
   dropped = @place_all(queue.voices.filter(voice => not voice.is_texture()))
   pauses = @background.play(edit @track, @planned.free_at)
+  prove every voice in @foreground { voice.start >= now or (old @foreground).has(voice) }
   prove every request: Request {
     rules.times_held(@background.voices, request)
         + rules.times_held(@foreground, request)
@@ -140,6 +145,7 @@ fn Mixer.voices(self) -> List<Voice> { @foreground + @background.voices }
 fn Mixer.advance(edit self, now: Duration) -> List<Voice> {
   proved require now >= @track.now
   claim every voice in result { @can_place(voice) }
+  claim every voice in result { voice.is_texture() or (old @foreground).has(voice) }
   claim @is_foreground_sound() and rules.count_started(result, now) <= 1
   claim @remembers(old self) and @rests_while_waiting(old self)
   claim every voice in old @foreground { voice.end() <= now or result.has(voice) }
@@ -172,6 +178,7 @@ fn Mixer.place_all(edit self, voices: [Voice]) -> List<Omission> {
   claim if @foreground.is_empty() { identical(self, old self) }
   claim @foreground.size <= old @foreground.size + voices.size
   claim every omission in result { @had_to_omit(omission) }
+  claim every voice in @foreground { not voice.has_started(@track.now) or voices.has(voice) }
   claim every voice in voices {
     not voice.has_started(@track.now) or @foreground.has(voice) or rules.is_cut_short(voice, result)
   }
@@ -184,6 +191,10 @@ fn Mixer.place_all(edit self, voices: [Voice]) -> List<Omission> {
   var omissions = List<Omission>()
   for index, voice in voices {
     invariant every omission in omissions { @had_to_omit(omission) }
+    invariant every placed in @foreground {
+      not placed.has_started(@track.now) or voices.has(placed)
+    }
+
     invariant every done in voices[..index] {
       not done.has_started(@track.now)
         or @foreground.has(done)

@@ -25,17 +25,37 @@ pub fn Mixer.preview(self, events: [Event], now: Duration) -> Schedule fails Tim
     }
   }
 
+  claim if succeeds {
+    every play in result.plays {
+      play.request.pattern.kind is :texture(_) or any voice: Voice {
+        voice.as_play() == play
+          and voice.suits(@track.motor)
+          and rules.has_rhythm(result.changes, voice, now)
+      }
+    }
+  }
+
   var mixer = copy self
   in_order = events.sorted_by(event => event.at)
   var done = count_due(in_order, now)
   var whole = Schedule { changes: [], plays: [], pauses: [], omissions: [] }
   var latest = mixer.mix(in_order[..done], now)
+  proof starts_each_rhythm(mixer)
+
+  // The voices of whole's plays.
+  spec var ended = List<Voice>()
   while done < in_order.size {
     decreases in_order.size - done
     invariant 0 <= done <= in_order.size
       and every event in in_order[done..] { event.at > mixer.track.now }
     invariant mixer.track.goes_on_from(@track, now) and mixer.track.is_played_by(latest.changes)
     invariant mixer.track.has_played_until_now(whole.changes, now)
+    invariant whole.plays == ended.map(voice => voice.as_play())
+    invariant every voice in ended { voice.end() <= mixer.track.now and voice.suits(@track.motor) }
+    invariant every voice in ended + mixer.held() {
+      voice.is_texture() or is_felt_in_rhythm(mixer.track, voice, now)
+    }
+
     invariant latest.plays == mixer.held().map(voice => voice.as_play())
     invariant every play in whole.plays + latest.plays {
       rules.starts_in_time(play.request, play.start)
@@ -63,6 +83,9 @@ pub fn Mixer.preview(self, events: [Event], now: Duration) -> Schedule fails Tim
       before.track, mixer.track, earlier.changes, last.changes, whole.changes, now,
     )
     proof counts_unfinished(before.held(), at)
+    proof keeps_each_rhythm(before, mixer, ended, now)
+    prove whole.plays == earlier.plays + last.plays.filter(play => play.end <= at)
+    spec ended = ended + before.held().filter(voice => voice.end() <= at)
     prove every request: Request {
       times_reported(whole, request) + rules.times_unfinished(before.held(), request, at)
         == times_reported(earlier, request) + times_reported(last, request)
@@ -72,6 +95,12 @@ pub fn Mixer.preview(self, events: [Event], now: Duration) -> Schedule fails Tim
   spec settled = whole.changes
   append_settled(edit whole, latest, until: none)
   proof settles_the_rest(mixer.track, settled, latest.changes, whole.changes, now)
+  prove whole.plays == (ended + mixer.held()).map(voice => voice.as_play())
+  prove every voice in ended + mixer.held() {
+    voice.suits(@track.motor)
+      and (voice.is_texture() or rules.has_rhythm(whole.changes, voice, now))
+  }
+
   whole
 }
 

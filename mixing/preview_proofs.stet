@@ -11,6 +11,8 @@ spec fn Mixer.times_wanted(self, events: [Event], now: Duration, request: Reques
 
 proof fn counts_unfinished(voices: [Voice], now: Duration) {
   spec plays = voices.map(voice => voice.as_play())
+  claim plays.filter(play => play.end <= now)
+    == voices.filter(voice => voice.end() <= now).map(voice => voice.as_play())
   claim every request: Request {
     rules.times_played(plays.filter(play => play.end <= now), request)
         + rules.times_unfinished(voices, request, now)
@@ -85,5 +87,51 @@ proof fn settles_the_rest(
     time < from or rules.strength_at(joined, time) == last.felt_at(time)
   } by {
     track.is_felt_as_planned(last, time)
+  }
+}
+
+// Whether the motor has kept a voice's rhythm since the given time, and will keep it to its end.
+spec fn is_felt_in_rhythm(felt: Track, voice: Voice, from: Duration) -> Bool {
+  every time: Duration {
+    if max(voice.start, from) <= time < voice.end() {
+      (felt.felt_at(time) > 0) == rules.has_pulse_at(voice.shape.pulses, voice.start, time)
+    }
+  }
+}
+
+proof fn starts_each_rhythm(mixer: Mixer) {
+  require every voice in mixer.foreground { rules.keeps_rhythm(mixer.track, voice) }
+  claim every voice in mixer.foreground { is_felt_in_rhythm(mixer.track, voice, mixer.track.now) }
+
+  prove every time: Duration {
+    time < mixer.track.now or mixer.track.felt_at(time) == mixer.track.strength_at(time)
+  } by {
+    track.is_felt_as_planned(mixer.track, time)
+  }
+}
+
+proof fn keeps_each_rhythm(before: Mixer, after: Mixer, ended: [Voice], from: Duration) {
+  spec now = after.track.now
+
+  require before.track.now <= now, after.track.carries_on(before.track, now)
+  require every voice in ended + before.held() {
+    voice.is_texture() or is_felt_in_rhythm(before.track, voice, from)
+  }
+
+  require every voice in after.foreground {
+    rules.keeps_rhythm(after.track, voice) and (voice.start >= now or before.foreground.has(voice))
+  }
+
+  claim every voice in ended + before.held() {
+    voice.is_texture() or voice.end() > now or is_felt_in_rhythm(after.track, voice, from)
+  }
+
+  claim every voice in after.foreground { is_felt_in_rhythm(after.track, voice, from) }
+
+  starts_each_rhythm(after)
+  prove every time: Duration {
+    time >= now or after.track.felt_at(time) == before.track.felt_at(time)
+  } by {
+    track.keeps_the_past(before.track, after.track, time)
   }
 }

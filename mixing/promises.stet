@@ -18,6 +18,7 @@ spec fn Mixer.is_replanned(
     and @runs_only_for_voices()
     and @remembers(before)
     and @rests_while_waiting(before)
+    and (every voice in @foreground { voice.start >= now or before.foreground.has(voice) })
     // What has started goes on as it was planned, or is said to be cut short.
     and (every voice in before.foreground {
       not (voice.start < now < voice.end())

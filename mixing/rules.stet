@@ -308,3 +308,12 @@ pub spec fn keeps_rhythm(track: Track, voice: Voice) -> Bool {
     }
   }
 }
+
+// The same for a motor that follows these changes, from the given time on.
+pub spec fn has_rhythm(changes: [Change], voice: Voice, from: Duration) -> Bool {
+  every time: Duration {
+    if max(voice.start, from) <= time < voice.end() {
+      (strength_at(changes, time) > 0) == has_pulse_at(voice.shape.pulses, voice.start, time)
+    }
+  }
+}
