@@ -26,6 +26,22 @@ pub spec fn Background.is_on_at(self, time: Duration) -> Bool {
   }
 }
 
+// Whether, from the given time on, the motor isn't run into the part of max_run that's for alerts.
+pub spec fn leaves_reserve(track: Track, from: Duration) -> Bool {
+  every time: Duration {
+    time < from
+      or track.strength_at(time) == 0
+      or track.run_time_at(time) < track.motor.max_run - track.motor.alert_reserve
+  }
+}
+
+// Whether the motor is in a pulse at from, and a texture and the running time let it go on so long.
+pub spec fn can_go_on(track: Track, voice: Voice, from: Duration, until: Duration) -> Bool {
+  track.stops_at() == from
+    and voice.is_on_between(from, until)
+    and until <= from + track.time_left(from, track.motor.max_run - track.motor.alert_reserve)
+}
+
 // Whether all that's left of each texture's pulses is either played, or in one of its pauses.
 pub spec fn Background.is_felt_or_paused(self, track: Track, pauses: [Pause]) -> Bool {
   every index in 0..@voices.size { @is_one_felt_or_paused(index, track, pauses) }
@@ -48,6 +64,10 @@ spec fn is_paused(pauses: [Pause], voice: Voice, time: Duration) -> Bool {
 
 pub fn Background.of(take voices: List<Voice>) -> Background {
   claim is_permutation(result.voices, old voices)
+  claim if rules.has_one_texture_per_name(old voices) {
+    rules.has_one_texture_per_name(result.voices)
+  }
+
   claim every request: Request {
     rules.times_held(result.voices, request) == rules.times_held(old voices, request)
   }
@@ -77,6 +97,16 @@ pub fn Background.blend(self, pulse: Pulse, share: Percent) -> Pulse {
 
 // Plays the textures from free_at on, and returns the times when one isn't felt in full.
 pub fn Background.play(self, edit track: Track, free_at: Duration) -> List<Pause> {
+  proved require every voice in @voices { voice.is_texture() }
+  claim if leaves_reserve(old track, free_at) { leaves_reserve(track, free_at) }
+  claim every until: Duration {
+    if @voices.size > 0
+        and free_at == track.now
+        and can_go_on(old track, @voices[0], free_at, until) {
+      track.is_on_between(free_at, until)
+    }
+  }
+
   claim track.extends(old track, free_at)
   claim every time: Duration {
     track.strength_at(time) == 0 or (old track).strength_at(time) > 0 or @is_on_at(time)
@@ -88,6 +118,14 @@ pub fn Background.play(self, edit track: Track, free_at: Duration) -> List<Pause
 
   var pauses = List<Pause>(), turn = track.now
   for index, voice in @voices {
+    invariant if leaves_reserve(old track, free_at) { leaves_reserve(track, free_at) }
+    invariant index > 0 or (turn == track.now and identical(track, old track))
+    invariant every until: Duration {
+      if index > 0 and free_at == track.now and can_go_on(old track, @voices[0], free_at, until) {
+        track.is_on_between(free_at, until)
+      }
+    }
+
     invariant turn >= track.now and every i in 0..index { @voices[i].end() <= turn }
     invariant every time: Duration {
       track.strength_at(time) == 0 or (old track).strength_at(time) > 0 or @is_on_at(time)
@@ -108,7 +146,15 @@ pub fn Background.play(self, edit track: Track, free_at: Duration) -> List<Pause
 }
 
 fn play_texture(edit track: Track, edit pauses: List<Pause>, voice: Voice, from: Duration) {
-  proved require from >= track.now
+  proved require from >= track.now and voice.is_texture()
+  claim every start: Duration {
+    if leaves_reserve(old track, start) { leaves_reserve(track, start) }
+  }
+
+  claim every until: Duration {
+    if can_go_on(old track, voice, from, until) { track.is_on_between(from, until) }
+  }
+
   claim track.extends(old track, from)
   claim (old pauses).is_prefix_of(pauses)
   claim every time: Duration {
@@ -135,6 +181,17 @@ fn play_texture(edit track: Track, edit pauses: List<Pause>, voice: Voice, from:
     decreases rules.micros_between(time, voice.end())
     invariant time >= from and track.extends(old track, from)
     invariant (old pauses).is_prefix_of(pauses)
+    invariant every start: Duration {
+      if leaves_reserve(old track, start) { leaves_reserve(track, start) }
+    }
+
+    invariant every until: Duration {
+      if can_go_on(old track, voice, from, until) {
+        track.is_on_between(from, min(time, until))
+          and (time >= until or can_go_on(track, voice, time, until))
+      }
+    }
+
     invariant every at: Duration {
       if from <= at < min(time, voice.end()) and voice.strength_at(at) > 0 {
         track.strength_at(at) > 0 or is_paused(pauses, voice, at)

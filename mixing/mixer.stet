@@ -2,10 +2,10 @@
 // motor one after another, in order of priority, and textures get the time that's left.
 part laws, preview, preview_proofs, promises
 
-import ./background { Background }
+import ./background { Background, can_go_on, leaves_reserve }
 import ./foreground { can_finish, can_resume, play_in_full }
 import ./motor { Motor, Percent }
-import ./queue { Queue, is_caused_by }
+import ./queue { Queue, cancels, is_caused_by }
 import ./rules { end_of_time }
 import ./schedule { Event, Omission, Pause, Play, Reason, Request, Schedule }
 import ./shape { run_limit }
@@ -52,10 +52,15 @@ pub type Mixer {
       or time > @foreground[0].start
       or @track.gauge_at(time) == @track.gauge_now
   }
-  claim @played.free_at <= @track.now + @track.motor.min_gap
+  claim @played.free_at <= min(@planned.free_at, @track.now + @track.motor.min_gap)
   claim @played.is_accurate(@track.motor, @track.now)
   claim every voice in @background.voices {
     voice.is_texture() and voice.suits(@track.motor) and voice.start <= @track.now
+  }
+  claim rules.has_one_texture_per_name(@background.voices)
+  claim leaves_reserve(@track, @planned.free_at)
+  claim every time: Duration {
+    time < @planned.free_at or @track.strength_at(time) == 0 or @background.is_on_at(time)
   }
 
 // texture_share is how much of a texture's strength is left beneath a tick or an alert.
@@ -70,6 +75,7 @@ pub fn Mixer.mix(edit self, events: [Event], now: Duration) -> Schedule fails Ti
   claim terminates
   claim fails == (now < old @track.now or events.any(event => event.at > now))
   claim if fails { identical(self, old self) } else { @is_replanned(old self, events, now, result) }
+  claim if succeeds { @finishes_pulse(old self, events) }
 
   if now < @track.now { fail :went_backward }
   if events.any(event => event.at > now) { fail :event_in_future }
@@ -98,35 +104,64 @@ pub fn Mixer.cancel_all(edit self, now: Duration) -> Schedule {
 fn Mixer.replan(edit self, events: [Event], now: Duration) -> Schedule {
   proved require now >= @track.now
   claim @is_replanned(old self, events, now, result)
+  claim @finishes_pulse(old self, events)
+
+  queue = @gather(events, now)
+  @plan(queue)
+}
+
+// Moves on to the given time, and returns all that wants the motor after these events.
+fn Mixer.gather(edit self, events: [Event], now: Duration) -> Queue {
+  proved require now >= @track.now
+  claim @goes_on_from(old self, now) and @can_plan(result)
+  claim (old self).leads_to(result, events, now)
+  claim every index in 0..(old @background).voices.size {
+    if (old self).is_cut_off_in_pulse(index, now)
+        and not events.any(
+          event => cancels(event, (old @background).voices[index].request.pattern.name)
+        ) {
+      result.felt == (old @background).voices[index].request.pattern.name
+        and @can_finish_pulse(result)
+    }
+  }
 
   voices = @advance(now)
   var queue = Queue { felt: @felt_texture(voices), voices }
+  prove every index in 0..(old @background).voices.size {
+    if (old self).is_cut_off_in_pulse(index, now) {
+      queue.felt == (old @background).voices[index].request.pattern.name
+        and @can_finish_pulse(queue)
+    }
+  } by {
+    pulse_can_be_finished(old self, index, @track, queue)
+  }
+
   queue.apply(events, @track, now)
   queue.sort(now)
+  queue
+}
 
-  prove every voice in queue.voices {
-    voice.is_texture() or voice.start >= now or (old @foreground).has(voice)
+// Gives the motor to the queue's voices, and returns the schedule for that.
+fn Mixer.plan(edit self, take queue: Queue) -> Schedule {
+  proved require @can_plan(queue)
+  claim @track.extends(old @track, @track.now) and identical(@played, old @played)
+  claim @is_planned_as(result) and @has_placed(old queue, result)
+  claim if (old self).can_finish_pulse(old queue)
+      and @foreground.is_empty()
+      and @background.voices.first() is some(texture)
+      and (old queue).is_felt(texture) {
+    @keeps_pulse_on(texture)
   }
 
   // The textures have to be known first, since they're blended into the ticks and alerts.
   @background = Background.of(queue.voices.filter(voice => voice.is_texture()))
   dropped = @place_all(queue.voices.filter(voice => not voice.is_texture()))
   pauses = @background.play(edit @track, @planned.free_at)
-  prove every voice in @foreground { voice.start >= now or (old @foreground).has(voice) }
   prove every request: Request {
     rules.times_held(@background.voices, request)
         + rules.times_held(@foreground, request)
         + rules.times_omitted(dropped, request)
       == rules.times_held(queue.voices, request)
-  }
-
-  prove every voice in old @foreground {
-    if voice.start < now < voice.end() and not @foreground.has(voice) {
-      rules.is_cut_short(voice, queue.omissions + dropped)
-    }
-  } by {
-    prove rules.is_cut_short(voice, queue.omissions) or queue.voices.has(voice)
-    prove rules.is_cut_short(voice, queue.omissions) or rules.is_cut_short(voice, dropped)
   }
 
   omissions = queue.omissions + dropped
@@ -135,6 +170,8 @@ fn Mixer.replan(edit self, events: [Event], now: Duration) -> Schedule {
 
 // Returns the name of the texture that has the motor, given the voices that advance returned.
 fn Mixer.felt_texture(self, voices: [Voice]) -> Text? {
+  claim result == if @played.free_at > @track.now { none } else { name_of_first_texture(voices) }
+
   if @played.free_at > @track.now { return none }
   voices.first_where(voice => voice.is_texture())?.name()
 }
@@ -145,11 +182,15 @@ fn Mixer.voices(self) -> List<Voice> { @foreground + @background.voices }
 fn Mixer.advance(edit self, now: Duration) -> List<Voice> {
   proved require now >= @track.now
   claim every voice in result { @can_place(voice) }
+  claim result == (old self).held().filter(voice => voice.end() > now)
+    and rules.has_one_texture_per_name(result)
+  claim @track.gauge_now == (old @track).gauge_at(now) and @background.voices.is_empty()
+  claim @played.free_at <= old @planned.free_at
   claim every voice in result { voice.is_texture() or (old @foreground).has(voice) }
   claim @is_foreground_sound() and rules.count_started(result, now) <= 1
-  claim @remembers(old self) and @rests_while_waiting(old self)
+  claim @goes_on_from(old self, now)
   claim every voice in old @foreground { voice.end() <= now or result.has(voice) }
-  claim @track.carries_on(old @track, now) and @track.pulses.is_empty() and @foreground.is_empty()
+  claim @track.pulses.is_empty() and @foreground.is_empty()
   claim every request: Request {
     rules.times_held(result, request) == rules.times_unfinished((old self).held(), request, now)
   }

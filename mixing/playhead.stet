@@ -34,6 +34,18 @@ pub spec fn Playhead.offset_at(self, shape: Shape, time: Duration) -> Duration {
   (@offset.micros() + rules.micros_between(@since, time)).floor_mod(shape.length.micros()) * 1us
 }
 
+pub spec fn Playhead.stays(
+  self,
+  shape: Shape,
+  is_on: Bool,
+  from: Duration,
+  until: Duration,
+) -> Bool {
+  every time: Duration {
+    not (from <= time < until) or (@strength_at(shape, time) > 0) == is_on
+  }
+}
+
 // Whether it's still finishing a pulse of earlier steps.
 pub spec fn Playhead.is_holding_at(self, time: Duration) -> Bool {
   @held is some(pulse) and time < pulse.until
@@ -106,11 +118,19 @@ pub fn Playhead.wait_for_motor(edit self, shape: Shape, track: Track, strength: 
   claim never panics
   claim terminates
   claim not @is_holding_at(track.now + track.motor.min_pulse)
+  claim if track.stops_at() == track.now and strength > 0 {
+    @stays(shape, true, track.now, track.starts_at() + track.motor.min_pulse)
+  }
 
   motor = track.motor
   if track.stops_at() == track.now {
     @since += @shortfall(shape, is_on: true, until: track.starts_at() + motor.min_pulse)
     @held = Pulse { from: track.now, until: @since, strength }
+    prove every time: Duration {
+      time < @since
+        or @strength_at(shape, time) == (old self).strength_at(shape, time - (@since - track.now))
+    }
+
     if @part_at(shape, @since).strength == 0 {
       @since += @shortfall(shape, is_on: false, until: @since + motor.min_gap)
     }
@@ -126,9 +146,12 @@ pub fn Playhead.wait_for_motor(edit self, shape: Shape, track: Track, strength: 
 fn Playhead.shortfall(self, shape: Shape, is_on: Bool, until: Duration) -> Duration {
   proved require shape.is_complete() and @since >= 0s
   claim 0s <= result <= max(until - @since, 0s)
+  claim @stays(shape, is_on, @since, until - result)
 
   var time = @since
   while time < until {
+    invariant time >= @since and @stays(shape, is_on, @since, time)
+
     part = @part_at(shape, time)
     if (part.strength > 0) != is_on { return until - time }
     time = part.until

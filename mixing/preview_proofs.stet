@@ -1,14 +1,6 @@
 // The terms and lemmas that show a preview to be what its mixer's track plays.
 part of mixer
 
-spec fn times_reported(schedule: Schedule, request: Request) -> Int {
-  rules.times_played(schedule.plays, request) + rules.times_omitted(schedule.omissions, request)
-}
-
-spec fn Mixer.times_wanted(self, events: [Event], now: Duration, request: Request) -> Int {
-  rules.times_unfinished(@held(), request, now) + rules.times_asked(events, request)
-}
-
 proof fn counts_unfinished(voices: [Voice], now: Duration) {
   spec plays = voices.map(voice => voice.as_play())
   claim plays.filter(play => play.end <= now)

@@ -30,6 +30,31 @@ pub spec fn Queue.accounts_for(self, earlier: Queue, now: Duration) -> Bool {
   }
 }
 
+// Whether the texture that has the motor is still there, and would finish the pulse that it's in.
+pub spec fn Queue.finishes_pulse(self, track: Track) -> Bool {
+  (any voice in @voices { @is_felt(voice) })
+    and every voice in @voices { not @is_felt(voice) or voice.finishes_pulse(track) }
+}
+
+pub spec fn Queue.is_felt(self, voice: Voice) -> Bool {
+  voice.is_texture() and @felt == voice.request.pattern.name
+}
+
+pub spec fn cancels(event: Event, name: Text?) -> Bool {
+  event.action is :cancel_all or (event.action is :cancel(canceled) and name == canceled)
+}
+
+// Whether the ticks and alerts are in the order in which they're to have the motor.
+pub spec fn Queue.is_in_order(self, now: Duration) -> Bool {
+  every j in 0..@voices.size {
+    every i in 0..j {
+      @voices[i].is_texture()
+        or @voices[j].is_texture()
+        or rules.goes_before(@voices[i], @voices[j], now)
+    }
+  }
+}
+
 // Whether the track has no plan yet, and each texture has begun and suits its motor.
 pub spec fn Queue.can_be_renewed(self, track: Track) -> Bool {
   track.stops_at() <= track.now and every voice in @voices {
@@ -65,6 +90,12 @@ pub fn Queue.apply(edit self, events: [Event], track: Track, now: Duration) {
   }
 
   claim if events.last()?.action is some(:cancel_all) { @voices.is_empty() }
+  claim @felt == old @felt
+  claim if rules.has_one_texture_per_name(old @voices) { rules.has_one_texture_per_name(@voices) }
+  claim if (old self).finishes_pulse(track) and not events.any(event => cancels(event, @felt)) {
+    @finishes_pulse(track)
+  }
+
   claim rules.count_started(@voices, now) <= rules.count_started(old @voices, now)
   claim every omission in @omissions {
     (old @omissions).has(omission) or is_caused_by(omission, events, now)
@@ -86,6 +117,10 @@ fn Queue.add(edit self, request: Request, track: Track, now: Duration) {
   claim every other: Request {
     @tally(other) == (old self).tally(other) + if other == request { 1 } else { 0 }
   }
+
+  claim @felt == old @felt
+  claim if rules.has_one_texture_per_name(old @voices) { rules.has_one_texture_per_name(@voices) }
+  claim if (old self).finishes_pulse(track) { @finishes_pulse(track) }
 
   claim rules.count_started(@voices, now) <= rules.count_started(old @voices, now)
   claim every omission in @omissions {
@@ -125,16 +160,9 @@ fn Queue.omit_where(edit self, matches: pure fn(Voice) -> Bool, reason: Reason, 
 pub fn Queue.sort(edit self, now: Duration) {
   claim every request: Request { @tally(request) == (old self).tally(request) }
   claim is_permutation(@voices, old @voices)
-  claim @omissions == old @omissions
-  claim if rules.count_started(@voices, now) <= 1 {
-    every j in 0..@voices.size {
-      every i in 0..j {
-        @voices[i].is_texture()
-          or @voices[j].is_texture()
-          or rules.goes_before(@voices[i], @voices[j], now)
-      }
-    }
-  }
+  claim @omissions == old @omissions and @felt == old @felt
+  claim if rules.has_one_texture_per_name(old @voices) { rules.has_one_texture_per_name(@voices) }
+  claim if rules.count_started(@voices, now) <= 1 { @is_in_order(now) }
 
   @voices.sort_by(voice => (-i128(voice.priority()), not voice.has_started(now), voice.request.at))
 }

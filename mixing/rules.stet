@@ -73,6 +73,13 @@ pub spec fn run_time(motor: Motor, pulses: [Pulse]) -> Int {
   run_time(motor, earlier) + length
 }
 
+// When the motor was last turned on, if it plays these pulses.
+pub spec fn last_turned_on(pulses: [Pulse]) -> Duration? {
+  last = try pulses.last()
+  earlier = pulses[..pulses.size - 1]
+  if earlier.last()?.until == last.from { last_turned_on(earlier) } else { last.from }
+}
+
 pub spec fn keeps_running_limit(motor: Motor, pulses: [Pulse]) -> Bool {
   pulses.is_empty()
     or (run_time(motor, pulses) <= motor.max_run.micros()
@@ -167,6 +174,27 @@ pub spec fn is_cut_short(voice: Voice, omissions: [Omission]) -> Bool {
   any omission in omissions {
     omission.request == voice.request and omission.start == voice.start
   }
+}
+
+pub spec fn has_one_texture_per_name(voices: [Voice]) -> Bool {
+  every name: Text {
+    voices.count(
+      voice => voice.request.pattern.kind is :texture(_) and voice.request.pattern.name == name
+    ) <= 1
+  }
+}
+
+pub proof fn name_tells_texture(voices: [Voice], one: Voice, other: Voice) {
+  spec name = one.request.pattern.name
+
+  require has_one_texture_per_name(voices), voices.has(one), voices.has(other)
+  require one.is_texture(), other.is_texture(), other.request.pattern.name == name
+
+  claim one == other
+
+  prove voices.count(
+    voice => voice.request.pattern.kind is :texture(_) and voice.request.pattern.name == name
+  ) <= 1
 }
 
 // How many of these voices are ticks or alerts that have started.

@@ -277,13 +277,26 @@ pub fn adapt(pattern: Pattern, motor: Motor) -> Shape {
   claim never panics
   claim terminates
   claim result.is_complete() and rules.keeps_design(result, pattern, motor)
-  claim pattern.kind is :texture(_) or rules.suits_motor(result, motor, run_limit(pattern, motor))
+  claim if pattern.kind is :texture(_) {
+    result.is_texture_of(pattern.steps, motor)
+  } else {
+    rules.suits_motor(result, motor, run_limit(pattern, motor))
+  }
 
-  if pattern.kind is :texture(_) and motor.drive is :on_off { return pulsed(pattern.steps, motor) }
+  if pattern.kind is :texture(_) { return adapt_texture(pattern.steps, motor) }
+  stretched(pattern.steps, motor, run_limit(pattern, motor))
+}
 
-  // A texture's rests depend on what else has been played, so they're left until it's played.
-  limit = if pattern.kind is :texture(_) { forever } else { run_limit(pattern, motor) }
-  stretched(pattern.steps, motor, limit)
+// A texture's rests depend on what else has been played, so they're left until it's played.
+pub fn adapt_texture(steps: [Step], motor: Motor) -> Shape {
+  proved require steps.size > 0
+
+  if motor.drive is :on_off { pulsed(steps, motor) } else { stretched(steps, motor, forever) }
+}
+
+// Whether this is the shape that any texture with these steps gets.
+pub spec fn Shape.is_texture_of(self, steps: [Step], motor: Motor) -> Bool {
+  steps.size > 0 and adapt_texture(steps, motor) returns _ and adapt_texture(steps, motor) == self
 }
 
 // Stretches pulses and gaps to the motor's minimums, and adds the rests that the limit calls for.

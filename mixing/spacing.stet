@@ -71,7 +71,10 @@ pub fn Spacing.advance(edit self, voices: [Voice], motor: Motor, now: Duration) 
   proved require @is_accurate(motor, now) and @free_at <= now + motor.min_gap
   claim @is_accurate(motor, now) and @free_at <= now + motor.min_gap
   claim @plays == old @plays + rules.played_until(voices, now)
-  claim @free_at == old @free_at or any voice in voices { voice.start < now }
+  claim @free_at == old @free_at or any voice in voices {
+    voice.start < now and @free_at <= voice.end() + motor.min_gap
+  }
+
   claim every voice in voices { not (voice.start < now < voice.end()) or @allows(voice) }
   claim every voice in voices {
     not rules.is_tick_under_way(voice, now) or @crowds(voice.request.pattern.name, now)

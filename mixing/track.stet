@@ -33,6 +33,7 @@ spec fn Gauge.measures(self, motor: Motor, pulses: [Pulse]) -> Bool {
   @run_time.micros() == rules.run_time(motor, pulses)
     and @run_time >= 0s
     and @starts_at <= @stops_at
+    and @starts_at == (rules.last_turned_on(pulses) else -motor.rest)
     and @stops_at == if pulses.last() is some(last) { last.until } else { -motor.rest }
 }
 
@@ -60,6 +61,11 @@ pub type Track {
   claim @gauge_now.measures(@motor, @played) and @gauge_at_end.measures(@motor, @played + @pulses)
   claim every time: Duration {
     time < @gauge_at_end.stops_at or @gauge_now.after_all(@motor, @pulses, time) == @gauge_at_end
+  }
+  claim every time: Duration {
+    rules.pulse_strength_at(@pulses, time) == 0
+      or @gauge_now.after_all(@motor, @pulses, time + 1us).run_time_at(@motor, time + 1us)
+        == @gauge_now.after_all(@motor, @pulses, time).run_time_at(@motor, time) + 1us
   }
 
 pub fn Track.new(motor: Motor) -> Track {
@@ -171,6 +177,19 @@ pub spec fn Track.turns_on_at(self, time: Duration) -> Bool {
 
 pub spec fn Track.is_on_between(self, from: Duration, until: Duration) -> Bool {
   every time: Duration { not (from <= time < until) or @strength_at(time) > 0 }
+}
+
+// For how long the motor will have run since its last rest, at the given time.
+pub spec fn Track.run_time_at(self, time: Duration) -> Duration {
+  @gauge_at(time).run_time_at(@motor, time)
+}
+
+pub proof fn run_time_grows(track: Track, from: Duration, until: Duration) {
+  require from <= until, track.is_on_between(from, until)
+  decreases rules.micros_between(from, until)
+  claim track.run_time_at(until) == track.run_time_at(from) + (until - from)
+
+  if from < until { run_time_grows(track, from, until - 1us) }
 }
 
 // Whether each pulse that the plan starts lasts for min_pulse.

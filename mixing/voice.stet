@@ -23,7 +23,8 @@ pub spec fn Voice.suits(self, motor: Motor) -> Bool {
   pattern = @request.pattern
   rules.keeps_design(@shape, pattern, motor)
     and if @is_texture() {
-      not @playhead.is_holding_at(@start + motor.min_pulse)
+      @shape.is_texture_of(pattern.steps, motor)
+        and not @playhead.is_holding_at(@start + motor.min_pulse)
     } else {
       rules.suits_motor(@shape, motor, run_limit(pattern, motor))
     }
@@ -60,6 +61,7 @@ pub fn Voice.carry_on_from(edit self, earlier: Voice, track: Track, is_felt: Boo
     and earlier.suits(track.motor)
   proved require max(earlier.start, track.stops_at()) <= @start and @start == track.now
   claim @suits(track.motor) and @request == old @request and @start == old @start
+  claim if is_felt and earlier.finishes_pulse(track) { @finishes_pulse(track) }
 
   @began = earlier.began
   @playhead = earlier.playhead
@@ -92,8 +94,15 @@ pub spec fn Voice.is_on_between(self, from: Duration, until: Duration) -> Bool {
   until <= @end() and every time: Duration { not (from <= time < until) or @strength_at(time) > 0 }
 }
 
+// Whether the motor is in a pulse, and a texture that went on would make that last for min_pulse.
+pub spec fn Voice.finishes_pulse(self, track: Track) -> Bool {
+  track.stops_at() == track.now
+    and @playhead.stays(@shape, true, track.now, track.starts_at() + track.motor.min_pulse)
+}
+
 // Returns the pulse or the silence that a texture has from this time on.
 pub fn Voice.loop_at(self, time: Duration) -> Pulse {
+  claim time == rules.end_of_time or result.strength == @strength_at(time)
   claim result.from == time and result.until <= @end() and (time < result.until or time >= @end())
   claim every later: Duration {
     if time <= later < result.until { @strength_at(later) == result.strength }
