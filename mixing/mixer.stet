@@ -164,8 +164,9 @@ fn Mixer.plan(edit self, take queue: Queue) -> Schedule {
       == rules.times_held(queue.voices, request)
   }
 
+  plays = plays_of(@foreground) + plays_of(@background.voices)
   omissions = queue.omissions + dropped
-  Schedule { changes: @track.changes(), plays: plays_of(@voices()), pauses, omissions }
+  Schedule { changes: @track.changes(), plays, pauses, omissions }
 }
 
 // Returns the name of the texture that has the motor, given the voices that advance returned.
@@ -195,7 +196,9 @@ fn Mixer.advance(edit self, now: Duration) -> List<Voice> {
     rules.times_held(result, request) == rules.times_unfinished((old self).held(), request, now)
   }
 
-  unfinished = @voices().filter(voice => voice.end() > now)
+  var unfinished = @voices()
+  unfinished.retain(voice => voice.end() > now)
+  proof rules.filter_keeps_names_apart(@foreground, @background.voices, now)
   @track.advance(now)
   @played.advance(@foreground, @track.motor, now)
   @planned = @played.from(now)
