@@ -40,6 +40,18 @@ test "a tick and a texture together don't exceed the motor's strength" {
   expect show(mixer.play([click, ridges], 0ms).changes).starts_with("0:90 15:0 ")
 }
 
+test "of several textures, the highest is the one beneath a tick, until it ends" {
+  var mixer = Mixer.new(crisp)
+  brief = Pattern.texture("brief", [Step.on(60, 10ms)], 10ms, priority: 1)
+  expect show(mixer.play([rumble, brief, click], 0ms).changes) == "0:95 10:90 15:0 20:40 400:0"
+}
+
+test "a pulse starts without a rest if there's running time for just min_pulse of it" {
+  (max_run, changes) = each((25ms, "0:60 20:0 30:60 35:0"), (25ms - 1us, "0:60 20:0"))
+  var mixer = Mixer.new(Motor { ..crisp, max_run })
+  expect show(mixer.play([ridges], 0ms).changes) == changes
+}
+
 test "a long texture pauses for the motor's rests" {
   var mixer = Mixer.new(crisp)
   schedule = mixer.play([Pattern { ..rumble, kind: :texture(1150ms) }], 0ms)

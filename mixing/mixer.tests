@@ -94,6 +94,24 @@ test "an alert waits for a rest rather than be cut short, and no tick spoils tha
   expect reasons(schedule.omissions) == "click: couldn't wait for warning"
 }
 
+test "a request that just misses its turn is told whether another or the motor was in its way" {
+  (max_delay, reason) =
+    each((405ms - 1us, "long"), (405ms, "the motor"), (500ms - 1us, "the motor"))
+  long = Pattern.alert("long", [Step.on(50, 400ms)])
+  var mixer = Mixer.new(crisp)
+  schedule = mixer.ask([long, Pattern { ..warning, max_delay }], 0ms)
+  expect reasons(schedule.omissions) == "warning: couldn't wait for {reason}"
+}
+
+test "the law on warnings can tell when one is pushed aside" {
+  (priority, is_played) = each((99, true), (101, false))
+  other = Pattern.alert("other", [Step.on(50, 40ms)], priority)
+  first = Call { events: [Event.play(warning, 0ms)], now: 0ms }
+  later = Call { events: [Event.play(other, 120ms)], now: 120ms }
+  expect plays_warning(Mixer.new(crisp), Request { pattern: warning, at: 0ms }, first, [later])
+    == is_played
+}
+
 test "a wrong time is refused, and changes nothing" {
   var mixer = Mixer.new(crisp)
   _ = mixer.ask([warning], 10ms)

@@ -41,6 +41,17 @@ test "pulses that just fit need no rest" {
   expect adapt(pattern, crisp).first_run(crisp) == 500ms
 }
 
+test "a designed gap that's a whole rest gives the running time back" {
+  pattern = alert([
+    Step.on(80, 300ms),
+    Step.off(100ms),
+    Step.on(80, 100ms),
+    Step.off(20ms),
+    Step.on(80, 400ms),
+  ])
+  expect played(pattern, crisp) == "0:80 300:0 400:80 500:0 520:80 920:0 in 920ms"
+}
+
 test "a pulse that's longer than the motor may run is split by rests" {
   pattern = alert([Step.on(80, 1001ms)])
   expect played(pattern, crisp) == "0:80 500:0 600:80 1100:0 1200:80 1205:0 in 1.205s"

@@ -1,6 +1,8 @@
 // Random sessions on random motors, judged from outside by what the motor would feel. Every length
 // is a whole number of milliseconds, so the motor is simply sampled once in each.
-import haptics { Change, Event, Mixer, Motor, Omission, Pattern, Play, Request, Schedule, Step }
+import haptics {
+  Change, Event, Mixer, Motor, Omission, Pattern, Pause, Play, Request, Schedule, Step,
+}
 import random { Rng }
 
 fn random_motor(edit rng: Rng) -> Motor {
@@ -284,19 +286,67 @@ test "lower feedback holds up a warning for a rest at most, and never cuts it" (
   expect play.start - play.request.at <= motor.rest
 }
 
-test "a preview is what the same events give one call at a time" (seed: u64) {
+test "a warning that fits in the reserve waits for no rest from ticks and textures" (seed: u64) {
+  var rng = random.new(seed)
+  round = random_motor(edit rng)
+  reserve = round.min_pulse + rng.below(40) * 1ms
+  motor = Motor {
+    ..round,
+    max_run: round.max_run - round.alert_reserve + reserve,
+    alert_reserve: reserve,
+  }
+
+  warning = Pattern.alert("warning", [Step.on(70, reserve)])
+  var mixer = Mixer.new(motor)
+  for call in random_calls(edit rng) {
+    lower =
+      call.events.filter(event => not (event.action is :play(pattern) and pattern.kind is :alert))
+    _ = mixer.mix(lower, call.now)
+    now = call.now + rng.below(20) * 1ms
+    play = mixer.preview([Event.play(warning, now)], now).plays[0]
+    expect play.request.pattern == warning and play.start - now <= motor.min_gap
+  }
+}
+
+// Returns a session that has a call for each time at which there are events, and their preview.
+fn previewed_session(seed: u64) -> (Session, Schedule) {
   var rng = random.new(seed)
   motor = random_motor(edit rng)
   events = random_calls(edit rng).flat_map(call => call.events)
   batches = events.sorted_by(event => event.at).chunks_by(event => max(event.at, 0s))
   session = run(motor, batches.map(batch => Call { events: batch, now: max(batch[0].at, 0s) }))
+  (session, Mixer.new(motor).preview(events, 0s))
+}
 
-  preview = Mixer.new(motor).preview(events, 0s)
+test "a preview is what the same events give one call at a time" (seed: u64) {
+  (session, preview) = previewed_session(seed)
+  events = session.calls.flat_map(call => call.events)
   expect preview.plays == session.plays.filter(play => preview.plays.has(play))
   expect preview.omissions == session.omissions
   expect preview.plays.size + preview.omissions.size == events.count(e => e.action is :play(_))
   for ms, strength in session.strengths {
     expect strength_at(preview.changes, ms * 1ms) == strength
+  }
+}
+
+fn paused_at(pauses: [Pause], time: Duration) -> List<Text> {
+  current = pauses.filter(pause => pause.from <= time < pause.until)
+  current.map(pause => "{pause.texture} {pause.reason.name}").sorted()
+}
+
+test "a preview has the pauses of those calls, each in one piece" (seed: u64) {
+  (session, preview) = previewed_session(seed)
+  for index, schedule in session.schedules {
+    (from, until) = session.span_of(index)
+    for ms in from.ms()..until.ms() {
+      expect paused_at(preview.pauses, ms * 1ms) == paused_at(schedule.pauses, ms * 1ms)
+    }
+  }
+
+  for pause in preview.pauses {
+    expect not preview.pauses.any(next => {
+      next.texture == pause.texture and next.reason == pause.reason and next.from == pause.until
+    })
   }
 }
 
