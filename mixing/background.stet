@@ -118,23 +118,11 @@ pub fn Background.play(self, edit track: Track, free_at: Duration) -> List<Pause
 
   var pauses = List<Pause>(), turn = track.now
   for index, voice in @voices {
-    invariant if leaves_reserve(old track, free_at) { leaves_reserve(track, free_at) }
     invariant index > 0 or (turn == track.now and identical(track, old track))
-    invariant every until: Duration {
-      if index > 0 and free_at == track.now and can_go_on(old track, @voices[0], free_at, until) {
-        track.is_on_between(free_at, until)
-      }
-    }
 
     invariant turn >= track.now and every i in 0..index { @voices[i].end() <= turn }
-    invariant every time: Duration {
-      track.strength_at(time) == 0 or (old track).strength_at(time) > 0 or @is_on_at(time)
-    }
 
     invariant every i in 0..index { @is_one_felt_or_paused(i, track, pauses) }
-    invariant track.extends(old track, free_at)
-    invariant if (old track).keeps_min_pulse() { track.keeps_min_pulse() }
-    invariant if @voices.is_empty() { identical(track, old track) }
 
     add_pause(edit pauses, voice, track.now, turn, :outranked)
     add_pause(edit pauses, voice, turn, free_at, :lowered)
@@ -180,7 +168,6 @@ fn play_texture(edit track: Track, edit pauses: List<Pause>, voice: Voice, from:
   while time < voice.end() {
     decreases rules.micros_between(time, voice.end())
     invariant time >= from and track.extends(old track, from)
-    invariant (old pauses).is_prefix_of(pauses)
     invariant every start: Duration {
       if leaves_reserve(old track, start) { leaves_reserve(track, start) }
     }
@@ -240,8 +227,6 @@ fn stays_on(voice: Voice, from: Duration, until: Duration) -> Bool {
 
   var time = from
   while time < until {
-    invariant time >= from and voice.is_on_between(from, min(time, until))
-
     part = voice.loop_at(time)
     if part.strength == 0 { return false }
     time = part.until

@@ -198,7 +198,7 @@ fn Mixer.advance(edit self, now: Duration) -> List<Voice> {
 
   var unfinished = @voices()
   unfinished.retain(voice => voice.end() > now)
-  proof rules.filter_keeps_names_apart(@foreground, @background.voices, now)
+  proof unfinished_are_distinct(@foreground, @background.voices, @track.motor, now)
   @track.advance(now)
   @played.advance(@foreground, @track.motor, now)
   @planned = @played.from(now)

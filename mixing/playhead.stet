@@ -150,8 +150,6 @@ fn Playhead.shortfall(self, shape: Shape, is_on: Bool, until: Duration) -> Durat
 
   var time = @since
   while time < until {
-    invariant time >= @since and @stays(shape, is_on, @since, time)
-
     part = @part_at(shape, time)
     if (part.strength > 0) != is_on { return until - time }
     time = part.until

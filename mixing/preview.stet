@@ -138,11 +138,6 @@ fn append_changes(edit changes: List<Change>, next: [Change], until: Duration?) 
   claim is_joined(changes, old changes, next, until)
 
   for index, change in next {
-    invariant rules.are_in_time_order(changes) and (old changes).is_prefix_of(changes)
-    invariant every each in changes {
-      (old changes).has(each) or (next[..index].has(each) and is_before(each.at, until))
-    }
-
     invariant if index == 0 {
       changes == old changes
     } else {
@@ -162,8 +157,6 @@ fn append_changes(edit changes: List<Change>, next: [Change], until: Duration?) 
     if until is some(end) and change.at >= end {
       prove every time: Duration {
         time >= end or rules.strength_at(next, time) == rules.strength_at(next[..index], time)
-      } by {
-        later_changes_wait(next, index, time)
       }
 
       break

@@ -38,11 +38,6 @@ spec fn is_joined(changes: [Change], earlier: [Change], next: [Change], until: D
     }
 }
 
-proof fn later_changes_wait(changes: [Change], size: Int, time: Duration) {
-  require 0 <= size <= changes.size, every i in size..changes.size { time < changes[i].at }
-  claim rules.strength_at(changes, time) == rules.strength_at(changes[..size], time)
-}
-
 proof fn settles_the_past(
   before: Track,
   after: Track,

@@ -302,6 +302,23 @@ spec fn Mixer.can_place(self, voice: Voice) -> Bool {
         and can_finish(@track.gauge_now, @track.motor, voice, @track.now)))
 }
 
+// Ticks and alerts don't overlap, so at most one of them is under way.
+proof fn unfinished_are_distinct(
+  foreground: [Voice],
+  textures: [Voice],
+  motor: Motor,
+  now: Duration,
+) {
+  spec unfinished = (foreground + textures).filter(voice => voice.end() > now)
+
+  require rules.are_apart(foreground, motor), every voice in foreground { not voice.is_texture() }
+  require rules.has_one_texture_per_name(textures), every voice in textures { voice.is_texture() }
+
+  claim rules.has_one_texture_per_name(unfinished) and rules.count_started(unfinished, now) <= 1
+
+  prove foreground.count(voice => voice.start < now < voice.end()) <= 1
+}
+
 spec fn name_of_first_texture(voices: [Voice]) -> Text? {
   voices.first_where(voice => voice.is_texture())?.request.pattern.name
 }
@@ -326,11 +343,8 @@ proof fn pulse_can_be_finished(before: Mixer, index: Int, unplanned: Track, fres
   track.run_time_grows(before.track, now, until - 1us)
   prove before.track.strength_at(until - 1us) > 0
   texture = before.background.voices[index]
-  prove every time: Duration { not (now <= time < until) or texture.strength_at(time) > 0 } by {
-    prove not (now <= time < until) or before.track.strength_at(time) > 0
-  }
+  prove every time: Duration { not (now <= time < until) or texture.strength_at(time) > 0 }
 
-  prove texture.finishes_pulse(unplanned)
   prove fresh.voices.first_where(voice => voice.is_texture()) == texture
   prove every voice in fresh.voices {
     if fresh.is_felt(voice) { voice == texture }

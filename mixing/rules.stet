@@ -184,11 +184,6 @@ pub spec fn has_one_texture_per_name(voices: [Voice]) -> Bool {
   }
 }
 
-pub proof fn filter_keeps_names_apart(others: [Voice], textures: [Voice], now: Duration) {
-  require has_one_texture_per_name(textures), every voice in others { not voice.is_texture() }
-  claim has_one_texture_per_name((others + textures).filter(voice => voice.end() > now))
-}
-
 pub proof fn name_tells_texture(voices: [Voice], one: Voice, other: Voice) {
   spec name = one.request.pattern.name
 

@@ -98,11 +98,6 @@ spec fn runs_within(motor: Motor, pulses: [Pulse], limit: Duration) -> Bool {
       and runs_within(motor, pulses[..pulses.size - 1], limit))
 }
 
-proof fn prefix_runs_within(motor: Motor, pulses: [Pulse], limit: Duration, size: Int) {
-  require runs_within(motor, pulses, limit), 0 <= size <= pulses.size
-  claim runs_within(motor, pulses[..size], limit)
-}
-
 // A run that fits the limit when it's counted from its start also does when it's counted from its
 // end.
 proof fn run_ahead_fits(motor: Motor, pulses: [Pulse], limit: Duration, index: Int) {
@@ -117,7 +112,6 @@ proof fn run_ahead_fits(motor: Motor, pulses: [Pulse], limit: Duration, index: I
   claim pulses[index].from.micros() + rules.run_ahead(motor, pulses, index) <= forever.micros()
   claim rules.run_ahead(motor, pulses, index) <= limit.micros()
 
-  if limit != forever { prefix_runs_within(motor, pulses, limit, index + 1) }
   run_time_is_not_negative(motor, pulses[..index])
   if index + 1 < pulses.size { run_ahead_fits(motor, pulses, limit, index + 1) }
 }
@@ -186,15 +180,6 @@ pub fn Shape.part_at(self, offset: Duration) -> Pulse {
   claim result.from == offset < result.until <= @length
   claim every time: Duration {
     if offset <= time < result.until { @strength_at(time) == result.strength }
-  }
-
-  prove @pulses.is_partitioned(pulse => pulse.until <= offset)
-  prove every time: Duration {
-    (every pulse in @pulses {
-      if pulse.from <= time < pulse.until { @strength_at(time) == pulse.strength }
-    }) and (@strength_at(time) == 0 or any pulse in @pulses { pulse.from <= time < pulse.until })
-  } by {
-    rules.strength_is_of_covering_pulse(@pulses, time)
   }
 
   next = @pulses.get(@pulses.partition_point(pulse => pulse.until <= offset))
