@@ -99,6 +99,8 @@ pub fn Background.blend(self, pulse: Pulse, share: Percent) -> Pulse {
 pub fn Background.play(self, edit track: Track, free_at: Duration) -> List<Pause> {
   proved require every voice in @voices { voice.is_texture() }
   claim if leaves_reserve(old track, free_at) { leaves_reserve(track, free_at) }
+
+  // The first texture carries on a pulse that the motor is in.
   claim every until: Duration {
     if @voices.size > 0
         and free_at == track.now
@@ -119,9 +121,7 @@ pub fn Background.play(self, edit track: Track, free_at: Duration) -> List<Pause
   var pauses = List<Pause>(), turn = track.now
   for index, voice in @voices {
     invariant index > 0 or (turn == track.now and identical(track, old track))
-
     invariant turn >= track.now and every i in 0..index { @voices[i].end() <= turn }
-
     invariant every i in 0..index { @is_one_felt_or_paused(i, track, pauses) }
 
     add_pause(edit pauses, voice, track.now, turn, :outranked)
@@ -172,6 +172,7 @@ fn play_texture(edit track: Track, edit pauses: List<Pause>, voice: Voice, from:
       if leaves_reserve(old track, start) { leaves_reserve(track, start) }
     }
 
+    // A pulse that the motor was already in goes on for as long as it can.
     invariant every until: Duration {
       if can_go_on(old track, voice, from, until) {
         track.is_on_between(from, min(time, until))
@@ -187,6 +188,7 @@ fn play_texture(edit track: Track, edit pauses: List<Pause>, voice: Voice, from:
       }
     }
 
+    // A new pulse only starts if the texture and the running time are enough for min_pulse.
     invariant owed <= time
       or (track.stops_at() == time
         and voice.is_on_between(time, owed)

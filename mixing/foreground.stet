@@ -49,6 +49,15 @@ spec fn opens_at(voice: Voice, time: Duration) -> Bool {
   }
 }
 
+// Whether the motor is only turned on where it was on the earlier track, or where the voice opens.
+spec fn turns_on_only_for(track: Track, earlier: Track, voice: Voice) -> Bool {
+  every time: Duration {
+    not track.turns_on_at(time)
+      or earlier.turns_on_at(time)
+      or (time >= max(voice.start, earlier.now) and opens_at(voice, time))
+  }
+}
+
 // Adds what's left of a tick or an alert to the track.
 pub fn play_in_full(edit track: Track, voice: Voice, background: Background, share: Percent) {
   spec begin = max(voice.start, old track.now)
@@ -78,13 +87,10 @@ pub fn play_in_full(edit track: Track, voice: Voice, background: Background, sha
     }
 
     invariant track.extends(old track, voice.start) and track.stops_at() <= reached
-    invariant every time: Duration {
-      not track.turns_on_at(time)
-        or (old track).turns_on_at(time)
-        or (time >= begin and opens_at(voice, time))
-    }
-
+    invariant turns_on_only_for(track, old track, voice)
     invariant reached > begin or identical(track, old track)
+
+    // The motor is ready for this pulse, and was for the rest of the voice at each moment so far.
     invariant not is_due(voice, index, reached)
       or is_ready(track.gauge_at_end, track.motor, voice, index, reached)
     invariant every time: Duration {
@@ -107,12 +113,7 @@ pub fn play_in_full(edit track: Track, voice: Voice, background: Background, sha
       invariant first <= from <= max(first, until) and track.extends(before, first)
       invariant track.stops_at() <= max(reached, from)
         and (from > first or identical(track, before))
-      invariant every time: Duration {
-        not track.turns_on_at(time)
-          or (old track).turns_on_at(time)
-          or (time >= begin and opens_at(voice, time))
-      }
-
+      invariant turns_on_only_for(track, old track, voice)
       invariant from == first or track.stops_at() == from
       invariant first >= until or is_ready(track.gauge_at_end, track.motor, voice, index, from)
       invariant every time: Duration {
@@ -136,6 +137,7 @@ pub fn play_in_full(edit track: Track, voice: Voice, background: Background, sha
     }
   }
 
+  // The shape has min_pulse of pulses after each gap, and the track has kept to the shape.
   prove every time: Duration {
     if time >= begin and opens_at(voice, time) {
       track.is_on_between(time, time + track.motor.min_pulse)

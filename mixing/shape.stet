@@ -1,4 +1,6 @@
 // Adapts a pattern to what one motor can play.
+part shape_proofs
+
 import ./motor { Motor, Percent }
 import ./pattern { Pattern, Step }
 import ./rules
@@ -42,83 +44,6 @@ pub spec fn Shape.end_of_step(self, index: Int) -> Duration {
 // Whether it takes some time, and each offset in it is in one of its steps.
 pub spec fn Shape.is_complete(self) -> Bool {
   @length > 0s and @step_starts.size > 0 and @step_starts[0] == 0s
-}
-
-// Whether this is the earlier shape, with nothing changed before that one's end.
-spec fn Shape.extends(self, earlier: Shape) -> Bool {
-  @length >= earlier.length
-    and earlier.step_starts.is_prefix_of(@step_starts)
-    and every time: Duration {
-      (time >= earlier.length or @strength_at(time) == earlier.strength_at(time))
-        and (time > earlier.length or @time_on_before(time) == earlier.time_on_before(time))
-    }
-}
-
-spec fn Shape.time_on_before(self, time: Duration) -> Int { rules.time_on_before(@pulses, time) }
-
-// Whether this is the earlier shape, followed by these steps in full.
-spec fn Shape.has_added(self, earlier: Shape, steps: [Step]) -> Bool {
-  first = earlier.step_starts.size
-  @extends(earlier)
-    and @step_starts.size == first + steps.size
-    and (@step_starts.get(first) else @length) == earlier.length
-    and every index, step in steps {
-      rules.keeps_step(self, first + index, step)
-        and rules.plays_step_in_full(self, first + index, step)
-    }
-}
-
-// For how many microseconds the motor has run since its last rest, at the shape's end.
-spec fn Shape.run_time(self, motor: Motor) -> Int {
-  if @length == forever or @last_gap() >= motor.rest { 0 } else { rules.run_time(motor, @pulses) }
-}
-
-// Whether the shape so far suits the motor, provided that its last pulse goes on for owed.
-spec fn Shape.suits_so_far(self, motor: Motor, limit: Duration, owed: Duration) -> Bool {
-  rules.keeps_min_gap(motor, @pulses)
-    and (@pulses.is_empty()
-      or @length == forever
-      or @last_gap() == 0s
-      or @last_gap() >= motor.min_gap)
-    and (limit == forever or runs_within(motor, @pulses, limit))
-    and every index, pulse in @pulses {
-      if rules.follows_gap(@pulses, index) {
-        pulse.from + motor.min_pulse <= @length + owed and every time: Duration {
-          if pulse.from <= time < min(pulse.from + motor.min_pulse, @length) {
-            @strength_at(time) > 0
-          }
-        }
-      }
-    }
-}
-
-spec fn runs_within(motor: Motor, pulses: [Pulse], limit: Duration) -> Bool {
-  pulses.is_empty()
-    or (rules.run_time(motor, pulses) <= limit.micros()
-      and runs_within(motor, pulses[..pulses.size - 1], limit))
-}
-
-// A run that fits the limit when it's counted from its start also does when it's counted from its
-// end.
-proof fn run_ahead_fits(motor: Motor, pulses: [Pulse], limit: Duration, index: Int) {
-  require rules.are_in_order(pulses), 0 <= index < pulses.size
-  require limit == forever or runs_within(motor, pulses, limit)
-  decreases pulses.size - index
-
-  spec length = rules.micros_between(pulses[index].from, pulses[index].until)
-  claim limit == forever
-    or rules.run_time(motor, pulses[..index + 1]) - length + rules.run_ahead(motor, pulses, index)
-      <= limit.micros()
-  claim pulses[index].from.micros() + rules.run_ahead(motor, pulses, index) <= forever.micros()
-  claim rules.run_ahead(motor, pulses, index) <= limit.micros()
-
-  run_time_is_not_negative(motor, pulses[..index])
-  if index + 1 < pulses.size { run_ahead_fits(motor, pulses, limit, index + 1) }
-}
-
-proof fn run_time_is_not_negative(motor: Motor, pulses: [Pulse]) {
-  require every pulse in pulses { pulse.from < pulse.until }
-  claim rules.run_time(motor, pulses) >= 0
 }
 
 fn Shape.add(edit self, strength: Percent, length: Duration) {
@@ -362,17 +287,12 @@ fn Shape.add_burst(edit self, steps: [Step], motor: Motor, limit: Duration) -> D
   claim @has_added(old self, steps) and @suits_so_far(motor, limit, 0s) and result >= 0s
   claim limit == forever or @run_time(motor) <= max((old self).run_time(motor), 0) + result.micros()
 
+  // What the motor had already run for, which run_time doesn't count.
   spec carried = max(@run_time(motor), 0)
   var run_time = 0s
   for index, step in steps {
-    invariant @has_added(old self, steps[..index]) and 0s <= run_time <= limit
-    invariant @suits_so_far(motor, limit, max(motor.min_pulse - run_time, 0s))
-    invariant if run_time == 0s {
-      @suits_so_far(motor, limit, 0s)
-    } else {
-      @length == forever or (@pulses.size > 0 and @last_gap() == 0s)
-    }
-
+    invariant @has_added(old self, steps[..index])
+    invariant @is_in_burst(motor, limit, run_time)
     invariant limit == forever or @run_time(motor) <= carried + run_time.micros()
     invariant run_time.micros() <= micros_of(steps[..index])
 
@@ -381,14 +301,8 @@ fn Shape.add_burst(edit self, steps: [Step], motor: Motor, limit: Duration) -> D
     var left: Duration = step.length
     while left > 0s {
       invariant @step_starts == before.step_starts and @extends(before)
-      invariant 0s <= run_time <= limit and 0s <= left <= step.length
-      invariant @suits_so_far(motor, limit, max(motor.min_pulse - run_time, 0s))
-      invariant if run_time == 0s {
-        @suits_so_far(motor, limit, 0s)
-      } else {
-        @length == forever or (@pulses.size > 0 and @last_gap() == 0s)
-      }
-
+      invariant 0s <= left <= step.length
+      invariant @is_in_burst(motor, limit, run_time)
       invariant limit == forever or @run_time(motor) <= carried + run_time.micros()
       invariant run_time.micros() + left.micros() <= micros_of(steps[..index + 1])
       invariant @length >= before.length + (step.length - left)
@@ -534,5 +448,3 @@ fn length_of(steps: [Step]) -> Duration {
   for step in steps { total += step.length }
   total
 }
-
-spec fn micros_of(steps: [Step]) -> Int { steps.sum(step => step.length.micros()) }
