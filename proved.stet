@@ -61,6 +61,24 @@ proof fn is_on_in_each_pulse(pulses: [Pulse], time: Duration) {
   }
 }
 
+// A mixer claims that its ticks and alerts suit the motor and keep their rhythm. So each gap that
+// was designed has a stretch of its own, no shorter than it, in which the motor is off.
+pub proof fn designed_gaps_stay_silent(track: Track, alert: Voice, index: Int, offset: Duration) {
+  spec steps = alert.request.pattern.steps
+  spec time = alert.start + offset
+
+  require not alert.is_texture(), alert.suits(track.motor), rules.keeps_rhythm(track, alert)
+  require 0 <= index < steps.size, steps[index].strength == 0
+  require alert.shape.step_starts[index]
+    <= offset
+    < alert.shape.step_starts[index] + steps[index].length
+
+  claim track.strength_at(time) == 0
+
+  rules.strength_is_of_covering_pulse(alert.shape.pulses, offset)
+  rules.strength_is_of_covering_pulse(track.pulses, time)
+}
+
 // A mixer claims that its textures suit the motor, and only run it where they have some strength.
 // They have none in a silent step, once any pulse that was begun before a renewal has been
 // finished.
