@@ -9,7 +9,10 @@ pub fn plays_warning(take mixer: Mixer, warning: Request, first: Call, later: [C
   spec latest = first.now + (old mixer).track.motor.rest
 
   proved require warning.pattern.kind is :alert and latest <= warning.at + warning.pattern.max_delay
-  proved require every voice in mixer.foreground { voice.priority() < warning.pattern.priority }
+  proved require every voice in mixer.foreground {
+    voice.end() <= first.now or voice.priority() < warning.pattern.priority
+  }
+
   proved require asks_for(warning, first.events)
   proved require every call in later {
     every event in call.events { is_lower(event, warning) }
@@ -83,7 +86,9 @@ proof fn warning_is_first(
   require after.is_replanned(before, call.events, call.now, schedule)
   require warning.pattern.kind is :alert, latest <= warning.at + warning.pattern.max_delay
   require every voice in before.foreground {
-    voice.request == warning or voice.priority() < warning.pattern.priority
+    voice.end() <= call.now
+      or voice.request == warning
+      or voice.priority() < warning.pattern.priority
   }
 
   require every event in call.events {
@@ -139,7 +144,10 @@ proof fn warning_takes_the_lead(
   require warning.pattern.kind is :alert, latest <= warning.at + warning.pattern.max_delay
   require latest == call.now + before.track.motor.rest,
     every event in call.events { event.at <= call.now }
-  require every voice in before.foreground { voice.priority() < warning.pattern.priority }
+  require every voice in before.foreground {
+    voice.end() <= call.now or voice.priority() < warning.pattern.priority
+  }
+
   require asks_for(warning, call.events)
   claim after.leads_with(warning, latest)
   claim every omission in schedule.omissions { omission.request != warning }
