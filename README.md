@@ -127,20 +127,63 @@ then renewed.
   last for `min_gap`.
 
 ## What's proved
-For any motor, patterns and series of calls to `mix` and `cancel_all` that return:
-- Every strength is 0 or within the motor's range, and an on-off motor only gets `max_strength`.
-- The motor never runs for more than `max_run` without a whole rest, counting all that earlier
-  schedules had it play. Every schedule ends with it off.
-- Whatever is played starts no sooner than its event, and no more than its `max_delay` after it.
-- Until a tick or an alert ends or is omitted, the motor is off in its gaps and on in its pulses, as
-  they were adapted to the motor. Adapting them is only tested.
-- Canceling everything leaves the motor off, with nothing left to play.
+This holds for any motor, patterns and series of calls to `mix` and `cancel_all`. It assumes enough
+memory, and that nothing runs into the end of a `Duration`'s range, some 36,000 years from the origin.
+
+**The calls**
+- `mix`, `cancel_all` and `preview` always return, and never panic. They fail only for a wrong time.
 - Each request that's new or unfinished is either in a call's `plays` or in its `omissions`, once.
+- Whatever is played starts no sooner than its event, and no more than its `max_delay` after it.
+- Canceling everything leaves the motor off, with nothing left to play.
 
-That the motor has enough running time left for each tick and alert that it starts is checked on every
-call.
+**The motor**
+- Every strength is 0 or within the motor's range, and an on-off motor only gets `max_strength`.
+- The motor never runs for more than `max_run` without a whole rest, and no gap is shorter than
+  `min_gap`, counting all that earlier schedules had it play. Every schedule ends with it off.
+- Each pulse that a schedule starts is planned to last for `min_pulse`. A later call may cut it short.
+- The motor is only on in a pulse of a tick, an alert or the texture that's felt.
 
-The rest is only tested, by examples and by random sessions on random motors: which request wins and
-which reason is given, merging, how textures are played, lowered and carried on with new steps,
-that a throb gets its share of time and no more time on as it's turned down, `min_pulse` and `min_gap`,
-the reserve, that lower feedback holds up an alert for at most one rest, and `preview`.
+**Ticks and alerts**
+- Adapting one keeps its steps in order. Each silent step stays silent and gets no shorter, and each
+  other step keeps all of its time on.
+- One that has started goes on as planned until it ends or is omitted, with the motor off in its gaps
+  and on in its pulses.
+- They play one at a time, in order of priority. Among equals, one that has started goes on, and then
+  the earlier event goes first. Each starts within a `rest` of the call, or of the end of the one before.
+- A warning starts within a `rest` of the call that asks for it, and plays to its end, whatever textures
+  and lower ticks and alerts come before or after it. That's if its `max_delay` allows a `rest`, it
+  isn't canceled, and there's no other tick or alert of its priority or higher.
+- Ticks of one name keep their spacing, and none waits while another is waiting or playing.
+- An omission's reason is true. Only a higher priority interrupts, and only an equal or higher one is
+  waited for. A tick is only merged into one of its name that's waiting, playing or was just played.
+
+**Textures**
+- None is felt while a higher one lasts. All of a texture's pulses are played, except in its `pauses`.
+- A texture is silent while it's in a silent step, apart from up to `min_pulse` in which a renewal
+  finishes a pulse. That leaves out one that's too fine for an on-off motor. Which step it's in at a
+  given time is only tested.
+- If the last schedule had a texture play a pulse for `min_pulse`, it still lasts that long after any
+  renewals. That's unless the texture is canceled, ends sooner or is no longer the first in line, or a
+  tick or an alert is planned.
+
+**A preview** keeps the same limits on strength, running time and `min_gap`, counting the mixer's past,
+and ends with the motor off. It reports each request once, and its plays start in time. The ticks and
+alerts in its `plays` keep their gaps and pulses.
+
+mixing/promises.stet has what's claimed of each call, and mixing/laws.stet and proved.stet have what
+follows from that.
+
+## What isn't proved
+That a motor or a pattern makes sense is checked at run time, where it's built.
+
+The rest is only tested, by examples and by random sessions on random motors:
+- How strong a pulse is within the motor's range, including a texture's share beneath a tick.
+- That a pattern is stretched or rested no more than it has to be, and starts as soon as it can.
+- That canceling by name ends all of that pattern's requests.
+- Which of two equal textures is felt, when a texture ends, and that its pauses are needed and give the
+  right reason.
+- Where a texture carries on with new steps, so that it feels unbroken.
+- That a texture gets its share of time on an on-off motor, and a throb no more as it's turned down.
+- That an alert that fits in the reserve waits for no rest.
+- That a preview is what the same events give one call at a time. Its `min_pulse`, priorities, merging,
+  textures and pauses rest on that.
