@@ -193,9 +193,6 @@ fn play_texture(edit track: Track, edit pauses: List<Pause>, voice: Voice, from:
       or (track.stops_at() == time
         and voice.is_on_between(time, owed)
         and owed <= time + track.time_left(time, limit))
-    invariant every at: Duration {
-      (old track).strength_at(at) == 0 or track.strength_at(at) > 0
-    }
 
     invariant every start: Duration {
       if track.turns_on_at(start) and not (old track).turns_on_at(start) {

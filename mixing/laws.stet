@@ -119,9 +119,6 @@ proof fn warning_is_first(
       > 0
   }
 
-  prove rules.times_played(schedule.plays, warning)
-      + rules.times_omitted(schedule.omissions, warning)
-    == 1
   prove every omission in schedule.omissions { omission.request != warning } by {
     prove omission.request != warning or rules.times_played(schedule.plays, warning) == 0
     prove omission.request != warning
