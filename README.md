@@ -154,11 +154,13 @@ memory, and that nothing runs into the end of a `Duration`'s range, some 36,000 
   and lower ticks and alerts come before or after it. That's if its `max_delay` allows a `rest`, it
   isn't canceled, and there's no other tick or alert of its priority or higher.
 - Ticks of one name keep their spacing, and none waits while another is waiting or playing.
-- An omission's reason is true. Only a higher priority interrupts, and only an equal or higher one is
-  waited for. A tick is only merged into one of its name that's waiting, playing or was just played.
+- Each omission has the cause that it gives. Only a higher priority interrupts, only an equal or higher
+  one is waited for, and the motor is only blamed for a wait that could be up to a `rest`. A tick is
+  only merged into one of its name that's waiting, playing or was just played.
 
 **Textures**
-- None is felt while a higher one lasts. All of a texture's pulses are played, except in its `pauses`.
+- Outside ticks and alerts, none is felt while a higher one lasts. All of a texture's pulses are played,
+  except in its `pauses`.
 - A texture is silent while it's in a silent step, apart from up to `min_pulse` in which a renewal
   finishes a pulse. That leaves out one that's too fine for an on-off motor. Which step it's in at a
   given time is only tested.
@@ -177,7 +179,7 @@ follows from that.
 That a motor or a pattern makes sense is checked at run time, where it's built.
 
 The rest is only tested, by examples and by random sessions on random motors:
-- How strong a pulse is within the motor's range, including a texture's share beneath a tick.
+- How strong a pulse is within the motor's range, including which texture is beneath a tick.
 - That a pattern is stretched or rested no more than it has to be, and starts as soon as it can.
 - That canceling by name ends all of that pattern's requests.
 - Which of two equal textures is felt, when a texture ends, and that its pauses are needed and give the
