@@ -21,6 +21,25 @@ test "a texture repeats for its length" {
   expect show(schedule.changes) == "5:60 25:0 35:60 55:0 65:60 85:0" and schedule.pauses.is_empty()
 }
 
+test "a texture with no silence has no short pulse, so its steps keep their lengths" {
+  var mixer = Mixer.new(Motor { ..crisp, min_pulse: 10ms })
+  grain = Pattern.texture("grain", [Step.on(100, 2ms), Step.on(10, 2ms)], 12ms)
+  expect show(mixer.play([grain], 0ms).changes) == "0:100 2:10 4:100 6:10 8:100 10:10 12:0"
+}
+
+test "a gap that runs on into the next round is stretched as a whole, if at all" {
+  (half, changes) = each((3ms, "0:0 3:60 23:0 29:60 49:0"), (2ms, "0:0 2:60 22:0 27:60 47:0"))
+  var mixer = Mixer.new(crisp)
+  texture = Pattern.texture("texture", [Step.off(half), Step.on(60, 20ms), Step.off(half)], 50ms)
+  expect show(mixer.play([texture], 0ms).changes) == changes
+}
+
+test "a pulse that runs on into the next round is only stretched for its part in the first" {
+  var mixer = Mixer.new(crisp)
+  texture = Pattern.texture("texture", [Step.on(60, 2ms), Step.off(9ms), Step.on(30, 1ms)], 25ms)
+  expect show(mixer.play([texture], 0ms).changes) == "0:60 5:0 14:30 15:60 20:0"
+}
+
 test "rumble is lowered beneath an alert, stays out of its gap, and then comes back" {
   var mixer = Mixer.new(crisp)
   _ = mixer.play([rumble], 0ms)

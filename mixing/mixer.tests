@@ -31,6 +31,18 @@ test "a tick may use all of its allowed delay, and no more" {
   expect show(mixer.mix([Event.play(detent, 10ms)], 40ms).changes) == "40:40 48:0"
 }
 
+test "a short silence at a tick's start doesn't make it late" {
+  var mixer = Mixer.new(buzzer)
+  prompt = Pattern { ..click, max_delay: 10ms, steps: [Step.off(1ms), Step.on(80, 20ms)] }
+  expect show(mixer.ask([prompt], 0ms).changes) == "0:0 1:100 21:0"
+}
+
+test "a short silence at a tick's end doesn't keep the next one from playing" {
+  var mixer = Mixer.new(buzzer)
+  first = Pattern { ..click, name: "first", steps: [Step.on(80, 20ms), Step.off(1ms)] }
+  expect show(mixer.ask([first, click], 0ms).changes) == "0:100 20:0 41:100 61:0"
+}
+
 test "the higher priority goes first, and a gap keeps the two apart" {
   var mixer = Mixer.new(crisp)
   expect show(mixer.ask([detent, click], 0ms).changes) == "0:80 15:0 20:40 28:0"
