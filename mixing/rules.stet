@@ -280,6 +280,14 @@ pub spec fn keeps_design(shape: Shape, pattern: Pattern, motor: Motor) -> Bool {
     })
 }
 
+pub spec fn micros_of(steps: [Step]) -> Int { steps.sum(step => step.length.micros()) }
+
+// Whether a shape's first pulse comes as soon as it was designed to.
+pub spec fn is_felt_on_time(shape: Shape, steps: [Step]) -> Bool {
+  first = steps.find_where(step => step.strength > 0) else return true
+  shape.length == end_of_time or shape.pulses.first()?.from.micros() == micros_of(steps[..first])
+}
+
 // For how many microseconds these pulses run the motor from the start of one until the next rest.
 pub spec fn run_ahead(motor: Motor, pulses: [Pulse], index: Int) -> Int {
   decreases max(pulses.size - index, 0)

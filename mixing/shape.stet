@@ -3,7 +3,7 @@ part shape_proofs
 
 import ./motor { Motor, Percent }
 import ./pattern { Pattern, Step }
-import ./rules
+import ./rules { micros_of }
 import ./track { Pulse }
 
 const forever = Duration.from_ms(Int.max_value())
@@ -191,6 +191,7 @@ pub fn adapt(pattern: Pattern, motor: Motor) -> Shape {
     result.is_texture_of(pattern.steps, motor)
   } else {
     rules.suits_motor(result, motor, run_limit(pattern, motor))
+      and rules.is_felt_on_time(result, pattern.steps)
   }
 
   if pattern.kind is :texture(_) { return adapt_texture(pattern.steps, motor) }

@@ -1,8 +1,6 @@
 // The terms and lemmas for a shape that's still being built.
 part of shape
 
-spec fn micros_of(steps: [Step]) -> Int { steps.sum(step => step.length.micros()) }
-
 // Whether this is the earlier shape, with nothing changed before that one's end.
 spec fn Shape.extends(self, earlier: Shape) -> Bool {
   @length >= earlier.length

@@ -27,6 +27,7 @@ pub spec fn Voice.suits(self, motor: Motor) -> Bool {
         and not @playhead.is_holding_at(@start + motor.min_pulse)
     } else {
       rules.suits_motor(@shape, motor, run_limit(pattern, motor))
+        and rules.is_felt_on_time(@shape, pattern.steps)
     }
 }
 
