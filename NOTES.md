@@ -42,6 +42,8 @@
 - A texture's priority only counts against other textures. Ticks and alerts always go ahead of it.
 - A texture keeps its place in time while it's paused, so a pause doesn't make it end later. A renewed
   one lasts for the new request's length from then on, with the new request's steps.
+- On a variable motor, a pulse or a gap that runs from a texture's last step into its first counts as
+  one. But an opening pulse stands alone in the first round, so it's stretched to `min_pulse` in all.
 - A texture that's too fine for an on-off motor becomes a steady pulse at its mean strength.
 - A step of several pulses rounds down both their length and their period, so each can lose up to 2 ms.
 - If a renewed step has no pulse or no gap to carry on in, because it has turned silent or solid, the

@@ -67,7 +67,7 @@ and turns the motor off. The limits hold as long as the motor follows the latest
 |-|-|
 | `drive` | `:variable` or `:on_off`. |
 | `min_strength`, `max_strength` | Patterns are scaled into this range, which is 1 to 100 by default. An on-off motor runs at `max_strength`. |
-| `min_pulse`, `min_gap` | Shorter pulses and silences are stretched to these. Each tick and alert also gets `min_gap` of silence on both sides. |
+| `min_pulse`, `min_gap` | Shorter pulses, and shorter silences between two pulses, are stretched to these. Each tick and alert also gets `min_gap` of silence on both sides. |
 | `max_run`, `rest` | The motor may be on for `max_run` in all, and then has to be off for `rest` without a break. Shorter silences don't count as rest. |
 | `alert_reserve` | The part of `max_run` that only alerts may use, 0 by default. An alert that fits in it needn't wait for the motor to rest from ticks and textures. |
 
@@ -145,7 +145,7 @@ memory, and that nothing runs into the end of a `Duration`'s range, some 36,000 
 
 **Ticks and alerts**
 - Adapting one keeps its steps in order. Each silent step stays silent and gets no shorter, and each
-  other step keeps all of its time on.
+  other step keeps all of its time on. Its first pulse comes as long after its start as designed.
 - One that has started goes on as planned until it ends or is omitted, with the motor off in its gaps
   and on in its pulses.
 - They play one at a time, in order of priority. Among equals, one that has started goes on, and then

@@ -202,7 +202,7 @@ pub fn adapt(pattern: Pattern, motor: Motor) -> Shape {
 pub fn adapt_texture(steps: [Step], motor: Motor) -> Shape {
   proved require steps.size > 0
 
-  if motor.drive is :on_off { pulsed(steps, motor) } else { stretched(steps, motor, forever) }
+  if motor.drive is :on_off { pulsed(steps, motor) } else { looped(steps, motor) }
 }
 
 // Whether this is the shape that any texture with these steps gets.
@@ -210,22 +210,35 @@ pub spec fn Shape.is_texture_of(self, steps: [Step], motor: Motor) -> Bool {
   steps.size > 0 and adapt_texture(steps, motor) returns _ and adapt_texture(steps, motor) == self
 }
 
-// Stretches pulses and gaps to the motor's minimums, and adds the rests that the limit calls for.
+// Adapts a tick or an alert. It stretches pulses and gaps to the motor's minimums, and adds the
+// rests that the limit calls for.
 fn stretched(steps: [Step], motor: Motor, limit: Duration) -> Shape {
   proved require steps.size > 0 and limit >= motor.min_pulse
   claim result.is_complete() and result.has_added(Shape {}, steps)
-  claim rules.suits_motor(result, motor, limit)
+  claim rules.suits_motor(result, motor, limit) and rules.is_felt_on_time(result, steps)
 
+  spec first_on = steps.find_where(step => step.strength > 0) else steps.size
   var shape = Shape {}, run_time = 0s, done = 0
   while done < steps.size {
     invariant shape.has_added(Shape {}, steps[..done]) and (done > 0 or run_time == 0s)
     invariant shape.suits_so_far(motor, limit, 0s) and run_time >= 0s
     invariant limit == forever or shape.run_time(motor) <= run_time.micros()
+    invariant shape.length == forever
+      or if done <= first_on {
+        shape.first_on_at() == shape.length
+          and shape.length.micros() == micros_of(steps[..done])
+          and run_time == 0s
+      } else {
+        shape.pulses.size > 0 and shape.first_on_at().micros() == micros_of(steps[..first_on])
+      }
 
     alike = leading_alike(steps[done..])
     done += alike.size
     if alike[0].strength == 0 {
-      shape.add_silence(alike, motor)
+      // A silence at either end isn't between two pulses, and the mixer leaves a gap there anyway.
+      is_between = not shape.pulses.is_empty() and done < steps.size
+      shape.add_stretched(alike, least: if is_between { motor.min_gap } else { 0s })
+      if done == steps.size { break }
       if shape.last_gap() >= motor.rest { run_time = 0s }
       continue
     }
@@ -258,22 +271,26 @@ fn leading_alike(steps: [Step]) -> [Step] {
   steps[..steps.find_where(step => (step.strength > 0) != is_on) else steps.size]
 }
 
-// Adds silent steps as one gap. Any stretching goes to the last of them.
-fn Shape.add_silence(edit self, steps: [Step], motor: Motor) {
-  proved require steps.size > 0 and every step in steps { step.strength == 0 }
+// Adds steps as they were designed, and stretches the last of them if they're shorter than least.
+fn Shape.add_stretched(edit self, steps: [Step], least: Duration) {
+  spec is_silent = steps.all(step => step.strength == 0)
+
+  proved require steps.size > 0
   claim @has_added(old self, steps)
-  claim @pulses == old @pulses and @length >= old @length + motor.min_gap
+  claim @length.micros()
+    == min((old @length).micros() + max(micros_of(steps), least.micros()), forever.micros())
+  claim not is_silent or @pulses == old @pulses
 
   for index, step in steps {
-    invariant @has_added(old self, steps[..index]) and @pulses == old @pulses
+    invariant @has_added(old self, steps[..index]) and (not is_silent or @pulses == old @pulses)
     invariant @length.micros()
       == min((old @length).micros() + micros_of(steps[..index]), forever.micros())
 
     @start_step()
-    @add(0, step.length)
+    @add(step.strength, step.length)
   }
 
-  @add(0, max(motor.min_gap - length_of(steps), 0s))
+  @add(steps[steps.size - 1].strength, max(least - length_of(steps), 0s))
 }
 
 // Adds steps that have no silence between them, with a rest after each limit of running. Returns
@@ -286,13 +303,14 @@ fn Shape.add_burst(edit self, steps: [Step], motor: Motor, limit: Duration) -> D
     or @run_time(motor) <= 0
     or @run_time(motor) + max(micros_of(steps), motor.min_pulse.micros()) <= limit.micros()
   claim @has_added(old self, steps) and @suits_so_far(motor, limit, 0s) and result >= 0s
+  claim @first_on_at() == (old self).first_on_at()
   claim limit == forever or @run_time(motor) <= max((old self).run_time(motor), 0) + result.micros()
 
   // What the motor had already run for, which run_time doesn't count.
   spec carried = max(@run_time(motor), 0)
   var run_time = 0s
   for index, step in steps {
-    invariant @has_added(old self, steps[..index])
+    invariant @has_added(old self, steps[..index]) and @first_on_at() == (old self).first_on_at()
     invariant @is_in_burst(motor, limit, run_time)
     invariant limit == forever or @run_time(motor) <= carried + run_time.micros()
     invariant run_time.micros() <= micros_of(steps[..index])
@@ -302,7 +320,7 @@ fn Shape.add_burst(edit self, steps: [Step], motor: Motor, limit: Duration) -> D
     var left: Duration = step.length
     while left > 0s {
       invariant @step_starts == before.step_starts and @extends(before)
-      invariant 0s <= left <= step.length
+      invariant 0s <= left <= step.length and @first_on_at() == before.first_on_at()
       invariant @is_in_burst(motor, limit, run_time)
       invariant limit == forever or @run_time(motor) <= carried + run_time.micros()
       invariant run_time.micros() + left.micros() <= micros_of(steps[..index + 1])
@@ -326,6 +344,42 @@ fn Shape.add_burst(edit self, steps: [Step], motor: Motor, limit: Duration) -> D
   if run_time >= motor.min_pulse { return run_time }
   @add(steps[steps.size - 1].strength, motor.min_pulse - run_time)
   motor.min_pulse
+}
+
+// Adapts a texture for a variable motor. It stretches pulses and gaps to the motor's minimums.
+fn looped(steps: [Step], motor: Motor) -> Shape {
+  proved require steps.size > 0
+  claim result.is_complete() and result.has_added(Shape {}, steps)
+
+  var shape = Shape {}, done = 0
+  while done < steps.size {
+    invariant shape.has_added(Shape {}, steps[..done])
+
+    alike = leading_alike(steps[done..])
+    shape.add_stretched(alike, least_in_loop(steps, done, done + alike.size, motor))
+    done += alike.size
+  }
+
+  shape
+}
+
+// Returns how long a pulse or a gap of a texture has to be, given the steps that it's made of.
+fn least_in_loop(steps: [Step], first: Int, end: Int, motor: Motor) -> Duration {
+  proved require 0 <= first < end <= steps.size
+
+  is_on = steps[first].strength > 0
+  least = if is_on { motor.min_pulse } else { motor.min_gap }
+  ends_are_alike = (steps[0].strength > 0) == (steps[steps.size - 1].strength > 0)
+  if not ends_are_alike { return least }
+
+  // The last steps run on into the first, so only the two together have to be long enough. But in
+  // the first round, an opening pulse stands alone.
+  match (first == 0, end == steps.size) {
+    (true, true) => 0s
+    (true, false) => if is_on { least } else { 0s }
+    (false, true) => if is_on { 0s } else { least - length_of(leading_alike(steps)) }
+    (false, false) => least
+  }
 }
 
 // Adapts a texture for an on-off motor, which can only feel weaker by being on for less of the
