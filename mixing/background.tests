@@ -78,6 +78,15 @@ test "a long texture pauses for the motor's rests" {
   expect pauses_of(schedule) == "rumble motor_not_ready 500-600, rumble motor_not_ready 1100-1150"
 }
 
+test "a steady texture is planned in one piece, however long it lasts" {
+  var mixer = Mixer.new(Motor { ..crisp, max_run: 1h })
+  hum = Pattern.texture("hum", [Step.on(40, 1ms)], 1h)
+  expect show(mixer.play([hum], 0ms).changes) == "0:40 3600000:0"
+
+  // A piece for each of its steps would make these calls take minutes.
+  for ms in 1..10_000 { expect mixer.play([], ms * 1ms).changes.size == 2 }
+}
+
 test "the reserve lets an alert start without waiting for a rest" {
   (reserve, start) = each((0ms, 490ms), (200ms, 390ms))
   var mixer = Mixer.new(Motor { ..crisp, alert_reserve: reserve })

@@ -63,7 +63,8 @@ pub fn Playhead.part_at(self, shape: Shape, time: Duration) -> Pulse {
   if time < @since { return Pulse { from: time, until: @since, strength: 0 } }
 
   part = shape.part_at(wrap(@offset.micros() + time.micros() - @since.micros(), shape))
-  Pulse { ..part, from: time, until: time + (part.until - part.from) }
+  until = if shape.is_steady() { end_of_time } else { time + (part.until - part.from) }
+  Pulse { ..part, from: time, until }
 }
 
 // Returns the playhead that goes on in the later shape from where this one is in the earlier.
