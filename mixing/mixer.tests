@@ -106,6 +106,15 @@ test "an alert waits for a rest rather than be cut short, and no tick spoils tha
   expect reasons(schedule.omissions) == "click: couldn't wait for warning"
 }
 
+test "the silence at an alert's start counts toward the rest that it needs" {
+  (silence, start) = each((100ms, 505ms), (60ms, 540ms))
+  var mixer = Mixer.new(crisp)
+  _ = mixer.ask([Pattern.alert("long", [Step.on(50, 500ms)])], 0ms)
+  alert = Pattern.alert("alert", [Step.off(silence), Step.on(80, 100ms)])
+  schedule = mixer.ask([Pattern { ..alert, max_delay: 50ms }], 500ms)
+  expect schedule.plays.map(play => play.start) == [start]
+}
+
 test "a request that just misses its turn is told whether another or the motor was in its way" {
   (max_delay, reason) =
     each((405ms - 1us, "long"), (405ms, "the motor"), (500ms - 1us, "the motor"))
