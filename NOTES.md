@@ -33,6 +33,7 @@
 - An omission is final. A request that was dropped behind an alert doesn't come back if that alert is
   canceled, and an alert that was interrupted isn't played again.
 - An alert whose `max_delay` is shorter than the motor's `rest` can be dropped while the motor rests.
+  A silence at the start of a tick or an alert counts toward that rest.
 - A tick or an alert doesn't start unless the motor can play all of it, and nothing lower is played
   while it waits.
 - A tick or an alert that needs more running time than the motor has gets rests put into it: in its

@@ -294,7 +294,8 @@ fn Mixer.place(edit self, take voice: Voice) -> Omission? {
     if @planned.is_crowded(voice, now) { return voice.omit(:merged, now) }
 
     limit = run_limit(voice.request.pattern, motor)
-    start = @track.ready_at(@planned.free_at, voice.shape.first_run(motor), limit)
+    needed = voice.shape.first_run(motor)
+    start = @track.ready_at(@planned.free_at, needed, limit, voice.shape.lead_in())
     if not voice.move_to(start) {
       reason = @reason_for_delay(voice.request)
       return voice.omit(reason, now)

@@ -73,6 +73,9 @@ fn Shape.add(edit self, strength: Percent, length: Duration) {
 // Notes that what's added next is for the pattern's next step.
 fn Shape.start_step(edit self) { @step_starts.push(@length) }
 
+// Returns how long the shape is silent at its start.
+pub fn Shape.lead_in(self) -> Duration { @pulses.first()?.from else @length }
+
 // Returns how long the shape has been silent at its end.
 fn Shape.last_gap(self) -> Duration { @length - (@pulses.last()?.until else 0s) }
 
@@ -225,11 +228,11 @@ fn stretched(steps: [Step], motor: Motor, limit: Duration) -> Shape {
     invariant limit == forever or shape.run_time(motor) <= run_time.micros()
     invariant shape.length == forever
       or if done <= first_on {
-        shape.first_on_at() == shape.length
+        shape.lead_in() == shape.length
           and shape.length.micros() == micros_of(steps[..done])
           and run_time == 0s
       } else {
-        shape.pulses.size > 0 and shape.first_on_at().micros() == micros_of(steps[..first_on])
+        shape.pulses.size > 0 and shape.lead_in().micros() == micros_of(steps[..first_on])
       }
 
     alike = leading_alike(steps[done..])
@@ -303,14 +306,14 @@ fn Shape.add_burst(edit self, steps: [Step], motor: Motor, limit: Duration) -> D
     or @run_time(motor) <= 0
     or @run_time(motor) + max(micros_of(steps), motor.min_pulse.micros()) <= limit.micros()
   claim @has_added(old self, steps) and @suits_so_far(motor, limit, 0s) and result >= 0s
-  claim @first_on_at() == (old self).first_on_at()
+  claim @lead_in() == (old self).lead_in()
   claim limit == forever or @run_time(motor) <= max((old self).run_time(motor), 0) + result.micros()
 
   // What the motor had already run for, which run_time doesn't count.
   spec carried = max(@run_time(motor), 0)
   var run_time = 0s
   for index, step in steps {
-    invariant @has_added(old self, steps[..index]) and @first_on_at() == (old self).first_on_at()
+    invariant @has_added(old self, steps[..index]) and @lead_in() == (old self).lead_in()
     invariant @is_in_burst(motor, limit, run_time)
     invariant limit == forever or @run_time(motor) <= carried + run_time.micros()
     invariant run_time.micros() <= micros_of(steps[..index])
@@ -320,7 +323,7 @@ fn Shape.add_burst(edit self, steps: [Step], motor: Motor, limit: Duration) -> D
     var left: Duration = step.length
     while left > 0s {
       invariant @step_starts == before.step_starts and @extends(before)
-      invariant 0s <= left <= step.length and @first_on_at() == before.first_on_at()
+      invariant 0s <= left <= step.length and @lead_in() == before.lead_in()
       invariant @is_in_burst(motor, limit, run_time)
       invariant limit == forever or @run_time(motor) <= carried + run_time.micros()
       invariant run_time.micros() + left.micros() <= micros_of(steps[..index + 1])

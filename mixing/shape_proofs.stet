@@ -13,9 +13,6 @@ spec fn Shape.extends(self, earlier: Shape) -> Bool {
 
 spec fn Shape.time_on_before(self, time: Duration) -> Int { rules.time_on_before(@pulses, time) }
 
-// When the first pulse starts, or would if it were added now.
-spec fn Shape.first_on_at(self) -> Duration { @pulses.first()?.from else @length }
-
 // Whether this is the earlier shape, followed by these steps in full.
 spec fn Shape.has_added(self, earlier: Shape, steps: [Step]) -> Bool {
   first = earlier.step_starts.size

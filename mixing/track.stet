@@ -239,14 +239,21 @@ pub fn Track.time_left(self, from: Duration, limit: Duration) -> Duration {
   max(min(limit, @motor.max_run) - @gauge_at_end.run_time_at(@motor, from), 0s)
 }
 
-// Returns the first time, from earliest on, when the motor can start anew and run for needed.
-pub fn Track.ready_at(self, earliest: Duration, needed: Duration, limit: Duration) -> Duration {
+// Returns the first time, from earliest on, when the motor can start something new that's silent
+// for lead_in and then runs for needed.
+pub fn Track.ready_at(
+  self,
+  earliest: Duration,
+  needed: Duration,
+  limit: Duration,
+  lead_in: Duration = 0s,
+) -> Duration {
   claim result >= earliest
   claim every time: Duration { time < result or @strength_at(time) == 0 }
 
   after_gap = max(earliest, @stops_at() + @motor.min_gap)
   if needed <= @time_left(after_gap, limit) { return after_gap }
-  max(after_gap, @stops_at() + @motor.rest)
+  max(after_gap, @stops_at() + max(@motor.rest - lead_in, 0s))
 }
 
 // Plays as much of a pattern's pulse as the limit allows, and returns the time that it got to.
