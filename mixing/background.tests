@@ -220,6 +220,13 @@ test "a texture that isn't felt doesn't wait for what the motor is playing" {
   expect show(schedule.changes).contains(" 20:60 40:0 ")
 }
 
+test "nor does one beneath a tick on a motor that needs no gap" {
+  var mixer = Mixer.new(Motor { ..crisp, min_gap: 0ms })
+  _ = mixer.play([click, ridges_of([Step.on(60, 20ms), Step.off(20ms)])], 0ms)
+  schedule = mixer.play([ridges_of([Step.off(20ms), Step.on(60, 20ms)])], 1ms)
+  expect show(schedule.changes) == "1:80 15:0 20:60 40:0 60:60 80:0"
+}
+
 test "a texture that changes during a rest keeps its place" {
   var mixer = Mixer.new(Motor { ..crisp, max_run: 10ms, rest: 15ms })
   _ = mixer.play([ridges], 0ms)
