@@ -360,3 +360,23 @@ test "no renewal leaves a pulse or a gap too short, or overworks the motor" (see
     expect pulse >= motor.min_pulse or excuses.any(at => 0s < at - felt.starts[i] <= pulse)
   }
 }
+
+test "a texture that changes during an alert goes on as it would after a silent one" (seed: u64) {
+  var rng = random.new(seed)
+  round = random_motor(edit rng, each(Drive.all))
+  motor = Motor { ..round, min_gap: each(0ms, round.min_gap) }
+  rhythm: List<Step> = [Step.on(70, 20ms), Step.off(30ms), Step.on(70, 20ms), Step.off(30ms)]
+
+  var now = 0s
+  renewals = List.filled_by(rng.between(2, 10), _ => {
+    now += rng.between(1, 9) * 1ms
+    Event.play(Pattern.texture("drag", random_steps(edit rng), 1s), now)
+  })
+
+  afterward = [rhythm, [Step.off(100ms)]].map(steps => {
+    events = [Event.play(Pattern.alert("alert", steps), 0s)] + renewals
+    Mixer.new(motor).preview(events, 0s).changes.filter(change => change.at >= 100ms)
+  })
+
+  expect afterward[0] == afterward[1]
+}
