@@ -173,9 +173,13 @@ fn Mixer.plan(edit self, take queue: Queue) -> Schedule {
 
 // Returns the name of the texture that has the motor, given the voices that advance returned.
 fn Mixer.felt_texture(self, voices: [Voice]) -> Text? {
-  claim result == if @played.free_at > @track.now { none } else { name_of_first_texture(voices) }
+  spec is_taken = @played.free_at > @track.now or rules.count_started(voices, @track.now) > 0
 
-  if @played.free_at > @track.now { return none }
+  claim result == if is_taken { none } else { name_of_first_texture(voices) }
+
+  // A tick or an alert has the motor while it's playing, and in any gap that follows it.
+  is_playing = voices.any(voice => not voice.is_texture() and voice.has_started(@track.now))
+  if is_playing or @played.free_at > @track.now { return none }
   voices.first_where(voice => voice.is_texture())?.name()
 }
 
