@@ -78,6 +78,12 @@ test "the share of time on follows a rising strength" {
   expect are_within(felt.pulses, 20ms) and are_within(felt.gaps, 30ms)
 }
 
+test "a strength that wavers twice in each millisecond is felt the same" {
+  motor = Motor { ..buzzer, min_pulse: 12ms, min_gap: 14ms }
+  felt = drag(motor, 4000, k => [Step.on(26 + k % 2, 16ms)], pace: 500us)
+  expect 25.0 <= felt.percent_on <= 28.0
+}
+
 fn engine(k: Int) -> List<Step> {
   length = (24 + k % 3) * 1ms
   [Step.on(60, length), Step.off(length)]
