@@ -238,6 +238,23 @@ test "an on-off motor plays a wavering strength like the strengths that it's bet
   expect examples.any(example => example.percent_on >= felt.percent_on - 1.0)
 }
 
+test "no pace of changes slows a texture, in whatever unit the clock counts" (seed: u64) {
+  var rng = random.new(seed)
+  motor = random_motor(edit rng, each(Drive.all))
+  pace = rng.between(1, 6) * [100us, 250us, 500us, 1ms][rng.below(4)]
+  (strength, length) = (rng.between(20, 80), rng.between(1, 60) * 1ms)
+  choices: List<List<Step>> = List.filled_by(2, i => {
+    if motor.drive is :on_off { return [Step.on(strength + i, length)] }
+    [Step.on(strength, length + i * 1ms), Step.off(length + i * 1ms)]
+  })
+
+  examples = choices.map(steps => unchanging(motor, steps, 1s))
+
+  felt = drag(motor, 600ms / pace, k => choices[k % 2], pace)
+  expect are_like(felt.pulses, examples.flat_map(example => example.pulses))
+  expect are_like(felt.gaps, examples.flat_map(example => example.gaps))
+}
+
 test "bursts keep their beat on an on-off motor while their strength wavers" (seed: u64) {
   var rng = random.new(seed)
   pace = random_pace(edit rng)
