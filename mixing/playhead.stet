@@ -13,7 +13,7 @@ pub type Playhead {
   held: Pulse? = none,
 
   // What was rounded off the offset to keep to whole milliseconds. It's given back at the next
-  // change, so that frequent changes don't slow the texture.
+  // change that comes on a whole millisecond, so that frequent changes don't slow the texture.
   remainder: Duration = 0s,
 
   // How far the offset is behind the steps' beat, for the sake of whole pulses and gaps. It's made
@@ -106,7 +106,7 @@ pub fn Playhead.carried_over(
   Playhead {
     since: now,
     offset: rounded,
-    remainder: exact - rounded,
+    remainder: if is_whole { exact - rounded } else { @remainder },
     lag: (on_beat - exact).clamp(-most_lag, most_lag),
   }
 }
