@@ -138,6 +138,11 @@ test "steps that are now and then too fine for the motor still make one rhythm" 
   expect are_within(felt.pulses, 20ms, 31ms) and are_within(felt.gaps, 30ms, 47ms)
 }
 
+test "a throb that starts with its silence is felt while that wavers between 0% and 1%" {
+  felt = drag(buzzer, 300, k => [Step.on(k % 2, 170ms), Step.on(89, 55ms)])
+  expect felt.starts.size >= 20 and are_within(felt.gaps, 30ms, 180ms)
+}
+
 test "a step that wavers between faint and silent keeps the beat" {
   (motor, pace) = (Motor { ..linear, min_gap: each(10ms, 30ms) }, each(1ms, 16ms))
   felt =
