@@ -358,6 +358,28 @@ fn random_steps(edit rng: Rng) -> List<Step> {
   })
 }
 
+test "changing the number of steps never leaves a texture stuck on or off" (seed: u64) {
+  var rng = random.new(seed)
+  (motor, pace) = (random_motor(edit rng, each(Drive.all)), rng.between(2000, 40_000) * 1us)
+  choices = [2, rng.between(3, 5)].map(count => {
+    var steps = List.filled_by(count, i => {
+      Step.on(if i % 2 == 0 { rng.between(60, 90) } else { 0 }, rng.between(20, 90) * 1ms)
+    })
+
+    rng.shuffle(edit steps)
+    steps
+  })
+
+  examples = choices.map(steps => unchanging(motor, steps, 2s))
+  longest_pulse = examples.flat_map(example => example.pulses).max() else panic("it's silent")
+  longest_gap = examples.flat_map(example => example.gaps).max() else panic("it's solid")
+
+  felt = drag(motor, 2s / pace, k => choices[k % 2], pace.round_down(each(1us, 1ms)))
+  expect are_within(felt.pulses, motor.min_pulse, longest_pulse + 1ms)
+  expect are_within(felt.gaps, motor.min_gap, longest_gap + 1ms)
+  expect felt.starts.size >= 1s / (longest_pulse + longest_gap + 2ms)
+}
+
 test "no renewal leaves a pulse or a gap too short, or overworks the motor" (seed: u64) {
   var rng = random.new(seed)
   motor = Motor { ..random_motor(edit rng, each(Drive.all)), max_run: rng.between(20, 400) * 1ms }
