@@ -121,7 +121,9 @@ then renewed.
   through a gap of 980 ms that becomes 30 ms, there are 15 ms to go. So a small change is barely felt,
   and a large one doesn't wait for the old steps.
 - **If the number of steps differs,** they all count as one step. The texture carries on in the pulse or
-  the gap, whichever it was in, that's nearest to the same share of the way through them.
+  the gap, whichever it was in, that's nearest to the same share of the way through them. One that runs
+  from the last step into the first counts once. The same goes for steps that turn too fine for an
+  on-off motor, or back.
 - A pulse that has begun lasts for `min_pulse`, even if the new steps are silent, unless the new request
   ends sooner or its new priority hands the motor to another texture, which takes over at once. Gaps
   last for `min_gap`.

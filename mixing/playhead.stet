@@ -105,7 +105,7 @@ pub fn Playhead.carried_over(
   most_lag = if are_paired { new_step.length() } else { 0s }
   Playhead {
     since: now,
-    offset: rounded,
+    offset: wrap(rounded.micros(), later),
     remainder: if is_whole { exact - rounded } else { @remainder },
     lag: (on_beat - exact).clamp(-most_lag, most_lag),
   }
@@ -159,17 +159,33 @@ fn Playhead.shortfall(self, shape: Shape, is_on: Bool, until: Duration) -> Durat
   0s
 }
 
-// An offset in a shape, with the step that it's in, and the pulse or the gap of that step.
+// An offset in a shape, with the step that it's in, and the pulse or the gap of that step. It's
+// before 0 in a run that leads from one round into the next.
 type Place { offset: Duration, step: Span, run: Span, is_on: Bool }
-  claim @run.has(@offset) and @run.is_within(@step) and @step.from >= 0s
+  claim @run.has(@offset)
 
 fn Place.of(shape: Shape, step: Span, offset: Duration) -> Place {
   proved require step.is_within(shape.whole()) and step.has(offset)
 
   is_on = shape.part_at(offset).strength > 0
-  run = shape.runs(step, is_on).first_where(each => offset < each.until)
-    else panic("the offset is within its step")
+  runs = joined_runs(shape, step, is_on)
+  run = runs.first_where(each => offset < each.until)
+    else return Place { offset: offset - shape.length, step, run: runs[0], is_on }
   Place { offset, step, run, is_on }
+}
+
+// Returns the pulses or the gaps of a step. If that's a whole round, one that runs on from its end
+// into its start counts once, and begins before 0.
+fn joined_runs(shape: Shape, step: Span, is_on: Bool) -> List<Span> {
+  proved require step.is_within(shape.whole())
+
+  var runs = shape.runs(step, is_on)
+  if runs.size > 1 and runs[0].from == 0s and runs[runs.size - 1].until == shape.length {
+    last = runs.remove(runs.size - 1)
+    runs[0].from = last.from - shape.length
+  }
+
+  runs
 }
 
 // Returns the pulse or the gap to go on in within a step of another shape, and the offset in that
@@ -182,9 +198,8 @@ fn Place.counterpart(
   motor: Motor,
 ) -> (Span, Duration) {
   proved require shape.is_complete() and step.is_within(shape.whole())
-  claim result.0.is_within(shape.whole()) and 0s <= result.1 <= shape.length
 
-  runs = shape.runs(step, @is_on)
+  runs = joined_runs(shape, step, @is_on)
   beat = (step, on_beat.clamp(step.from, step.until))
 
   // A gap this short leads into a silent step. If it has shrunk to nothing then its step is over,
@@ -194,7 +209,7 @@ fn Place.counterpart(
   }
 
   // A step may have turned solid or silent. If that's endless, it has only just begun.
-  nearest = runs.min_by(run => (rescale(@offset, @run, run) - on_beat).abs())
+  nearest = runs.min_by(run => (wrap(rescale(@offset, @run, run).micros(), shape) - on_beat).abs())
     else return if shape.is_steady() { (step, 0s) } else { beat }
 
   // A step that's a single pulse or gap in both shapes can make up a lag. It has to have begun, or
@@ -214,7 +229,7 @@ fn wrap(micros: Int, shape: Shape) -> Duration {
 
 // Returns the offset that's as far through the later span as this one is through the earlier.
 fn rescale(offset: Duration, earlier: Span, later: Span) -> Duration {
-  proved require earlier.from >= 0s and earlier.has(offset) and 0s <= later.from <= later.until
+  proved require earlier.has(offset) and later.from <= later.until
   claim later.from <= result <= later.until
 
   done = (offset - earlier.from).micros()
