@@ -1,6 +1,9 @@
 // What the mixer chooses in random sessions, where the claims would allow it more than one answer.
-import haptics { Event, Mixer, Motor, Pattern }
-import ./harness { Session, is_texture, random_session, strength_at }
+import haptics { Event, Mixer, Motor, Pattern, Request, Step }
+import random
+import ./harness {
+  Call, Session, is_texture, random_calls, random_motor, random_session, run, strength_at,
+}
 
 // Returns the strength in each millisecond before until, if no call came after this one.
 fn Session.planned(self, index: Int, until: Duration) -> List<Int> {
@@ -9,6 +12,20 @@ fn Session.planned(self, index: Int, until: Duration) -> List<Int> {
   List.filled_by(until.ms(), ms => {
     if ms < now { @strengths[ms] } else { strength_at(changes, ms * 1ms) }
   })
+}
+
+// Returns when the gap ends that follows what ticks and alerts had played before this call.
+fn Session.first_turn(self, index: Int) -> Duration {
+  now = @calls[index].now
+  played = @plays.filter(play => not is_texture(play) and play.start < now)
+  max(now, played.map(play => min(play.end, now) + @motor.min_gap).max() else now)
+}
+
+// The same for all that this call plans.
+fn Session.free_at(self, index: Int) -> Duration {
+  last =
+    @schedules[index].plays.last_where(play => not is_texture(play)) else return @first_turn(index)
+  last.end + @motor.min_gap
 }
 
 // Returns the strength in each millisecond of a pattern that has the motor to itself.
@@ -47,9 +64,7 @@ test "a tick or an alert only waits for its turn, a gap or a rest that it needs"
   session = random_session(seed)
   motor = session.motor
   for index, schedule in session.schedules {
-    now = session.calls[index].now
-    played = session.plays.filter(play => not is_texture(play) and play.start < now)
-    var turn = max(now, played.map(play => min(play.end, now) + motor.min_gap).max() else now)
+    var turn = session.first_turn(index)
     for play in schedule.plays.filter(each => not is_texture(each)) {
       if play.start > turn {
         sooner = session.planned(index, play.start - 1ms)
@@ -57,6 +72,131 @@ test "a tick or an alert only waits for its turn, a gap or a rest that it needs"
       }
 
       turn = play.end + motor.min_gap
+    }
+  }
+}
+
+fn is_canceled_by(event: Event, pattern: Pattern) -> Bool {
+  event.action is :cancel_all or event.action == :cancel(pattern.name)
+}
+
+fn is_renewed_by(later: Pattern, earlier: Pattern) -> Bool {
+  later.kind is :texture(_) and earlier.kind is :texture(_) and later.name == earlier.name
+}
+
+test "a cancel ends just the requests that it names and that came before it" (seed: u64) {
+  session = random_session(seed)
+  var held = List<Request>()
+  for index, call in session.calls {
+    var canceled = List<Request>()
+    for event in call.events {
+      canceled.append(held.filter(each => is_canceled_by(event, each.pattern)))
+      held.retain(each => not is_canceled_by(event, each.pattern))
+      if event.action is :play(pattern) and call.now - event.at <= pattern.max_delay {
+        held.retain(each => not is_renewed_by(pattern, each.pattern))
+        held.push(Request { pattern, at: event.at })
+      }
+    }
+
+    schedule = session.schedules[index]
+    reported = schedule.omissions.filter(omission => omission.reason is :canceled)
+    expect reported.map(omission => omission.request) == canceled
+
+    (_, until) = session.span_of(index)
+    held = schedule.plays.filter(play => play.end > until).map(play => play.request)
+  }
+}
+
+// The rest use a variable motor and textures of one strength, which have no place to keep.
+fn steady_session(seed: u64) -> Session {
+  var rng = random.new(seed), calls = random_calls(edit rng)
+  for edit call in calls {
+    for edit event in call.events {
+      if edit event.action is :play(pattern) and pattern.kind is :texture(_) {
+        pattern.steps = [Step.on(rng.between(1, 100), rng.between(1, 40) * 1ms)]
+      }
+    }
+  }
+
+  run(Motor { ..random_motor(edit rng), drive: :variable }, calls)
+}
+
+data Texture { pattern: Pattern, began: Duration, end: Duration }
+
+// Brings a list of the textures that are wanted up to date, with the one to be felt first.
+fn follow(edit textures: List<Texture>, call: Call) {
+  textures.retain(each => each.end > call.now)
+  for event in call.events {
+    textures.retain(each => not is_canceled_by(event, each.pattern))
+    if event.action is :play(pattern)
+        and pattern.kind is :texture(length)
+        and call.now - event.at <= pattern.max_delay {
+      began =
+        textures.first_where(each => is_renewed_by(pattern, each.pattern))?.began else call.now
+      textures.retain(each => not is_renewed_by(pattern, each.pattern))
+      textures.push(Texture { pattern, began, end: call.now + length })
+    }
+  }
+
+  textures.sort_by(each => (-each.pattern.priority, -each.began, each.pattern.name[..]))
+}
+
+fn scaled(level: Int, motor: Motor) -> Int {
+  motor.min_strength + (motor.max_strength - motor.min_strength) * level / 100
+}
+
+test "a tick or an alert has its own strength, and a quarter of the leading texture's" (seed: u64) {
+  session = steady_session(seed)
+  full_range = Motor { ..session.motor, min_strength: 1, max_strength: 100 }
+  var textures = List<Texture>()
+  for index, call in session.calls {
+    follow(edit textures, call)
+    (from, until) = session.span_of(index)
+    for play in session.schedules[index].plays.filter(each => not is_texture(each)) {
+      for offset, own in played_alone(play.request.pattern, full_range) {
+        time = play.start + offset * 1ms
+        if own == 0 or not (from <= time < until) { continue }
+
+        beneath = textures.first_where(each => each.end > time)?.pattern.steps[0].strength else 0
+        expect session.strengths[time.ms()] == scaled(min(own + beneath / 4, 100), session.motor)
+      }
+    }
+  }
+}
+
+test "the leading texture is felt at its strength, unless a pause truly says why" (seed: u64) {
+  session = steady_session(seed)
+  motor = session.motor
+  var textures = List<Texture>()
+  for index, call in session.calls {
+    follow(edit textures, call)
+    (schedule, free_at) = (session.schedules[index], session.free_at(index))
+    (from, until) = session.span_of(index)
+    for ms in from.ms()..until.ms() {
+      time = ms * 1ms
+      for rank, texture in textures.filter(each => each.end > time) {
+        reasons = schedule.pauses
+          .filter(
+            pause => pause.texture == texture.pattern.name and pause.from <= time < pause.until
+          )
+          .map(pause => pause.reason)
+
+        past = session.strengths[..ms]
+        if rank > 0 {
+          expect reasons == [:outranked]
+        } else if time < free_at {
+          expect reasons == [:lowered]
+        } else if session.strengths[ms] > 0 {
+          expect reasons.is_empty()
+          expect session.strengths[ms] == scaled(texture.pattern.steps[0].strength, motor)
+        } else if reasons == [:too_short] {
+          expect texture.end - time < motor.min_pulse and (past.last() else 0) == 0
+        } else {
+          time_left = motor.max_run - motor.alert_reserve - run_time_after(past, motor)
+          is_in_gap = past.last_items(motor.min_gap.ms()).any(strength => strength > 0)
+          expect reasons == [:motor_not_ready] and (is_in_gap or time_left < motor.min_pulse)
+        }
+      }
     }
   }
 }
