@@ -202,6 +202,18 @@ test "the next pulse waits for a gap that's cut short, and isn't lost" {
   expect show(renewed.changes).starts_with("80:70 85:0 ")
 }
 
+test "a change just as a shortest pulse is due doesn't lose that pulse" {
+  var mixer = Mixer.new(crisp)
+  _ = mixer.play([ridges_of([Step.on(60, 2ms), Step.on(90, 3ms), Step.off(20ms)])], 0ms)
+
+  // This is 1.9 ms into the new gap, of which 0.9 ms is rounded off.
+  slower = mixer.play([ridges_of([Step.on(60, 2ms), Step.on(90, 3ms), Step.off(38ms)])], 6ms)
+  expect show(slower.changes).starts_with("6:0 43:60 ")
+
+  schedule = mixer.play([ridges_of([Step.on(60, 3ms), Step.on(90, 2ms), Step.off(38ms)])], 43ms)
+  expect show(schedule.changes).starts_with("43:60 46:90 48:0 ")
+}
+
 test "a gap that has begun is finished before the next pulse, which is whole" {
   var mixer = Mixer.new(crisp)
   _ = mixer.play([ridges_of([Step.on(60, 5ms), Step.off(1ms), Step.off(9ms)])], 0ms)
