@@ -229,6 +229,23 @@ test "each pulse and gap keeps its turn and its length while the steps waver" (s
   for i, gap in felt.gaps { expect -1ms <= gap - gaps[i % count] <= 3ms }
 }
 
+test "no pulse is lost while the lengths of its steps waver" (seed: u64) {
+  var rng = random.new(seed)
+  (motor, pace) = (random_motor(edit rng, :variable), rng.between(1, 8) * 500us)
+  unit = each(1ms, 700us)
+  strengths = List.filled_by(rng.between(2, 4), _ => rng.between(1, 100)) + [0]
+  lengths = strengths.map(_ => rng.between(2, 8))
+  events = List.filled_by(500ms / pace, k => {
+    steps = List.filled_by(strengths.size, i => {
+      Step.on(strengths[i], (lengths[i] + rng.below(3)) * unit)
+    })
+
+    Event.play(Pattern.texture("drag", steps, 100ms), pace * k)
+  })
+
+  expect Mixer.new(motor).preview(events, 0s).pauses.all(pause => pause.from >= 500ms)
+}
+
 test "an on-off motor plays a wavering strength like the strengths that it's between" (seed: u64) {
   var rng = random.new(seed)
   (motor, pace) = (random_motor(edit rng, :on_off), random_pace(edit rng))
