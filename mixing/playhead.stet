@@ -12,8 +12,8 @@ pub type Playhead {
   // Before then, the motor finishes this pulse and is off for any time that's left.
   held: Pulse? = none,
 
-  // What was rounded off the offset to keep to whole milliseconds. It's given back at the next
-  // change that comes on a whole millisecond, so that frequent changes don't slow the texture.
+  // What was rounded off the offset to keep to whole milliseconds. It's given back at later
+  // changes that come on a whole millisecond, so that frequent changes don't slow the texture.
   remainder: Duration = 0s,
 
   // How far the offset is behind the steps' beat, for the sake of whole pulses and gaps. It's made
@@ -86,7 +86,8 @@ pub fn Playhead.carried_over(
 
   // Times that have been whole milliseconds so far have to stay so.
   is_whole = played == played.round_down(1ms)
-  offset = if is_whole { wrap((played + @remainder).micros(), earlier) } else { played }
+  given_back = if is_whole { skippable(earlier, played, most: @remainder) } else { 0s }
+  offset = wrap((played + given_back).micros(), earlier)
 
   // If the steps don't pair up, all of them count as one, and there's no beat to keep.
   are_paired = earlier.step_count() == later.step_count()
@@ -106,7 +107,7 @@ pub fn Playhead.carried_over(
   Playhead {
     since: now,
     offset: wrap(rounded.micros(), later),
-    remainder: if is_whole { exact - rounded } else { @remainder },
+    remainder: @remainder - given_back + (exact - rounded),
     lag: (on_beat - exact).clamp(-most_lag, most_lag),
   }
 }
@@ -217,6 +218,15 @@ fn Place.counterpart(
   if @run == @step and nearest == step and @offset - @step.from >= 1ms { return beat }
 
   (nearest, rescale(@offset, @run, nearest))
+}
+
+// Returns how much of a shape can be skipped from this offset, without getting into a pulse that
+// hasn't begun. What's left of that could be too short to start.
+fn skippable(shape: Shape, offset: Duration, most: Duration) -> Duration {
+  proved require shape.is_complete()
+
+  latest = shape.part_at(wrap(offset.micros() - 1, shape))
+  if latest.strength > 0 { most } else { min(most, latest.until - latest.from - 1us) }
 }
 
 // Returns the offset that a repeating shape has reached after this many microseconds.
