@@ -10,6 +10,21 @@
     at 39%, and for 24% at 40%.
   - For one beat, a renewal changes how many pulses a step has. If 20% of 200 ms becomes 19% in the
     second of its two pulses, the texture carries on in the one longer pulse that 19% has.
+- **Does rule 9 cover a small change that makes a different kind of texture?** Here it doesn't. With the
+  same minimums, and a change back and forth every 16 ms:
+  - On an on-off motor, 40% for 100 ms and then 100% for 200 ms keeps its rhythm, and with 99% it's played
+    at its mean. Each is on for 80% of the time, but in turn they're on for 53%, since the mean has no
+    place in the steps to go back to. The alternative is to stay at the mean until the texture ends.
+  - On a variable motor, a step of 40 ms that wavers between 0% and 1% makes whole pulses and gaps, and
+    the beat is kept by shortening the step of 100% for 30 ms before it. The mean strength falls from 43%
+    to 37%, and much further if the changes are quicker. The alternative is to let the beat slow down.
+- **Is rounding to milliseconds too coarse for a quick on-off motor?** With minimums of 5 ms, one step of
+  55% for 50 ms is on for 48% of the time, which is less than at 50%. With minimums of 1 ms it's 32%. The
+  alternative is longer cycles, which are more exact and feel rougher.
+- **Should a rumble be able to cost a tick?** A tick waits for `min_gap` after a texture's pulse, and for
+  a rest if the texture has used up the running time. So with a `min_gap` of 40 ms, a default detent is
+  dropped over any solid rumble. The alternative is to play it without the gap, and to keep a reserve
+  for ticks too.
 
 ## What must always hold
 1. The motor is never driven harder than it allows, and an on-off motor is only ever on or off.
@@ -36,10 +51,12 @@
   A silence at the start of a tick or an alert counts toward that rest.
 - A tick or an alert doesn't start unless the motor can play all of it, and nothing lower is played
   while it waits.
-- A tick or an alert that needs more running time than the motor has gets rests put into it: in its
-  own gaps if that's enough, and otherwise in the middle of a pulse.
+- A tick or an alert that needs more running time than the motor has gets rests put into it. A gap grows
+  into a rest if the pulse after it wouldn't fit, and a pulse that still doesn't is split by rests. That
+  keeps pulses whole where it can, and isn't always the shortest way to play it.
 - Among ticks and alerts of equal priority, the earlier event goes first. Among textures, the one that
-  began last is felt, and renewing one doesn't count as beginning.
+  began last is felt, and renewing one doesn't count as beginning. Of those that began at the same `now`,
+  it's the one whose name sorts first.
 - A texture's priority only counts against other textures. Ticks and alerts always go ahead of it.
 - A texture keeps its place in time while it's paused, so a pause doesn't make it end later. A renewed
   one lasts for the new request's length from then on, with the new request's steps.
@@ -56,7 +73,8 @@
   up to a step's length.
 - A pulse can be shorter than `min_pulse` only if, while it's playing, there's a cancel, other feedback
   takes over, a renewal ends, or a renewal's new priority hands the motor to another texture.
-- A cancel takes effect at the call's `now`, whatever its event's time is.
+- A cancel takes effect at the call's `now`, whatever its event's time is. It doesn't apply to a request
+  that's given after it, even one whose event is earlier.
 - A mixer's time starts at 0. If every time given is a whole number of milliseconds, so is every time
   in a schedule.
 - A step, a texture, `min_pulse` and `rest` are each from 1 ms to an hour long.

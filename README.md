@@ -130,13 +130,16 @@ then renewed.
 
 ## What's proved
 This holds for any motor, patterns and series of calls to `mix` and `cancel_all`. It assumes enough
-memory, and that nothing runs into the end of a `Duration`'s range, some 36,000 years from the origin.
+memory, and that nothing runs into the end of a `Duration`'s range, some 36,000 years from the origin. A
+`cancel_all` whose time has gone backward counts as made at the latest time that the mixer was given.
 
 **The calls**
 - `mix`, `cancel_all` and `preview` always return, and never panic. They fail only for a wrong time.
 - Each request that's new or unfinished is either in a call's `plays` or in its `omissions`, once.
-- Whatever is played starts no sooner than its event, and no more than its `max_delay` after it.
-- Canceling everything leaves the motor off, with nothing left to play.
+- Whatever is played starts no sooner than its event, and no more than its `max_delay` after it. A
+  texture counts as started even while it's paused.
+- `cancel_all`, or a call whose last event is `Event.cancel_all`, leaves the motor off, with nothing left
+  to play.
 
 **The motor**
 - Every strength is 0 or within the motor's range, and an on-off motor only gets `max_strength`.
@@ -162,7 +165,7 @@ memory, and that nothing runs into the end of a `Duration`'s range, some 36,000 
 
 **Textures**
 - Outside ticks and alerts, none is felt while a higher one lasts. All of a texture's pulses are played,
-  except in its `pauses`.
+  except in its `pauses`. Where its pulses fall, and that it keeps having any, is only tested.
 - A texture is silent while it's in a silent step, apart from up to `min_pulse` in which a renewal
   finishes a pulse. That leaves out one that's too fine for an on-off motor. Which step it's in at a
   given time is only tested.
@@ -182,11 +185,13 @@ That a motor or a pattern makes sense is checked at run time, where it's built.
 
 The rest is only tested, by examples and by random sessions on random motors:
 - How strong a pulse is within the motor's range, including which texture is beneath a tick.
-- That a pattern is stretched or rested no more than it has to be, and starts as soon as it can.
-- That canceling by name ends all of that pattern's requests.
+- That a pattern is left as it is if the motor can play it so, and how it's stretched or rested if not.
+- That a tick or an alert starts as soon as it can.
+- That a cancel ends just the requests that it names and that came before it.
 - Which of two equal textures is felt, when a texture ends, and that its pauses are needed and give the
   right reason.
-- Where a texture carries on with new steps, so that it feels unbroken.
+- Where a texture carries on with new steps, so that it feels unbroken. NOTES.md has two cases in which
+  it doesn't keep its strength.
 - That a texture gets its share of time on an on-off motor, and a throb no more as it's turned down.
 - That an alert that fits in the reserve waits for no rest.
 - That a preview is what the same events give one call at a time. Its `min_pulse`, priorities, merging,
