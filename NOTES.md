@@ -1,30 +1,9 @@
 # Notes
 
 ## Open questions
-- **Is rule 10 meant to outrank the rules that stay as they are?** Here it isn't, so turning down can
-  add time on in these cases, with a `min_pulse` of 20 ms and a `min_gap` of 30 ms:
-  - A step reaches 0%, which changes whether the texture is played at its mean strength. 10% and then
-    1%, for 100 ms each, is on for 6% of the time. 10% and then 0% is on for 10%, in shortest pulses.
-  - The weaker texture's gaps are whole rests, and the stronger one has to pause for the motor. With a
-    `rest` of 100 ms and a `max_run` of 200 ms, 100 ms and a silence of 50 ms is on for 26% of the time
-    at 39%, and for 24% at 40%.
-  - For one beat, a renewal changes how many pulses a step has. If 20% of 200 ms becomes 19% in the
-    second of its two pulses, the texture carries on in the one longer pulse that 19% has.
-- **Does rule 9 cover a small change that makes a different kind of texture?** Here it doesn't. With the
-  same minimums, and a change back and forth every 16 ms:
-  - On an on-off motor, 40% for 100 ms and then 100% for 200 ms keeps its rhythm, and with 99% it's played
-    at its mean. Each is on for 80% of the time, but in turn they're on for 53%, since the mean has no
-    place in the steps to go back to. The alternative is to stay at the mean until the texture ends.
-  - On a variable motor, a step of 40 ms that wavers between 0% and 1% makes whole pulses and gaps, and
-    the beat is kept by shortening the step of 100% for 30 ms before it. The mean strength falls from 43%
-    to 37%, and much further if the changes are quicker. The alternative is to let the beat slow down.
 - **Is rounding to milliseconds too coarse for a quick on-off motor?** With minimums of 5 ms, one step of
   55% for 50 ms is on for 48% of the time, which is less than at 50%. With minimums of 1 ms it's 32%. The
   alternative is longer cycles, which are more exact and feel rougher.
-- **Should a rumble be able to cost a tick?** A tick waits for `min_gap` after a texture's pulse, and for
-  a rest if the texture has used up the running time. So with a `min_gap` of 40 ms, a default detent is
-  dropped over any solid rumble. The alternative is to play it without the gap, and to keep a reserve
-  for ticks too.
 
 ## What must always hold
 1. The motor is never driven harder than it allows, and an on-off motor is only ever on or off.
@@ -38,17 +17,28 @@
 8. Renewing a texture never leaves a pulse too short to feel, unless the new request ends first, or
    its new priority hands the motor to another texture.
 9. A texture that I change a little at a time feels like one unbroken texture, at the strength that I
-   asked for.
+   asked for. That doesn't cover one that keeps going back and forth between its rhythm and its mean,
+   or a step that keeps going back and forth between silent and not.
 10. On an on-off motor, turning down the pulses of a throbbing texture never gives it more time on,
-    apart from rounding each pulse to milliseconds.
+    apart from rounding each pulse to milliseconds. This doesn't outrank the other rules, so it has
+    three exceptions:
+    - A step reaches 0%, which can change whether the texture is played at its mean strength.
+    - The motor's rests, since a weaker texture's gaps may be whole rests where a stronger one pauses.
+    - One beat at a renewal that changes how many pulses a step has.
 11. A texture's silent steps stay silent, unless it's played at its mean strength, and its pulses and
     gaps keep the motor's minimums.
+12. Textures never use up the ticks' reserve. A tick waits for no rest if `tick_reserve` has room for
+    it, and for all the ticks and alerts that play between the motor's last rest and it.
+13. Only alerts use the alerts' reserve.
 
 ## Other rules
 - An omission is final. A request that was dropped behind an alert doesn't come back if that alert is
   canceled, and an alert that was interrupted isn't played again.
 - An alert whose `max_delay` is shorter than the motor's `rest` can be dropped while the motor rests.
   A silence at the start of a tick or an alert counts toward that rest.
+- A texture pauses for a rest once the running time reaches `max_run` less both reserves. A tick that's
+  played in that rest has the texture beneath it as usual, and the rest then has to begin again.
+- A motor whose two reserves leave less than `min_pulse` of `max_run` is refused.
 - A tick or an alert doesn't start unless the motor can play all of it, and nothing lower is played
   while it waits.
 - A tick or an alert that needs more running time than the motor has gets rests put into it. A gap grows
