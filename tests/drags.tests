@@ -72,6 +72,13 @@ test "a strength that wavers is felt as one steady texture" {
   expect are_within(felt.pulses, 20ms) and are_within(felt.gaps, 30ms, 60ms)
 }
 
+test "it keeps its strength on a quick motor too" {
+  motor = Motor { ..buzzer, min_pulse: 5ms, min_gap: 5ms, max_run: 60s }
+  felt = drag(motor, 300, k => [Step.on(53 + k % 5, 50ms)])
+  expect 51.0 <= felt.percent_on <= 58.0
+  expect are_within(felt.pulses, 5ms) and are_within(felt.gaps, 5ms)
+}
+
 test "the share of time on follows a rising strength" {
   felt = drag(buzzer, 50, k => [Step.on(10 + k, 50ms)])
   expect 28.0 <= felt.percent_on <= 42.0
