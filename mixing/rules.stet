@@ -270,6 +270,40 @@ pub spec fn may_be_too_fine(steps: [Step], motor: Motor) -> Bool {
       ))
 }
 
+// Whether a step's whole milliseconds have room for a pulse and a gap at its strength. A silent
+// step only needs the gap, and a solid one the pulse.
+pub spec fn has_room(step: Step, motor: Motor) -> Bool {
+  if step.strength == 0 { return step.length >= motor.min_gap }
+  if step.strength == 100 { return step.length >= motor.min_pulse }
+  micros = step.length.ms() * 1000
+  micros * step.strength >= motor.min_pulse.micros() * 100
+    and micros * (100 - step.strength) >= motor.min_gap.micros() * 100
+}
+
+pub spec fn is_played_at_mean(steps: [Step], motor: Motor) -> Bool {
+  may_be_too_fine(steps, motor) and any step in steps { not has_room(step, motor) }
+}
+
+// Whether this many microseconds are a strength's share of a length, or under a millisecond less.
+pub spec fn is_share(time_on: Int, strength: Int, length: Duration) -> Bool {
+  time_on * 100 <= length.micros() * strength < (time_on + 1000) * 100
+}
+
+// Whether the motor is on for a step's share of the time, in a shape's step at this index.
+pub spec fn gets_share(shape: Shape, index: Int, step: Step) -> Bool {
+  start = shape.step_starts.get(index) else return false
+  end = shape.end_of_step(index)
+  time_on = time_on_before(shape.pulses, end) - time_on_before(shape.pulses, start)
+  shape.length == end_of_time
+    or (end == start + step.length and is_share(time_on, step.strength, step.length))
+}
+
+// Whether an on-off motor that plays this shape gives a texture the strength that was asked for.
+pub spec fn keeps_strength(shape: Shape, steps: [Step], motor: Motor) -> Bool {
+  is_played_at_mean(steps, motor)
+    or every index, step in steps { not has_room(step, motor) or gets_share(shape, index, step) }
+}
+
 // Whether a shape has each of a pattern's steps, in order.
 pub spec fn keeps_design(shape: Shape, pattern: Pattern, motor: Motor) -> Bool {
   is_texture = pattern.kind is :texture(_)

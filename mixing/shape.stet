@@ -204,6 +204,7 @@ pub fn adapt(pattern: Pattern, motor: Motor) -> Shape {
 // A texture's rests depend on what else has been played, so they're left until it's played.
 pub fn adapt_texture(steps: [Step], motor: Motor) -> Shape {
   proved require steps.size > 0
+  claim motor.drive is :variable or rules.keeps_strength(result, steps, motor)
 
   if motor.drive is :on_off { pulsed(steps, motor) } else { looped(steps, motor) }
 }

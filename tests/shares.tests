@@ -1,5 +1,6 @@
 // The share of the time for which an on-off motor plays a texture's strength.
 import haptics { Change, Event, Mixer, Motor, Pattern, Step }
+import random { Rng }
 import ./harness { strength_at }
 
 fn on_off(min_pulse: Duration, min_gap: Duration) -> Motor {
@@ -49,5 +50,65 @@ test "turning a step up on a quick motor gives it more time on" {
   changes = play(on_off(least, least), [Step.on(strength, 50ms)], 500ms)
   for round in 0..10 {
     expect felt_in(changes, 50ms * round, 50ms).time_on() == strength / 2 * 1ms
+  }
+}
+
+// The rest draw quick motors at random. Half of them don't count in whole milliseconds.
+
+fn random_length(edit rng: Rng, most: Duration, unit: Duration) -> Duration {
+  rng.between(0, most / unit) * unit
+}
+
+fn random_motor(edit rng: Rng, unit: Duration) -> Motor {
+  most = [2ms, 6ms, 30ms][rng.below(3)]
+  min_pulse = 1ms + random_length(edit rng, most, unit)
+  on_off(min_pulse, min_gap: rng.below(2) * random_length(edit rng, most, unit))
+}
+
+// Returns the fewest whole milliseconds that have room for a pulse and a gap at this strength.
+fn least_room(strength: Int, motor: Motor) -> Duration {
+  var room = 1ms
+  while room * strength < motor.min_pulse * 100 or room * (100 - strength) < motor.min_gap * 100 {
+    room += 1ms
+  }
+
+  room
+}
+
+fn are_even(lengths: [Duration], least: Duration) -> Bool {
+  shortest = lengths.min() else return false
+  shortest >= least and lengths.all(length => length <= shortest + 1ms)
+}
+
+fn is_whole(time: Duration) -> Bool { time == time.round_down(1ms) }
+
+test "each step that has room gets its share, in even pulses and gaps" (seed: u64) {
+  var rng = random.new(seed)
+  unit = each(1ms, 1us)
+  motor = random_motor(edit rng, unit)
+  steps = List.filled_by(rng.between(1, 3), _ => {
+    strength = rng.between(1, 99)
+    extra = random_length(edit rng, [3ms, 60ms, 600ms][rng.below(3)], unit)
+    Step.on(strength, least_room(strength, motor) + extra)
+  })
+
+  changes = play(motor, steps, steps.sum(step => step.length.micros()) * 2us)
+  expect unit == 1us or changes.all(change => is_whole(change.at))
+
+  var start = 0s
+  for step in steps + steps {
+    felt = felt_in(changes, start, step.length)
+    share = step.length * step.strength / 100
+    expect share.round_down(1ms) <= felt.time_on() <= share
+    expect is_whole(felt.time_on()) or felt.pulses.all(pulse => pulse == motor.min_pulse)
+
+    expect strength_at(changes, start) > 0 and felt.gaps.size == felt.pulses.size
+    expect are_even(felt.pulses, motor.min_pulse) and are_even(felt.gaps, motor.min_gap)
+
+    // With no min_gap, there may not be a millisecond of silence for each cycle that fits.
+    cycles = step.length / least_room(step.strength, motor)
+    gaps = if motor.min_gap > 0s { cycles } else { max((step.length - felt.time_on()) / 1ms, 1) }
+    expect felt.pulses.size == min(cycles, gaps)
+    start += step.length
   }
 }

@@ -135,8 +135,8 @@ test "turning down a throb's pulses never gives it more time on" (seed: u64) {
     total = time_on(by_step.flat_map(pulses => pulses))
     expect total <= least
 
-    // Where a step has several pulses, the time from one to the next is rounded too.
-    rounding = by_step.sum(pulses => if pulses.size > 1 { pulses.size * 2 } else { pulses.size })
+    // A step of several pulses is rounded down, unless that would make them shorter than min_pulse.
+    rounding = if unit == 1ms { 0 } else { by_step.count(pulses => not pulses.is_empty()) }
     least = min(least, total + rounding * 1ms)
 
     if steps.all(step => step.strength <= 1) { break }
@@ -169,8 +169,7 @@ test "each step of a throb is on for its share of the time, from its start" (see
     } else if share < motor.min_pulse or step.length - share < motor.min_gap {
       expect pulses.size == 1 and time_on(pulses) == wanted
     } else {
-      // Each pulse is rounded, and so is the time from one to the next.
-      expect share - pulses.size * 2ms <= time_on(pulses) <= share
+      expect share.round_down(1ms) <= time_on(pulses) <= share
     }
   }
 }
