@@ -1,9 +1,10 @@
 # Notes
 
 ## Open questions
-- **Is rounding to milliseconds too coarse for a quick on-off motor?** With minimums of 5 ms, one step of
-  55% for 50 ms is on for 48% of the time, which is less than at 50%. With minimums of 1 ms it's 32%. The
-  alternative is longer cycles, which are more exact and feel rougher.
+- **May a step have fewer pulses on a motor whose `min_gap` is 0?** Here it does, if its share leaves
+  less than a millisecond for each gap. With a `min_pulse` of 1 ms, 90% for 100 ms has room for 50 cycles,
+  but only 10 ms of silence, so it's 10 pulses of 9 ms. Keeping all 50 would take either gaps of 0.2 ms,
+  or a share of 50%.
 
 ## What must always hold
 1. The motor is never driven harder than it allows, and an on-off motor is only ever on or off.
@@ -20,7 +21,7 @@
    asked for. That doesn't cover one that keeps going back and forth between its rhythm and its mean,
    or a step that keeps going back and forth between silent and not.
 10. On an on-off motor, turning down the pulses of a throbbing texture never gives it more time on,
-    apart from rounding each pulse to milliseconds. This doesn't outrank the other rules, so it has
+    apart from rounding each step to milliseconds. This doesn't outrank the other rules, so it has
     three exceptions:
     - A step reaches 0%, which can change whether the texture is played at its mean strength.
     - The motor's rests, since a weaker texture's gaps may be whole rests where a stronger one pauses.
@@ -30,6 +31,9 @@
 12. Textures never use up the ticks' reserve. A tick waits for no rest if `tick_reserve` has room for
     it, and for all the ticks and alerts that play between the motor's last rest and it.
 13. Only alerts use the alerts' reserve.
+14. On an on-off motor, a step that has room for a pulse and a gap at its strength gets its share of
+    time, to within a millisecond, apart from what's lost to pauses. That's unless another step is so
+    fine that the texture is played at its mean.
 
 ## Other rules
 - An omission is final. A request that was dropped behind an alert doesn't come back if that alert is
@@ -53,7 +57,8 @@
 - On a variable motor, a pulse or a gap that runs from a texture's last step into its first counts as
   one. But an opening pulse stands alone in the first round, so it's stretched to `min_pulse` in all.
 - A texture that's too fine for an on-off motor becomes a steady pulse at its mean strength.
-- A step of several pulses rounds down both their length and their period, so each can lose up to 2 ms.
+- A step's time on isn't rounded down so far that its pulses would be under `min_pulse`. Its pulses and
+  gaps are only fractions of a millisecond if its length or the motor's minimums call for that.
 - If a renewed step has no pulse or no gap to carry on in, because it has turned silent or solid, the
   texture goes on from the same share of the way through that step. But if it was in a gap of under
   `min_gap` after that step's pulse, it goes on from the end of the step.

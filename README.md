@@ -94,10 +94,20 @@ A pattern has a name, a kind, a priority, a `max_delay` and steps. To change a d
 - **On an on-off motor,** ticks and alerts keep their rhythm, and a texture's strength becomes the
   share of the time that the motor is on, as below.
 
+## Strength on an on-off motor
+A texture's step has as many pulses as fit, each with its gap, at the step's strength and the motor's
+minimums. It starts with a pulse and ends with a gap, and it's on for its strength's share of its length,
+rounded down to whole milliseconds once for the whole step.
+
+Its pulses may differ by 1 ms, and so may its gaps. The longer pulses are spread evenly from the first
+one on, and the longer gaps from the last one back. With minimums of 5 ms, 54% for 142 ms is on for
+76 ms, in pulses of 7, 6, 6, 7, 6, 6… ms and gaps of 5, 6, 5, 6… ms. With a `min_gap` of 0, a step has
+no more pulses than it has milliseconds of silence to part them.
+
 ## Throbs on an on-off motor
 A texture with a silent step, such as a heartbeat, keeps its rhythm if each step lasts for `min_pulse`,
-or for `min_gap` if it's silent. Otherwise it's played at its mean strength. A step has as many pulses
-and gaps as fit at its strength. If there's no room for even one of each:
+or for `min_gap` if it's silent. Otherwise it's played at its mean strength. If a step has no room for
+even one pulse and one gap at its strength:
 - It's one pulse from the start of the step, for the strength's share of the step, rounded down to
   whole milliseconds. The rest of the step is silent.
 - That pulse lasts for at least `min_pulse`, so that a faint beat is still felt.
@@ -169,6 +179,9 @@ memory, and that nothing runs into the end of a `Duration`'s range, some 36,000 
 - A texture is silent while it's in a silent step, apart from up to `min_pulse` in which a renewal
   finishes a pulse. That leaves out one that's too fine for an on-off motor. Which step it's in at a
   given time is only tested.
+- Adapting a texture to an on-off motor gives each step that has room for a pulse and a gap its own
+  length, and its share of that as time on, or under 1 ms less. Room counts in whole milliseconds, and
+  this leaves out a texture that's played at its mean.
 - If the last schedule had a texture play a pulse for `min_pulse`, it still lasts that long after any
   renewals. That's unless the texture is canceled, ends sooner or is no longer the first in line, or a
   tick or an alert is planned.
@@ -192,7 +205,8 @@ The rest is only tested, by examples and by random sessions on random motors:
   right reason.
 - Where a texture carries on with new steps, so that it feels unbroken. NOTES.md has two cases in which
   it doesn't keep its strength.
-- That a texture gets its share of time on an on-off motor, and a throb no more as it's turned down.
+- How a step's time on is spread over its pulses on an on-off motor, the share of a step that has no
+  room or a texture at its mean, and that a throb gets no more as it's turned down.
 - That an alert that fits in the reserve waits for no rest.
 - That a preview is what the same events give one call at a time. Its `min_pulse`, priorities, merging,
   textures and pauses rest on that.

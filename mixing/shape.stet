@@ -394,6 +394,7 @@ fn pulsed(steps: [Step], motor: Motor) -> Shape {
   claim rules.may_be_too_fine(steps, motor)
     or (result.step_starts.size == steps.size
       and every index, step in steps { rules.keeps_step(result, index, step) })
+  claim rules.keeps_strength(result, steps, motor)
 
   var shape = Shape {}
   if can_keep_rhythm(steps, motor) {
@@ -401,24 +402,36 @@ fn pulsed(steps: [Step], motor: Motor) -> Shape {
       invariant shape.step_starts.size == index
         and if index == 0 { shape.length == 0s } else { shape.is_complete() }
       invariant every i in 0..index { rules.keeps_step(shape, i, steps[i]) }
+      invariant every i in 0..index {
+        not rules.has_room(steps[i], motor) or rules.gets_share(shape, i, steps[i])
+      }
 
       shape.start_step()
+      proof room_is_a_cycle(step, motor)
       if step.length >= shortest_cycle(step.strength, motor) {
-        shape.add_cycles(step.strength, step.length, motor)
+        shape.add_cycles(step, motor)
       } else {
         shape.add_one_pulse(step, next: steps[(index + 1) % steps.size], motor)
       }
     }
   } else {
-    strength = mean_strength(steps)
     shape.start_step()
-    shape.add_cycles(strength, shortest_cycle(strength, motor), motor)
+    shape.add_mean_cycle(mean_strength(steps), motor)
   }
 
   shape
 }
 
 fn can_keep_rhythm(steps: [Step], motor: Motor) -> Bool {
+  proved require motor.drive is :on_off
+  claim result == not rules.is_played_at_mean(steps, motor)
+
+  prove every step in steps {
+    (step.length >= shortest_cycle(step.strength, motor)) == rules.has_room(step, motor)
+  } by {
+    room_is_a_cycle(step, motor)
+  }
+
   // Without a silence, steps that are too short to pulse would add up to a motor that's always on.
   has_silence = steps.any(step => step.strength == 0)
   steps.all(step => {
@@ -436,29 +449,78 @@ fn shortest_cycle(strength: Percent, motor: Motor) -> Duration {
   (max(for_pulse, for_gap) * 1us).round_up(1ms)
 }
 
-// Fills a length with as many cycles as fit, which has to be at least one.
-fn Shape.add_cycles(edit self, strength: Percent, length: Duration, motor: Motor) {
-  proved require length >= shortest_cycle(strength, motor)
-  claim @extends(old self) and @length == old @length + length and @step_starts == old @step_starts
-  claim strength > 0 or every time: Duration { time < old @length or @strength_at(time) == 0 }
+// Fills a step with as many cycles as fit, which has to be at least one.
+fn Shape.add_cycles(edit self, step: Step, motor: Motor) {
+  proved require step.length >= shortest_cycle(step.strength, motor)
+  claim @extends(old self)
+    and @length == old @length + step.length
+    and @step_starts == old @step_starts
+  claim step.strength > 0 or every time: Duration { time < old @length or @strength_at(time) == 0 }
+  claim @length == forever or rules.is_share(@time_on_since(old self), step.strength, step.length)
 
-  if strength is 0 | 100 { return @add(strength, length) }
+  if step.strength is 0 | 100 { return @add(step.strength, step.length) }
 
-  count = length / shortest_cycle(strength, motor)
+  var count = step.length / shortest_cycle(step.strength, motor)
+  time_on = share_of(step.length, step.strength, least: motor.min_pulse * count)
+  time_off = step.length - time_on
+  proof cycles_fit(step, motor, count)
 
-  // Many drivers count in milliseconds, and would round finer times up or down as they liked.
-  period = (length / count).round_down(1ms)
-  pulse = pulse_length(strength, period, motor)
+  // Gaps that came to nothing would join some of the pulses, and leave them uneven.
+  if motor.min_gap == 0s { count = min(count, max(time_off / 1ms, 1)) }
+
+  // The gaps go in reverse, so that their rounding doesn't add to the pulses'.
+  pulses = spread(time_on, count, least: motor.min_pulse)
+  gaps = spread(time_off, count, least: motor.min_gap)
   for done in 0..count {
-    invariant @extends(old self)
-      and @length == old @length + period * done
-      and @step_starts == old @step_starts
+    spec so_far = micros_in(pulses[..done]) + micros_in(gaps[count - done..])
 
-    @add(strength, pulse)
-    @add(0, period - pulse)
+    invariant @extends(old self) and @step_starts == old @step_starts
+    invariant @length.micros() == min((old @length).micros() + so_far, forever.micros())
+    invariant @length == forever or @time_on_since(old self) == micros_in(pulses[..done])
+
+    @add(step.strength, pulses[done])
+    @add(0, gaps[count - 1 - done])
+  }
+}
+
+// Cuts a total into parts that differ by a millisecond at most, with the longer ones spread evenly
+// from the first on. They're whole milliseconds if the total and least are.
+fn spread(total: Duration, count: Int, least: Duration) -> List<Duration> {
+  proved require 1 <= count <= 1h / 1ms and least >= 0s and least * count <= total <= 1h
+  claim result.size == count and micros_in(result) == total.micros()
+  claim every part in result { part >= least }
+
+  shortest = max((total / count).round_down(1ms), least)
+  spare = total - shortest * count
+  prove (total / count).micros() * count <= total.micros()
+  prove shortest.micros() * count <= total.micros()
+  prove 0s <= spare <= 1h
+  prove (spare * count).micros() == spare.micros() * count
+  prove spare * count / count == spare
+  var parts = List<Duration>(), given = 0s
+  for done in 0..count {
+    invariant 0s <= given <= spare and (done < count or given == spare)
+    invariant given.micros() <= (spare.micros() * done / count).round_up(1000)
+    invariant micros_in(parts) == shortest.micros() * done + given.micros()
+
+    prove (spare * (done + 1)).micros() == spare.micros() * (done + 1)
+    prove spare.micros() * done / count <= spare.micros() * (done + 1) / count
+    due = min((spare * (done + 1) / count).round_up(1ms), spare)
+    parts.push(shortest + (due - given))
+    given = due
   }
 
-  @add(0, length - period * count)
+  parts
+}
+
+// Adds the one cycle that repeats for a texture that's played at its mean strength.
+fn Shape.add_mean_cycle(edit self, strength: Percent, motor: Motor) {
+  cycle = shortest_cycle(strength, motor)
+  if strength is 0 | 100 { return @add(strength, cycle) }
+
+  pulse = share_of(cycle, strength, least: motor.min_pulse)
+  @add(strength, pulse)
+  @add(0, cycle - pulse)
 }
 
 // Adds a step that no cycle fits in. A silent step after it is always long enough to be its gap.
@@ -468,7 +530,7 @@ fn Shape.add_one_pulse(edit self, step: Step, next: Step, motor: Motor) {
     and @length == old @length + step.length
     and @step_starts == old @step_starts
 
-  pulse = pulse_length(step.strength, step.length, motor)
+  pulse = share_of(step.length, step.strength, least: motor.min_pulse)
   gap = step.length - pulse
 
   // Cutting the pulse to make room isn't always possible, and moving the next would break the beat.
@@ -478,9 +540,10 @@ fn Shape.add_one_pulse(edit self, step: Step, next: Step, motor: Motor) {
   @add(0, gap)
 }
 
-// Returns a strength's share of a period, or the shortest pulse if that's longer.
-fn pulse_length(strength: Percent, period: Duration, motor: Motor) -> Duration {
-  max((period * strength / 100).round_down(1ms), motor.min_pulse)
+// Returns a strength's share of a length, or least if that's longer. Many drivers count in
+// milliseconds, and would round finer times up or down as they liked.
+fn share_of(length: Duration, strength: Percent, least: Duration) -> Duration {
+  max((length * strength / 100).round_down(1ms), least)
 }
 
 // This rounds up, so that a faint texture doesn't become silence.

@@ -87,7 +87,7 @@ test "pulsing a texture keeps to whole milliseconds" {
   expect on_buzzer([Step.on(30, 10ms)]) == "0:100 20:0 in 67ms"
   shape = adapt(Pattern.texture("texture", [Step.on(33, 200ms)], 1s), buzzer)
   expect shape.pulses.map(pulse => (pulse.from, pulse.until))
-    == [(0ms, 21ms), (66ms, 87ms), (132ms, 153ms)]
+    == [(0ms, 22ms), (66ms, 88ms), (133ms, 155ms)]
 }
 
 test "the mean strength of thousands of years of steps doesn't overflow" {

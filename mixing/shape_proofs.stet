@@ -13,6 +13,10 @@ spec fn Shape.extends(self, earlier: Shape) -> Bool {
 
 spec fn Shape.time_on_before(self, time: Duration) -> Int { rules.time_on_before(@pulses, time) }
 
+spec fn Shape.time_on_since(self, earlier: Shape) -> Int {
+  @time_on_before(@length) - @time_on_before(earlier.length)
+}
+
 // Whether this is the earlier shape, followed by these steps in full.
 spec fn Shape.has_added(self, earlier: Shape, steps: [Step]) -> Bool {
   first = earlier.step_starts.size
@@ -87,4 +91,39 @@ proof fn run_ahead_fits(motor: Motor, pulses: [Pulse], limit: Duration, index: I
 proof fn run_time_is_not_negative(motor: Motor, pulses: [Pulse]) {
   require every pulse in pulses { pulse.from < pulse.until }
   claim rules.run_time(motor, pulses) >= 0
+}
+
+spec fn micros_in(lengths: [Duration]) -> Int { lengths.sum(length => length.micros()) }
+
+// If a step has room for so many cycles, its share has room for their pulses, and the rest for
+// their gaps.
+proof fn cycles_fit(step: Step, motor: Motor, count: Int) {
+  spec cycle = shortest_cycle(step.strength, motor).micros()
+  spec length = step.length.micros()
+
+  require 0 < step.strength < 100, count == length / cycle
+
+  claim 0 <= count <= 1h / 1ms
+  claim motor.min_pulse.micros() * count * 100 <= length * step.strength
+  claim motor.min_gap.micros() * count * 100 <= length * (100 - step.strength)
+
+  prove motor.min_pulse.micros() * 100 <= cycle * step.strength
+  prove motor.min_gap.micros() * 100 <= cycle * (100 - step.strength)
+  prove cycle * count <= length
+}
+
+proof fn room_is_a_cycle(step: Step, motor: Motor) {
+  spec micros = step.length.ms() * 1000
+
+  claim (step.length >= shortest_cycle(step.strength, motor)) == rules.has_room(step, motor)
+
+  if 0 < step.strength < 100 {
+    is_at_least_quotient(micros, motor.min_pulse.micros() * 100, step.strength)
+    is_at_least_quotient(micros, motor.min_gap.micros() * 100, 100 - step.strength)
+  }
+}
+
+proof fn is_at_least_quotient(number: Int, dividend: Int, divisor: Int) {
+  require divisor > 0
+  claim (number >= dividend.ceil_div(divisor)) == (number * divisor >= dividend)
 }

@@ -55,8 +55,9 @@ test "the next pulse may be the first of the next round" {
   expect on_buzzer([Step.on(10, 100ms), Step.off(100ms), Step.on(strength, 100ms)], 400ms) == beats
 }
 
-test "a step of many pulses rounds each of them, and the time from one to the next" {
-  (strength, count, beats) = each((91, 11, "0-10 12-22 "), (90, 14, "0-9 10-19 "))
+test "a step of many pulses spreads its odd milliseconds among them and their gaps" {
+  (strength, count, beats) =
+    each((91, 11, "0-12 13-25 26-38 39-50 51-63 "), (90, 14, "0-10 11-20 21-30 "))
   throb = Pattern.texture("throb", [Step.on(strength, 142ms), Step.off(58ms)], 200ms)
   felt = beats_of(throb, Motor { ..buzzer, min_pulse: 9ms, min_gap: 1ms })
   expect felt.size == count and show(felt).starts_with(beats)
