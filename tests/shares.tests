@@ -53,6 +53,19 @@ test "turning a step up on a quick motor gives it more time on" {
   }
 }
 
+test "a texture that's played at its mean is within 2 points of it on a quick motor" {
+  one = play(on_off(2ms, 2ms), [Step.on(59, 3ms)], 10s)
+  expect 5.7s <= felt_in(one, 0s, 10s).time_on() <= 6.1s
+
+  two = play(on_off(5ms, 5ms), [Step.on(100, 4ms), Step.on(10, 4ms)], 10s)
+  expect 5.3s <= felt_in(two, 0s, 10s).time_on() <= 5.7s
+}
+
+test "one whose shortest cycle is near enough keeps that cycle" {
+  felt = felt_in(play(on_off(20ms, 30ms), [Step.on(30, 50ms)], 10s), 0s, 670ms)
+  expect felt.pulses == List.filled(10, 20ms) and felt.gaps == List.filled(10, 47ms)
+}
+
 // The rest draw quick motors at random. Half of them don't count in whole milliseconds.
 
 fn random_length(edit rng: Rng, most: Duration, unit: Duration) -> Duration {
