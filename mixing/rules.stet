@@ -298,10 +298,21 @@ pub spec fn gets_share(shape: Shape, index: Int, step: Step) -> Bool {
     or (end == start + step.length and is_share(time_on, step.strength, step.length))
 }
 
+// The steps' mean strength, rounded up.
+pub spec fn mean_of(steps: [Step]) -> Int {
+  steps.sum(step => step.strength * step.length.micros()).ceil_div(max(micros_of(steps), 1))
+}
+
+// Whether a shape is on for this percentage of its length, or for up to 2 points less.
+pub spec fn is_near(shape: Shape, percent: Int) -> Bool {
+  length = shape.length.micros()
+  length * (percent - 2) <= time_on_before(shape.pulses, shape.length) * 100 <= length * percent
+}
+
 // Whether an on-off motor that plays this shape gives a texture the strength that was asked for.
 pub spec fn keeps_strength(shape: Shape, steps: [Step], motor: Motor) -> Bool {
-  is_played_at_mean(steps, motor)
-    or every index, step in steps { not has_room(step, motor) or gets_share(shape, index, step) }
+  if is_played_at_mean(steps, motor) { return is_near(shape, mean_of(steps)) }
+  every index, step in steps { not has_room(step, motor) or gets_share(shape, index, step) }
 }
 
 // Whether a shape has each of a pattern's steps, in order.

@@ -125,3 +125,34 @@ test "each step that has room gets its share, in even pulses and gaps" (seed: u6
     start += step.length
   }
 }
+
+test "a texture at its mean has the shortest cycle that comes within 2 points" (seed: u64) {
+  var rng = random.new(seed)
+  unit = each(1ms, 1us)
+  motor = random_motor(edit rng, unit)
+
+  // The first step is too fine for any motor, unless a silent step lets it be one shortest pulse.
+  weakest = if motor.min_pulse > 1ms { 0 } else { 1 }
+  steps = [Step.on(rng.between(1, 99), 1ms)] + List.filled_by(rng.below(3), _ => {
+    Step.on(rng.between(weakest, 100), 1ms + random_length(edit rng, 20ms, unit))
+  })
+
+  weighted = steps.sum(step => step.strength * step.length.micros())
+  mean = weighted.ceil_div(steps.sum(step => step.length.micros()))
+  changes = play(motor, steps, 10s)
+  if mean == 100 {
+    expect felt_in(changes, 0s, 10s).pulses == [10s]
+    return
+  }
+
+  (pulse, cycle) = (changes[1].at, changes[2].at)
+  felt = felt_in(changes, 0s, cycle * 3)
+  expect felt.pulses == [pulse, pulse, pulse] and felt.gaps == List.filled(3, cycle - pulse)
+  expect pulse >= motor.min_pulse and cycle - pulse >= motor.min_gap
+  expect is_whole(cycle) and (is_whole(pulse) or pulse == motor.min_pulse)
+  expect cycle * (mean - 2) <= pulse * 100 <= cycle * mean
+
+  for ms in least_room(mean, motor).ms()..cycle.ms() {
+    expect max(ms * mean / 100 * 1ms, motor.min_pulse) * 100 < ms * (mean - 2) * 1ms
+  }
+}
