@@ -56,7 +56,8 @@
   one lasts for the new request's length from then on, with the new request's steps.
 - On a variable motor, a pulse or a gap that runs from a texture's last step into its first counts as
   one. But an opening pulse stands alone in the first round, so it's stretched to `min_pulse` in all.
-- A texture that's too fine for an on-off motor becomes a steady pulse at its mean strength.
+- A texture that's too fine for an on-off motor becomes a steady pulse, within 2 points of its mean
+  strength.
 - A step's time on isn't rounded down so far that its pulses would be under `min_pulse`. Its pulses and
   gaps are only fractions of a millisecond if its length or the motor's minimums call for that.
 - If a renewed step has no pulse or no gap to carry on in, because it has turned silent or solid, the

@@ -104,6 +104,11 @@ one on, and the longer gaps from the last one back. With minimums of 5 ms, 54% f
 76 ms, in pulses of 7, 6, 6, 7, 6, 6… ms and gaps of 5, 6, 5, 6… ms. With a `min_gap` of 0, a step has
 no more pulses than it has milliseconds of silence to part them.
 
+If a step has no room for one pulse and one gap, the whole texture is played at its mean strength, unless
+it's a throb, as below. That's rounded up to a whole percent, and played as one pulse and one gap that
+repeat. The pulse is rounded down to whole milliseconds, in the shortest cycle where that costs no more
+than 2 points. With minimums of 2 ms, 59% is on for 4 ms in every 7.
+
 ## Throbs on an on-off motor
 A texture with a silent step, such as a heartbeat, keeps its rhythm if each step lasts for `min_pulse`,
 or for `min_gap` if it's silent. Otherwise it's played at its mean strength. If a step has no room for
@@ -180,8 +185,8 @@ memory, and that nothing runs into the end of a `Duration`'s range, some 36,000 
   finishes a pulse. That leaves out one that's too fine for an on-off motor. Which step it's in at a
   given time is only tested.
 - Adapting a texture to an on-off motor gives each step that has room for a pulse and a gap its own
-  length, and its share of that as time on, or under 1 ms less. Room counts in whole milliseconds, and
-  this leaves out a texture that's played at its mean.
+  length, and its share of that as time on, or under 1 ms less. Room counts in whole milliseconds. A
+  texture that's played at its mean is instead on for that share of its cycle, or up to 2 points less.
 - If the last schedule had a texture play a pulse for `min_pulse`, it still lasts that long after any
   renewals. That's unless the texture is canceled, ends sooner or is no longer the first in line, or a
   tick or an alert is planned.
@@ -205,8 +210,8 @@ The rest is only tested, by examples and by random sessions on random motors:
   right reason.
 - Where a texture carries on with new steps, so that it feels unbroken. NOTES.md has two cases in which
   it doesn't keep its strength.
-- How a step's time on is spread over its pulses on an on-off motor, the share of a step that has no
-  room or a texture at its mean, and that a throb gets no more as it's turned down.
+- How a step's time on is spread over its pulses on an on-off motor, and how long a mean's cycle is.
+- The share of a throb's step that has no room, and that a throb gets no more as it's turned down.
 - That an alert that fits in the reserve waits for no rest.
 - That a preview is what the same events give one call at a time. Its `min_pulse`, priorities, merging,
   textures and pauses rest on that.

@@ -515,8 +515,21 @@ fn spread(total: Duration, count: Int, least: Duration) -> List<Duration> {
 
 // Adds the one cycle that repeats for a texture that's played at its mean strength.
 fn Shape.add_mean_cycle(edit self, strength: Percent, motor: Motor) {
-  cycle = shortest_cycle(strength, motor)
+  proved require @length == 0s
+  claim rules.is_near(self, strength) and @step_starts == old @step_starts
+  claim @length >= shortest_cycle(strength, motor)
+
+  var cycle = shortest_cycle(strength, motor)
   if strength is 0 | 100 { return @add(strength, cycle) }
+
+  // Rounding costs the pulse under a millisecond, which is under 2 points of a cycle of 50 ms.
+  while share_of(cycle, strength, least: motor.min_pulse) * 100 < cycle * (strength - 2) {
+    decreases 50 - cycle.ms()
+    invariant shortest_cycle(strength, motor) <= cycle <= max(shortest_cycle(strength, motor), 51ms)
+    invariant motor.min_pulse.micros() * 100 <= cycle.micros() * strength
+
+    cycle += 1ms
+  }
 
   pulse = share_of(cycle, strength, least: motor.min_pulse)
   @add(strength, pulse)
@@ -550,11 +563,14 @@ fn share_of(length: Duration, strength: Percent, least: Duration) -> Duration {
 fn mean_strength(steps: [Step]) -> Percent {
   proved require steps.size > 0
   claim (result == 0) == steps.all(step => step.strength == 0)
+  claim result == rules.mean_of(steps)
 
   var weighted: i128 = 0, total: i128 = 0
   for index, step in steps {
     invariant 0 <= weighted <= total * 100 and index <= total <= index * 3_600_000_000
     invariant (weighted == 0) == steps[..index].all(each => each.strength == 0)
+    invariant total == micros_of(steps[..index])
+    invariant weighted == steps[..index].sum(each => each.strength * each.length.micros())
 
     weighted += step.strength * step.length.micros()
     total += step.length.micros()

@@ -133,8 +133,9 @@ test "a texture at its mean has the shortest cycle that comes within 2 points" (
 
   // The first step is too fine for any motor, unless a silent step lets it be one shortest pulse.
   weakest = if motor.min_pulse > 1ms { 0 } else { 1 }
-  steps = [Step.on(rng.between(1, 99), 1ms)] + List.filled_by(rng.below(3), _ => {
-    Step.on(rng.between(weakest, 100), 1ms + random_length(edit rng, 20ms, unit))
+  steps = [Step.on(each(rng.between(1, 98), 99), 1ms)] + List.filled_by(rng.below(3), _ => {
+    strength = if rng.chance(0.3) { 100 } else { rng.between(weakest, 100) }
+    Step.on(strength, 1ms + random_length(edit rng, 20ms, unit))
   })
 
   weighted = steps.sum(step => step.strength * step.length.micros())
