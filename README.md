@@ -70,6 +70,16 @@ and turns the motor off. The limits hold as long as the motor follows the latest
 | `min_pulse`, `min_gap` | Shorter pulses, and shorter silences between two pulses, are stretched to these. Each tick and alert also gets `min_gap` of silence on both sides. |
 | `max_run`, `rest` | The motor may be on for `max_run` in all, and then has to be off for `rest` without a break. Shorter silences don't count as rest. |
 | `alert_reserve` | The part of `max_run` that only alerts may use, 0 by default. An alert that fits in it needn't wait for the motor to rest from ticks and textures. |
+| `tick_reserve` | A further part of `max_run` that textures may not use, 0 by default. A tick waits for no rest if this has room for it, and for all the ticks and alerts that have played since the motor's last rest. |
+
+So between two rests, alerts may take the running time up to `max_run`, and ticks up to `max_run` less
+`alert_reserve`. A texture pauses for a rest once it reaches `max_run` less both reserves, which has to
+leave at least `min_pulse`. A tick that's played in that rest makes the rest begin again, so steady
+typing can keep a rumble paused.
+
+**A tick whose `max_delay` is under `min_gap` can be dropped over a rumble,** whatever the reserve. It
+waits for `min_gap` after a texture's pulse, since that silence is what makes it felt. With a `min_gap`
+of 40 ms, give a detent a `max_delay` of at least 40 ms, in place of its 30 ms.
 
 A motor or a pattern that makes no sense, such as one with no steps, panics where it's built.
 

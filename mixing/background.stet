@@ -26,12 +26,12 @@ pub spec fn Background.is_on_at(self, time: Duration) -> Bool {
   }
 }
 
-// Whether, from the given time on, the motor isn't run into the part of max_run that's for alerts.
+// Whether, from the given time on, the motor isn't run into either of its reserves.
 pub spec fn leaves_reserve(track: Track, from: Duration) -> Bool {
   every time: Duration {
     time < from
       or track.strength_at(time) == 0
-      or track.run_time_at(time) < track.motor.max_run - track.motor.alert_reserve
+      or track.run_time_at(time) < rules.unreserved(track.motor)
   }
 }
 
@@ -39,7 +39,7 @@ pub spec fn leaves_reserve(track: Track, from: Duration) -> Bool {
 pub spec fn can_go_on(track: Track, voice: Voice, from: Duration, until: Duration) -> Bool {
   track.stops_at() == from
     and voice.is_on_between(from, until)
-    and until <= from + track.time_left(from, track.motor.max_run - track.motor.alert_reserve)
+    and until <= from + track.time_left(from, rules.unreserved(track.motor))
 }
 
 // Whether all that's left of each texture's pulses is either played, or in one of its pauses.

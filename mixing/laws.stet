@@ -113,10 +113,13 @@ proof fn warning_is_first(
   prove every voice in after.foreground {
     voice.request == warning or voice.priority() < warning.pattern.priority
   } by {
+    prove not voice.is_texture()
     prove rules.times_played(schedule.plays, voice.request) > 0
     prove rules.times_unfinished(before.held(), voice.request, call.now)
         + rules.times_asked(call.events, voice.request)
       > 0
+
+    wanted_is_lower(before.foreground, before.background.voices, call, warning, voice.request)
   }
 
   prove every omission in schedule.omissions { omission.request != warning } by {
@@ -127,6 +130,32 @@ proof fn warning_is_first(
 
   prove rules.times_played(schedule.plays, warning) == 1
   prove rules.times_held(after.foreground, warning) == 1
+}
+
+// A tick or an alert that's unfinished or asked for is either the warning or below it.
+proof fn wanted_is_lower(
+  foreground: [Voice],
+  textures: [Voice],
+  call: Call,
+  warning: Request,
+  wanted: Request,
+) {
+  require wanted.pattern.kind is not :texture(_), every voice in textures { voice.is_texture() }
+  require every voice in foreground {
+    voice.end() <= call.now
+      or voice.request == warning
+      or voice.priority() < warning.pattern.priority
+  }
+
+  require every event in call.events {
+    is_lower(event, warning) or event == Event.play(warning.pattern, warning.at)
+  }
+
+  require rules.times_unfinished(foreground + textures, wanted, call.now)
+      + rules.times_asked(call.events, wanted)
+    > 0
+
+  claim wanted == warning or wanted.pattern.priority < warning.pattern.priority
 }
 
 proof fn warning_takes_the_lead(

@@ -59,7 +59,7 @@ pub type Mixer {
     voice.is_texture() and voice.suits(@track.motor) and voice.start <= @track.now
   }
   claim rules.has_one_texture_per_name(@background.voices)
-  // After the ticks and alerts, the motor only runs for the felt texture, and not into the reserve.
+  // After the ticks and alerts, the motor only runs for the felt texture, and not into a reserve.
   claim leaves_reserve(@track, @planned.free_at)
   claim every time: Duration {
     time < @planned.free_at or @track.strength_at(time) == 0 or @background.is_on_at(time)

@@ -26,10 +26,14 @@ pub data Motor {
 
   // The part of max_run that only alerts may use, so that they needn't wait for a rest.
   alert_reserve: Delay = 0s,
+
+  // A further part of max_run that textures may not use, so that a rumble doesn't hold up ticks.
+  tick_reserve: Delay = 0s,
 }
   where 1 <= min_strength <= max_strength, "min_strength has to be from 1 to max_strength",
     min_gap <= rest, "rest can't be shorter than min_gap",
-    min_pulse <= max_run - alert_reserve, "max_run has to fit a pulse besides alert_reserve"
+    min_pulse <= max_run - alert_reserve - tick_reserve,
+    "max_run has to fit a pulse besides alert_reserve and tick_reserve"
 
 // Returns the strength at which this motor plays a level of a pattern.
 internal fn Motor.strength_for(self, level: Percent) -> Percent {

@@ -234,8 +234,7 @@ spec fn Mixer.can_finish_pulse(self, queue: Queue) -> Bool {
 
 spec fn has_time_for_pulse(unplanned: Track) -> Bool {
   (now, motor) = (unplanned.now, unplanned.motor)
-  unplanned.starts_at() + motor.min_pulse
-    <= now + unplanned.time_left(now, motor.max_run - motor.alert_reserve)
+  unplanned.starts_at() + motor.min_pulse <= now + unplanned.time_left(now, rules.unreserved(motor))
 }
 
 // Whether the ticks and alerts so far are planned as they should be.

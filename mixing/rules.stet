@@ -86,6 +86,11 @@ pub spec fn keeps_running_limit(motor: Motor, pulses: [Pulse]) -> Bool {
       and keeps_running_limit(motor, pulses[..pulses.size - 1]))
 }
 
+// The running time that's in neither reserve, which is all that a texture may use.
+pub spec fn unreserved(motor: Motor) -> Duration {
+  motor.max_run - motor.alert_reserve - motor.tick_reserve
+}
+
 // The part of these pulses that lies before the given time.
 pub spec fn cut_at(pulses: [Pulse], time: Duration) -> [Pulse] {
   last = pulses.last() else return []

@@ -182,7 +182,11 @@ pub fn Shape.is_steady(self) -> Bool {
 
 // Returns how long this pattern may run the motor between two rests.
 pub fn run_limit(pattern: Pattern, motor: Motor) -> Duration {
-  if pattern.kind is :alert { motor.max_run } else { motor.max_run - motor.alert_reserve }
+  match pattern.kind {
+    :alert => motor.max_run
+    :tick(_) => motor.max_run - motor.alert_reserve
+    :texture(_) => motor.max_run - motor.alert_reserve - motor.tick_reserve
+  }
 }
 
 // Returns a shape that the motor can play in full once it has rested.
