@@ -131,7 +131,8 @@ even one pulse and one gap at its strength:
   So a step that's shorter than `min_pulse` plus `min_gap` only gets weaker if a silent step follows it.
 
 Turning a throb's pulses down, as far as 1%, gives a round of its steps no more time on, apart from
-rounding to milliseconds. That doesn't count what's lost to the motor's rests.
+rounding to milliseconds. That doesn't count what's lost to the motor's rests, or the one beat in which
+a renewal changes how many pulses a step has.
 
 ## Drags and engines
 Asking for a texture again before it ends renews it, without breaking its rhythm. Its steps may change
@@ -153,6 +154,11 @@ then renewed.
   ends sooner or its new priority hands the motor to another texture, which takes over at once. Gaps
   last for `min_gap`.
 
+**Two kinds of change aren't small,** and a texture that keeps making them can lose much of its strength:
+going back and forth between its rhythm and its mean on an on-off motor, and a step going back and forth
+between silent and not. So keep a wavering step at 1% or more, and well to one side of having room for a
+pulse and a gap.
+
 ## What's proved
 This holds for any motor, patterns and series of calls to `mix` and `cancel_all`. It assumes enough
 memory, and that nothing runs into the end of a `Duration`'s range, some 36,000 years from the origin. A
@@ -171,6 +177,7 @@ memory, and that nothing runs into the end of a `Duration`'s range, some 36,000 
 - The motor never runs for more than `max_run` without a whole rest, and no gap is shorter than
   `min_gap`, counting all that earlier schedules had it play. Every schedule ends with it off.
 - Each pulse that a schedule starts is planned to last for `min_pulse`. A later call may cut it short.
+- Outside ticks and alerts, it never runs past `max_run` less both reserves.
 - The motor is only on in a pulse of a tick, an alert or the texture that's felt.
 
 **Ticks and alerts**
@@ -218,10 +225,9 @@ The rest is only tested, by examples and by random sessions on random motors:
 - That a cancel ends just the requests that it names and that came before it.
 - Which of two equal textures is felt, when a texture ends, and that its pauses are needed and give the
   right reason.
-- Where a texture carries on with new steps, so that it feels unbroken. NOTES.md has two cases in which
-  it doesn't keep its strength.
+- Where a texture carries on with new steps, so that it feels unbroken and keeps its strength.
 - How a step's time on is spread over its pulses on an on-off motor, and how long a mean's cycle is.
 - The share of a throb's step that has no room, and that a throb gets no more as it's turned down.
-- That an alert that fits in the reserve waits for no rest.
+- That an alert or a tick that fits in its reserve waits for no rest.
 - That a preview is what the same events give one call at a time. Its `min_pulse`, priorities, merging,
   textures and pauses rest on that.

@@ -76,6 +76,60 @@ test "a tick or an alert only waits for its turn, a gap or a rest that it needs"
   }
 }
 
+fn unreserved(motor: Motor) -> Duration { motor.max_run - motor.alert_reserve - motor.tick_reserve }
+
+// Whether a tick or an alert had the motor in this millisecond.
+fn Session.is_taken(self, ms: Int) -> Bool {
+  @plays.any(play => not is_texture(play) and play.start <= ms * 1ms < play.end)
+}
+
+test "a texture never runs the motor into either reserve" (seed: u64) {
+  session = random_session(seed)
+  for ms, strength in session.strengths {
+    if strength == 0 or session.is_taken(ms) { continue }
+    expect run_time_after(session.strengths[..=ms], session.motor) <= unreserved(session.motor)
+  }
+}
+
+// Returns for how long ticks and alerts had run the motor since its last rest, at the given time.
+fn Session.reserve_used(self, now: Duration) -> Duration {
+  var used = 0s, silence = 0s
+  for ms in reverse 0..now.ms() {
+    silence = if @strengths[ms] == 0 { silence + 1ms } else { 0s }
+    if silence >= @motor.rest { break }
+    if @strengths[ms] > 0 and @is_taken(ms) { used += 1ms }
+  }
+
+  used
+}
+
+test "a tick that fits in what's left of its reserve waits for no rest" (seed: u64) {
+  var rng = random.new(seed)
+  round = random_motor(edit rng)
+  reserve = round.min_pulse + rng.below(60) * 1ms
+  motor = Motor {
+    ..round,
+    max_run: round.max_run - round.tick_reserve + reserve,
+    tick_reserve: reserve,
+  }
+
+  // Beneath it all is a rumble that takes whatever running time it can get.
+  rumble = Pattern.texture("rumble", [Step.on(100, 50ms)], 2s, priority: -1)
+  calls = [Call { events: [Event.play(rumble, 0s)], now: 0s }] + random_calls(edit rng)
+  session = run(motor, calls)
+
+  var mixer = Mixer.new(motor)
+  for call in calls {
+    _ = mixer.mix(call.events, call.now)
+    left = reserve - session.reserve_used(call.now)
+    if left < motor.min_pulse { continue }
+
+    tick = Pattern { ..Pattern.click("tick"), max_delay: motor.min_gap, steps: [Step.on(80, left)] }
+    preview = mixer.preview([Event.play(tick, call.now)], call.now)
+    expect preview.plays.any(play => play.request.pattern == tick)
+  }
+}
+
 fn is_canceled_by(event: Event, pattern: Pattern) -> Bool {
   event.action is :cancel_all or event.action == :cancel(pattern.name)
 }
@@ -192,7 +246,7 @@ test "the leading texture is felt at its strength, unless a pause truly says why
         } else if reasons == [:too_short] {
           expect texture.end - time < motor.min_pulse and (past.last() else 0) == 0
         } else {
-          time_left = motor.max_run - motor.alert_reserve - run_time_after(past, motor)
+          time_left = unreserved(motor) - run_time_after(past, motor)
           is_in_gap = past.last_items(motor.min_gap.ms()).any(strength => strength > 0)
           expect reasons == [:motor_not_ready] and (is_in_gap or time_left < motor.min_pulse)
         }

@@ -7,6 +7,7 @@ pub fn random_motor(edit rng: Rng) -> Motor {
   min_pulse = rng.between(1, 12) * 1ms
   min_gap = rng.between(0, 12) * 1ms
   alert_reserve = rng.below(2) * rng.between(0, 80) * 1ms
+  tick_reserve = rng.below(2) * rng.between(0, 60) * 1ms
   min_strength = rng.between(1, 40)
   Motor {
     drive: if rng.below(2) == 0 { :variable } else { :on_off },
@@ -14,9 +15,10 @@ pub fn random_motor(edit rng: Rng) -> Motor {
     max_strength: rng.between(min_strength, 100),
     min_pulse,
     min_gap,
-    max_run: min_pulse + alert_reserve + rng.between(0, 120) * 1ms,
+    max_run: min_pulse + alert_reserve + tick_reserve + rng.between(0, 120) * 1ms,
     rest: min_gap + rng.between(1, 50) * 1ms,
     alert_reserve,
+    tick_reserve,
   }
 }
 
