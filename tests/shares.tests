@@ -53,6 +53,12 @@ test "turning a step up on a quick motor gives it more time on" {
   }
 }
 
+test "a motor with no min_gap has no more pulses than milliseconds of silence" {
+  (min_pulse, strength, length, count) = each((1ms, 90, 100ms, 10), (1900us, 95, 10ms, 1))
+  felt = felt_in(play(on_off(min_pulse, 0ms), [Step.on(strength, length)], 1s), 0s, length)
+  expect felt.pulses == List.filled(count, 9ms) and felt.gaps == List.filled(count, 1ms)
+}
+
 test "a texture that's played at its mean is within 2 points of it on a quick motor" {
   one = play(on_off(2ms, 2ms), [Step.on(59, 3ms)], 10s)
   expect 5.7s <= felt_in(one, 0s, 10s).time_on() <= 6.1s
