@@ -465,12 +465,16 @@ fn Shape.add_cycles(edit self, step: Step, motor: Motor) {
   if step.strength is 0 | 100 { return @add(step.strength, step.length) }
 
   var count = step.length / shortest_cycle(step.strength, motor)
-  time_on = share_of(step.length, step.strength, least: motor.min_pulse * count)
-  time_off = step.length - time_on
   proof cycles_fit(step, motor, count)
 
   // Gaps that came to nothing would join some of the pulses, and leave them uneven.
-  if motor.min_gap == 0s { count = min(count, max(time_off / 1ms, 1)) }
+  if motor.min_gap == 0s {
+    silence = step.length - share_of(step.length, step.strength, least: 0s)
+    count = min(count, max(silence / 1ms, 1))
+  }
+
+  time_on = share_of(step.length, step.strength, least: motor.min_pulse * count)
+  time_off = step.length - time_on
 
   // The gaps go in reverse, so that their rounding doesn't add to the pulses'.
   pulses = spread(time_on, count, least: motor.min_pulse)

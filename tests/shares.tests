@@ -126,7 +126,8 @@ test "each step that has room gets its share, in even pulses and gaps" (seed: u6
 
     // With no min_gap, there may not be a millisecond of silence for each cycle that fits.
     cycles = step.length / least_room(step.strength, motor)
-    gaps = if motor.min_gap > 0s { cycles } else { max((step.length - felt.time_on()) / 1ms, 1) }
+    silence = step.length - share.round_down(1ms)
+    gaps = if motor.min_gap > 0s { cycles } else { max(silence / 1ms, 1) }
     expect felt.pulses.size == min(cycles, gaps)
     start += step.length
   }
