@@ -113,11 +113,7 @@ proof fn warning_is_first(
   prove every voice in after.foreground {
     voice.request == warning or voice.priority() < warning.pattern.priority
   } by {
-    prove not voice.is_texture()
     prove rules.times_played(schedule.plays, voice.request) > 0
-    prove rules.times_unfinished(before.held(), voice.request, call.now)
-        + rules.times_asked(call.events, voice.request)
-      > 0
 
     wanted_is_lower(before.foreground, before.background.voices, call, warning, voice.request)
   }

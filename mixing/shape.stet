@@ -500,18 +500,14 @@ fn spread(total: Duration, count: Int, least: Duration) -> List<Duration> {
 
   shortest = max((total / count).round_down(1ms), least)
   spare = total - shortest * count
-  prove (total / count).micros() * count <= total.micros()
-  prove shortest.micros() * count <= total.micros()
   prove 0s <= spare <= 1h
   prove (spare * count).micros() == spare.micros() * count
-  prove spare * count / count == spare
   var parts = List<Duration>(), given = 0s
   for done in 0..count {
     invariant 0s <= given <= spare and (done < count or given == spare)
     invariant given.micros() <= (spare.micros() * done / count).round_up(1000)
     invariant micros_in(parts) == shortest.micros() * done + given.micros()
 
-    prove (spare * (done + 1)).micros() == spare.micros() * (done + 1)
     prove spare.micros() * done / count <= spare.micros() * (done + 1) / count
     due = min((spare * (done + 1) / count).round_up(1ms), spare)
     parts.push(shortest + (due - given))

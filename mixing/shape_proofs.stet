@@ -112,14 +112,21 @@ proof fn cycles_fit(step: Step, motor: Motor, count: Int) {
   prove cycle * count <= length
 }
 
+// A step has room for a pulse and a gap just if it's as long as the shortest cycle.
 proof fn room_is_a_cycle(step: Step, motor: Motor) {
   spec micros = step.length.ms() * 1000
+  spec pulse = motor.min_pulse.micros() * 100
+  spec gap = motor.min_gap.micros() * 100
 
   claim (step.length >= shortest_cycle(step.strength, motor)) == rules.has_room(step, motor)
 
   if 0 < step.strength < 100 {
-    is_at_least_quotient(micros, motor.min_pulse.micros() * 100, step.strength)
-    is_at_least_quotient(micros, motor.min_gap.micros() * 100, 100 - step.strength)
+    // The cycle is rounded up to milliseconds, so only the step's whole milliseconds count.
+    prove (step.length >= shortest_cycle(step.strength, motor))
+      == (micros >= max(pulse.ceil_div(step.strength), gap.ceil_div(100 - step.strength)))
+
+    is_at_least_quotient(micros, pulse, step.strength)
+    is_at_least_quotient(micros, gap, 100 - step.strength)
   }
 }
 
