@@ -5,6 +5,14 @@
   less than a millisecond for each gap. With a `min_pulse` of 1 ms, 90% for 100 ms has room for 50 cycles,
   but only 10 ms of silence, so it's 10 pulses of 9 ms. Keeping all 50 would take either gaps of 0.2 ms,
   or a share of 50%.
+- **Is a millisecond too much to lose from a very short step?** Here it's allowed, as rule 14 says. With
+  minimums of 1 ms, one step of 61% for 3 ms is on for 33% of the time, though one of 2 ms is played at
+  its mean, and is on for 60%. The alternative is to play such a step at its mean too.
+- **Does rule 9 cover changes that keep in step with the pulses?** Here the strength can then be off,
+  because the same part of each cycle keeps getting the same strength, and whole milliseconds are kept.
+  With minimums of 4 ms, a step of 49 ms that's 16% and 17% in turn, every 16 ms, is on for 22%. With
+  minimums of 1 ms, a step of 4 ms that climbs from 23% to 27% and starts over, a point every millisecond,
+  is on for 40%. The alternative is to count a texture's time on across renewals, and make up the error.
 
 ## What must always hold
 1. The motor is never driven harder than it allows, and an on-off motor is only ever on or off.
@@ -21,8 +29,7 @@
    asked for. That doesn't cover one that keeps going back and forth between its rhythm and its mean,
    or a step that keeps going back and forth between silent and not.
 10. On an on-off motor, turning down the pulses of a throbbing texture never gives it more time on,
-    apart from rounding each step to milliseconds. This doesn't outrank the other rules, so it has
-    three exceptions:
+    apart from rounding to milliseconds. This doesn't outrank the other rules, so it has three exceptions:
     - A step reaches 0%, which can change whether the texture is played at its mean strength.
     - The motor's rests, since a weaker texture's gaps may be whole rests where a stronger one pauses.
     - One beat at a renewal that changes how many pulses a step has.
@@ -57,7 +64,7 @@
 - On a variable motor, a pulse or a gap that runs from a texture's last step into its first counts as
   one. But an opening pulse stands alone in the first round, so it's stretched to `min_pulse` in all.
 - A texture that's too fine for an on-off motor becomes a steady pulse, within 2 points of its mean
-  strength.
+  strength. Turning that mean up can cost it up to a point of time on.
 - A step's time on isn't rounded down so far that its pulses would be under `min_pulse`. Its pulses and
   gaps are only fractions of a millisecond if its length or the motor's minimums call for that.
 - If a renewed step has no pulse or no gap to carry on in, because it has turned silent or solid, the

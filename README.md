@@ -105,9 +105,10 @@ A pattern has a name, a kind, a priority, a `max_delay` and steps. To change a d
   share of the time that the motor is on, as below.
 
 ## Strength on an on-off motor
-A texture's step has as many pulses as fit, each with its gap, at the step's strength and the motor's
-minimums. It starts with a pulse and ends with a gap, and it's on for its strength's share of its length,
-rounded down to whole milliseconds once for the whole step.
+A texture's step of 1% to 99% has as many pulses as fit, each with its gap, at the step's strength and the
+motor's minimums. It starts with a pulse and ends with a gap, and it's on for its strength's share of its
+length, rounded down to whole milliseconds once for the whole step. A very short step can lose much of its
+share that way, so give a steady strength a long step.
 
 Its pulses may differ by 1 ms, and so may its gaps. The longer pulses are spread evenly from the first
 one on, and the longer gaps from the last one back. With minimums of 5 ms, 54% for 142 ms is on for
@@ -225,7 +226,8 @@ The rest is only tested, by examples and by random sessions on random motors:
 - That a cancel ends just the requests that it names and that came before it.
 - Which of two equal textures is felt, when a texture ends, and that its pauses are needed and give the
   right reason.
-- Where a texture carries on with new steps, so that it feels unbroken and keeps its strength.
+- Where a texture carries on with new steps, so that it feels unbroken and keeps its strength. NOTES.md
+  has cases in which the strength is off.
 - How a step's time on is spread over its pulses on an on-off motor, and how long a mean's cycle is.
 - The share of a throb's step that has no room, and that a throb gets no more as it's turned down.
 - That an alert or a tick that fits in its reserve waits for no rest.

@@ -32,8 +32,8 @@ test "a step's time on is rounded once, and spread over its pulses" {
   for round in 0..10 {
     felt = felt_in(changes, 142ms * round, 142ms)
     expect strength_at(changes, 142ms * round) > 0 and felt.time_on() == 76ms
-    expect felt.pulses.size == 12 and felt.pulses.all(pulse => pulse == 6ms or pulse == 7ms)
-    expect felt.gaps.all(gap => gap == 5ms or gap == 6ms)
+    expect felt.pulses.map(pulse => pulse.ms()) == [7, 6, 6, 7, 6, 6, 7, 6, 6, 7, 6, 6]
+    expect felt.gaps.map(gap => gap.ms()) == [5, 6, 5, 6, 5, 6, 5, 6, 5, 6, 5, 6]
   }
 }
 
