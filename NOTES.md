@@ -1,18 +1,14 @@
 # Notes
 
 ## Open questions
-- **May a step have fewer pulses on a motor whose `min_gap` is 0?** Here it does, if its share leaves
-  less than a millisecond for each gap. With a `min_pulse` of 1 ms, 90% for 100 ms has room for 50 cycles,
-  but only 10 ms of silence, so it's 10 pulses of 9 ms. Keeping all 50 would take either gaps of 0.2 ms,
-  or a share of 50%.
-- **Is a millisecond too much to lose from a very short step?** Here it's allowed, as rule 14 says. With
-  minimums of 1 ms, one step of 61% for 3 ms is on for 33% of the time, though one of 2 ms is played at
-  its mean, and is on for 60%. The alternative is to play such a step at its mean too.
-- **Does rule 9 cover changes that keep in step with the pulses?** Here the strength can then be off,
-  because the same part of each cycle keeps getting the same strength, and whole milliseconds are kept.
-  With minimums of 4 ms, a step of 49 ms that's 16% and 17% in turn, every 16 ms, is on for 22%. With
-  minimums of 1 ms, a step of 4 ms that climbs from 23% to 27% and starts over, a point every millisecond,
-  is on for 40%. The alternative is to count a texture's time on across renewals, and make up the error.
+- **May lower feedback play while an alert waits for a space between rounds?** Here it may not, since
+  nothing lower is played while any alert waits. If an alert of 680 ms waits from 400 until 1,310, a
+  click at 500 is dropped and an engine is paused, though the motor is idle. The alternative is to let
+  them play, but their running time can then cost the alert its space, against rule 7.
+- **When is a lower alert cut, if it's already playing and only a later round is in its way?** That
+  takes a ring whose first round can't be played, such as one that's mixed too late. Here it's
+  interrupted by the call that asks for the ring. The alternative is to let it play until `min_gap`
+  before that round, which may then need a rest.
 
 ## What must always hold
 1. The motor is never driven harder than it allows, and an on-off motor is only ever on or off.
@@ -27,7 +23,8 @@
    its new priority hands the motor to another texture.
 9. A texture that I change a little at a time feels like one unbroken texture, at the strength that I
    asked for. That doesn't cover one that keeps going back and forth between its rhythm and its mean,
-   or a step that keeps going back and forth between silent and not.
+   a step that keeps going back and forth between silent and not, or changes that keep in step with
+   the pulses.
 10. On an on-off motor, turning down the pulses of a throbbing texture never gives it more time on,
     apart from rounding to milliseconds. This doesn't outrank the other rules, so it has three exceptions:
     - A step reaches 0%, which can change whether the texture is played at its mean strength.
@@ -41,6 +38,12 @@
 14. On an on-off motor, a step that has room for a pulse and a gap at its strength gets its share of
     time, to within a millisecond, apart from what's lost to pauses. That's unless another step is so
     fine that the texture is played at its mean.
+15. A ring keeps its beat until it ends or I cancel it. Whatever happens to one round, no other starts
+    before it's due, or over half a `period` after.
+16. Lower feedback never cuts a round short, and only holds it up by `min_gap` at a ring's start, or for
+    one rest that the motor needs.
+
+Rules 1 to 14 hold with rings too, and a round counts as an alert in them.
 
 ## Other rules
 - An omission is final. A request that was dropped behind an alert doesn't come back if that alert is
@@ -67,6 +70,8 @@
   strength. Turning that mean up can cost it up to a point of time on.
 - A step's time on isn't rounded down so far that its pulses would be under `min_pulse`. Its pulses and
   gaps are only fractions of a millisecond if its length or the motor's minimums call for that.
+- A very short step that has room for a pulse and a gap isn't played at its mean, however much of its
+  share the millisecond of rule 14 is. With minimums of 1 ms, 61% for 3 ms is on for 33% of the time.
 - If a renewed step has no pulse or no gap to carry on in, because it has turned silent or solid, the
   texture goes on from the same share of the way through that step. But if it was in a gap of under
   `min_gap` after that step's pulse, it goes on from the end of the step.
@@ -78,6 +83,14 @@
   takes over, a renewal ends, or a renewal's new priority hands the motor to another texture.
 - A cancel takes effect at the call's `now`, whatever its event's time is. It doesn't apply to a request
   that's given after it, even one whose event is earlier.
+- Lower feedback makes way for a round that isn't due yet even if that's left out, since its way may be
+  cleared. A round that's left out takes no time from its due time on.
+- A round that's due exactly at a call's `now` isn't given up by that call, unless it's canceled. The
+  `at` of a round's omission is the `now` of the call that has it.
+- A round goes ahead of a tick, an alert or a round of its priority and its time if its ring was asked
+  for first.
+- A ring is merged if its event's time is before the end of the last ring of its name, however late it's
+  mixed. That ring is forgotten once it has been over for as long as it lasted.
 - A mixer's time starts at 0. If every time given is a whole number of milliseconds, so is every time
   in a schedule.
 - A step, a texture, `min_pulse` and `rest` are each from 1 ms to an hour long.

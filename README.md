@@ -160,6 +160,11 @@ going back and forth between its rhythm and its mean on an on-off motor, and a s
 between silent and not. So keep a wavering step at 1% or more, and well to one side of having room for a
 pulse and a gap.
 
+**Changes that keep in step with the pulses can put the strength off,** because the same part of each
+cycle keeps getting the same strength, and whole milliseconds are kept. With minimums of 4 ms, a step of
+49 ms that's 16% and 17% in turn, every 16 ms, is on for 22%. With minimums of 1 ms, a step of 4 ms that
+climbs from 23% to 27% and starts over, a point every millisecond, is on for 40%.
+
 ## What's proved
 This holds for any motor, patterns and series of calls to `mix` and `cancel_all`. It assumes enough
 memory, and that nothing runs into the end of a `Duration`'s range, some 36,000 years from the origin. A
@@ -226,8 +231,8 @@ The rest is only tested, by examples and by random sessions on random motors:
 - That a cancel ends just the requests that it names and that came before it.
 - Which of two equal textures is felt, when a texture ends, and that its pauses are needed and give the
   right reason.
-- Where a texture carries on with new steps, so that it feels unbroken and keeps its strength. NOTES.md
-  has cases in which the strength is off.
+- Where a texture carries on with new steps, so that it feels unbroken and keeps its strength. "Drags and
+  engines" has cases in which the strength is off.
 - How a step's time on is spread over its pulses on an on-off motor, and how long a mean's cycle is.
 - The share of a throb's step that has no room, and that a throb gets no more as it's turned down.
 - That an alert or a tick that fits in its reserve waits for no rest.
