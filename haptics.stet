@@ -18,6 +18,7 @@ pub type Drive = motor.Drive
 pub type Motor = motor.Motor
 
 pub type Step = pattern.Step
+pub type Rounds = pattern.Rounds
 pub type Kind = pattern.Kind
 pub type Pattern = pattern.Pattern
 

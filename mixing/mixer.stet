@@ -1,5 +1,6 @@
 // Decides what the motor plays. Each call plans afresh from the present: ticks and alerts get the
-// motor one after another, in order of priority, and textures get the time that's left.
+// motor one after another, in order of priority, and textures get the time that's left. A ring's
+// rounds are alerts that join the others as the plan reaches the time when each is due.
 part laws, preview, preview_proofs, promises
 
 import ./background { Background, can_go_on, leaves_reserve }
@@ -9,6 +10,7 @@ import ./queue { Queue, cancels, is_caused_by }
 import ./rules { end_of_time }
 import ./schedule { Event, Omission, Pause, Play, Reason, Request, Schedule }
 import ./shape { run_limit }
+import ./space { round_in_way }
 import ./spacing { Spacing }
 import ./track { Change, Track }
 import ./voice { Voice }
@@ -157,7 +159,13 @@ fn Mixer.plan(edit self, take queue: Queue) -> Schedule {
 
   // The textures have to be known first, since they're blended into the ticks and alerts.
   @background = Background.of(queue.voices.filter(voice => voice.is_texture()))
-  dropped = @place_all(queue.voices.filter(voice => not voice.is_texture()))
+  now = @track.now
+  var waiting = queue.voices.filter(voice => not voice.is_texture() and voice.due() <= now)
+  waiting.reverse()
+  var rounds = queue.voices.filter(voice => voice.due() > now)
+  rounds.sort_by(round => round.due())
+
+  dropped = @place_all(waiting, rounds)
   pauses = @background.play(edit @track, @planned.free_at)
   prove every request: Request {
     rules.times_held(@background.voices, request)
@@ -213,101 +221,66 @@ fn Mixer.advance(edit self, now: Duration) -> List<Voice> {
   unfinished
 }
 
-// Plans ticks and alerts in the order given, and returns those that are left out.
-fn Mixer.place_all(edit self, voices: [Voice]) -> List<Omission> {
-  proved require @foreground.is_empty()
-  proved require every j in 0..voices.size {
-    every i in 0..j { rules.goes_before(voices[i], voices[j], @track.now) }
-  }
-
-  proved require every voice in voices { not voice.is_texture() and @can_place(voice) }
-  proved require @is_foreground_sound()
-  claim @is_foreground_sound()
-  claim @track.extends(old @track, @track.now) and identical(@background, old @background)
-  claim identical(@played, old @played)
-  claim if @foreground.is_empty() { identical(self, old self) }
-  claim @foreground.size <= old @foreground.size + voices.size
-  claim every omission in result { @had_to_omit(omission) }
-  claim every voice in @foreground { not voice.has_started(@track.now) or voices.has(voice) }
-  claim every voice in voices {
-    not voice.has_started(@track.now) or @foreground.has(voice) or rules.is_cut_short(voice, result)
-  }
-
-  claim every request: Request {
-    rules.times_held(@foreground, request) + rules.times_omitted(result, request)
-      == rules.times_held(old @foreground, request) + rules.times_held(voices, request)
-  }
-
-  var omissions = List<Omission>()
-  for index, voice in voices {
-    invariant every omission in omissions { @had_to_omit(omission) }
-    invariant every placed in @foreground {
-      not placed.has_started(@track.now) or voices.has(placed)
+// Plans ticks and alerts, and returns those that are left out. The last of those that are waiting
+// goes first, and the rounds that are still to come are in order of time.
+fn Mixer.place_all(edit self, take waiting: List<Voice>, rounds: [Voice]) -> List<Omission> {
+  now = @track.now
+  var omissions = List<Omission>(), time = @planned.free_at, next = 0
+  loop {
+    if rounds.get(next) is some(round) and round.due() <= time {
+      next += 1
+      if round.can_start_at(time) {
+        waiting.insert(waiting.partition_point(each => each.priority() < round.priority()), round)
+      } else {
+        omissions.push(round.omit(@reason_for_delay(round.request), now))
+      }
+    } else if waiting.pop() is some(voice) {
+      match @turn_of(voice, time, rounds[next..]) {
+        :starts_at(start) => {
+          @append(voice.moved_to(start))
+          time = @planned.free_at
+        }
+        :waits_until(due) => {
+          waiting.push(voice)
+          time = due
+        }
+        :left_out(reason) => omissions.push(voice.omit(reason, now))
+      }
+    } else {
+      time = rounds.get(next)?.due() else return omissions
     }
-
-    invariant every done in voices[..index] {
-      not done.has_started(@track.now)
-        or @foreground.has(done)
-        or rules.is_cut_short(done, omissions)
-    }
-
-    invariant every placed in @foreground {
-      every later in voices[index..] { rules.goes_before(placed, later, @track.now) }
-    }
-
-    invariant every request: Request {
-      rules.times_held(@foreground, request) + rules.times_omitted(omissions, request)
-        == rules.times_held(old @foreground, request) + rules.times_held(voices[..index], request)
-    }
-
-    if @place(voice) is some(omission) { omissions.push(omission) }
   }
-
-  omissions
 }
 
-// Plans a tick or an alert after those that have been planned, or says why it can't be.
-fn Mixer.place(edit self, take voice: Voice) -> Omission? {
-  proved require every other in @foreground { rules.goes_before(other, voice, @track.now) }
-  proved require not voice.is_texture() and @can_place(voice)
-  proved require @is_foreground_sound()
-  claim @is_foreground_sound()
-  claim @track.extends(old @track, @track.now) and identical(@background, old @background)
-  claim if result is some(omission) {
-    omission.request == (old voice).request
-      and identical(self, old self)
-      and @had_to_omit(omission)
-      and (not (old voice).has_started(@track.now)
-        or (omission.start == (old voice).start and omission.reason is :interrupted(_)))
-  } else {
-    @foreground.size == old @foreground.size + 1
-      and @foreground[..@foreground.size - 1] == old @foreground
-      and @foreground[@foreground.size - 1].request == (old voice).request
-      and @foreground[@foreground.size - 1].has_started(@track.now)
-        == (old voice).has_started(@track.now)
-      and identical(@played, old @played)
-      and (not (old voice).has_started(@track.now)
-        or @foreground[@foreground.size - 1] == old voice)
-  }
+type Turn = starts_at(Duration) | waits_until(Duration) | left_out(Reason)
 
+// Decides on the tick or the alert that's first in line, once the plan has reached the given time.
+fn Mixer.turn_of(self, voice: Voice, time: Duration, rounds: [Voice]) -> Turn {
   now = @track.now
   motor = @track.motor
   if voice.has_started(now) {
-    if @foreground.first() is some(other) { return voice.omit(:interrupted(other.name()), now) }
-  } else {
-    if @planned.is_crowded(voice, now) { return voice.omit(:merged, now) }
-
-    limit = run_limit(voice.request.pattern, motor)
-    needed = voice.shape.first_run(motor)
-    start = @track.ready_at(@planned.free_at, needed, limit, voice.shape.lead_in())
-    if not voice.move_to(start) {
-      reason = @reason_for_delay(voice.request)
-      return voice.omit(reason, now)
+    // Rounds may have been planned ahead of the one that it has really given way to.
+    if (@foreground.first_where(each => each.due() <= now) else @foreground.first())
+        is some(other) {
+      return :left_out(:interrupted(other.name()))
     }
+
+    round = round_in_way(voice, voice.start, rounds, motor) else return :starts_at(voice.start)
+    return :left_out(:interrupted(round.name()))
   }
 
-  @append(voice)
-  none
+  if @planned.is_crowded(voice, now) { return :left_out(:merged) }
+
+  limit = run_limit(voice.request.pattern, motor)
+  start = @track.ready_at(time, voice.shape.first_run(motor), limit, voice.shape.lead_in())
+  if not voice.can_start_at(start) { return :left_out(@reason_for_delay(voice.request)) }
+
+  round = round_in_way(voice, start, rounds, motor) else return :starts_at(start)
+  if voice.can_start_at(round.due()) {
+    :waits_until(round.due())
+  } else {
+    :left_out(:busy(round.name()))
+  }
 }
 
 // Adds a tick or an alert whose start is settled.
@@ -327,7 +300,7 @@ fn Mixer.append(edit self, take voice: Voice) {
 }
 
 fn Mixer.reason_for_delay(self, request: Request) -> Reason {
-  deadline = request.at + request.pattern.max_delay
+  deadline = request.at + request.pattern.allowed_delay()
   if @foreground.last() is some(other) and @planned.free_at > deadline {
     return :busy(other.name())
   }

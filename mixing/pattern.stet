@@ -8,12 +8,16 @@ pub fn Step.on(strength: Percent, length: Length) -> Step { Step { strength, len
 
 pub fn Step.off(length: Length) -> Step { Step { strength: 0, length } }
 
+pub type Rounds = Int where 1 <= it <= 1000
+
 pub type Kind =
   // Ticks of the same name start at least this far apart, and those in between are merged.
   | tick(Delay)
   // The steps repeat in the background for this long. Asking again renews them without a break.
   | texture(Length)
   | alert
+  // An alert that's due once in each period, for this many rounds.
+  | ring(Length, Rounds)
 
 pub data Pattern {
   // Patterns with the same name count as the same feedback, even if their steps differ.
@@ -57,4 +61,19 @@ pub fn Pattern.texture(name: Str, steps: [Step], length: Length, priority: Int =
 
 pub fn Pattern.alert(name: Str, steps: [Step], priority: Int = 100) -> Pattern {
   Pattern { name, kind: :alert, priority, max_delay: 2s, steps }
+}
+
+pub fn Pattern.ring(
+  name: Str,
+  steps: [Step],
+  period: Length,
+  rounds: Rounds,
+  priority: Int = 100,
+) -> Pattern {
+  Pattern { ..Pattern.alert(name, steps, priority), kind: :ring(period, rounds) }
+}
+
+// Returns how late a request for this pattern may start.
+internal fn Pattern.allowed_delay(self) -> Duration {
+  if @kind is :ring(period, _) { min(@max_delay, period / 2) } else { @max_delay }
 }

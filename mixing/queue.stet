@@ -105,10 +105,18 @@ pub fn Queue.apply(edit self, events: [Event], track: Track, now: Duration) {
 
   for event in events {
     match event.action {
-      :play(pattern) => @add(Request { pattern, at: event.at }, track, now)
+      :play(pattern) => @ask(Request { pattern, at: event.at }, track, now)
       :cancel(name) => @omit_where(voice => voice.name() == name, :canceled, now)
       :cancel_all => @omit_where(_ => true, :canceled, now)
     }
+  }
+}
+
+// Adds a request, or one for each round if it's a ring.
+fn Queue.ask(edit self, request: Request, track: Track, now: Duration) {
+  :ring(period, rounds) = request.pattern.kind else return @add(request, track, now)
+  for round in 0..rounds {
+    @add(Request { ..request, at: request.at + period * round }, track, now)
   }
 }
 
@@ -130,7 +138,7 @@ fn Queue.add(edit self, request: Request, track: Track, now: Duration) {
 
   claim @comes_from(old @voices, track, now) and @accounts_for(old self, now)
 
-  var voice = Voice.accept(request, track.motor, now) else {
+  var voice = Voice.accept(request, track.motor, max(now, request.at)) else {
     @omissions.push(Omission { request, reason: :too_late, at: now, start: none })
     return
   }

@@ -119,7 +119,9 @@ pub proof fn prefix_keeps_limit(motor: Motor, pulses: [Pulse], size: Int) {
 }
 
 pub spec fn starts_in_time(request: Request, start: Duration) -> Bool {
-  0 <= micros_between(request.at, start) <= request.pattern.max_delay.micros()
+  delay = micros_between(request.at, start)
+  0 <= delay <= request.pattern.max_delay.micros()
+    and (request.pattern.kind is not :ring(period, _) or delay * 2 <= period.micros())
 }
 
 // Whether one tick or alert is to have the motor before another. Among equal priorities, what has

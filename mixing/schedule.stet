@@ -18,7 +18,7 @@ pub fn Event.cancel(name: Str, at: Duration) -> Event { Event { at, action: :can
 
 pub fn Event.cancel_all(at: Duration) -> Event { Event { at, action: :cancel_all } }
 
-// A pattern that was asked for, and when.
+// A pattern that was asked for, and when. Each round of a ring is one, from the time that it's due.
 pub data Request { pattern: Pattern, at: Duration }
 
 pub data Play { request: Request, start: Duration, end: Duration }

@@ -183,7 +183,7 @@ pub fn Shape.is_steady(self) -> Bool {
 // Returns how long this pattern may run the motor between two rests.
 pub fn run_limit(pattern: Pattern, motor: Motor) -> Duration {
   match pattern.kind {
-    :alert => motor.max_run
+    :alert | :ring(_, _) => motor.max_run
     :tick(_) => motor.max_run - motor.alert_reserve
     :texture(_) => motor.max_run - motor.alert_reserve - motor.tick_reserve
   }

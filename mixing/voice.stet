@@ -44,13 +44,12 @@ pub fn Voice.accept(request: Request, motor: Motor, now: Duration) -> Voice? {
   Voice { request, shape, start: now, began: now, playhead: Playhead.new(now) }
 }
 
-// Moves the start, unless the request can't wait that long. Returns whether it did.
-pub fn Voice.move_to(edit self, start: Duration) -> Bool {
-  proved require start >= 0s
+pub fn Voice.can_start_at(self, start: Duration) -> Bool { allows_start(@request, start) }
 
-  if not allows_start(@request, start) { return false }
-  @start = start
-  true
+pub fn Voice.moved_to(take self, start: Duration) -> Voice {
+  proved require start >= 0s and rules.starts_in_time(@request, start)
+
+  Voice { ..self, start }
 }
 
 // Takes up a texture where the request that this one renews has got to. is_felt says whether the
@@ -75,12 +74,14 @@ pub fn Voice.carry_on_from(edit self, earlier: Voice, track: Track, is_felt: Boo
 }
 
 fn allows_start(request: Request, start: Duration) -> Bool {
-  request.at <= start <= request.at + request.pattern.max_delay
+  request.at <= start <= request.at + request.pattern.allowed_delay()
 }
 
 pub fn Voice.name(self) -> Str { @request.pattern.name }
 
 pub fn Voice.priority(self) -> Int { @request.pattern.priority }
+
+pub fn Voice.due(self) -> Duration { @request.at }
 
 pub fn Voice.is_texture(self) -> Bool { @request.pattern.kind is :texture(_) }
 

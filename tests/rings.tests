@@ -1,0 +1,166 @@
+// Rings, by example. Times in the expected answers are in milliseconds.
+import haptics { Event, Mixer, Motor, Pattern, Schedule, Step }
+import sim
+import tasks
+
+const linear = Motor {
+  drive: :variable,
+  min_pulse: 5ms,
+  min_gap: 10ms,
+  max_run: 1s,
+  rest: 100ms,
+  alert_reserve: 300ms,
+}
+
+const call = Pattern.ring(
+  "call",
+  [Step.on(80, 100ms), Step.off(100ms), Step.on(80, 100ms)],
+  period: 1s,
+  rounds: 4,
+)
+
+const on_the_beat = "0-300 1000-1300 2000-2300 3000-3300"
+
+fn alert(name: Str, length: Duration, priority: Int) -> Pattern {
+  Pattern.alert(name, [Step.on(100, length)], priority)
+}
+
+fn ring(
+  name: Str,
+  length: Duration,
+  period: Duration,
+  rounds: Int,
+  priority: Int = 100,
+) -> Pattern {
+  Pattern.ring(name, [Step.on(100, length)], period, rounds, priority)
+}
+
+fn ask(edit mixer: Mixer, pattern: Pattern, now: Duration) -> Schedule {
+  mixer.mix([Event.play(pattern, now)], now)
+}
+
+fn with_call(events: [Event], motor: Motor = linear) -> Schedule {
+  Mixer.new(motor).preview([Event.play(call, 0s)] + events, 0s)
+}
+
+fn plays_of(schedule: Schedule, name: Str) -> Text {
+  plays = schedule.plays.filter(play => play.request.pattern.name == name)
+  plays.map(play => "{play.start.ms()}-{play.end.ms()}").join(" ")
+}
+
+fn omissions_of(schedule: Schedule) -> List<Text> {
+  schedule.omissions.map(
+    each => "{each.request.pattern.name} {each.request.at.ms()}: {each.reason}"
+  )
+}
+
+fn show(schedule: Schedule) -> Text {
+  schedule.changes.map(change => "{change.at.ms()}:{change.strength}").join(" ")
+}
+
+test "one schedule plays every round, each as a request of its own" {
+  var mixer = Mixer.new(linear)
+  schedule = ask(edit mixer, call, 0s)
+  expect plays_of(schedule, "call") == on_the_beat
+  expect schedule.plays.map(play => play.request.at) == [0s, 1s, 2s, 3s]
+  expect schedule.plays.all(play => play.request.pattern == call)
+  expect show(schedule).ends_with(" 2300:0 3000:80 3100:0 3200:80 3300:0")
+  expect with_call([]) == schedule
+}
+
+test "a ring that's mixed late keeps the beat of its event" {
+  (now, first, omissions) = each<(Duration, Text, List<Text>)>(
+    (40ms, "40-340 ", []),
+    (500ms, "500-800 ", []),
+    (501ms, "", ["call 0: arrived too late"]),
+  )
+
+  var mixer = Mixer.new(linear)
+  schedule = mixer.mix([Event.play(call, 0s)], now)
+  expect plays_of(schedule, "call") == "{first}1000-1300 2000-2300 3000-3300"
+  expect omissions_of(schedule) == omissions
+}
+
+test "a ring needs a period from 1 ms to an hour, and from 1 to 1,000 rounds" {
+  expect ring("least", 1ms, 1ms, 1).priority == 100 and ring("most", 1ms, 1h, 1000).max_delay == 2s
+
+  (period, rounds) = each((1s, 0), (1s, 1001), (999us, 4), (1h + 1us, 4))
+  sim.allow_panics(1)
+  expect tasks.isolated(() => ring("call", 100ms, period, rounds)) fails tasks.StopReport { .. }
+}
+
+test "a click plays between rounds if it ends a gap before the next" {
+  clicks = [150ms, 500ms, 975ms, 1976ms].map(at => Event.play(Pattern.click("click"), at))
+  schedule = with_call(clicks)
+  expect plays_of(schedule, "click") == "500-515 975-990"
+  expect omissions_of(schedule)
+    == ["click 150: couldn't wait for call", "click 1976: couldn't wait for call"]
+  expect plays_of(schedule, "call") == on_the_beat
+}
+
+test "a lower alert takes the first space that it fits in" {
+  (length, at, played) = each(
+    (200ms, 700ms, "700-900"),
+    (200ms, 900ms, "1310-1510"),
+    (680ms, 400ms, "1310-1990"),
+    (681ms, 400ms, ""),
+    (681ms, 1400ms, "3310-3991"),
+  )
+
+  schedule = with_call([Event.play(alert("notice", length, priority: 50), at)])
+  expect plays_of(schedule, "notice") == played and plays_of(schedule, "call") == on_the_beat
+  expect omissions_of(schedule).join("")
+    == if played.is_empty() { "notice 400: couldn't wait for call" } else { "" }
+}
+
+test "an alert of equal priority doesn't make way, and delays just one round" {
+  schedule = with_call([Event.play(alert("notice", 200ms, priority: 100), 900ms)])
+  expect plays_of(schedule, "notice") == "900-1100"
+  expect plays_of(schedule, "call") == "0-300 1110-1410 2000-2300 3000-3300"
+}
+
+test "an alarm interrupts a round, which isn't made up for" {
+  schedule = with_call([Event.play(alert("alarm", 200ms, priority: 200), 1050ms)])
+  expect plays_of(schedule, "alarm") == "1060-1260"
+  expect omissions_of(schedule) == ["call 1000: interrupted by alarm"]
+  expect plays_of(schedule, "call") == "0-300 2000-2300 3000-3300"
+}
+
+test "a round waits for half a period or its max_delay, whichever is less" {
+  (max_delay, length, second) =
+    each((2s, 590ms, "1500-1800 "), (2s, 591ms, ""), (50ms, 140ms, "1050-1350 "), (50ms, 141ms, ""))
+  events = [
+    Event.play(Pattern { ..call, max_delay }, 0s),
+    Event.play(alert("alarm", length, priority: 200), 900ms),
+  ]
+
+  schedule = Mixer.new(linear).preview(events, 0s)
+  expect plays_of(schedule, "call") == "0-300 {second}2000-2300 3000-3300"
+}
+
+test "a lower ring's rounds make way for a higher one's" {
+  schedule = with_call([Event.play(ring("timer", 200ms, 1s, 3, priority: 50), 900ms)])
+  expect plays_of(schedule, "timer") == "1310-1510 2310-2510 3310-3510"
+  expect plays_of(schedule, "call") == on_the_beat
+}
+
+test "a ring interrupts a lower alert, even if its first round is too late to play" {
+  (now, first) = each((100ms, "110-410 "), (600ms, ""))
+  var mixer = Mixer.new(linear)
+  _ = ask(edit mixer, alert("notice", 1s, priority: 50), 50ms)
+  schedule = mixer.mix([Event.play(call, 0s)], now)
+  expect omissions_of(schedule).has("notice 50: interrupted by call")
+  expect plays_of(schedule, "call") == "{first}1000-1300 2000-2300 3000-3300"
+}
+
+test "canceling a ring ends it at once, and it can be asked for afresh" {
+  var mixer = Mixer.new(linear)
+  _ = ask(edit mixer, call, 0s)
+  schedule = mixer.mix([each(Event.cancel("call", 1050ms), Event.cancel_all(1050ms))], 1050ms)
+  expect show(schedule) == "1050:0"
+  expect omissions_of(schedule)
+    == ["call 1000: canceled", "call 2000: canceled", "call 3000: canceled"]
+  expect schedule.omissions.map(omission => omission.start) == [some(1s), none, none]
+  expect plays_of(ask(edit mixer, call, 1500ms), "call")
+    == "1500-1800 2500-2800 3500-3800 4500-4800"
+}
