@@ -2,7 +2,7 @@
 import ./motor { Percent }
 import ./rules
 import ./schedule { Pause, PauseReason, Request }
-import ./shape { run_limit }
+import ./shape { Span, run_limit }
 import ./track { Pulse, Track }
 import ./voice { Voice }
 
@@ -95,8 +95,11 @@ pub fn Background.blend(self, pulse: Pulse, share: Percent) -> Pulse {
   }
 }
 
-// Plays the textures from free_at on, and returns the times when one isn't felt in full.
-pub fn Background.play(self, edit track: Track, free_at: Duration) -> List<Pause> {
+// Plays the textures in a space that ticks and alerts leave, and returns the times when one isn't
+// felt in full. Those count from since, which is where the last space ended, or now for the first.
+pub fn Background.play(self, edit track: Track, since: Duration, space: Span) -> List<Pause> {
+  spec free_at = space.from
+
   proved require every voice in @voices { voice.is_texture() }
   claim if leaves_reserve(old track, free_at) { leaves_reserve(track, free_at) }
 
@@ -124,16 +127,29 @@ pub fn Background.play(self, edit track: Track, free_at: Duration) -> List<Pause
     invariant turn >= track.now and every i in 0..index { @voices[i].end() <= turn }
     invariant every i in 0..index { @is_one_felt_or_paused(i, track, pauses) }
 
-    add_pause(edit pauses, voice, track.now, turn, :outranked)
-    add_pause(edit pauses, voice, turn, free_at, :lowered)
-    play_texture(edit track, edit pauses, voice, max(turn, free_at))
+    // Being outranked has nothing to do with the spaces, so it's told once, in one piece.
+    if since == track.now { add_pause(edit pauses, voice, since, turn, :outranked) }
+    add_pause(edit pauses, voice, max(turn, since), space.from, :lowered)
+    play_texture(
+      edit track,
+      edit pauses,
+      voice,
+      max(turn, space.from),
+      min(voice.end(), space.until),
+    )
     turn = max(turn, voice.end())
   }
 
   pauses
 }
 
-fn play_texture(edit track: Track, edit pauses: List<Pause>, voice: Voice, from: Duration) {
+fn play_texture(
+  edit track: Track,
+  edit pauses: List<Pause>,
+  voice: Voice,
+  from: Duration,
+  end: Duration,
+) {
   proved require from >= track.now and voice.is_texture()
   claim every start: Duration {
     if leaves_reserve(old track, start) { leaves_reserve(track, start) }
@@ -165,8 +181,8 @@ fn play_texture(edit track: Track, edit pauses: List<Pause>, voice: Voice, from:
 
   // When the last pulse that this texture started will have lasted for min_pulse.
   spec var owed = from
-  while time < voice.end() {
-    decreases rules.micros_between(time, voice.end())
+  while time < end {
+    decreases rules.micros_between(time, end)
     invariant time >= from and track.extends(old track, from)
     invariant every start: Duration {
       if leaves_reserve(old track, start) { leaves_reserve(track, start) }
@@ -201,15 +217,16 @@ fn play_texture(edit track: Track, edit pauses: List<Pause>, voice: Voice, from:
       }
     }
 
-    part = voice.loop_at(time)
+    var part = voice.loop_at(time)
+    part.until = min(part.until, end)
     can_carry_on = track.stops_at() == time and track.time_left(time, limit) > 0s
     ready = if can_carry_on { time } else { track.ready_at(time, motor.min_pulse, limit) }
     if part.strength == 0 {
       time = part.until
     } else if ready > time {
-      add_pause(edit pauses, voice, time, ready, :motor_not_ready)
+      add_pause(edit pauses, voice, time, min(ready, end), :motor_not_ready)
       time = ready
-    } else if not can_carry_on and not stays_on(voice, time, time + motor.min_pulse) {
+    } else if not can_carry_on and not stays_on(voice, time, time + motor.min_pulse, end) {
       add_pause(edit pauses, voice, time, part.until, :too_short)
       time = part.until
     } else {
@@ -219,10 +236,11 @@ fn play_texture(edit track: Track, edit pauses: List<Pause>, voice: Voice, from:
   }
 }
 
-fn stays_on(voice: Voice, from: Duration, until: Duration) -> Bool {
-  claim result == voice.is_on_between(from, until)
+fn stays_on(voice: Voice, from: Duration, until: Duration, end: Duration) -> Bool {
+  proved require end <= voice.end()
+  claim result == (until <= end and voice.is_on_between(from, until))
 
-  if until > voice.end() { return false }
+  if until > end { return false }
 
   var time = from
   while time < until {

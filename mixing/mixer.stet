@@ -9,7 +9,7 @@ import ./motor { Motor, Percent }
 import ./queue { Queue, cancels, is_caused_by }
 import ./rules { end_of_time }
 import ./schedule { Event, Omission, Pause, Play, Reason, Request, Schedule }
-import ./shape { run_limit }
+import ./shape { Span, run_limit }
 import ./space { round_in_way }
 import ./spacing { Spacing }
 import ./track { Change, Track }
@@ -165,8 +165,7 @@ fn Mixer.plan(edit self, take queue: Queue) -> Schedule {
   var rounds = queue.voices.filter(voice => voice.due() > now)
   rounds.sort_by(round => round.due())
 
-  dropped = @place_all(waiting, rounds)
-  pauses = @background.play(edit @track, @planned.free_at)
+  (dropped, pauses) = @place_all(waiting, rounds)
   prove every request: Request {
     rules.times_held(@background.voices, request)
         + rules.times_held(@foreground, request)
@@ -221,11 +220,17 @@ fn Mixer.advance(edit self, now: Duration) -> List<Voice> {
   unfinished
 }
 
-// Plans ticks and alerts, and returns those that are left out. The last of those that are waiting
-// goes first, and the rounds that are still to come are in order of time.
-fn Mixer.place_all(edit self, take waiting: List<Voice>, rounds: [Voice]) -> List<Omission> {
+// Plans ticks and alerts, with textures in the spaces between them. Returns those that are left
+// out, and the textures' pauses. The last of those that are waiting goes first, and the rounds that
+// are still to come are in order of time.
+fn Mixer.place_all(
+  edit self,
+  take waiting: List<Voice>,
+  rounds: [Voice],
+) -> (List<Omission>, List<Pause>) {
   now = @track.now
   var omissions = List<Omission>(), time = @planned.free_at, next = 0
+  var pauses = List<Pause>(), paused_until = now
   loop {
     if rounds.get(next) is some(round) and round.due() <= time {
       next += 1
@@ -246,10 +251,25 @@ fn Mixer.place_all(edit self, take waiting: List<Voice>, rounds: [Voice]) -> Lis
         }
         :left_out(reason) => omissions.push(voice.omit(reason, now))
       }
+    } else if rounds.get(next) is some(round) {
+      space = Span { from: time, until: round.due() - @track.motor.min_gap }
+      if space.from < space.until {
+        pauses.append(@background.play(edit @track, paused_until, space))
+        paused_until = space.until
+      }
+
+      time = round.due()
     } else {
-      time = rounds.get(next)?.due() else return omissions
+      break
     }
   }
+
+  pauses.append(@background.play(edit @track, paused_until, Span {
+    from: time,
+    until: end_of_time,
+  }))
+
+  (omissions, pauses)
 }
 
 type Turn = starts_at(Duration) | waits_until(Duration) | left_out(Reason)

@@ -57,7 +57,8 @@ Reason is Shown {
 pub data Omission { request: Request, reason: Reason, at: Duration, start: Duration? }
 
 pub type PauseReason =
-  // It's lowered beneath the pulses of ticks and alerts, and silent in their gaps.
+  // It's lowered beneath the pulses of ticks and alerts, and silent in their gaps. That starts
+  // min_gap before a round is due.
   | lowered
   // Another texture is felt in its place.
   | outranked

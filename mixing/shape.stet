@@ -8,7 +8,7 @@ import ./track { Pulse }
 
 const forever = Duration.from_ms(Int.max_value())
 
-// A stretch of a shape.
+// A stretch of a shape, or of a plan.
 pub data Span { from: Duration, until: Duration }
 
 pub fn Span.length(self) -> Duration { @until - @from }

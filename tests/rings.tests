@@ -12,6 +12,15 @@ const linear = Motor {
   alert_reserve: 300ms,
 }
 
+const buzzer = Motor {
+  drive: :on_off,
+  min_pulse: 20ms,
+  min_gap: 30ms,
+  max_run: 400ms,
+  rest: 100ms,
+  alert_reserve: 200ms,
+}
+
 const call = Pattern.ring(
   "call",
   [Step.on(80, 100ms), Step.off(100ms), Step.on(80, 100ms)],
@@ -163,4 +172,69 @@ test "canceling a ring ends it at once, and it can be asked for afresh" {
   expect schedule.omissions.map(omission => omission.start) == [some(1s), none, none]
   expect plays_of(ask(edit mixer, call, 1500ms), "call")
     == "1500-1800 2500-2800 3500-3800 4500-4800"
+}
+
+fn engine(strength: Int = 60, at: Duration = 0s) -> Event {
+  Event.play(Pattern.texture("engine", [Step.on(strength, 200ms)], 2500ms), at)
+}
+
+fn pauses_of(schedule: Schedule, name: Str) -> Text {
+  pauses = schedule.pauses.filter(pause => pause.texture == name)
+  pauses.map(pause => "{pause.reason.name} {pause.from.ms()}-{pause.until.ms()}").join(", ")
+}
+
+test "an engine plays between the rounds, and beneath their pulses" {
+  schedule = with_call([engine()])
+  expect show(schedule)
+    == [
+      "0:95 100:0 200:95 300:0 310:60 910:0",
+      "1000:95 1100:0 1200:95 1300:0 1310:60 1910:0",
+      "2000:95 2100:0 2200:95 2300:0 2310:60 2500:0",
+      "3000:80 3100:0 3200:80 3300:0",
+    ].join(" ")
+
+  expect pauses_of(schedule, "engine")
+    == [
+      "lowered 0-310, motor_not_ready 910-990",
+      "lowered 990-1310, motor_not_ready 1910-1990",
+      "lowered 1990-2310",
+    ].join(", ")
+}
+
+test "an engine stops a gap before a round is due" {
+  schedule = with_call([engine()], Motor { ..linear, alert_reserve: 0s })
+  expect show(schedule).contains(" 310:60 990:0 1000:95 ")
+  expect show(schedule).contains(" 1310:60 1990:0 2000:95 ")
+  expect plays_of(schedule, "call") == on_the_beat
+}
+
+test "a round waits for the rest that an engine has made it need" {
+  long = Pattern { ..call, steps: [Step.on(80, 400ms)] }
+  mixer = Mixer.new(Motor { ..linear, alert_reserve: 0s })
+  schedule = mixer.preview([Event.play(long, 0s), engine()], 0s)
+  expect plays_of(schedule, "call") == "0-400 1090-1490 2090-2490 3000-3400"
+}
+
+test "an engine keeps its rests between rounds on an on-off motor" {
+  schedule = with_call([engine(strength: 100)], buzzer)
+  expect show(schedule).contains(" 300:0 330:100 430:0 530:100 730:0 830:100 970:0 1000:100 ")
+  expect plays_of(schedule, "call") == on_the_beat
+}
+
+test "a texture starts no pulse that a round would leave too short" {
+  (at, changes, pauses) = each(
+    (985ms, " 300:0 985:60 990:0 1000:95 ", "lowered 990-1310"),
+    (986ms, " 300:0 1000:95 ", "too_short 986-990, lowered 990-1310"),
+  )
+
+  schedule = with_call([engine(at: at)])
+  expect show(schedule).contains(changes) and pauses_of(schedule, "engine").starts_with(pauses)
+}
+
+test "a texture that's outranked over several rounds has one pause for that" {
+  hum = Pattern.texture("hum", [Step.on(20, 50ms)], 3100ms, priority: -1)
+  var mixer = Mixer.new(linear)
+  schedule = mixer.mix([Event.play(call, 0s), engine(), Event.play(hum, 0s)], 0s)
+  expect pauses_of(schedule, "hum")
+    == "outranked 0-2500, motor_not_ready 2910-2990, lowered 2990-3100"
 }
