@@ -9,8 +9,8 @@ import ./motor { Motor, Percent }
 import ./queue { Queue, cancels, is_caused_by }
 import ./rules { end_of_time }
 import ./schedule { Event, Omission, Pause, Play, Reason, Request, Schedule }
-import ./shape { Span, run_limit }
-import ./space { round_in_way }
+import ./shape { Span }
+import ./space { Lookahead, earliest_start, round_in_way }
 import ./spacing { Spacing }
 import ./track { Change, Track }
 import ./voice { Voice }
@@ -38,6 +38,9 @@ pub type Mixer {
   // played.
   played: Spacing = Spacing.new(),
   planned: Spacing = Spacing.new(),
+
+  // The number of the latest request.
+  serial: u64 = 0,
 }
   // Whenever the next call comes, the motor will be able to finish each tick and alert.
   claim every voice in @foreground {
@@ -130,7 +133,7 @@ fn Mixer.gather(edit self, events: [Event], now: Duration) -> Queue {
   }
 
   voices = @advance(now)
-  var queue = Queue { felt: @felt_texture(voices), voices }
+  var queue = Queue { felt: @felt_texture(voices), voices, serial: @serial }
   prove every index in 0..(old @background).voices.size {
     if (old self).is_cut_off_in_pulse(index, now) {
       queue.felt == (old @background).voices[index].request.pattern.name
@@ -142,6 +145,7 @@ fn Mixer.gather(edit self, events: [Event], now: Duration) -> Queue {
 
   queue.apply(events, @track, now)
   queue.sort(now)
+  @serial = queue.serial
   queue
 }
 
@@ -230,7 +234,7 @@ fn Mixer.place_all(
 ) -> (List<Omission>, List<Pause>) {
   now = @track.now
   var omissions = List<Omission>(), time = @planned.free_at, next = 0
-  var pauses = List<Pause>(), paused_until = now
+  var pauses = List<Pause>(), paused_until = now, lookahead = Lookahead.new()
   loop {
     if rounds.get(next) is some(round) and round.due() <= time {
       next += 1
@@ -240,7 +244,7 @@ fn Mixer.place_all(
         omissions.push(round.omit(@reason_for_delay(round.request), now))
       }
     } else if waiting.pop() is some(voice) {
-      match @turn_of(voice, time, rounds[next..]) {
+      match @turn_of(voice, time, rounds[next..], edit lookahead) {
         :starts_at(start) => {
           @append(voice.moved_to(start))
           time = @planned.free_at
@@ -275,7 +279,13 @@ fn Mixer.place_all(
 type Turn = starts_at(Duration) | waits_until(Duration) | left_out(Reason)
 
 // Decides on the tick or the alert that's first in line, once the plan has reached the given time.
-fn Mixer.turn_of(self, voice: Voice, time: Duration, rounds: [Voice]) -> Turn {
+fn Mixer.turn_of(
+  self,
+  voice: Voice,
+  time: Duration,
+  rounds: [Voice],
+  edit lookahead: Lookahead,
+) -> Turn {
   now = @track.now
   motor = @track.motor
   if voice.has_started(now) {
@@ -291,16 +301,12 @@ fn Mixer.turn_of(self, voice: Voice, time: Duration, rounds: [Voice]) -> Turn {
 
   if @planned.is_crowded(voice, now) { return :left_out(:merged) }
 
-  limit = run_limit(voice.request.pattern, motor)
-  start = @track.ready_at(time, voice.shape.first_run(motor), limit, voice.shape.lead_in())
+  start = earliest_start(voice, time, @track.gauge_at_end, motor)
   if not voice.can_start_at(start) { return :left_out(@reason_for_delay(voice.request)) }
 
   round = round_in_way(voice, start, rounds, motor) else return :starts_at(start)
-  if voice.can_start_at(round.due()) {
-    :waits_until(round.due())
-  } else {
-    :left_out(:busy(round.name()))
-  }
+  if lookahead.finds_space(voice, time, rounds, @track) { return :waits_until(round.due()) }
+  :left_out(:busy(round.name()))
 }
 
 // Adds a tick or an alert whose start is settled.

@@ -10,6 +10,9 @@ pub data Queue {
 
   // The name of the texture that had the motor when the call came, if one did.
   felt: Text?,
+
+  // The number of the latest request.
+  serial: u64,
 }
 
 pub spec fn Queue.tally(self, request: Request) -> Int {
@@ -138,7 +141,8 @@ fn Queue.add(edit self, request: Request, track: Track, now: Duration) {
 
   claim @comes_from(old @voices, track, now) and @accounts_for(old self, now)
 
-  var voice = Voice.accept(request, track.motor, max(now, request.at)) else {
+  @serial +%= 1
+  var voice = Voice.accept(request, track.motor, max(now, request.at), @serial) else {
     @omissions.push(Omission { request, reason: :too_late, at: now, start: none })
     return
   }

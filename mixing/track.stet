@@ -15,10 +15,30 @@ pub fn Gauge.run_time_at(self, motor: Motor, time: Duration) -> Duration {
   if time - @stops_at >= motor.rest { 0s } else { @run_time }
 }
 
-fn Gauge.after(self, motor: Motor, pulse: Pulse) -> Gauge {
+pub fn Gauge.after(self, motor: Motor, pulse: Pulse) -> Gauge {
   run_time = @run_time_at(motor, pulse.from) + (pulse.until - pulse.from)
   starts_at = if pulse.from == @stops_at { @starts_at } else { pulse.from }
   Gauge { starts_at, stops_at: pulse.until, run_time }
+}
+
+// Returns how long the motor may run from the given time, if limit is the most between two rests.
+fn Gauge.time_left(self, motor: Motor, from: Duration, limit: Duration) -> Duration {
+  max(min(limit, motor.max_run) - @run_time_at(motor, from), 0s)
+}
+
+// Returns the first time, from earliest on, when the motor can start something new that's silent
+// for lead_in and then runs for needed.
+pub fn Gauge.ready_at(
+  self,
+  motor: Motor,
+  earliest: Duration,
+  needed: Duration,
+  limit: Duration,
+  lead_in: Duration,
+) -> Duration {
+  after_gap = max(earliest, @stops_at + motor.min_gap)
+  if needed <= @time_left(motor, after_gap, limit) { return after_gap }
+  max(after_gap, @stops_at + max(motor.rest - lead_in, 0s))
 }
 
 // The gauge after the part of these pulses that lies before the given time.
@@ -234,26 +254,15 @@ pub fn Track.advance(edit self, now: Duration) {
   @gauge_at_end = gauge
 }
 
-// Returns how long the motor may run from the given time, if limit is the most between two rests.
 pub fn Track.time_left(self, from: Duration, limit: Duration) -> Duration {
-  max(min(limit, @motor.max_run) - @gauge_at_end.run_time_at(@motor, from), 0s)
+  @gauge_at_end.time_left(@motor, from, limit)
 }
 
-// Returns the first time, from earliest on, when the motor can start something new that's silent
-// for lead_in and then runs for needed.
-pub fn Track.ready_at(
-  self,
-  earliest: Duration,
-  needed: Duration,
-  limit: Duration,
-  lead_in: Duration = 0s,
-) -> Duration {
+pub fn Track.ready_at(self, earliest: Duration, needed: Duration, limit: Duration) -> Duration {
   claim result >= earliest
   claim every time: Duration { time < result or @strength_at(time) == 0 }
 
-  after_gap = max(earliest, @stops_at() + @motor.min_gap)
-  if needed <= @time_left(after_gap, limit) { return after_gap }
-  max(after_gap, @stops_at() + max(@motor.rest - lead_in, 0s))
+  @gauge_at_end.ready_at(@motor, earliest, needed, limit, lead_in: 0s)
 }
 
 // Plays as much of a pattern's pulse as the limit allows, and returns the time that it got to.

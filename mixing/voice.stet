@@ -11,6 +11,9 @@ pub type Voice {
   pub readonly shape: Shape,
   pub readonly start: Duration,
 
+  // Voices are numbered in the order in which they're accepted.
+  pub readonly serial: u64,
+
   // When a texture began, which is before its start if it renews another.
   pub readonly began: Duration,
   pub readonly playhead: Playhead,
@@ -31,17 +34,17 @@ pub spec fn Voice.suits(self, motor: Motor) -> Bool {
     }
 }
 
-// Returns none if it's too late to play the request.
-pub fn Voice.accept(request: Request, motor: Motor, now: Duration) -> Voice? {
-  proved require now >= 0s
-  claim (result is not none) == rules.starts_in_time(request, now)
+// Returns none if the request can't wait for this start.
+pub fn Voice.accept(request: Request, motor: Motor, start: Duration, serial: u64) -> Voice? {
+  proved require start >= 0s
+  claim (result is not none) == rules.starts_in_time(request, start)
   claim if result is some(voice) {
-    voice.request == request and voice.start == now and voice.suits(motor)
+    voice.request == request and voice.start == start and voice.suits(motor)
   }
 
-  if not allows_start(request, now) { return none }
+  if not allows_start(request, start) { return none }
   shape = adapt(request.pattern, motor)
-  Voice { request, shape, start: now, began: now, playhead: Playhead.new(now) }
+  Voice { request, shape, start, serial, began: start, playhead: Playhead.new(start) }
 }
 
 pub fn Voice.can_start_at(self, start: Duration) -> Bool { allows_start(@request, start) }

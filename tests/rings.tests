@@ -238,3 +238,37 @@ test "a texture that's outranked over several rounds has one pause for that" {
   expect pauses_of(schedule, "hum")
     == "outranked 0-2500, motor_not_ready 2910-2990, lowered 2990-3100"
 }
+
+test "nothing lower is played while an alert waits for a space, unless it will find none" {
+  (length, clicks) = each((680ms, ""), (681ms, "500-515"))
+  var mixer = Mixer.new(linear)
+  _ = ask(edit mixer, call, 0s)
+  notice = Event.play(Pattern { ..alert("notice", length, priority: 50), max_delay: 1s }, 500ms)
+  schedule = mixer.mix([notice, Event.play(Pattern.click("click"), 500ms)], 500ms)
+  expect plays_of(schedule, "click") == clicks
+}
+
+test "a round that will find no space doesn't keep an engine from playing" {
+  timer = Event.play(ring("timer", 800ms, 2s, 1, priority: 50), 0s)
+  var mixer = Mixer.new(linear)
+  schedule = mixer.mix([Event.play(call, 0s), timer, engine()], 0s)
+  expect plays_of(schedule, "timer") == "" and show(schedule) == show(with_call([engine()]))
+}
+
+test "an alert that waits for a space is the one that interrupts a lower one" {
+  events = [
+    Event.play(alert("hint", 200ms, priority: 30), 400ms),
+    Event.play(alert("notice", 600ms, priority: 50), 500ms),
+  ]
+
+  expect omissions_of(with_call(events)) == ["hint 400: interrupted by notice"]
+}
+
+test "many rings that crowd each other out are planned quickly" {
+  events = List.filled_by(60, k => {
+    Event.play(ring("ring {k}", if k % 2 == 0 { 1ms } else { 700ms }, 2s, 3, priority: k), k * 12ms)
+  })
+
+  var mixer = Mixer.new(linear)
+  expect plays_of(mixer.mix(events, 708ms), "ring 59") == "708-1408 2708-3408 4708-5408"
+}
