@@ -34,4 +34,5 @@ pub type Play = schedule.Play
 pub type Pause = schedule.Pause
 pub type PauseReason = schedule.PauseReason
 pub type Omission = schedule.Omission
+pub type Skip = schedule.Skip
 pub type Reason = schedule.Reason

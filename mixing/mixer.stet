@@ -13,7 +13,7 @@ import ./shape { Span }
 import ./space { Lookahead, earliest_start, round_in_way }
 import ./spacing { Spacing }
 import ./track { Change, Track }
-import ./voice { Voice }
+import ./voice { LeftOut, Voice }
 
 pub type TimeError = went_backward | event_in_future
 
@@ -33,6 +33,9 @@ pub type Mixer {
   // The ticks and alerts that are playing or planned, in order of time.
   foreground: List<Voice> = [],
   background: Background,
+
+  // The rounds that the last schedule left out before their due time had passed.
+  skipped: List<LeftOut> = [],
 
   // A plan may be discarded, so the next one starts from the spacing of what has really been
   // played.
@@ -143,6 +146,7 @@ fn Mixer.gather(edit self, events: [Event], now: Duration) -> Queue {
     pulse_can_be_finished(old self, index, @track, queue)
   }
 
+  queue.take_back(replace(edit @skipped, []), now)
   queue.apply(events, @track, now)
   queue.sort(now)
   @serial = queue.serial
@@ -169,7 +173,10 @@ fn Mixer.plan(edit self, take queue: Queue) -> Schedule {
   var rounds = queue.voices.filter(voice => voice.due() > now)
   rounds.sort_by(round => round.due())
 
-  (dropped, pauses) = @place_all(waiting, rounds)
+  (left_out, pauses) = @place_all(waiting, rounds)
+  dropped = left_out.filter(each => each.is_final(now)).map(each => each.as_omission(now))
+  @skipped = left_out.filter(each => not each.is_final(now))
+  @skipped.sort_by(each => each.voice.due())
   prove every request: Request {
     rules.times_held(@background.voices, request)
         + rules.times_held(@foreground, request)
@@ -179,7 +186,8 @@ fn Mixer.plan(edit self, take queue: Queue) -> Schedule {
 
   plays = plays_of(@foreground) + plays_of(@background.voices)
   omissions = queue.omissions + dropped
-  Schedule { changes: @track.changes(), plays, pauses, omissions }
+  skips = @skipped.map(each => each.as_skip())
+  Schedule { changes: @track.changes(), plays, pauses, omissions, skips }
 }
 
 // Returns the name of the texture that has the motor, given the voices that advance returned.
@@ -231,9 +239,9 @@ fn Mixer.place_all(
   edit self,
   take waiting: List<Voice>,
   rounds: [Voice],
-) -> (List<Omission>, List<Pause>) {
+) -> (List<LeftOut>, List<Pause>) {
   now = @track.now
-  var omissions = List<Omission>(), time = @planned.free_at, next = 0
+  var left_out = List<LeftOut>(), time = @planned.free_at, next = 0
   var pauses = List<Pause>(), paused_until = now, lookahead = Lookahead.new()
   loop {
     if rounds.get(next) is some(round) and round.due() <= time {
@@ -241,7 +249,7 @@ fn Mixer.place_all(
       if round.can_start_at(time) {
         waiting.insert(waiting.partition_point(each => each.priority() < round.priority()), round)
       } else {
-        omissions.push(round.omit(@reason_for_delay(round.request), now))
+        left_out.push(LeftOut { voice: round, reason: @reason_for_delay(round.request) })
       }
     } else if waiting.pop() is some(voice) {
       match @turn_of(voice, time, rounds[next..], edit lookahead) {
@@ -253,7 +261,7 @@ fn Mixer.place_all(
           waiting.push(voice)
           time = due
         }
-        :left_out(reason) => omissions.push(voice.omit(reason, now))
+        :left_out(reason) => left_out.push(LeftOut { voice, reason })
       }
     } else if rounds.get(next) is some(round) {
       space = Span { from: time, until: round.due() - @track.motor.min_gap }
@@ -273,7 +281,7 @@ fn Mixer.place_all(
     until: end_of_time,
   }))
 
-  (omissions, pauses)
+  (left_out, pauses)
 }
 
 type Turn = starts_at(Duration) | waits_until(Duration) | left_out(Reason)

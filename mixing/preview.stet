@@ -101,7 +101,7 @@ pub fn Mixer.preview(self, events: [Event], now: Duration) -> Schedule fails Tim
       and (voice.is_texture() or rules.has_rhythm(whole.changes, voice, now))
   }
 
-  whole
+  Schedule { ..whole, skips: latest.skips }
 }
 
 // Returns how many of these events, which are in order of time, have come by now.

@@ -2,7 +2,7 @@
 import ./rules
 import ./schedule { Event, Omission, Reason, Request }
 import ./track { Track }
-import ./voice { Voice }
+import ./voice { LeftOut, Voice }
 
 pub data Queue {
   voices: List<Voice>,
@@ -82,6 +82,17 @@ pub spec fn is_called_for(omission: Omission, event: Event, now: Duration) -> Bo
         and pattern.kind is :texture(_)
     } else {
       omission.reason is :too_late and omission.request == Request { pattern, at: event.at }
+    }
+  }
+}
+
+// Gives up the skipped rounds whose due time has passed, and lets the others try again.
+pub fn Queue.take_back(edit self, skipped: [LeftOut], now: Duration) {
+  for each in skipped {
+    if each.is_final(now) {
+      @omissions.push(each.as_omission(now))
+    } else {
+      @voices.push(each.voice)
     }
   }
 }
@@ -168,7 +179,7 @@ fn Queue.omit_where(edit self, matches: pure fn(Voice) -> Bool, reason: Reason, 
 }
 
 // Puts the highest priority first. Among equals, what has started leads, and then the earliest
-// event.
+// event, and then what was asked for first.
 pub fn Queue.sort(edit self, now: Duration) {
   claim every request: Request { @tally(request) == (old self).tally(request) }
   claim is_permutation(@voices, old @voices)
@@ -176,5 +187,7 @@ pub fn Queue.sort(edit self, now: Duration) {
   claim if rules.has_one_texture_per_name(old @voices) { rules.has_one_texture_per_name(@voices) }
   claim if rules.count_started(@voices, now) <= 1 { @is_in_order(now) }
 
-  @voices.sort_by(voice => (-i128(voice.priority()), not voice.has_started(now), voice.request.at))
+  @voices.sort_by(
+    voice => (-i128(voice.priority()), not voice.has_started(now), voice.request.at, voice.serial)
+  )
 }

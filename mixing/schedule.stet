@@ -56,6 +56,9 @@ Reason is Shown {
 // when.
 pub data Omission { request: Request, reason: Reason, at: Duration, start: Duration? }
 
+// A round that isn't planned, but isn't given up until its due time has passed.
+pub data Skip { request: Request, reason: Reason }
+
 pub type PauseReason =
   // It's lowered beneath the pulses of ticks and alerts, and silent in their gaps. That starts
   // min_gap before a round is due.
@@ -81,4 +84,7 @@ pub data Schedule {
 
   // An omission is final, so it's only reported once.
   omissions: List<Omission>,
+
+  // The rounds that are left out for now, in order of time. The next schedule replaces them too.
+  skips: List<Skip> = [],
 }

@@ -2,7 +2,7 @@
 import ./motor { Motor }
 import ./playhead { Playhead }
 import ./rules
-import ./schedule { Omission, Play, Reason, Request }
+import ./schedule { Omission, Play, Reason, Request, Skip }
 import ./shape { Shape, adapt, run_limit }
 import ./track { Pulse, Track }
 
@@ -88,6 +88,8 @@ pub fn Voice.due(self) -> Duration { @request.at }
 
 pub fn Voice.is_texture(self) -> Bool { @request.pattern.kind is :texture(_) }
 
+pub fn Voice.is_round(self) -> Bool { @request.pattern.kind is :ring(_, _) }
+
 pub fn Voice.end(self) -> Duration {
   @start + if @request.pattern.kind is :texture(length) { length } else { @shape.length }
 }
@@ -126,3 +128,13 @@ pub fn Voice.omit(self, reason: Reason, now: Duration) -> Omission {
   start = if @has_started(now) { some(@start) } else { none }
   Omission { request: @request, reason, at: now, start }
 }
+
+// A tick or an alert that a plan has no place for.
+pub data LeftOut { voice: Voice, reason: Reason }
+
+// A round isn't given up until its due time has passed, since its way may yet be cleared.
+pub fn LeftOut.is_final(self, now: Duration) -> Bool { not @voice.is_round() or @voice.due() < now }
+
+pub fn LeftOut.as_omission(self, now: Duration) -> Omission { @voice.omit(@reason, now) }
+
+pub fn LeftOut.as_skip(self) -> Skip { Skip { request: @voice.request, reason: @reason } }

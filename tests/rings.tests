@@ -63,6 +63,10 @@ fn omissions_of(schedule: Schedule) -> List<Text> {
   )
 }
 
+fn skips_of(schedule: Schedule) -> List<Text> {
+  schedule.skips.map(each => "{each.request.pattern.name} {each.request.at.ms()}: {each.reason}")
+}
+
 fn show(schedule: Schedule) -> Text {
   schedule.changes.map(change => "{change.at.ms()}:{change.strength}").join(" ")
 }
@@ -145,6 +149,8 @@ test "a round waits for half a period or its max_delay, whichever is less" {
 
   schedule = Mixer.new(linear).preview(events, 0s)
   expect plays_of(schedule, "call") == "0-300 {second}2000-2300 3000-3300"
+  expect skips_of(schedule).join("")
+    == if second.is_empty() { "call 1000: couldn't wait for alarm" } else { "" }
 }
 
 test "a lower ring's rounds make way for a higher one's" {
@@ -271,4 +277,55 @@ test "many rings that crowd each other out are planned quickly" {
 
   var mixer = Mixer.new(linear)
   expect plays_of(mixer.mix(events, 708ms), "ring 59") == "708-1408 2708-3408 4708-5408"
+}
+
+// Returns a mixer that has the call, and has just been asked for an alarm from 500 to 4,500.
+fn under_alarm() -> (Mixer, Schedule) {
+  steps = List.filled_by(16, k => if k % 2 == 0 { Step.on(100, 100ms) } else { Step.off(400ms) })
+  var mixer = Mixer.new(linear)
+  _ = ask(edit mixer, call, 0s)
+  schedule = ask(edit mixer, Pattern.alert("alarm", steps, priority: 200), 500ms)
+  (mixer, schedule)
+}
+
+const behind_alarm: List<Text> = [
+  "call 1000: couldn't wait for alarm",
+  "call 2000: couldn't wait for alarm",
+  "call 3000: couldn't wait for alarm",
+]
+
+test "each schedule says which rounds it leaves out, and gives none up until its time has passed" {
+  var (mixer, first) = under_alarm()
+  for schedule in [first, mixer.mix([], 700ms), mixer.mix([], 1s)] {
+    expect skips_of(schedule) == behind_alarm and schedule.omissions.is_empty()
+  }
+
+  later = mixer.mix([], 1s + 1us)
+  expect omissions_of(later) == behind_alarm[..1] and skips_of(later) == behind_alarm[1..]
+  expect omissions_of(mixer.mix([], 1h)) == behind_alarm[1..]
+  expect mixer.mix([], 2h).omissions.is_empty()
+}
+
+test "rounds play after all if their way is cleared before they're given up" {
+  (now, second, omitted) = each((1000ms, "1010-1310 ", 0), (1200ms, "", 1))
+  var (mixer, _) = under_alarm()
+  schedule = mixer.mix([Event.cancel("alarm", now)], now)
+  expect omissions_of(schedule) == behind_alarm[..omitted] + ["alarm 500: canceled"]
+  expect plays_of(schedule, "call") == "{second}2000-2300 3000-3300" and schedule.skips.is_empty()
+}
+
+test "a cancel ends the rounds that are left out for now too" {
+  var (mixer, _) = under_alarm()
+  schedule = mixer.mix([Event.cancel("call", 1200ms)], 1200ms)
+  expect omissions_of(schedule) == [behind_alarm[0], "call 2000: canceled", "call 3000: canceled"]
+  expect schedule.skips.is_empty() and mixer.mix([Event.cancel("alarm", 2s)], 2s).plays.is_empty()
+}
+
+test "a round that was left out keeps its place ahead of a ring that was asked for later" {
+  var mixer = Mixer.new(linear)
+  hasty = Pattern { ..ring("hasty", 100ms, 1s, 2), max_delay: 0s }
+  _ = mixer.mix([Event.play(hasty, 0s), Event.play(call, 0s)], 0s)
+  expect ask(edit mixer, alert("alarm", 200ms, priority: 200), 900ms).skips.size == 1
+  schedule = mixer.mix([Event.cancel("alarm", 950ms)], 950ms)
+  expect plays_of(schedule, "hasty") == "1000-1100"
 }
