@@ -7,6 +7,7 @@ import ./background { Background, can_go_on, leaves_reserve }
 import ./foreground { can_finish, can_resume, play_in_full }
 import ./motor { Motor, Percent }
 import ./queue { Queue, cancels, is_caused_by }
+import ./rings { Rings }
 import ./rules { end_of_time }
 import ./schedule { Event, Omission, Pause, Play, Reason, Request, Schedule }
 import ./shape { Span }
@@ -44,6 +45,7 @@ pub type Mixer {
 
   // The number of the latest request.
   serial: u64 = 0,
+  rings: Rings = Rings.new(),
 }
   // Whenever the next call comes, the motor will be able to finish each tick and alert.
   claim every voice in @foreground {
@@ -136,7 +138,7 @@ fn Mixer.gather(edit self, events: [Event], now: Duration) -> Queue {
   }
 
   voices = @advance(now)
-  var queue = Queue { felt: @felt_texture(voices), voices, serial: @serial }
+  var queue = Queue { felt: @felt_texture(voices), voices, serial: @serial, rings: @rings }
   prove every index in 0..(old @background).voices.size {
     if (old self).is_cut_off_in_pulse(index, now) {
       queue.felt == (old @background).voices[index].request.pattern.name
@@ -150,6 +152,7 @@ fn Mixer.gather(edit self, events: [Event], now: Duration) -> Queue {
   queue.apply(events, @track, now)
   queue.sort(now)
   @serial = queue.serial
+  @rings = queue.rings
   queue
 }
 
@@ -225,6 +228,7 @@ fn Mixer.advance(edit self, now: Duration) -> List<Voice> {
   unfinished.retain(voice => voice.end() > now)
   proof unfinished_are_distinct(@foreground, @background.voices, @track.motor, now)
   @track.advance(now)
+  @rings.advance(now)
   @played.advance(@foreground, @track.motor, now)
   @planned = @played.from(now)
   @foreground.clear()

@@ -1,4 +1,5 @@
 // The requests that want the motor, while a call's events are being applied to them.
+import ./rings { Rings }
 import ./rules
 import ./schedule { Event, Omission, Reason, Request }
 import ./track { Track }
@@ -13,6 +14,7 @@ pub data Queue {
 
   // The number of the latest request.
   serial: u64,
+  rings: Rings,
 }
 
 pub spec fn Queue.tally(self, request: Request) -> Int {
@@ -120,8 +122,14 @@ pub fn Queue.apply(edit self, events: [Event], track: Track, now: Duration) {
   for event in events {
     match event.action {
       :play(pattern) => @ask(Request { pattern, at: event.at }, track, now)
-      :cancel(name) => @omit_where(voice => voice.name() == name, :canceled, now)
-      :cancel_all => @omit_where(_ => true, :canceled, now)
+      :cancel(name) => {
+        @omit_where(voice => voice.name() == name, :canceled, now)
+        @rings.cancel(name)
+      }
+      :cancel_all => {
+        @omit_where(_ => true, :canceled, now)
+        @rings = Rings.new()
+      }
     }
   }
 }
@@ -129,6 +137,12 @@ pub fn Queue.apply(edit self, events: [Event], track: Track, now: Duration) {
 // Adds a request, or one for each round if it's a ring.
 fn Queue.ask(edit self, request: Request, track: Track, now: Duration) {
   :ring(period, rounds) = request.pattern.kind else return @add(request, track, now)
+  if @rings.is_ringing(request.pattern.name, request.at) {
+    @omissions.push(Omission { request, reason: :merged, at: now, start: none })
+    return
+  }
+
+  @rings.begin(request.pattern.name, request.at, period * rounds)
   for round in 0..rounds {
     @add(Request { ..request, at: request.at + period * round }, track, now)
   }

@@ -26,7 +26,8 @@ pub data Play { request: Request, start: Duration, end: Duration }
 pub type Reason =
   // Its allowed delay had passed by the time that the mixer was given it.
   | too_late
-  // It's a tick, and one of the same name that's waiting or was just played stands for it.
+  // It's a tick, and one of the same name that's waiting or was just played stands for it. Or
+  // it's a ring, and one of the same name hasn't ended.
   | merged
   // It couldn't wait for this pattern, which has at least its priority.
   | busy(Text)

@@ -329,3 +329,45 @@ test "a round that was left out keeps its place ahead of a ring that was asked f
   schedule = mixer.mix([Event.cancel("alarm", 950ms)], 950ms)
   expect plays_of(schedule, "hasty") == "1000-1100"
 }
+
+test "a warning that's asked for on every frame rings once in each period" {
+  warning = ring("warning", 100ms, 1s, 1)
+  schedule = Mixer.new(linear).preview(List.filled_by(150, k => Event.play(warning, k * 16ms)), 0s)
+  expect plays_of(schedule, "warning") == "0-100 1008-1108 2016-2116"
+  expect schedule.omissions.size == 147 and schedule.omissions.all(each => each.reason is :merged)
+}
+
+test "asking again changes nothing until the last period is over, however late that's mixed" {
+  (at, now, is_merged) = each(
+    (0ms, 0ms, true),
+    (1050ms, 1050ms, true),
+    (3999ms, 3999ms, true),
+    (3999ms, 4010ms, true),
+    (1000ms, 3000ms, true),
+    (4000ms, 4000ms, false),
+  )
+
+  var mixer = Mixer.new(linear)
+  _ = ask(edit mixer, call, 0s)
+  unasked = mixer.preview([], now)
+  schedule = mixer.mix([Event.play(ring("call", 50ms, 200ms, 2, priority: 300), at)], now)
+  if is_merged {
+    expect omissions_of(schedule) == ["call {at.ms()}: merged into another"]
+    expect Schedule { ..schedule, omissions: [] } == unasked
+  } else {
+    expect plays_of(schedule, "call") == "4000-4050 4200-4250"
+  }
+}
+
+test "a ring isn't merged into one of another name, or into an alert" {
+  var mixer = Mixer.new(linear)
+  patterns = [alert("call", 50ms, priority: 100), call, ring("timer", 50ms, 1s, 1)]
+  schedule = mixer.mix((patterns[..] + [patterns[0]]).map(pattern => Event.play(pattern, 0s)), 0s)
+  expect schedule.plays.size == 7 and schedule.omissions.is_empty()
+}
+
+test "a ring whose rounds are over can be canceled, and then asked for afresh" {
+  schedule = with_call([Event.cancel("call", 3400ms), Event.play(call, 3500ms)])
+  expect plays_of(schedule, "call").starts_with("{on_the_beat} 3500-3800 ")
+  expect schedule.omissions.is_empty()
+}
