@@ -179,7 +179,7 @@ fn Mixer.plan(edit self, take queue: Queue) -> Schedule {
   (left_out, pauses) = @place_all(waiting, rounds)
   dropped = left_out.filter(each => each.is_final(now)).map(each => each.as_omission(now))
   @skipped = left_out.filter(each => not each.is_final(now))
-  @skipped.sort_by(each => each.voice.due())
+  @skipped.sort_by(each => (each.voice.due(), each.voice.serial))
   prove every request: Request {
     rules.times_held(@background.voices, request)
         + rules.times_held(@foreground, request)

@@ -92,7 +92,7 @@ pub spec fn is_called_for(omission: Omission, event: Event, now: Duration) -> Bo
 pub fn Queue.take_back(edit self, skipped: [LeftOut], now: Duration) {
   for each in skipped {
     if each.is_final(now) {
-      @omissions.push(each.as_omission(now))
+      @omissions.push(Omission { ..each.as_omission(now), start: none })
     } else {
       @voices.push(each.voice)
     }

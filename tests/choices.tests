@@ -2,7 +2,8 @@
 import haptics { Event, Mixer, Motor, Pattern, Request, Step }
 import random
 import ./harness {
-  Call, Session, is_texture, random_calls, random_motor, random_session, run, strength_at,
+  Call, Session, could_follow, deadline_of, is_canceled_by, is_texture, played_alone, random_calls,
+  random_motor, random_session, requests_of, run, run_time_after, strength_at,
 }
 
 // Returns the strength in each millisecond before until, if no call came after this one.
@@ -21,43 +22,15 @@ fn Session.first_turn(self, index: Int) -> Duration {
   max(now, played.map(play => min(play.end, now) + @motor.min_gap).max() else now)
 }
 
-// The same for all that this call plans.
-fn Session.free_at(self, index: Int) -> Duration {
-  last =
-    @schedules[index].plays.last_where(play => not is_texture(play)) else return @first_turn(index)
-  last.end + @motor.min_gap
-}
-
-// Returns the strength in each millisecond of a pattern that has the motor to itself.
-fn played_alone(pattern: Pattern, motor: Motor) -> List<Int> {
-  alone = Mixer.new(motor).preview([Event.play(pattern, 0s)], 0s)
-  List.filled_by(alone.plays[0].end.ms(), ms => strength_at(alone.changes, ms * 1ms))
-}
-
-// Returns for how long the motor has run since its last rest, once it has played these strengths.
-fn run_time_after(strengths: [Int], motor: Motor) -> Duration {
-  var on_for = 0s
-  for stretch in reverse strengths.chunks_by(strength => strength > 0) {
-    if stretch[0] > 0 {
-      on_for += stretch.size * 1ms
-    } else if stretch.size * 1ms >= motor.rest {
-      break
-    }
-  }
-
-  on_for
-}
-
-// Whether the motor could play a tick or an alert straight after these strengths.
-fn could_follow(pattern: Pattern, before: [Int], motor: Motor) -> Bool {
-  limit = motor.max_run - if pattern.kind is :alert { 0s } else { motor.alert_reserve }
-  var strengths = copy before
-  for stretch in played_alone(pattern, motor).chunks_by(strength => strength > 0) {
-    strengths.extend(stretch)
-    if stretch[0] > 0 and run_time_after(strengths, motor) > limit { return false }
-  }
-
-  before.last_items(motor.min_gap.ms()).all(strength => strength == 0)
+// Whether this call keeps a time from textures. A tick or an alert has it from a gap before it's
+// due until a gap after it ends, and a round that's left out has the gap before it's due.
+fn Session.is_kept(self, index: Int, time: Duration) -> Bool {
+  (schedule, gap) = (@schedules[index], @motor.min_gap)
+  time < @first_turn(index)
+    or schedule.plays.any(
+      play => not is_texture(play) and play.request.at - gap <= time < play.end + gap
+    )
+    or schedule.skips.any(skip => skip.request.at - gap <= time < skip.request.at)
 }
 
 test "a tick or an alert only waits for its turn, a gap or a rest that it needs" (seed: u64) {
@@ -66,7 +39,13 @@ test "a tick or an alert only waits for its turn, a gap or a rest that it needs"
   for index, schedule in session.schedules {
     var turn = session.first_turn(index)
     for play in schedule.plays.filter(each => not is_texture(each)) {
-      if play.start > turn {
+      // It may have made way for a higher round, though that was then left out.
+      follows_skip = schedule.skips.any(skip => {
+        skip.request.at == play.start
+          and skip.request.pattern.priority > play.request.pattern.priority
+      })
+
+      if play.start > max(turn, play.request.at) and not follows_skip {
         sooner = session.planned(index, play.start - 1ms)
         expect not could_follow(play.request.pattern, sooner, motor)
       }
@@ -130,25 +109,22 @@ test "a tick that fits in what's left of its reserve waits for no rest" (seed: u
   }
 }
 
-fn is_canceled_by(event: Event, pattern: Pattern) -> Bool {
-  event.action is :cancel_all or event.action == :cancel(pattern.name)
-}
-
 fn is_renewed_by(later: Pattern, earlier: Pattern) -> Bool {
   later.kind is :texture(_) and earlier.kind is :texture(_) and later.name == earlier.name
 }
 
 test "a cancel ends just the requests that it names and that came before it" (seed: u64) {
   session = random_session(seed)
-  var held = List<Request>()
+  var held = List<Request>(), rings = List<Request>()
   for index, call in session.calls {
     var canceled = List<Request>()
     for event in call.events {
       canceled.append(held.filter(each => is_canceled_by(event, each.pattern)))
       held.retain(each => not is_canceled_by(event, each.pattern))
-      if event.action is :play(pattern) and call.now - event.at <= pattern.max_delay {
-        held.retain(each => not is_renewed_by(pattern, each.pattern))
-        held.push(Request { pattern, at: event.at })
+      (requests, is_merged) = requests_of(event, edit rings, call.now)
+      for request in requests.filter(each => not is_merged and call.now <= deadline_of(each)) {
+        held.retain(each => not is_renewed_by(request.pattern, each.pattern))
+        held.push(request)
       }
     }
 
@@ -158,12 +134,13 @@ test "a cancel ends just the requests that it names and that came before it" (se
 
     (_, until) = session.span_of(index)
     held = schedule.plays.filter(play => play.end > until).map(play => play.request)
+    held.append(schedule.skips.map(skip => skip.request).filter(round => round.at >= until))
   }
 }
 
 // The rest use a variable motor and textures of one strength, which have no place to keep.
 fn steady_session(seed: u64) -> Session {
-  var rng = random.new(seed), calls = random_calls(edit rng)
+  var rng = random.new(seed), calls = random_calls(edit rng, has_rings: each(false, true))
   for edit call in calls {
     for edit event in call.events {
       if edit event.action is :play(pattern) and pattern.kind is :texture(_) {
@@ -224,7 +201,7 @@ test "the leading texture is felt at its strength, unless a pause truly says why
   var textures = List<Texture>()
   for index, call in session.calls {
     follow(edit textures, call)
-    (schedule, free_at) = (session.schedules[index], session.free_at(index))
+    schedule = session.schedules[index]
     (from, until) = session.span_of(index)
     for ms in from.ms()..until.ms() {
       time = ms * 1ms
@@ -238,13 +215,17 @@ test "the leading texture is felt at its strength, unless a pause truly says why
         past = session.strengths[..ms]
         if rank > 0 {
           expect reasons == [:outranked]
-        } else if time < free_at {
+        } else if session.is_kept(index, time) {
           expect reasons == [:lowered]
         } else if session.strengths[ms] > 0 {
           expect reasons.is_empty()
           expect session.strengths[ms] == scaled(texture.pattern.steps[0].strength, motor)
         } else if reasons == [:too_short] {
-          expect texture.end - time < motor.min_pulse and (past.last() else 0) == 0
+          requests =
+            schedule.plays.map(play => play.request) + schedule.skips.map(skip => skip.request)
+          stops = requests.map(request => request.at - motor.min_gap).filter(stop => stop > time)
+          end = min(texture.end, stops.min() else texture.end)
+          expect end - time < motor.min_pulse and (past.last() else 0) == 0
         } else {
           time_left = unreserved(motor) - run_time_after(past, motor)
           is_in_gap = past.last_items(motor.min_gap.ms()).any(strength => strength > 0)

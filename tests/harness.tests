@@ -1,6 +1,6 @@
 // Draws random sessions on random motors, and records what the motor would feel. Every length is a
 // whole number of milliseconds, so the motor is simply sampled once in each.
-import haptics { Change, Event, Mixer, Motor, Omission, Pattern, Play, Schedule, Step }
+import haptics { Change, Event, Mixer, Motor, Omission, Pattern, Play, Request, Schedule, Step }
 import random { Rng }
 
 pub fn random_motor(edit rng: Rng) -> Motor {
@@ -43,11 +43,23 @@ fn random_pattern(edit rng: Rng, name: Str) -> Pattern {
   Pattern { ..pattern, priority: rng.below(3), max_delay: rng.below(3) * rng.below(80) * 1ms }
 }
 
+pub fn random_ring(edit rng: Rng, name: Str) -> Pattern {
+  steps = random_steps(edit rng, 3, rng.between(1, 30))
+  ring = Pattern.ring(name, steps, rng.between(1, 150) * 1ms, rng.between(1, 6), rng.below(4))
+  Pattern { ..ring, max_delay: rng.below(3) * rng.below(80) * 1ms }
+}
+
 pub data Call { events: List<Event>, now: Duration }
 
-pub fn random_calls(edit rng: Rng) -> List<Call> {
+pub fn random_calls(edit rng: Rng, has_rings: Bool = false) -> List<Call> {
   // Two of the patterns share a name.
-  patterns = ["a", "b", "c", "d", "e", "a"].map(name => random_pattern(edit rng, name))
+  var patterns = ["a", "b", "c", "d", "e", "a"].map(name => random_pattern(edit rng, name))
+  if has_rings {
+    for name in ["r", "s", "r", "a"].first_items(rng.between(1, 4)) {
+      patterns.push(random_ring(edit rng, name))
+    }
+  }
+
   var now = 0s
   List.filled_by(40, _ => {
     now += rng.below(if rng.below(8) == 0 { 200 } else { 12 }) * 1ms
@@ -107,10 +119,96 @@ pub fn run(motor: Motor, calls: [Call]) -> Session {
   session
 }
 
+// A test that calls this runs twice, without rings and with them.
 pub fn random_session(seed: u64) -> Session {
   var rng = random.new(seed)
   motor = random_motor(edit rng)
-  run(motor, random_calls(edit rng))
+  run(motor, random_calls(edit rng, has_rings: each(false, true)))
 }
 
 pub fn is_texture(play: Play) -> Bool { play.request.pattern.kind is :texture(_) }
+
+pub fn is_ring(pattern: Pattern) -> Bool { pattern.kind is :ring(_, _) }
+
+// Returns the pattern, or one round of it if it's a ring.
+pub fn once(pattern: Pattern) -> Pattern {
+  if is_ring(pattern) { Pattern { ..pattern, kind: :alert } } else { pattern }
+}
+
+pub fn deadline_of(request: Request) -> Duration {
+  deadline = request.at + request.pattern.max_delay
+  if request.pattern.kind is :ring(period, _) {
+    min(deadline, request.at + period / 2)
+  } else {
+    deadline
+  }
+}
+
+pub fn is_canceled_by(event: Event, pattern: Pattern) -> Bool {
+  event.action is :cancel_all or event.action == :cancel(pattern.name)
+}
+
+// Returns the requests that an event makes, and whether it's a ring that's merged. rings has those
+// that have been asked for and not canceled.
+pub fn requests_of(
+  event: Event,
+  edit rings: List<Request>,
+  now: Duration,
+) -> (List<Request>, Bool) {
+  rings.retain(ring => not is_canceled_by(event, ring.pattern))
+  :play(pattern) = event.action else return ([], false)
+  asked = Request { pattern, at: event.at }
+  :ring(period, rounds) = pattern.kind else return ([asked], false)
+
+  if rings.last_where(ring => ring.pattern.name == pattern.name) is some(last)
+      and last.pattern.kind is :ring(last_period, last_rounds)
+      and event.at < last.at + last_period * last_rounds
+      and now < last.at + last_period * last_rounds * 2 {
+    return ([asked], true)
+  }
+
+  rings.push(asked)
+  (List.filled_by(rounds, k => Request { pattern, at: event.at + period * k }), false)
+}
+
+// Returns all that a session asks for, with a request for each round of a ring that isn't merged.
+pub fn Session.requests(self) -> List<Request> {
+  var requests = List<Request>(), rings = List<Request>()
+  for call in @calls {
+    for event in call.events { requests.append(requests_of(event, edit rings, call.now).0) }
+  }
+
+  requests
+}
+
+// Returns the strength in each millisecond of a pattern that has the motor to itself.
+pub fn played_alone(pattern: Pattern, motor: Motor) -> List<Int> {
+  alone = Mixer.new(motor).preview([Event.play(once(pattern), 0s)], 0s)
+  List.filled_by(alone.plays[0].end.ms(), ms => strength_at(alone.changes, ms * 1ms))
+}
+
+// Returns for how long the motor has run since its last rest, once it has played these strengths.
+pub fn run_time_after(strengths: [Int], motor: Motor) -> Duration {
+  var on_for = 0s
+  for stretch in reverse strengths.chunks_by(strength => strength > 0) {
+    if stretch[0] > 0 {
+      on_for += stretch.size * 1ms
+    } else if stretch.size * 1ms >= motor.rest {
+      break
+    }
+  }
+
+  on_for
+}
+
+// Whether the motor could play a tick or an alert straight after these strengths.
+pub fn could_follow(pattern: Pattern, before: [Int], motor: Motor) -> Bool {
+  limit = motor.max_run - if pattern.kind is :tick(_) { motor.alert_reserve } else { 0s }
+  var strengths = copy before
+  for stretch in played_alone(pattern, motor).chunks_by(strength => strength > 0) {
+    strengths.extend(stretch)
+    if stretch[0] > 0 and run_time_after(strengths, motor) > limit { return false }
+  }
+
+  before.last_items(motor.min_gap.ms()).all(strength => strength == 0)
+}

@@ -302,6 +302,7 @@ test "each schedule says which rounds it leaves out, and gives none up until its
 
   later = mixer.mix([], 1s + 1us)
   expect omissions_of(later) == behind_alarm[..1] and skips_of(later) == behind_alarm[1..]
+  expect later.omissions[0].start is none
   expect omissions_of(mixer.mix([], 1h)) == behind_alarm[1..]
   expect mixer.mix([], 2h).omissions.is_empty()
 }

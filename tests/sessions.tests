@@ -1,7 +1,7 @@
 // Random sessions, judged from outside by what the motor would feel.
 import ./harness {
-  Call, Session, is_texture, random_calls, random_motor, random_session, random_steps, run,
-  strength_at,
+  Call, Session, deadline_of, is_texture, once, random_calls, random_motor, random_session,
+  random_steps, run, strength_at,
 }
 import haptics { Change, Event, Mixer, Motor, Pattern, Pause, Request, Schedule, Step }
 import random
@@ -54,26 +54,24 @@ test "no gap is too short, and nor is a pulse unless an event came during it" (s
 
 test "each request is played to its end or omitted, exactly once, and starts in time" (seed: u64) {
   session = random_session(seed)
-  var open = List<Request>()
-  for event in session.calls.flat_map(call => call.events) {
-    if event.action is :play(pattern) { open.push(Request { pattern, at: event.at }) }
-  }
-
-  never_started = session.omissions.filter(omission => omission.start is none)
-  for request in session.plays.map(play => play.request) + never_started.map(each => each.request) {
+  var open = session.requests()
+  never_started =
+    session.omissions.filter(omission => omission.start is none).map(each => each.request)
+  skipped = session.schedules[session.schedules.size - 1].skips.map(skip => skip.request)
+  for request in session.plays.map(play => play.request) + never_started + skipped {
     _ = open.swap_remove(open.find(request) else panic("it was reported twice"))
   }
 
   expect open.is_empty()
   for play in session.plays {
-    expect 0s <= play.start - play.request.at <= play.request.pattern.max_delay
+    expect play.request.at <= play.start <= deadline_of(play.request)
   }
 }
 
 test "a tick or an alert has the rhythm that it would have alone, gaps and all" (seed: u64) {
   session = random_session(seed)
   for play in session.plays.filter(each => not is_texture(each)) {
-    alone = Mixer.new(session.motor).preview([Event.play(play.request.pattern, 0s)], 0s)
+    alone = Mixer.new(session.motor).preview([Event.play(once(play.request.pattern), 0s)], 0s)
     for ms in play.start.ms()..play.end.ms() {
       own = strength_at(alone.changes, ms * 1ms - play.start)
       expect (session.strengths[ms] > 0) == (own > 0) and session.strengths[ms] >= own
@@ -138,6 +136,15 @@ test "ticks of one name keep their spacing" (seed: u64) {
   }
 }
 
+// A call without events only omits the rounds that were left out, and whose due time has passed.
+fn expect_same_skips(before: Schedule, after: Schedule, now: Duration) {
+  passed = before.skips.filter(skip => skip.request.at < now)
+  expect after.omissions.map(each => (each.request, each.reason))
+    == passed.map(each => (each.request, each.reason))
+  expect after.skips.map(skip => skip.request)
+    == before.skips[passed.size..].map(skip => skip.request)
+}
+
 test "a call without events changes nothing" (seed: u64) {
   session = random_session(seed)
   for index in 1..session.calls.size {
@@ -145,7 +152,7 @@ test "a call without events changes nothing" (seed: u64) {
     if not call.events.is_empty() { continue }
 
     (before, after) = (session.schedules[index - 1], session.schedules[index])
-    expect after.omissions.is_empty()
+    expect_same_skips(before, after, call.now)
     expect after.plays == before.plays.filter(play => play.end > call.now)
     expect after.changes[0].strength == strength_at(before.changes, call.now)
     expect after.changes[1..] == before.changes.filter(change => change.at > call.now)
@@ -154,7 +161,7 @@ test "a call without events changes nothing" (seed: u64) {
 
 test "after everything is canceled the motor stays off" (seed: u64) {
   var rng = random.new(seed), mixer = Mixer.new(random_motor(edit rng))
-  calls = random_calls(edit rng).first_items(rng.between(1, 40))
+  calls = random_calls(edit rng, has_rings: each(false, true)).first_items(rng.between(1, 40))
   for call in calls { _ = mixer.mix(call.events, call.now) }
 
   now = calls[calls.size - 1].now + rng.below(20) * 1ms
@@ -166,7 +173,7 @@ test "lower feedback holds up a warning for a rest at most, and never cuts it" (
   var rng = random.new(seed)
   motor = random_motor(edit rng)
   warning = Pattern.alert("warning", random_steps(edit rng, 4, 30))
-  var calls = random_calls(edit rng)
+  var calls = random_calls(edit rng, has_rings: each(false, true))
   for edit call in calls { call.events.retain(event => event.action is :play(_)) }
   edit call = calls[rng.below(calls.size)]
   call.events.push(Event.play(warning, call.now))
@@ -203,7 +210,7 @@ test "a warning that fits in the reserve waits for no rest from ticks and textur
 fn previewed_session(seed: u64) -> (Session, Schedule) {
   var rng = random.new(seed)
   motor = random_motor(edit rng)
-  events = random_calls(edit rng).flat_map(call => call.events)
+  events = random_calls(edit rng, has_rings: each(false, true)).flat_map(call => call.events)
   batches = events.sorted_by(event => event.at).chunks_by(event => max(event.at, 0s))
   session = run(motor, batches.map(batch => Call { events: batch, now: max(batch[0].at, 0s) }))
   (session, Mixer.new(motor).preview(events, 0s))
@@ -211,10 +218,10 @@ fn previewed_session(seed: u64) -> (Session, Schedule) {
 
 test "a preview is what the same events give one call at a time" (seed: u64) {
   (session, preview) = previewed_session(seed)
-  events = session.calls.flat_map(call => call.events)
   expect preview.plays == session.plays.filter(play => preview.plays.has(play))
   expect preview.omissions == session.omissions
-  expect preview.plays.size + preview.omissions.size == events.count(e => e.action is :play(_))
+  expect preview.skips == session.schedules[session.schedules.size - 1].skips
+  expect preview.plays.size + preview.omissions.size + preview.skips.size == session.requests().size
   for ms, strength in session.strengths {
     expect strength_at(preview.changes, ms * 1ms) == strength
   }
@@ -254,12 +261,12 @@ test "odd microseconds neither stop the mixer nor unsettle its plan" (seed: u64)
   })
 
   var now = 0s
-  for call in random_calls(edit rng) {
+  for call in random_calls(edit rng, has_rings: each(false, true)) {
     now = max(now, call.now) + rng.below(1000) * 1us
     before = mixer.mix(call.events, now)
     now += rng.below(3000) * 1us
     after = mixer.mix([], now)
-    expect after.omissions.is_empty()
+    expect_same_skips(before, after, now)
     expect after.changes[0].strength == strength_at(before.changes, now)
     expect after.changes[1..] == before.changes.filter(change => change.at > now)
   }
