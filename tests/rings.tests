@@ -372,3 +372,16 @@ test "a ring whose rounds are over can be canceled, and then asked for afresh" {
   expect plays_of(schedule, "call").starts_with("{on_the_beat} 3500-3800 ")
   expect schedule.omissions.is_empty()
 }
+
+test "a drag that's renewed on every frame doesn't move any of 1,000 rounds" {
+  set_time_limit(120s)
+  var mixer = Mixer.new(linear)
+  _ = ask(edit mixer, Pattern { ..call, kind: :ring(1s, 1000) }, 0s)
+  drag = Pattern.texture("drag", [Step.on(40, 50ms)], 100ms)
+  for frame in 0..600 {
+    now = frame * 16ms
+    rounds = ask(edit mixer, drag, now).plays.filter(play => play.request.pattern.name == "call")
+    expect rounds.size == 1000 - (now + 700ms) / 1s
+    expect rounds.all(play => play.start == play.request.at)
+  }
+}

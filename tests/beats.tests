@@ -1,0 +1,114 @@
+// Rings among other feedback on random motors, against their rules and a plain model.
+import haptics { Event, Motor, Pattern, Play, Request }
+import random
+import ./harness {
+  Call, could_follow, deadline_of, is_ring, is_texture, once, played_alone, random_calls,
+  random_motor, random_ring, random_session, random_steps, requests_of, run,
+}
+
+test "lower feedback never cuts a round, and holds it up for a gap or a rest at most" (seed: u64) {
+  var rng = random.new(seed)
+  motor = random_motor(edit rng)
+  steps = random_steps(edit rng, 3, 20)
+  length = played_alone(Pattern.alert("call", steps), motor).size * 1ms
+
+  // The period has room for each round to wait for a rest.
+  period = length + motor.rest * 2 + rng.below(100) * 1ms
+  ring = Pattern.ring("call", steps, period, rounds: 5)
+  var calls = random_calls(edit rng, has_rings: true)
+  for edit call in calls { call.events.retain(event => event.action is not :cancel_all) }
+  edit call = calls[rng.below(calls.size)]
+  asked_at = call.now
+  call.events.push(Event.play(ring, asked_at))
+
+  session = run(motor, calls)
+  expect not session.omissions.any(omission => omission.request.pattern == ring)
+  plays = session.plays.filter(play => play.request.pattern == ring)
+  expect plays.map(play => play.request.at) == List.filled_by(5, k => asked_at + period * k)
+  for k, play in plays {
+    due = play.request.at
+    ready = if k == 0 { due + motor.min_gap } else { due }
+    expect due <= play.start <= due + motor.rest and play.end == play.start + length
+    expect play.start <= ready
+      or not could_follow(ring, session.strengths[..play.start.ms() - 1], motor)
+  }
+}
+
+test "nothing lower starts from a gap before a round is due until it has ended" (seed: u64) {
+  session = random_session(seed)
+  gap = session.motor.min_gap
+  for schedule in session.schedules {
+    for round in schedule.plays.filter(play => is_ring(play.request.pattern)) {
+      for other in schedule.plays.filter(play => not is_texture(play)) {
+        if other.request.pattern.priority < round.request.pattern.priority {
+          expect other.end + gap <= round.request.at or round.end + gap <= other.start
+        }
+      }
+    }
+  }
+}
+
+// Returns the plays of these alerts and rounds, which are in the order in which they were asked
+// for. It goes on from the strengths that have been felt, a millisecond at a time, and takes those
+// of textures when nothing waits. Any that isn't known to be patient tries its wait out first.
+fn modeled(
+  take requests: List<Request>,
+  take felt: List<Int>,
+  textures: [Int],
+  take patient: List<Request>,
+  motor: Motor,
+) -> List<Play> {
+  var plays = List<Play>()
+  loop {
+    now = felt.size * 1ms
+    index = requests.find_min_by(each => (each.at > now, -each.pattern.priority, each.at))
+      else return plays
+    first = copy requests[index]
+    if first.at > now {
+      felt.push(textures.get(felt.size) else 0)
+      continue
+    }
+
+    higher = requests.filter(each => each.pattern.priority > first.pattern.priority)
+    strengths = played_alone(first.pattern, motor)
+    end = now + strengths.size * 1ms
+    if now > deadline_of(first) {
+      _ = requests.remove(index)
+    } else if higher.all(each => end + motor.min_gap <= each.at)
+        and could_follow(first.pattern, felt, motor) {
+      plays.push(Play { request: requests.remove(index), start: now, end })
+      felt.extend(strengths)
+      felt.grow_by(motor.min_gap.ms(), 0)
+    } else if patient.has(first) {
+      felt.push(0)
+    } else if modeled(higher + [first], felt, [], [first], motor)
+        .any(play => play.request == first) {
+      patient.push(first)
+    } else {
+      _ = requests.remove(index)
+    }
+  }
+}
+
+test "rings and alerts start when a plain model says" (seed: u64) {
+  var rng = random.new(seed)
+  motor = random_motor(edit rng)
+  var events = List.filled_by(rng.between(2, 7), k => {
+    ring = Pattern {
+      ..random_ring(edit rng, "{k}"),
+      priority: rng.below(6),
+      max_delay: rng.below(200) * 1ms,
+    }
+
+    Event.play(if rng.below(4) == 0 { once(ring) } else { ring }, rng.below(60) * -1ms)
+  })
+
+  var requests = List<Request>(), rings = List<Request>()
+  for event in events { requests.append(requests_of(event, edit rings, 0s).0) }
+
+  rumble = Pattern.texture("rumble", random_steps(edit rng, 2, 40), rng.between(1, 900) * 1ms)
+  events.push(Event.play(rumble, 0s))
+  session = run(motor, [Call { events, now: 0s }])
+  expect session.plays.filter(play => not is_texture(play))
+    == modeled(requests, [], session.strengths, [], motor)
+}
