@@ -171,20 +171,22 @@ fn Mixer.plan(edit self, take queue: Queue) -> Schedule {
   // The textures have to be known first, since they're blended into the ticks and alerts.
   @background = Background.of(queue.voices.filter(voice => voice.is_texture()))
   now = @track.now
-  var waiting = queue.voices.filter(voice => not voice.is_texture() and voice.due() <= now)
-  waiting.reverse()
   var rounds = queue.voices.filter(voice => voice.due() > now)
   rounds.sort_by(round => round.due())
+  var waiting = take queue.voices
+  waiting.retain(voice => not voice.is_texture() and voice.due() <= now)
+  waiting.reverse()
 
-  (left_out, pauses) = @place_all(waiting, rounds)
-  dropped = left_out.filter(each => each.is_final(now)).map(each => each.as_omission(now))
+  var (left_out, pauses) = @place_all(waiting, rounds)
   @skipped = left_out.filter(each => not each.is_final(now))
   @skipped.sort_by(each => (each.voice.due(), each.voice.serial))
+  left_out.retain(each => each.is_final(now))
+  dropped = left_out.map(each => each.as_omission(now))
   prove every request: Request {
     rules.times_held(@background.voices, request)
         + rules.times_held(@foreground, request)
         + rules.times_omitted(dropped, request)
-      == rules.times_held(queue.voices, request)
+      == rules.times_held((old queue).voices, request)
   }
 
   plays = plays_of(@foreground) + plays_of(@background.voices)
@@ -205,8 +207,6 @@ fn Mixer.felt_texture(self, voices: [Voice]) -> Text? {
   voices.first_where(voice => voice.is_texture())?.name()
 }
 
-fn Mixer.voices(self) -> List<Voice> { @foreground + @background.voices }
-
 // Moves on to the given time and clears the plan. Returns the voices that haven't ended.
 fn Mixer.advance(edit self, now: Duration) -> List<Voice> {
   proved require now >= @track.now
@@ -224,14 +224,14 @@ fn Mixer.advance(edit self, now: Duration) -> List<Voice> {
     rules.times_held(result, request) == rules.times_unfinished((old self).held(), request, now)
   }
 
-  var unfinished = @voices()
-  unfinished.retain(voice => voice.end() > now)
   proof unfinished_are_distinct(@foreground, @background.voices, @track.motor, now)
   @track.advance(now)
   @rings.advance(now)
   @played.advance(@foreground, @track.motor, now)
   @planned = @played.from(now)
-  @foreground.clear()
+  var unfinished = replace(edit @foreground, [])
+  unfinished.extend(@background.voices)
+  unfinished.retain(voice => voice.end() > now)
   @background = Background.of([])
   unfinished
 }
