@@ -44,14 +44,49 @@ pub spec fn can_go_on(track: Track, voice: Voice, from: Duration, until: Duratio
 
 // Whether all that's left of each texture's pulses is either played, or in one of its pauses.
 pub spec fn Background.is_felt_or_paused(self, track: Track, pauses: [Pause]) -> Bool {
-  every index in 0..@voices.size { @is_one_felt_or_paused(index, track, pauses) }
+  @is_paused_when_outranked(pauses, track.now)
+    and @is_on_or_paused(track, pauses, track.now, rules.end_of_time)
 }
 
-spec fn Background.is_one_felt_or_paused(self, index: Int, track: Track, pauses: [Pause]) -> Bool {
+pub spec fn Background.is_paused_when_outranked(self, pauses: [Pause], from: Duration) -> Bool {
+  every index in 0..@voices.size { @is_one_paused_when_outranked(index, pauses, from) }
+}
+
+spec fn Background.is_one_paused_when_outranked(
+  self,
+  index: Int,
+  pauses: [Pause],
+  from: Duration,
+) -> Bool {
   voice = @voices.get(index) else return true
   every time: Duration {
-    if track.now <= time < voice.end() and voice.strength_at(time) > 0 {
-      (@is_felt(index, time) and track.strength_at(time) > 0) or is_paused(pauses, voice, time)
+    if from <= time < voice.end() { @is_felt(index, time) or is_paused(pauses, voice, time) }
+  }
+}
+
+// Whether the pulses of the texture that's felt are played or paused, between these times.
+pub spec fn Background.is_on_or_paused(
+  self,
+  track: Track,
+  pauses: [Pause],
+  from: Duration,
+  until: Duration,
+) -> Bool {
+  every index in 0..@voices.size { @is_one_on_or_paused(index, track, pauses, from, until) }
+}
+
+spec fn Background.is_one_on_or_paused(
+  self,
+  index: Int,
+  track: Track,
+  pauses: [Pause],
+  from: Duration,
+  until: Duration,
+) -> Bool {
+  voice = @voices.get(index) else return true
+  every time: Duration {
+    if from <= time < until and @is_felt(index, time) and voice.strength_at(time) > 0 {
+      track.strength_at(time) > 0 or is_paused(pauses, voice, time)
     }
   }
 }
@@ -100,13 +135,14 @@ pub fn Background.blend(self, pulse: Pulse, share: Percent) -> Pulse {
 pub fn Background.play(self, edit track: Track, since: Duration, space: Span) -> List<Pause> {
   spec free_at = space.from
 
-  proved require every voice in @voices { voice.is_texture() }
+  proved require since >= track.now and every voice in @voices { voice.is_texture() }
   claim if leaves_reserve(old track, free_at) { leaves_reserve(track, free_at) }
 
   // The first texture carries on a pulse that the motor is in.
   claim every until: Duration {
     if @voices.size > 0
         and free_at == track.now
+        and until <= space.until
         and can_go_on(old track, @voices[0], free_at, until) {
       track.is_on_between(free_at, until)
     }
@@ -114,10 +150,14 @@ pub fn Background.play(self, edit track: Track, since: Duration, space: Span) ->
 
   claim track.extends(old track, free_at)
   claim every time: Duration {
-    track.strength_at(time) == 0 or (old track).strength_at(time) > 0 or @is_on_at(time)
+    track.strength_at(time) == 0
+      or (old track).strength_at(time) > 0
+      or (time < space.until and @is_on_at(time))
   }
 
-  claim @is_felt_or_paused(track, result)
+  claim track.stops_at() <= max((old track).stops_at(), space.until)
+  claim since > track.now or @is_paused_when_outranked(result, track.now)
+  claim @is_on_or_paused(track, result, since, space.until)
   claim if (old track).keeps_min_pulse() { track.keeps_min_pulse() }
   claim if @voices.is_empty() { identical(track, old track) }
 
@@ -125,7 +165,10 @@ pub fn Background.play(self, edit track: Track, since: Duration, space: Span) ->
   for index, voice in @voices {
     invariant index > 0 or (turn == track.now and identical(track, old track))
     invariant turn >= track.now and every i in 0..index { @voices[i].end() <= turn }
-    invariant every i in 0..index { @is_one_felt_or_paused(i, track, pauses) }
+    invariant turn == track.now or any i in 0..index { @voices[i].end() == turn }
+    invariant since > track.now
+      or every i in 0..index { @is_one_paused_when_outranked(i, pauses, since) }
+    invariant every i in 0..index { @is_one_on_or_paused(i, track, pauses, since, space.until) }
 
     // Being outranked has nothing to do with the spaces, so it's told once, in one piece.
     if since == track.now { add_pause(edit pauses, voice, since, turn, :outranked) }
@@ -150,19 +193,21 @@ fn play_texture(
   from: Duration,
   end: Duration,
 ) {
-  proved require from >= track.now and voice.is_texture()
+  proved require from >= track.now and end <= voice.end() and voice.is_texture()
   claim every start: Duration {
     if leaves_reserve(old track, start) { leaves_reserve(track, start) }
   }
 
   claim every until: Duration {
-    if can_go_on(old track, voice, from, until) { track.is_on_between(from, until) }
+    if until <= end and can_go_on(old track, voice, from, until) {
+      track.is_on_between(from, until)
+    }
   }
 
-  claim track.extends(old track, from)
+  claim track.extends(old track, from) and track.stops_at() <= max((old track).stops_at(), end)
   claim (old pauses).is_prefix_of(pauses)
   claim every time: Duration {
-    if from <= time < voice.end() and voice.strength_at(time) > 0 {
+    if from <= time < end and voice.strength_at(time) > 0 {
       track.strength_at(time) > 0 or is_paused(pauses, voice, time)
     } else {
       track.strength_at(time) == (old track).strength_at(time)
@@ -184,20 +229,21 @@ fn play_texture(
   while time < end {
     decreases rules.micros_between(time, end)
     invariant time >= from and track.extends(old track, from)
+    invariant track.stops_at() <= max((old track).stops_at(), end)
     invariant every start: Duration {
       if leaves_reserve(old track, start) { leaves_reserve(track, start) }
     }
 
     // A pulse that the motor was already in goes on for as long as it can.
     invariant every until: Duration {
-      if can_go_on(old track, voice, from, until) {
+      if until <= end and can_go_on(old track, voice, from, until) {
         track.is_on_between(from, min(time, until))
           and (time >= until or can_go_on(track, voice, time, until))
       }
     }
 
     invariant every at: Duration {
-      if from <= at < min(time, voice.end()) and voice.strength_at(at) > 0 {
+      if from <= at < min(time, end) and voice.strength_at(at) > 0 {
         track.strength_at(at) > 0 or is_paused(pauses, voice, at)
       } else {
         track.strength_at(at) == (old track).strength_at(at)
@@ -207,6 +253,7 @@ fn play_texture(
     // A new pulse only starts if the texture and the running time are enough for min_pulse.
     invariant owed <= time
       or (track.stops_at() == time
+        and owed <= end
         and voice.is_on_between(time, owed)
         and owed <= time + track.time_left(time, limit))
 

@@ -13,7 +13,7 @@ pub fn plays_warning(take mixer: Mixer, warning: Request, first: Call, later: [C
     voice.end() <= first.now or voice.priority() < warning.pattern.priority
   }
 
-  proved require asks_for(warning, first.events)
+  proved require has_only_lower(mixer.skipped, warning) and asks_for(warning, first.events)
   proved require every call in later {
     every event in call.events { is_lower(event, warning) }
   }
@@ -47,14 +47,18 @@ fn play_of(warning: Request, schedule: Schedule, deadline: Duration) -> Play? {
   if play.request == warning and play.start <= deadline and not is_omitted { play } else { none }
 }
 
-// Whether an event is a texture, a tick or an alert of lower priority, or a cancel of something
-// else.
+// Whether an event is a texture, a tick, an alert or a ring of lower priority, or a cancel of
+// something else.
 spec fn is_lower(event: Event, warning: Request) -> Bool {
   match event.action {
     :play(pattern) => pattern.kind is :texture(_) or pattern.priority < warning.pattern.priority
     :cancel(name) => name != warning.pattern.name
     :cancel_all => false
   }
+}
+
+spec fn has_only_lower(skipped: [LeftOut], warning: Request) -> Bool {
+  every each in skipped { each.voice.priority() < warning.pattern.priority }
 }
 
 // Whether these events ask for the warning once, and all the others are lower.
@@ -68,6 +72,8 @@ spec fn asks_for(warning: Request, events: [Event]) -> Bool {
 spec fn Mixer.leads_with(self, warning: Request, latest: Duration) -> Bool {
   first = @foreground.first() else return false
   first.request == warning
+    and warning.at <= @track.now
+    and has_only_lower(@skipped, warning)
     and first.start <= latest
     and (first.start < @track.now or @rested_at() <= latest)
     and every i in 1..@foreground.size { @foreground[i].priority() < warning.pattern.priority }
@@ -97,6 +103,7 @@ proof fn warning_is_first(
         and rules.starts_in_time(warning, call.now))
   }
 
+  require has_only_lower(before.skipped, warning), warning.at <= call.now
   require rules.times_unfinished(before.held(), warning, call.now)
       + rules.times_asked(call.events, warning)
     == 1
@@ -110,13 +117,33 @@ proof fn warning_is_first(
     after.foreground[i].priority() < warning.pattern.priority
   }
 
+  claim has_only_lower(after.skipped, warning)
+    and not after.has_ring_above(warning.pattern.priority)
+
+  prove every request: Request {
+    if request.pattern.kind is not :texture(_) and times_reported(schedule, request) > 0 {
+      request == warning or request.pattern.priority < warning.pattern.priority
+    }
+  } by {
+    wanted_is_lower(
+      before.foreground, before.background.voices, before.skipped, call, warning, request,
+    )
+  }
+
   prove every voice in after.foreground {
     voice.request == warning or voice.priority() < warning.pattern.priority
   } by {
     prove rules.times_played(schedule.plays, voice.request) > 0
-
-    wanted_is_lower(before.foreground, before.background.voices, call, warning, voice.request)
   }
+
+  prove every each in after.skipped { each.voice.priority() < warning.pattern.priority } by {
+    prove rules.times_skipped(schedule.skips, each.voice.request) > 0
+  }
+
+  prove not after.has_ring_above(warning.pattern.priority)
+  prove rules.times_left_out(before.skipped, warning) == 0
+    and rules.times_skipped(schedule.skips, warning) == 0
+  prove times_reported(schedule, warning) == 1
 
   prove every omission in schedule.omissions { omission.request != warning } by {
     prove omission.request != warning or rules.times_played(schedule.plays, warning) == 0
@@ -128,10 +155,11 @@ proof fn warning_is_first(
   prove rules.times_held(after.foreground, warning) == 1
 }
 
-// A tick or an alert that's unfinished or asked for is either the warning or below it.
+// A tick or an alert that's unfinished, skipped or asked for is either the warning or below it.
 proof fn wanted_is_lower(
   foreground: [Voice],
   textures: [Voice],
+  skipped: [LeftOut],
   call: Call,
   warning: Request,
   wanted: Request,
@@ -147,9 +175,12 @@ proof fn wanted_is_lower(
     is_lower(event, warning) or event == Event.play(warning.pattern, warning.at)
   }
 
+  require warning.pattern.kind is :alert, has_only_lower(skipped, warning)
   require rules.times_unfinished(foreground + textures, wanted, call.now)
-      + rules.times_asked(call.events, wanted)
-    > 0
+        + rules.times_left_out(skipped, wanted)
+        + rules.times_asked(call.events, wanted)
+      > 0
+    or any event in call.events { rules.may_follow(wanted, event) }
 
   claim wanted == warning or wanted.pattern.priority < warning.pattern.priority
 }
@@ -170,7 +201,7 @@ proof fn warning_takes_the_lead(
     voice.end() <= call.now or voice.priority() < warning.pattern.priority
   }
 
-  require asks_for(warning, call.events)
+  require has_only_lower(before.skipped, warning), asks_for(warning, call.events)
   claim after.leads_with(warning, latest)
   claim every omission in schedule.omissions { omission.request != warning }
 

@@ -21,7 +21,12 @@ pub fn Mixer.preview(self, events: [Event], now: Duration) -> Schedule fails Tim
 
   claim if succeeds {
     every request: Request {
-      times_reported(result, request) == @times_wanted(events, now, request)
+      rules.adds_up(
+        times_reported(result, request),
+        @times_wanted(events, now, request),
+        request,
+        events,
+      )
     }
   }
 
@@ -57,13 +62,18 @@ pub fn Mixer.preview(self, events: [Event], now: Duration) -> Schedule fails Tim
     }
 
     invariant latest.plays == mixer.held().map(voice => voice.as_play())
+    invariant latest.skips == mixer.skipped.map(each => each.as_skip()) and whole.skips.is_empty()
     invariant every play in whole.plays + latest.plays {
       rules.starts_in_time(play.request, play.start)
     }
 
     invariant every request: Request {
-      times_reported(whole, request) + times_reported(latest, request)
-        == @times_wanted(in_order[..done], now, request)
+      rules.adds_up(
+        times_reported(whole, request) + times_reported(latest, request),
+        @times_wanted(in_order[..done], now, request),
+        request,
+        events,
+      )
     }
 
     at = in_order[done].at
@@ -87,7 +97,7 @@ pub fn Mixer.preview(self, events: [Event], now: Duration) -> Schedule fails Tim
     prove whole.plays == earlier.plays + last.plays.filter(play => play.end <= at)
     spec ended = ended + before.held().filter(voice => voice.end() <= at)
     prove every request: Request {
-      times_reported(whole, request) + rules.times_unfinished(before.held(), request, at)
+      times_reported(whole, request) + before.times_wanted([], at, request)
         == times_reported(earlier, request) + times_reported(last, request)
     }
   }
@@ -122,7 +132,7 @@ fn append_settled(edit whole: Schedule, next: Schedule, until: Duration?) {
   claim is_joined(whole.changes, old whole.changes, next.changes, until)
   claim whole.plays
     == old whole.plays + next.plays.filter(play => play.end <= (until else play.end))
-  claim whole.omissions == old whole.omissions + next.omissions
+  claim whole.omissions == old whole.omissions + next.omissions and whole.skips == old whole.skips
 
   append_changes(edit whole.changes, next.changes, until)
   whole.plays.extend(next.plays.filter(play => play.end <= (until else play.end)))

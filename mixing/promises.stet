@@ -11,12 +11,19 @@ spec fn Mixer.is_replanned(
 ) -> Bool {
   @goes_on_from(before, now)
     and @is_planned_as(schedule)
-    // Whatever was unfinished or is asked for is either played or omitted, and nothing else is.
+    // Whatever was unfinished or is asked for is played, skipped or omitted, and nothing else is.
     and (every request: Request {
-      times_reported(schedule, request) == before.times_wanted(events, now, request)
+      rules.adds_up(
+        times_reported(schedule, request),
+        before.times_wanted(events, now, request),
+        request,
+        events,
+      )
     })
     and (every omission in schedule.omissions {
-      is_caused_by(omission, events, now) or @had_to_omit(omission)
+      is_caused_by(omission, events, now)
+        or was_skipped(omission, before.skipped, now)
+        or @had_to_give_up(omission)
     })
     // What has started goes on as it was planned, or is said to be cut short.
     and (every voice in @foreground { voice.start >= now or before.foreground.has(voice) })
@@ -25,7 +32,8 @@ spec fn Mixer.is_replanned(
         or @foreground.has(voice)
         or rules.is_cut_short(voice, schedule.omissions)
     })
-    and (events.last()?.action != some(:cancel_all) or schedule.plays.is_empty())
+    and (events.last()?.action != some(:cancel_all)
+      or (schedule.plays.is_empty() and schedule.skips.is_empty()))
 }
 
 // Whether this mixer remembers all that the earlier one has played by now.
@@ -39,6 +47,11 @@ spec fn Mixer.is_planned_as(self, schedule: Schedule) -> Bool {
   @track.is_played_by(schedule.changes)
     and @track.keeps_min_pulse()
     and schedule.plays == @held().map(voice => voice.as_play())
+    and schedule.skips == @skipped.map(each => each.as_skip())
+    and (every each in @skipped { each.voice.due() >= @track.now and @had_to_leave_out(each) })
+    and (every round in @rounds_ahead {
+      round.is_round() and round.due() > @track.now and times_reported(schedule, round.request) > 0
+    })
     and (every play in schedule.plays { rules.starts_in_time(play.request, play.start) })
     and (every voice in @foreground { rules.keeps_rhythm(@track, voice) })
     and @background.is_felt_or_paused(@track, schedule.pauses)
@@ -51,20 +64,33 @@ spec fn Mixer.is_planned_as(self, schedule: Schedule) -> Bool {
 spec fn Mixer.held(self) -> [Voice] { @foreground + @background.voices }
 
 spec fn times_reported(schedule: Schedule, request: Request) -> Int {
-  rules.times_played(schedule.plays, request) + rules.times_omitted(schedule.omissions, request)
+  rules.times_played(schedule.plays, request)
+    + rules.times_omitted(schedule.omissions, request)
+    + rules.times_skipped(schedule.skips, request)
 }
 
 spec fn Mixer.times_wanted(self, events: [Event], now: Duration, request: Request) -> Int {
-  rules.times_unfinished(@held(), request, now) + rules.times_asked(events, request)
+  rules.times_unfinished(@held(), request, now)
+    + rules.times_left_out(@skipped, request)
+    + rules.times_asked(events, request)
 }
 
-// Whether the ticks and alerts play in order of priority, each within a rest of the one before.
+// Whether the ticks and alerts play in order of priority, apart from those that fit in before a
+// round is due, and none is held up for more than a rest.
 spec fn Mixer.is_in_order_of_priority(self) -> Bool {
   every j in 0..@foreground.size {
-    @foreground[j].start <= @latest_start(j) and every i in 0..j {
-      rules.goes_before(@foreground[i], @foreground[j], @track.now)
+    @is_prompt(@foreground[j], j) and every i in 0..j {
+      rules.may_precede(@foreground[i], @foreground[j], @track.now, @track.motor)
     }
   }
+}
+
+// Whether a tick or an alert with this place in the order starts within a rest of the one before,
+// or of the time that it's due. It needn't if it may have had to wait for a space between rounds.
+spec fn Mixer.is_prompt(self, voice: Voice, index: Int) -> Bool {
+  voice.start <= @latest_start(index)
+    or (voice.request.at > @track.now and voice.start <= voice.request.at + @track.motor.rest)
+    or @has_ring_above(voice.request.pattern.priority)
 }
 
 spec fn Mixer.latest_start(self, index: Int) -> Duration {
@@ -72,6 +98,16 @@ spec fn Mixer.latest_start(self, index: Int) -> Duration {
     previous.end() + @track.motor.rest
   } else {
     @rested_at()
+  }
+}
+
+spec fn Mixer.has_ring_above(self, priority: Int) -> Bool {
+  any round in @rounds_ahead { round.request.pattern.priority > priority }
+}
+
+spec fn Mixer.is_ring_above(self, name: Text, priority: Int) -> Bool {
+  any round in @rounds_ahead {
+    round.request.pattern.name == name and round.request.pattern.priority > priority
   }
 }
 
@@ -105,27 +141,42 @@ spec fn Mixer.rested_at(self) -> Duration {
 // start.
 spec fn Mixer.rests_while_waiting(self, before: Mixer) -> Bool {
   first = before.foreground.first() else return true
-  first.start < @track.now or @rested_at() <= max(before.rested_at(), @track.now)
+  first.start < @track.now
+    or first.request.at > before.track.now
+    or @rested_at() <= max(before.rested_at(), @track.now)
+}
+
+// Whether an omission has its cause, and isn't of a round whose due time has yet to pass.
+spec fn Mixer.had_to_give_up(self, omission: Omission) -> Bool {
+  @had_to_omit(omission)
+    and (omission.request.pattern.kind is not :ring(_, _) or omission.request.at < @track.now)
+}
+
+spec fn Mixer.had_to_leave_out(self, each: LeftOut) -> Bool {
+  each.voice.suits(@track.motor) and @had_to_omit(each.as_omission(@track.now))
 }
 
 // Whether a tick or an alert is left out for the reason given, and never for a lower one's sake.
 spec fn Mixer.had_to_omit(self, omission: Omission) -> Bool {
   pattern = omission.request.pattern
-  deadline = omission.request.at + pattern.max_delay
+  deadline = rules.deadline(omission.request)
   motor = @track.motor
   pattern.kind is not :texture(_) and match omission.reason {
-    :interrupted(name) => any other in @foreground {
-      other.name() == name and other.priority() > pattern.priority
-    }
-    :busy(name) => omission.start is none and any other in @foreground {
-      other.name() == name
-        and other.priority() >= pattern.priority
-        and deadline < other.end() + motor.min_gap
-    }
-    :motor_not_ready => omission.start is none
-      and (deadline < @rested_at() or any other in @foreground {
-        other.priority() >= pattern.priority and deadline < other.end() + motor.rest
+    :interrupted(name) => @is_ring_above(name, pattern.priority)
+      or any other in @foreground { other.name() == name and other.priority() > pattern.priority }
+    :busy(name) => omission.start is none
+      and (@is_ring_above(name, pattern.priority) or any other in @foreground {
+        other.name() == name
+          and other.priority() >= pattern.priority
+          and deadline < other.end() + motor.min_gap
       })
+    :motor_not_ready => omission.start is none
+      and (deadline < @rested_at()
+        or (omission.request.at > @track.now and deadline < omission.request.at + motor.rest)
+        or @has_ring_above(pattern.priority)
+        or any other in @foreground {
+          other.priority() >= pattern.priority and deadline < other.end() + motor.rest
+        })
     :merged => omission.start is none
       and pattern.kind is :tick(_)
       and any play in @played.plays + @foreground.map(voice => voice.as_play()) {
@@ -135,16 +186,25 @@ spec fn Mixer.had_to_omit(self, omission: Omission) -> Bool {
   }
 }
 
-// Whether the motor is only on in a pulse of a tick or an alert, or else, once those are over, in a
-// pulse of the texture that's felt.
+// Whether the motor is only on in a pulse of a tick or an alert, or else in a pulse of the texture
+// that's felt, at a time that they leave free, and outside both reserves.
 spec fn Mixer.runs_only_for_voices(self) -> Bool {
-  every time: Duration {
+  (every time: Duration {
     @track.strength_at(time) == 0
-      or if time < @planned.free_at {
-        @is_in_foreground_pulse(time)
-      } else {
-        @background.is_on_at(time)
-      }
+      or @is_in_foreground_pulse(time)
+      or (@track.now <= time < @filled_until and @background.is_on_at(time) and @is_free_at(time))
+  })
+    and every time: Duration {
+      @track.strength_at(time) == 0
+        or @is_in_foreground_pulse(time)
+        or @track.run_time_at(time) < rules.unreserved(@track.motor)
+    }
+}
+
+// A tick or an alert has the motor from min_gap before it's due until min_gap after it ends.
+spec fn Mixer.is_free_at(self, time: Duration) -> Bool {
+  time >= @played.free_at and every voice in @foreground {
+    time >= voice.end() + @track.motor.min_gap or time < voice.request.at - @track.motor.min_gap
   }
 }
 
@@ -161,6 +221,7 @@ spec fn Mixer.finishes_pulse(self, before: Mixer, events: [Event]) -> Bool {
     if earlier.request.pattern.name == name
         and before.is_cut_off_in_pulse(index, @track.now)
         and @foreground.is_empty()
+        and @rounds_ahead.is_empty()
         and not events.any(event => cancels(event, name)) {
       @keeps_pulse_on(texture)
     }
@@ -188,8 +249,12 @@ spec fn Mixer.is_cut_off_in_pulse(self, index: Int, time: Duration) -> Bool {
 
 // Whether a queue is what these events make of this mixer's voices.
 spec fn Mixer.leads_to(self, queue: Queue, events: [Event], now: Duration) -> Bool {
-  (every request: Request { queue.tally(request) == @times_wanted(events, now, request) })
-    and (every omission in queue.omissions { is_caused_by(omission, events, now) })
+  (every request: Request {
+    rules.adds_up(queue.tally(request), @times_wanted(events, now, request), request, events)
+  })
+    and (every omission in queue.omissions {
+      is_caused_by(omission, events, now) or was_skipped(omission, @skipped, now)
+    })
     and (every voice in queue.voices {
       voice.is_texture() or voice.start >= now or @foreground.has(voice)
     })
@@ -204,6 +269,7 @@ spec fn Mixer.leads_to(self, queue: Queue, events: [Event], now: Duration) -> Bo
 // Whether nothing is planned yet, and the queue's voices are fit to be placed in their order.
 spec fn Mixer.can_plan(self, queue: Queue) -> Bool {
   @foreground.is_empty()
+    and @filled_until == @track.now
     and @is_foreground_sound()
     and (every voice in queue.voices { @can_place(voice) })
     and rules.has_one_texture_per_name(queue.voices)
@@ -215,7 +281,7 @@ spec fn Mixer.has_placed(self, queue: Queue, schedule: Schedule) -> Bool {
   (every request: Request { times_reported(schedule, request) == queue.tally(request) })
     and queue.omissions.is_prefix_of(schedule.omissions)
     and (every omission in schedule.omissions {
-      queue.omissions.has(omission) or @had_to_omit(omission)
+      queue.omissions.has(omission) or @had_to_give_up(omission)
     })
     and (every voice in @foreground { voice.start >= @track.now or queue.voices.has(voice) })
     and (every voice in queue.voices {
@@ -224,7 +290,7 @@ spec fn Mixer.has_placed(self, queue: Queue, schedule: Schedule) -> Bool {
         or @foreground.has(voice)
         or rules.is_cut_short(voice, schedule.omissions)
     })
-    and (queue.voices.size > 0 or schedule.plays.is_empty())
+    and (queue.voices.size > 0 or (schedule.plays.is_empty() and schedule.skips.is_empty()))
 }
 
 // Whether the texture that has the motor, and the running time, are enough for the pulse it's in.
@@ -239,25 +305,26 @@ spec fn has_time_for_pulse(unplanned: Track) -> Bool {
 
 // Whether the ticks and alerts so far are planned as they should be.
 spec fn Mixer.is_foreground_sound(self) -> Bool {
-  @plays_just_foreground()
+  @plays_just_its_voices()
     and @has_noted_foreground()
     and @merges_ticks()
     and @is_in_order_of_priority()
 }
 
-spec fn Mixer.plays_just_foreground(self) -> Bool {
+spec fn Mixer.plays_just_its_voices(self) -> Bool {
   @track.keeps_min_pulse()
     and (every voice in @foreground { rules.keeps_rhythm(@track, voice) })
-    and (every time: Duration {
-      @track.strength_at(time) == 0 or (time < @planned.free_at and @is_in_foreground_pulse(time))
-    })
+    and @runs_only_for_voices()
+    and @filled_until >= @track.now
     and if @foreground.last() is some(last) {
       @planned.free_at == last.end() + @track.motor.min_gap
-        and max(@track.now, @track.stops_at()) <= last.end()
+        and @track.now <= last.end()
+        and @track.stops_at() <= max(last.end(), @filled_until)
     } else {
       @planned.free_at == max(@played.free_at, @track.now)
-        and @track.pulses.is_empty()
-        and @track.gauge_at_end == @track.gauge_now
+        and @track.stops_at() <= @filled_until
+        and (@filled_until > @track.now
+          or (@track.pulses.is_empty() and @track.gauge_at_end == @track.gauge_now))
     }
 }
 
@@ -273,26 +340,79 @@ spec fn Mixer.has_noted_foreground(self) -> Bool {
         }))
 }
 
+// Whether this is the earlier mixer, with no change but a plan that has got further.
+spec fn Mixer.is_same_plan_as(self, earlier: Mixer) -> Bool {
+  @track.extends(earlier.track, @track.now)
+    and identical(@played, earlier.played)
+    and identical(@background, earlier.background)
+    and @rounds_ahead == earlier.rounds_ahead
+}
+
+// Whether these ticks and alerts are fit to be placed in turn, now that the plan has reached this
+// time. The last of those that are waiting goes first.
+spec fn Mixer.can_line_up(self, waiting: [Voice], rounds: [Voice], time: Duration) -> Bool {
+  time >= max(@planned.free_at, @filled_until)
+    and rules.are_in_line(waiting, @track.now)
+    and (every voice in waiting { voice.due() <= time and @can_come_next(voice, time) })
+    and (every round in rounds { @can_come_next(round, time) })
+    and every voice in waiting {
+      every round in rounds { voice.due() <= round.due() }
+    }
+}
+
+// Whether a tick or an alert may follow all that's planned, and hasn't been kept waiting for
+// nothing.
+spec fn Mixer.can_come_next(self, voice: Voice, time: Duration) -> Bool {
+  @can_follow(voice)
+    and (time <= max(@planned.free_at, voice.due()) or @has_ring_above(voice.priority()))
+}
+
+spec fn Mixer.can_follow(self, voice: Voice) -> Bool {
+  not voice.is_texture()
+    and @can_place(voice)
+    and @filled_until <= max(@track.now, voice.due() - @track.motor.min_gap)
+    and every other in @foreground { rules.may_precede(other, voice, @track.now, @track.motor) }
+}
+
 // Whether a tick or an alert may come next, at the start that it has.
 spec fn Mixer.can_append(self, voice: Voice) -> Bool {
   (now, motor) = (@track.now, @track.motor)
-  not voice.is_texture()
-    and @can_place(voice)
-    and (every other in @foreground { rules.goes_before(other, voice, now) })
+  @can_follow(voice)
     and if voice.has_started(now) {
       @foreground.is_empty()
     } else {
-      max(@planned.free_at, @track.stops_at()) <= voice.start <= @latest_start(@foreground.size)
+      max(@planned.free_at, @track.stops_at()) <= voice.start
+        and @is_prompt(voice, @foreground.size)
         and can_finish(@track.gauge_at_end, motor, voice, voice.start)
         and (voice.request.pattern.kind is not :tick(_)
           or not @planned.crowds(voice.request.pattern.name, now))
     }
 }
 
+// Whether a voice that had started goes on as it was, or else is left out.
+spec fn Mixer.has_kept_or_cut(self, voice: Voice, left_out: [LeftOut]) -> Bool {
+  not voice.has_started(@track.now)
+    or @foreground.has(voice)
+    or any each in left_out { each.voice == voice }
+}
+
+// Whether the textures' pulses are played or paused, as far as textures have been planned.
+spec fn Mixer.has_told_pauses(self, pauses: [Pause]) -> Bool {
+  @background.is_on_or_paused(@track, pauses, @track.now, @filled_until)
+    and (@filled_until == @track.now or @background.is_paused_when_outranked(pauses, @track.now))
+}
+
+// Whether the motor is in a pulse that the first texture can carry on until the given time.
+spec fn Mixer.can_go_on_until(self, until: Duration) -> Bool {
+  @planned.free_at == @track.now
+    and @background.voices.size > 0
+    and can_go_on(@track, @background.voices[0], @track.now, until)
+}
+
 // Whether a voice suits the motor and, if it has started, the motor can play the rest of it.
 spec fn Mixer.can_place(self, voice: Voice) -> Bool {
   voice.suits(@track.motor)
-    and voice.request.at <= @track.now
+    and (voice.request.at <= @track.now or voice.is_round())
     and (not voice.is_texture() or voice.start <= @track.now)
     and (voice.is_texture()
       or not voice.has_started(@track.now)

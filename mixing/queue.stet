@@ -24,7 +24,9 @@ pub spec fn Queue.tally(self, request: Request) -> Int {
 // Whether each voice is one of the earlier ones, or else has just been accepted.
 pub spec fn Queue.comes_from(self, earlier: [Voice], track: Track, now: Duration) -> Bool {
   every voice in @voices {
-    earlier.has(voice) or (voice.start == now and voice.suits(track.motor))
+    earlier.has(voice)
+      or (voice.suits(track.motor)
+        and (voice.start == now or (voice.is_round() and voice.start > now)))
   }
 }
 
@@ -77,7 +79,16 @@ pub spec fn is_called_for(omission: Omission, event: Event, now: Duration) -> Bo
   match event.action {
     :cancel_all => omission.reason is :canceled
     :cancel(name) => omission.reason is :canceled and omitted.name == name
-    :play(pattern) => if rules.starts_in_time(Request { pattern, at: event.at }, now) {
+    :play(pattern) => if pattern.kind is :ring(_, _) {
+      omitted == pattern
+        and if omission.reason is :merged {
+          omission.request.at == event.at
+        } else {
+          omission.reason is :too_late
+            and event.at <= omission.request.at
+            and rules.deadline(omission.request) < now
+        }
+    } else if rules.starts_in_time(Request { pattern, at: event.at }, now) {
       omission.reason is :renewed
         and omitted.name == pattern.name
         and omitted.kind is :texture(_)
@@ -88,8 +99,31 @@ pub spec fn is_called_for(omission: Omission, event: Event, now: Duration) -> Bo
   }
 }
 
+// Whether an omission is of one of these rounds, for the same reason, after its due time.
+pub spec fn was_skipped(omission: Omission, skipped: [LeftOut], now: Duration) -> Bool {
+  omission.start is none and omission.request.at < now and any each in skipped {
+    each.voice.request == omission.request and each.reason == omission.reason
+  }
+}
+
 // Gives up the skipped rounds whose due time has passed, and lets the others try again.
-pub fn Queue.take_back(edit self, skipped: [LeftOut], now: Duration) {
+pub fn Queue.take_back(edit self, skipped: [LeftOut], track: Track, now: Duration) {
+  proved require every each in skipped { each.voice.is_round() and each.voice.suits(track.motor) }
+  claim every request: Request {
+    @tally(request) == (old self).tally(request) + rules.times_left_out(skipped, request)
+  }
+
+  claim @felt == old @felt and (old @voices).is_prefix_of(@voices)
+  claim if rules.has_one_texture_per_name(old @voices) { rules.has_one_texture_per_name(@voices) }
+  claim if (old self).finishes_pulse(track) { @finishes_pulse(track) }
+  claim if (old self).can_be_renewed(track) { @can_be_renewed(track) }
+  claim rules.count_started(@voices, now) == rules.count_started(old @voices, now)
+  claim every omission in @omissions {
+    (old @omissions).has(omission) or was_skipped(omission, skipped, now)
+  }
+
+  claim @comes_from(old @voices, track, now)
+
   for each in skipped {
     if each.is_final(now) {
       @omissions.push(Omission { ..each.as_omission(now), start: none })
@@ -101,8 +135,14 @@ pub fn Queue.take_back(edit self, skipped: [LeftOut], now: Duration) {
 
 pub fn Queue.apply(edit self, events: [Event], track: Track, now: Duration) {
   proved require now == track.now and @can_be_renewed(track)
+  proved require every event in events { event.at <= now }
   claim every request: Request {
-    @tally(request) == (old self).tally(request) + rules.times_asked(events, request)
+    rules.adds_up(
+      @tally(request),
+      (old self).tally(request) + rules.times_asked(events, request),
+      request,
+      events,
+    )
   }
 
   claim if events.last()?.action is some(:cancel_all) { @voices.is_empty() }
@@ -119,7 +159,16 @@ pub fn Queue.apply(edit self, events: [Event], track: Track, now: Duration) {
 
   claim @comes_from(old @voices, track, now) and @accounts_for(old self, now)
 
-  for event in events {
+  for index, event in events {
+    invariant every request: Request {
+      rules.adds_up(
+        @tally(request),
+        (old self).tally(request) + rules.times_asked(events[..index], request),
+        request,
+        events,
+      )
+    }
+
     match event.action {
       :play(pattern) => @ask(Request { pattern, at: event.at }, track, now)
       :cancel(name) => {
@@ -136,6 +185,24 @@ pub fn Queue.apply(edit self, events: [Event], track: Track, now: Duration) {
 
 // Adds a request, or one for each round if it's a ring.
 fn Queue.ask(edit self, request: Request, track: Track, now: Duration) {
+  spec event = Event.play(request.pattern, request.at)
+
+  proved require now == track.now and @can_be_renewed(track) and request.at <= now
+  claim every other: Request {
+    least = (old self).tally(other) + if other == request { 1 } else { 0 }
+    @tally(other) == least or (@tally(other) > least and rules.may_follow(other, event))
+  }
+
+  claim @felt == old @felt and @can_be_renewed(track)
+  claim if rules.has_one_texture_per_name(old @voices) { rules.has_one_texture_per_name(@voices) }
+  claim if (old self).finishes_pulse(track) { @finishes_pulse(track) }
+  claim rules.count_started(@voices, now) <= rules.count_started(old @voices, now)
+  claim every omission in @omissions {
+    (old @omissions).has(omission) or is_called_for(omission, event, now)
+  }
+
+  claim @comes_from(old @voices, track, now) and @accounts_for(old self, now)
+
   :ring(period, rounds) = request.pattern.kind else return @add(request, track, now)
   if @rings.is_ringing(request.pattern.name, request.at) {
     @omissions.push(Omission { request, reason: :merged, at: now, start: none })
@@ -144,12 +211,22 @@ fn Queue.ask(edit self, request: Request, track: Track, now: Duration) {
 
   @rings.begin(request.pattern.name, request.at, period * rounds)
   for round in 0..rounds {
+    invariant every other: Request {
+      least = (old self).tally(other) + if other == request and round > 0 { 1 } else { 0 }
+      @tally(other) == least or (@tally(other) > least and rules.may_follow(other, event))
+    }
+
+    invariant every omission in @omissions {
+      (old @omissions).has(omission) or is_called_for(omission, event, now)
+    }
+
     @add(Request { ..request, at: request.at + period * round }, track, now)
   }
 }
 
 fn Queue.add(edit self, request: Request, track: Track, now: Duration) {
   proved require now == track.now and @can_be_renewed(track)
+  proved require request.at <= now or request.pattern.kind is :ring(_, _)
   claim every other: Request {
     @tally(other) == (old self).tally(other) + if other == request { 1 } else { 0 }
   }
@@ -161,7 +238,8 @@ fn Queue.add(edit self, request: Request, track: Track, now: Duration) {
   claim rules.count_started(@voices, now) <= rules.count_started(old @voices, now)
   claim every omission in @omissions {
     (old @omissions).has(omission)
-      or is_called_for(omission, Event.play(request.pattern, request.at), now)
+      or (is_called_for(omission, Event.play(request.pattern, request.at), now)
+        and omission.reason is not :merged)
   }
 
   claim @comes_from(old @voices, track, now) and @accounts_for(old self, now)

@@ -2,10 +2,10 @@
 // logic with the code that it judges.
 import ./motor { Motor }
 import ./pattern { Pattern, Step }
-import ./schedule { Event, Omission, Play, Request }
+import ./schedule { Event, Omission, Play, Request, Skip }
 import ./shape { Shape }
 import ./track { Change, Pulse, Track }
-import ./voice { Voice }
+import ./voice { LeftOut, Voice }
 
 // Times stop here, some 36,000 years from their origin, so nothing can be played beyond it.
 pub const end_of_time = Duration.from_ms(Int.max_value())
@@ -124,6 +124,16 @@ pub spec fn starts_in_time(request: Request, start: Duration) -> Bool {
     and (request.pattern.kind is not :ring(period, _) or delay * 2 <= period.micros())
 }
 
+// The latest time at which a request may start.
+pub spec fn deadline(request: Request) -> Duration {
+  latest = request.at + request.pattern.max_delay
+  if request.pattern.kind is :ring(period, _) {
+    min(latest, request.at + period / 2)
+  } else {
+    latest
+  }
+}
+
 // Whether one tick or alert is to have the motor before another. Among equal priorities, what has
 // started goes on, and then the earlier event goes first.
 pub spec fn goes_before(first: Voice, second: Voice, now: Duration) -> Bool {
@@ -131,6 +141,26 @@ pub spec fn goes_before(first: Voice, second: Voice, now: Duration) -> Bool {
     (first.request.pattern.priority, second.request.pattern.priority)
   if first_priority != second_priority { return first_priority > second_priority }
   second.start >= now and (first.start < now or first.request.at <= second.request.at)
+}
+
+// Whether one tick or alert may be played ahead of another. A lower one may only take a space that
+// ends min_gap before a round is due.
+pub spec fn may_precede(first: Voice, second: Voice, now: Duration, motor: Motor) -> Bool {
+  goes_before(first, second, now)
+    or (second.request.at > now and first.end() + motor.min_gap <= second.request.at)
+}
+
+// Whether each of these ticks and alerts goes before the ones that are earlier in the list.
+pub spec fn are_in_line(waiting: [Voice], now: Duration) -> Bool {
+  every j in 0..waiting.size {
+    every i in 0..j { goes_before(waiting[j], waiting[i], now) }
+  }
+}
+
+pub spec fn are_due_in_order(rounds: [Voice]) -> Bool {
+  every j in 0..rounds.size {
+    every i in 0..j { rounds[i].request.at <= rounds[j].request.at }
+  }
 }
 
 // When another tick of the same name may start, if this is a tick.
@@ -219,12 +249,33 @@ pub spec fn times_asked(events: [Event], request: Request) -> Int {
   )
 }
 
+// Whether a request is counted as often as it was wanted. An event asks for a ring's first round,
+// so the later rounds of one that these events ask for come on top of that.
+pub spec fn adds_up(counted: Int, wanted: Int, request: Request, events: [Event]) -> Bool {
+  counted == wanted or (counted > wanted and any event in events { may_follow(request, event) })
+}
+
+pub spec fn may_follow(round: Request, event: Event) -> Bool {
+  event.action is :play(pattern)
+    and pattern == round.pattern
+    and pattern.kind is :ring(_, _)
+    and (event.at < round.at or round.at == end_of_time)
+}
+
 pub spec fn times_held(voices: [Voice], request: Request) -> Int {
   voices.count(voice => voice.request == request)
 }
 
 pub spec fn times_unfinished(voices: [Voice], request: Request, now: Duration) -> Int {
   voices.count(voice => voice.request == request and voice.end() > now)
+}
+
+pub spec fn times_left_out(left_out: [LeftOut], request: Request) -> Int {
+  left_out.count(each => each.voice.request == request)
+}
+
+pub spec fn times_skipped(skips: [Skip], request: Request) -> Int {
+  skips.count(skip => skip.request == request)
 }
 
 pub spec fn times_played(plays: [Play], request: Request) -> Int {
