@@ -20,6 +20,7 @@ spec fn Mixer.is_replanned(
         events,
       )
     })
+    and (every event in events { reports_rounds_of(schedule, event) })
     and (every omission in schedule.omissions {
       is_caused_by(omission, events, now)
         or was_skipped(omission, before.skipped, now)
@@ -67,6 +68,15 @@ spec fn times_reported(schedule: Schedule, request: Request) -> Int {
   rules.times_played(schedule.plays, request)
     + rules.times_omitted(schedule.omissions, request)
     + rules.times_skipped(schedule.skips, request)
+}
+
+// Whether a ring that this event asks for is either merged, or has each round reported on its beat.
+spec fn reports_rounds_of(schedule: Schedule, event: Event) -> Bool {
+  :play(ring) = event.action else return true
+  :ring(_, rounds) = ring.kind else return true
+  rules.is_merged(ring, event.at, schedule.omissions) or every index in 0..rounds {
+    times_reported(schedule, rules.round_of(ring, event.at, index)) > 0
+  }
 }
 
 spec fn Mixer.times_wanted(self, events: [Event], now: Duration, request: Request) -> Int {
@@ -252,6 +262,7 @@ spec fn Mixer.leads_to(self, queue: Queue, events: [Event], now: Duration) -> Bo
   (every request: Request {
     rules.adds_up(queue.tally(request), @times_wanted(events, now, request), request, events)
   })
+    and (every event in events { queue.has_rounds_of(event) })
     and (every omission in queue.omissions {
       is_caused_by(omission, events, now) or was_skipped(omission, @skipped, now)
     })

@@ -21,6 +21,14 @@ pub spec fn Queue.tally(self, request: Request) -> Int {
   rules.times_held(@voices, request) + rules.times_omitted(@omissions, request)
 }
 
+// Whether it has every round of a ring that this event asks for, unless that was merged.
+pub spec fn Queue.has_rounds_of(self, event: Event) -> Bool {
+  :play(ring) = event.action else return true
+  :ring(_, rounds) = ring.kind else return true
+  rules.is_merged(ring, event.at, @omissions)
+    or every index in 0..rounds { @tally(rules.round_of(ring, event.at, index)) > 0 }
+}
+
 // Whether each voice is one of the earlier ones, or else has just been accepted.
 pub spec fn Queue.comes_from(self, earlier: [Voice], track: Track, now: Duration) -> Bool {
   every voice in @voices {
@@ -145,6 +153,7 @@ pub fn Queue.apply(edit self, events: [Event], track: Track, now: Duration) {
     )
   }
 
+  claim every event in events { @has_rounds_of(event) }
   claim if events.last()?.action is some(:cancel_all) { @voices.is_empty() }
   claim @felt == old @felt
   claim if rules.has_one_texture_per_name(old @voices) { rules.has_one_texture_per_name(@voices) }
@@ -160,6 +169,7 @@ pub fn Queue.apply(edit self, events: [Event], track: Track, now: Duration) {
   claim @comes_from(old @voices, track, now) and @accounts_for(old self, now)
 
   for index, event in events {
+    invariant every done in events[..index] { @has_rounds_of(done) }
     invariant every request: Request {
       rules.adds_up(
         @tally(request),
@@ -193,7 +203,7 @@ fn Queue.ask(edit self, request: Request, track: Track, now: Duration) {
     @tally(other) == least or (@tally(other) > least and rules.may_follow(other, event))
   }
 
-  claim @felt == old @felt and @can_be_renewed(track)
+  claim @has_rounds_of(event) and @felt == old @felt and @can_be_renewed(track)
   claim if rules.has_one_texture_per_name(old @voices) { rules.has_one_texture_per_name(@voices) }
   claim if (old self).finishes_pulse(track) { @finishes_pulse(track) }
   claim rules.count_started(@voices, now) <= rules.count_started(old @voices, now)
@@ -211,6 +221,10 @@ fn Queue.ask(edit self, request: Request, track: Track, now: Duration) {
 
   @rings.begin(request.pattern.name, request.at, period * rounds)
   for round in 0..rounds {
+    invariant every index in 0..round {
+      @tally(rules.round_of(request.pattern, request.at, index)) > 0
+    }
+
     invariant every other: Request {
       least = (old self).tally(other) + if other == request and round > 0 { 1 } else { 0 }
       @tally(other) == least or (@tally(other) > least and rules.may_follow(other, event))

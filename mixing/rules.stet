@@ -255,6 +255,18 @@ pub spec fn adds_up(counted: Int, wanted: Int, request: Request, events: [Event]
   counted == wanted or (counted > wanted and any event in events { may_follow(request, event) })
 }
 
+// The request for one of a ring's rounds, which count from 0.
+pub spec fn round_of(ring: Pattern, at: Duration, index: Int) -> Request {
+  :ring(period, _) = ring.kind else return Request { pattern: ring, at }
+  Request { pattern: ring, at: at + period * index }
+}
+
+pub spec fn is_merged(ring: Pattern, at: Duration, omissions: [Omission]) -> Bool {
+  any omission in omissions {
+    omission.reason is :merged and omission.request == Request { pattern: ring, at }
+  }
+}
+
 pub spec fn may_follow(round: Request, event: Event) -> Bool {
   event.action is :play(pattern)
     and pattern == round.pattern
