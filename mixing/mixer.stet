@@ -412,10 +412,14 @@ fn Mixer.place_all(
 
     if rounds.get(next) is some(round) and round.due() <= time {
       next += 1
-      if round.can_start_at(time) {
-        line_up(edit waiting, round, proof_only(@track.now))
+
+      // This keeps the line short when a long alert has crowded out many rounds.
+      reason = @reason_for_delay(round)
+      if reason is :busy(_) {
+        prove @had_to_leave_out(LeftOut { voice: round, reason })
+        left_out.push(LeftOut { voice: round, reason })
       } else {
-        left_out.push(LeftOut { voice: round, reason: @reason_for_delay(round) })
+        line_up(edit waiting, round, proof_only(@track.now))
       }
     } else if waiting.pop() is some(voice) {
       match @turn_of(voice, time, rounds[next..], edit lookahead) {

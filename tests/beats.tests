@@ -112,3 +112,31 @@ test "rings and alerts start when a plain model says" (seed: u64) {
   expect session.plays.filter(play => not is_texture(play))
     == modeled(requests, [], session.strengths, [], motor)
 }
+
+test "the motor isn't blamed for a round that something ahead of it has crowded out" (seed: u64) {
+  session = random_session(seed)
+  for schedule in session.schedules {
+    for skip in schedule.skips.filter(each => each.reason is :motor_not_ready) {
+      for play in schedule.plays.filter(each => not is_texture(each)) {
+        is_ahead = play.request.at < skip.request.at
+          and play.request.pattern.priority >= skip.request.pattern.priority
+        expect not is_ahead or play.end + session.motor.min_gap <= deadline_of(skip.request)
+      }
+    }
+  }
+}
+
+test "a drag that changes on every frame has no pulse too short between rounds" (seed: u64) {
+  var rng = random.new(seed)
+  motor = random_motor(edit rng)
+  frame = rng.between(1, 16) * 1ms
+  var calls = List.filled_by(60, k => {
+    drag = Pattern.texture("drag", random_steps(edit rng, 2, 40), frame + motor.min_pulse)
+    Call { events: [Event.play(drag, frame * k)], now: frame * k }
+  })
+
+  calls[0].events.push(Event.play(random_ring(edit rng, "call"), 0s))
+  for stretch in run(motor, calls).strengths.chunks_by(strength => strength > 0) {
+    expect stretch[0] == 0 or stretch.size * 1ms >= motor.min_pulse
+  }
+}

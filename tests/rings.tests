@@ -385,3 +385,10 @@ test "a drag that's renewed on every frame doesn't move any of 1,000 rounds" {
     expect rounds.all(play => play.start == play.request.at)
   }
 }
+
+test "a round that can't wait at all is told that an alarm is in its way, up to its due time" {
+  var mixer = Mixer.new(linear)
+  _ = ask(edit mixer, Pattern { ..call, max_delay: 0s }, 0s)
+  _ = ask(edit mixer, alert("alarm", 500ms, priority: 200), 900ms)
+  expect skips_of(mixer.mix([], each(990ms, 995ms, 1s))) == behind_alarm[..1]
+}
