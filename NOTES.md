@@ -47,14 +47,15 @@ Rules 1 to 14 hold with rings too, and a round counts as an alert in them.
 
 ## Other rules
 - An omission is final. A request that was dropped behind an alert doesn't come back if that alert is
-  canceled, and an alert that was interrupted isn't played again.
+  canceled, and an alert that was interrupted isn't played again. A skip isn't an omission yet.
 - An alert whose `max_delay` is shorter than the motor's `rest` can be dropped while the motor rests.
   A silence at the start of a tick or an alert counts toward that rest.
 - A texture pauses for a rest once the running time reaches `max_run` less both reserves. A tick that's
   played in that rest has the texture beneath it as usual, and the rest then has to begin again.
 - A motor whose two reserves leave less than `min_pulse` of `max_run` is refused.
 - A tick or an alert doesn't start unless the motor can play all of it, and nothing lower is played
-  while it waits.
+  while it waits, whether for a rest or for a space between rounds. One that will find no space doesn't
+  wait.
 - A tick or an alert that needs more running time than the motor has gets rests put into it. A gap grows
   into a rest if the pulse after it wouldn't fit, and a pulse that still doesn't is split by rests. That
   keeps pulses whole where it can, and isn't always the shortest way to play it.

@@ -61,6 +61,7 @@ and turns the motor off. The limits hold as long as the motor follows the latest
 | `plays` | Each request that's playing or planned, with its start and end. |
 | `pauses` | The stretches in which a texture is lowered or left out, and why. |
 | `omissions` | The requests that were dropped or cut short in this call, and why: `too_late`, `merged`, `busy`, `motor_not_ready`, `interrupted`, `renewed` or `canceled`. |
+| `skips` | The rounds of rings that are left out for now, and why. A preview has those of its last call. |
 
 ## Motors
 | Field | Meaning |
@@ -93,6 +94,7 @@ A pattern has a name, a kind, a priority, a `max_delay` and steps. To change a d
 | `Pattern.detent(name)` | `:tick(30ms)` | 10 | 30ms |
 | `Pattern.click(name)` | `:tick(30ms)` | 20 | 50ms |
 | `Pattern.alert(name, steps)` | `:alert` | 100 | 2s |
+| `Pattern.ring(name, steps, period, rounds)` | `:ring(period, rounds)` | 100 | 2s |
 
 - **Ticks and alerts** play one at a time. A higher priority interrupts a lower one, and the others
   wait for up to their `max_delay`. A tick is merged into one of the same name that's waiting or
@@ -103,6 +105,53 @@ A pattern has a name, a kind, a priority, a `max_delay` and steps. To change a d
   short and ask for it again while it's wanted, as below.
 - **On an on-off motor,** ticks and alerts keep their rhythm, and a texture's strength becomes the
   share of the time that the motor is on, as below.
+
+## Rings
+A ring is an alert that repeats on a beat, such as a call that rings until it's answered. It has a
+`period` from 1 ms to an hour, and from 1 to 1,000 `rounds`. With the motor above:
+
+```stet
+const beat: List<Step> = [Step.on(80, 100ms), Step.off(100ms), Step.on(80, 100ms)]
+const call = Pattern.ring("call", beat, period: 1s, rounds: 4)
+
+fn main() {
+  events = [
+    Event.play(call, at: 0ms),
+    Event.play(Pattern.click("key"), at: 500ms),
+    Event.cancel("call", at: 2050ms),
+  ]
+
+  schedule = Mixer.new(motor).preview(events, now: 0ms)
+  for play in schedule.plays { Console.print("{play.start}: {play.request.pattern.name}") }
+  for each in schedule.omissions { Console.print("round at {each.request.at}: {each.reason}") }
+}
+```
+```text
+0s: call
+500ms: key
+1s: call
+round at 2s: canceled
+round at 3s: canceled
+```
+
+- **Each round is an alert of its own,** as if it were asked for when it's due. The first is due at the
+  event's time, and each next one a `period` later. One schedule plays them all. Each is reported as a
+  request for the ring's pattern, whose `at` is when it's due.
+- **A round may be late by `max_delay` or half a `period`,** whichever is less, and is otherwise skipped.
+  One that's late, skipped or interrupted doesn't move the others, and isn't made up for.
+- **Lower ticks and alerts make way.** One only starts if it will end `min_gap` before the next round is
+  due. Otherwise it waits for the first space that it fits in, or is dropped as `busy`. Nothing lower
+  than it is played while it waits. Those of equal or higher priority don't make way.
+- **Textures play between the rounds,** until `min_gap` before each is due, and are `lowered` from then.
+  They use running time, so give the motor an `alert_reserve` that a round fits in, or it may have to
+  wait for a rest, and be skipped if it can't.
+- **A round that's left out is in `skips` until its due time has passed,** and plays after all if its
+  way is cleared by then. After that, the next call has it in its `omissions`.
+- **Asking again is harmless.** A ring lasts for `rounds` times its `period`, and a ring of the same name
+  in that time is `merged`, whatever its steps are. So a warning that's asked for on every frame can be
+  a ring of one round.
+- **A cancel ends it at once,** with an omission for the round that's playing and each one to come. It
+  can then be asked for afresh.
 
 ## Strength on an on-off motor
 A texture's step of 1% to 99% has as many pulses as fit, each with its gap, at the step's strength and the
@@ -168,11 +217,13 @@ climbs from 23% to 27% and starts over, a point every millisecond, is on for 40%
 ## What's proved
 This holds for any motor, patterns and series of calls to `mix` and `cancel_all`. It assumes enough
 memory, and that nothing runs into the end of a `Duration`'s range, some 36,000 years from the origin. A
-`cancel_all` whose time has gone backward counts as made at the latest time that the mixer was given.
+`cancel_all` whose time has gone backward counts as made at the latest time that the mixer was given. A
+ring's rounds count as alerts, and a round's event is the time when it's due.
 
 **The calls**
 - `mix`, `cancel_all` and `preview` always return, and never panic. They fail only for a wrong time.
-- Each request that's new or unfinished is either in a call's `plays` or in its `omissions`, once.
+- Each request that's new or unfinished is in a call's `plays`, `skips` or `omissions`, once. For the
+  later rounds of a ring that this very call asks for, it's at least once.
 - Whatever is played starts no sooner than its event, and no more than its `max_delay` after it. A
   texture counts as started even while it's paused.
 - `cancel_all`, or a call whose last event is `Event.cancel_all`, leaves the motor off, with nothing left
@@ -191,15 +242,27 @@ memory, and that nothing runs into the end of a `Duration`'s range, some 36,000 
   other step keeps all of its time on. Its first pulse comes as long after its start as designed.
 - One that has started goes on as planned until it ends or is omitted, with the motor off in its gaps
   and on in its pulses.
-- They play one at a time, in order of priority. Among equals, one that has started goes on, and then
-  the earlier event goes first. Each starts within a `rest` of the call, or of the end of the one before.
+- They play one at a time, in order of priority, except that a lower one may go first if it ends
+  `min_gap` before a round is due. Among equals, one that has started goes on, and then the earlier event
+  goes first.
+- Each starts within a `rest` of the call, of the end of the one before, or of its due time if it's a
+  round. That's unless a ring of higher priority has rounds to come.
 - A warning starts within a `rest` of the call that asks for it, and plays to its end, whatever textures
-  and lower ticks and alerts come before or after it. That's if its `max_delay` allows a `rest`, it
-  isn't canceled, and there's no other tick or alert of its priority or higher.
+  and lower ticks, alerts and rings come before or after it. That's if its `max_delay` allows a `rest`,
+  it isn't canceled, and there's no other tick, alert or round of its priority or higher.
 - Ticks of one name keep their spacing, and none waits while another is waiting or playing.
 - Each omission has the cause that it gives. Only a higher priority interrupts, only an equal or higher
   one is waited for, and the motor is only blamed for a wait that could be up to a `rest`. A tick is
-  only merged into one of its name that's waiting, playing or was just played.
+  only merged into one of its name that's waiting, playing or was just played. While a ring of at least
+  its priority has rounds to come, only the rules on priority and on merging are proved.
+
+**Rings**
+- A ring is either merged, or each of its rounds is reported, with a due time that's on its beat.
+- No round starts before it's due, or later than its `max_delay` or half its `period` allows.
+- In each schedule, a lower tick or alert that's played ahead of a round ends `min_gap` before that's
+  due. No texture has the motor from `min_gap` before a round is due until `min_gap` after it ends. Only
+  a higher priority interrupts a round.
+- A round isn't omitted until its due time has passed, unless it's canceled or its ring is merged.
 
 **Textures**
 - Outside ticks and alerts, none is felt while a higher one lasts. All of a texture's pulses are played,
@@ -211,12 +274,13 @@ memory, and that nothing runs into the end of a `Duration`'s range, some 36,000 
   length, and its share of that as time on, or under 1 ms less. Room counts in whole milliseconds. A
   texture that's played at its mean is instead on for that share of its cycle, or up to 2 points less.
 - If the last schedule had a texture play a pulse for `min_pulse`, it still lasts that long after any
-  renewals. That's unless the texture is canceled, ends sooner or is no longer the first in line, or a
-  tick or an alert is planned.
+  renewals. That's unless the texture is canceled, ends sooner or is no longer the first in line, a tick
+  or an alert is planned, or a ring has rounds to come.
 
 **A preview** keeps the same limits on strength, running time and `min_gap`, counting the mixer's past,
 and ends with the motor off. It reports each request once, and its plays start in time. The ticks and
-alerts in its `plays` keep their gaps and pulses.
+alerts in its `plays` keep their gaps and pulses. That it has each later round of a ring that it asks for,
+once, is only tested.
 
 mixing/promises.stet has what's claimed of each call, and mixing/laws.stet and proved.stet have what
 follows from that.
@@ -227,7 +291,10 @@ That a motor or a pattern makes sense is checked at run time, where it's built.
 The rest is only tested, by examples and by random sessions on random motors:
 - How strong a pulse is within the motor's range, including which texture is beneath a tick.
 - That a pattern is left as it is if the motor can play it so, and how it's stretched or rested if not.
-- That a tick or an alert starts as soon as it can.
+- That a tick or an alert starts as soon as it can, in the first space between rounds that it fits in,
+  and that a round is on time unless it has to wait. A plain model checks those for rings.
+- Which rings are merged, that a skip is final once its time has passed, and that a renewed texture
+  finishes its pulse between rounds.
 - That a cancel ends just the requests that it names and that came before it.
 - Which of two equal textures is felt, when a texture ends, and that its pauses are needed and give the
   right reason.

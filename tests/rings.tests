@@ -392,3 +392,10 @@ test "a round that can't wait at all is told that an alarm is in its way, up to 
   _ = ask(edit mixer, alert("alarm", 500ms, priority: 200), 900ms)
   expect skips_of(mixer.mix([], each(990ms, 995ms, 1s))) == behind_alarm[..1]
 }
+
+test "README.md's call is answered in its third round" {
+  schedule = with_call([Event.play(Pattern.click("key"), 500ms), Event.cancel("call", 2050ms)])
+  expect schedule.plays.map(play => "{play.start}: {play.request.pattern.name}")
+    == ["0s: call", "500ms: key", "1s: call"]
+  expect omissions_of(schedule) == ["call 2000: canceled", "call 3000: canceled"]
+}
