@@ -136,9 +136,7 @@ proof fn warning_is_first(
     prove rules.times_played(schedule.plays, voice.request) > 0
   }
 
-  prove every each in after.skipped { each.voice.priority() < warning.pattern.priority } by {
-    prove rules.times_skipped(schedule.skips, each.voice.request) > 0
-  }
+  prove every each in after.skipped { each.voice.priority() < warning.pattern.priority }
 
   prove not after.has_ring_above(warning.pattern.priority)
   prove rules.times_left_out(before.skipped, warning) == 0

@@ -221,6 +221,7 @@ fn Queue.ask(edit self, request: Request, track: Track, now: Duration) {
 
   @rings.begin(request.pattern.name, request.at, period * rounds)
   for round in 0..rounds {
+    invariant @can_be_renewed(track)
     invariant every index in 0..round {
       @tally(rules.round_of(request.pattern, request.at, index)) > 0
     }
