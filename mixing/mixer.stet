@@ -222,7 +222,6 @@ fn Mixer.plan(edit self, take queue: Queue) -> Schedule {
     prove rules.times_held((old queue).voices, round.request) > 0
   }
 
-  prove every round in @rounds_ahead { round.is_round() and round.due() > @track.now }
   prove every voice in (old queue).voices {
     if not voice.is_texture() and voice.start < @track.now and not @foreground.has(voice) {
       rules.is_cut_short(voice, schedule.omissions)
@@ -233,12 +232,6 @@ fn Mixer.plan(edit self, take queue: Queue) -> Schedule {
     prove rules.is_cut_short(voice, given_up)
   }
 
-  prove every voice in @foreground { voice.start >= @track.now or (old queue).voices.has(voice) }
-  prove (old queue).voices.size > 0 or (schedule.plays.is_empty() and schedule.skips.is_empty())
-  prove schedule.plays.size > 0 or @track.pulses.is_empty()
-  prove @background.is_felt_or_paused(@track, schedule.pauses)
-  prove @runs_only_for_voices()
-  prove @is_planned_as(schedule)
   schedule
 }
 

@@ -169,6 +169,7 @@ pub fn Queue.apply(edit self, events: [Event], track: Track, now: Duration) {
   claim @comes_from(old @voices, track, now) and @accounts_for(old self, now)
 
   for index, event in events {
+    invariant @can_be_renewed(track)
     invariant every done in events[..index] { @has_rounds_of(done) }
     invariant every request: Request {
       rules.adds_up(
@@ -221,7 +222,6 @@ fn Queue.ask(edit self, request: Request, track: Track, now: Duration) {
 
   @rings.begin(request.pattern.name, request.at, period * rounds)
   for round in 0..rounds {
-    invariant @can_be_renewed(track)
     invariant every index in 0..round {
       @tally(rules.round_of(request.pattern, request.at, index)) > 0
     }
