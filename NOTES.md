@@ -86,6 +86,8 @@ Rules 1 to 14 hold with rings too, and a round counts as an alert in them.
   that's given after it, even one whose event is earlier.
 - Lower feedback makes way for a round that isn't due yet even if that's left out, since its way may be
   cleared. A round that's left out takes no time from its due time on.
+- A tick or an alert has to fit in a space with any rest that it needs first. So the one rest of rules 7
+  and 16 can make it miss a space, and then it waits for a higher ring's round too.
 - A round that's due exactly at a call's `now` isn't given up by that call, unless it's canceled. The
   `at` of a round's omission is the `now` of the call that has it.
 - A round goes ahead of a tick, an alert or a round of its priority and its time if its ring was asked
