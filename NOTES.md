@@ -1,14 +1,9 @@
 # Notes
 
 ## Open questions
-- **May lower feedback play while an alert waits for a space between rounds?** Here it may not, since
-  nothing lower is played while any alert waits. If an alert of 680 ms waits from 400 until 1,310, a
-  click at 500 is dropped and an engine is paused, though the motor is idle. The alternative is to let
-  them play, but their running time can then cost the alert its space, against rule 7.
-- **When is a lower alert cut, if it's already playing and only a later round is in its way?** That
-  takes a ring whose first round can't be played, such as one that's mixed too late. Here it's
-  interrupted by the call that asks for the ring. The alternative is to let it play until `min_gap`
-  before that round, which may then need a rest.
+- **Does canceling everything fade a texture?** Here it doesn't, and it also ends a fade that's under
+  way, since rule 5 says that it turns the motor off at once. Only a cancel by name starts a fade. The
+  alternative is to give rule 5 an exception, but then nothing could stop a fade of an hour.
 
 ## What must always hold
 1. The motor is never driven harder than it allows, and an on-off motor is only ever on or off.
@@ -42,8 +37,11 @@
     before it's due, or over half a `period` after.
 16. Lower feedback never cuts a round short, and only holds it up by `min_gap` at a ring's start, or for
     one rest that the motor needs.
+17. A fading texture is never stronger than its steps, and is over within `fade` of the cancel, unless I
+    ask for it again.
+18. A cancel stops a texture at once if it has no fade.
 
-Rules 1 to 14 hold with rings too, and a round counts as an alert in them.
+Rules 1 to 14 hold with rings too, and a round counts as an alert in them. A fade counts as a texture.
 
 ## Other rules
 - An omission is final. A request that was dropped behind an alert doesn't come back if that alert is
@@ -54,8 +52,10 @@ Rules 1 to 14 hold with rings too, and a round counts as an alert in them.
   played in that rest has the texture beneath it as usual, and the rest then has to begin again.
 - A motor whose two reserves leave less than `min_pulse` of `max_run` is refused.
 - A tick or an alert doesn't start unless the motor can play all of it, and nothing lower is played
-  while it waits, whether for a rest or for a space between rounds. One that will find no space doesn't
-  wait.
+  while it waits, whether for a rest or for a space between rounds, even if the motor is idle. One that
+  will find no space doesn't wait.
+- A lower alert that's playing into a ring's later round is interrupted by the call that asks for the
+  ring, even if the ring's first round can't be played.
 - A tick or an alert that needs more running time than the motor has gets rests put into it. A gap grows
   into a rest if the pulse after it wouldn't fit, and a pulse that still doesn't is split by rests. That
   keeps pulses whole where it can, and isn't always the shortest way to play it.
@@ -84,6 +84,13 @@ Rules 1 to 14 hold with rings too, and a round counts as an alert in them.
   takes over, a renewal ends, or a renewal's new priority hands the motor to another texture.
 - A cancel takes effect at the call's `now`, whatever its event's time is. It doesn't apply to a request
   that's given after it, even one whose event is earlier.
+- A texture that's paused or outranked fades all the same, and its fade keeps its place in time. One that
+  ends exactly at the cancel's `now` has run out.
+- It's the latest request's `fade` that counts. On a tick, an alert or a ring, a `fade` is ignored.
+- A fade of under 10 ms has parts that take no time, so it starts below 100%. Its end isn't rounded.
+- If a texture is canceled while it's finishing a pulse of the steps that it had before a renewal, what's
+  left of that pulse is no stronger than its strongest new step. If a fade is renewed, a pulse that has
+  to be finished goes back to full strength.
 - Lower feedback makes way for a round that isn't due yet even if that's left out, since its way may be
   cleared. A round that's left out takes no time from its due time on.
 - A tick or an alert has to fit in a space with any rest that it needs first. So the one rest of rules 7
