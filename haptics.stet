@@ -19,6 +19,7 @@ pub type Motor = motor.Motor
 
 pub type Step = pattern.Step
 pub type Rounds = pattern.Rounds
+pub type Fade = pattern.Fade
 pub type Kind = pattern.Kind
 pub type Pattern = pattern.Pattern
 

@@ -10,6 +10,8 @@ pub fn Step.off(length: Length) -> Step { Step { strength: 0, length } }
 
 pub type Rounds = Int where 1 <= it <= 1000
 
+pub type Fade = Duration where 0s <= it <= 1h
+
 pub type Kind =
   // Ticks of the same name start at least this far apart, and those in between are merged.
   | tick(Delay)
@@ -31,6 +33,9 @@ pub data Pattern {
   // How long after its event the pattern may still start.
   max_delay: Delay,
   steps: List<Step>,
+
+  // How long a texture takes to die away once its name is canceled. Other kinds ignore it.
+  fade: Fade = 0s,
 } where not steps.is_empty(), "a pattern needs a step"
 
 // A light tick for each notch of a picker or a slider.
@@ -55,8 +60,14 @@ pub fn Pattern.click(name: Str, strength: Percent = 80) -> Pattern {
   }
 }
 
-pub fn Pattern.texture(name: Str, steps: [Step], length: Length, priority: Int = 0) -> Pattern {
-  Pattern { name, kind: :texture(length), priority, max_delay: 100ms, steps }
+pub fn Pattern.texture(
+  name: Str,
+  steps: [Step],
+  length: Length,
+  priority: Int = 0,
+  fade: Fade = 0s,
+) -> Pattern {
+  Pattern { name, kind: :texture(length), priority, max_delay: 100ms, steps, fade }
 }
 
 pub fn Pattern.alert(name: Str, steps: [Step], priority: Int = 100) -> Pattern {

@@ -182,10 +182,7 @@ pub fn Queue.apply(edit self, events: [Event], track: Track, now: Duration) {
 
     match event.action {
       :play(pattern) => @ask(Request { pattern, at: event.at }, track, now)
-      :cancel(name) => {
-        @omit_where(voice => voice.name() == name, :canceled, now)
-        @rings.cancel(name)
-      }
+      :cancel(name) => @cancel(name, track, now)
       :cancel_all => {
         @omit_where(_ => true, :canceled, now)
         @rings = Rings.new()
@@ -272,6 +269,17 @@ fn Queue.add(edit self, request: Request, track: Track, now: Duration) {
   }
 
   @voices.push(voice)
+}
+
+// Ends the requests of this name, apart from a fade. A texture may leave one behind.
+fn Queue.cancel(edit self, name: Str, track: Track, now: Duration) {
+  if @voices.first_where(voice => voice.can_fade(track.motor, now) and voice.name() == name)
+      is some(texture) {
+    @voices.push(texture.fade_from(now))
+  }
+
+  @omit_where(voice => voice.name() == name and not voice.is_fading, :canceled, now)
+  @rings.cancel(name)
 }
 
 fn is_renewed_by(earlier: Voice, later: Voice) -> Bool {

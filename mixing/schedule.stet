@@ -4,8 +4,10 @@ import ./track { Change }
 
 pub type Action =
   | play(Pattern)
-  // Ends every request for the pattern of this name, whether it's playing or waiting.
+  // Ends every request for the pattern of this name, whether it's playing or waiting. A texture
+  // that has a fade then dies away.
   | cancel(Text)
+  // Ends everything at once, even a fade.
   | cancel_all
 
 // Something that happened in the interface. Every time in this package counts from one origin of
@@ -18,7 +20,8 @@ pub fn Event.cancel(name: Str, at: Duration) -> Event { Event { at, action: :can
 
 pub fn Event.cancel_all(at: Duration) -> Event { Event { at, action: :cancel_all } }
 
-// A pattern that was asked for, and when. Each round of a ring is one, from the time that it's due.
+// A pattern that was asked for, and when. Each round of a ring is one, from the time that it's due,
+// and so is a texture's fade, from the time that it starts.
 pub data Request { pattern: Pattern, at: Duration }
 
 pub data Play { request: Request, start: Duration, end: Duration }

@@ -1,4 +1,5 @@
 // A request that the mixer has accepted, from then until it ends or is omitted.
+import ./fade { weakened }
 import ./motor { Motor }
 import ./playhead { Playhead }
 import ./rules
@@ -17,6 +18,9 @@ pub type Voice {
   // When a texture began, which is before its start if it renews another.
   pub readonly began: Duration,
   pub readonly playhead: Playhead,
+
+  // Whether it's the fade of a texture that was canceled at its start.
+  pub readonly is_fading: Bool = false,
 }
   claim rules.starts_in_time(@request, @start) and @start >= 0s and @shape.is_complete()
 
@@ -72,8 +76,28 @@ pub fn Voice.carry_on_from(edit self, earlier: Voice, track: Track, is_felt: Boo
 
   @playhead = earlier.playhead.carried_over(earlier.shape, @shape, track.motor, @start)
   if is_felt {
-    @playhead.wait_for_motor(@shape, track, earlier.loop_at(@start).strength)
+    @playhead.wait_for_motor(
+      @shape,
+      track,
+      earlier.playhead.part_at(earlier.shape, @start).strength,
+    )
   }
+}
+
+// Whether canceling its name now starts a fade.
+pub fn Voice.can_fade(self, motor: Motor, now: Duration) -> Bool {
+  @request.pattern.fade > 0s
+    and @is_texture()
+    and not @is_fading
+    and @began < now
+    and motor.drive is :variable
+}
+
+// Returns the request that takes a canceled texture's place, and carries on its rhythm.
+pub fn Voice.fade_from(self, now: Duration) -> Voice {
+  proved require now >= 0s
+
+  Voice { ..self, request: Request { ..@request, at: now }, start: now, is_fading: true }
 }
 
 fn allows_start(request: Request, start: Duration) -> Bool {
@@ -91,7 +115,8 @@ pub fn Voice.is_texture(self) -> Bool { @request.pattern.kind is :texture(_) }
 pub fn Voice.is_round(self) -> Bool { @request.pattern.kind is :ring(_, _) }
 
 pub fn Voice.end(self) -> Duration {
-  @start + if @request.pattern.kind is :texture(length) { length } else { @shape.length }
+  :texture(length) = @request.pattern.kind else return @start + @shape.length
+  @start + if @is_fading { @request.pattern.fade } else { length }
 }
 
 // The strength that a texture has at the given time, whether or not it's felt.
@@ -115,7 +140,8 @@ pub fn Voice.loop_at(self, time: Duration) -> Pulse {
     if time <= later < result.until { @strength_at(later) == result.strength }
   }
 
-  part = @playhead.part_at(@shape, time)
+  var part = @playhead.part_at(@shape, time)
+  if @is_fading { part = weakened(part, @start, @request.pattern.fade) }
   Pulse { ..part, until: min(part.until, @end()) }
 }
 
