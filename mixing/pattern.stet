@@ -88,3 +88,8 @@ pub fn Pattern.ring(
 internal fn Pattern.allowed_delay(self) -> Duration {
   if @kind is :ring(period, _) { min(@max_delay, period / 2) } else { @max_delay }
 }
+
+// Returns the strength of its strongest step.
+internal fn Pattern.strongest(self) -> Percent {
+  @steps.map(step => step.strength).max() else panic("a pattern has a step")
+}

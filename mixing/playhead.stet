@@ -144,6 +144,14 @@ pub fn Playhead.wait_for_motor(edit self, shape: Shape, track: Track, strength: 
   @lag += @since - track.now
 }
 
+// Returns this playhead, with any pulse that it's finishing for earlier steps turned down to most.
+pub fn Playhead.holding_at_most(self, most: Percent) -> Playhead {
+  Playhead {
+    ..self,
+    held: @held.map(pulse => Pulse { ..pulse, strength: min(pulse.strength, most) }),
+  }
+}
+
 // Returns by how much the shape fails to stay on, or off, until the given time.
 fn Playhead.shortfall(self, shape: Shape, is_on: Bool, until: Duration) -> Duration {
   proved require shape.is_complete() and @since >= 0s

@@ -97,7 +97,8 @@ pub fn Voice.can_fade(self, motor: Motor, now: Duration) -> Bool {
 pub fn Voice.fade_from(self, now: Duration) -> Voice {
   proved require now >= 0s
 
-  Voice { ..self, request: Request { ..@request, at: now }, start: now, is_fading: true }
+  playhead = @playhead.holding_at_most(@request.pattern.strongest())
+  Voice { ..self, request: Request { ..@request, at: now }, start: now, playhead, is_fading: true }
 }
 
 fn allows_start(request: Request, start: Duration) -> Bool {

@@ -154,3 +154,21 @@ test "canceling everything starts no fade, and ends one at once" {
 
   expect show(mixer.mix([], 401ms)) == "401:0"
 }
+
+test "a pulse that's finished for earlier steps is no stronger than the fade's own" {
+  (steps, changes) = each(
+    ([Step.off(20ms), Step.off(20ms)], "2:0"),
+    ([Step.off(20ms), Step.on(10, 20ms)], "2:10 5:0 24:8 "),
+  )
+
+  var mixer = playing(Pattern { ..engine, steps: [Step.on(90, 20ms), Step.off(20ms)] })
+  expect show(ask(edit mixer, Pattern { ..engine, steps, fade: 100ms }, 1ms))
+    .starts_with("1:90 5:0")
+  expect show(cancel(edit mixer, "engine", 2ms)).starts_with(changes)
+}
+
+test "a pulse that a renewal has to finish goes back to full strength" {
+  var mixer = playing(Pattern { ..engine, steps: [Step.on(90, 20ms), Step.off(20ms)] })
+  expect show(cancel(edit mixer, "engine", 20ms)).starts_with("20:0 40:81 ")
+  expect show(ask(edit mixer, Pattern { ..engine, steps: [Step.off(20ms)] }, 41ms)) == "41:90 45:0"
+}
