@@ -2,8 +2,9 @@
 import haptics { Event, Mixer, Motor, Pattern, Request, Step }
 import random
 import ./harness {
-  Call, Session, could_follow, deadline_of, is_canceled_by, is_texture, played_alone, random_calls,
-  random_motor, random_session, requests_of, run, run_time_after, strength_at,
+  Call, Session, Texture, apply, could_follow, deadline_of, each_kind_of_calls, follow,
+  is_canceled_by, is_renewed_by, is_texture, played_alone, random_calls, random_motor,
+  random_session, requests_of, run, run_time_after, scaled, strength_at,
 }
 
 // Returns the strength in each millisecond before until, if no call came after this one.
@@ -109,18 +110,20 @@ test "a tick that fits in what's left of its reserve waits for no rest" (seed: u
   }
 }
 
-fn is_renewed_by(later: Pattern, earlier: Pattern) -> Bool {
-  later.kind is :texture(_) and earlier.kind is :texture(_) and later.name == earlier.name
-}
-
 test "a cancel ends just the requests that it names and that came before it" (seed: u64) {
   session = random_session(seed)
-  var held = List<Request>(), rings = List<Request>()
+  var held = List<Request>(), rings = List<Request>(), textures = List<Texture>()
   for index, call in session.calls {
     var canceled = List<Request>()
     for event in call.events {
-      canceled.append(held.filter(each => is_canceled_by(event, each.pattern)))
-      held.retain(each => not is_canceled_by(event, each.pattern))
+      // A fade is only ended by canceling everything.
+      fades = textures.filter(each => each.is_fade and event.action is not :cancel_all)
+      ended = held.filter(
+        each => is_canceled_by(event, each.pattern) and not fades.any(fade => fade.request == each)
+      )
+      held.retain(each => not ended.has(each))
+      canceled.append(ended)
+      if apply(edit textures, event, call.now, session.motor) is some(fade) { held.push(fade) }
       (requests, is_merged) = requests_of(event, edit rings, call.now)
       for request in requests.filter(each => not is_merged and call.now <= deadline_of(each)) {
         held.retain(each => not is_renewed_by(request.pattern, each.pattern))
@@ -140,7 +143,7 @@ test "a cancel ends just the requests that it names and that came before it" (se
 
 // The rest use a variable motor and textures of one strength, which have no place to keep.
 fn steady_session(seed: u64) -> Session {
-  var rng = random.new(seed), calls = random_calls(edit rng, has_rings: each(false, true))
+  var rng = random.new(seed), calls = each_kind_of_calls(edit rng)
   for edit call in calls {
     for edit event in call.events {
       if edit event.action is :play(pattern) and pattern.kind is :texture(_) {
@@ -152,43 +155,19 @@ fn steady_session(seed: u64) -> Session {
   run(Motor { ..random_motor(edit rng), drive: :variable }, calls)
 }
 
-data Texture { pattern: Pattern, began: Duration, end: Duration }
-
-// Brings a list of the textures that are wanted up to date, with the one to be felt first.
-fn follow(edit textures: List<Texture>, call: Call) {
-  textures.retain(each => each.end > call.now)
-  for event in call.events {
-    textures.retain(each => not is_canceled_by(event, each.pattern))
-    if event.action is :play(pattern)
-        and pattern.kind is :texture(length)
-        and call.now - event.at <= pattern.max_delay {
-      began =
-        textures.first_where(each => is_renewed_by(pattern, each.pattern))?.began else call.now
-      textures.retain(each => not is_renewed_by(pattern, each.pattern))
-      textures.push(Texture { pattern, began, end: call.now + length })
-    }
-  }
-
-  textures.sort_by(each => (-each.pattern.priority, -each.began, each.pattern.name[..]))
-}
-
-fn scaled(level: Int, motor: Motor) -> Int {
-  motor.min_strength + (motor.max_strength - motor.min_strength) * level / 100
-}
-
 test "a tick or an alert has its own strength, and a quarter of the leading texture's" (seed: u64) {
   session = steady_session(seed)
   full_range = Motor { ..session.motor, min_strength: 1, max_strength: 100 }
   var textures = List<Texture>()
   for index, call in session.calls {
-    follow(edit textures, call)
+    follow(edit textures, call, session.motor)
     (from, until) = session.span_of(index)
     for play in session.schedules[index].plays.filter(each => not is_texture(each)) {
       for offset, own in played_alone(play.request.pattern, full_range) {
         time = play.start + offset * 1ms
         if own == 0 or not (from <= time < until) { continue }
 
-        beneath = textures.first_where(each => each.end > time)?.pattern.steps[0].strength else 0
+        beneath = textures.first_where(each => each.end > time)?.level_at(time) else 0
         expect session.strengths[time.ms()] == scaled(min(own + beneath / 4, 100), session.motor)
       }
     }
@@ -200,7 +179,7 @@ test "the leading texture is felt at its strength, unless a pause truly says why
   motor = session.motor
   var textures = List<Texture>()
   for index, call in session.calls {
-    follow(edit textures, call)
+    follow(edit textures, call, session.motor)
     schedule = session.schedules[index]
     (from, until) = session.span_of(index)
     for ms in from.ms()..until.ms() {
@@ -208,7 +187,8 @@ test "the leading texture is felt at its strength, unless a pause truly says why
       for rank, texture in textures.filter(each => each.end > time) {
         reasons = schedule.pauses
           .filter(
-            pause => pause.texture == texture.pattern.name and pause.from <= time < pause.until
+            pause => pause.texture == texture.request.pattern.name
+              and pause.from <= time < pause.until
           )
           .map(pause => pause.reason)
 
@@ -219,7 +199,7 @@ test "the leading texture is felt at its strength, unless a pause truly says why
           expect reasons == [:lowered]
         } else if session.strengths[ms] > 0 {
           expect reasons.is_empty()
-          expect session.strengths[ms] == scaled(texture.pattern.steps[0].strength, motor)
+          expect session.strengths[ms] == scaled(texture.level_at(time), motor)
         } else if reasons == [:too_short] {
           requests =
             schedule.plays.map(play => play.request) + schedule.skips.map(skip => skip.request)

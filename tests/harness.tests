@@ -76,6 +76,32 @@ pub fn random_calls(edit rng: Rng, has_rings: Bool = false) -> List<Call> {
   })
 }
 
+// Gives most textures a fade, and cancels more of them, some more than once.
+pub fn with_fades(edit rng: Rng, take calls: List<Call>) -> List<Call> {
+  var names = List<Text>()
+  for edit call in calls {
+    for edit event in call.events {
+      if edit event.action is :play(pattern) and pattern.kind is :texture(_) {
+        pattern.fade = rng.below(4) * rng.between(1, 70) * 1ms
+        names.push(pattern.name)
+      }
+    }
+
+    if not names.is_empty() and rng.below(4) == 0 {
+      cancel = Event.cancel(names[rng.below(names.size)], call.now - rng.below(3) * 1ms)
+      call.events.insert(rng.between(0, call.events.size), cancel)
+    }
+  }
+
+  calls
+}
+
+// A test that calls this runs four times: with and without rings, and with and without fades.
+pub fn each_kind_of_calls(edit rng: Rng) -> List<Call> {
+  calls = random_calls(edit rng, has_rings: each(false, true))
+  if each(false, true) { with_fades(edit rng, calls) } else { calls }
+}
+
 // What came of a session. A play that was cut short is in both plays and omissions.
 pub data Session {
   motor: Motor,
@@ -119,11 +145,10 @@ pub fn run(motor: Motor, calls: [Call]) -> Session {
   session
 }
 
-// A test that calls this runs twice, without rings and with them.
 pub fn random_session(seed: u64) -> Session {
   var rng = random.new(seed)
   motor = random_motor(edit rng)
-  run(motor, random_calls(edit rng, has_rings: each(false, true)))
+  run(motor, each_kind_of_calls(edit rng))
 }
 
 pub fn is_texture(play: Play) -> Bool { play.request.pattern.kind is :texture(_) }
@@ -171,11 +196,78 @@ pub fn requests_of(
   (List.filled_by(rounds, k => Request { pattern, at: event.at + period * k }), false)
 }
 
-// Returns all that a session asks for, with a request for each round of a ring that isn't merged.
+pub fn is_renewed_by(later: Pattern, earlier: Pattern) -> Bool {
+  later.kind is :texture(_) and earlier.kind is :texture(_) and later.name == earlier.name
+}
+
+// A texture that's wanted, in a plain model of which ones are.
+pub data Texture { request: Request, began: Duration, end: Duration, is_fade: Bool = false }
+
+// Returns what a fade that has gone on for this long makes of a step's strength.
+pub fn faded(level: Int, fade: Duration, elapsed: Duration) -> Int {
+  parts_over = [1, 2, 3, 4, 5, 6, 7, 8, 9].count(part => (fade * part / 10).ms() <= elapsed.ms())
+  (level * (100 - 10 * parts_over) + 99) / 100
+}
+
+// Returns the strength that a texture of one step has at the given time.
+pub fn Texture.level_at(self, time: Duration) -> Int {
+  level = @request.pattern.steps[0].strength
+  if @is_fade { faded(level, @request.pattern.fade, time - @request.at) } else { level }
+}
+
+// Applies an event to the textures that are wanted, and returns the fade that it starts, if any.
+pub fn apply(edit textures: List<Texture>, event: Event, now: Duration, motor: Motor) -> Request? {
+  textures.retain(each => each.end > now)
+  match event.action {
+    :cancel_all => textures.clear()
+    :cancel(name) => {
+      index =
+        try textures.find_where(each => each.request.pattern.name == name and not each.is_fade)
+      canceled = textures.remove(index)
+      pattern = canceled.request.pattern
+      if pattern.fade > 0s and canceled.began != now and motor.drive is :variable {
+        request = Request { pattern, at: now }
+        textures.push(Texture { ..canceled, request, end: now + pattern.fade, is_fade: true })
+        return request
+      }
+    }
+    :play(pattern) => if pattern.kind is :texture(length) and now - event.at <= pattern.max_delay {
+      began =
+        textures.first_where(each => is_renewed_by(pattern, each.request.pattern))?.began else now
+      textures.retain(each => not is_renewed_by(pattern, each.request.pattern))
+      textures.push(Texture {
+        request: Request { pattern, at: event.at },
+        began,
+        end: now + length,
+      })
+    }
+  }
+
+  none
+}
+
+// Brings a list of the textures that are wanted up to date, with the one to be felt first.
+pub fn follow(edit textures: List<Texture>, call: Call, motor: Motor) {
+  textures.retain(each => each.end > call.now)
+  for event in call.events { _ = apply(edit textures, event, call.now, motor) }
+  textures.sort_by(
+    each => (-each.request.pattern.priority, -each.began, each.request.pattern.name[..])
+  )
+}
+
+pub fn scaled(level: Int, motor: Motor) -> Int {
+  motor.min_strength + (motor.max_strength - motor.min_strength) * level / 100
+}
+
+// Returns all that a session asks for, with a request for each fade, and for each round of a ring
+// that isn't merged.
 pub fn Session.requests(self) -> List<Request> {
-  var requests = List<Request>(), rings = List<Request>()
+  var requests = List<Request>(), rings = List<Request>(), textures = List<Texture>()
   for call in @calls {
-    for event in call.events { requests.append(requests_of(event, edit rings, call.now).0) }
+    for event in call.events {
+      requests.append(requests_of(event, edit rings, call.now).0)
+      if apply(edit textures, event, call.now, @motor) is some(fade) { requests.push(fade) }
+    }
   }
 
   requests

@@ -1,10 +1,10 @@
 // Random sessions, judged from outside by what the motor would feel.
-import ./harness {
-  Call, Session, deadline_of, is_texture, once, random_calls, random_motor, random_session,
-  random_steps, run, strength_at,
-}
 import haptics { Change, Event, Mixer, Motor, Pattern, Pause, Request, Schedule, Step }
 import random
+import ./harness {
+  Call, Session, Texture, deadline_of, each_kind_of_calls, follow, is_texture, once, random_calls,
+  random_motor, random_session, random_steps, run, strength_at,
+}
 
 test "the motor keeps to its strengths and its running time" (seed: u64) {
   session = random_session(seed)
@@ -108,12 +108,15 @@ test "the motor only runs for something that's said to be playing" (seed: u64) {
 test "a texture is felt as it would be alone, except in its pauses" (seed: u64) {
   session = random_session(seed)
   tireless = Motor { ..session.motor, max_run: 1h }
+  var textures = List<Texture>()
   for index, schedule in session.schedules {
+    follow(edit textures, session.calls[index], session.motor)
     (from, until) = session.span_of(index)
     for play in schedule.plays.filter(is_texture) {
-      // A renewal takes its rhythm from an earlier request, and has a test of its own.
+      // A renewal or a fade takes its rhythm from an earlier request, and has a test of its own.
       pattern = play.request.pattern
       if session.omissions.any(o => o.reason is :renewed and o.at == play.start) { continue }
+      if textures.any(each => each.is_fade and each.request == play.request) { continue }
 
       alone = Mixer.new(tireless).preview([Event.play(pattern, play.start)], play.start)
       pauses = (schedule.pauses + alone.pauses).filter(pause => pause.texture == pattern.name)
@@ -161,7 +164,7 @@ test "a call without events changes nothing" (seed: u64) {
 
 test "after everything is canceled the motor stays off" (seed: u64) {
   var rng = random.new(seed), mixer = Mixer.new(random_motor(edit rng))
-  calls = random_calls(edit rng, has_rings: each(false, true)).first_items(rng.between(1, 40))
+  calls = each_kind_of_calls(edit rng).first_items(rng.between(1, 40))
   for call in calls { _ = mixer.mix(call.events, call.now) }
 
   now = calls[calls.size - 1].now + rng.below(20) * 1ms
@@ -173,7 +176,7 @@ test "lower feedback holds up a warning for a rest at most, and never cuts it" (
   var rng = random.new(seed)
   motor = random_motor(edit rng)
   warning = Pattern.alert("warning", random_steps(edit rng, 4, 30))
-  var calls = random_calls(edit rng, has_rings: each(false, true))
+  var calls = each_kind_of_calls(edit rng)
   for edit call in calls { call.events.retain(event => event.action is :play(_)) }
   edit call = calls[rng.below(calls.size)]
   call.events.push(Event.play(warning, call.now))
@@ -210,7 +213,7 @@ test "a warning that fits in the reserve waits for no rest from ticks and textur
 fn previewed_session(seed: u64) -> (Session, Schedule) {
   var rng = random.new(seed)
   motor = random_motor(edit rng)
-  events = random_calls(edit rng, has_rings: each(false, true)).flat_map(call => call.events)
+  events = each_kind_of_calls(edit rng).flat_map(call => call.events)
   batches = events.sorted_by(event => event.at).chunks_by(event => max(event.at, 0s))
   session = run(motor, batches.map(batch => Call { events: batch, now: max(batch[0].at, 0s) }))
   (session, Mixer.new(motor).preview(events, 0s))
@@ -261,7 +264,7 @@ test "odd microseconds neither stop the mixer nor unsettle its plan" (seed: u64)
   })
 
   var now = 0s
-  for call in random_calls(edit rng, has_rings: each(false, true)) {
+  for call in each_kind_of_calls(edit rng) {
     now = max(now, call.now) + rng.below(1000) * 1us
     before = mixer.mix(call.events, now)
     now += rng.below(3000) * 1us
