@@ -172,3 +172,48 @@ test "a pulse that a renewal has to finish goes back to full strength" {
   expect show(cancel(edit mixer, "engine", 20ms)).starts_with("20:0 40:81 ")
   expect show(ask(edit mixer, Pattern { ..engine, steps: [Step.off(20ms)] }, 41ms)) == "41:90 45:0"
 }
+
+test "a fade counts from the call's time, and not the event's" {
+  var mixer = playing(engine)
+  expect show(mixer.mix([Event.cancel("engine", 10ms)], 300ms)) == dying_engine
+}
+
+test "a fade keeps its place among textures of its priority" {
+  hum = Pattern.texture("hum", [Step.on(20, 50ms)], 400ms)
+  var newer = playing(engine)
+  _ = ask(edit newer, hum, 50ms)
+  expect show(cancel(edit newer, "engine", 300ms)) == "300:20 450:18 460:12 480:6 500:0"
+
+  var older = playing(Pattern { ..hum, kind: :texture(600ms) })
+  _ = ask(edit older, engine, 50ms)
+  expect show(cancel(edit older, "engine", 300ms)).ends_with(" 480:6 500:20 600:0")
+}
+
+test "a tick of its name is canceled, and doesn't disturb a fade" {
+  var mixer = fading_engine()
+  schedule =
+    mixer.mix([Event.play(Pattern.click("engine"), 400ms), Event.cancel("engine", 400ms)], 400ms)
+  expect show(schedule).starts_with("400:30 ")
+    and omissions_of(schedule) == ["engine 400: canceled"]
+}
+
+test "a fade's parts are whole milliseconds from the cancel, and its end is exact" {
+  (fade, micros) = each(
+    (500us, "0:6 500:0"),
+    (5ms, "0:54 1000:42 2000:30 3000:18 4000:6 5000:0"),
+    (2500us, "0:42 1000:18 2000:6 2500:0"),
+  )
+
+  var mixer = playing(engine_with(fade))
+  now = 300ms + 1us
+  changes = cancel(edit mixer, "engine", now).changes
+  expect changes.map(change => "{(change.at - now).micros()}:{change.strength}").join(" ") == micros
+}
+
+test "one schedule plays the longest fade, and the faintest step is felt to its end" {
+  faint = Pattern { ..engine, steps: [Step.on(each(1, 100), 1ms)], fade: 1h }
+  var mixer = playing(faint, Motor { ..linear, max_run: 2h })
+  changes = cancel(edit mixer, "engine", 1ms).changes
+  expect changes.size == if faint.steps[0].strength == 1 { 2 } else { 11 }
+  expect changes.last()?.at == 1h + 1ms
+}
