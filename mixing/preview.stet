@@ -26,6 +26,7 @@ pub fn Mixer.preview(self, events: [Event], now: Duration) -> Schedule fails Tim
         @times_wanted(events, now, request),
         request,
         events,
+        now,
       )
     }
   }
@@ -73,6 +74,7 @@ pub fn Mixer.preview(self, events: [Event], now: Duration) -> Schedule fails Tim
         @times_wanted(in_order[..done], now, request),
         request,
         events,
+        now,
       )
     }
 

@@ -18,6 +18,7 @@ spec fn Mixer.is_replanned(
         before.times_wanted(events, now, request),
         request,
         events,
+        now,
       )
     })
     and (every event in events { reports_rounds_of(schedule, event) })
@@ -260,7 +261,7 @@ spec fn Mixer.is_cut_off_in_pulse(self, index: Int, time: Duration) -> Bool {
 // Whether a queue is what these events make of this mixer's voices.
 spec fn Mixer.leads_to(self, queue: Queue, events: [Event], now: Duration) -> Bool {
   (every request: Request {
-    rules.adds_up(queue.tally(request), @times_wanted(events, now, request), request, events)
+    rules.adds_up(queue.tally(request), @times_wanted(events, now, request), request, events, now)
   })
     and (every event in events { queue.has_rounds_of(event) })
     and (every omission in queue.omissions {

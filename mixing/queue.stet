@@ -150,6 +150,7 @@ pub fn Queue.apply(edit self, events: [Event], track: Track, now: Duration) {
       (old self).tally(request) + rules.times_asked(events, request),
       request,
       events,
+      now,
     )
   }
 
@@ -177,6 +178,7 @@ pub fn Queue.apply(edit self, events: [Event], track: Track, now: Duration) {
         (old self).tally(request) + rules.times_asked(events[..index], request),
         request,
         events,
+        now,
       )
     }
 
@@ -273,13 +275,76 @@ fn Queue.add(edit self, request: Request, track: Track, now: Duration) {
 
 // Ends the requests of this name, apart from a fade. A texture may leave one behind.
 fn Queue.cancel(edit self, name: Str, track: Track, now: Duration) {
-  if @voices.first_where(voice => voice.can_fade(track.motor, now) and voice.name() == name)
-      is some(texture) {
-    @voices.push(texture.fade_from(now))
+  spec event = Event.cancel(name, now)
+
+  proved require now == track.now and @can_be_renewed(track)
+  claim every request: Request {
+    least = (old self).tally(request)
+    @tally(request) == least or (@tally(request) > least and rules.may_be_fade(request, event, now))
   }
 
+  claim @felt == old @felt and @can_be_renewed(track)
+  claim if rules.has_one_texture_per_name(old @voices) { rules.has_one_texture_per_name(@voices) }
+  claim if (old self).finishes_pulse(track) and not cancels(event, @felt) { @finishes_pulse(track) }
+  claim rules.count_started(@voices, now) <= rules.count_started(old @voices, now)
+  claim every omission in @omissions {
+    (old @omissions).has(omission) or is_called_for(omission, event, now)
+  }
+
+  claim @comes_from(old @voices, track, now) and @accounts_for(old self, now)
+
+  fade = @fade_of(name, track, now)
   @omit_where(voice => voice.name() == name and not voice.is_fading, :canceled, now)
+  prove every omission in @omissions {
+    (old @omissions).has(omission) or is_called_for(omission, event, now)
+  }
+
+  prove @accounts_for(old self, now)
+  prove rules.count_started(@voices, now) <= rules.count_started(old @voices, now)
+  prove if rules.has_one_texture_per_name(old @voices) { rules.has_one_texture_per_name(@voices) }
+  prove if (old self).finishes_pulse(track) and not cancels(event, @felt) { @finishes_pulse(track) }
+  prove every voice in @voices {
+    if fade is not none and rules.has_one_texture_per_name(old @voices) {
+      not voice.is_texture() or voice.name() != name
+    }
+  }
+
+  if take fade is some(voice) { @voices.push(voice) }
   @rings.cancel(name)
+}
+
+// Returns the fade that canceling this name would start.
+fn Queue.fade_of(self, name: Str, track: Track, now: Duration) -> Voice? {
+  proved require now == track.now and @can_be_renewed(track)
+  claim if result is some(fade) {
+    fade.name() == name
+      and fade.suits(track.motor)
+      and any voice in @voices { rules.is_fade_of(fade, voice, track.motor, now) }
+  } else {
+    every voice in @voices {
+      voice.name() != name or not rules.has_fade(voice, track.motor, now)
+    }
+  }
+
+  claim if result is some(fade) and rules.has_one_texture_per_name(@voices) {
+    every voice in @voices {
+      not voice.is_texture()
+        or voice.name() != name
+        or rules.is_fade_of(fade, voice, track.motor, now)
+    }
+  }
+
+  texture =
+    try @voices.first_where(voice => voice.can_fade(track.motor, now) and voice.name() == name)
+  prove every voice in @voices {
+    if rules.has_one_texture_per_name(@voices) and voice.is_texture() and voice.name() == name {
+      voice == texture
+    }
+  } by {
+    rules.name_tells_texture(@voices, voice, texture)
+  }
+
+  texture.fade_from(now)
 }
 
 fn is_renewed_by(earlier: Voice, later: Voice) -> Bool {

@@ -1,7 +1,7 @@
 // The terms in which the package's claims are stated. None of this is compiled, and it shares no
 // logic with the code that it judges.
 import ./motor { Motor }
-import ./pattern { Pattern, Step }
+import ./pattern { Fade, Pattern, Step }
 import ./schedule { Event, Omission, Play, Request, Skip }
 import ./shape { Shape }
 import ./track { Change, Pulse, Track }
@@ -250,9 +250,28 @@ pub spec fn times_asked(events: [Event], request: Request) -> Int {
 }
 
 // Whether a request is counted as often as it was wanted. An event asks for a ring's first round,
-// so the later rounds of one that these events ask for come on top of that.
-pub spec fn adds_up(counted: Int, wanted: Int, request: Request, events: [Event]) -> Bool {
-  counted == wanted or (counted > wanted and any event in events { may_follow(request, event) })
+// so the later rounds of one that these events ask for come on top of that, and so do the fades
+// that they start.
+pub spec fn adds_up(
+  counted: Int,
+  wanted: Int,
+  request: Request,
+  events: [Event],
+  now: Duration,
+) -> Bool {
+  counted == wanted
+    or (counted > wanted and any event in events {
+      may_follow(request, event) or may_be_fade(request, event, now)
+    })
+}
+
+// Whether a request could be a fade that this event starts, if it's mixed as soon as can be.
+pub spec fn may_be_fade(request: Request, event: Event, now: Duration) -> Bool {
+  event.action is :cancel(name)
+    and request.pattern.name == name
+    and request.pattern.kind is :texture(_)
+    and request.pattern.fade > 0s
+    and request.at == max(event.at, now)
 }
 
 // The request for one of a ring's rounds, which count from 0.
@@ -467,4 +486,41 @@ pub spec fn has_rhythm(changes: [Change], voice: Voice, from: Duration) -> Bool 
       (strength_at(changes, time) > 0) == has_pulse_at(voice.shape.pulses, voice.start, time)
     }
   }
+}
+
+// How many of a fade's first parts have given way to the next by the given time.
+pub spec fn parts_over(start: Duration, fade: Fade, time: Duration, parts: Int) -> Int {
+  claim 0 <= result <= max(parts, 0)
+
+  if parts <= 0 { return 0 }
+  if micros_between(start, time) >= fade.micros() * parts / 10_000 * 1000 { return parts }
+  parts_over(start, fade, time, parts - 1)
+}
+
+// What's left of a strength at the given time, in a fade from start. It's never more, and never
+// turns a pulse into a silence.
+pub spec fn faded(strength: Int, start: Duration, fade: Fade, time: Duration) -> Int {
+  claim strength < 0 or (0 <= result <= strength and (result > 0) == (strength > 0))
+
+  (strength * (10 - parts_over(start, fade, time, 9)) + 9) / 10
+}
+
+// Whether a voice is a texture that's to fade if its name is canceled now.
+pub spec fn has_fade(voice: Voice, motor: Motor, now: Duration) -> Bool {
+  voice.request.pattern.kind is :texture(_)
+    and voice.request.pattern.fade > 0s
+    and not voice.is_fading
+    and voice.began < now
+    and motor.drive is not :on_off
+}
+
+// Whether a voice is the fade that a texture is to have if it's canceled now. That's a request of
+// its own, with the priority and the place that the texture had.
+pub spec fn is_fade_of(fade: Voice, texture: Voice, motor: Motor, now: Duration) -> Bool {
+  has_fade(texture, motor, now)
+    and fade.is_fading
+    and fade.request == Request { pattern: texture.request.pattern, at: now }
+    and fade.start == now
+    and fade.end() == now + texture.request.pattern.fade
+    and fade.began == texture.began
 }

@@ -121,7 +121,10 @@ pub fn Voice.end(self) -> Duration {
 }
 
 // The strength that a texture has at the given time, whether or not it's felt.
-pub spec fn Voice.strength_at(self, time: Duration) -> Int { @playhead.strength_at(@shape, time) }
+pub spec fn Voice.strength_at(self, time: Duration) -> Int {
+  full = @playhead.strength_at(@shape, time)
+  if @is_fading { rules.faded(full, @start, @request.pattern.fade, time) } else { full }
+}
 
 pub spec fn Voice.is_on_between(self, from: Duration, until: Duration) -> Bool {
   until <= @end() and every time: Duration { not (from <= time < until) or @strength_at(time) > 0 }
