@@ -6,7 +6,9 @@ part laws, preview, preview_proofs, promises
 import ./background { Background, can_go_on, leaves_reserve }
 import ./foreground { can_finish, can_resume, play_in_full }
 import ./motor { Motor, Percent }
-import ./queue { Queue, cancels, is_caused_by, was_skipped }
+import ./queue {
+  Queue, cancels, is_caused_by, keeps_textures, obeys_cancels, only_textures_count, was_skipped,
+}
 import ./rings { Rings }
 import ./rules { end_of_time }
 import ./schedule { Event, Omission, Pause, Play, Reason, Request, Schedule }
@@ -96,6 +98,7 @@ pub fn Mixer.mix(edit self, events: [Event], now: Duration) -> Schedule fails Ti
   claim fails == (now < old @track.now or events.any(event => event.at > now))
   claim if fails { identical(self, old self) } else { @is_replanned(old self, events, now, result) }
   claim if succeeds { @finishes_pulse(old self, events) }
+  claim if succeeds { (old self).fades_into(@background.voices, events, now) }
 
   if now < @track.now { fail :went_backward }
   if events.any(event => event.at > now) { fail :event_in_future }
@@ -125,6 +128,7 @@ fn Mixer.replan(edit self, events: [Event], now: Duration) -> Schedule {
   proved require now >= @track.now and every event in events { event.at <= now }
   claim @is_replanned(old self, events, now, result)
   claim @finishes_pulse(old self, events)
+  claim (old self).fades_into(@background.voices, events, now)
 
   queue = @gather(events, now)
   @plan(queue)
@@ -135,6 +139,7 @@ fn Mixer.gather(edit self, events: [Event], now: Duration) -> Queue {
   proved require now >= @track.now and every event in events { event.at <= now }
   claim @goes_on_from(old self, now) and @can_plan(result)
   claim (old self).leads_to(result, events, now)
+  claim (old self).fades_into(result.voices, events, now)
   claim every index in 0..(old @background).voices.size {
     if (old self).is_cut_off_in_pulse(index, now)
         and not events.any(
@@ -157,8 +162,17 @@ fn Mixer.gather(edit self, events: [Event], now: Duration) -> Queue {
   }
 
   queue.take_back(replace(edit @skipped, []), @track, now)
+  spec unfinished = (old @background).voices.filter(voice => voice.end() > now)
+  spec earlier = queue.voices
+  prove keeps_textures(earlier, unfinished, none)
   queue.apply(events, @track, now)
+  spec unsorted = queue.voices
   queue.sort(now)
+  prove (old self).fades_into(queue.voices, events, now) by {
+    prove keeps_textures(queue.voices, unsorted, none)
+    only_textures_count(unsorted, earlier, queue.voices, unfinished, events, @track.motor, now)
+  }
+
   @serial = queue.serial
   @rings = queue.rings
   queue
@@ -169,6 +183,7 @@ fn Mixer.plan(edit self, take queue: Queue) -> Schedule {
   proved require @can_plan(queue)
   claim @track.extends(old @track, @track.now) and identical(@played, old @played)
   claim @is_planned_as(result) and @has_placed(old queue, result)
+  claim keeps_textures(@background.voices, (old queue).voices, none)
   claim if (old self).can_finish_pulse(old queue)
       and @foreground.is_empty()
       and @rounds_ahead.is_empty()

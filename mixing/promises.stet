@@ -256,6 +256,17 @@ spec fn Mixer.is_cut_off_in_pulse(self, index: Int, time: Duration) -> Bool {
     and @background.is_felt(index, until - 1us)
 }
 
+// Whether these voices are what the events' cancels leave of this mixer's unfinished textures.
+spec fn Mixer.fades_into(self, voices: [Voice], events: [Event], now: Duration) -> Bool {
+  obeys_cancels(
+    voices,
+    @background.voices.filter(voice => voice.end() > now),
+    events,
+    @track.motor,
+    now,
+  )
+}
+
 // The rest are for the steps of a call.
 
 // Whether a queue is what these events make of this mixer's voices.

@@ -1,4 +1,5 @@
 // The requests that want the motor, while a call's events are being applied to them.
+import ./motor { Motor }
 import ./rings { Rings }
 import ./rules
 import ./schedule { Event, Omission, Reason, Request }
@@ -57,6 +58,101 @@ pub spec fn Queue.is_felt(self, voice: Voice) -> Bool {
 
 pub spec fn cancels(event: Event, name: Text?) -> Bool {
   event.action is :cancel_all or (event.action is :cancel(canceled) and name == canceled)
+}
+
+spec fn asks_for_texture(event: Event, name: Text) -> Bool {
+  event.action is :play(pattern) and pattern.kind is :texture(_) and pattern.name == name
+}
+
+// Whether these events cancel a name, and don't ask for a texture of that name afterward.
+spec fn leave_canceled(events: [Event], name: Text) -> Bool {
+  last = events.last() else return false
+  cancels(last, name)
+    or (not asks_for_texture(last, name) and leave_canceled(events[..events.size - 1], name))
+}
+
+// Whether these events have started the fades that they should, and have left all others alone.
+pub spec fn obeys_cancels(
+  voices: [Voice],
+  earlier: [Voice],
+  events: [Event],
+  motor: Motor,
+  now: Duration,
+) -> Bool {
+  (every voice in voices {
+    not voice.is_texture() or may_remain(voice, earlier, events, motor, now)
+  })
+    and every texture in earlier {
+      not texture.is_texture() or goes_on(texture, voices, events, motor, now)
+    }
+}
+
+// All that's left of a canceled texture is a fade that's over in time. Unless it's asked for, a
+// texture is as it was, or has just begun to fade.
+spec fn may_remain(
+  voice: Voice,
+  earlier: [Voice],
+  events: [Event],
+  motor: Motor,
+  now: Duration,
+) -> Bool {
+  pattern = voice.request.pattern
+  (not leave_canceled(events, pattern.name)
+      or (voice.is_fading and voice.end() <= now + pattern.fade))
+    and (earlier.has(voice)
+      or (any event in events { asks_for_texture(event, pattern.name) })
+      or ((any event in events { cancels(event, pattern.name) })
+        and any texture in earlier { rules.is_fade_of(voice, texture, motor, now) }))
+}
+
+// Unless it's asked for or everything is canceled, a fade goes on as it was, and a texture that's
+// canceled gets its fade.
+spec fn goes_on(
+  texture: Voice,
+  voices: [Voice],
+  events: [Event],
+  motor: Motor,
+  now: Duration,
+) -> Bool {
+  name = texture.request.pattern.name
+  if any event in events { asks_for_texture(event, name) or event.action is :cancel_all } {
+    return true
+  }
+
+  if texture.is_fading or not (any event in events { cancels(event, name) }) {
+    return voices.has(texture)
+  }
+
+  not rules.has_fade(texture, motor, now)
+    or any voice in voices { rules.is_fade_of(voice, texture, motor, now) }
+}
+
+// Whether these voices have the same textures as the earlier ones, apart from any of this name.
+pub spec fn keeps_textures(voices: [Voice], earlier: [Voice], except: Text?) -> Bool {
+  (every voice in voices {
+    not voice.is_texture() or except == voice.request.pattern.name or earlier.has(voice)
+  })
+    and every voice in earlier {
+      not voice.is_texture() or except == voice.request.pattern.name or voices.has(voice)
+    }
+}
+
+pub proof fn only_textures_count(
+  voices: [Voice],
+  earlier: [Voice],
+  same_voices: [Voice],
+  same_earlier: [Voice],
+  events: [Event],
+  motor: Motor,
+  now: Duration,
+) {
+  require obeys_cancels(voices, earlier, events, motor, now)
+  require keeps_textures(same_voices, voices, none), keeps_textures(earlier, same_earlier, none)
+  claim obeys_cancels(same_voices, same_earlier, events, motor, now)
+}
+
+spec fn texture_name(request: Request) -> Text? {
+  if request.pattern.kind is :texture(_) { request.pattern.name } else { none }
 }
 
 // Whether the ticks and alerts are in the order in which they're to have the motor.
@@ -130,7 +226,7 @@ pub fn Queue.take_back(edit self, skipped: [LeftOut], track: Track, now: Duratio
     (old @omissions).has(omission) or was_skipped(omission, skipped, now)
   }
 
-  claim @comes_from(old @voices, track, now)
+  claim @comes_from(old @voices, track, now) and keeps_textures(@voices, old @voices, none)
 
   for each in skipped {
     if each.is_final(now) {
@@ -168,9 +264,17 @@ pub fn Queue.apply(edit self, events: [Event], track: Track, now: Duration) {
   }
 
   claim @comes_from(old @voices, track, now) and @accounts_for(old self, now)
+  claim if rules.has_one_texture_per_name(old @voices) {
+    obeys_cancels(@voices, old @voices, events, track.motor, now)
+  }
 
   for index, event in events {
     invariant @can_be_renewed(track)
+    invariant if rules.has_one_texture_per_name(old @voices) {
+      rules.has_one_texture_per_name(@voices)
+        and obeys_cancels(@voices, old @voices, events[..index], track.motor, now)
+    }
+
     invariant every done in events[..index] { @has_rounds_of(done) }
     invariant every request: Request {
       rules.adds_up(
@@ -212,6 +316,7 @@ fn Queue.ask(edit self, request: Request, track: Track, now: Duration) {
   }
 
   claim @comes_from(old @voices, track, now) and @accounts_for(old self, now)
+  claim keeps_textures(@voices, old @voices, texture_name(request))
 
   :ring(period, rounds) = request.pattern.kind else return @add(request, track, now)
   if @rings.is_ringing(request.pattern.name, request.at) {
@@ -257,6 +362,7 @@ fn Queue.add(edit self, request: Request, track: Track, now: Duration) {
   }
 
   claim @comes_from(old @voices, track, now) and @accounts_for(old self, now)
+  claim keeps_textures(@voices, old @voices, texture_name(request))
 
   @serial +%= 1
   var voice = Voice.accept(request, track.motor, max(now, request.at), @serial) else {
@@ -292,6 +398,20 @@ fn Queue.cancel(edit self, name: Str, track: Track, now: Duration) {
   }
 
   claim @comes_from(old @voices, track, now) and @accounts_for(old self, now)
+  claim every voice in @voices {
+    ((old @voices).has(voice) and (voice.name() != name or voice.is_fading))
+      or (voice.name() == name
+        and any texture in old @voices { rules.is_fade_of(voice, texture, track.motor, now) })
+  }
+
+  claim every voice in old @voices {
+    if voice.name() != name or voice.is_fading {
+      @voices.has(voice)
+    } else if rules.has_fade(voice, track.motor, now)
+        and rules.has_one_texture_per_name(old @voices) {
+      any each in @voices { rules.is_fade_of(each, voice, track.motor, now) }
+    }
+  }
 
   fade = @fade_of(name, track, now)
   @omit_where(voice => voice.name() == name and not voice.is_fading, :canceled, now)
