@@ -93,3 +93,11 @@ pub proof fn silent_steps_stay_silent(texture: Voice, motor: Motor, index: Int, 
   claim texture.strength_at(time) == 0
     or (texture.playhead.is_holding_at(time) and time < texture.start + motor.min_pulse)
 }
+
+// They suit it as they fade too, so a fade never has more strength than one of its steps.
+pub proof fn fade_is_within_its_steps(fade: Voice, motor: Motor, time: Duration) {
+  require fade.is_texture(), fade.is_fading, fade.suits(motor)
+  claim rules.is_within_steps(fade.strength_at(time), fade.request.pattern.steps)
+
+  rules.strength_is_of_covering_pulse(fade.shape.pulses, fade.playhead.offset_at(fade.shape, time))
+}

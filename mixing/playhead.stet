@@ -51,6 +51,8 @@ pub spec fn Playhead.is_holding_at(self, time: Duration) -> Bool {
   @held is some(pulse) and time < pulse.until
 }
 
+pub spec fn Playhead.held_strength(self) -> Int { @held?.strength else 0 }
+
 // Returns the pulse or the silence from this time on.
 pub fn Playhead.part_at(self, shape: Shape, time: Duration) -> Pulse {
   proved require shape.is_complete()

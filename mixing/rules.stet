@@ -524,3 +524,7 @@ pub spec fn is_fade_of(fade: Voice, texture: Voice, motor: Motor, now: Duration)
     and fade.end() == now + texture.request.pattern.fade
     and fade.began == texture.began
 }
+
+pub spec fn is_within_steps(strength: Int, steps: [Step]) -> Bool {
+  strength == 0 or any step in steps { strength <= step.strength }
+}

@@ -209,8 +209,13 @@ pub fn adapt(pattern: Pattern, motor: Motor) -> Shape {
 pub fn adapt_texture(steps: [Step], motor: Motor) -> Shape {
   proved require steps.size > 0
   claim motor.drive is :variable or rules.keeps_strength(result, steps, motor)
+  claim motor.drive is :on_off or result.is_within_steps(steps)
 
   if motor.drive is :on_off { pulsed(steps, motor) } else { looped(steps, motor) }
+}
+
+pub spec fn Shape.is_within_steps(self, steps: [Step]) -> Bool {
+  every pulse in @pulses { rules.is_within_steps(pulse.strength, steps) }
 }
 
 // Whether this is the shape that any texture with these steps gets.
@@ -288,6 +293,9 @@ fn Shape.add_stretched(edit self, steps: [Step], least: Duration) {
   claim @length.micros()
     == min((old @length).micros() + max(micros_of(steps), least.micros()), forever.micros())
   claim not is_silent or @pulses == old @pulses
+  claim every pulse in @pulses {
+    (old @pulses).has(pulse) or rules.is_within_steps(pulse.strength, steps)
+  }
 
   for index, step in steps {
     invariant @has_added(old self, steps[..index]) and (not is_silent or @pulses == old @pulses)
@@ -358,10 +366,11 @@ fn Shape.add_burst(edit self, steps: [Step], motor: Motor, limit: Duration) -> D
 fn looped(steps: [Step], motor: Motor) -> Shape {
   proved require steps.size > 0
   claim result.is_complete() and result.has_added(Shape {}, steps)
+  claim result.is_within_steps(steps)
 
   var shape = Shape {}, done = 0
   while done < steps.size {
-    invariant shape.has_added(Shape {}, steps[..done])
+    invariant shape.has_added(Shape {}, steps[..done]) and shape.is_within_steps(steps)
 
     alike = leading_alike(steps[done..])
     shape.add_stretched(alike, least_in_loop(steps, done, done + alike.size, motor))

@@ -25,13 +25,17 @@ pub type Voice {
   claim rules.starts_in_time(@request, @start) and @start >= 0s and @shape.is_complete()
 
 // Whether its shape is its pattern as adapted to this motor, and a pulse that it took over from
-// other steps is over within min_pulse.
+// other steps is over within min_pulse. In a fade, that pulse is no stronger than its own steps.
 pub spec fn Voice.suits(self, motor: Motor) -> Bool {
   pattern = @request.pattern
   rules.keeps_design(@shape, pattern, motor)
     and if @is_texture() {
       @shape.is_texture_of(pattern.steps, motor)
         and not @playhead.is_holding_at(@start + motor.min_pulse)
+        and (not @is_fading
+          or (motor.drive is :variable
+            and pattern.fade > 0s
+            and rules.is_within_steps(@playhead.held_strength(), pattern.steps)))
     } else {
       rules.suits_motor(@shape, motor, run_limit(pattern, motor))
         and rules.is_felt_on_time(@shape, pattern.steps)
@@ -43,7 +47,7 @@ pub fn Voice.accept(request: Request, motor: Motor, start: Duration, serial: u64
   proved require start >= 0s
   claim (result is not none) == rules.starts_in_time(request, start)
   claim if result is some(voice) {
-    voice.request == request and voice.start == start and voice.suits(motor)
+    voice.request == request and voice.start == start and voice.suits(motor) and not voice.is_fading
   }
 
   if not allows_start(request, start) { return none }
@@ -63,6 +67,7 @@ pub fn Voice.moved_to(take self, start: Duration) -> Voice {
 // track has been playing that request.
 pub fn Voice.carry_on_from(edit self, earlier: Voice, track: Track, is_felt: Bool) {
   proved require @is_texture()
+    and not @is_fading
     and @suits(track.motor)
     and earlier.is_texture()
     and earlier.suits(track.motor)
