@@ -16,11 +16,7 @@ pub fn weakened(pulse: Pulse, start: Duration, fade: Fade) -> Pulse {
   }
 
   var part = 1
-  while part < 10 and pulse.from >= start + end_of_part(fade, part) {
-    invariant 1 <= part <= 10 and (part == 1 or pulse.from >= start + end_of_part(fade, part - 1))
-
-    part += 1
-  }
+  while part < 10 and pulse.from >= start + end_of_part(fade, part) { part += 1 }
 
   prove every time: Duration {
     if pulse.from <= time < rules.end_of_time

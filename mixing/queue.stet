@@ -269,7 +269,8 @@ pub fn Queue.apply(edit self, events: [Event], track: Track, now: Duration) {
   }
 
   for index, event in events {
-    invariant @can_be_renewed(track)
+    // The proof is slow without the second of these.
+    invariant @can_be_renewed(track) and @accounts_for(old self, now)
     invariant if rules.has_one_texture_per_name(old @voices) {
       rules.has_one_texture_per_name(@voices)
         and obeys_cancels(@voices, old @voices, events[..index], track.motor, now)

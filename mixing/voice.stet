@@ -19,7 +19,7 @@ pub type Voice {
   pub readonly began: Duration,
   pub readonly playhead: Playhead,
 
-  // Whether it's the fade of a texture that was canceled at its start.
+  // Whether it's a canceled texture's fade. If so, start is the time of the cancel.
   pub readonly is_fading: Bool = false,
 }
   claim rules.starts_in_time(@request, @start) and @start >= 0s and @shape.is_complete()
