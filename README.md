@@ -52,7 +52,7 @@ and turns the motor off. The limits hold as long as the motor follows the latest
 | Call | What it does |
 |-|-|
 | `mix(events, now)` | Applies `Event.play`, `Event.cancel` and `Event.cancel_all` in the order given, and returns the new schedule. It fails, and changes nothing, if `now` goes backward or an event is later than `now`. |
-| `cancel_all(now)` | Returns a schedule that turns the motor off now. It can't fail. |
+| `cancel_all(now)` | Returns a schedule that turns the motor off now, with no fade. It can't fail. |
 | `preview(events, now)` | Returns what would happen if each event, including future ones, came at its own time. It doesn't change the mixer, so it's for looking at, and not for driving a motor that the mixer also drives. |
 
 | A schedule's | Holds |
@@ -102,7 +102,8 @@ A pattern has a name, a kind, a priority, a `max_delay` and steps. To change a d
 - **Textures** repeat in the background, and only the highest is felt. Beneath the pulses of a tick or
   an alert, a quarter of a texture's strength is added (`Mixer.new(motor, texture_share: 25)`), and in
   their gaps it's silent. Each call plans a texture to its end, so for a drag or an engine, keep it
-  short and ask for it again while it's wanted, as below.
+  short and ask for it again while it's wanted, as below. Give it a `fade` to have it die away when
+  it's canceled.
 - **On an on-off motor,** ticks and alerts keep their rhythm, and a texture's strength becomes the
   share of the time that the motor is on, as below.
 
@@ -214,6 +215,43 @@ cycle keeps getting the same strength, and whole milliseconds are kept. With min
 49 ms that's 16% and 17% in turn, every 16 ms, is on for 22%. With minimums of 1 ms, a step of 4 ms that
 climbs from 23% to 27% and starts over, a point every millisecond, is on for 40%.
 
+## Fades
+A texture stops dead when it's canceled, unless it has a `fade`. That's from 0, the default, to an hour.
+With the motor above:
+
+```stet
+const engine = Pattern.texture("engine", [Step.on(60, 200ms)], length: 5s, fade: 200ms)
+
+fn main() {
+  var mixer = Mixer.new(motor)
+  _ = mixer.mix([Event.play(engine, at: 0ms)], now: 0ms)
+  schedule = mixer.mix([Event.cancel("engine", at: 300ms)], now: 300ms)
+
+  Console.print(schedule.changes.map(change => "{change.strength}%").join(" "))
+  for each in schedule.omissions { Console.print("request at {each.request.at}: {each.reason}") }
+  for play in schedule.plays { Console.print("request at {play.request.at}: until {play.end}") }
+}
+```
+```text
+60% 54% 48% 42% 36% 30% 24% 18% 12% 6% 0%
+request at 0s: canceled
+request at 300ms: until 500ms
+```
+
+- **When its name is canceled, it carries on in its rhythm** for `fade` from the call's `now`, even past
+  its own length. That one schedule plays all of it.
+- **A fade has ten equal parts,** at 100%, 90% and so on down to 10% of each step's strength. That's
+  rounded up to a whole percent before it's scaled to the motor. The times at which one part gives way to
+  the next are rounded down to whole milliseconds, counting from the cancel.
+- **The request is omitted as `canceled`.** The fade is a request of its own for the same pattern, whose
+  `at` is that `now`.
+- **It's a texture like any other while it fades,** with the priority and the place that it had. Asking
+  for it again renews it at full strength. Canceling its name again doesn't restart or shorten the fade.
+- **There's no fade** for a texture that just runs out, or one that began at the cancel's own `now`.
+  Renewing doesn't count as beginning. An on-off motor can't run more softly, so it ignores a `fade`.
+- **Canceling everything still turns the motor off at once.** It starts no fade, and ends any that's
+  under way.
+
 ## What's proved
 This holds for any motor, patterns and series of calls to `mix` and `cancel_all`. It assumes enough
 memory, and that nothing runs into the end of a `Duration`'s range, some 36,000 years from the origin. A
@@ -223,7 +261,9 @@ ring's rounds count as alerts, and a round's event is the time when it's due.
 **The calls**
 - `mix`, `cancel_all` and `preview` always return, and never panic. They fail only for a wrong time.
 - Each request that's new or unfinished is in a call's `plays`, `skips` or `omissions`, once. For the
-  later rounds of a ring that this very call asks for, it's at least once.
+  later rounds of a ring that this very call asks for, it's at least once. So it is for a request that
+  could be a fade that this call starts: a texture with a `fade`, whose name it cancels and whose time is
+  its `now`.
 - Whatever is played starts no sooner than its event, and no more than its `max_delay` after it. A
   texture counts as started even while it's paused.
 - `cancel_all`, or a call whose last event is `Event.cancel_all`, leaves the motor off, with nothing left
@@ -277,10 +317,19 @@ ring's rounds count as alerts, and a round's event is the time when it's due.
   renewals. That's unless the texture is canceled, ends sooner or is no longer the first in line, a tick
   or an alert is planned, or a ring has rounds to come.
 
+**Fades**
+- If a call cancels a texture's name and doesn't ask for it after that, all that's left of it is a fade,
+  which ends within `fade` of the call. Nothing is left if it has no `fade`, or on an on-off motor.
+- If a call neither asks for a texture nor cancels everything, a fade that's under way goes on as it was,
+  even if it's canceled again. A texture that's canceled gets its fade just when "Fades" says, for all of
+  `fade` and with the priority and the place that it had, and one that isn't canceled doesn't fade.
+- At each moment, a fade has its part's share of the texture's strength, and no more than its strongest
+  step has. That the motor is given that strength, and that the rhythm carries on, is only tested.
+
 **A preview** keeps the same limits on strength, running time and `min_gap`, counting the mixer's past,
 and ends with the motor off. It reports each request once, and its plays start in time. The ticks and
 alerts in its `plays` keep their gaps and pulses. That it has each later round of a ring that it asks for,
-once, is only tested.
+once, is only tested, and so is how often it has a request that could be a fade that it starts.
 
 mixing/promises.stet has what's claimed of each call, and mixing/laws.stet and proved.stet have what
 follows from that.
@@ -296,6 +345,8 @@ The rest is only tested, by examples and by random sessions on random motors:
 - Which rings are merged, that a skip is final once its time has passed, and that a renewed texture
   finishes its pulse between rounds.
 - That a cancel ends just the requests that it names and that came before it.
+- That a fade is reported just once, that asking again renews it at full strength, and that a texture
+  gets its fade in a call that also asks for it.
 - Which of two equal textures is felt, when a texture ends, and that its pauses are needed and give the
   right reason.
 - Where a texture carries on with new steps, so that it feels unbroken and keeps its strength. "Drags and
