@@ -1,4 +1,5 @@
 // How a canceled texture dies away: in ten equal parts, each a tenth weaker than the one before.
+import hint
 import ./pattern { Fade }
 import ./rules
 import ./track { Pulse }
@@ -14,6 +15,9 @@ pub fn weakened(pulse: Pulse, start: Duration, fade: Fade) -> Pulse {
       result.strength == rules.faded(pulse.strength, start, fade, time)
     }
   }
+
+  // If this were inlined, the parts' times would be worked out for textures that aren't fading.
+  hint.no_inline()
 
   var part = 1
   while part < 10 and pulse.from >= start + end_of_part(fade, part) { part += 1 }
