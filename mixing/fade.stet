@@ -1,5 +1,4 @@
 // How a canceled texture dies away: in ten equal parts, each a tenth weaker than the one before.
-import hint
 import ./pattern { Fade }
 import ./rules
 import ./track { Pulse }
@@ -16,12 +15,7 @@ pub fn weakened(pulse: Pulse, start: Duration, fade: Fade) -> Pulse {
     }
   }
 
-  // If this were inlined, the parts' times would be worked out for textures that aren't fading.
-  hint.no_inline()
-
-  var part = 1
-  while part < 10 and pulse.from >= start + end_of_part(fade, part) { part += 1 }
-
+  part = part_at(fade, pulse.from - start)
   prove every time: Duration {
     if pulse.from <= time < rules.end_of_time
         and (part == 10 or time < start + end_of_part(fade, part)) {
@@ -40,6 +34,20 @@ pub fn weakened(pulse: Pulse, start: Duration, fade: Fade) -> Pulse {
 
 // Returns when one part gives way to the next, counting from the fade's start.
 fn end_of_part(fade: Fade, part: Int) -> Duration { (fade * part / 10).round_down(1ms) }
+
+// Returns the part that a fade is in after this long, from 1 to 10. A search would be plainer, but
+// the compiler lifts its ten times out of the loop that plays textures, which slows them all.
+fn part_at(fade: Fade, elapsed: Duration) -> Int {
+  claim 1 <= result <= 10
+  claim result == 1 or elapsed >= end_of_part(fade, result - 1)
+  claim result == 10 or elapsed < end_of_part(fade, result)
+
+  if elapsed < 0s { return 1 }
+
+  // A part has given way if its exact end comes before the next whole millisecond.
+  next = elapsed.round_down(1ms) + 1ms
+  if next > fade { 10 } else { (next.micros() * 10).ceil_div(fade.micros()) }
+}
 
 proof fn is_in_part(start: Duration, fade: Fade, time: Duration, part: Int, parts: Int) {
   require 1 <= part <= parts + 1, parts <= 9, start >= 0s, time < rules.end_of_time
