@@ -253,17 +253,19 @@ request at 300ms: until 500ms
   under way.
 
 ## What's proved
-This holds for any motor, patterns and series of calls to `mix` and `cancel_all`. It assumes enough
-memory, and that nothing runs into the end of a `Duration`'s range, some 36,000 years from the origin. A
-`cancel_all` whose time has gone backward counts as made at the latest time that the mixer was given. A
-ring's rounds count as alerts, and a round's event is the time when it's due.
+This holds for any motor, patterns and series of calls to `mix` and `cancel_all`. It assumes that the
+motor follows the latest schedule, that there's enough memory, and that no time reaches the end of a
+`Duration`'s range, some 36,000 years from the origin. A `cancel_all` whose time has gone backward counts
+as made at the latest time that the mixer was given. Unless a rule says otherwise, each round of a ring
+counts as an alert that's asked for when it's due.
+
+**These rules are about when the motor is on, and its limits.** How strong a pulse is within the motor's
+range is only tested, for ticks, alerts, textures and fades alike.
 
 **The calls**
 - `mix`, `cancel_all` and `preview` always return, and never panic. They fail only for a wrong time.
-- Each request that's new or unfinished is in a call's `plays`, `skips` or `omissions`, once. For the
-  later rounds of a ring that this very call asks for, it's at least once. So it is for a request that
-  could be a fade that this call starts: a texture with a `fade`, whose name it cancels and whose time is
-  its `now`.
+- Nothing is lost: each request that's new or unfinished is in the call's `plays`, `skips` or `omissions`.
+  It's there just once, though that's only tested for a new ring's later rounds and for a new fade.
 - Whatever is played starts no sooner than its event, and no more than its `max_delay` after it. A
   texture counts as started even while it's paused.
 - `cancel_all`, or a call whose last event is `Event.cancel_all`, leaves the motor off, with nothing left
@@ -285,23 +287,24 @@ ring's rounds count as alerts, and a round's event is the time when it's due.
 - They play one at a time, in order of priority, except that a lower one may go first if it ends
   `min_gap` before a round is due. Among equals, one that has started goes on, and then the earlier event
   goes first.
-- Each starts within a `rest` of the call, of the end of the one before, or of its due time if it's a
-  round. That's unless a ring of higher priority has rounds to come.
-- A warning starts within a `rest` of the call that asks for it, and plays to its end, whatever textures
-  and lower ticks, alerts and rings come before or after it. That's if its `max_delay` allows a `rest`,
-  it isn't canceled, and there's no other tick, alert or round of its priority or higher.
+- Each one that's played starts within a `rest` of the call, of the end of the one before, or of its due
+  time if it's a round. That's unless a ring of higher priority has rounds to come.
+- A warning of the kind `:alert` starts within a `rest` of the call that asks for it, and plays to its
+  end, whatever textures and lower feedback come before or after it. That's if its `max_delay` lets it
+  wait that long, it isn't canceled, and there's no other tick, alert or round of its priority or higher.
+  **This doesn't cover a warning that's a ring,** even of one round, which can be merged or skipped.
 - Ticks of one name keep their spacing, and none waits while another is waiting or playing.
-- Each omission has the cause that it gives. Only a higher priority interrupts, only an equal or higher
-  one is waited for, and the motor is only blamed for a wait that could be up to a `rest`. A tick is
-  only merged into one of its name that's waiting, playing or was just played. While a ring of at least
-  its priority has rounds to come, only the rules on priority and on merging are proved.
+- One is only `interrupted` by a higher priority, and only dropped as `busy` for an equal or higher one.
+  A tick is only merged into one of its name that's waiting, playing or was just played.
+- One is only dropped as `motor_not_ready` if it couldn't wait for its turn and then a `rest`, or a ring
+  of higher priority has rounds to come. It isn't proved that the motor needed that rest. So apart from
+  the warning above, **it's only tested that a tick, an alert or a round is played whenever it could be.**
 
 **Rings**
 - A ring is either merged, or each of its rounds is reported, with a due time that's on its beat.
 - No round starts before it's due, or later than its `max_delay` or half its `period` allows.
-- In each schedule, a lower tick or alert that's played ahead of a round ends `min_gap` before that's
-  due. No texture has the motor from `min_gap` before a round is due until `min_gap` after it ends. Only
-  a higher priority interrupts a round.
+- If a schedule plays a round, any lower tick or alert ahead of it ends `min_gap` before it's due. From
+  then until `min_gap` after it ends, a texture can only be felt beneath the pulses of ticks and alerts.
 - A round isn't omitted until its due time has passed, unless it's canceled or its ring is merged.
 
 **Textures**
@@ -318,18 +321,19 @@ ring's rounds count as alerts, and a round's event is the time when it's due.
   or an alert is planned, or a ring has rounds to come.
 
 **Fades**
-- If a call cancels a texture's name and doesn't ask for it after that, all that's left of it is a fade,
-  which ends within `fade` of the call. Nothing is left if it has no `fade`, or on an on-off motor.
-- If a call neither asks for a texture nor cancels everything, a fade that's under way goes on as it was,
-  even if it's canceled again. A texture that's canceled gets its fade just when "Fades" says, for all of
-  `fade` and with the priority and the place that it had, and one that isn't canceled doesn't fade.
-- At each moment, a fade has its part's share of the texture's strength, and no more than its strongest
-  step has. That the motor is given that strength, and that the rhythm carries on, is only tested.
+- Once a texture is canceled, it's over within its `fade`, unless it's asked for again. It stops at once
+  if it has no `fade`, or on an on-off motor.
+- Otherwise, canceling its name starts a fade that lasts for all of `fade`, with the priority that it had,
+  if the texture began before that call's `now`. Nothing else starts a fade, and canceling the name again
+  doesn't restart or shorten one. This leaves out a call that also asks for the texture or cancels
+  everything. When a texture counts as having begun is only tested.
+- The strength that's worked out for a fade is its part's share of the texture's, and never more than its
+  strongest step. That the motor is given that strength, and that the rhythm carries on, is only tested.
 
 **A preview** keeps the same limits on strength, running time and `min_gap`, counting the mixer's past,
-and ends with the motor off. It reports each request once, and its plays start in time. The ticks and
-alerts in its `plays` keep their gaps and pulses. That it has each later round of a ring that it asks for,
-once, is only tested, and so is how often it has a request that could be a fade that it starts.
+and ends with the motor off. Its plays start in time, and the ticks and alerts among them keep their gaps
+and pulses. It reports each request once, though that's only tested for the later rounds of a ring that
+it asks for, and for a fade that it starts.
 
 mixing/promises.stet has what's claimed of each call, and mixing/laws.stet and proved.stet have what
 follows from that.
@@ -337,16 +341,15 @@ follows from that.
 ## What isn't proved
 That a motor or a pattern makes sense is checked at run time, where it's built.
 
-The rest is only tested, by examples and by random sessions on random motors:
-- How strong a pulse is within the motor's range, including which texture is beneath a tick.
+Besides the gaps named above, these are only tested, by examples and by random sessions on random motors:
+- Which texture is beneath a tick or an alert, and how much it adds.
 - That a pattern is left as it is if the motor can play it so, and how it's stretched or rested if not.
 - That a tick or an alert starts as soon as it can, in the first space between rounds that it fits in,
   and that a round is on time unless it has to wait. A plain model checks those for rings.
 - Which rings are merged, that a skip is final once its time has passed, and that a renewed texture
   finishes its pulse between rounds.
 - That a cancel ends just the requests that it names and that came before it.
-- That a fade is reported just once, that asking again renews it at full strength, and that a texture
-  gets its fade in a call that also asks for it.
+- That asking again renews a fade at full strength.
 - Which of two equal textures is felt, when a texture ends, and that its pauses are needed and give the
   right reason.
 - Where a texture carries on with new steps, so that it feels unbroken and keeps its strength. "Drags and
