@@ -332,8 +332,8 @@ test "a round that was left out keeps its place ahead of a ring that was asked f
 }
 
 test "a warning that's asked for on every frame rings once in each period" {
-  warning = ring("warning", 100ms, 1s, 1)
-  schedule = Mixer.new(linear).preview(List.filled_by(150, k => Event.play(warning, k * 16ms)), 0s)
+  brief = ring("warning", 100ms, 1s, 1)
+  schedule = Mixer.new(linear).preview(List.filled_by(150, k => Event.play(brief, k * 16ms)), 0s)
   expect plays_of(schedule, "warning") == "0-100 1008-1108 2016-2116"
   expect schedule.omissions.size == 147 and schedule.omissions.all(each => each.reason is :merged)
 }
@@ -371,6 +371,56 @@ test "a ring whose rounds are over can be canceled, and then asked for afresh" {
   schedule = with_call([Event.cancel("call", 3400ms), Event.play(call, 3500ms)])
   expect plays_of(schedule, "call").starts_with("{on_the_beat} 3500-3800 ")
   expect schedule.omissions.is_empty()
+}
+
+const warning = ring("warning", 200ms, period: 1m, rounds: 1)
+
+test "a warning that's asked for on every frame is felt as soon as an alarm is over" {
+  steps = List.filled_by(20, k => if k % 2 == 0 { Step.on(90, 100ms) } else { Step.off(300ms) })
+  var mixer = Mixer.new(linear)
+  _ = ask(edit mixer, Pattern.alert("alarm", steps, priority: 200), 0s)
+  for at in 100..=4996 by 16 {
+    schedule = ask(edit mixer, warning, at * 1ms)
+    expect omissions_of(schedule).join(", ") == match at {
+      100 => ""
+      101..=2020 => "warning {at - 16}: couldn't wait for alarm"
+      else => "warning {at}: merged into another"
+    }
+
+    expect plays_of(schedule, "warning") == if 2020 <= at < 4210 { "4010-4210" } else { "" }
+  }
+}
+
+test "a ring that came too late can be asked for afresh" {
+  var mixer = Mixer.new(linear)
+  expect omissions_of(mixer.mix([Event.play(warning, 0s)], 3s)) == ["warning 0: arrived too late"]
+  expect plays_of(ask(edit mixer, warning, 3016ms), "warning") == "3016-3216"
+  expect omissions_of(ask(edit mixer, warning, 4s)) == ["warning 4000: merged into another"]
+}
+
+test "so can one whose only round was interrupted" {
+  var mixer = Mixer.new(linear)
+  _ = ask(edit mixer, warning, 0s)
+  expect omissions_of(ask(edit mixer, alert("alarm", 100ms, priority: 200), 50ms))
+    == ["warning 0: interrupted by alarm"]
+  expect plays_of(ask(edit mixer, warning, 64ms), "warning") == "170-370"
+  expect omissions_of(ask(edit mixer, warning, 1s)) == ["warning 1000: merged into another"]
+}
+
+test "a ring that has lost just some of its rounds isn't over" {
+  var mixer = Mixer.new(linear)
+  _ = mixer.mix([Event.play(alert("alarm", 600ms, priority: 200), 0s), Event.play(call, 0s)], 0s)
+  schedule = ask(edit mixer, call, 700ms)
+  expect omissions_of(schedule)
+    == ["call 0: couldn't wait for alarm", "call 700: merged into another"]
+  expect plays_of(schedule, "call") == "1000-1300 2000-2300 3000-3300"
+}
+
+test "nor is one whose rounds are only skipped" {
+  var mixer = Mixer.new(linear)
+  _ = ask(edit mixer, alert("alarm", 3s, priority: 200), 0s)
+  expect ask(edit mixer, warning, 100ms).skips.size == 1
+  expect omissions_of(ask(edit mixer, warning, 100ms)) == ["warning 100: merged into another"]
 }
 
 test "a drag that's renewed on every frame doesn't move any of 1,000 rounds" {
