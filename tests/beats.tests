@@ -48,6 +48,44 @@ test "nothing lower starts from a gap before a round is due until it has ended" 
   }
 }
 
+test "a ring is merged just if one of its name goes on, with a round not omitted" (seed: u64) {
+  session = random_session(seed)
+  for index, merges in session.merges() {
+    var expected = List<Request>()
+    for k, event in session.calls[index].events {
+      if merges[k] { expected.push(requests_of(event)[0]) }
+    }
+
+    merged = session.schedules[index].omissions.filter(each => each.reason is :merged)
+    expect merged.map(each => each.request).filter(each => is_ring(each.pattern)) == expected
+  }
+}
+
+test "a warning that's asked for until the motor is free has been felt by then" (seed: u64) {
+  var rng = random.new(seed)
+  motor = random_motor(edit rng)
+  warning = Pattern {
+    ..Pattern.ring("warning", random_steps(edit rng, 3, 30), period: 1h, rounds: 1),
+    priority: rng.below(3),
+    max_delay: rng.below(80) * 1ms,
+  }
+
+  var calls = random_calls(edit rng, has_rings: true)
+  for edit call in calls {
+    call.events.push(Event.play(warning, call.now - rng.below(2) * rng.below(40) * 1ms))
+  }
+
+  free_at = run(motor, calls).strengths.size * 1ms + motor.rest
+  calls.push(Call { events: [Event.play(warning, free_at)], now: free_at })
+  session = run(motor, calls)
+  expect session.plays.any(play => {
+    play.request.pattern == warning
+      and not session.omissions.any(
+        each => each.request == play.request and each.start == play.start
+      )
+  })
+}
+
 // Returns the plays of these alerts and rounds, which are in the order in which they were asked
 // for. It goes on from the strengths that have been felt, a millisecond at a time, and takes those
 // of textures when nothing waits. Any that isn't known to be patient tries its wait out first.
@@ -103,9 +141,7 @@ test "rings and alerts start when a plain model says" (seed: u64) {
     Event.play(if rng.below(4) == 0 { once(ring) } else { ring }, rng.below(60) * -1ms)
   })
 
-  var requests = List<Request>(), rings = List<Request>()
-  for event in events { requests.append(requests_of(event, edit rings, 0s).0) }
-
+  requests = events.flat_map(requests_of)
   rumble = Pattern.texture("rumble", random_steps(edit rng, 2, 40), rng.between(1, 900) * 1ms)
   events.push(Event.play(rumble, 0s))
   session = run(motor, [Call { events, now: 0s }])

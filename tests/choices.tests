@@ -112,10 +112,11 @@ test "a tick that fits in what's left of its reserve waits for no rest" (seed: u
 
 test "a cancel ends just the requests that it names and that came before it" (seed: u64) {
   session = random_session(seed)
-  var held = List<Request>(), rings = List<Request>(), textures = List<Texture>()
+  var held = List<Request>(), textures = List<Texture>()
+  merges = session.merges()
   for index, call in session.calls {
     var canceled = List<Request>()
-    for event in call.events {
+    for k, event in call.events {
       // A fade is only ended by canceling everything.
       fades = textures.filter(each => each.is_fade and event.action is not :cancel_all)
       ended = held.filter(
@@ -124,8 +125,9 @@ test "a cancel ends just the requests that it names and that came before it" (se
       held.retain(each => not ended.has(each))
       canceled.append(ended)
       if apply(edit textures, event, call.now, session.motor) is some(fade) { held.push(fade) }
-      (requests, is_merged) = requests_of(event, edit rings, call.now)
-      for request in requests.filter(each => not is_merged and call.now <= deadline_of(each)) {
+      if merges[index][k] { continue }
+
+      for request in requests_of(event).filter(each => call.now <= deadline_of(each)) {
         held.retain(each => not is_renewed_by(request.pattern, each.pattern))
         held.push(request)
       }

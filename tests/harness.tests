@@ -173,27 +173,52 @@ pub fn is_canceled_by(event: Event, pattern: Pattern) -> Bool {
   event.action is :cancel_all or event.action == :cancel(pattern.name)
 }
 
-// Returns the requests that an event makes, and whether it's a ring that's merged. rings has those
-// that have been asked for and not canceled.
-pub fn requests_of(
-  event: Event,
-  edit rings: List<Request>,
-  now: Duration,
-) -> (List<Request>, Bool) {
-  rings.retain(ring => not is_canceled_by(event, ring.pattern))
-  :play(pattern) = event.action else return ([], false)
-  asked = Request { pattern, at: event.at }
-  :ring(period, rounds) = pattern.kind else return ([asked], false)
+// Returns the requests that an event makes, unless it's a ring that's merged.
+pub fn requests_of(event: Event) -> List<Request> {
+  :play(pattern) = event.action else return []
+  :ring(period, rounds) = pattern.kind else return [Request { pattern, at: event.at }]
+  List.filled_by(rounds, k => Request { pattern, at: event.at + period * k })
+}
 
-  if rings.last_where(ring => ring.pattern.name == pattern.name) is some(last)
-      and last.pattern.kind is :ring(last_period, last_rounds)
-      and event.at < last.at + last_period * last_rounds
-      and now < last.at + last_period * last_rounds * 2 {
-    return ([asked], true)
+// A ring that hasn't been canceled, with those of its rounds that haven't been omitted.
+data Ring { name: Text, at: Duration, length: Duration, rounds: List<Request> }
+
+// Applies an event to the latest ring of each name, and returns whether it's a ring that's merged.
+fn is_merged(event: Event, edit rings: List<Ring>, now: Duration) -> Bool {
+  rings.retain(ring => event.action is not :cancel_all and event.action != :cancel(ring.name))
+  :play(pattern) = event.action else return false
+  :ring(period, count) = pattern.kind else return false
+  if rings.first_where(ring => ring.name == pattern.name) is some(last)
+      and not last.rounds.is_empty()
+      and event.at < last.at + last.length
+      and now < last.at + last.length * 2 {
+    return true
   }
 
-  rings.push(asked)
-  (List.filled_by(rounds, k => Request { pattern, at: event.at + period * k }), false)
+  rounds = requests_of(event).filter(round => now <= deadline_of(round))
+  rings.retain(ring => ring.name != pattern.name)
+  rings.push(Ring { name: pattern.name, at: event.at, length: period * count, rounds })
+  false
+}
+
+// Returns, for each event of each call, whether it's a ring that a plain model says is merged.
+pub fn Session.merges(self) -> List<List<Bool>> {
+  var rings = List<Ring>(), merges = List<List<Bool>>()
+  for index, call in @calls {
+    // A call gives up skips before it looks at its events, and plans what's left after that.
+    given_up = (@schedules.get(index - 1)?.skips else []).filter(skip => skip.request.at < call.now)
+    for edit ring in rings {
+      ring.rounds.retain(round => given_up.all(skip => skip.request != round))
+    }
+
+    merges.push(call.events.map(event => is_merged(event, edit rings, call.now)))
+    for omission in @schedules[index].omissions[given_up.size..] {
+      if omission.reason is :merged | :too_late | :canceled { continue }
+      for edit ring in rings { ring.rounds.retain(round => round != omission.request) }
+    }
+  }
+
+  merges
 }
 
 pub fn is_renewed_by(later: Pattern, earlier: Pattern) -> Bool {
@@ -262,10 +287,12 @@ pub fn scaled(level: Int, motor: Motor) -> Int {
 // Returns all that a session asks for, with a request for each fade, and for each round of a ring
 // that isn't merged.
 pub fn Session.requests(self) -> List<Request> {
-  var requests = List<Request>(), rings = List<Request>(), textures = List<Texture>()
-  for call in @calls {
-    for event in call.events {
-      requests.append(requests_of(event, edit rings, call.now).0)
+  var requests = List<Request>(), textures = List<Texture>()
+  merges = @merges()
+  for index, call in @calls {
+    for k, event in call.events {
+      asked = requests_of(event)
+      requests.extend(if merges[index][k] { asked[..1] } else { asked[..] })
       if apply(edit textures, event, call.now, @motor) is some(fade) { requests.push(fade) }
     }
   }
