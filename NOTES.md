@@ -1,9 +1,9 @@
 # Notes
 
 ## Open questions
-- **Does canceling everything fade a texture?** Here it doesn't, and it also ends a fade that's under
-  way, since rule 5 says that it turns the motor off at once. Only a cancel by name starts a fade. The
-  alternative is to give rule 5 an exception, but then nothing could stop a fade of an hour.
+- **Is a ring merged by the very call that omits the last round of its name?** Here it is, if that round
+  is crowded out or interrupted by that call, since a call applies its events before it plans. The next
+  request starts a new ring. The alternative is to plan again after each event.
 
 ## What must always hold
 1. The motor is never driven harder than it allows, and an on-off motor is only ever on or off.
@@ -40,6 +40,7 @@
 17. A fading texture is never stronger than its steps, and is over within `fade` of the cancel, unless I
     ask for it again.
 18. A cancel stops a texture at once if it has no fade.
+19. A ring is never merged into one whose rounds have all been omitted.
 
 Rules 1 to 14 hold with rings too, and a round counts as an alert in them. A fade counts as a texture.
 
@@ -100,7 +101,7 @@ Rules 1 to 14 hold with rings too, and a round counts as an alert in them. A fad
 - A round goes ahead of a tick, an alert or a round of its priority and its time if its ring was asked
   for first.
 - A ring is merged if its event's time is before the end of the last ring of its name, however late it's
-  mixed. That ring is forgotten once it has been over for as long as it lasted.
+  mixed. That ring is forgotten once it has been over for as long as it lasted, or rule 19 applies.
 - A mixer's time starts at 0. If every time given is a whole number of milliseconds, so is every time
   in a schedule.
 - A step, a texture, `min_pulse` and `rest` are each from 1 ms to an hour long.

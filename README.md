@@ -151,6 +151,8 @@ round at 3s: canceled
 - **Asking again is harmless.** A ring lasts for `rounds` times its `period`, and a ring of the same name
   in that time is `merged`, whatever its steps are. So a warning that's asked for on every frame can be
   a ring of one round.
+- **A ring is over once every round of it has been omitted,** for any reason, and asking again starts a
+  new one. So that warning is felt once its way is clear. A skip isn't an omission yet.
 - **A cancel ends it at once,** with an omission for the round that's playing and each one to come. It
   can then be asked for afresh.
 

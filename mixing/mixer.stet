@@ -209,6 +209,7 @@ fn Mixer.plan(edit self, take queue: Queue) -> Schedule {
   (left_out, pauses) = @place_all(waiting, rounds)
   (dropped, skipped) = split_by_finality(left_out, @track.now)
   @skipped = skipped
+  @rings.omit_final(left_out, @track.now)
   spec given_up = dropped
   prove every omission in dropped { @had_to_give_up(omission) }
   prove every request: Request {

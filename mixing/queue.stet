@@ -3,6 +3,7 @@ import ./motor { Motor }
 import ./rings { Rings }
 import ./rules
 import ./schedule { Event, Omission, Reason, Request }
+import ./shape { Span }
 import ./track { Track }
 import ./voice { LeftOut, Voice }
 
@@ -228,6 +229,7 @@ pub fn Queue.take_back(edit self, skipped: [LeftOut], track: Track, now: Duratio
 
   claim @comes_from(old @voices, track, now) and keeps_textures(@voices, old @voices, none)
 
+  @rings.omit_final(skipped, now)
   for each in skipped {
     if each.is_final(now) {
       @omissions.push(Omission { ..each.as_omission(now), start: none })
@@ -325,7 +327,8 @@ fn Queue.ask(edit self, request: Request, track: Track, now: Duration) {
     return
   }
 
-  @rings.begin(request.pattern.name, request.at, period * rounds)
+  span = Span { from: request.at, until: request.at + period * rounds }
+  @rings.begin(request.pattern.name, span, rounds, first_serial: @serial +% 1)
   for round in 0..rounds {
     invariant every index in 0..round {
       @tally(rules.round_of(request.pattern, request.at, index)) > 0
@@ -368,6 +371,7 @@ fn Queue.add(edit self, request: Request, track: Track, now: Duration) {
   @serial +%= 1
   var voice = Voice.accept(request, track.motor, max(now, request.at), @serial) else {
     @omissions.push(Omission { request, reason: :too_late, at: now, start: none })
+    @rings.omit(request.pattern.name, @serial)
     return
   }
 
