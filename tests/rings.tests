@@ -449,3 +449,58 @@ test "README.md's call is answered in its third round" {
     == ["0s: call", "500ms: key", "1s: call"]
   expect omissions_of(schedule) == ["call 2000: canceled", "call 3000: canceled"]
 }
+
+// Returns a ring whose period is 1 s.
+fn ring_of(steps: [Step], rounds: Int) -> Pattern { Pattern.ring("long", steps, 1s, rounds) }
+
+const filled = ring_of([Step.on(80, 300ms), Step.off(700ms)], rounds: 60)
+
+// Returns the plays of that ring from this round on, if each starts when it's due.
+fn long_from(first: Int) -> Text {
+  List.filled_by(59 - first, k => "{(first + k) * 1000}-{(first + k) * 1000 + 990} ").join("")
+    + "59000-60000"
+}
+
+fn alone(pattern: Pattern, motor: Motor = linear) -> Schedule {
+  Mixer.new(motor).preview([Event.play(pattern, 0s)], 0s)
+}
+
+test "a ring whose steps fill its period keeps its beat, and its silence" {
+  expect plays_of(alone(filled), "long") == long_from(0) and alone(filled).skips.is_empty()
+
+  clicks = [500ms, 992ms].map(at => Event.play(Pattern.click("click"), at))
+  schedule = Mixer.new(linear).preview([Event.play(filled, 0s)] + clicks, 0s)
+  expect plays_of(schedule, "long") == long_from(0)
+  expect omissions_of(schedule)
+    == ["click 500: couldn't wait for long", "click 992: couldn't wait for long"]
+}
+
+test "so does a quick one on an on-off motor" {
+  quick = Pattern.ring("quick", [Step.on(80, 100ms), Step.off(100ms)], period: 200ms, rounds: 20)
+  plays = alone(quick, Motor { ..buzzer, alert_reserve: 0s }).plays
+  expect plays.map(play => play.start) == List.filled_by(20, k => k * 200ms)
+  expect plays[0].end == 170ms
+}
+
+test "a late round gives up more of its silence, so the ring catches up" {
+  events = [Event.play(filled, 0s), Event.play(alert("notice", 200ms, priority: 100), 500ms)]
+  schedule = Mixer.new(linear).preview(events, 0s)
+  expect plays_of(schedule, "notice") == "1000-1200"
+  expect plays_of(schedule, "long") == "0-990 1210-1990 {long_from(2)}"
+  expect show(schedule).contains(" 1210:80 1510:0 2000:80 ")
+}
+
+test "a round holds up the next if its last pulse ends too late, or it has none" {
+  (steps, played) = each<(List<Step>, Text)>(
+    ([Step.off(700ms), Step.on(80, 300ms)], "0-1000 1010-2010 2020-3020"),
+    ([Step.off(695ms), Step.on(80, 300ms), Step.off(50ms)], "0-995 1005-2000 2010-3055"),
+    ([Step.off(1s)], "0-1000 1010-2010 2020-3020"),
+  )
+
+  expect plays_of(alone(ring_of(steps, rounds: 3)), "long") == played
+}
+
+test "a round makes way for a higher one with just the silence that it will have" {
+  timer = Pattern.ring("timer", [Step.on(80, 50ms), Step.off(1s)], 500ms, 2, priority: 50)
+  expect plays_of(with_call([Event.play(timer, 400ms)]), "timer") == "400-890"
+}
