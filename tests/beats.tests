@@ -1,5 +1,5 @@
 // Rings among other feedback on random motors, against their rules and a plain model.
-import haptics { Event, Motor, Pattern, Play, Request }
+import haptics { Event, Motor, Pattern, Play, Request, Step }
 import random
 import ./harness {
   Call, could_follow, deadline_of, is_ring, is_texture, once, played_alone, random_calls,
@@ -86,6 +86,43 @@ test "a warning that's asked for until the motor is free has been felt by then" 
   })
 }
 
+fn without_last_silence(strengths: [Int]) -> [Int] {
+  strengths[..(strengths.find_last_where(strength => strength > 0) else strengths.size - 1) + 1]
+}
+
+test "a ring that's alone is on its beat if its pulses end a gap before the next" (seed: u64) {
+  var rng = random.new(seed)
+  motor = Motor { ..random_motor(edit rng), max_run: 1h }
+  steps = random_steps(edit rng, 4, 40) + [Step.on(80, 5ms), Step.off(rng.between(1, 90) * 1ms)]
+  design = played_alone(Pattern.alert("call", steps), motor)
+  pulses = without_last_silence(design)
+  period = pulses.size * 1ms + motor.min_gap + each(0, rng.below(100)) * 1ms
+  rounds = rng.between(1, 30)
+
+  ring = Event.play(Pattern.ring("call", steps, period, rounds), 0s)
+  session = run(motor, [Call { events: [ring], now: 0s }])
+  expect session.plays.map(play => play.start) == List.filled_by(rounds, k => period * k)
+  for k, play in session.plays {
+    expect without_last_silence(session.strengths[play.start.ms()..play.end.ms()]) == pulses
+    whole = design.size * 1ms
+    expect play.end - play.start
+      == if k < rounds - 1 { min(whole, period - motor.min_gap) } else { whole }
+  }
+}
+
+// Returns what an alert or a round plays from this start. asked has all the rounds of its ring.
+fn played_from(start: Duration, request: Request, asked: [Request], motor: Motor) -> List<Int> {
+  var strengths = played_alone(request.pattern, motor)
+  next = asked.first_where(each => each.pattern == request.pattern and each.at > request.at)
+    else return strengths
+  while start + strengths.size * 1ms > next.at - motor.min_gap
+      and without_last_silence(strengths).size < strengths.size {
+    _ = strengths.pop()
+  }
+
+  strengths
+}
+
 // Returns the plays of these alerts and rounds, which are in the order in which they were asked
 // for. It goes on from the strengths that have been felt, a millisecond at a time, and takes those
 // of textures when nothing waits. Any that isn't known to be patient tries its wait out first.
@@ -94,6 +131,7 @@ fn modeled(
   take felt: List<Int>,
   textures: [Int],
   take patient: List<Request>,
+  asked: [Request],
   motor: Motor,
 ) -> List<Play> {
   var plays = List<Play>()
@@ -108,7 +146,7 @@ fn modeled(
     }
 
     higher = requests.filter(each => each.pattern.priority > first.pattern.priority)
-    strengths = played_alone(first.pattern, motor)
+    strengths = played_from(now, first, asked, motor)
     end = now + strengths.size * 1ms
     if now > deadline_of(first) {
       _ = requests.remove(index)
@@ -119,7 +157,7 @@ fn modeled(
       felt.grow_by(motor.min_gap.ms(), 0)
     } else if patient.has(first) {
       felt.push(0)
-    } else if modeled(higher + [first], felt, [], [first], motor)
+    } else if modeled(higher + [first], felt, [], [first], asked, motor)
         .any(play => play.request == first) {
       patient.push(first)
     } else {
@@ -146,7 +184,7 @@ test "rings and alerts start when a plain model says" (seed: u64) {
   events.push(Event.play(rumble, 0s))
   session = run(motor, [Call { events, now: 0s }])
   expect session.plays.filter(play => not is_texture(play))
-    == modeled(requests, [], session.strengths, [], motor)
+    == modeled(requests, [], session.strengths, [], requests, motor)
 }
 
 test "the motor isn't blamed for a round that something ahead of it has crowded out" (seed: u64) {
