@@ -41,6 +41,8 @@
     ask for it again.
 18. A cancel stops a texture at once if it has no fade.
 19. A ring is never merged into one whose rounds have all been omitted.
+20. A ring that's alone on a motor that needs no extra rest starts each round when it's due, if its pulses
+    end `min_gap` before the next.
 
 Rules 1 to 14 hold with rings too, and a round counts as an alert in them. A fade counts as a texture.
 
@@ -96,6 +98,7 @@ Rules 1 to 14 hold with rings too, and a round counts as an alert in them. A fad
   cleared. A round that's left out takes no time from its due time on.
 - A tick or an alert has to fit in a space with any rest that it needs first. So the one rest of rules 7
   and 16 can make it miss a space, and then it waits for a higher ring's round too.
+- A round gives up its last silence even if the next round is skipped, and needs no space for that part.
 - A round that's due exactly at a call's `now` isn't given up by that call, unless it's canceled. The
   `at` of a round's omission is the `now` of the call that has it.
 - A round goes ahead of a tick, an alert or a round of its priority and its time if its ring was asked

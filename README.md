@@ -139,7 +139,15 @@ round at 3s: canceled
   event's time, and each next one a `period` later. One schedule plays them all. Each is reported as a
   request for the ring's pattern, whose `at` is when it's due.
 - **A round may be late by `max_delay` or half a `period`,** whichever is less, and is otherwise skipped.
-  One that's late, skipped or interrupted doesn't move the others, and isn't made up for.
+  One that's late, skipped or interrupted doesn't change when the others are due, and isn't made up for.
+- **Put a ring's silence at the end of its steps,** which may then fill its `period`. The silence after a
+  round's last pulse ends `min_gap` before the next round is due, if it would have lasted longer, and the
+  round ends with it. So a late round catches up. No pulse or other silence is shortened, and the last
+  round keeps all of its silence.
+- **A round's last pulse has to end `min_gap` before the next round is due.** If it ends later, the round
+  ends with that pulse, and holds up the next. One with no pulse keeps its length, and can hold it up too.
+  Such delays add up: silence for 700 ms and then a pulse of 300 ms, every second, starts at 0, 1,010,
+  2,020 ms and so on, until a round is skipped.
 - **Lower ticks and alerts make way.** One only starts if it will end `min_gap` before the next round is
   due. Otherwise it waits for the first space that it fits in, or is dropped as `busy`. Nothing lower
   than it is played while it waits. Those of equal or higher priority don't make way.
@@ -284,6 +292,8 @@ range is only tested, for ticks, alerts, textures and fades alike.
 **Ticks and alerts**
 - Adapting one keeps its steps in order. Each silent step stays silent and gets no shorter, and each
   other step keeps all of its time on. Its first pulse comes as long after its start as designed.
+- Only a round is played for less than that length. It loses just silence after its last pulse, and none
+  until `min_gap` before another round would be due.
 - One that has started goes on as planned until it ends or is omitted, with the motor off in its gaps
   and on in its pulses.
 - They play one at a time, in order of priority, except that a lower one may go first if it ends
@@ -348,6 +358,7 @@ Besides the gaps named above, these are only tested, by examples and by random s
 - That a pattern is left as it is if the motor can play it so, and how it's stretched or rested if not.
 - That a tick or an alert starts as soon as it can, in the first space between rounds that it fits in,
   and that a round is on time unless it has to wait. A plain model checks those for rings.
+- That a round does give up its last silence for the next, and that a ring's last round doesn't.
 - Which rings are merged, that a skip is final once its time has passed, and that a renewed texture
   finishes its pulse between rounds.
 - That a cancel ends just the requests that it names and that came before it.

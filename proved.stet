@@ -62,7 +62,8 @@ proof fn is_on_in_each_pulse(pulses: [Pulse], time: Duration) {
 }
 
 // A mixer claims that its ticks and alerts suit the motor and keep their rhythm. So each gap that
-// was designed has a stretch of its own, no shorter than it, in which the motor is off.
+// was designed has a stretch of its own, no shorter than it, in which the motor is off. Only the
+// silence after a round's last pulse may end sooner, at min_gap before the next round is due.
 pub proof fn designed_gaps_stay_silent(track: Track, alert: Voice, index: Int, offset: Duration) {
   spec steps = alert.request.pattern.steps
   spec time = alert.start + offset
@@ -74,6 +75,10 @@ pub proof fn designed_gaps_stay_silent(track: Track, alert: Voice, index: Int, o
     < alert.shape.step_starts[index] + steps[index].length
 
   claim track.strength_at(time) == 0
+    or (rules.gap_before_next_round(alert.request, track.motor) is some(gap)
+      and time >= gap
+      and alert.shape.pulses.last() is some(last)
+      and time >= alert.start + last.until)
 
   rules.strength_is_of_covering_pulse(alert.shape.pulses, offset)
   rules.strength_is_of_covering_pulse(track.pulses, time)

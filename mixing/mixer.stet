@@ -501,7 +501,7 @@ fn Mixer.turn_of(
       and @can_append(voice.moved_to(start))
       and every round in rounds {
         round.priority() <= voice.priority()
-          or start + voice.shape.length + @track.motor.min_gap <= round.due()
+          or voice.end_from(start) + @track.motor.min_gap <= round.due()
       }
     :waits_until(due) => rounds.size > 0
       and due >= rounds[0].due()

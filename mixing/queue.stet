@@ -343,11 +343,18 @@ fn Queue.ask(edit self, request: Request, track: Track, now: Duration) {
       (old @omissions).has(omission) or is_called_for(omission, event, now)
     }
 
-    @add(Request { ..request, at: request.at + period * round }, track, now)
+    due = request.at + period * round
+    @add(Request { ..request, at: due }, track, now, has_next_round: round < rounds - 1)
   }
 }
 
-fn Queue.add(edit self, request: Request, track: Track, now: Duration) {
+fn Queue.add(
+  edit self,
+  request: Request,
+  track: Track,
+  now: Duration,
+  has_next_round: Bool = false,
+) {
   proved require now == track.now and @can_be_renewed(track)
   proved require request.at <= now or request.pattern.kind is :ring(_, _)
   claim every other: Request {
@@ -369,7 +376,8 @@ fn Queue.add(edit self, request: Request, track: Track, now: Duration) {
   claim keeps_textures(@voices, old @voices, texture_name(request))
 
   @serial +%= 1
-  var voice = Voice.accept(request, track.motor, max(now, request.at), @serial) else {
+  start = max(now, request.at)
+  var voice = Voice.accept(request, track.motor, start, @serial, has_next_round) else {
     @omissions.push(Omission { request, reason: :too_late, at: now, start: none })
     @rings.omit(request.pattern.name, @serial)
     return

@@ -280,6 +280,11 @@ pub spec fn round_of(ring: Pattern, at: Duration, index: Int) -> Request {
   Request { pattern: ring, at: at + period * index }
 }
 
+// When the gap before a ring's next round would start, if this is a round.
+pub spec fn gap_before_next_round(round: Request, motor: Motor) -> Duration? {
+  if round.pattern.kind is :ring(period, _) { round.at + period - motor.min_gap } else { none }
+}
+
 pub spec fn is_merged(ring: Pattern, at: Duration, omissions: [Omission]) -> Bool {
   any omission in omissions {
     omission.reason is :merged and omission.request == Request { pattern: ring, at }

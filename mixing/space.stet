@@ -8,7 +8,7 @@ import ./voice { Voice }
 // Returns the first round that a tick or an alert has to make way for, if it had this start. The
 // rounds are those still to come, in order of time.
 pub fn round_in_way(voice: Voice, start: Duration, rounds: [Voice], motor: Motor) -> read Voice? {
-  spec end = start + voice.shape.length + motor.min_gap
+  spec end = voice.end_from(start) + motor.min_gap
 
   proved require rules.are_due_in_order(rounds)
   claim if result is some(first) {
@@ -19,7 +19,7 @@ pub fn round_in_way(voice: Voice, start: Duration, rounds: [Voice], motor: Motor
     each.priority() <= voice.priority() or each.due() >= (result?.due() else end)
   }
 
-  clear_at = start + voice.shape.length + motor.min_gap
+  clear_at = voice.end_from(start) + motor.min_gap
   round =
     try rounds.first_where(each => each.due() >= clear_at or each.priority() > voice.priority())
   if round.due() < clear_at { round } else { none }
@@ -91,7 +91,7 @@ pub fn Lookahead.finds_space(
       if trial.waiting.pop() is none { break }
       if is_waiting { _ = fallbacks.pop() }
       trial.play(first, start, motor)
-      trial.go_to(start + first.shape.length + motor.min_gap, rounds, above: voice.priority())
+      trial.go_to(first.end_from(start) + motor.min_gap, rounds, above: voice.priority())
       proof weight_falls(trial.work(rounds), work)
     }
   }

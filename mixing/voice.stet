@@ -21,6 +21,9 @@ pub type Voice {
 
   // Whether it's a canceled texture's fade. If so, start is the time of the cancel.
   pub readonly is_fading: Bool = false,
+
+  // If it's a round and its ring has another, the time by which it has to end to let that start.
+  pub readonly ends_by: Duration? = none,
 }
   claim rules.starts_in_time(@request, @start) and @start >= 0s and @shape.is_complete()
 
@@ -39,11 +42,18 @@ pub spec fn Voice.suits(self, motor: Motor) -> Bool {
     } else {
       rules.suits_motor(@shape, motor, run_limit(pattern, motor))
         and rules.is_felt_on_time(@shape, pattern.steps)
+        and (@ends_by is none or @ends_by == rules.gap_before_next_round(@request, motor))
     }
 }
 
 // Returns none if the request can't wait for this start.
-pub fn Voice.accept(request: Request, motor: Motor, start: Duration, serial: u64) -> Voice? {
+pub fn Voice.accept(
+  request: Request,
+  motor: Motor,
+  start: Duration,
+  serial: u64,
+  has_next_round: Bool,
+) -> Voice? {
   proved require start >= 0s
   claim (result is not none) == rules.starts_in_time(request, start)
   claim if result is some(voice) {
@@ -52,7 +62,12 @@ pub fn Voice.accept(request: Request, motor: Motor, start: Duration, serial: u64
 
   if not allows_start(request, start) { return none }
   shape = adapt(request.pattern, motor)
-  Voice { request, shape, start, serial, began: start, playhead: Playhead.new(start) }
+  ends_by: Duration? = match request.pattern.kind {
+    :ring(period, _) if has_next_round => request.at + period - motor.min_gap
+    else => none
+  }
+
+  Voice { request, shape, start, serial, began: start, playhead: Playhead.new(start), ends_by }
 }
 
 pub fn Voice.can_start_at(self, start: Duration) -> Bool { allows_start(@request, start) }
@@ -121,8 +136,17 @@ pub fn Voice.is_texture(self) -> Bool { @request.pattern.kind is :texture(_) }
 pub fn Voice.is_round(self) -> Bool { @request.pattern.kind is :ring(_, _) }
 
 pub fn Voice.end(self) -> Duration {
-  :texture(length) = @request.pattern.kind else return @start + @shape.length
+  :texture(length) = @request.pattern.kind else return @end_from(@start)
   @start + if @is_fading { @request.pattern.fade } else { length }
+}
+
+// Returns when a tick or an alert would end, if it had this start. A round gives up as much of the
+// silence after its last pulse as would hold up its ring's next.
+pub fn Voice.end_from(self, start: Duration) -> Duration {
+  whole = start + @shape.length
+  limit = @ends_by else return whole
+  last = @shape.pulses.last() else return whole
+  min(whole, max(limit, start + last.until))
 }
 
 // The strength that a texture has at the given time, whether or not it's felt.
