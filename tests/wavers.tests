@@ -1,6 +1,6 @@
 // A throb on an on-off motor that's asked for on each frame, with steps that waver.
 import haptics { Change, Event, Mixer, Motor, Pattern, Step }
-import random
+import random { Rng }
 
 const buzzer = Motor { drive: :on_off, min_pulse: 20ms, min_gap: 30ms, max_run: 10s, rest: 100ms }
 
@@ -72,4 +72,96 @@ test "so does one that goes through a few strengths in turn" {
 test "a large change doesn't wait for the old steps" {
   pulses = throb(buzzer, 1s, k => [Step.on(if k < 6 { 88 } else { 10 }, 500ms), Step.off(300ms)])
   expect 96ms <= pulses[0].until <= 116ms
+}
+
+// The rest draw their motors, steps and paces at random.
+
+fn random_buzzer(edit rng: Rng) -> Motor {
+  (min_pulse, min_gap) = (rng.between(2, 20) * 1ms, rng.between(2, 30) * 1ms)
+  Motor { ..buzzer, min_pulse, min_gap, max_run: 1h }
+}
+
+// Half of these are like a real clock's, which doesn't count in whole milliseconds.
+fn random_pace(edit rng: Rng) -> Duration {
+  if rng.chance(0.5) { rng.between(4, 40) * 1ms } else { rng.between(4000, 40_000) * 1us }
+}
+
+fn length_of(steps: [Step]) -> Duration { steps.sum(step => step.length.micros()) * 1us }
+
+// Returns the time on that each of these steps has if they never change.
+fn steady(steps: [Step], motor: Motor) -> List<Duration> {
+  texture = Pattern.texture("throb", steps, length_of(steps) * 2)
+  pulses = pulses_of(Mixer.new(motor).preview([Event.play(texture, 0s)], 0s).changes)
+  List.filled_by(steps.size, i => time_on(pulses, length_of(steps[..i]), steps[i].length))
+}
+
+fn is_among(length: Duration, examples: [Duration]) -> Bool {
+  examples.any(each => each <= length) and examples.any(each => each >= length)
+}
+
+// Returns steps whose rhythm the motor can keep, even if they're turned up by 4 points.
+fn random_throb(edit rng: Rng, has_silence: Bool) -> List<Step> {
+  var steps = List.filled_by(rng.between(if has_silence { 1 } else { 2 }, 3), _ => {
+    if has_silence {
+      return Step.on(rng.between(1, 96), rng.between(20, 900) * 1ms)
+    }
+
+    Step.on(rng.between(7, 86), rng.between(300, 900) * 1ms)
+  })
+
+  if has_silence {
+    steps.insert(rng.between(1, steps.size), Step.off(rng.between(30, 400) * 1ms))
+  }
+
+  steps
+}
+
+test "each step is on the beat, with a steady one's time on, however strengths waver" (seed: u64) {
+  var rng = random.new(seed)
+  (motor, pace) = (random_buzzer(edit rng), random_pace(edit rng))
+  steps = random_throb(edit rng, has_silence: each(true, false))
+  wavers = steps.map(step => step.strength > 0 and rng.chance(0.8))
+  choices = List.filled_by(each(2, 5), points => {
+    List.filled_by(steps.size, i => {
+      Step.on(steps[i].strength + if wavers[i] { points } else { 0 }, steps[i].length)
+    })
+  })
+
+  (beat, is_random) = (length_of(steps), each(true, false))
+  pulses = throb(
+    motor,
+    beat * 5,
+    k => choices[if is_random { rng.below(choices.size) } else { k % choices.size }],
+    pace,
+  )
+
+  examples = choices.map(choice => steady(choice, motor))
+  for k in 0..5 {
+    for i, step in steps {
+      start = beat * k + length_of(steps[..i])
+      expect is_among(time_on(pulses, start, step.length), examples.map(each => each[i]))
+      expect (time_on(pulses, start, 1ms) == 1ms) == (step.strength > 0)
+    }
+  }
+
+  expect_minimums(pulses.filter(pulse => pulse.from < beat * 5), motor)
+}
+
+test "each beat has a steady one's length and time on while a length wavers too" (seed: u64) {
+  var rng = random.new(seed)
+  (motor, pace) = (random_buzzer(edit rng), random_pace(edit rng))
+  (strength, length) = (rng.between(10, 99), rng.between(100, 900) * 1ms)
+  choices: List<List<Step>> = List.filled_by(8, i => {
+    [Step.on(strength + i % 2, length + i / 2 * 1ms), Step.off(400ms)]
+  })
+
+  pulses = throb(motor, (length + 400ms) * 8, _ => choices[rng.below(8)], pace)
+  starts =
+    pulses.map(pulse => pulse.from).filter(start => time_on(pulses, start - 400ms, 400ms) == 0s)
+  examples = choices.map(choice => steady(choice, motor)[0])
+  for k in 0..7 {
+    beat = starts[k + 1] - starts[k]
+    expect is_among(beat, choices.map(length_of))
+    expect is_among(time_on(pulses, starts[k], beat), examples)
+  }
 }
