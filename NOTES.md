@@ -4,6 +4,10 @@
 - **Is a ring merged by the very call that omits the last round of its name?** Here it is, if that round
   is crowded out or interrupted by that call, since a call applies its events before it plans. The next
   request starts a new ring. The alternative is to plan again after each event.
+- **Should a throb keep its beat if a point of strength takes it to its mean?** Here it doesn't. On an
+  on-off motor with minimums of 20 and 30 ms, 94% for 500 ms and then 30% for 300 ms has a beat, but at 95%
+  it's played at its mean, and has none. With the two in turn, it's 4 points too strong. The alternative is
+  to play such steps in their rhythm, as if one were silent, which would change how steady textures feel.
 
 ## What must always hold
 1. The motor is never driven harder than it allows, and an on-off motor is only ever on or off.
@@ -19,7 +23,7 @@
 9. A texture that I change a little at a time feels like one unbroken texture, at the strength that I
    asked for. That doesn't cover one that keeps going back and forth between its rhythm and its mean,
    a step that keeps going back and forth between silent and not, or changes that keep in step with
-   the pulses.
+   the pulses, apart from those of rule 21.
 10. On an on-off motor, turning down the pulses of a throbbing texture never gives it more time on,
     apart from rounding to milliseconds. This doesn't outrank the other rules, so it has three exceptions:
     - A step reaches 0%, which can change whether the texture is played at its mean strength.
@@ -43,6 +47,8 @@
 19. A ring is never merged into one whose rounds have all been omitted.
 20. A ring that's alone on a motor that needs no extra rest starts each round when it's due, if its pulses
     end `min_gap` before the next.
+21. A throb that wavers by a point keeps its beat and its strength, whether that's at random or regular,
+    and even if none of its steps is silent. The first two exceptions of rule 9 apply here too.
 
 Rules 1 to 14 hold with rings too, and a round counts as an alert in them. A fade counts as a texture.
 
@@ -76,13 +82,15 @@ Rules 1 to 14 hold with rings too, and a round counts as an alert in them. A fad
   gaps are only fractions of a millisecond if its length or the motor's minimums call for that.
 - A very short step that has room for a pulse and a gap isn't played at its mean, however much of its
   share the millisecond of rule 14 is. With minimums of 1 ms, 61% for 3 ms is on for 33% of the time.
+- A small change doesn't wait for its step to end if that step or the next turns silent or back, or if
+  the motor is in a pulse that began less than `min_pulse` before that end.
 - If a renewed step has no pulse or no gap to carry on in, because it has turned silent or solid, the
   texture goes on from the same share of the way through that step. But if it was in a gap of under
   `min_gap` after that step's pulse, it goes on from the end of the step.
 - A one-step texture at 0% is in an endless gap, and on an on-off motor, one at 100% is in an endless
   pulse. It gets no further through that until its strength changes.
 - A changing texture can get off its beat by finishing a pulse or a gap. Later changes make that up, by
-  up to a step's length.
+  up to a step's length, unless they wait for their step to end.
 - A pulse can be shorter than `min_pulse` only if, while it's playing, there's a cancel, other feedback
   takes over, a renewal ends, or a renewal's new priority hands the motor to another texture.
 - A cancel takes effect at the call's `now`, whatever its event's time is. It doesn't apply to a request

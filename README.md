@@ -207,6 +207,10 @@ then renewed.
 - New steps carry on in the same step, and the same share of the way through its pulse or gap. Halfway
   through a gap of 980 ms that becomes 30 ms, there are 15 ms to go. So a small change is barely felt,
   and a large one doesn't wait for the old steps.
+- **On an on-off motor, a small change to one of several steps waits for that step to end,** if it has
+  begun. So a throb that wavers, at random or regularly, keeps its beat and its strength, even if none of
+  its steps is silent. A small change is up to 4 points of strength and 4% of length, counting from the
+  step as it's being played. A throb that keeps changing by more can turn ragged.
 - **If the number of steps differs,** they all count as one step. The texture carries on in the pulse or
   the gap, whichever it was in, that's nearest to the same share of the way through them. One that runs
   from the last step into the first counts once. The same goes for steps that turn too fine for an
@@ -220,10 +224,11 @@ going back and forth between its rhythm and its mean on an on-off motor, and a s
 between silent and not. So keep a wavering step at 1% or more, and well to one side of having room for a
 pulse and a gap.
 
-**Changes that keep in step with the pulses can put the strength off,** because the same part of each
-cycle keeps getting the same strength, and whole milliseconds are kept. With minimums of 4 ms, a step of
-49 ms that's 16% and 17% in turn, every 16 ms, is on for 22%. With minimums of 1 ms, a step of 4 ms that
-climbs from 23% to 27% and starts over, a point every millisecond, is on for 40%.
+**Changes that keep in step with the pulses can put the strength off,** unless they wait for their step to
+end, as above. That's because the same part of each cycle keeps getting the same strength, and whole
+milliseconds are kept. With minimums of 4 ms, a lone step of 49 ms that's 16% and 17% in turn, every 16 ms,
+is on for 22%. With minimums of 1 ms, a lone step of 4 ms that climbs from 23% to 27% and starts over, a
+point every millisecond, is on for 40%.
 
 ## Fades
 A texture stops dead when it's canceled, unless it has a `fade`. That's from 0, the default, to an hour.
@@ -365,8 +370,8 @@ Besides the gaps named above, these are only tested, by examples and by random s
 - That asking again renews a fade at full strength.
 - Which of two equal textures is felt, when a texture ends, and that its pauses are needed and give the
   right reason.
-- Where a texture carries on with new steps, so that it feels unbroken and keeps its strength. "Drags and
-  engines" has cases in which the strength is off.
+- Where a texture carries on with new steps, so that it feels unbroken and keeps its strength, and a throb
+  that wavers keeps its beat. "Drags and engines" has cases in which the strength is off.
 - How a step's time on is spread over its pulses on an on-off motor, and how long a mean's cycle is.
 - The share of a throb's step that has no room, and that a throb gets no more as it's turned down.
 - That an alert or a tick that fits in its reserve waits for no rest.

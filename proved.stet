@@ -89,11 +89,9 @@ pub proof fn designed_gaps_stay_silent(track: Track, alert: Voice, index: Int, o
 // finished.
 pub proof fn silent_steps_stay_silent(texture: Voice, motor: Motor, index: Int, time: Duration) {
   spec steps = texture.request.pattern.steps
-  spec offset = texture.playhead.offset_at(texture.shape, time)
 
   require texture.is_texture(), texture.suits(motor), not rules.may_be_too_fine(steps, motor)
-  require 0 <= index < steps.size, steps[index].strength == 0
-  require texture.shape.step_starts[index] <= offset < texture.shape.end_of_step(index)
+  require 0 <= index < steps.size, steps[index].strength == 0, texture.is_in_step(index, time)
 
   claim texture.strength_at(time) == 0
     or (texture.playhead.is_holding_at(time) and time < texture.start + motor.min_pulse)

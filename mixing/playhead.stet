@@ -69,6 +69,24 @@ pub fn Playhead.part_at(self, shape: Shape, time: Duration) -> Pulse {
   Pulse { ..part, from: time, until }
 }
 
+// Returns the index of the step that it's in, and when that ends, unless that hasn't begun yet.
+pub fn Playhead.step_under_way(self, shape: Shape, now: Duration) -> (Size, Duration)? {
+  proved require shape.is_complete()
+  claim result is not some((index, _)) or index < shape.step_count()
+
+  time = max(now, @since)
+  offset = wrap(@offset.micros() + time.micros() - @since.micros(), shape)
+  index = shape.step_index_at(offset)
+  step = shape.step(index)
+  if offset == step.from { none } else { (index, time + (step.until - offset)) }
+}
+
+// Returns the playhead that goes on from this offset at the given time, as far off its beat as this
+// one is.
+pub fn Playhead.resumed(self, since: Duration, offset: Duration) -> Playhead {
+  Playhead { ..self, since, offset, held: none }
+}
+
 // Returns the playhead that goes on in the later shape from where this one is in the earlier.
 pub fn Playhead.carried_over(
   self,

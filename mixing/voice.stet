@@ -1,6 +1,8 @@
 // A request that the mixer has accepted, from then until it ends or is omitted.
 import ./fade { weakened }
+import ./leftover { Leftover }
 import ./motor { Motor }
+import ./pattern { Step }
 import ./playhead { Playhead }
 import ./rules
 import ./schedule { Omission, Play, Reason, Request, Skip }
@@ -19,6 +21,9 @@ pub type Voice {
   pub readonly began: Duration,
   pub readonly playhead: Playhead,
 
+  // A step that a texture finishes as it began, before its playhead takes over.
+  pub readonly leftover: Frozen<Leftover>? = none,
+
   // Whether it's a canceled texture's fade. If so, start is the time of the cancel.
   pub readonly is_fading: Bool = false,
 
@@ -35,6 +40,10 @@ pub spec fn Voice.suits(self, motor: Motor) -> Bool {
     and if @is_texture() {
       @shape.is_texture_of(pattern.steps, motor)
         and not @playhead.is_holding_at(@start + motor.min_pulse)
+        and (@leftover is not some(leftover)
+          or (motor.drive is :on_off
+            and leftover.index < pattern.steps.size
+            and pattern.steps[leftover.index].strength > 0))
         and (not @is_fading
           or (motor.drive is :variable
             and pattern.fade > 0s
@@ -91,16 +100,43 @@ pub fn Voice.carry_on_from(edit self, earlier: Voice, track: Track, is_felt: Boo
   claim if is_felt and earlier.finishes_pulse(track) { @finishes_pulse(track) }
 
   @began = earlier.began
-  @playhead = earlier.playhead
-  if @request.pattern.steps == earlier.request.pattern.steps { return }
+  if @request.pattern.steps == earlier.request.pattern.steps {
+    @playhead = earlier.playhead
+    @leftover = earlier.leftover
+  } else if earlier.leftover is some(leftover) and @start < leftover.until {
+    @change_from(leftover.steps, leftover.shape, leftover.playhead, track, is_felt)
+  } else {
+    @change_from(earlier.request.pattern.steps, earlier.shape, earlier.playhead, track, is_felt)
+  }
+}
 
-  @playhead = earlier.playhead.carried_over(earlier.shape, @shape, track.motor, @start)
+// Takes over from other steps, which are being played in this shape.
+fn Voice.change_from(
+  edit self,
+  steps: [Step],
+  shape: Shape,
+  playhead: Playhead,
+  track: Track,
+  is_felt: Bool,
+) {
+  proved require shape.is_complete() and track.stops_at() <= @start and @start == track.now
+
+  // One step has no beat to keep, and nor have steps that are played at their mean.
+  later = @request.pattern.steps
+  if track.motor.drive is :on_off
+      and steps.size > 1
+      and steps.size == later.size == shape.step_count() == @shape.step_count()
+      and Leftover.of(steps, shape, playhead, later, @start) is some(leftover)
+      and (not is_felt or leftover.until >= track.starts_at() + track.motor.min_pulse) {
+    @playhead = playhead.resumed(leftover.until, @shape.step(leftover.index).until)
+    @leftover = Frozen.of(leftover)
+    return
+  }
+
+  @playhead = playhead.carried_over(shape, @shape, track.motor, @start)
+  @leftover = none
   if is_felt {
-    @playhead.wait_for_motor(
-      @shape,
-      track,
-      earlier.playhead.part_at(earlier.shape, @start).strength,
-    )
+    @playhead.wait_for_motor(@shape, track, playhead.part_at(shape, @start).strength)
   }
 }
 
@@ -151,8 +187,23 @@ pub fn Voice.end_from(self, start: Duration) -> Duration {
 
 // The strength that a texture has at the given time, whether or not it's felt.
 pub spec fn Voice.strength_at(self, time: Duration) -> Int {
-  full = @playhead.strength_at(@shape, time)
+  full = @unfaded_at(time)
   if @is_fading { rules.faded(full, @start, @request.pattern.fade, time) } else { full }
+}
+
+spec fn Voice.unfaded_at(self, time: Duration) -> Int {
+  if @leftover is some(leftover) and time < leftover.until {
+    leftover.playhead.strength_at(leftover.shape, time)
+  } else {
+    @playhead.strength_at(@shape, time)
+  }
+}
+
+// Whether a texture is in its step of this index at the given time.
+pub spec fn Voice.is_in_step(self, index: Int, time: Duration) -> Bool {
+  if @leftover is some(leftover) and time < leftover.until { return index == leftover.index }
+  0 <= index < @shape.step_starts.size
+    and @shape.step_starts[index] <= @playhead.offset_at(@shape, time) < @shape.end_of_step(index)
 }
 
 pub spec fn Voice.is_on_between(self, from: Duration, until: Duration) -> Bool {
@@ -161,8 +212,9 @@ pub spec fn Voice.is_on_between(self, from: Duration, until: Duration) -> Bool {
 
 // Whether the motor is in a pulse, and a texture that went on would make that last for min_pulse.
 pub spec fn Voice.finishes_pulse(self, track: Track) -> Bool {
-  track.stops_at() == track.now
-    and @playhead.stays(@shape, true, track.now, track.starts_at() + track.motor.min_pulse)
+  track.stops_at() == track.now and every time: Duration {
+    not (track.now <= time < track.starts_at() + track.motor.min_pulse) or @unfaded_at(time) > 0
+  }
 }
 
 // Returns the pulse or the silence that a texture has from this time on.
@@ -173,7 +225,12 @@ pub fn Voice.loop_at(self, time: Duration) -> Pulse {
     if time <= later < result.until { @strength_at(later) == result.strength }
   }
 
-  var part = @playhead.part_at(@shape, time)
+  var part = if @leftover is some(leftover) and time < leftover.until {
+    leftover.part_at(time)
+  } else {
+    @playhead.part_at(@shape, time)
+  }
+
   if @is_fading { part = weakened(part, @start, @request.pattern.fade) }
   Pulse { ..part, until: min(part.until, @end()) }
 }

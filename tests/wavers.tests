@@ -74,6 +74,32 @@ test "a large change doesn't wait for the old steps" {
   expect 96ms <= pulses[0].until <= 116ms
 }
 
+fn show(pulses: [Pulse]) -> Text {
+  pulses.map(pulse => "{pulse.from.ms()}-{pulse.until.ms()}").join(" ")
+}
+
+test "a small change is felt from the next step on, even if no call follows" {
+  events = [(88, 0ms), (92, 96ms)].map(((strength, at)) => {
+    Event.play(Pattern.texture("throb", [Step.on(strength, 500ms), Step.off(300ms)], 1400ms), at)
+  })
+
+  expect show(pulses_of(Mixer.new(buzzer).preview(events, 0s).changes)) == "0-220 250-470 800-1260"
+}
+
+test "small changes that add up to a large one don't wait" {
+  pulses = throb(buzzer, 1s, k => [Step.on(max(88 - k, 83), 500ms), Step.off(300ms)])
+  expect 80ms < pulses[0].until < 220ms
+}
+
+test "a step isn't finished as it began if its last gap counted on a silence that has gone" {
+  pulses = throb(buzzer, 300ms, k => {
+    [Step.on(90 + min(k, 1), 100ms), Step.on(100 * min(k, 1), 100ms), Step.off(100ms)]
+  })
+
+  // It's 16 ms into a pulse of 90, so it goes on from 17 ms into a solid step.
+  expect show(pulses[..1]) == "0-199"
+}
+
 // The rest draw their motors, steps and paces at random.
 
 fn random_buzzer(edit rng: Rng) -> Motor {
