@@ -29,3 +29,17 @@ test "a preview starts from what the mixer is playing, and leaves the mixer as i
 test "a preview of nothing leaves the motor off" {
   expect show(Mixer.new(crisp).preview([], 0ms).changes) == "0:0"
 }
+
+test "events that are already due are applied in the order given, as they are in mixing" {
+  key = Pattern.click("key")
+  (events, now, changes, omitted) = each<(List<Event>, Duration, Text, Text)>(
+    ([Event.play(key, 10ms), Event.cancel_all(5ms)], 10ms, "10:0", "key: canceled"),
+    ([Event.cancel("key", 10ms), Event.play(key, 5ms)], 10ms, "10:80 25:0", ""),
+    ([Event.play(key, 0ms)], 100ms, "100:0", "key: arrived too late"),
+  )
+
+  var mixer = Mixer.new(crisp)
+  preview = mixer.preview(events, now)
+  expect show(preview.changes) == changes and reasons(preview.omissions) == omitted
+  expect mixer.mix(events, now) == preview
+}
