@@ -209,14 +209,28 @@ test "a warning that fits in the reserve waits for no rest from ticks and textur
   }
 }
 
-// Returns a session that has a call for each time at which there are events, and their preview.
+// Returns a session that has a call for the events that are due at first, in the order given, and
+// one for each later time at which there are events. It returns their preview too.
 fn previewed_session(seed: u64) -> (Session, Schedule) {
   var rng = random.new(seed)
   motor = random_motor(edit rng)
   events = each_kind_of_calls(edit rng).flat_map(call => call.events)
-  batches = events.sorted_by(event => event.at).chunks_by(event => max(event.at, 0s))
-  session = run(motor, batches.map(batch => Call { events: batch, now: max(batch[0].at, 0s) }))
-  (session, Mixer.new(motor).preview(events, 0s))
+  now = each(0, rng.below(400)) * 1ms
+  later = events.filter(event => event.at > now).sorted_by(event => event.at)
+  calls = [Call { events: events.filter(event => event.at <= now), now }]
+    + later.chunks_by(event => event.at).map(batch => Call { events: batch, now: batch[0].at })
+  (run(motor, calls), Mixer.new(motor).preview(events, now))
+}
+
+test "a preview of a call's events is the schedule that the call returns" (seed: u64) {
+  var rng = random.new(seed), mixer = Mixer.new(random_motor(edit rng))
+  for call in each_kind_of_calls(edit rng) {
+    preview = mixer.preview(call.events, call.now)
+    schedule = mixer.mix(call.events, call.now)
+
+    // A preview joins a pause to the one that it carries on, and that has a test of its own.
+    expect Schedule { ..preview, pauses: schedule.pauses } == schedule
+  }
 }
 
 test "a preview is what the same events give one call at a time" (seed: u64) {
