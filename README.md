@@ -53,7 +53,7 @@ and turns the motor off. The limits hold as long as the motor follows the latest
 |-|-|
 | `mix(events, now)` | Applies `Event.play`, `Event.cancel` and `Event.cancel_all` in the order given, and returns the new schedule. It fails, and changes nothing, if `now` goes backward or an event is later than `now`. |
 | `cancel_all(now)` | Returns a schedule that turns the motor off now, with no fade. It can't fail. |
-| `preview(events, now)` | Returns what would happen if each event, including future ones, came at its own time. It doesn't change the mixer, so it's for looking at, and not for driving a motor that the mixer also drives. |
+| `preview(events, now)` | Returns what would happen from `now` on. Events at or before `now` are applied at `now` in the order given, just as `mix` does, and each later one at its own time. It doesn't change the mixer, so it's for looking at, and not for driving a motor that the mixer also drives. |
 
 | A schedule's | Holds |
 |-|-|

@@ -2,7 +2,8 @@
 part of mixer
 
 // Returns what the motor would do from now on, if each event were given to this mixer at its own
-// time. Events that are already due are given now. The mixer itself doesn't change.
+// time. Events that are already due are given now, in the order that they're in. The mixer itself
+// doesn't change.
 pub fn Mixer.preview(self, events: [Event], now: Duration) -> Schedule fails TimeError {
   claim never panics
   claim terminates
@@ -42,7 +43,7 @@ pub fn Mixer.preview(self, events: [Event], now: Duration) -> Schedule fails Tim
   }
 
   var mixer = copy self
-  in_order = events.sorted_by(event => event.at)
+  in_order = events.sorted_by(event => max(event.at, now))
   var done = count_due(in_order, now)
   var whole = Schedule { changes: [], plays: [], pauses: [], omissions: [] }
   var latest = mixer.mix(in_order[..done], now)
@@ -116,10 +117,10 @@ pub fn Mixer.preview(self, events: [Event], now: Duration) -> Schedule fails Tim
   Schedule { ..whole, skips: latest.skips }
 }
 
-// Returns how many of these events, which are in order of time, have come by now.
+// Returns how many of these events have come by now. The others follow them in order of time.
 fn count_due(events: [Event], now: Duration) -> Int {
   proved require every j in 0..events.size {
-    every i in 0..j { events[i].at <= events[j].at }
+    every i in 0..j { events[i].at <= max(events[j].at, now) }
   }
 
   claim 0 <= result <= events.size
