@@ -152,8 +152,13 @@ round at 3s: canceled
   due. Otherwise it waits for the first space that it fits in, or is dropped as `busy`. Nothing lower
   than it is played while it waits. Those of equal or higher priority don't make way.
 - **Textures play between the rounds,** until `min_gap` before each is due, and are `lowered` from then.
-  They use running time, so give the motor an `alert_reserve` that a round fits in, or it may have to
-  wait for a rest, and be skipped if it can't.
+  They use running time, as ticks do, so a round may have to wait for a rest, and be skipped if it can't.
+- **To protect a whole ring from that, give the motor an `alert_reserve` for the time on of all its rounds.**
+  That's 800 ms for the call above. Count a pulse that's under `min_pulse` as that long, and add any other
+  alerts that may play since the motor's last rest. One round's time on is only enough if the silence
+  between two rounds is at least `rest` plus `min_gap`, since the motor then rests in each. A ring that's
+  too long for any reserve needs spaces that long, or fewer rounds. Whatever the reserve, the first round
+  may have to wait for `min_gap` after other feedback.
 - **A round that's left out is in `skips` until its due time has passed,** and plays after all if its
   way is cleared by then. After that, the next call has it in its `omissions`.
 - **Asking again is harmless.** A ring lasts for `rounds` times its `period`, and a ring of the same name
@@ -374,6 +379,6 @@ Besides the gaps named above, these are only tested, by examples and by random s
   that wavers keeps its beat. "Drags and engines" has cases in which the strength is off.
 - How a step's time on is spread over its pulses on an on-off motor, and how long a mean's cycle is.
 - The share of a throb's step that has no room, and that a throb gets no more as it's turned down.
-- That an alert or a tick that fits in its reserve waits for no rest.
+- That an alert, a whole ring or a tick that fits in its reserve waits for no rest.
 - That a preview is what the same events give one call at a time. Its `min_pulse`, priorities, merging,
   textures and pauses rest on that.

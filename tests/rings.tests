@@ -221,6 +221,18 @@ test "a round waits for the rest that an engine has made it need" {
   expect plays_of(schedule, "call") == "0-400 1090-1490 2090-2490 3000-3400"
 }
 
+test "rounds that are less than a rest apart need a reserve that they all fit in" {
+  (alert_reserve, played, skipped) = each(
+    (300ms, "9710-10010 13010-13310", "10700 11700"),
+    (800ms, "9700-10000 10700-11000 11700-12000 12700-13000", ""),
+  )
+  var mixer = Mixer.new(Motor { ..linear, max_run: 10s, rest: 3s, alert_reserve })
+  _ = ask(edit mixer, Pattern.texture("engine", [Step.on(60, 200ms)], 1m), 0s)
+  schedule = ask(edit mixer, call, 9700ms)
+  expect plays_of(schedule, "call") == played
+  expect schedule.skips.map(skip => "{skip.request.at.ms()}").join(" ") == skipped
+}
+
 test "an engine keeps its rests between rounds on an on-off motor" {
   schedule = with_call([engine(strength: 100)], buzzer)
   expect show(schedule).contains(" 300:0 330:100 430:0 530:100 730:0 830:100 970:0 1000:100 ")
