@@ -155,6 +155,26 @@ test "canceling everything starts no fade, and ends one at once" {
   expect show(mixer.mix([], 401ms)) == "401:0"
 }
 
+test "a canceled request and its fade are each reported once" {
+  var mixer = playing(engine)
+  first = cancel(edit mixer, "engine", 300ms)
+  expect omissions_of(first) == ["engine 0: canceled"]
+  expect plays_of(first) == ["engine 300: 300-500"]
+
+  second = mixer.mix([Event.cancel_all(400ms)], 400ms)
+  expect show(second) == "400:0" and second.plays.is_empty()
+  expect omissions_of(second) == ["engine 300: canceled"]
+}
+
+test "so is each request and each fade at the time of a cancel, though they're all equal" {
+  (again, stop) = (Event.play(engine, 300ms), Event.cancel("engine", 300ms))
+  var mixer = playing(engine)
+  schedule = mixer.mix([stop, stop, again, stop], 300ms)
+  expect omissions_of(schedule)
+    == ["engine 0: canceled", "engine 300: renewed", "engine 300: canceled"]
+  expect plays_of(schedule) == ["engine 300: 300-500"]
+}
+
 test "a pulse that's finished for earlier steps is no stronger than the fade's own" {
   (steps, changes) = each(
     ([Step.off(20ms), Step.off(20ms)], "2:0"),
