@@ -17,32 +17,26 @@ pub type Leftover {
   pub readonly index: Size,
   pub readonly until: Duration,
 }
-  claim @shape.is_complete()
+  claim @shape.is_complete() and @index < @steps.size
 
-// Returns what's left of the step that a texture is in, if the later steps change that a little.
-// Both lists of steps have to be played in their rhythm.
-pub fn Leftover.of(
-  steps: [Step],
-  shape: Shape,
-  playhead: Playhead,
-  later: [Step],
-  now: Duration,
-) -> Leftover? {
-  proved require shape.is_complete() and shape.step_count() == steps.size == later.size
-  claim if result is some(leftover) {
-    leftover.shape == shape
-      and leftover.playhead == playhead
-      and leftover.index < later.size
-      and later[leftover.index].strength > 0
-  }
+// Returns none if no step is under way, or there's no beat to keep. A lone step has none, and nor
+// have steps that are played at their mean.
+pub fn Leftover.of(steps: [Step], shape: Shape, playhead: Playhead, now: Duration) -> Leftover? {
+  proved require shape.is_complete()
 
+  if steps.size == 1 or shape.step_count() != steps.size { return none }
   (index, until) = try playhead.step_under_way(shape, now)
-  if not is_small_change(steps[index], later[index]) { return none }
+  Leftover { steps, shape, playhead, index, until }
+}
+
+// Whether later steps, which have this shape, change its step just a little.
+pub fn Leftover.is_close_to(self, later: [Step], shape: Shape) -> Bool {
+  if later.size != @steps.size or shape.step_count() != later.size { return false }
 
   // A step's last gap may count on the silence of the next.
-  next = (index + 1) % steps.size
-  if (steps[next].strength == 0) != (later[next].strength == 0) { return none }
-  Leftover { steps, shape, playhead, index, until }
+  next = (@index + 1) % later.size
+  is_small_change(@steps[@index], later[@index])
+    and (@steps[next].strength == 0) == (later[next].strength == 0)
 }
 
 // Returns the pulse or the silence from this time on.

@@ -2,7 +2,6 @@
 import ./fade { weakened }
 import ./leftover { Leftover }
 import ./motor { Motor }
-import ./pattern { Step }
 import ./playhead { Playhead }
 import ./rules
 import ./schedule { Omission, Play, Reason, Request, Skip }
@@ -103,35 +102,32 @@ pub fn Voice.carry_on_from(edit self, earlier: Voice, track: Track, is_felt: Boo
   if @request.pattern.steps == earlier.request.pattern.steps {
     @playhead = earlier.playhead
     @leftover = earlier.leftover
-  } else if earlier.leftover is some(leftover) and @start < leftover.until {
-    @change_from(leftover.steps, leftover.shape, leftover.playhead, track, is_felt)
+    return
+  }
+
+  leftover = earlier.leftover_at(@start, track.motor)
+    else return @carry_over(earlier.shape, earlier.playhead, track, is_felt)
+
+  // The next step is a new one, so a pulse can't count on that to last for min_pulse.
+  is_pulse_safe = not is_felt or leftover.until >= track.starts_at() + track.motor.min_pulse
+  if is_pulse_safe and leftover.is_close_to(@request.pattern.steps, @shape) {
+    @playhead = leftover.playhead.resumed(leftover.until, @shape.step(leftover.index).until)
+    @leftover = leftover
   } else {
-    @change_from(earlier.request.pattern.steps, earlier.shape, earlier.playhead, track, is_felt)
+    @carry_over(leftover.shape, leftover.playhead, track, is_felt)
   }
 }
 
-// Takes over from other steps, which are being played in this shape.
-fn Voice.change_from(
-  edit self,
-  steps: [Step],
-  shape: Shape,
-  playhead: Playhead,
-  track: Track,
-  is_felt: Bool,
-) {
-  proved require shape.is_complete() and track.stops_at() <= @start and @start == track.now
+// Returns what's left of the step that a texture is in, if an on-off motor is keeping its beat.
+fn Voice.leftover_at(self, now: Duration, motor: Motor) -> Frozen<Leftover>? {
+  if @leftover is some(leftover) and now < leftover.until { return leftover }
+  if motor.drive is :variable { return none }
+  Frozen.of(try Leftover.of(@request.pattern.steps, @shape, @playhead, now))
+}
 
-  // One step has no beat to keep, and nor have steps that are played at their mean.
-  later = @request.pattern.steps
-  if track.motor.drive is :on_off
-      and steps.size > 1
-      and steps.size == later.size == shape.step_count() == @shape.step_count()
-      and Leftover.of(steps, shape, playhead, later, @start) is some(leftover)
-      and (not is_felt or leftover.until >= track.starts_at() + track.motor.min_pulse) {
-    @playhead = playhead.resumed(leftover.until, @shape.step(leftover.index).until)
-    @leftover = Frozen.of(leftover)
-    return
-  }
+// Goes on at once from where this playhead is in another shape.
+fn Voice.carry_over(edit self, shape: Shape, playhead: Playhead, track: Track, is_felt: Bool) {
+  proved require shape.is_complete() and track.stops_at() <= @start and @start == track.now
 
   @playhead = playhead.carried_over(shape, @shape, track.motor, @start)
   @leftover = none
