@@ -285,7 +285,8 @@ range is only tested, for ticks, alerts, textures and fades alike.
 **The calls**
 - `mix`, `cancel_all` and `preview` always return, and never panic. They fail only for a wrong time.
 - Nothing is lost: each request that's new or unfinished is in the call's `plays`, `skips` or `omissions`.
-  It's there just once, though that's only tested for a new ring's later rounds and for a new fade.
+  It's there just once, and so is each fade that the call starts. For a new ring's later rounds, that
+  they're there no more than once is only tested.
 - Whatever is played starts no sooner than its event, and no more than its `max_delay` after it. A
   texture counts as started even while it's paused.
 - `cancel_all`, or a call whose last event is `Event.cancel_all`, leaves the motor off, with nothing left
@@ -348,14 +349,14 @@ range is only tested, for ticks, alerts, textures and fades alike.
 - Otherwise, canceling its name starts a fade that lasts for all of `fade`, with the priority that it had,
   if the texture began before that call's `now`. Nothing else starts a fade, and canceling the name again
   doesn't restart or shorten one. This leaves out a call that also asks for the texture or cancels
-  everything. When a texture counts as having begun is only tested.
+  everything. Renewing a texture doesn't count as beginning.
 - The strength that's worked out for a fade is its part's share of the texture's, and never more than its
   strongest step. That the motor is given that strength, and that the rhythm carries on, is only tested.
 
 **A preview** keeps the same limits on strength, running time and `min_gap`, counting the mixer's past,
 and ends with the motor off. Its plays start in time, and the ticks and alerts among them keep their gaps
-and pulses. It reports each request once, though that's only tested for the later rounds of a ring that
-it asks for, and for a fade that it starts.
+and pulses. It reports each request once, and each fade that it starts, though that's only tested for the
+later rounds of a ring that it asks for.
 
 mixing/promises.stet has what's claimed of each call, and mixing/laws.stet and proved.stet have what
 follows from that.
@@ -373,8 +374,7 @@ Besides the gaps named above, these are only tested, by examples and by random s
   finishes its pulse between rounds.
 - That a cancel ends just the requests that it names and that came before it.
 - That asking again renews a fade at full strength.
-- Which of two equal textures is felt, when a texture ends, and that its pauses are needed and give the
-  right reason.
+- Which of two equal textures is felt, and that a texture's pauses are needed and give the right reason.
 - Where a texture carries on with new steps, so that it feels unbroken and keeps its strength, and a throb
   that wavers keeps its beat. "Drags and engines" has cases in which the strength is off.
 - How a step's time on is spread over its pulses on an on-off motor, and how long a mean's cycle is.

@@ -13,6 +13,7 @@ import ./rings { Rings }
 import ./rules { end_of_time }
 import ./schedule { Event, Omission, Pause, Play, Reason, Request, Schedule }
 import ./shape { Span }
+import ./slot { Slot, counts_a_batch, drops_the_ended, keeps_slots }
 import ./space { Lookahead, earliest_start, round_in_way }
 import ./spacing { Spacing }
 import ./track { Change, Track }
@@ -131,7 +132,10 @@ fn Mixer.replan(edit self, events: [Event], now: Duration) -> Schedule {
   claim (old self).fades_into(@background.voices, events, now)
 
   queue = @gather(events, now)
-  @plan(queue)
+  spec gathered = queue.voices
+  schedule = @plan(queue)
+  proof keeps_slots(@background.voices, gathered, none)
+  schedule
 }
 
 // Moves on to the given time, and returns all that wants the motor after these events.
@@ -165,11 +169,14 @@ fn Mixer.gather(edit self, events: [Event], now: Duration) -> Queue {
   spec unfinished = (old @background).voices.filter(voice => voice.end() > now)
   spec earlier = queue.voices
   prove keeps_textures(earlier, unfinished, none)
+  prove rules.has_one_texture_per_name(earlier) and rules.has_one_texture_per_name(unfinished)
+  proof keeps_slots(earlier, unfinished, none)
   queue.apply(events, @track, now)
   spec unsorted = queue.voices
   queue.sort(now)
+  prove keeps_textures(queue.voices, unsorted, none)
+  proof keeps_slots(queue.voices, unsorted, none)
   prove (old self).fades_into(queue.voices, events, now) by {
-    prove keeps_textures(queue.voices, unsorted, none)
     only_textures_count(unsorted, earlier, queue.voices, unfinished, events, @track.motor, now)
   }
 

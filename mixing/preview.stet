@@ -24,10 +24,9 @@ pub fn Mixer.preview(self, events: [Event], now: Duration) -> Schedule fails Tim
     every request: Request {
       rules.adds_up(
         times_reported(result, request),
-        @times_wanted(events, now, request),
+        @times_wanted(in_turn(events, now), now, request),
         request,
         events,
-        now,
       )
     }
   }
@@ -43,7 +42,7 @@ pub fn Mixer.preview(self, events: [Event], now: Duration) -> Schedule fails Tim
   }
 
   var mixer = copy self
-  in_order = events.sorted_by(event => max(event.at, now))
+  in_order = in_turn(events, now)
   var done = count_due(in_order, now)
   var whole = Schedule { changes: [], plays: [], pauses: [], omissions: [] }
   var latest = mixer.mix(in_order[..done], now)
@@ -75,8 +74,12 @@ pub fn Mixer.preview(self, events: [Event], now: Duration) -> Schedule fails Tim
         @times_wanted(in_order[..done], now, request),
         request,
         events,
-        now,
       )
+    }
+
+    invariant every name: Text {
+      Slot.of(mixer.background.voices, name, @track.motor, mixer.track.now)
+        == @slot_at(name, now).after_all(in_order[..done])
     }
 
     at = in_order[done].at
@@ -89,6 +92,29 @@ pub fn Mixer.preview(self, events: [Event], now: Duration) -> Schedule fails Tim
     prove every request: Request {
       rules.times_asked(in_order[..done + batch.size], request)
         == rules.times_asked(in_order[..done], request) + rules.times_asked(batch, request)
+    }
+
+    prove in_order[..done + batch.size] == in_order[..done] + batch
+    prove every name: Text {
+      before.slot_at(name, at) == @slot_at(name, now).after_all(in_order[..done]).at(at)
+    } by {
+      drops_the_ended(before.background.voices, name, @track.motor, before.track.now, at)
+    }
+
+    prove every name: Text {
+      @slot_at(name, now).after_all(in_order[..done] + batch)
+        == before.slot_at(name, at).after_all(batch)
+    } by {
+      counts_a_batch(@slot_at(name, now), in_order[..done], batch, at)
+    }
+
+    prove every request: Request {
+      slot = @slot_at(request.pattern.name, now)
+      slot.times_faded(in_order[..done] + batch, request)
+        == slot.times_faded(in_order[..done], request)
+          + before.slot_at(request.pattern.name, at).times_faded(batch, request)
+    } by {
+      counts_a_batch(@slot_at(request.pattern.name, now), in_order[..done], batch, at)
     }
 
     done += batch.size
@@ -115,6 +141,16 @@ pub fn Mixer.preview(self, events: [Event], now: Duration) -> Schedule fails Tim
   }
 
   Schedule { ..whole, skips: latest.skips }
+}
+
+// Returns the events in the order in which they're applied.
+fn in_turn(events: [Event], now: Duration) -> List<Event> {
+  claim is_permutation(result, events)
+  claim every j in 0..result.size {
+    every i in 0..j { result[i].at <= max(result[j].at, now) }
+  }
+
+  events.sorted_by(event => max(event.at, now))
 }
 
 // Returns how many of these events have come by now. The others follow them in order of time.

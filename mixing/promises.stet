@@ -18,9 +18,9 @@ spec fn Mixer.is_replanned(
         before.times_wanted(events, now, request),
         request,
         events,
-        now,
       )
     })
+    and before.leaves_textures(@background.voices, events, now)
     and (every event in events { reports_rounds_of(schedule, event) })
     and (every omission in schedule.omissions {
       is_caused_by(omission, events, now)
@@ -84,6 +84,18 @@ spec fn Mixer.times_wanted(self, events: [Event], now: Duration, request: Reques
   rules.times_unfinished(@held(), request, now)
     + rules.times_left_out(@skipped, request)
     + rules.times_asked(events, request)
+    + @slot_at(request.pattern.name, now).times_faded(events, request)
+}
+
+spec fn Mixer.slot_at(self, name: Text, now: Duration) -> Slot {
+  Slot.of(@background.voices.filter(voice => voice.end() > now), name, @track.motor, now)
+}
+
+// Whether these voices have the textures that the events make of this mixer's.
+spec fn Mixer.leaves_textures(self, voices: [Voice], events: [Event], now: Duration) -> Bool {
+  every name: Text {
+    Slot.of(voices, name, @track.motor, now) == @slot_at(name, now).after_all(events)
+  }
 }
 
 // Whether the ticks and alerts play in order of priority, apart from those that fit in before a
@@ -272,8 +284,9 @@ spec fn Mixer.fades_into(self, voices: [Voice], events: [Event], now: Duration) 
 // Whether a queue is what these events make of this mixer's voices.
 spec fn Mixer.leads_to(self, queue: Queue, events: [Event], now: Duration) -> Bool {
   (every request: Request {
-    rules.adds_up(queue.tally(request), @times_wanted(events, now, request), request, events, now)
+    rules.adds_up(queue.tally(request), @times_wanted(events, now, request), request, events)
   })
+    and @leaves_textures(queue.voices, events, now)
     and (every event in events { queue.has_rounds_of(event) })
     and (every omission in queue.omissions {
       is_caused_by(omission, events, now) or was_skipped(omission, @skipped, now)

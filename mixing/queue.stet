@@ -3,6 +3,7 @@ import ./motor { Motor }
 import ./rings { Rings }
 import ./rules
 import ./schedule { Event, Omission, Reason, Request }
+import ./slot { Slot, finds_texture, keeps_slots }
 import ./shape { Span }
 import ./track { Track }
 import ./voice { LeftOut, Voice }
@@ -21,6 +22,22 @@ pub data Queue {
 
 pub spec fn Queue.tally(self, request: Request) -> Int {
   rules.times_held(@voices, request) + rules.times_omitted(@omissions, request)
+}
+
+pub spec fn Queue.slot(self, name: Text, track: Track) -> Slot {
+  Slot.of(@voices, name, track.motor, track.now)
+}
+
+// How often a request is to be counted, once these events have been applied.
+spec fn Queue.times_wanted(self, events: [Event], track: Track, request: Request) -> Int {
+  @tally(request)
+    + rules.times_asked(events, request)
+    + @slot(request.pattern.name, track).times_faded(events, request)
+}
+
+// Whether its textures are what this event makes of the earlier queue's.
+spec fn Queue.follows(self, earlier: Queue, event: Event, track: Track) -> Bool {
+  every name: Text { @slot(name, track) == earlier.slot(name, track).after(event) }
 }
 
 // Whether it has every round of a ring that this event asks for, unless that was merged.
@@ -241,21 +258,19 @@ pub fn Queue.take_back(edit self, skipped: [LeftOut], track: Track, now: Duratio
 
 pub fn Queue.apply(edit self, events: [Event], track: Track, now: Duration) {
   proved require now == track.now and @can_be_renewed(track)
+  proved require rules.has_one_texture_per_name(@voices)
   proved require every event in events { event.at <= now }
   claim every request: Request {
-    rules.adds_up(
-      @tally(request),
-      (old self).tally(request) + rules.times_asked(events, request),
-      request,
-      events,
-      now,
-    )
+    rules.adds_up(@tally(request), (old self).times_wanted(events, track, request), request, events)
+  }
+
+  claim every name: Text {
+    @slot(name, track) == (old self).slot(name, track).after_all(events)
   }
 
   claim every event in events { @has_rounds_of(event) }
   claim if events.last()?.action is some(:cancel_all) { @voices.is_empty() }
-  claim @felt == old @felt
-  claim if rules.has_one_texture_per_name(old @voices) { rules.has_one_texture_per_name(@voices) }
+  claim @felt == old @felt and rules.has_one_texture_per_name(@voices)
   claim if (old self).finishes_pulse(track) and not events.any(event => cancels(event, @felt)) {
     @finishes_pulse(track)
   }
@@ -266,26 +281,24 @@ pub fn Queue.apply(edit self, events: [Event], track: Track, now: Duration) {
   }
 
   claim @comes_from(old @voices, track, now) and @accounts_for(old self, now)
-  claim if rules.has_one_texture_per_name(old @voices) {
-    obeys_cancels(@voices, old @voices, events, track.motor, now)
-  }
+  claim obeys_cancels(@voices, old @voices, events, track.motor, now)
 
   for index, event in events {
     // The proof is slow without the second of these.
     invariant @can_be_renewed(track) and @accounts_for(old self, now)
-    invariant if rules.has_one_texture_per_name(old @voices) {
-      rules.has_one_texture_per_name(@voices)
-        and obeys_cancels(@voices, old @voices, events[..index], track.motor, now)
+    invariant rules.has_one_texture_per_name(@voices)
+    invariant obeys_cancels(@voices, old @voices, events[..index], track.motor, now)
+    invariant every name: Text {
+      @slot(name, track) == (old self).slot(name, track).after_all(events[..index])
     }
 
     invariant every done in events[..index] { @has_rounds_of(done) }
     invariant every request: Request {
       rules.adds_up(
         @tally(request),
-        (old self).tally(request) + rules.times_asked(events[..index], request),
+        (old self).times_wanted(events[..index], track, request),
         request,
         events,
-        now,
       )
     }
 
@@ -295,6 +308,9 @@ pub fn Queue.apply(edit self, events: [Event], track: Track, now: Duration) {
       :cancel_all => {
         @omit_where(_ => true, :canceled, now)
         @rings = Rings.new()
+        prove every name: Text { @slot(name, track).texture is none } by {
+          finds_texture(@voices, name)
+        }
       }
     }
   }
@@ -320,6 +336,7 @@ fn Queue.ask(edit self, request: Request, track: Track, now: Duration) {
 
   claim @comes_from(old @voices, track, now) and @accounts_for(old self, now)
   claim keeps_textures(@voices, old @voices, texture_name(request))
+  claim if rules.has_one_texture_per_name(old @voices) { @follows(old self, event, track) }
 
   :ring(period, rounds) = request.pattern.kind else return @add(request, track, now)
   if @rings.is_ringing(request.pattern.name, request.at) {
@@ -341,6 +358,10 @@ fn Queue.ask(edit self, request: Request, track: Track, now: Duration) {
 
     invariant every omission in @omissions {
       (old @omissions).has(omission) or is_called_for(omission, event, now)
+    }
+
+    invariant if rules.has_one_texture_per_name(old @voices) {
+      rules.has_one_texture_per_name(@voices) and @follows(old self, event, track)
     }
 
     due = request.at + period * round
@@ -374,6 +395,13 @@ fn Queue.add(
 
   claim @comes_from(old @voices, track, now) and @accounts_for(old self, now)
   claim keeps_textures(@voices, old @voices, texture_name(request))
+  claim if rules.has_one_texture_per_name(old @voices) {
+    @follows(old self, Event.play(request.pattern, request.at), track)
+  } by {
+    keeps_slots(@voices, old @voices, texture_name(request))
+    finds_texture(@voices, request.pattern.name)
+    finds_texture(old @voices, request.pattern.name)
+  }
 
   @serial +%= 1
   start = max(now, request.at)
@@ -397,13 +425,13 @@ fn Queue.cancel(edit self, name: Str, track: Track, now: Duration) {
   spec event = Event.cancel(name, now)
 
   proved require now == track.now and @can_be_renewed(track)
+  proved require rules.has_one_texture_per_name(@voices)
   claim every request: Request {
-    least = (old self).tally(request)
-    @tally(request) == least or (@tally(request) > least and rules.may_be_fade(request, event, now))
+    is_fade = (old self).slot(name, track).fade_for(event) == request
+    @tally(request) == (old self).tally(request) + if is_fade { 1 } else { 0 }
   }
 
-  claim @felt == old @felt and @can_be_renewed(track)
-  claim if rules.has_one_texture_per_name(old @voices) { rules.has_one_texture_per_name(@voices) }
+  claim @felt == old @felt and @can_be_renewed(track) and rules.has_one_texture_per_name(@voices)
   claim if (old self).finishes_pulse(track) and not cancels(event, @felt) { @finishes_pulse(track) }
   claim rules.count_started(@voices, now) <= rules.count_started(old @voices, now)
   claim every omission in @omissions {
@@ -420,13 +448,19 @@ fn Queue.cancel(edit self, name: Str, track: Track, now: Duration) {
   claim every voice in old @voices {
     if voice.name() != name or voice.is_fading {
       @voices.has(voice)
-    } else if rules.has_fade(voice, track.motor, now)
-        and rules.has_one_texture_per_name(old @voices) {
+    } else if rules.has_fade(voice, track.motor, now) {
       any each in @voices { rules.is_fade_of(each, voice, track.motor, now) }
     }
   }
 
+  claim @follows(old self, event, track) by {
+    keeps_slots(@voices, old @voices, name)
+    finds_texture(@voices, name)
+    finds_texture(old @voices, name)
+  }
+
   fade = @fade_of(name, track, now)
+  prove @slot(name, track).fade_for(event) == fade?.request by { finds_texture(@voices, name) }
   @omit_where(voice => voice.name() == name and not voice.is_fading, :canceled, now)
   prove every omission in @omissions {
     (old @omissions).has(omission) or is_called_for(omission, event, now)
@@ -434,12 +468,10 @@ fn Queue.cancel(edit self, name: Str, track: Track, now: Duration) {
 
   prove @accounts_for(old self, now)
   prove rules.count_started(@voices, now) <= rules.count_started(old @voices, now)
-  prove if rules.has_one_texture_per_name(old @voices) { rules.has_one_texture_per_name(@voices) }
+  prove rules.has_one_texture_per_name(@voices)
   prove if (old self).finishes_pulse(track) and not cancels(event, @felt) { @finishes_pulse(track) }
   prove every voice in @voices {
-    if fade is not none and rules.has_one_texture_per_name(old @voices) {
-      not voice.is_texture() or voice.name() != name
-    }
+    if fade is not none { not voice.is_texture() or voice.name() != name }
   }
 
   if take fade is some(voice) { @voices.push(voice) }

@@ -250,28 +250,9 @@ pub spec fn times_asked(events: [Event], request: Request) -> Int {
 }
 
 // Whether a request is counted as often as it was wanted. An event asks for a ring's first round,
-// so the later rounds of one that these events ask for come on top of that, and so do the fades
-// that they start.
-pub spec fn adds_up(
-  counted: Int,
-  wanted: Int,
-  request: Request,
-  events: [Event],
-  now: Duration,
-) -> Bool {
-  counted == wanted
-    or (counted > wanted and any event in events {
-      may_follow(request, event) or may_be_fade(request, event, now)
-    })
-}
-
-// Whether a request could be a fade that this event starts, if it's mixed as soon as can be.
-pub spec fn may_be_fade(request: Request, event: Event, now: Duration) -> Bool {
-  event.action is :cancel(name)
-    and request.pattern.name == name
-    and request.pattern.kind is :texture(_)
-    and request.pattern.fade > 0s
-    and request.at == max(event.at, now)
+// so the later rounds of one that these events ask for come on top of that.
+pub spec fn adds_up(counted: Int, wanted: Int, request: Request, events: [Event]) -> Bool {
+  counted == wanted or (counted > wanted and any event in events { may_follow(request, event) })
 }
 
 // The request for one of a ring's rounds, which count from 0.

@@ -65,7 +65,11 @@ pub fn Voice.accept(
   proved require start >= 0s
   claim (result is not none) == rules.starts_in_time(request, start)
   claim if result is some(voice) {
-    voice.request == request and voice.start == start and voice.suits(motor) and not voice.is_fading
+    voice.request == request
+      and voice.start == start
+      and voice.suits(motor)
+      and not voice.is_fading
+      and voice.began == start
   }
 
   if not allows_start(request, start) { return none }
@@ -96,6 +100,7 @@ pub fn Voice.carry_on_from(edit self, earlier: Voice, track: Track, is_felt: Boo
     and earlier.suits(track.motor)
   proved require max(earlier.start, track.stops_at()) <= @start and @start == track.now
   claim @suits(track.motor) and @request == old @request and @start == old @start
+  claim @began == earlier.began and not @is_fading
   claim if is_felt and earlier.finishes_pulse(track) { @finishes_pulse(track) }
 
   @began = earlier.began
