@@ -84,6 +84,16 @@ pub proof fn designed_gaps_stay_silent(track: Track, alert: Voice, index: Int, o
   rules.strength_is_of_covering_pulse(track.pulses, time)
 }
 
+// Nothing else of a tick or an alert is ever left out of its play.
+pub proof fn only_a_last_silence_is_cut(alert: Voice, motor: Motor) {
+  require not alert.is_texture(), alert.suits(motor)
+  claim alert.end() == alert.start + alert.shape.length
+    or (rules.gap_before_next_round(alert.request, motor) is some(gap)
+      and alert.shape.pulses.last() is some(last)
+      and alert.end() == max(gap, alert.start + last.until)
+      and alert.end() < alert.start + alert.shape.length)
+}
+
 // A mixer claims that its textures suit the motor, and only run it where they have some strength.
 // They have none in a silent step, once any pulse that was begun before a renewal has been
 // finished.
