@@ -151,7 +151,6 @@ proof fn warning_is_first(
 
   prove rules.times_played(schedule.plays, warning) == 1
   prove rules.times_played(schedule.plays, warning) == rules.times_held(after.held(), warning)
-  prove rules.times_held(after.background.voices, warning) == 0
   prove rules.times_held(after.foreground, warning) == 1
 }
 

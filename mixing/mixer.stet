@@ -13,7 +13,7 @@ import ./rings { Rings }
 import ./rules { end_of_time }
 import ./schedule { Event, Omission, Pause, Play, Reason, Request, Schedule }
 import ./shape { Span }
-import ./slot { Slot, counts_a_batch, drops_the_ended, keeps_slots }
+import ./slot { Slot, counts_a_batch, drops_the_ended, keeps_slots, unfinished_have_one_per_name }
 import ./space { Lookahead, earliest_start, round_in_way }
 import ./spacing { Spacing }
 import ./track { Change, Track }
@@ -169,7 +169,9 @@ fn Mixer.gather(edit self, events: [Event], now: Duration) -> Queue {
   spec unfinished = (old @background).voices.filter(voice => voice.end() > now)
   spec earlier = queue.voices
   prove keeps_textures(earlier, unfinished, none)
-  prove rules.has_one_texture_per_name(earlier) and rules.has_one_texture_per_name(unfinished)
+
+  // The next step needs a long search without this one.
+  proof unfinished_have_one_per_name((old @background).voices, now)
   proof keeps_slots(earlier, unfinished, none)
   queue.apply(events, @track, now)
   spec unsorted = queue.voices

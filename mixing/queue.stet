@@ -356,10 +356,6 @@ fn Queue.ask(edit self, request: Request, track: Track, now: Duration) {
       @tally(other) == least or (@tally(other) > least and rules.may_follow(other, event))
     }
 
-    invariant every omission in @omissions {
-      (old @omissions).has(omission) or is_called_for(omission, event, now)
-    }
-
     invariant if rules.has_one_texture_per_name(old @voices) {
       rules.has_one_texture_per_name(@voices) and @follows(old self, event, track)
     }

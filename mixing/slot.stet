@@ -115,9 +115,15 @@ pub proof fn keeps_slots(voices: [Voice], earlier: [Voice], except: Text?) {
   claim every name: Text {
     except == name or texture_named(voices, name) == texture_named(earlier, name)
   } by {
+    // Each side's texture is the one voice of that name, and they share it.
     finds_texture(voices, name)
     finds_texture(earlier, name)
   }
+}
+
+pub proof fn unfinished_have_one_per_name(voices: [Voice], now: Duration) {
+  require rules.has_one_texture_per_name(voices)
+  claim rules.has_one_texture_per_name(voices.filter(voice => voice.end() > now))
 }
 
 pub proof fn drops_the_ended(
