@@ -112,7 +112,8 @@ Rules 1 to 14 hold with rings too, and a round counts as an alert in them. A fad
 - A round goes ahead of a tick, an alert or a round of its priority and its time if its ring was asked
   for first.
 - A ring is merged if its event's time is before the end of the last ring of its name, however late it's
-  mixed. That ring is forgotten once it has been over for as long as it lasted, or rule 19 applies.
+  mixed. That ring is forgotten once it has been over for as long as it lasted, or as soon as all of its
+  rounds have been omitted.
 - A mixer's time starts at 0. If every time given is a whole number of milliseconds, so is every time
   in a schedule.
 - A step, a texture, `min_pulse` and `rest` are each from 1 ms to an hour long.
