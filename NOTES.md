@@ -1,14 +1,5 @@
 # Notes
 
-## Open questions
-- **Is a ring merged by the very call that omits the last round of its name?** Here it is, if that round
-  is crowded out or interrupted by that call, since a call applies its events before it plans. The next
-  request starts a new ring. The alternative is to plan again after each event.
-- **Should a throb keep its beat if a point of strength takes it to its mean?** Here it doesn't. On an
-  on-off motor with minimums of 20 and 30 ms, 94% for 500 ms and then 30% for 300 ms has a beat, but at 95%
-  it's played at its mean, and has none. With the two in turn, it's 4 points too strong. The alternative is
-  to play such steps in their rhythm, as if one were silent, which would change how steady textures feel.
-
 ## What must always hold
 1. The motor is never driven harder than it allows, and an on-off motor is only ever on or off.
 2. The motor never runs longer than it may without a rest, however often the schedule is replaced
@@ -114,6 +105,11 @@ Rules 1 to 14 hold with rings too, and a round counts as an alert in them. A fad
 - A ring is merged if its event's time is before the end of the last ring of its name, however late it's
   mixed. That ring is forgotten once it has been over for as long as it lasted, or as soon as all of its
   rounds have been omitted.
+- A call applies its events before it plans, so it can merge a ring and also omit the last round of that
+  name. The next request starts a new ring.
+- A texture with no silent step loses its beat if a point of strength takes it to its mean. On an on-off
+  motor with minimums of 20 and 30 ms, 94% for 500 ms and then 30% for 300 ms has a beat, but at 95% it has
+  none. With the two in turn, it's 4 points too strong.
 - A mixer's time starts at 0. If every time given is a whole number of milliseconds, so is every time
   in a schedule.
 - A step, a texture, `min_pulse` and `rest` are each from 1 ms to an hour long.
