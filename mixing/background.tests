@@ -111,6 +111,14 @@ test "the higher texture is felt until it ends, and of equals the newer" {
   expect show(mixer.play([Pattern { ..rumble, priority: 1 }], 20ms).changes) == "20:40 420:0"
 }
 
+test "of equal textures that began together, the one whose name sorts first is felt" {
+  motor = Motor { ..crisp, min_gap: 10ms, max_run: 1s, alert_reserve: 300ms }
+  a = Pattern.texture("a", [Step.on(30, 50ms)], 100ms)
+  b = Pattern.texture("b", [Step.on(60, 50ms)], 200ms)
+  var mixer = Mixer.new(motor)
+  expect show(mixer.play(each([a, b], [b, a]), 0ms).changes) == "0:30 100:60 200:0"
+}
+
 test "a sliver of a pulse isn't played" {
   var mixer = Mixer.new(crisp)
   schedule = mixer.play([Pattern { ..ridges, kind: :texture(34ms) }], 0ms)

@@ -132,6 +132,11 @@ test "an alert of equal priority doesn't make way, and delays just one round" {
   expect plays_of(schedule, "call") == "0-300 1110-1410 2000-2300 3000-3300"
 }
 
+test "a round goes ahead of an equal alert that's asked for just as it's due" {
+  schedule = with_call([Event.play(alert("notice", 200ms, priority: 100), 1s)])
+  expect plays_of(schedule, "call") == on_the_beat and plays_of(schedule, "notice") == "1310-1510"
+}
+
 test "an alarm interrupts a round, which isn't made up for" {
   schedule = with_call([Event.play(alert("alarm", 200ms, priority: 200), 1050ms)])
   expect plays_of(schedule, "alarm") == "1060-1260"
@@ -372,6 +377,17 @@ test "asking again changes nothing until the last period is over, however late t
   }
 }
 
+test "a ring is forgotten once it has been over for as long as it lasted" {
+  (now, omissions) = each<(Duration, List<Text>)>(
+    (7999ms, ["call 3999: merged into another"]),
+    (8000ms, [3999, 4999, 5999, 6999].map(due => "call {due}: arrived too late")),
+  )
+
+  var mixer = Mixer.new(linear)
+  _ = ask(edit mixer, call, 0s)
+  expect omissions_of(mixer.mix([Event.play(call, 3999ms)], now)) == omissions
+}
+
 test "a ring isn't merged into one of another name, or into an alert" {
   var mixer = Mixer.new(linear)
   patterns = [alert("call", 50ms, priority: 100), call, ring("timer", 50ms, 1s, 1)]
@@ -417,6 +433,17 @@ test "so can one whose only round was interrupted" {
     == ["warning 0: interrupted by alarm"]
   expect plays_of(ask(edit mixer, warning, 64ms), "warning") == "170-370"
   expect omissions_of(ask(edit mixer, warning, 1s)) == ["warning 1000: merged into another"]
+}
+
+test "a call can merge a ring, and also omit the last round of its name" {
+  var mixer = Mixer.new(linear)
+  _ = ask(edit mixer, warning, 0s)
+  alarm = alert("alarm", 100ms, priority: 200)
+  schedule = mixer.mix([Event.play(alarm, 50ms), Event.play(warning, 50ms)], 50ms)
+  expect omissions_of(schedule)
+    == ["warning 50: merged into another", "warning 0: interrupted by alarm"]
+  expect plays_of(schedule, "alarm") == "60-160"
+  expect plays_of(ask(edit mixer, warning, 64ms), "warning") == "170-370"
 }
 
 test "a ring that has lost just some of its rounds isn't over" {
@@ -500,6 +527,18 @@ test "a late round gives up more of its silence, so the ring catches up" {
   expect plays_of(schedule, "notice") == "1000-1200"
   expect plays_of(schedule, "long") == "0-990 1210-1990 {long_from(2)}"
   expect show(schedule).contains(" 1210:80 1510:0 2000:80 ")
+}
+
+test "a round gives up its silence even if the next is skipped, and the last keeps all of it" {
+  events = [
+    Event.play(ring_of(filled.steps, rounds: 3), 0s),
+    Event.play(alert("notice", 600ms, priority: 100), 500ms),
+  ]
+
+  schedule = Mixer.new(linear).preview(events, 0s)
+  expect plays_of(schedule, "long") == "0-990 2000-3000"
+  expect skips_of(schedule) == ["long 1000: couldn't wait for notice"]
+  expect plays_of(schedule, "notice") == "1000-1600"
 }
 
 test "a round holds up the next if its last pulse ends too late, or it has none" {

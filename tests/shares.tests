@@ -59,6 +59,12 @@ test "a motor with no min_gap has no more pulses than milliseconds of silence" {
   expect felt.pulses == List.filled(count, 9ms) and felt.gaps == List.filled(count, 1ms)
 }
 
+test "a very short step that has room keeps its length, though it loses much of its share" {
+  changes = play(Motor { ..on_off(1ms, 1ms), max_run: 10s }, [Step.on(61, 3ms)], 30ms)
+  expect changes.map(change => (change.at.ms(), Int(change.strength)))
+    == List.filled_by(20, k => if k % 2 == 0 { (k / 2 * 3, 100) } else { (k / 2 * 3 + 1, 0) })
+}
+
 test "a texture that's played at its mean is within 2 points of it on a quick motor" {
   one = play(on_off(2ms, 2ms), [Step.on(59, 3ms)], 10s)
   expect 5.7s <= felt_in(one, 0s, 10s).time_on() <= 6.1s

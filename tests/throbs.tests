@@ -72,6 +72,18 @@ test "a throb that's too fine for the motor is played at its mean strength" {
   expect on_buzzer([Step.on(60, 10ms), Step.off(10ms)], 200ms) == "0-20 67-87 134-154"
 }
 
+test "a texture with no silent step loses its beat if a point takes it to its mean" {
+  textures = [94, 95].map(strength => {
+    Pattern.texture("hum", [Step.on(strength, 500ms), Step.on(30, 300ms)], 1600ms)
+  })
+
+  in_rhythm = beats_of(textures[0], buzzer)
+  expect show(in_rhythm.filter(beat => beat.until - beat.from > 100ms)) == "0-470 800-1270"
+  expect time_on(in_rhythm) == 1120ms
+  expect show(beats_of(textures[1], buzzer))
+    == List.filled_by(15, k => "{104 * k}-{104 * k + 73} ").join("") + "1560-1600"
+}
+
 test "a variable motor plays a faint throb faintly, for the whole of its step" {
   linear = Motor { ..buzzer, drive: :variable, min_pulse: 5ms, min_gap: 10ms }
   throb = Pattern.texture("throb", [Step.on(10, 100ms), Step.off(100ms)], 400ms)

@@ -86,6 +86,16 @@ test "a small change is felt from the next step on, even if no call follows" {
   expect show(pulses_of(Mixer.new(buzzer).preview(events, 0s).changes)) == "0-220 250-470 800-1260"
 }
 
+test "a change of length is small up to 4%, and a larger one doesn't wait" {
+  (changed, first_three) =
+    each((520ms, "0-220 250-470 800-1029"), (521ms, "0-226 257-486 818-1047"))
+  events = [(500ms, 0ms), (changed, 96ms)].map(((length, at)) => {
+    Event.play(Pattern.texture("throb", [Step.on(88, length), Step.off(300ms)], 2s), at)
+  })
+
+  expect show(pulses_of(Mixer.new(buzzer).preview(events, 0s).changes)[..3]) == first_three
+}
+
 test "small changes that add up to a large one don't wait" {
   pulses = throb(buzzer, 1s, k => [Step.on(max(88 - k, 83), 500ms), Step.off(300ms)])
   expect 80ms < pulses[0].until < 220ms
