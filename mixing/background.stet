@@ -2,7 +2,8 @@
 import ./motor { Percent }
 import ./rules
 import ./schedule { Pause, PauseReason, Request }
-import ./shape { Span, run_limit }
+import ./shape { run_limit }
+import ./span { Span, end_of_time }
 import ./track { Pulse, Track }
 import ./voice { Voice }
 
@@ -45,7 +46,7 @@ pub spec fn can_go_on(track: Track, voice: Voice, from: Duration, until: Duratio
 // Whether all that's left of each texture's pulses is either played, or in one of its pauses.
 pub spec fn Background.is_felt_or_paused(self, track: Track, pauses: [Pause]) -> Bool {
   @is_paused_when_outranked(pauses, track.now)
-    and @is_on_or_paused(track, pauses, track.now, rules.end_of_time)
+    and @is_on_or_paused(track, pauses, track.now, end_of_time)
 }
 
 pub spec fn Background.is_paused_when_outranked(self, pauses: [Pause], from: Duration) -> Bool {

@@ -1,6 +1,7 @@
 // How a canceled texture dies away: in ten equal parts, each a tenth weaker than the one before.
 import ./pattern { Fade }
 import ./rules
+import ./span { end_of_time }
 import ./track { Pulse }
 
 // Returns a pulse or a silence as it is in a fade from start. The result ends early if it reaches
@@ -17,8 +18,7 @@ pub fn weakened(pulse: Pulse, start: Duration, fade: Fade) -> Pulse {
 
   part = part_at(fade, pulse.from - start)
   prove every time: Duration {
-    if pulse.from <= time < rules.end_of_time
-        and (part == 10 or time < start + end_of_part(fade, part)) {
+    if pulse.from <= time < end_of_time and (part == 10 or time < start + end_of_part(fade, part)) {
       rules.parts_over(start, fade, time, 9) == part - 1
     }
   } by {
@@ -50,7 +50,7 @@ fn part_at(fade: Fade, elapsed: Duration) -> Int {
 }
 
 proof fn is_in_part(start: Duration, fade: Fade, time: Duration, part: Int, parts: Int) {
-  require 1 <= part <= parts + 1, parts <= 9, start >= 0s, time < rules.end_of_time
+  require 1 <= part <= parts + 1, parts <= 9, start >= 0s, time < end_of_time
   require part == 1 or time >= start + end_of_part(fade, part - 1)
   require part == 10 or time < start + end_of_part(fade, part)
   claim rules.parts_over(start, fade, time, parts) == part - 1

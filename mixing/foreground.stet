@@ -1,8 +1,9 @@
 // Plays a tick or an alert that has been given the motor.
 import ./background { Background }
 import ./motor { Motor, Percent }
-import ./rules { end_of_time }
+import ./rules
 import ./shape { run_limit }
+import ./span { end_of_time }
 import ./track { Gauge, Pulse, Track }
 import ./voice { Voice }
 

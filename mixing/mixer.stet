@@ -10,12 +10,12 @@ import ./queue {
   Queue, cancels, is_caused_by, keeps_textures, obeys_cancels, only_textures_count, was_skipped,
 }
 import ./rings { Rings }
-import ./rules { end_of_time }
+import ./rules
 import ./schedule { Event, Omission, Pause, Play, Reason, Request, Schedule }
-import ./shape { Span }
 import ./slot { Slot, counts_a_batch, drops_the_ended, keeps_slots, unfinished_have_one_per_name }
 import ./space { Lookahead, earliest_start, round_in_way }
 import ./spacing { Spacing }
+import ./span { Span, end_of_time }
 import ./track { Change, Track }
 import ./voice { LeftOut, Voice }
 

@@ -1,7 +1,8 @@
 // Where a texture has got to in its repeating shape, and where it goes on if its steps change.
 import ./motor { Motor, Percent }
-import ./rules { end_of_time }
-import ./shape { Shape, Span }
+import ./rules
+import ./shape { Shape }
+import ./span { Span, end_of_time }
 import ./track { Pulse, Track }
 
 pub type Playhead {

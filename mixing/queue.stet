@@ -4,7 +4,7 @@ import ./rings { Rings }
 import ./rules
 import ./schedule { Event, Omission, Reason, Request }
 import ./slot { Slot, finds_texture, keeps_slots }
-import ./shape { Span }
+import ./span { Span }
 import ./track { Track }
 import ./voice { LeftOut, Voice }
 

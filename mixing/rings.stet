@@ -1,7 +1,7 @@
 // The rings that have been asked for. One lasts for all of its periods, unless every one of its
 // rounds is omitted.
 import ./pattern { Rounds }
-import ./shape { Span }
+import ./span { Span }
 import ./voice { LeftOut }
 
 type Ring {

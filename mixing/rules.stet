@@ -4,11 +4,9 @@ import ./motor { Motor }
 import ./pattern { Fade, Pattern, Step }
 import ./schedule { Event, Omission, Play, Request, Skip }
 import ./shape { Shape }
+import ./span { end_of_time }
 import ./track { Change, Pulse, Track }
 import ./voice { LeftOut, Voice }
-
-// Times stop here, some 36,000 years from their origin, so nothing can be played beyond it.
-pub const end_of_time = Duration.from_ms(Int.max_value())
 
 // The strength at which a motor that follows these changes runs at the given time.
 pub spec fn strength_at(changes: [Change], time: Duration) -> Int {

@@ -4,20 +4,8 @@ part shape_proofs
 import ./motor { Motor, Percent }
 import ./pattern { Pattern, Step }
 import ./rules { micros_of }
+import ./span { Span, end_of_time }
 import ./track { Pulse }
-
-const forever = Duration.from_ms(Int.max_value())
-
-// A stretch of a shape, or of a plan.
-pub data Span { from: Duration, until: Duration }
-
-pub fn Span.length(self) -> Duration { @until - @from }
-
-pub spec fn Span.has(self, offset: Duration) -> Bool { @from <= offset < @until }
-
-pub spec fn Span.is_within(self, outer: Span) -> Bool {
-  outer.from <= @from <= @until <= outer.until
-}
 
 // An adapted pattern. Its times count from its start, and it's silent between its pulses.
 pub type Shape {
@@ -235,8 +223,8 @@ fn stretched(steps: [Step], motor: Motor, limit: Duration) -> Shape {
   while done < steps.size {
     invariant shape.has_added(Shape {}, steps[..done]) and (done > 0 or run_time == 0s)
     invariant shape.suits_so_far(motor, limit, 0s) and run_time >= 0s
-    invariant limit == forever or shape.run_time(motor) <= run_time.micros()
-    invariant shape.length == forever
+    invariant limit == end_of_time or shape.run_time(motor) <= run_time.micros()
+    invariant shape.length == end_of_time
       or if done <= first_on {
         shape.lead_in() == shape.length
           and shape.length.micros() == micros_of(steps[..done])
@@ -291,7 +279,7 @@ fn Shape.add_stretched(edit self, steps: [Step], least: Duration) {
   proved require steps.size > 0
   claim @has_added(old self, steps)
   claim @length.micros()
-    == min((old @length).micros() + max(micros_of(steps), least.micros()), forever.micros())
+    == min((old @length).micros() + max(micros_of(steps), least.micros()), end_of_time.micros())
   claim not is_silent or @pulses == old @pulses
   claim every pulse in @pulses {
     (old @pulses).has(pulse) or rules.is_within_steps(pulse.strength, steps)
@@ -300,7 +288,7 @@ fn Shape.add_stretched(edit self, steps: [Step], least: Duration) {
   for index, step in steps {
     invariant @has_added(old self, steps[..index]) and (not is_silent or @pulses == old @pulses)
     invariant @length.micros()
-      == min((old @length).micros() + micros_of(steps[..index]), forever.micros())
+      == min((old @length).micros() + micros_of(steps[..index]), end_of_time.micros())
 
     @start_step()
     @add(step.strength, step.length)
@@ -315,12 +303,13 @@ fn Shape.add_burst(edit self, steps: [Step], motor: Motor, limit: Duration) -> D
   proved require steps.size > 0 and limit >= motor.min_pulse
   proved require every step in steps { step.strength > 0 }
   proved require @suits_so_far(motor, limit, 0s)
-  proved require limit == forever
+  proved require limit == end_of_time
     or @run_time(motor) <= 0
     or @run_time(motor) + max(micros_of(steps), motor.min_pulse.micros()) <= limit.micros()
   claim @has_added(old self, steps) and @suits_so_far(motor, limit, 0s) and result >= 0s
   claim @lead_in() == (old self).lead_in()
-  claim limit == forever or @run_time(motor) <= max((old self).run_time(motor), 0) + result.micros()
+  claim limit == end_of_time
+    or @run_time(motor) <= max((old self).run_time(motor), 0) + result.micros()
 
   // What the motor had already run for, which run_time doesn't count.
   spec carried = max(@run_time(motor), 0)
@@ -328,7 +317,7 @@ fn Shape.add_burst(edit self, steps: [Step], motor: Motor, limit: Duration) -> D
   for index, step in steps {
     invariant @has_added(old self, steps[..index]) and @lead_in() == (old self).lead_in()
     invariant @is_in_burst(motor, limit, run_time)
-    invariant limit == forever or @run_time(motor) <= carried + run_time.micros()
+    invariant limit == end_of_time or @run_time(motor) <= carried + run_time.micros()
     invariant run_time.micros() <= micros_of(steps[..index])
 
     @start_step()
@@ -338,10 +327,10 @@ fn Shape.add_burst(edit self, steps: [Step], motor: Motor, limit: Duration) -> D
       invariant @step_starts == before.step_starts and @extends(before)
       invariant 0s <= left <= step.length and @lead_in() == before.lead_in()
       invariant @is_in_burst(motor, limit, run_time)
-      invariant limit == forever or @run_time(motor) <= carried + run_time.micros()
+      invariant limit == end_of_time or @run_time(motor) <= carried + run_time.micros()
       invariant run_time.micros() + left.micros() <= micros_of(steps[..index + 1])
       invariant @length >= before.length + (step.length - left)
-      invariant @length == forever
+      invariant @length == end_of_time
         or @time_on_before(@length)
           == before.time_on_before(before.length) + (step.length - left).micros()
 
@@ -469,7 +458,8 @@ fn Shape.add_cycles(edit self, step: Step, motor: Motor) {
     and @length == old @length + step.length
     and @step_starts == old @step_starts
   claim step.strength > 0 or every time: Duration { time < old @length or @strength_at(time) == 0 }
-  claim @length == forever or rules.is_share(@time_on_since(old self), step.strength, step.length)
+  claim @length == end_of_time
+    or rules.is_share(@time_on_since(old self), step.strength, step.length)
 
   if step.strength is 0 | 100 { return @add(step.strength, step.length) }
 
@@ -492,8 +482,8 @@ fn Shape.add_cycles(edit self, step: Step, motor: Motor) {
     spec so_far = micros_in(pulses[..done]) + micros_in(gaps[count - done..])
 
     invariant @extends(old self) and @step_starts == old @step_starts
-    invariant @length.micros() == min((old @length).micros() + so_far, forever.micros())
-    invariant @length == forever or @time_on_since(old self) == micros_in(pulses[..done])
+    invariant @length.micros() == min((old @length).micros() + so_far, end_of_time.micros())
+    invariant @length == end_of_time or @time_on_since(old self) == micros_in(pulses[..done])
 
     @add(step.strength, pulses[done])
     @add(0, gaps[count - 1 - done])
@@ -593,7 +583,7 @@ fn mean_strength(steps: [Step]) -> Percent {
 }
 
 fn length_of(steps: [Step]) -> Duration {
-  claim result.micros() == min(micros_of(steps), forever.micros())
+  claim result.micros() == min(micros_of(steps), end_of_time.micros())
 
   var total = 0s
   for step in steps { total += step.length }

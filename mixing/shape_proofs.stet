@@ -31,17 +31,21 @@ spec fn Shape.has_added(self, earlier: Shape, steps: [Step]) -> Bool {
 
 // For how many microseconds the motor has run since its last rest, at the shape's end.
 spec fn Shape.run_time(self, motor: Motor) -> Int {
-  if @length == forever or @last_gap() >= motor.rest { 0 } else { rules.run_time(motor, @pulses) }
+  if @length == end_of_time or @last_gap() >= motor.rest {
+    0
+  } else {
+    rules.run_time(motor, @pulses)
+  }
 }
 
 // Whether the shape so far suits the motor, provided that its last pulse goes on for owed.
 spec fn Shape.suits_so_far(self, motor: Motor, limit: Duration, owed: Duration) -> Bool {
   rules.keeps_min_gap(motor, @pulses)
     and (@pulses.is_empty()
-      or @length == forever
+      or @length == end_of_time
       or @last_gap() == 0s
       or @last_gap() >= motor.min_gap)
-    and (limit == forever or runs_within(motor, @pulses, limit))
+    and (limit == end_of_time or runs_within(motor, @pulses, limit))
     and every index, pulse in @pulses {
       if rules.follows_gap(@pulses, index) {
         pulse.from + motor.min_pulse <= @length + owed and every time: Duration {
@@ -60,7 +64,7 @@ spec fn Shape.is_in_burst(self, motor: Motor, limit: Duration, run_time: Duratio
     and if run_time == 0s {
       @suits_so_far(motor, limit, 0s)
     } else {
-      @length == forever or (@pulses.size > 0 and @last_gap() == 0s)
+      @length == end_of_time or (@pulses.size > 0 and @last_gap() == 0s)
     }
 }
 
@@ -74,14 +78,14 @@ spec fn runs_within(motor: Motor, pulses: [Pulse], limit: Duration) -> Bool {
 // end.
 proof fn run_ahead_fits(motor: Motor, pulses: [Pulse], limit: Duration, index: Int) {
   require rules.are_in_order(pulses), 0 <= index < pulses.size
-  require limit == forever or runs_within(motor, pulses, limit)
+  require limit == end_of_time or runs_within(motor, pulses, limit)
   decreases pulses.size - index
 
   spec length = rules.micros_between(pulses[index].from, pulses[index].until)
-  claim limit == forever
+  claim limit == end_of_time
     or rules.run_time(motor, pulses[..index + 1]) - length + rules.run_ahead(motor, pulses, index)
       <= limit.micros()
-  claim pulses[index].from.micros() + rules.run_ahead(motor, pulses, index) <= forever.micros()
+  claim pulses[index].from.micros() + rules.run_ahead(motor, pulses, index) <= end_of_time.micros()
   claim rules.run_ahead(motor, pulses, index) <= limit.micros()
 
   run_time_is_not_negative(motor, pulses[..index])

@@ -1,6 +1,6 @@
 // What the ticks and alerts so far require of the next ones.
 import ./motor { Motor }
-import ./rules { end_of_time }
+import ./rules
 import ./schedule { Play }
 import ./voice { Voice }
 

@@ -6,6 +6,7 @@ import ./playhead { Playhead }
 import ./rules
 import ./schedule { Omission, Play, Reason, Request, Skip }
 import ./shape { Shape, adapt, run_limit }
+import ./span { end_of_time }
 import ./track { Pulse, Track }
 
 pub type Voice {
@@ -220,7 +221,7 @@ pub spec fn Voice.finishes_pulse(self, track: Track) -> Bool {
 
 // Returns the pulse or the silence that a texture has from this time on.
 pub fn Voice.loop_at(self, time: Duration) -> Pulse {
-  claim time == rules.end_of_time or result.strength == @strength_at(time)
+  claim time == end_of_time or result.strength == @strength_at(time)
   claim result.from == time and result.until <= @end() and (time < result.until or time >= @end())
   claim every later: Duration {
     if time <= later < result.until { @strength_at(later) == result.strength }
