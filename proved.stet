@@ -97,20 +97,21 @@ pub proof fn only_a_last_silence_is_cut(alert: Voice, motor: Motor) {
 // A mixer claims that its textures suit the motor, and only run it where they have some strength.
 // They have none in a silent step, once any pulse that was begun before a renewal has been
 // finished.
-pub proof fn silent_steps_stay_silent(texture: Voice, motor: Motor, index: Int, time: Duration) {
-  spec steps = texture.request.pattern.steps
+pub proof fn silent_steps_stay_silent(voice: Voice, motor: Motor, index: Int, time: Duration) {
+  spec steps = voice.request.pattern.steps
 
-  require texture.is_texture(), texture.suits(motor), not rules.may_be_too_fine(steps, motor)
-  require 0 <= index < steps.size, steps[index].strength == 0, texture.is_in_step(index, time)
+  require voice.is_texture(), voice.suits(motor), not rules.may_be_too_fine(steps, motor)
+  require 0 <= index < steps.size, steps[index].strength == 0, voice.is_in_step(index, time)
 
-  claim texture.strength_at(time) == 0
-    or (texture.playhead.is_holding_at(time) and time < texture.start + motor.min_pulse)
+  claim voice.strength_at(time) == 0
+    or (voice.texture().playhead.is_holding_at(time) and time < voice.start + motor.min_pulse)
 }
 
 // They suit it as they fade too, so a fade never has more strength than one of its steps.
 pub proof fn fade_is_within_its_steps(fade: Voice, motor: Motor, time: Duration) {
-  require fade.is_texture(), fade.is_fading, fade.suits(motor)
+  require fade.is_fading(), fade.suits(motor)
   claim rules.is_within_steps(fade.strength_at(time), fade.request.pattern.steps)
 
-  rules.strength_is_of_covering_pulse(fade.shape.pulses, fade.playhead.offset_at(fade.shape, time))
+  offset = fade.texture().playhead.offset_at(fade.shape, time)
+  rules.strength_is_of_covering_pulse(fade.shape.pulses, offset)
 }

@@ -9,6 +9,7 @@ import ./voice { Voice }
 
 // The first of these voices that hasn't ended is the one that's felt.
 pub type Background { pub readonly voices: List<Voice> }
+  claim every voice in @voices { voice.is_texture() }
   claim every j in 0..@voices.size {
     every i in 0..j { @voices[i].priority() >= @voices[j].priority() }
   }
@@ -99,6 +100,7 @@ spec fn is_paused(pauses: [Pause], voice: Voice, time: Duration) -> Bool {
 }
 
 pub fn Background.of(take voices: List<Voice>) -> Background {
+  proved require every voice in voices { voice.is_texture() }
   claim is_permutation(result.voices, old voices)
   claim if rules.has_one_texture_per_name(old voices) {
     rules.has_one_texture_per_name(result.voices)
@@ -110,7 +112,7 @@ pub fn Background.of(take voices: List<Voice>) -> Background {
 
   // Among equals the newest leads. The name settles a tie, so that a renewal can't change the
   // order.
-  voices.sort_by(voice => (-i128(voice.priority()), -voice.began, voice.name()))
+  voices.sort_by(voice => (-i128(voice.priority()), -voice.texture().began, voice.name()))
   Background { voices }
 }
 
@@ -136,7 +138,7 @@ pub fn Background.blend(self, pulse: Pulse, share: Percent) -> Pulse {
 pub fn Background.play(self, edit track: Track, since: Duration, space: Span) -> List<Pause> {
   spec free_at = space.from
 
-  proved require since >= track.now and every voice in @voices { voice.is_texture() }
+  proved require since >= track.now
   claim if leaves_reserve(old track, free_at) { leaves_reserve(track, free_at) }
 
   // The first texture carries on a pulse that the motor is in.
@@ -285,7 +287,7 @@ fn play_texture(
 }
 
 fn stays_on(voice: Voice, from: Duration, until: Duration, end: Duration) -> Bool {
-  proved require end <= voice.end()
+  proved require end <= voice.end() and voice.is_texture()
   claim result == (until <= end and voice.is_on_between(from, until))
 
   if until > end { return false }

@@ -10,7 +10,8 @@ pub type Playhead {
   since: Duration,
   offset: Duration = 0s,
 
-  // Before then, the motor finishes this pulse and is off for any time that's left.
+  // Before then, the motor finishes this pulse and is off for any time that's left. texture.stet
+  // says when a pulse is held in this way, and when a whole step is finished in its place.
   held: Pulse? = none,
 
   // What was rounded off the offset to keep to whole milliseconds. It's given back at later
@@ -52,6 +53,10 @@ pub spec fn Playhead.is_holding_at(self, time: Duration) -> Bool {
   @held is some(pulse) and time < pulse.until
 }
 
+pub spec fn Playhead.only_starts_at(self, time: Duration) -> Bool {
+  @since == time and @held is none
+}
+
 pub spec fn Playhead.held_strength(self) -> Int { @held?.strength else 0 }
 
 // Returns the pulse or the silence from this time on.
@@ -89,7 +94,7 @@ pub fn Playhead.resumed(self, since: Duration, offset: Duration) -> Playhead {
 }
 
 // Returns the playhead that goes on in the later shape from where this one is in the earlier.
-pub fn Playhead.carried_over(
+pub fn Playhead.mapped(
   self,
   earlier: Shape,
   later: Shape,
@@ -133,7 +138,7 @@ pub fn Playhead.carried_over(
   }
 }
 
-// Delays a shape that has just been carried over, so that it leaves no pulse or gap too short.
+// Delays a playhead that has just been mapped, so that it leaves no pulse or gap too short.
 // The track has no plan yet, and strength is what the earlier shape would be playing now.
 pub fn Playhead.wait_for_motor(edit self, shape: Shape, track: Track, strength: Percent) {
   proved require shape.is_complete() and @since == track.now and @held is none

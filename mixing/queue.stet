@@ -116,7 +116,7 @@ spec fn may_remain(
 ) -> Bool {
   pattern = voice.request.pattern
   (not leave_canceled(events, pattern.name)
-      or (voice.is_fading and voice.end() <= now + pattern.fade))
+      or (voice.is_fading() and voice.end() <= now + pattern.fade))
     and (earlier.has(voice)
       or (any event in events { asks_for_texture(event, pattern.name) })
       or ((any event in events { cancels(event, pattern.name) })
@@ -137,7 +137,7 @@ spec fn goes_on(
     return true
   }
 
-  if texture.is_fading or not (any event in events { cancels(event, name) }) {
+  if texture.is_fading() or not (any event in events { cancels(event, name) }) {
     return voices.has(texture)
   }
 
@@ -409,7 +409,7 @@ fn Queue.add(
 
   if voice.is_texture()
       and @voices.first_where(each => is_renewed_by(each, voice)) is some(earlier) {
-    voice.carry_on_from(earlier, track, is_felt: @felt == earlier.name())
+    voice.renew(earlier, track, is_felt: @felt == earlier.name())
     @omit_where(each => is_renewed_by(each, voice), :renewed, now)
   }
 
@@ -436,13 +436,13 @@ fn Queue.cancel(edit self, name: Str, track: Track, now: Duration) {
 
   claim @comes_from(old @voices, track, now) and @accounts_for(old self, now)
   claim every voice in @voices {
-    ((old @voices).has(voice) and (voice.name() != name or voice.is_fading))
+    ((old @voices).has(voice) and (voice.name() != name or voice.is_fading()))
       or (voice.name() == name
         and any texture in old @voices { rules.is_fade_of(voice, texture, track.motor, now) })
   }
 
   claim every voice in old @voices {
-    if voice.name() != name or voice.is_fading {
+    if voice.name() != name or voice.is_fading() {
       @voices.has(voice)
     } else if rules.has_fade(voice, track.motor, now) {
       any each in @voices { rules.is_fade_of(each, voice, track.motor, now) }
@@ -457,7 +457,7 @@ fn Queue.cancel(edit self, name: Str, track: Track, now: Duration) {
 
   fade = @fade_of(name, track, now)
   prove @slot(name, track).fade_for(event) == fade?.request by { finds_texture(@voices, name) }
-  @omit_where(voice => voice.name() == name and not voice.is_fading, :canceled, now)
+  @omit_where(voice => voice.name() == name and not voice.is_fading(), :canceled, now)
   prove every omission in @omissions {
     (old @omissions).has(omission) or is_called_for(omission, event, now)
   }

@@ -8,10 +8,10 @@ import ./rules
 import ./schedule { Event, Request }
 import ./voice { Voice }
 
-pub spec data Texture { pattern: Pattern, began: Duration, end: Duration, is_fading: Bool }
+pub spec data Occupant { pattern: Pattern, began: Duration, end: Duration, is_fading: Bool }
 
 // The texture of one name, if there is one, at some time.
-pub spec data Slot { name: Text, motor: Motor, now: Duration, texture: Texture? }
+pub spec data Slot { name: Text, motor: Motor, now: Duration, texture: Occupant? }
 
 pub spec fn Slot.at(self, time: Duration) -> Slot {
   if time <= @now { return self }
@@ -33,20 +33,20 @@ pub spec fn Slot.fade_for(self, event: Event) -> Request? {
 }
 
 // The texture that's left once an event has been applied now.
-pub spec fn Slot.texture_after(self, event: Event) -> Texture? {
+pub spec fn Slot.texture_after(self, event: Event) -> Occupant? {
   match event.action {
     :cancel_all => none
     :cancel(name) => {
       texture = try @texture
       if name != @name or texture.is_fading { return texture }
       if @fade_for(event) is none { return none }
-      Texture { ..texture, end: @now + texture.pattern.fade, is_fading: true }
+      Occupant { ..texture, end: @now + texture.pattern.fade, is_fading: true }
     }
     :play(pattern) => {
       :texture(length) = pattern.kind else return @texture
       is_in_time = rules.starts_in_time(Request { pattern, at: event.at }, @now)
       if pattern.name != @name or not is_in_time { return @texture }
-      Texture { pattern, began: @texture?.began else @now, end: @now + length, is_fading: false }
+      Occupant { pattern, began: @texture?.began else @now, end: @now + length, is_fading: false }
     }
   }
 }
@@ -75,16 +75,17 @@ pub spec fn is_named(voice: Voice, name: Text) -> Bool {
   voice.is_texture() and voice.request.pattern.name == name
 }
 
-pub spec fn texture_of(voice: Voice) -> Texture {
-  Texture {
+pub spec fn texture_of(voice: Voice) -> Occupant? {
+  :texture(texture) = voice.role else return none
+  Occupant {
     pattern: voice.request.pattern,
-    began: voice.began,
+    began: texture.began,
     end: voice.end(),
-    is_fading: voice.is_fading,
+    is_fading: texture.is_fading,
   }
 }
 
-pub spec fn texture_named(voices: [Voice], name: Text) -> Texture? {
+pub spec fn texture_named(voices: [Voice], name: Text) -> Occupant? {
   opaque
   texture_of(try voices.first_where(voice => is_named(voice, name)))
 }

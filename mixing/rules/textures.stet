@@ -41,10 +41,10 @@ pub spec fn faded(strength: Int, start: Duration, fade: Fade, time: Duration) ->
 
 // Whether a voice is a texture that's to fade if its name is canceled now.
 pub spec fn has_fade(voice: Voice, motor: Motor, now: Duration) -> Bool {
-  voice.request.pattern.kind is :texture(_)
+  voice.role is :texture(texture)
     and voice.request.pattern.fade > 0s
-    and not voice.is_fading
-    and voice.began < now
+    and not texture.is_fading
+    and texture.began < now
     and motor.drive is not :on_off
 }
 
@@ -52,9 +52,9 @@ pub spec fn has_fade(voice: Voice, motor: Motor, now: Duration) -> Bool {
 // its own, with the priority and the place that the texture had.
 pub spec fn is_fade_of(fade: Voice, texture: Voice, motor: Motor, now: Duration) -> Bool {
   has_fade(texture, motor, now)
-    and fade.is_fading
+    and fade.is_fading()
     and fade.request == Request { pattern: texture.request.pattern, at: now }
     and fade.start == now
     and fade.end() == now + texture.request.pattern.fade
-    and fade.began == texture.began
+    and fade.texture().began == texture.texture().began
 }
