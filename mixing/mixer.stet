@@ -155,6 +155,7 @@ fn Mixer.gather(edit self, events: [Event], now: Duration) -> Queue {
   }
 
   voices = @advance(now)
+  @rings.give_up(@skipped, now)
   var queue = Queue { felt: @felt_texture(voices), voices, serial: @serial, rings: @rings }
   prove every index in 0..(old @background).voices.size {
     if (old self).is_cut_off_in_pulse(index, now) {
@@ -218,7 +219,7 @@ fn Mixer.plan(edit self, take queue: Queue) -> Schedule {
   (left_out, pauses) = @place_all(waiting, rounds)
   (dropped, skipped) = split_by_finality(left_out, @track.now)
   @skipped = skipped
-  @rings.omit_final(left_out, @track.now)
+  @rings.give_up(left_out, @track.now)
   spec given_up = dropped
   prove every omission in dropped { @had_to_give_up(omission) }
   prove every request: Request {

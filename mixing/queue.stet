@@ -1,12 +1,12 @@
 // The requests that want the motor, while a call's events are being applied to them.
 import ./motor { Motor }
-import ./rings { Rings }
+import ./rings { Ring, Rings, Round }
 import ./rules
 import ./schedule { Event, Omission, Reason, Request }
 import ./slot { Slot, finds_texture, keeps_slots }
 import ./span { Span }
 import ./track { Track }
-import ./voice { LeftOut, Voice }
+import ./voice { LeftOut, Voice, is_round_for }
 
 pub data Queue {
   voices: List<Voice>,
@@ -246,7 +246,6 @@ pub fn Queue.take_back(edit self, skipped: [LeftOut], track: Track, now: Duratio
 
   claim @comes_from(old @voices, track, now) and keeps_textures(@voices, old @voices, none)
 
-  @rings.omit_final(skipped, now)
   for each in skipped {
     if each.is_final(now) {
       @omissions.push(Omission { ..each.as_omission(now), start: none })
@@ -338,21 +337,25 @@ fn Queue.ask(edit self, request: Request, track: Track, now: Duration) {
   claim keeps_textures(@voices, old @voices, texture_name(request))
   claim if rules.has_one_texture_per_name(old @voices) { @follows(old self, event, track) }
 
-  :ring(period, rounds) = request.pattern.kind else return @add(request, track, now)
+  :ring(period, rounds) = request.pattern.kind else {
+    _ = @add(request, round: none, track, now)
+    return
+  }
+
   if @rings.is_ringing(request.pattern.name, request.at) {
     @omissions.push(Omission { request, reason: :merged, at: now, start: none })
     return
   }
 
-  span = Span { from: request.at, until: request.at + period * rounds }
-  @rings.begin(request.pattern.name, span, rounds, first_serial: @serial +% 1)
-  for round in 0..rounds {
-    invariant every index in 0..round {
-      @tally(rules.round_of(request.pattern, request.at, index)) > 0
+  serial = @next_serial()
+  var accepted = 0
+  for index in 0..rounds {
+    invariant every done in 0..index {
+      @tally(rules.round_of(request.pattern, request.at, done)) > 0
     }
 
     invariant every other: Request {
-      least = (old self).tally(other) + if other == request and round > 0 { 1 } else { 0 }
+      least = (old self).tally(other) + if other == request and index > 0 { 1 } else { 0 }
       @tally(other) == least or (@tally(other) > least and rules.may_follow(other, event))
     }
 
@@ -360,18 +363,23 @@ fn Queue.ask(edit self, request: Request, track: Track, now: Duration) {
       rules.has_one_texture_per_name(@voices) and @follows(old self, event, track)
     }
 
-    due = request.at + period * round
-    @add(Request { ..request, at: due }, track, now, has_next_round: round < rounds - 1)
+    round = Round.of(request, serial, index, track.motor)
+    due = request.at + period * index
+    if @add(Request { ..request, at: due }, round, track, now) { accepted += 1 }
   }
+
+  span = Span { from: request.at, until: request.at + period * rounds }
+  @rings.begin(request.pattern.name, Ring { serial, span, rounds_left: accepted })
 }
 
-fn Queue.add(
-  edit self,
-  request: Request,
-  track: Track,
-  now: Duration,
-  has_next_round: Bool = false,
-) {
+fn Queue.next_serial(edit self) -> u64 {
+  @serial +%= 1
+  @serial
+}
+
+// Returns false if the request has come too late.
+fn Queue.add(edit self, request: Request, round: Round?, track: Track, now: Duration) -> Bool {
+  proved require is_round_for(round, request, track.motor)
   proved require now == track.now and @can_be_renewed(track)
   proved require request.at <= now or request.pattern.kind is :ring(_, _)
   claim every other: Request {
@@ -399,12 +407,10 @@ fn Queue.add(
     finds_texture(old @voices, request.pattern.name)
   }
 
-  @serial +%= 1
   start = max(now, request.at)
-  var voice = Voice.accept(request, track.motor, start, @serial, has_next_round) else {
+  var voice = Voice.accept(request, round, track.motor, start, @next_serial()) else {
     @omissions.push(Omission { request, reason: :too_late, at: now, start: none })
-    @rings.omit(request.pattern.name, @serial)
-    return
+    return false
   }
 
   if voice.is_texture()
@@ -414,6 +420,7 @@ fn Queue.add(
   }
 
   @voices.push(voice)
+  true
 }
 
 // Ends the requests of this name, apart from a fade. A texture may leave one behind.
@@ -471,7 +478,7 @@ fn Queue.cancel(edit self, name: Str, track: Track, now: Duration) {
   }
 
   if take fade is some(voice) { @voices.push(voice) }
-  @rings.cancel(name)
+  @rings.forget(name)
 }
 
 // Returns the fade that canceling this name would start.

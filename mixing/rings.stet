@@ -1,18 +1,43 @@
-// The rings that have been asked for. One lasts for all of its periods, unless every one of its
-// rounds is omitted.
-import ./pattern { Rounds }
+// The rings that have been asked for, which others of the same name are merged into.
+//
+// A ring lasts for all of its periods, unless every one of its rounds is omitted. So it counts the
+// rounds that were accepted, which leaves out any that came too late. Only a texture is renewed, so
+// there are two ways in which one of those can then be omitted:
+// - It's canceled, and then its whole ring is forgotten.
+// - A plan leaves it out, and it's given up once its due time has passed. That's in the same call,
+//   or else at the start of a later one, so the mixer calls Rings.give_up at both points.
+// Mixer.is_replanned claims that no omission has any other cause.
+import ./motor { Motor }
+import ./rules
+import ./schedule { Request }
 import ./span { Span }
 import ./voice { LeftOut }
 
-type Ring {
-  span: Span,
+// What a round knows of its ring.
+pub data Round {
+  // The ring's serial number. Its name won't do, since a last round may outlast its ring, and
+  // still be playing when another of that name has begun.
+  ring: u64,
 
-  // Its rounds have the serial numbers from this one on. That tells them from others of its name,
-  // such as an earlier ring's last round, which may outlast that ring.
-  first_serial: u64,
-  rounds: Rounds,
-  not_omitted: Rounds,
+  // If its ring has another, the time by which it has to end to let that start.
+  ends_by: Duration?,
 }
+
+// Returns one of the rounds, which count from 0, of the ring that has this request and number.
+pub fn Round.of(request: Request, ring: u64, index: Int, motor: Motor) -> Round {
+  proved require request.pattern.kind is :ring(_, _)
+  claim result.suits(rules.round_of(request.pattern, request.at, index), motor)
+
+  :ring(period, rounds) = request.pattern.kind else panic("only a ring has rounds")
+  if index >= rounds - 1 { return Round { ring, ends_by: none } }
+  Round { ring, ends_by: request.at + period * index + period - motor.min_gap }
+}
+
+pub spec fn Round.suits(self, request: Request, motor: Motor) -> Bool {
+  @ends_by is none or @ends_by == rules.gap_before_next_round(request, motor)
+}
+
+pub data Ring { serial: u64, span: Span, rounds_left: Int }
 
 pub type Rings { latest: Map<Text, Ring> = Map() }
 
@@ -23,24 +48,25 @@ pub fn Rings.is_ringing(self, name: Str, time: Duration) -> Bool {
   @latest.get(name) is some(ring) and time < ring.span.until
 }
 
-pub fn Rings.begin(edit self, name: Str, span: Span, rounds: Rounds, first_serial: u64) {
-  @latest[name] = Ring { span, first_serial, rounds, not_omitted: rounds }
+// Puts a ring in the place of the last of its name. One with no rounds is over at once.
+pub fn Rings.begin(edit self, name: Str, ring: Ring) {
+  if ring.rounds_left > 0 { @latest[name] = ring } else { @forget(name) }
 }
 
-pub fn Rings.cancel(edit self, name: Str) { _ = @latest.swap_remove(name) }
+pub fn Rings.forget(edit self, name: Str) { _ = @latest.swap_remove(name) }
 
-// Notes that the request with this name and serial number is omitted, whatever its kind.
-pub fn Rings.omit(edit self, name: Str, serial: u64) {
-  edit ring = @latest.get(name) else return
-  if serial -% ring.first_serial >= u64(ring.rounds) { return }
-  if ring.not_omitted > 1 { ring.not_omitted -= 1 } else { @cancel(name) }
-}
-
-// Does the same for those of these that are given up now.
-pub fn Rings.omit_final(edit self, left_out: [LeftOut], now: Duration) {
+// Counts off the rounds among these that are given up now.
+pub fn Rings.give_up(edit self, left_out: [LeftOut], now: Duration) {
   for each in left_out {
-    if each.is_final(now) { @omit(each.voice.name(), each.voice.serial) }
+    :round(round) = each.voice.role else continue
+    if each.is_final(now) { @count_off(each.voice.name(), round) }
   }
+}
+
+fn Rings.count_off(edit self, name: Str, round: Round) {
+  edit ring = @latest.get(name) else return
+  if ring.serial != round.ring { return }
+  if ring.rounds_left > 1 { ring.rounds_left -= 1 } else { @forget(name) }
 }
 
 // An event from a ring's time may be mixed after its end. So it's remembered until a repeat of it

@@ -6,6 +6,7 @@ import ./leftover { Leftover }
 import ./motor { Motor }
 import ./pattern { Pattern }
 import ./playhead { Playhead }
+import ./rings { Round }
 import ./rules
 import ./schedule { Omission, Play, Reason, Request, Skip }
 import ./shape { Shape, adapt, run_limit }
@@ -36,11 +37,6 @@ pub spec fn Role.is_for(self, pattern: Pattern) -> Bool {
   }
 }
 
-pub data Round {
-  // If its ring has another, the time by which it has to end to let that start.
-  ends_by: Duration?,
-}
-
 // Whether its shape is its pattern as adapted to this motor.
 pub spec fn Voice.suits(self, motor: Motor) -> Bool {
   pattern = @request.pattern
@@ -50,21 +46,19 @@ pub spec fn Voice.suits(self, motor: Motor) -> Bool {
     } else {
       rules.suits_motor(@shape, motor, run_limit(pattern, motor))
         and rules.is_felt_on_time(@shape, pattern.steps)
-        and (@role is not :round(round)
-          or round.ends_by is none
-          or round.ends_by == rules.gap_before_next_round(@request, motor))
+        and (@role is not :round(round) or round.suits(@request, motor))
     }
 }
 
 // Returns none if the request can't wait for this start.
 pub fn Voice.accept(
   request: Request,
+  round: Round?,
   motor: Motor,
   start: Duration,
   serial: u64,
-  has_next_round: Bool,
 ) -> Voice? {
-  proved require start >= 0s
+  proved require start >= 0s and is_round_for(round, request, motor)
   claim (result is not none) == rules.starts_in_time(request, start)
   claim if result is some(voice) {
     voice.request == request
@@ -75,16 +69,18 @@ pub fn Voice.accept(
   }
 
   if not allows_start(request, start) { return none }
-  shape = adapt(request.pattern, motor)
   role: Role = match request.pattern.kind {
     :tick(_) | :alert => :single
     :texture(length) => :texture(Texture.new(start, length))
-    :ring(period, _) => :round(Round {
-      ends_by: if has_next_round { request.at + period - motor.min_gap } else { none },
-    })
+    :ring(_, _) => :round(round else panic("a ring's requests are its rounds"))
   }
 
-  Voice { request, shape, start, serial, role }
+  Voice { request, shape: adapt(request.pattern, motor), start, serial, role }
+}
+
+// Whether there's a round if the request is for a ring, and it suits that request.
+pub spec fn is_round_for(round: Round?, request: Request, motor: Motor) -> Bool {
+  request.pattern.kind is not :ring(_, _) or (round is some(each) and each.suits(request, motor))
 }
 
 pub fn Voice.can_start_at(self, start: Duration) -> Bool { allows_start(@request, start) }

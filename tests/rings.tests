@@ -462,6 +462,13 @@ test "nor is one whose rounds are only skipped" {
   expect omissions_of(ask(edit mixer, warning, 100ms)) == ["warning 100: merged into another"]
 }
 
+test "nor is one whose name an earlier ring's last round has, though that round is omitted" {
+  var mixer = Mixer.new(linear)
+  _ = ask(edit mixer, ring("warning", 500ms, period: 100ms, rounds: 1, priority: 50), 0s)
+  expect omissions_of(ask(edit mixer, warning, 200ms)) == ["warning 0: interrupted by warning"]
+  expect omissions_of(ask(edit mixer, warning, 300ms)) == ["warning 300: merged into another"]
+}
+
 test "a drag that's renewed on every frame doesn't move any of 1,000 rounds" {
   set_time_limit(120s)
   var mixer = Mixer.new(linear)
