@@ -1,4 +1,4 @@
-// Laws that span several calls of mix. Nothing runs this code: it's only here to be proved.
+// Laws that follow from what mix promises. Nothing runs this code: it's only here to be proved.
 part of mixer
 
 pub data Call { events: List<Event>, now: Duration }
@@ -225,4 +225,43 @@ proof fn warning_keeps_the_lead(
     or after.foreground[0].as_play() == before.foreground[0].as_play()
 
   warning_is_first(before, after, call, schedule, warning, latest)
+}
+
+// All that a call leaves of a canceled texture is a fade that's over in time.
+pub proof fn cancel_leaves_only_a_fade(before: Mixer, after: Mixer, call: Call, voice: Voice) {
+  spec name = voice.request.pattern.name
+
+  require before.leaves_textures(after.background.voices, call.events, call.now)
+  require before.track.now <= call.now, every event in call.events { event.at <= call.now }
+  require after.background.voices.has(voice), leave_canceled(call.events, name)
+
+  claim voice.is_fading() and voice.end() <= call.now + voice.request.pattern.fade
+
+  unfinished_have_one_per_name(before.background.voices, call.now)
+  finds_texture(before.background.voices.filter(each => each.end() > call.now), name)
+  finds_texture(after.background.voices, name)
+  canceled_slot_fades(before.slot_at(name, call.now), call.events)
+}
+
+// Whether these events cancel a name, and don't ask for a texture of that name afterward.
+spec fn leave_canceled(events: [Event], name: Text) -> Bool {
+  last = events.last() else return false
+  rules.cancels(last, name)
+    or (not rules.asks_for_texture(last, name) and leave_canceled(events[..events.size - 1], name))
+}
+
+spec fn fades_in_time(slot: Slot) -> Bool {
+  texture = slot.texture else return true
+  not texture.is_fading or texture.end <= slot.now + texture.request.pattern.fade
+}
+
+proof fn canceled_slot_fades(slot: Slot, events: [Event]) {
+  spec left = slot.after_all(events)
+
+  require fades_in_time(slot), every event in events { event.at <= slot.now }
+
+  claim left.now == slot.now and left.name == slot.name and fades_in_time(left)
+  claim not leave_canceled(events, slot.name) or (left.texture?.is_fading else true)
+
+  if events.size > 0 { canceled_slot_fades(slot, events[..events.size - 1]) }
 }

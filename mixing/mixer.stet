@@ -6,13 +6,13 @@ part laws, preview, preview_proofs, promises
 import ./background { Background, can_go_on, leaves_reserve }
 import ./foreground { can_finish, can_resume, play_in_full }
 import ./motor { Motor, Percent }
-import ./queue {
-  Queue, cancels, is_caused_by, keeps_textures, obeys_cancels, only_textures_count, was_skipped,
-}
+import ./queue { Queue }
 import ./rings { Rings }
 import ./rules
 import ./schedule { Event, Omission, Pause, Play, Reason, Request, Schedule }
-import ./slot { Slot, counts_a_batch, drops_the_ended, keeps_slots, unfinished_have_one_per_name }
+import ./slot {
+  Slot, counts_a_batch, drops_the_ended, finds_texture, keeps_slots, unfinished_have_one_per_name,
+}
 import ./space { Lookahead, earliest_start, round_in_way }
 import ./spacing { Spacing }
 import ./span { Span, end_of_time }
@@ -99,7 +99,6 @@ pub fn Mixer.mix(edit self, events: [Event], now: Duration) -> Schedule fails Ti
   claim fails == (now < old @track.now or events.any(event => event.at > now))
   claim if fails { identical(self, old self) } else { @is_replanned(old self, events, now, result) }
   claim if succeeds { @finishes_pulse(old self, events) }
-  claim if succeeds { (old self).fades_into(@background.voices, events, now) }
 
   if now < @track.now { fail :went_backward }
   if events.any(event => event.at > now) { fail :event_in_future }
@@ -129,7 +128,6 @@ fn Mixer.replan(edit self, events: [Event], now: Duration) -> Schedule {
   proved require now >= @track.now and every event in events { event.at <= now }
   claim @is_replanned(old self, events, now, result)
   claim @finishes_pulse(old self, events)
-  claim (old self).fades_into(@background.voices, events, now)
 
   queue = @gather(events, now)
   spec gathered = queue.voices
@@ -143,11 +141,10 @@ fn Mixer.gather(edit self, events: [Event], now: Duration) -> Queue {
   proved require now >= @track.now and every event in events { event.at <= now }
   claim @goes_on_from(old self, now) and @can_plan(result)
   claim (old self).leads_to(result, events, now)
-  claim (old self).fades_into(result.voices, events, now)
   claim every index in 0..(old @background).voices.size {
     if (old self).is_cut_off_in_pulse(index, now)
         and not events.any(
-          event => cancels(event, (old @background).voices[index].request.pattern.name)
+          event => rules.cancels(event, (old @background).voices[index].request.pattern.name)
         ) {
       result.felt == (old @background).voices[index].request.pattern.name
         and @can_finish_pulse(result)
@@ -166,23 +163,18 @@ fn Mixer.gather(edit self, events: [Event], now: Duration) -> Queue {
     pulse_can_be_finished(old self, index, @track, queue)
   }
 
-  queue.take_back(replace(edit @skipped, []), @track, now)
   spec unfinished = (old @background).voices.filter(voice => voice.end() > now)
-  spec earlier = queue.voices
-  prove keeps_textures(earlier, unfinished, none)
+  prove rules.keeps_textures(queue.voices, unfinished, none)
 
   // The next step needs a long search without this one.
   proof unfinished_have_one_per_name((old @background).voices, now)
-  proof keeps_slots(earlier, unfinished, none)
-  queue.apply(events, @track, now)
+  proof keeps_slots(queue.voices, unfinished, none)
+  queue.take_back(replace(edit @skipped, []), @track)
+  queue.apply(events, @track)
   spec unsorted = queue.voices
   queue.sort(now)
-  prove keeps_textures(queue.voices, unsorted, none)
+  prove rules.keeps_textures(queue.voices, unsorted, none)
   proof keeps_slots(queue.voices, unsorted, none)
-  prove (old self).fades_into(queue.voices, events, now) by {
-    only_textures_count(unsorted, earlier, queue.voices, unfinished, events, @track.motor, now)
-  }
-
   @serial = queue.serial
   @rings = queue.rings
   queue
@@ -193,7 +185,7 @@ fn Mixer.plan(edit self, take queue: Queue) -> Schedule {
   proved require @can_plan(queue)
   claim @track.extends(old @track, @track.now) and identical(@played, old @played)
   claim @is_planned_as(result) and @has_placed(old queue, result)
-  claim keeps_textures(@background.voices, (old queue).voices, none)
+  claim rules.keeps_textures(@background.voices, (old queue).voices, none)
   claim if (old self).can_finish_pulse(old queue)
       and @foreground.is_empty()
       and @rounds_ahead.is_empty()

@@ -23,8 +23,8 @@ spec fn Mixer.is_replanned(
     and before.leaves_textures(@background.voices, events, now)
     and (every event in events { reports_rounds_of(schedule, event) })
     and (every omission in schedule.omissions {
-      is_caused_by(omission, events, now)
-        or was_skipped(omission, before.skipped, now)
+      rules.is_caused_by(omission, events, now)
+        or rules.was_skipped(omission, before.skipped, now)
         or @had_to_give_up(omission)
     })
     // What has started goes on as it was planned, or is said to be cut short.
@@ -91,11 +91,12 @@ spec fn Mixer.slot_at(self, name: Text, now: Duration) -> Slot {
   Slot.of(@background.voices.filter(voice => voice.end() > now), name, @track.motor, now)
 }
 
-// Whether these voices have the textures that the events make of this mixer's.
+// Whether these voices have the textures that the events make of this mixer's unfinished ones.
 spec fn Mixer.leaves_textures(self, voices: [Voice], events: [Event], now: Duration) -> Bool {
-  every name: Text {
-    Slot.of(voices, name, @track.motor, now) == @slot_at(name, now).after_all(events)
-  }
+  rules.leaves_alone(voices, @background.voices.filter(voice => voice.end() > now), events)
+    and every name: Text {
+      Slot.of(voices, name, @track.motor, now) == @slot_at(name, now).after_all(events)
+    }
 }
 
 // Whether the ticks and alerts play in order of priority, apart from those that fit in before a
@@ -245,7 +246,7 @@ spec fn Mixer.finishes_pulse(self, before: Mixer, events: [Event]) -> Bool {
         and before.is_cut_off_in_pulse(index, @track.now)
         and @foreground.is_empty()
         and @rounds_ahead.is_empty()
-        and not events.any(event => cancels(event, name)) {
+        and not events.any(event => rules.cancels(event, name)) {
       @keeps_pulse_on(texture)
     }
   }
@@ -268,17 +269,6 @@ spec fn Mixer.is_cut_off_in_pulse(self, index: Int, time: Duration) -> Bool {
     and @background.is_felt(index, until - 1us)
 }
 
-// Whether these voices are what the events' cancels leave of this mixer's unfinished textures.
-spec fn Mixer.fades_into(self, voices: [Voice], events: [Event], now: Duration) -> Bool {
-  obeys_cancels(
-    voices,
-    @background.voices.filter(voice => voice.end() > now),
-    events,
-    @track.motor,
-    now,
-  )
-}
-
 // The rest are for the steps of a call.
 
 // Whether a queue is what these events make of this mixer's voices.
@@ -289,7 +279,7 @@ spec fn Mixer.leads_to(self, queue: Queue, events: [Event], now: Duration) -> Bo
     and @leaves_textures(queue.voices, events, now)
     and (every event in events { queue.has_rounds_of(event) })
     and (every omission in queue.omissions {
-      is_caused_by(omission, events, now) or was_skipped(omission, @skipped, now)
+      rules.is_caused_by(omission, events, now) or rules.was_skipped(omission, @skipped, now)
     })
     and (every voice in queue.voices {
       voice.is_texture() or voice.start >= now or @foreground.has(voice)

@@ -1,12 +1,14 @@
-// The requests that want the motor, while a call's events are being applied to them.
-import ./motor { Motor }
+// The requests that want the motor, while a call's events are being applied to them. The time
+// is the track's throughout.
+part queue_promises
+
 import ./rings { Ring, Rings, Round }
 import ./rules
 import ./schedule { Event, Omission, Reason, Request }
-import ./slot { Slot, finds_texture, keeps_slots }
+import ./slot { Slot, finds_texture, keeps_slots, texture_of }
 import ./span { Span }
 import ./track { Track }
-import ./voice { LeftOut, Voice, is_round_for }
+import ./voice { LeftOut, Voice, allows_start, is_round_for }
 
 pub data Queue {
   voices: List<Voice>,
@@ -20,336 +22,78 @@ pub data Queue {
   rings: Rings,
 }
 
-pub spec fn Queue.tally(self, request: Request) -> Int {
-  rules.times_held(@voices, request) + rules.times_omitted(@omissions, request)
-}
-
-pub spec fn Queue.slot(self, name: Text, track: Track) -> Slot {
-  Slot.of(@voices, name, track.motor, track.now)
-}
-
-// How often a request is to be counted, once these events have been applied.
-spec fn Queue.times_wanted(self, events: [Event], track: Track, request: Request) -> Int {
-  @tally(request)
-    + rules.times_asked(events, request)
-    + @slot(request.pattern.name, track).times_faded(events, request)
-}
-
-// Whether its textures are what this event makes of the earlier queue's.
-spec fn Queue.follows(self, earlier: Queue, event: Event, track: Track) -> Bool {
-  every name: Text { @slot(name, track) == earlier.slot(name, track).after(event) }
-}
-
-// Whether it has every round of a ring that this event asks for, unless that was merged.
-pub spec fn Queue.has_rounds_of(self, event: Event) -> Bool {
-  :play(ring) = event.action else return true
-  :ring(_, rounds) = ring.kind else return true
-  rules.is_merged(ring, event.at, @omissions)
-    or every index in 0..rounds { @tally(rules.round_of(ring, event.at, index)) > 0 }
-}
-
-// Whether each voice is one of the earlier ones, or else has just been accepted.
-pub spec fn Queue.comes_from(self, earlier: [Voice], track: Track, now: Duration) -> Bool {
-  every voice in @voices {
-    earlier.has(voice)
-      or (voice.suits(track.motor)
-        and (voice.start == now or (voice.is_round() and voice.start > now)))
-  }
-}
-
-// Whether each voice that had started is still there as it was, or else is said to be cut short.
-pub spec fn Queue.accounts_for(self, earlier: Queue, now: Duration) -> Bool {
-  earlier.omissions.is_prefix_of(@omissions) and every voice in earlier.voices {
-    voice.start >= now or @voices.has(voice) or rules.is_cut_short(voice, @omissions)
-  }
-}
-
-// Whether the texture that has the motor is still there, and would finish the pulse that it's in.
-pub spec fn Queue.finishes_pulse(self, track: Track) -> Bool {
-  (any voice in @voices { @is_felt(voice) })
-    and every voice in @voices { not @is_felt(voice) or voice.finishes_pulse(track) }
-}
-
-pub spec fn Queue.is_felt(self, voice: Voice) -> Bool {
-  voice.is_texture() and @felt == voice.request.pattern.name
-}
-
-pub spec fn cancels(event: Event, name: Text?) -> Bool {
-  event.action is :cancel_all or (event.action is :cancel(canceled) and name == canceled)
-}
-
-spec fn asks_for_texture(event: Event, name: Text) -> Bool {
-  event.action is :play(pattern) and pattern.kind is :texture(_) and pattern.name == name
-}
-
-// Whether these events cancel a name, and don't ask for a texture of that name afterward.
-spec fn leave_canceled(events: [Event], name: Text) -> Bool {
-  last = events.last() else return false
-  cancels(last, name)
-    or (not asks_for_texture(last, name) and leave_canceled(events[..events.size - 1], name))
-}
-
-// Whether these events have started the fades that they should, and have left all others alone.
-pub spec fn obeys_cancels(
-  voices: [Voice],
-  earlier: [Voice],
-  events: [Event],
-  motor: Motor,
-  now: Duration,
-) -> Bool {
-  (every voice in voices {
-    not voice.is_texture() or may_remain(voice, earlier, events, motor, now)
-  })
-    and every texture in earlier {
-      not texture.is_texture() or goes_on(texture, voices, events, motor, now)
-    }
-}
-
-// All that's left of a canceled texture is a fade that's over in time. Unless it's asked for, a
-// texture is as it was, or has just begun to fade.
-spec fn may_remain(
-  voice: Voice,
-  earlier: [Voice],
-  events: [Event],
-  motor: Motor,
-  now: Duration,
-) -> Bool {
-  pattern = voice.request.pattern
-  (not leave_canceled(events, pattern.name)
-      or (voice.is_fading() and voice.end() <= now + pattern.fade))
-    and (earlier.has(voice)
-      or (any event in events { asks_for_texture(event, pattern.name) })
-      or ((any event in events { cancels(event, pattern.name) })
-        and any texture in earlier { rules.is_fade_of(voice, texture, motor, now) }))
-}
-
-// Unless it's asked for or everything is canceled, a fade goes on as it was, and a texture that's
-// canceled gets its fade.
-spec fn goes_on(
-  texture: Voice,
-  voices: [Voice],
-  events: [Event],
-  motor: Motor,
-  now: Duration,
-) -> Bool {
-  name = texture.request.pattern.name
-  if any event in events { asks_for_texture(event, name) or event.action is :cancel_all } {
-    return true
-  }
-
-  if texture.is_fading() or not (any event in events { cancels(event, name) }) {
-    return voices.has(texture)
-  }
-
-  not rules.has_fade(texture, motor, now)
-    or any voice in voices { rules.is_fade_of(voice, texture, motor, now) }
-}
-
-// Whether these voices have the same textures as the earlier ones, apart from any of this name.
-pub spec fn keeps_textures(voices: [Voice], earlier: [Voice], except: Text?) -> Bool {
-  (every voice in voices {
-    not voice.is_texture() or except == voice.request.pattern.name or earlier.has(voice)
-  })
-    and every voice in earlier {
-      not voice.is_texture() or except == voice.request.pattern.name or voices.has(voice)
-    }
-}
-
-pub proof fn only_textures_count(
-  voices: [Voice],
-  earlier: [Voice],
-  same_voices: [Voice],
-  same_earlier: [Voice],
-  events: [Event],
-  motor: Motor,
-  now: Duration,
-) {
-  require obeys_cancels(voices, earlier, events, motor, now)
-  require keeps_textures(same_voices, voices, none), keeps_textures(earlier, same_earlier, none)
-  claim obeys_cancels(same_voices, same_earlier, events, motor, now)
-}
-
-spec fn texture_name(request: Request) -> Text? {
-  if request.pattern.kind is :texture(_) { request.pattern.name } else { none }
-}
-
-// Whether the ticks and alerts are in the order in which they're to have the motor.
-pub spec fn Queue.is_in_order(self, now: Duration) -> Bool {
-  every j in 0..@voices.size {
-    every i in 0..j {
-      @voices[i].is_texture()
-        or @voices[j].is_texture()
-        or rules.goes_before(@voices[i], @voices[j], now)
-    }
-  }
-}
-
-// Whether the track has no plan yet, and each texture has begun and suits its motor.
-pub spec fn Queue.can_be_renewed(self, track: Track) -> Bool {
-  track.stops_at() <= track.now and every voice in @voices {
-    not voice.is_texture() or (voice.start <= track.now and voice.suits(track.motor))
-  }
-}
-
-// Whether an omission is one that these events call for.
-pub spec fn is_caused_by(omission: Omission, events: [Event], now: Duration) -> Bool {
-  any event in events { is_called_for(omission, event, now) }
-}
-
-pub spec fn is_called_for(omission: Omission, event: Event, now: Duration) -> Bool {
-  omitted = omission.request.pattern
-  match event.action {
-    :cancel_all => omission.reason is :canceled
-    :cancel(name) => omission.reason is :canceled and omitted.name == name
-    :play(pattern) => if pattern.kind is :ring(_, _) {
-      omitted == pattern
-        and if omission.reason is :merged {
-          omission.request.at == event.at
-        } else {
-          omission.reason is :too_late
-            and event.at <= omission.request.at
-            and rules.deadline(omission.request) < now
-        }
-    } else if rules.starts_in_time(Request { pattern, at: event.at }, now) {
-      omission.reason is :renewed
-        and omitted.name == pattern.name
-        and omitted.kind is :texture(_)
-        and pattern.kind is :texture(_)
-    } else {
-      omission.reason is :too_late and omission.request == Request { pattern, at: event.at }
-    }
-  }
-}
-
-// Whether an omission is of one of these rounds, for the same reason, after its due time.
-pub spec fn was_skipped(omission: Omission, skipped: [LeftOut], now: Duration) -> Bool {
-  omission.start is none and omission.request.at < now and any each in skipped {
-    each.voice.request == omission.request and each.reason == omission.reason
-  }
-}
-
 // Gives up the skipped rounds whose due time has passed, and lets the others try again.
-pub fn Queue.take_back(edit self, skipped: [LeftOut], track: Track, now: Duration) {
+pub fn Queue.take_back(edit self, skipped: [LeftOut], track: Track) {
+  proved require @is_sound(track)
   proved require every each in skipped { each.voice.is_round() and each.voice.suits(track.motor) }
+  claim @follows(old self, [], track) by { keeps_slots(@voices, old @voices, none) }
+  claim (old @voices).is_prefix_of(@voices)
   claim every request: Request {
     @tally(request) == (old self).tally(request) + rules.times_left_out(skipped, request)
   }
 
-  claim @felt == old @felt and (old @voices).is_prefix_of(@voices)
-  claim if rules.has_one_texture_per_name(old @voices) { rules.has_one_texture_per_name(@voices) }
-  claim if (old self).finishes_pulse(track) { @finishes_pulse(track) }
-  claim if (old self).can_be_renewed(track) { @can_be_renewed(track) }
-  claim rules.count_started(@voices, now) == rules.count_started(old @voices, now)
   claim every omission in @omissions {
-    (old @omissions).has(omission) or was_skipped(omission, skipped, now)
+    (old @omissions).has(omission) or rules.was_skipped(omission, skipped, track.now)
   }
 
-  claim @comes_from(old @voices, track, now) and keeps_textures(@voices, old @voices, none)
-
   for each in skipped {
-    if each.is_final(now) {
-      @omissions.push(Omission { ..each.as_omission(now), start: none })
+    invariant rules.keeps_textures(@voices, old @voices, none)
+
+    if each.is_final(track.now) {
+      @omissions.push(Omission { ..each.as_omission(track.now), start: none })
     } else {
       @voices.push(each.voice)
     }
   }
 }
 
-pub fn Queue.apply(edit self, events: [Event], track: Track, now: Duration) {
-  proved require now == track.now and @can_be_renewed(track)
-  proved require rules.has_one_texture_per_name(@voices)
-  proved require every event in events { event.at <= now }
-  claim every request: Request {
-    rules.adds_up(@tally(request), (old self).times_wanted(events, track, request), request, events)
-  }
-
-  claim every name: Text {
-    @slot(name, track) == (old self).slot(name, track).after_all(events)
-  }
-
-  claim every event in events { @has_rounds_of(event) }
+pub fn Queue.apply(edit self, events: [Event], track: Track) {
+  proved require @is_sound(track) and every event in events { event.at <= track.now }
+  claim @obeys(old self, events, track)
   claim if events.last()?.action is some(:cancel_all) { @voices.is_empty() }
-  claim @felt == old @felt and rules.has_one_texture_per_name(@voices)
-  claim if (old self).finishes_pulse(track) and not events.any(event => cancels(event, @felt)) {
-    @finishes_pulse(track)
-  }
-
-  claim rules.count_started(@voices, now) <= rules.count_started(old @voices, now)
-  claim every omission in @omissions {
-    (old @omissions).has(omission) or is_caused_by(omission, events, now)
-  }
-
-  claim @comes_from(old @voices, track, now) and @accounts_for(old self, now)
-  claim obeys_cancels(@voices, old @voices, events, track.motor, now)
 
   for index, event in events {
-    // The proof is slow without the second of these.
-    invariant @can_be_renewed(track) and @accounts_for(old self, now)
-    invariant rules.has_one_texture_per_name(@voices)
-    invariant obeys_cancels(@voices, old @voices, events[..index], track.motor, now)
-    invariant every name: Text {
-      @slot(name, track) == (old self).slot(name, track).after_all(events[..index])
-    }
+    invariant @obeys(old self, events[..index], track)
 
-    invariant every done in events[..index] { @has_rounds_of(done) }
-    invariant every request: Request {
-      rules.adds_up(
-        @tally(request),
-        (old self).times_wanted(events[..index], track, request),
-        request,
-        events,
-      )
-    }
-
+    spec before = self
     match event.action {
-      :play(pattern) => @ask(Request { pattern, at: event.at }, track, now)
-      :cancel(name) => @cancel(name, track, now)
-      :cancel_all => {
-        @omit_where(_ => true, :canceled, now)
-        @rings = Rings.new()
-        prove every name: Text { @slot(name, track).texture is none } by {
-          finds_texture(@voices, name)
-        }
-      }
+      :play(pattern) => @ask(Request { pattern, at: event.at }, track)
+      :cancel(name) => @cancel(name, proof_only(event.at), track)
+      :cancel_all => @cancel_all(proof_only(event.at), track)
     }
+
+    proof obeys_in_turn(old self, before, self, events, index, track)
   }
 }
 
 // Adds a request, or one for each round if it's a ring.
-fn Queue.ask(edit self, request: Request, track: Track, now: Duration) {
+fn Queue.ask(edit self, take request: Request, track: Track) {
+  spec event = Event.play((old request).pattern, (old request).at)
+
+  proved require @is_sound(track) and request.at <= track.now
+  claim @obeys(old self, [event], track)
+
+  if request.pattern.kind is not :ring(_, _) {
+    _ = @add(request, round: none, track)
+  } else if @rings.is_ringing(request.pattern.name, request.at) {
+    @omissions.push(Omission { request, reason: :merged, at: track.now, start: none })
+  } else {
+    @add_ring(request, track)
+  }
+}
+
+fn Queue.add_ring(edit self, request: Request, track: Track) {
   spec event = Event.play(request.pattern, request.at)
 
-  proved require now == track.now and @can_be_renewed(track) and request.at <= now
-  claim every other: Request {
-    least = (old self).tally(other) + if other == request { 1 } else { 0 }
-    @tally(other) == least or (@tally(other) > least and rules.may_follow(other, event))
-  }
+  proved require @is_sound(track) and request.at <= track.now
+  proved require request.pattern.kind is :ring(_, _)
+  claim @obeys(old self, [event], track)
 
-  claim @has_rounds_of(event) and @felt == old @felt and @can_be_renewed(track)
-  claim if rules.has_one_texture_per_name(old @voices) { rules.has_one_texture_per_name(@voices) }
-  claim if (old self).finishes_pulse(track) { @finishes_pulse(track) }
-  claim rules.count_started(@voices, now) <= rules.count_started(old @voices, now)
-  claim every omission in @omissions {
-    (old @omissions).has(omission) or is_called_for(omission, event, now)
-  }
-
-  claim @comes_from(old @voices, track, now) and @accounts_for(old self, now)
-  claim keeps_textures(@voices, old @voices, texture_name(request))
-  claim if rules.has_one_texture_per_name(old @voices) { @follows(old self, event, track) }
-
-  :ring(period, rounds) = request.pattern.kind else {
-    _ = @add(request, round: none, track, now)
-    return
-  }
-
-  if @rings.is_ringing(request.pattern.name, request.at) {
-    @omissions.push(Omission { request, reason: :merged, at: now, start: none })
-    return
-  }
-
+  :ring(period, rounds) = request.pattern.kind else panic("it's a ring")
   serial = @next_serial()
   var accepted = 0
   for index in 0..rounds {
+    invariant @follows(old self, [event], track) and @omits_only_for(old self, [event], track.now)
     invariant every done in 0..index {
       @tally(rules.round_of(request.pattern, request.at, done)) > 0
     }
@@ -359,17 +103,64 @@ fn Queue.ask(edit self, request: Request, track: Track, now: Duration) {
       @tally(other) == least or (@tally(other) > least and rules.may_follow(other, event))
     }
 
-    invariant if rules.has_one_texture_per_name(old @voices) {
-      rules.has_one_texture_per_name(@voices) and @follows(old self, event, track)
-    }
-
     round = Round.of(request, serial, index, track.motor)
     due = request.at + period * index
-    if @add(Request { ..request, at: due }, round, track, now) { accepted += 1 }
+    if @add(Request { ..request, at: due }, round, track) { accepted += 1 }
   }
 
   span = Span { from: request.at, until: request.at + period * rounds }
   @rings.begin(request.pattern.name, Ring { serial, span, rounds_left: accepted })
+}
+
+// Returns false if the request has come too late.
+fn Queue.add(edit self, take request: Request, round: Round?, track: Track) -> Bool {
+  spec event = Event.play((old request).pattern, round?.asked_at else (old request).at)
+
+  proved require @is_sound(track) and event.at <= track.now
+  proved require is_round_for(round, request, track.motor)
+  claim @follows(old self, [event], track) by { changes_one_slot(old self, self, event, track) }
+  claim @omits_only_for(old self, [event], track.now)
+  claim every other: Request {
+    @tally(other) == (old self).tally(other) + if other == old request { 1 } else { 0 }
+  }
+
+  start = max(track.now, request.at)
+  if not allows_start(request, start) {
+    @omissions.push(Omission { request, reason: :too_late, at: track.now, start: none })
+    return false
+  }
+
+  var voice = Voice.new(request, round, track.motor, start, @next_serial())
+  if voice.is_texture()
+      and @voices.first_where(each => is_renewed_by(each, voice)) is some(earlier) {
+    voice.renew(earlier, track, is_felt: @felt == earlier.name())
+    @omit_where(each => is_renewed_by(each, voice), :renewed, track.now)
+    prove every omission in @omissions {
+      (old @omissions).has(omission) or rules.is_called_for(omission, event, track.now)
+    }
+  }
+
+  spec added = voice
+  @voices.push(voice)
+  prove @is_sound(track)
+  prove rules.keeps_textures(@voices, old @voices, texture_name(event))
+  prove if added.is_texture() {
+    @slot(added.name(), track) == (old self).slot(added.name(), track).after(event)
+  } by {
+    finds_texture(@voices, added.name())
+    finds_texture(old @voices, added.name())
+  }
+
+  prove @comes_from(old @voices, track)
+  prove @accounts_for(old self, track.now)
+  prove rules.count_started(@voices, track.now) <= rules.count_started(old @voices, track.now)
+  prove rules.leaves_alone(@voices, old @voices, [event])
+  prove if (old self).finishes_pulse(track) { @finishes_pulse(track) }
+  true
+}
+
+fn is_renewed_by(earlier: Voice, later: Voice) -> Bool {
+  earlier.is_texture() and earlier.name() == later.name()
 }
 
 fn Queue.next_serial(edit self) -> u64 {
@@ -377,146 +168,76 @@ fn Queue.next_serial(edit self) -> u64 {
   @serial
 }
 
-// Returns false if the request has come too late.
-fn Queue.add(edit self, request: Request, round: Round?, track: Track, now: Duration) -> Bool {
-  proved require is_round_for(round, request, track.motor)
-  proved require now == track.now and @can_be_renewed(track)
-  proved require request.at <= now or request.pattern.kind is :ring(_, _)
-  claim every other: Request {
-    @tally(other) == (old self).tally(other) + if other == request { 1 } else { 0 }
-  }
-
-  claim @felt == old @felt
-  claim if rules.has_one_texture_per_name(old @voices) { rules.has_one_texture_per_name(@voices) }
-  claim if (old self).finishes_pulse(track) { @finishes_pulse(track) }
-
-  claim rules.count_started(@voices, now) <= rules.count_started(old @voices, now)
-  claim every omission in @omissions {
-    (old @omissions).has(omission)
-      or (is_called_for(omission, Event.play(request.pattern, request.at), now)
-        and omission.reason is not :merged)
-  }
-
-  claim @comes_from(old @voices, track, now) and @accounts_for(old self, now)
-  claim keeps_textures(@voices, old @voices, texture_name(request))
-  claim if rules.has_one_texture_per_name(old @voices) {
-    @follows(old self, Event.play(request.pattern, request.at), track)
-  } by {
-    keeps_slots(@voices, old @voices, texture_name(request))
-    finds_texture(@voices, request.pattern.name)
-    finds_texture(old @voices, request.pattern.name)
-  }
-
-  start = max(now, request.at)
-  var voice = Voice.accept(request, round, track.motor, start, @next_serial()) else {
-    @omissions.push(Omission { request, reason: :too_late, at: now, start: none })
-    return false
-  }
-
-  if voice.is_texture()
-      and @voices.first_where(each => is_renewed_by(each, voice)) is some(earlier) {
-    voice.renew(earlier, track, is_felt: @felt == earlier.name())
-    @omit_where(each => is_renewed_by(each, voice), :renewed, now)
-  }
-
-  @voices.push(voice)
-  true
-}
-
 // Ends the requests of this name, apart from a fade. A texture may leave one behind.
-fn Queue.cancel(edit self, name: Str, track: Track, now: Duration) {
-  spec event = Event.cancel(name, now)
+fn Queue.cancel(edit self, name: Str, at: ProofOnly<Duration>, track: Track) {
+  spec event = Event.cancel(name, at)
 
-  proved require now == track.now and @can_be_renewed(track)
-  proved require rules.has_one_texture_per_name(@voices)
-  claim every request: Request {
-    is_fade = (old self).slot(name, track).fade_for(event) == request
-    @tally(request) == (old self).tally(request) + if is_fade { 1 } else { 0 }
-  }
-
-  claim @felt == old @felt and @can_be_renewed(track) and rules.has_one_texture_per_name(@voices)
-  claim if (old self).finishes_pulse(track) and not cancels(event, @felt) { @finishes_pulse(track) }
-  claim rules.count_started(@voices, now) <= rules.count_started(old @voices, now)
-  claim every omission in @omissions {
-    (old @omissions).has(omission) or is_called_for(omission, event, now)
-  }
-
-  claim @comes_from(old @voices, track, now) and @accounts_for(old self, now)
+  proved require @is_sound(track) and at <= track.now
+  claim @obeys(old self, [event], track)
   claim every voice in @voices {
-    ((old @voices).has(voice) and (voice.name() != name or voice.is_fading()))
-      or (voice.name() == name
-        and any texture in old @voices { rules.is_fade_of(voice, texture, track.motor, now) })
+    if voice.name() == name { voice.is_fading() } else { (old @voices).has(voice) }
   }
 
-  claim every voice in old @voices {
-    if voice.name() != name or voice.is_fading() {
-      @voices.has(voice)
-    } else if rules.has_fade(voice, track.motor, now) {
-      any each in @voices { rules.is_fade_of(each, voice, track.motor, now) }
-    }
-  }
-
-  claim @follows(old self, event, track) by {
-    keeps_slots(@voices, old @voices, name)
-    finds_texture(@voices, name)
-    finds_texture(old @voices, name)
-  }
-
-  fade = @fade_of(name, track, now)
-  prove @slot(name, track).fade_for(event) == fade?.request by { finds_texture(@voices, name) }
-  @omit_where(voice => voice.name() == name and not voice.is_fading(), :canceled, now)
+  fade = @fade_of(name, track)
+  spec new_fade = fade
+  proof finds_texture(@voices, name)
+  prove @slot(name, track).fade_for(event) == fade?.request
+  @omit_where(voice => voice.name() == name and not voice.is_fading(), :canceled, track.now)
   prove every omission in @omissions {
-    (old @omissions).has(omission) or is_called_for(omission, event, now)
+    (old @omissions).has(omission) or rules.is_called_for(omission, event, track.now)
   }
 
-  prove @accounts_for(old self, now)
-  prove rules.count_started(@voices, now) <= rules.count_started(old @voices, now)
+  prove @accounts_for(old self, track.now)
+  prove rules.count_started(@voices, track.now) <= rules.count_started(old @voices, track.now)
   prove rules.has_one_texture_per_name(@voices)
-  prove if (old self).finishes_pulse(track) and not cancels(event, @felt) { @finishes_pulse(track) }
+  prove if (old self).finishes_pulse(track) and not rules.cancels(event, @felt) {
+    @finishes_pulse(track)
+  }
+
   prove every voice in @voices {
     if fade is not none { not voice.is_texture() or voice.name() != name }
   }
 
   if take fade is some(voice) { @voices.push(voice) }
   @rings.forget(name)
+  prove @is_sound(track)
+  prove rules.keeps_textures(@voices, old @voices, name)
+  prove @slot(name, track) == (old self).slot(name, track).after(event) by {
+    finds_texture(@voices, name)
+  }
+
+  proof changes_one_slot(old self, self, event, track)
+  prove @follows(old self, [event], track)
 }
 
 // Returns the fade that canceling this name would start.
-fn Queue.fade_of(self, name: Str, track: Track, now: Duration) -> Voice? {
-  proved require now == track.now and @can_be_renewed(track)
+fn Queue.fade_of(self, name: Str, track: Track) -> Voice? {
+  spec slot = @slot(name, track)
+  spec event = Event.cancel(name, track.now)
+
+  proved require @is_sound(track)
+  claim result?.request == slot.fade_for(event)
   claim if result is some(fade) {
     fade.name() == name
       and fade.suits(track.motor)
-      and any voice in @voices { rules.is_fade_of(fade, voice, track.motor, now) }
-  } else {
-    every voice in @voices {
-      voice.name() != name or not rules.has_fade(voice, track.motor, now)
-    }
+      and texture_of(fade) == slot.texture_after(event)
   }
 
-  claim if result is some(fade) and rules.has_one_texture_per_name(@voices) {
-    every voice in @voices {
-      not voice.is_texture()
-        or voice.name() != name
-        or rules.is_fade_of(fade, voice, track.motor, now)
-    }
-  }
+  proof finds_texture(@voices, name)
+  texture = try @voices.first_where(
+    voice => voice.can_fade(track.motor, track.now) and voice.name() == name
+  )
 
-  texture =
-    try @voices.first_where(voice => voice.can_fade(track.motor, now) and voice.name() == name)
-  prove every voice in @voices {
-    if rules.has_one_texture_per_name(@voices) and voice.is_texture() and voice.name() == name {
-      voice == texture
-    }
-  } by {
-    rules.name_tells_texture(@voices, voice, texture)
-  }
-
-  texture.fade_from(now)
+  texture.fade_from(track.now)
 }
 
-fn is_renewed_by(earlier: Voice, later: Voice) -> Bool {
-  earlier.is_texture() and earlier.name() == later.name()
+fn Queue.cancel_all(edit self, at: ProofOnly<Duration>, track: Track) {
+  proved require @is_sound(track) and at <= track.now
+  claim @obeys(old self, [Event.cancel_all(at)], track) and @voices.is_empty()
+
+  @omit_where(_ => true, :canceled, track.now)
+  @rings = Rings.new()
+  prove every name: Text { @slot(name, track).texture is none } by { finds_texture(@voices, name) }
 }
 
 fn Queue.omit_where(edit self, matches: pure fn(Voice) -> Bool, reason: Reason, now: Duration) {

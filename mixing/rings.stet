@@ -21,20 +21,26 @@ pub data Round {
 
   // If its ring has another, the time by which it has to end to let that start.
   ends_by: Duration?,
+
+  // When the ring was asked for.
+  asked_at: Duration,
 }
 
 // Returns one of the rounds, which count from 0, of the ring that has this request and number.
 pub fn Round.of(request: Request, ring: u64, index: Int, motor: Motor) -> Round {
-  proved require request.pattern.kind is :ring(_, _)
+  proved require request.pattern.kind is :ring(_, _) and index >= 0
+  claim result.asked_at == request.at
   claim result.suits(rules.round_of(request.pattern, request.at, index), motor)
 
   :ring(period, rounds) = request.pattern.kind else panic("only a ring has rounds")
-  if index >= rounds - 1 { return Round { ring, ends_by: none } }
-  Round { ring, ends_by: request.at + period * index + period - motor.min_gap }
+  next_due = request.at + period * index + period
+  ends_by = if index < rounds - 1 { some(next_due - motor.min_gap) } else { none }
+  Round { ring, ends_by, asked_at: request.at }
 }
 
 pub spec fn Round.suits(self, request: Request, motor: Motor) -> Bool {
-  @ends_by is none or @ends_by == rules.gap_before_next_round(request, motor)
+  @asked_at <= request.at
+    and (@ends_by is none or @ends_by == rules.gap_before_next_round(request, motor))
 }
 
 pub data Ring { serial: u64, span: Span, rounds_left: Int }

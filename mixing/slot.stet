@@ -1,14 +1,18 @@
-// A plain model of the texture that has some name, which tells how many fades a list of events
-// starts. One call can start several, and they may equal each other and the requests between them.
-// None of this is compiled.
+// A plain model of what events do to the texture that has some name: when it begins, is renewed,
+// fades and ends. It also tells how many fades they start. One call can start several, and they may
+// equal each other and the requests between them. None of this is compiled.
 import ./motor { Motor }
-import ./pattern { Pattern }
-import ./queue { keeps_textures }
 import ./rules
 import ./schedule { Event, Request }
 import ./voice { Voice }
 
-pub spec data Occupant { pattern: Pattern, began: Duration, end: Duration, is_fading: Bool }
+pub spec data Occupant {
+  request: Request,
+  began: Duration,
+  start: Duration,
+  end: Duration,
+  is_fading: Bool,
+}
 
 // The texture of one name, if there is one, at some time.
 pub spec data Slot { name: Text, motor: Motor, now: Duration, texture: Occupant? }
@@ -24,12 +28,12 @@ pub spec fn Slot.fade_for(self, event: Event) -> Request? {
   texture = try @texture
   starts_one = event.action is :cancel(name)
     and name == @name
-    and texture.pattern.kind is :texture(_)
-    and texture.pattern.fade > 0s
+    and texture.request.pattern.kind is :texture(_)
+    and texture.request.pattern.fade > 0s
     and not texture.is_fading
     and texture.began < @now
     and @motor.drive is :variable
-  if starts_one { Request { pattern: texture.pattern, at: @now } } else { none }
+  if starts_one { Request { pattern: texture.request.pattern, at: @now } } else { none }
 }
 
 // The texture that's left once an event has been applied now.
@@ -39,14 +43,16 @@ pub spec fn Slot.texture_after(self, event: Event) -> Occupant? {
     :cancel(name) => {
       texture = try @texture
       if name != @name or texture.is_fading { return texture }
-      if @fade_for(event) is none { return none }
-      Occupant { ..texture, end: @now + texture.pattern.fade, is_fading: true }
+      fade = try @fade_for(event)
+      end = @now + fade.pattern.fade
+      Occupant { request: fade, began: texture.began, start: @now, end, is_fading: true }
     }
     :play(pattern) => {
       :texture(length) = pattern.kind else return @texture
-      is_in_time = rules.starts_in_time(Request { pattern, at: event.at }, @now)
-      if pattern.name != @name or not is_in_time { return @texture }
-      Occupant { pattern, began: @texture?.began else @now, end: @now + length, is_fading: false }
+      request = Request { pattern, at: event.at }
+      if pattern.name != @name or not rules.starts_in_time(request, @now) { return @texture }
+      began = @texture?.began else @now
+      Occupant { request, began, start: @now, end: @now + length, is_fading: false }
     }
   }
 }
@@ -78,8 +84,9 @@ pub spec fn is_named(voice: Voice, name: Text) -> Bool {
 pub spec fn texture_of(voice: Voice) -> Occupant? {
   :texture(texture) = voice.role else return none
   Occupant {
-    pattern: voice.request.pattern,
+    request: voice.request,
     began: texture.began,
+    start: voice.start,
     end: voice.end(),
     is_fading: texture.is_fading,
   }
@@ -112,7 +119,7 @@ pub proof fn finds_texture(voices: [Voice], name: Text) {
 
 pub proof fn keeps_slots(voices: [Voice], earlier: [Voice], except: Text?) {
   require rules.has_one_texture_per_name(voices), rules.has_one_texture_per_name(earlier)
-  require keeps_textures(voices, earlier, except)
+  require rules.keeps_textures(voices, earlier, except)
   claim every name: Text {
     except == name or texture_named(voices, name) == texture_named(earlier, name)
   } by {

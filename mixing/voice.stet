@@ -50,37 +50,32 @@ pub spec fn Voice.suits(self, motor: Motor) -> Bool {
     }
 }
 
-// Returns none if the request can't wait for this start.
-pub fn Voice.accept(
-  request: Request,
+pub fn Voice.new(
+  take request: Request,
   round: Round?,
   motor: Motor,
   start: Duration,
   serial: u64,
-) -> Voice? {
-  proved require start >= 0s and is_round_for(round, request, motor)
-  claim (result is not none) == rules.starts_in_time(request, start)
-  claim if result is some(voice) {
-    voice.request == request
-      and voice.start == start
-      and voice.suits(motor)
-      and (voice.role is not :texture(texture)
-        or (texture.began == start and not texture.is_fading))
-  }
+) -> Voice {
+  proved require start >= 0s and rules.starts_in_time(request, start)
+  proved require is_round_for(round, request, motor)
+  claim result.request == old request and result.start == start and result.suits(motor)
+  claim if result.role is :texture(texture) { texture.began == start and not texture.is_fading }
 
-  if not allows_start(request, start) { return none }
   role: Role = match request.pattern.kind {
     :tick(_) | :alert => :single
     :texture(length) => :texture(Texture.new(start, length))
     :ring(_, _) => :round(round else panic("a ring's requests are its rounds"))
   }
 
-  Voice { request, shape: adapt(request.pattern, motor), start, serial, role }
+  shape = adapt(request.pattern, motor)
+  Voice { request, shape, start, serial, role }
 }
 
-// Whether there's a round if the request is for a ring, and it suits that request.
+// Whether there's a round just if the request is for a ring, and it suits that request.
 pub spec fn is_round_for(round: Round?, request: Request, motor: Motor) -> Bool {
-  request.pattern.kind is not :ring(_, _) or (round is some(each) and each.suits(request, motor))
+  (round is not none) == (request.pattern.kind is :ring(_, _))
+    and (round is not some(each) or each.suits(request, motor))
 }
 
 pub fn Voice.can_start_at(self, start: Duration) -> Bool { allows_start(@request, start) }
@@ -91,7 +86,9 @@ pub fn Voice.moved_to(take self, start: Duration) -> Voice {
   Voice { ..self, start }
 }
 
-fn allows_start(request: Request, start: Duration) -> Bool {
+pub fn allows_start(request: Request, start: Duration) -> Bool {
+  claim start < 0s or result == rules.starts_in_time(request, start)
+
   request.at <= start <= request.at + request.pattern.allowed_delay()
 }
 

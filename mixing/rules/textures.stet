@@ -22,6 +22,16 @@ pub proof fn name_tells_texture(voices: [Voice], one: Voice, other: Voice) {
   ) <= 1
 }
 
+// Whether these voices have the same textures as the earlier ones, apart from any of this name.
+pub spec fn keeps_textures(voices: [Voice], earlier: [Voice], except: Text?) -> Bool {
+  (every voice in voices {
+    not voice.is_texture() or except == voice.request.pattern.name or earlier.has(voice)
+  })
+    and every voice in earlier {
+      not voice.is_texture() or except == voice.request.pattern.name or voices.has(voice)
+    }
+}
+
 // How many of a fade's first parts have given way to the next by the given time.
 pub spec fn parts_over(start: Duration, fade: Fade, time: Duration, parts: Int) -> Int {
   claim 0 <= result <= max(parts, 0)
@@ -37,24 +47,4 @@ pub spec fn faded(strength: Int, start: Duration, fade: Fade, time: Duration) ->
   claim strength < 0 or (0 <= result <= strength and (result > 0) == (strength > 0))
 
   (strength * (10 - parts_over(start, fade, time, 9)) + 9) / 10
-}
-
-// Whether a voice is a texture that's to fade if its name is canceled now.
-pub spec fn has_fade(voice: Voice, motor: Motor, now: Duration) -> Bool {
-  voice.role is :texture(texture)
-    and voice.request.pattern.fade > 0s
-    and not texture.is_fading
-    and texture.began < now
-    and motor.drive is not :on_off
-}
-
-// Whether a voice is the fade that a texture is to have if it's canceled now. That's a request of
-// its own, with the priority and the place that the texture had.
-pub spec fn is_fade_of(fade: Voice, texture: Voice, motor: Motor, now: Duration) -> Bool {
-  has_fade(texture, motor, now)
-    and fade.is_fading()
-    and fade.request == Request { pattern: texture.request.pattern, at: now }
-    and fade.start == now
-    and fade.end() == now + texture.request.pattern.fade
-    and fade.texture().began == texture.texture().began
 }
