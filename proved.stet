@@ -63,7 +63,8 @@ proof fn is_on_in_each_pulse(pulses: [Pulse], time: Duration) {
 
 // A mixer claims that its ticks and alerts suit the motor and keep their rhythm. So each gap that
 // was designed has a stretch of its own, no shorter than it, in which the motor is off. Only the
-// silence after a round's last pulse may end sooner, at min_gap before the next round is due.
+// silence after a round's last pulse may end sooner, at min_gap before the next round is due, and
+// only if there is a next round.
 pub proof fn designed_gaps_stay_silent(track: Track, alert: Voice, index: Int, offset: Duration) {
   spec steps = alert.request.pattern.steps
   spec time = alert.start + offset
@@ -75,7 +76,8 @@ pub proof fn designed_gaps_stay_silent(track: Track, alert: Voice, index: Int, o
     < alert.shape.step_starts[index] + steps[index].length
 
   claim track.strength_at(time) == 0
-    or (rules.gap_before_next_round(alert.request, track.motor) is some(gap)
+    or (rules.has_next_round(alert)
+      and rules.gap_before_next_round(alert.request, track.motor) is some(gap)
       and time >= gap
       and alert.shape.pulses.last() is some(last)
       and time >= alert.start + last.until)
@@ -88,7 +90,8 @@ pub proof fn designed_gaps_stay_silent(track: Track, alert: Voice, index: Int, o
 pub proof fn only_a_last_silence_is_cut(alert: Voice, motor: Motor) {
   require not alert.is_texture(), alert.suits(motor)
   claim alert.end() == alert.start + alert.shape.length
-    or (rules.gap_before_next_round(alert.request, motor) is some(gap)
+    or (rules.has_next_round(alert)
+      and rules.gap_before_next_round(alert.request, motor) is some(gap)
       and alert.shape.pulses.last() is some(last)
       and alert.end() == max(gap, alert.start + last.until)
       and alert.end() < alert.start + alert.shape.length)

@@ -227,6 +227,21 @@ proof fn warning_keeps_the_lead(
   warning_is_first(before, after, call, schedule, warning, latest)
 }
 
+// A tick or an alert is played to the end of its last silence, unless it's a round of a ring that
+// was asked for with more rounds after it. So a ring's last round keeps all of its silence, and so
+// does a ring of one round.
+pub proof fn last_round_keeps_its_silence(mixer: Mixer, voice: Voice) {
+  spec pattern = voice.request.pattern
+
+  require mixer.foreground.has(voice)
+
+  claim voice.end() == voice.start + voice.shape.length
+    or (pattern.kind is :ring(_, rounds) and any event in mixer.history {
+      event.action == :play(pattern)
+        and any index in 0..rounds - 1 { voice.request == rules.round_of(pattern, event.at, index) }
+    })
+}
+
 // All that a call leaves of a canceled texture is a fade that's over in time.
 pub proof fn cancel_leaves_only_a_fade(before: Mixer, after: Mixer, call: Call, voice: Voice) {
   spec name = voice.request.pattern.name

@@ -55,6 +55,9 @@ pub type Mixer {
   // The number of the latest request.
   serial: u64 = 0,
   rings: Rings = Rings.new(),
+
+  // All the events that it has been given. Only the proofs keep this.
+  history: ProofOnly<List<Event>> = proof_only([]),
 }
   // Whenever the next call comes, the motor will be able to finish each tick and alert.
   claim every voice in @foreground {
@@ -67,6 +70,9 @@ pub type Mixer {
   }
   claim rules.are_apart(@foreground, @track.motor)
   claim every each in @skipped { each.voice.is_round() and each.voice.suits(@track.motor) }
+  // Each round is one that was asked for, so it's right about whether it's its ring's last.
+  claim every voice in @foreground { rules.is_of_ring_in(voice, @history) }
+  claim every each in @skipped { rules.is_of_ring_in(each.voice, @history) }
   // The motor is left to rest until the first of them starts, unless that's a round still to come.
   claim every time: Duration {
     @foreground.is_empty()
@@ -139,7 +145,7 @@ fn Mixer.replan(edit self, events: [Event], now: Duration) -> Schedule {
 // Moves on to the given time, and returns all that wants the motor after these events.
 fn Mixer.gather(edit self, events: [Event], now: Duration) -> Queue {
   proved require now >= @track.now and every event in events { event.at <= now }
-  claim @goes_on_from(old self, now) and @can_plan(result)
+  claim @goes_on_from(old self, now) and @can_plan(result) and @history == old @history + events
   claim (old self).leads_to(result, events, now)
   claim every index in 0..(old @background).voices.size {
     if (old self).is_cut_off_in_pulse(index, now)
@@ -171,6 +177,7 @@ fn Mixer.gather(edit self, events: [Event], now: Duration) -> Queue {
   proof keeps_slots(queue.voices, unfinished, none)
   queue.take_back(replace(edit @skipped, []), @track)
   queue.apply(events, @track)
+  @history = proof_only(@history + events)
   spec unsorted = queue.voices
   queue.sort(now)
   prove rules.keeps_textures(queue.voices, unsorted, none)
@@ -184,7 +191,7 @@ fn Mixer.gather(edit self, events: [Event], now: Duration) -> Queue {
 fn Mixer.plan(edit self, take queue: Queue) -> Schedule {
   proved require @can_plan(queue)
   claim @track.extends(old @track, @track.now) and identical(@played, old @played)
-  claim @is_planned_as(result) and @has_placed(old queue, result)
+  claim @is_planned_as(result) and @has_placed(old queue, result) and @history == old @history
   claim rules.keeps_textures(@background.voices, (old queue).voices, none)
   claim if (old self).can_finish_pulse(old queue)
       and @foreground.is_empty()
@@ -337,7 +344,7 @@ fn Mixer.advance(edit self, now: Duration) -> List<Voice> {
   claim @goes_on_from(old self, now)
   claim every voice in old @foreground { voice.end() <= now or result.has(voice) }
   claim @track.pulses.is_empty() and @foreground.is_empty() and @filled_until == now
-  claim @skipped == old @skipped
+  claim @skipped == old @skipped and @history == old @history
   claim every request: Request {
     rules.times_held(result, request) == rules.times_unfinished((old self).held(), request, now)
   }

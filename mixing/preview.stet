@@ -36,6 +36,7 @@ pub fn Mixer.preview(self, events: [Event], now: Duration) -> Schedule fails Tim
       play.request.pattern.kind is :texture(_) or any voice: Voice {
         voice.as_play() == play
           and voice.suits(@track.motor)
+          and rules.is_of_ring_in(voice, @history + events)
           and rules.has_rhythm(result.changes, voice, now)
       }
     }
@@ -58,6 +59,8 @@ pub fn Mixer.preview(self, events: [Event], now: Duration) -> Schedule fails Tim
     invariant mixer.track.has_played_until_now(whole.changes, now)
     invariant whole.plays == ended.map(voice => voice.as_play())
     invariant every voice in ended { voice.end() <= mixer.track.now and voice.suits(@track.motor) }
+    invariant every event in mixer.history { @history.has(event) or events.has(event) }
+    invariant every voice in ended { rules.is_of_ring_in(voice, mixer.history) }
     invariant every voice in ended + mixer.held() {
       voice.is_texture() or is_felt_in_rhythm(mixer.track, voice, now)
     }
@@ -135,6 +138,10 @@ pub fn Mixer.preview(self, events: [Event], now: Duration) -> Schedule fails Tim
   append_settled(edit whole, latest, until: none)
   proof settles_the_rest(mixer.track, settled, latest.changes, whole.changes, now)
   prove whole.plays == (ended + mixer.held()).map(voice => voice.as_play())
+  prove every voice in ended + mixer.held() { rules.is_of_ring_in(voice, @history + events) } by {
+    stays_asked_for(voice, mixer.history, @history, events)
+  }
+
   prove every voice in ended + mixer.held() {
     voice.suits(@track.motor)
       and (voice.is_texture() or rules.has_rhythm(whole.changes, voice, now))

@@ -12,6 +12,12 @@ proof fn counts_unfinished(voices: [Voice], now: Duration) {
   }
 }
 
+proof fn stays_asked_for(voice: Voice, history: [Event], past: [Event], events: [Event]) {
+  require rules.is_of_ring_in(voice, history)
+  require every event in history { past.has(event) or events.has(event) }
+  claim rules.is_of_ring_in(voice, past + events)
+}
+
 spec fn is_before(time: Duration, until: Duration?) -> Bool { until is not some(end) or time < end }
 
 spec fn can_join(earlier: [Change], next: [Change]) -> Bool {

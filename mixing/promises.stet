@@ -10,6 +10,7 @@ spec fn Mixer.is_replanned(
   schedule: Schedule,
 ) -> Bool {
   @goes_on_from(before, now)
+    and @history == before.history + events
     and @is_planned_as(schedule)
     // Whatever was unfinished or is asked for is played, skipped or omitted, and nothing else is.
     and (every request: Request {
@@ -177,7 +178,9 @@ spec fn Mixer.had_to_give_up(self, omission: Omission) -> Bool {
 }
 
 spec fn Mixer.had_to_leave_out(self, each: LeftOut) -> Bool {
-  each.voice.suits(@track.motor) and @had_to_omit(each.as_omission(@track.now))
+  each.voice.suits(@track.motor)
+    and rules.is_of_ring_in(each.voice, @history)
+    and @had_to_omit(each.as_omission(@track.now))
 }
 
 // Whether a tick or an alert is left out for the reason given, and never for a lower one's sake.
@@ -372,6 +375,7 @@ spec fn Mixer.is_same_plan_as(self, earlier: Mixer) -> Bool {
     and identical(@played, earlier.played)
     and identical(@background, earlier.background)
     and @rounds_ahead == earlier.rounds_ahead
+    and @history == earlier.history
 }
 
 // Whether these ticks and alerts are fit to be placed in turn, now that the plan has reached this
@@ -438,6 +442,7 @@ spec fn Mixer.can_go_on_until(self, until: Duration) -> Bool {
 // Whether a voice suits the motor and, if it has started, the motor can play the rest of it.
 spec fn Mixer.can_place(self, voice: Voice) -> Bool {
   voice.suits(@track.motor)
+    and rules.is_of_ring_in(voice, @history)
     and (voice.request.at <= @track.now or voice.is_round())
     and (not voice.is_texture() or voice.start <= @track.now)
     and (voice.is_texture()

@@ -28,6 +28,10 @@ pub fn Queue.take_back(edit self, skipped: [LeftOut], track: Track) {
   proved require every each in skipped { each.voice.is_round() and each.voice.suits(track.motor) }
   claim @follows(old self, [], track) by { keeps_slots(@voices, old @voices, none) }
   claim (old @voices).is_prefix_of(@voices)
+  claim every voice in @voices {
+    (old @voices).has(voice) or any each in skipped { each.voice == voice }
+  }
+
   claim every request: Request {
     @tally(request) == (old self).tally(request) + rules.times_left_out(skipped, request)
   }
@@ -36,8 +40,11 @@ pub fn Queue.take_back(edit self, skipped: [LeftOut], track: Track) {
     (old @omissions).has(omission) or rules.was_skipped(omission, skipped, track.now)
   }
 
-  for each in skipped {
+  for index, each in skipped {
     invariant rules.keeps_textures(@voices, old @voices, none)
+    invariant every request: Request {
+      @tally(request) == (old self).tally(request) + rules.times_left_out(skipped[..index], request)
+    }
 
     if each.is_final(track.now) {
       @omissions.push(Omission { ..each.as_omission(track.now), start: none })
@@ -93,7 +100,7 @@ fn Queue.add_ring(edit self, request: Request, track: Track) {
   serial = @next_serial()
   var accepted = 0
   for index in 0..rounds {
-    invariant @follows(old self, [event], track) and @omits_only_for(old self, [event], track.now)
+    invariant @follows(old self, [event], track) and @adds_only_for(old self, [event], track.now)
     invariant every done in 0..index {
       @tally(rules.round_of(request.pattern, request.at, done)) > 0
     }
@@ -119,7 +126,7 @@ fn Queue.add(edit self, take request: Request, round: Round?, track: Track) -> B
   proved require @is_sound(track) and event.at <= track.now
   proved require is_round_for(round, request, track.motor)
   claim @follows(old self, [event], track) by { changes_one_slot(old self, self, event, track) }
-  claim @omits_only_for(old self, [event], track.now)
+  claim @adds_only_for(old self, [event], track.now)
   claim every other: Request {
     @tally(other) == (old self).tally(other) + if other == old request { 1 } else { 0 }
   }

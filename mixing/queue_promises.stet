@@ -14,7 +14,7 @@ pub spec fn Queue.is_sound(self, track: Track) -> Bool {
 // Whether this queue is all that these events should make of the earlier one.
 pub spec fn Queue.obeys(self, earlier: Queue, events: [Event], track: Track) -> Bool {
   @follows(earlier, events, track)
-    and @omits_only_for(earlier, events, track.now)
+    and @adds_only_for(earlier, events, track.now)
     and (every event in events { @has_rounds_of(event) })
     and every request: Request {
       rules.adds_up(@tally(request), earlier.times_wanted(events, track, request), request, events)
@@ -38,10 +38,14 @@ pub spec fn Queue.follows(self, earlier: Queue, events: [Event], track: Track) -
       or @finishes_pulse(track))
 }
 
-pub spec fn Queue.omits_only_for(self, earlier: Queue, events: [Event], now: Duration) -> Bool {
-  every omission in @omissions {
+// Whether each omission and each round that's new is owed to one of these events.
+pub spec fn Queue.adds_only_for(self, earlier: Queue, events: [Event], now: Duration) -> Bool {
+  (every omission in @omissions {
     earlier.omissions.has(omission) or rules.is_caused_by(omission, events, now)
-  }
+  })
+    and every voice in @voices {
+      earlier.voices.has(voice) or rules.is_of_ring_in(voice, events)
+    }
 }
 
 pub spec fn Queue.tally(self, request: Request) -> Int {

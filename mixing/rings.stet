@@ -19,28 +19,34 @@ pub data Round {
   // still be playing when another of that name has begun.
   ring: u64,
 
+  // When the ring was asked for, and which of its rounds this is, counting from 0.
+  asked_at: Duration,
+  index: Int,
+
   // If its ring has another, the time by which it has to end to let that start.
   ends_by: Duration?,
-
-  // When the ring was asked for.
-  asked_at: Duration,
 }
 
-// Returns one of the rounds, which count from 0, of the ring that has this request and number.
+// Returns one of the rounds of the ring that has this request and serial number.
 pub fn Round.of(request: Request, ring: u64, index: Int, motor: Motor) -> Round {
-  proved require request.pattern.kind is :ring(_, _) and index >= 0
+  proved require request.pattern.kind is :ring(_, rounds) and 0 <= index < rounds
   claim result.asked_at == request.at
   claim result.suits(rules.round_of(request.pattern, request.at, index), motor)
 
   :ring(period, rounds) = request.pattern.kind else panic("only a ring has rounds")
   next_due = request.at + period * index + period
   ends_by = if index < rounds - 1 { some(next_due - motor.min_gap) } else { none }
-  Round { ring, ends_by, asked_at: request.at }
+  Round { ring, asked_at: request.at, index, ends_by }
 }
 
+// Whether this request is the round that it says it is, and only has to make way if there's a next.
 pub spec fn Round.suits(self, request: Request, motor: Motor) -> Bool {
-  @asked_at <= request.at
-    and (@ends_by is none or @ends_by == rules.gap_before_next_round(request, motor))
+  :ring(_, rounds) = request.pattern.kind else return false
+  0 <= @index < rounds
+    and @asked_at <= request.at
+    and request == rules.round_of(request.pattern, @asked_at, @index)
+    and @ends_by
+      == if @index + 1 < rounds { rules.gap_before_next_round(request, motor) } else { none }
 }
 
 pub data Ring { serial: u64, span: Span, rounds_left: Int }

@@ -60,6 +60,7 @@ pub fn Voice.new(
   proved require start >= 0s and rules.starts_in_time(request, start)
   proved require is_round_for(round, request, motor)
   claim result.request == old request and result.start == start and result.suits(motor)
+  claim if result.role is :round(each) { round == each }
   claim if result.role is :texture(texture) { texture.began == start and not texture.is_fading }
 
   role: Role = match request.pattern.kind {
@@ -82,6 +83,8 @@ pub fn Voice.can_start_at(self, start: Duration) -> Bool { allows_start(@request
 
 pub fn Voice.moved_to(take self, start: Duration) -> Voice {
   proved require start >= 0s and rules.starts_in_time(@request, start)
+  claim never panics
+  claim result.request == old @request and result.role == old @role
 
   Voice { ..self, start }
 }
