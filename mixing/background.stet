@@ -116,6 +116,8 @@ pub fn Background.of(take voices: List<Voice>) -> Background {
   Background { voices }
 }
 
+pub fn Background.into_voices(take self) -> List<Voice> { @voices }
+
 // Returns a pulse of a tick or an alert with a share of the texture beneath it. The result ends
 // early if the texture changes.
 pub fn Background.blend(self, pulse: Pulse, share: Percent) -> Pulse {

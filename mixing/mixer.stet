@@ -355,9 +355,8 @@ fn Mixer.advance(edit self, now: Duration) -> List<Voice> {
   @played.advance(@foreground, @track.motor, now)
   @planned = @played.from(now)
   var unfinished = replace(edit @foreground, [])
-  unfinished.extend(@background.voices)
+  unfinished.append(replace(edit @background, Background.of([])).into_voices())
   unfinished.retain(voice => voice.end() > now)
-  @background = Background.of([])
   @filled_until = now
   unfinished
 }

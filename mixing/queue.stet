@@ -23,27 +23,28 @@ pub data Queue {
 }
 
 // Gives up the skipped rounds whose due time has passed, and lets the others try again.
-pub fn Queue.take_back(edit self, skipped: [LeftOut], track: Track) {
+pub fn Queue.take_back(edit self, take skipped: List<LeftOut>, track: Track) {
   proved require @is_sound(track)
   proved require every each in skipped { each.voice.is_round() and each.voice.suits(track.motor) }
   claim @follows(old self, [], track) by { keeps_slots(@voices, old @voices, none) }
   claim (old @voices).is_prefix_of(@voices)
   claim every voice in @voices {
-    (old @voices).has(voice) or any each in skipped { each.voice == voice }
+    (old @voices).has(voice) or any each in old skipped { each.voice == voice }
   }
 
   claim every request: Request {
-    @tally(request) == (old self).tally(request) + rules.times_left_out(skipped, request)
+    @tally(request) == (old self).tally(request) + rules.times_left_out(old skipped, request)
   }
 
   claim every omission in @omissions {
-    (old @omissions).has(omission) or rules.was_skipped(omission, skipped, track.now)
+    (old @omissions).has(omission) or rules.was_skipped(omission, old skipped, track.now)
   }
 
-  for index, each in skipped {
+  for index, each in take skipped {
     invariant rules.keeps_textures(@voices, old @voices, none)
     invariant every request: Request {
-      @tally(request) == (old self).tally(request) + rules.times_left_out(skipped[..index], request)
+      @tally(request)
+        == (old self).tally(request) + rules.times_left_out((old skipped)[..index], request)
     }
 
     if each.is_final(track.now) {
