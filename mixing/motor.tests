@@ -1,4 +1,4 @@
-import ./samples { buzzer, crisp }
+import /tests/support/samples { crisp, crisp_buzzer }
 
 test "levels are scaled into the motor's range" {
   motor = Motor { ..crisp, min_strength: 20, max_strength: 60 }
@@ -11,6 +11,6 @@ test "a motor with the full range plays each level as it is" {
 }
 
 test "an on-off motor has one strength" {
-  motor = Motor { ..buzzer, max_strength: 70 }
+  motor = Motor { ..crisp_buzzer, max_strength: 70 }
   expect [0, 1, 50, 100].map(level => motor.strength_for(level)) == [0, 70, 70, 70]
 }

@@ -1,6 +1,6 @@
 import ./pattern { Step }
-import ./samples { crisp }
 import ./shape { adapt_texture }
+import /tests/support/samples { crisp }
 
 test "a lag is made up by at most a step's length" {
   (lag, kept) = each((12ms, 2ms), (1s, 20ms), (-1s, -20ms))

@@ -1,5 +1,6 @@
 import ./pattern { Pattern, Step }
-import ./samples { click, crisp, detent, reasons, show, warning }
+import /tests/support/samples { click, crisp, detent, warning }
+import /tests/support/schedules { reasons, show }
 
 test "a spin is thinned, gives way to a warning, and then carries on" {
   spin = List.filled_by(100, i => Event.play(detent, i * 4ms))

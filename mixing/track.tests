@@ -1,4 +1,5 @@
-import ./samples { crisp, show }
+import /tests/support/samples { crisp }
+import /tests/support/schedules { show }
 
 fn Track.run_between(edit self, from: Duration, until: Duration, level: Percent = 50) -> Duration {
   @run(Pulse { from, until, strength: level }, @motor.max_run)

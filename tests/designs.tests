@@ -1,7 +1,8 @@
 // One pattern on a motor that has nothing else to play, compared with how it was designed.
-import haptics { Event, Mixer, Motor, Pattern, Step }
+import haptics { Motor, Pattern, Step }
 import random
 import ./harness { random_steps, strength_at }
+import ./support/schedules { alone }
 
 // Returns the strength that these steps ask for in each millisecond.
 fn sampled(steps: [Step]) -> List<Int> {
@@ -24,7 +25,7 @@ fn slowest_motor_for(design: [Int]) -> Motor {
 }
 
 fn is_felt_as(pattern: Pattern, motor: Motor, design: [Int]) -> Bool {
-  schedule = Mixer.new(motor).preview([Event.play(pattern, 0s)], 0s)
+  schedule = alone(pattern, motor)
   schedule.plays[0].end == design.size * 1ms
     and List.filled_by(design.size, ms => strength_at(schedule.changes, ms * 1ms)) == design
 }

@@ -1,9 +1,9 @@
 // A texture that's asked for again on each frame, judged by what the motor would feel.
 import haptics { Drive, Event, Mixer, Motor, Pattern, Step }
 import random { Rng }
+import ./support/samples { buzzer, linear }
 
-const buzzer = Motor { drive: :on_off, min_pulse: 20ms, min_gap: 30ms, max_run: 10s, rest: 100ms }
-const linear = Motor { drive: :variable, min_pulse: 5ms, min_gap: 10ms, max_run: 10s, rest: 100ms }
+const cool_linear = Motor { ..linear, max_run: 10s, alert_reserve: 0s }
 
 // What the motor played until the end of the last frame. A pulse or a gap that runs past that has
 // no length here, but counts toward the starts and the share.
@@ -97,7 +97,7 @@ fn engine(k: Int) -> List<Step> {
 }
 
 test "lengths that waver keep their rhythm" {
-  felt = drag(linear, 300, engine)
+  felt = drag(cool_linear, 300, engine)
   expect are_within(felt.pulses, 23ms, 27ms) and are_within(felt.gaps, 23ms, 27ms)
 }
 
@@ -151,7 +151,7 @@ test "a throb that starts with its silence is felt while that wavers between 0% 
 }
 
 test "a step that wavers between faint and silent keeps the beat" {
-  (motor, pace) = (Motor { ..linear, min_gap: each(10ms, 30ms) }, each(1ms, 16ms))
+  (motor, pace) = (Motor { ..cool_linear, min_gap: each(10ms, 30ms) }, each(1ms, 16ms))
   felt =
     drag(motor, 4s / pace, k => [Step.on(k % 2, 100ms), Step.on(60, 50ms), Step.off(100ms)], pace)
   rests = felt.gaps.filter(gap => gap >= 60ms)

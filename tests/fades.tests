@@ -1,16 +1,9 @@
 // Textures that die away when they're canceled. Times in the expected answers are in milliseconds.
-import haptics { Event, Mixer, Motor, Pattern, Schedule, Step }
+import haptics { Event, Mixer, Motor, Pattern, Step }
 import sim
 import tasks
-
-const linear = Motor {
-  drive: :variable,
-  min_pulse: 5ms,
-  min_gap: 10ms,
-  max_run: 1s,
-  rest: 100ms,
-  alert_reserve: 300ms,
-}
+import ./support/samples { linear }
+import ./support/schedules { ask, cancel, omissions_of, plays_of, show }
 
 const engine = Pattern.texture("engine", [Step.on(60, 200ms)], length: 5s, fade: 200ms)
 const dying_engine = "300:60 320:54 340:48 360:42 380:36 400:30 420:24 440:18 460:12 480:6 500:0"
@@ -20,7 +13,7 @@ fn engine_with(fade: Duration) -> Pattern { Pattern { ..engine, fade } }
 // Returns a mixer that was asked for this pattern at 0.
 fn playing(pattern: Pattern, motor: Motor = linear) -> Mixer {
   var mixer = Mixer.new(motor)
-  _ = ask(edit mixer, pattern, 0s)
+  _ = ask(edit mixer, [pattern], 0s)
   mixer
 }
 
@@ -31,34 +24,10 @@ fn fading_engine() -> Mixer {
   mixer
 }
 
-fn ask(edit mixer: Mixer, pattern: Pattern, now: Duration) -> Schedule {
-  mixer.mix([Event.play(pattern, now)], now)
-}
-
-fn cancel(edit mixer: Mixer, name: Str, now: Duration) -> Schedule {
-  mixer.mix([Event.cancel(name, now)], now)
-}
-
-fn show(schedule: Schedule) -> Text {
-  schedule.changes.map(change => "{change.at.ms()}:{change.strength}").join(" ")
-}
-
-fn plays_of(schedule: Schedule) -> List<Text> {
-  schedule.plays.map(
-    each => "{each.request.pattern.name} {each.request.at.ms()}: {each.start.ms()}-{each.end.ms()}"
-  )
-}
-
-fn omissions_of(schedule: Schedule) -> List<Text> {
-  schedule.omissions.map(
-    each => "{each.request.pattern.name} {each.request.at.ms()}: {each.reason}"
-  )
-}
-
 test "a canceled engine dies away in ten parts, as a request of its own" {
   var mixer = playing(engine)
   schedule = cancel(edit mixer, "engine", 300ms)
-  expect show(schedule) == dying_engine
+  expect show(schedule.changes) == dying_engine
   expect omissions_of(schedule) == ["engine 0: canceled"] and schedule.omissions[0].start == 0s
   expect plays_of(schedule) == ["engine 300: 300-500"]
   expect schedule.plays[0].request.pattern == engine
@@ -67,7 +36,7 @@ test "a canceled engine dies away in ten parts, as a request of its own" {
 test "a texture has no fade unless it's given one" {
   var mixer = playing(Pattern.texture("engine", engine.steps, length: 5s))
   schedule = cancel(edit mixer, "engine", 300ms)
-  expect show(schedule) == "300:0" and schedule.plays.is_empty()
+  expect show(schedule.changes) == "300:0" and schedule.plays.is_empty()
 }
 
 test "a fade is from 0 to an hour" {
@@ -84,37 +53,37 @@ test "a fade is from 0 to an hour" {
 test "a throb keeps its rhythm as it fades" {
   throb = Pattern.texture("throb", [Step.on(50, 30ms), Step.off(30ms)], length: 5s, fade: 100ms)
   var mixer = playing(throb)
-  expect show(cancel(edit mixer, "throb", 130ms))
+  expect show(cancel(edit mixer, "throb", 130ms).changes)
     == "130:50 140:45 150:0 180:25 190:20 200:15 210:0"
 }
 
 test "a drag fades past its own length, but not if it just runs out" {
   drag = Pattern.texture("drag", [Step.on(35, 50ms)], length: 100ms, fade: 205ms)
   var mixer = playing(drag)
-  for frame in 1..10 { _ = ask(edit mixer, drag, 16ms * frame) }
-  expect show(ask(edit mixer, drag, 160ms)) == "160:35 260:0"
-  expect show(mixer.preview([Event.cancel("drag", 260ms)], 160ms)) == "160:35 260:0"
-  expect show(cancel(edit mixer, "drag", 170ms))
+  for frame in 1..10 { _ = ask(edit mixer, [drag], 16ms * frame) }
+  expect show(ask(edit mixer, [drag], 160ms).changes) == "160:35 260:0"
+  expect show(mixer.preview([Event.cancel("drag", 260ms)], 160ms).changes) == "160:35 260:0"
+  expect show(cancel(edit mixer, "drag", 170ms).changes)
     == "170:35 190:32 211:28 231:25 252:21 272:18 293:14 313:11 334:7 354:4 375:0"
 }
 
 test "a fade is lowered beneath a click, and keeps its place in time" {
   var mixer = fading_engine()
-  expect show(ask(edit mixer, Pattern.click("key"), 400ms))
+  expect show(ask(edit mixer, [Pattern.click("key")], 400ms).changes)
     == "400:0 410:87 420:86 425:0 435:24 440:18 460:12 480:6 500:0"
 }
 
 test "canceling a fade neither restarts nor shortens it" {
   var mixer = fading_engine()
   schedule = cancel(edit mixer, "engine", 400ms)
-  expect show(schedule) == "400:30 420:24 440:18 460:12 480:6 500:0"
+  expect show(schedule.changes) == "400:30 420:24 440:18 460:12 480:6 500:0"
   expect schedule.omissions.is_empty() and plays_of(schedule) == ["engine 300: 300-500"]
 }
 
 test "asking again renews a fade at full strength" {
   var mixer = fading_engine()
-  schedule = ask(edit mixer, engine, 400ms)
-  expect show(schedule).starts_with("400:60 700:0 800:60 ")
+  schedule = ask(edit mixer, [engine], 400ms)
+  expect show(schedule.changes).starts_with("400:60 700:0 800:60 ")
   expect plays_of(schedule) == ["engine 400: 400-5400"]
   expect omissions_of(schedule) == ["engine 300: renewed"]
 }
@@ -122,18 +91,18 @@ test "asking again renews a fade at full strength" {
 test "a texture that began at the cancel's own time doesn't fade" {
   var mixer = Mixer.new(linear)
   schedule = mixer.mix([Event.play(engine, 0s), Event.cancel("engine", 0s)], 0s)
-  expect show(schedule) == "0:0" and schedule.plays.is_empty()
+  expect show(schedule.changes) == "0:0" and schedule.plays.is_empty()
   expect omissions_of(schedule) == ["engine 0: canceled"]
 
   // Nor does it in a call of its own, or if its event was earlier.
   _ = mixer.mix([Event.play(engine, 10ms)], 50ms)
-  expect show(cancel(edit mixer, "engine", 50ms)) == "50:0"
+  expect show(cancel(edit mixer, "engine", 50ms).changes) == "50:0"
 }
 
 test "one that was only renewed then does" {
   var mixer = playing(engine)
   schedule = mixer.mix([Event.play(engine, 300ms), Event.cancel("engine", 300ms)], 300ms)
-  expect show(schedule) == dying_engine and plays_of(schedule) == ["engine 300: 300-500"]
+  expect show(schedule.changes) == dying_engine and plays_of(schedule) == ["engine 300: 300-500"]
   expect omissions_of(schedule) == ["engine 0: renewed", "engine 300: canceled"]
 }
 
@@ -141,18 +110,18 @@ test "an on-off motor ignores a fade" {
   solid = Pattern { ..engine, steps: [Step.on(100, 200ms)] }
   var mixer = playing(solid, Motor { ..linear, drive: :on_off })
   schedule = cancel(edit mixer, "engine", 100ms)
-  expect show(schedule) == "100:0" and schedule.plays.is_empty()
+  expect show(schedule.changes) == "100:0" and schedule.plays.is_empty()
 }
 
 test "canceling everything starts no fade, and ends one at once" {
   (before, omitted) = each((playing(engine), 0), (fading_engine(), 300))
   var mixer = copy before
   for schedule in [before.preview([Event.cancel_all(400ms)], 400ms), mixer.cancel_all(400ms)] {
-    expect show(schedule) == "400:0" and schedule.plays.is_empty()
+    expect show(schedule.changes) == "400:0" and schedule.plays.is_empty()
     expect omissions_of(schedule) == ["engine {omitted}: canceled"]
   }
 
-  expect show(mixer.mix([], 401ms)) == "401:0"
+  expect show(mixer.mix([], 401ms).changes) == "401:0"
 }
 
 test "a canceled request and its fade are each reported once" {
@@ -162,7 +131,7 @@ test "a canceled request and its fade are each reported once" {
   expect plays_of(first) == ["engine 300: 300-500"]
 
   second = mixer.mix([Event.cancel_all(400ms)], 400ms)
-  expect show(second) == "400:0" and second.plays.is_empty()
+  expect show(second.changes) == "400:0" and second.plays.is_empty()
   expect omissions_of(second) == ["engine 300: canceled"]
 }
 
@@ -182,38 +151,39 @@ test "a pulse that's finished for earlier steps is no stronger than the fade's o
   )
 
   var mixer = playing(Pattern { ..engine, steps: [Step.on(90, 20ms), Step.off(20ms)] })
-  expect show(ask(edit mixer, Pattern { ..engine, steps, fade: 100ms }, 1ms))
+  expect show(ask(edit mixer, [Pattern { ..engine, steps, fade: 100ms }], 1ms).changes)
     .starts_with("1:90 5:0")
-  expect show(cancel(edit mixer, "engine", 2ms)).starts_with(changes)
+  expect show(cancel(edit mixer, "engine", 2ms).changes).starts_with(changes)
 }
 
 test "a pulse that a renewal has to finish goes back to full strength" {
   var mixer = playing(Pattern { ..engine, steps: [Step.on(90, 20ms), Step.off(20ms)] })
-  expect show(cancel(edit mixer, "engine", 20ms)).starts_with("20:0 40:81 ")
-  expect show(ask(edit mixer, Pattern { ..engine, steps: [Step.off(20ms)] }, 41ms)) == "41:90 45:0"
+  expect show(cancel(edit mixer, "engine", 20ms).changes).starts_with("20:0 40:81 ")
+  expect show(ask(edit mixer, [Pattern { ..engine, steps: [Step.off(20ms)] }], 41ms).changes)
+    == "41:90 45:0"
 }
 
 test "a fade counts from the call's time, and not the event's" {
   var mixer = playing(engine)
-  expect show(mixer.mix([Event.cancel("engine", 10ms)], 300ms)) == dying_engine
+  expect show(mixer.mix([Event.cancel("engine", 10ms)], 300ms).changes) == dying_engine
 }
 
 test "a fade keeps its place among textures of its priority" {
   hum = Pattern.texture("hum", [Step.on(20, 50ms)], 400ms)
   var newer = playing(engine)
-  _ = ask(edit newer, hum, 50ms)
-  expect show(cancel(edit newer, "engine", 300ms)) == "300:20 450:18 460:12 480:6 500:0"
+  _ = ask(edit newer, [hum], 50ms)
+  expect show(cancel(edit newer, "engine", 300ms).changes) == "300:20 450:18 460:12 480:6 500:0"
 
   var older = playing(Pattern { ..hum, kind: :texture(600ms) })
-  _ = ask(edit older, engine, 50ms)
-  expect show(cancel(edit older, "engine", 300ms)).ends_with(" 480:6 500:20 600:0")
+  _ = ask(edit older, [engine], 50ms)
+  expect show(cancel(edit older, "engine", 300ms).changes).ends_with(" 480:6 500:20 600:0")
 }
 
 test "a tick of its name is canceled, and doesn't disturb a fade" {
   var mixer = fading_engine()
   schedule =
     mixer.mix([Event.play(Pattern.click("engine"), 400ms), Event.cancel("engine", 400ms)], 400ms)
-  expect show(schedule).starts_with("400:30 ")
+  expect show(schedule.changes).starts_with("400:30 ")
     and omissions_of(schedule) == ["engine 400: canceled"]
 }
 

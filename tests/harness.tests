@@ -2,6 +2,7 @@
 // whole number of milliseconds, so the motor is simply sampled once in each.
 import haptics { Change, Event, Mixer, Motor, Omission, Pattern, Play, Request, Schedule, Step }
 import random { Rng }
+import ./support/schedules { alone, cancel }
 
 pub fn random_motor(edit rng: Rng) -> Motor {
   min_pulse = rng.between(1, 12) * 1ms
@@ -302,8 +303,8 @@ pub fn Session.requests(self) -> List<Request> {
 
 // Returns the strength in each millisecond of a pattern that has the motor to itself.
 pub fn played_alone(pattern: Pattern, motor: Motor) -> List<Int> {
-  alone = Mixer.new(motor).preview([Event.play(once(pattern), 0s)], 0s)
-  List.filled_by(alone.plays[0].end.ms(), ms => strength_at(alone.changes, ms * 1ms))
+  schedule = alone(once(pattern), motor)
+  List.filled_by(schedule.plays[0].end.ms(), ms => strength_at(schedule.changes, ms * 1ms))
 }
 
 // Returns for how long the motor has run since its last rest, once it has played these strengths.

@@ -1,10 +1,11 @@
 // Random sessions, judged from outside by what the motor would feel.
-import haptics { Change, Event, Mixer, Motor, Pattern, Pause, Request, Schedule, Step }
+import haptics { Change, Event, Mixer, Motor, Pattern, Pause, Schedule, Step }
 import random
 import ./harness {
   Call, Session, Texture, deadline_of, each_kind_of_calls, follow, is_texture, once, random_calls,
   random_motor, random_session, random_steps, run, strength_at,
 }
+import ./support/schedules { alone }
 
 test "the motor keeps to its strengths and its running time" (seed: u64) {
   session = random_session(seed)
@@ -71,9 +72,9 @@ test "each request is played to its end or omitted, exactly once, and starts in 
 test "a tick or an alert has the rhythm that it would have alone, gaps and all" (seed: u64) {
   session = random_session(seed)
   for play in session.plays.filter(each => not is_texture(each)) {
-    alone = Mixer.new(session.motor).preview([Event.play(once(play.request.pattern), 0s)], 0s)
+    by_itself = alone(once(play.request.pattern), session.motor)
     for ms in play.start.ms()..play.end.ms() {
-      own = strength_at(alone.changes, ms * 1ms - play.start)
+      own = strength_at(by_itself.changes, ms * 1ms - play.start)
       expect (session.strengths[ms] > 0) == (own > 0) and session.strengths[ms] >= own
     }
   }
@@ -118,11 +119,11 @@ test "a texture is felt as it would be alone, except in its pauses" (seed: u64) 
       if session.omissions.any(o => o.reason is :renewed and o.at == play.start) { continue }
       if textures.any(each => each.is_fade and each.request == play.request) { continue }
 
-      alone = Mixer.new(tireless).preview([Event.play(pattern, play.start)], play.start)
-      pauses = (schedule.pauses + alone.pauses).filter(pause => pause.texture == pattern.name)
+      by_itself = Mixer.new(tireless).preview([Event.play(pattern, play.start)], play.start)
+      pauses = (schedule.pauses + by_itself.pauses).filter(pause => pause.texture == pattern.name)
       for ms in from.ms()..min(until, play.end).ms() {
         if pauses.any(pause => pause.from <= ms * 1ms < pause.until) { continue }
-        expect session.strengths[ms] == strength_at(alone.changes, ms * 1ms)
+        expect session.strengths[ms] == strength_at(by_itself.changes, ms * 1ms)
       }
     }
   }

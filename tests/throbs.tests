@@ -1,8 +1,7 @@
 // A texture with silences between its pulses, such as a heartbeat, that's asked for once.
 import haptics { Event, Mixer, Motor, Pattern, Step }
 import random { Rng }
-
-const buzzer = Motor { drive: :on_off, min_pulse: 20ms, min_gap: 30ms, max_run: 10s, rest: 100ms }
+import ./support/samples { buzzer }
 
 // A stretch in which the motor is on.
 data Beat { from: Duration, until: Duration }
@@ -85,9 +84,9 @@ test "a texture with no silent step loses its beat if a point takes it to its me
 }
 
 test "a variable motor plays a faint throb faintly, for the whole of its step" {
-  linear = Motor { ..buzzer, drive: :variable, min_pulse: 5ms, min_gap: 10ms }
+  motor = Motor { ..buzzer, drive: :variable, min_pulse: 5ms, min_gap: 10ms }
   throb = Pattern.texture("throb", [Step.on(10, 100ms), Step.off(100ms)], 400ms)
-  changes = Mixer.new(linear).preview([Event.play(throb, 0s)], 0s).changes
+  changes = Mixer.new(motor).preview([Event.play(throb, 0s)], 0s).changes
   expect changes.map(change => (change.at, change.strength))
     == [(0ms, 10), (100ms, 0), (200ms, 10), (300ms, 0)]
 }

@@ -1,8 +1,7 @@
 // A throb on an on-off motor that's asked for on each frame, with steps that waver.
 import haptics { Change, Event, Mixer, Motor, Pattern, Step }
 import random { Rng }
-
-const buzzer = Motor { drive: :on_off, min_pulse: 20ms, min_gap: 30ms, max_run: 10s, rest: 100ms }
+import ./support/samples { buzzer }
 
 // A stretch in which the motor is on.
 data Pulse { from: Duration, until: Duration }
