@@ -1,10 +1,11 @@
 // What the mixer chooses in random sessions, where the claims would allow it more than one answer.
 import haptics { Event, Mixer, Motor, Pattern, Request, Step }
 import random
+import ./support/felt { strength_at }
 import ./harness {
   Call, Session, Texture, apply, could_follow, deadline_of, each_kind_of_calls, follow,
   is_canceled_by, is_renewed_by, is_texture, played_alone, random_calls, random_motor,
-  random_session, requests_of, run, run_time_after, scaled, strength_at,
+  random_session, requests_of, run, run_time_after, scaled,
 }
 
 // Returns the strength in each millisecond before until, if no call came after this one.

@@ -1,7 +1,8 @@
 // One pattern on a motor that has nothing else to play, compared with how it was designed.
 import haptics { Motor, Pattern, Step }
 import random
-import ./harness { random_steps, strength_at }
+import ./support/felt { strength_at }
+import ./harness { random_steps }
 import ./support/schedules { alone }
 
 // Returns the strength that these steps ask for in each millisecond.

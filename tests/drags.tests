@@ -1,62 +1,17 @@
 // A texture that's asked for again on each frame, judged by what the motor would feel.
 import haptics { Drive, Event, Mixer, Motor, Pattern, Step }
 import random { Rng }
+import ./support/felt { Felt, are_within, drag, felt_of, is_whole, steady }
 import ./support/samples { buzzer, linear }
 
 const cool_linear = Motor { ..linear, max_run: 10s, alert_reserve: 0s }
 
-// What the motor played until the end of the last frame. A pulse or a gap that runs past that has
-// no length here, but counts toward the starts and the share.
-data Drag {
-  starts: List<Duration> = [],
-  pulses: List<Duration> = [],
-  gaps: List<Duration> = [],
-  percent_on: F64 = 0.0,
-}
-
-// Asks for a texture of the given length on each frame.
-fn drag(
-  motor: Motor,
-  frames: Int,
-  steps_at: fn(Int) -> List<Step>,
-  pace: Duration = 16ms,
-  length: Duration = 100ms,
-) -> Drag {
-  events =
-    List.filled_by(frames, k => Event.play(Pattern.texture("drag", steps_at(k), length), pace * k))
-  felt_until(events, motor, pace * frames)
-}
-
-fn felt_until(events: [Event], motor: Motor, end: Duration) -> Drag {
-  changes = Mixer.new(motor).preview(events, 0s).changes
-  switches = changes.chunks_by(change => change.strength > 0).map(chunk => chunk[0])
-
-  var felt = Drag {}
-  for index, switch in switches {
-    if switch.at >= end { break }
-    until = switches.get(index + 1)?.at else end + 1us
-    length = min(until, end) - switch.at
-    if switch.strength > 0 {
-      felt.starts.push(switch.at)
-      felt.percent_on += 100.0 * length.float_seconds() / end.float_seconds()
-      if until <= end { felt.pulses.push(length) }
-    } else if index > 0 and until <= end {
-      felt.gaps.push(length)
-    }
-  }
-
-  felt
-}
-
-fn are_within(lengths: [Duration], low: Duration, high: Duration = 1h) -> Bool {
-  not lengths.is_empty() and lengths.all(length => low <= length <= high)
-}
-
 // Returns the most that the motor was on between two rests.
-fn longest_run(felt: Drag, motor: Motor) -> Duration {
+fn longest_run(felt: Felt, motor: Motor) -> Duration {
+  gaps = felt.whole_gaps()
   var on_for = 0s, longest = 0s
-  for index, pulse in felt.pulses {
-    if index > 0 and felt.gaps[index - 1] >= motor.rest { on_for = 0s }
+  for index, pulse in felt.whole_pulses() {
+    if index > 0 and gaps[index - 1] >= motor.rest { on_for = 0s }
     on_for += pulse
     longest = max(longest, on_for)
   }
@@ -68,27 +23,27 @@ fn wavering(k: Int) -> List<Step> { [Step.on(28 + k % 5, 50ms)] }
 
 test "a strength that wavers is felt as one steady texture" {
   felt = drag(buzzer, 300, wavering)
-  expect 27.0 <= felt.percent_on <= 33.0
-  expect are_within(felt.pulses, 20ms) and are_within(felt.gaps, 30ms, 60ms)
+  expect 27.0 <= felt.percent_on() <= 33.0
+  expect are_within(felt.whole_pulses(), 20ms) and are_within(felt.whole_gaps(), 30ms, 60ms)
 }
 
 test "it keeps its strength on a quick motor too" {
   motor = Motor { ..buzzer, min_pulse: 5ms, min_gap: 5ms, max_run: 60s }
   felt = drag(motor, 300, k => [Step.on(53 + k % 5, 50ms)])
-  expect 51.0 <= felt.percent_on <= 58.0
-  expect are_within(felt.pulses, 5ms) and are_within(felt.gaps, 5ms)
+  expect 51.0 <= felt.percent_on() <= 58.0
+  expect are_within(felt.whole_pulses(), 5ms) and are_within(felt.whole_gaps(), 5ms)
 }
 
 test "the share of time on follows a rising strength" {
   felt = drag(buzzer, 50, k => [Step.on(10 + k, 50ms)])
-  expect 28.0 <= felt.percent_on <= 42.0
-  expect are_within(felt.pulses, 20ms) and are_within(felt.gaps, 30ms)
+  expect 28.0 <= felt.percent_on() <= 42.0
+  expect are_within(felt.whole_pulses(), 20ms) and are_within(felt.whole_gaps(), 30ms)
 }
 
 test "a strength that wavers twice in each millisecond is felt the same" {
   motor = Motor { ..buzzer, min_pulse: 12ms, min_gap: 14ms }
   felt = drag(motor, 4000, k => [Step.on(26 + k % 2, 16ms)], pace: 500us)
-  expect 25.0 <= felt.percent_on <= 28.0
+  expect 25.0 <= felt.percent_on() <= 28.0
 }
 
 fn engine(k: Int) -> List<Step> {
@@ -98,31 +53,32 @@ fn engine(k: Int) -> List<Step> {
 
 test "lengths that waver keep their rhythm" {
   felt = drag(cool_linear, 300, engine)
-  expect are_within(felt.pulses, 23ms, 27ms) and are_within(felt.gaps, 23ms, 27ms)
+  expect are_within(felt.whole_pulses(), 23ms, 27ms) and are_within(felt.whole_gaps(), 23ms, 27ms)
 }
 
 test "a much stronger texture doesn't wait out the old gap" {
   felt = drag(buzzer, 64, k => [Step.on(if k < 32 { 2 } else { 90 }, 50ms)])
-  expect felt.starts[0] == 0ms and felt.pulses[0] == 20ms
-  expect 512ms <= felt.starts[1] <= 562ms
+  expect felt.starts()[0] == 0ms and felt.whole_pulses()[0] == 20ms
+  expect 512ms <= felt.starts()[1] <= 562ms
 }
 
 test "a much weaker texture doesn't wait out the old pulse" {
   felt = drag(buzzer, 64, k => [Step.on(if k < 6 { 90 } else { 5 }, 50ms)])
-  expect felt.starts[0] == 0ms and 96ms <= felt.pulses[0] <= 146ms
-  expect are_within(felt.pulses[1..], 20ms, 20ms) and are_within(felt.gaps[1..], 380ms, 380ms)
+  expect felt.starts()[0] == 0ms and 96ms <= felt.whole_pulses()[0] <= 146ms
+  expect are_within(felt.whole_pulses()[1..], 20ms, 20ms)
+    and are_within(felt.whole_gaps()[1..], 380ms, 380ms)
 }
 
 test "steps that never change keep an exact rhythm" {
   felt = drag(buzzer, 300, _ => [Step.on(30, 50ms)])
-  expect felt.starts.size == 72
-  expect are_within(felt.pulses, 20ms, 20ms) and are_within(felt.gaps, 47ms, 47ms)
+  expect felt.starts().size == 72
+  expect are_within(felt.whole_pulses(), 20ms, 20ms) and are_within(felt.whole_gaps(), 47ms, 47ms)
 }
 
 test "a strength that wavers still lets the motor rest" {
   motor = Motor { ..buzzer, max_run: 400ms }
   felt = drag(motor, 300, wavering)
-  expect are_within(felt.pulses, 20ms) and felt.percent_on >= 24.0
+  expect are_within(felt.whole_pulses(), 20ms) and felt.percent_on() >= 24.0
   expect longest_run(felt, motor) <= 400ms
 }
 
@@ -130,31 +86,31 @@ test "a strength that touches 0% or 100% is still felt as its mean" {
   (lowest, length) = (each(0, 96), each(16ms, 32ms, 50ms, 80ms))
   order = each([0, 1, 2, 3, 4], [0, 4, 0, 4, 2])
   felt = drag(Motor { ..buzzer, max_run: 1h }, 3000, k => [Step.on(lowest + order[k % 5], length)])
-  expect (felt.percent_on - F64(lowest + 2)).abs() <= 0.5
+  expect (felt.percent_on() - F64(lowest + 2)).abs() <= 0.5
 }
 
 test "the share of time on follows the strength while the number of steps changes" {
   length = each(20ms, 50ms, 70ms, 200ms)
   felt = drag(buzzer, 300, k => List.filled(1 + k % 3, Step.on(30, length)))
-  expect 27.0 <= felt.percent_on <= 33.0
-  expect are_within(felt.pulses, 20ms, 30ms) and are_within(felt.gaps, 30ms, 80ms)
+  expect 27.0 <= felt.percent_on() <= 33.0
+  expect are_within(felt.whole_pulses(), 20ms, 30ms) and are_within(felt.whole_gaps(), 30ms, 80ms)
 }
 
 test "steps that are now and then too fine for the motor still make one rhythm" {
   felt = drag(buzzer, 300, k => [Step.on(60, (29 + k % 3) * 1ms), Step.off((29 + k % 3) * 1ms)])
-  expect are_within(felt.pulses, 20ms, 31ms) and are_within(felt.gaps, 30ms, 47ms)
+  expect are_within(felt.whole_pulses(), 20ms, 31ms) and are_within(felt.whole_gaps(), 30ms, 47ms)
 }
 
 test "a throb that starts with its silence is felt while that wavers between 0% and 1%" {
   felt = drag(buzzer, 300, k => [Step.on(k % 2, 170ms), Step.on(89, 55ms)])
-  expect felt.starts.size >= 20 and are_within(felt.gaps, 30ms, 180ms)
+  expect felt.starts().size >= 20 and are_within(felt.whole_gaps(), 30ms, 180ms)
 }
 
 test "a step that wavers between faint and silent keeps the beat" {
   (motor, pace) = (Motor { ..cool_linear, min_gap: each(10ms, 30ms) }, each(1ms, 16ms))
   felt =
     drag(motor, 4s / pace, k => [Step.on(k % 2, 100ms), Step.on(60, 50ms), Step.off(100ms)], pace)
-  rests = felt.gaps.filter(gap => gap >= 60ms)
+  rests = felt.whole_gaps().filter(gap => gap >= 60ms)
   expect 15 <= rests.size <= 16
 }
 
@@ -164,7 +120,7 @@ test "a throb that fades out gets weaker to the end" {
   // The milliseconds of time on so far, at the end of each stretch of 800 ms.
   totals = List.filled_by(6, i => {
     frames = 50 * (i + 1)
-    (drag(buzzer, frames, k => throb(60 - k / 5)).percent_on * F64(16 * frames) / 100.0).round()
+    (drag(buzzer, frames, k => throb(60 - k / 5)).percent_on() * F64(16 * frames) / 100.0).round()
   })
 
   stretches = List.filled_by(6, i => totals[i] - (totals.get(i - 1) else 0.0))
@@ -174,8 +130,10 @@ test "a throb that fades out gets weaker to the end" {
 
 test "a faint throb that wavers has one pulse to each beat" {
   felt = drag(buzzer, 300, k => throb(18 + k % 5))
-  expect felt.starts.size >= 24 and are_within(felt.pulses, 20ms, 23ms)
-  for i in 1..felt.starts.size { expect 194ms <= felt.starts[i] - felt.starts[i - 1] <= 206ms }
+  expect felt.starts().size >= 24 and are_within(felt.whole_pulses(), 20ms, 23ms)
+  for i in 1..felt.starts().size {
+    expect 194ms <= felt.starts()[i] - felt.starts()[i - 1] <= 206ms
+  }
 }
 
 test "a throb that reaches 100% just after a pulse keeps its beat" {
@@ -184,9 +142,9 @@ test "a throb that reaches 100% just after a pulse keeps its beat" {
     Event.play(Pattern.texture("drag", [Step.on(strength, length), Step.off(200ms)], 1s), at)
   })
 
-  felt = felt_until(events, buzzer, 420ms)
-  expect felt.starts.size == 2 and (felt.starts[1] - length - 200ms).abs() <= 1ms
-  expect felt.pulses[1] == length
+  felt = felt_of(events, buzzer).between(0s, 420ms)
+  expect felt.starts().size == 2 and (felt.starts()[1] - length - 200ms).abs() <= 1ms
+  expect felt.whole_pulses()[1] == length
 }
 
 // The rest draw their motors, steps and paces at random.
@@ -201,8 +159,9 @@ fn random_pace(edit rng: Rng) -> Duration {
   if rng.chance(0.5) { rng.between(1, 40) * 1ms } else { rng.between(500, 40_000) * 1us }
 }
 
-fn unchanging(motor: Motor, steps: [Step], length: Duration) -> Drag {
-  felt_until([Event.play(Pattern.texture("drag", steps, length + 1s), 0s)], motor, length)
+// Returns the start of a texture that's asked for once, and goes on for longer.
+fn unchanging(motor: Motor, steps: [Step], length: Duration) -> Felt {
+  steady(motor, steps, length + 1s).between(0s, length)
 }
 
 // Whether each length is among the examples, or between two, give or take a millisecond's rounding.
@@ -227,13 +186,13 @@ test "each pulse and gap keeps its turn and its length while the steps waver" (s
   })
 
   felt = drag(motor, frames.size, k => frames[k], pace)
-  expect felt.gaps.size >= 20
-  if pace == pace.round_down(1ms) {
-    expect (felt.pulses + felt.gaps).all(length => length == length.round_down(1ms))
+  expect felt.whole_gaps().size >= 20
+  if is_whole(pace) {
+    expect (felt.whole_pulses() + felt.whole_gaps()).all(is_whole)
   }
 
-  for i, pulse in felt.pulses { expect -1ms <= pulse - pulses[i % count] <= 3ms }
-  for i, gap in felt.gaps { expect -1ms <= gap - gaps[i % count] <= 3ms }
+  for i, pulse in felt.whole_pulses() { expect -1ms <= pulse - pulses[i % count] <= 3ms }
+  for i, gap in felt.whole_gaps() { expect -1ms <= gap - gaps[i % count] <= 3ms }
 }
 
 test "no pulse is lost while the lengths of its steps waver" (seed: u64) {
@@ -261,10 +220,10 @@ test "an on-off motor plays a wavering strength like the strengths that it's bet
   examples = choices.map(steps => unchanging(motor, steps, 7s))
 
   felt = drag(motor, 7s / pace, _ => choices[rng.below(5)], pace)
-  expect are_like(felt.pulses, examples.flat_map(example => example.pulses))
-  expect are_like(felt.gaps, examples.flat_map(example => example.gaps))
-  expect examples.any(example => example.percent_on <= felt.percent_on + 1.0)
-  expect examples.any(example => example.percent_on >= felt.percent_on - 1.0)
+  expect are_like(felt.whole_pulses(), examples.flat_map(example => example.whole_pulses()))
+  expect are_like(felt.whole_gaps(), examples.flat_map(example => example.whole_gaps()))
+  expect examples.any(example => example.percent_on() <= felt.percent_on() + 1.0)
+  expect examples.any(example => example.percent_on() >= felt.percent_on() - 1.0)
 }
 
 test "no pace of changes slows a texture, in whatever unit the clock counts" (seed: u64) {
@@ -280,8 +239,8 @@ test "no pace of changes slows a texture, in whatever unit the clock counts" (se
   examples = choices.map(steps => unchanging(motor, steps, 1s))
 
   felt = drag(motor, 600ms / pace, k => choices[k % 2], pace)
-  expect are_like(felt.pulses, examples.flat_map(example => example.pulses))
-  expect are_like(felt.gaps, examples.flat_map(example => example.gaps))
+  expect are_like(felt.whole_pulses(), examples.flat_map(example => example.whole_pulses()))
+  expect are_like(felt.whole_gaps(), examples.flat_map(example => example.whole_gaps()))
 }
 
 test "bursts keep their beat on an on-off motor while their strength wavers" (seed: u64) {
@@ -291,7 +250,8 @@ test "bursts keep their beat on an on-off motor while their strength wavers" (se
   felt =
     drag(buzzer, 12s / pace, _ => [Step.on(lowest + rng.below(5), length), Step.off(400ms)], pace)
 
-  beats = felt.starts.filter(start => not felt.starts.any(other => 0s < start - other < 300ms))
+  starts = felt.starts()
+  beats = starts.filter(start => not starts.any(other => 0s < start - other < 300ms))
   beat = length + 400ms
   expect beats.size >= 12
   for i in 1..beats.size {
@@ -307,10 +267,10 @@ test "a throb keeps its beat and its share at any strength that wavers" (seed: u
     drag(buzzer, 6s / pace, _ => [Step.on(lowest + rng.below(5), length), Step.off(200ms)], pace)
 
   shares = [lowest, lowest + 4].map(strength => max(length * strength / 100, buzzer.min_pulse))
-  expect are_within(felt.pulses, shares[0] - 2ms, shares[1] + 2ms)
-  expect felt.starts.size >= 19
-  for i in 1..felt.starts.size {
-    expect (felt.starts[i] - felt.starts[i - 1] - length - 200ms).abs() <= 6ms
+  expect are_within(felt.whole_pulses(), shares[0] - 2ms, shares[1] + 2ms)
+  expect felt.starts().size >= 19
+  for i in 1..felt.starts().size {
+    expect (felt.starts()[i] - felt.starts()[i - 1] - length - 200ms).abs() <= 6ms
   }
 }
 
@@ -327,7 +287,7 @@ test "one small change, at any moment, moves a throb's beat no more than its pul
       Event.play(Pattern.texture("drag", [Step.on(strength, length), Step.off(200ms)], 1s), at)
     })
 
-    starts = felt_until(events, motor, length + 250ms).starts
+    starts = felt_of(events, motor).between(0s, length + 250ms).starts()
     expect starts.size == 2 and (starts[1] - length - 200ms).abs() <= length * 4 / 100 + 1ms
   }
 }
@@ -338,9 +298,9 @@ test "no beat of a throb that's fading out is longer than an earlier one" (seed:
   (frames, length) = (rng.between(1, 6) * 1s / pace, rng.between(20, 99) * 1ms)
   felt = drag(buzzer, frames, k => [Step.on(100 - 100 * k / frames, length), Step.off(200ms)], pace)
 
-  expect felt.pulses.size >= 3
-  for i, pulse in felt.pulses {
-    expect felt.pulses[..i].all(earlier => pulse <= earlier + 1ms)
+  expect felt.whole_pulses().size >= 3
+  for i, pulse in felt.whole_pulses() {
+    expect felt.whole_pulses()[..i].all(earlier => pulse <= earlier + 1ms)
   }
 }
 
@@ -356,10 +316,10 @@ test "a large change is felt within a shortest gap and one round of the new step
   frame = rng.between(1, 200)
 
   felt = drag(motor, frame + 30, k => if k < frame { slow } else { quick })
-  first = felt.starts.find_where(start => start >= 16ms * frame) else panic("it's never felt")
-  expect felt.starts[first] <= 16ms * frame + motor.min_gap + quick[0].length + quick[1].length
-  expect are_within(felt.pulses[first + 1..], quick[0].length, quick[0].length)
-  expect are_within(felt.gaps[first + 1..], quick[1].length, quick[1].length)
+  first = felt.starts().find_where(start => start >= 16ms * frame) else panic("it's never felt")
+  expect felt.starts()[first] <= 16ms * frame + motor.min_gap + quick[0].length + quick[1].length
+  expect are_within(felt.whole_pulses()[first + 1..], quick[0].length, quick[0].length)
+  expect are_within(felt.whole_gaps()[first + 1..], quick[1].length, quick[1].length)
 }
 
 test "renewing with the same steps is the same as one long request" (seed: u64) {
@@ -372,7 +332,10 @@ test "renewing with the same steps is the same as one long request" (seed: u64) 
 
   // The first of these is the least that README.md advises.
   length = each(pace + motor.min_pulse, 100ms)
-  expect drag(motor, 100, _ => steps, pace, length) == unchanging(motor, steps, pace * 100)
+  renewed = drag(motor, 100, _ => steps, pace, length)
+  long = unchanging(motor, steps, pace * 100)
+  expect renewed.pulses() == long.pulses()
+  expect renewed.whole_pulses() == long.whole_pulses() and renewed.whole_gaps() == long.whole_gaps()
 }
 
 fn random_steps(edit rng: Rng) -> List<Step> {
@@ -395,13 +358,14 @@ test "changing the number of steps never leaves a texture stuck on or off" (seed
   })
 
   examples = choices.map(steps => unchanging(motor, steps, 2s))
-  longest_pulse = examples.flat_map(example => example.pulses).max() else panic("it's silent")
-  longest_gap = examples.flat_map(example => example.gaps).max() else panic("it's solid")
+  longest_pulse =
+    examples.flat_map(example => example.whole_pulses()).max() else panic("it's silent")
+  longest_gap = examples.flat_map(example => example.whole_gaps()).max() else panic("it's solid")
 
   felt = drag(motor, 2s / pace, k => choices[k % 2], pace.round_down(each(1us, 1ms)))
-  expect are_within(felt.pulses, motor.min_pulse, longest_pulse + 1ms)
-  expect are_within(felt.gaps, motor.min_gap, longest_gap + 1ms)
-  expect felt.starts.size >= 1s / (longest_pulse + longest_gap + 2ms)
+  expect are_within(felt.whole_pulses(), motor.min_pulse, longest_pulse + 1ms)
+  expect are_within(felt.whole_gaps(), motor.min_gap, longest_gap + 1ms)
+  expect felt.starts().size >= 1s / (longest_pulse + longest_gap + 2ms)
 }
 
 test "no renewal leaves a pulse or a gap too short, or overworks the motor" (seed: u64) {
@@ -427,11 +391,11 @@ test "no renewal leaves a pulse or a gap too short, or overworks the motor" (see
     now += pace
   }
 
-  felt = felt_until(events, motor, now)
-  expect are_within(felt.gaps, motor.min_gap)
+  felt = felt_of(events, motor).between(0s, now)
+  expect are_within(felt.whole_gaps(), motor.min_gap)
   expect longest_run(felt, motor) <= motor.max_run
-  for i, pulse in felt.pulses {
-    expect pulse >= motor.min_pulse or excuses.any(at => 0s < at - felt.starts[i] <= pulse)
+  for i, pulse in felt.whole_pulses() {
+    expect pulse >= motor.min_pulse or excuses.any(at => 0s < at - felt.starts()[i] <= pulse)
   }
 }
 

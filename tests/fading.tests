@@ -1,9 +1,10 @@
 // Fades in random sessions, judged against their rules and a plain model.
 import haptics { Event, Mixer, Motor, Pattern, Schedule }
 import random
+import ./support/felt { strength_at }
 import ./harness {
   Call, Session, Texture, faded, follow, is_texture, random_calls, random_motor, random_session,
-  random_steps, run, scaled, strength_at, with_fades,
+  random_steps, run, scaled, with_fades,
 }
 
 fn strongest(pattern: Pattern) -> Int { pattern.steps.map(step => step.strength).max() else 0 }

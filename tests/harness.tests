@@ -1,7 +1,8 @@
 // Draws random sessions on random motors, and records what the motor would feel. Every length is a
 // whole number of milliseconds, so the motor is simply sampled once in each.
-import haptics { Change, Event, Mixer, Motor, Omission, Pattern, Play, Request, Schedule, Step }
+import haptics { Event, Mixer, Motor, Omission, Pattern, Play, Request, Schedule, Step }
 import random { Rng }
+import ./support/felt { strength_at }
 import ./support/schedules { alone, cancel }
 
 pub fn random_motor(edit rng: Rng) -> Motor {
@@ -111,10 +112,6 @@ pub data Session {
   strengths: List<Int> = [],
   plays: List<Play> = [],
   omissions: List<Omission> = [],
-}
-
-pub fn strength_at(changes: [Change], time: Duration) -> Int {
-  changes.last_where(change => change.at <= time)?.strength else 0
 }
 
 // Returns the stretch for which a call's schedule was followed.

@@ -1,9 +1,10 @@
 // Random sessions, judged from outside by what the motor would feel.
 import haptics { Change, Event, Mixer, Motor, Pattern, Pause, Schedule, Step }
 import random
+import ./support/felt { strength_at }
 import ./harness {
   Call, Session, Texture, deadline_of, each_kind_of_calls, follow, is_texture, once, random_calls,
-  random_motor, random_session, random_steps, run, strength_at,
+  random_motor, random_session, random_steps, run,
 }
 import ./support/schedules { alone }
 

@@ -1,29 +1,12 @@
 // A texture with silences between its pulses, such as a heartbeat, that's asked for once.
-import haptics { Event, Mixer, Motor, Pattern, Step }
+import haptics { Motor, Pattern, Step }
 import random { Rng }
+import ./support/felt { Felt, length_of, show_pulses, steady, steady_steps }
 import ./support/samples { buzzer }
-
-// A stretch in which the motor is on.
-data Beat { from: Duration, until: Duration }
-
-fn beats_of(pattern: Pattern, motor: Motor) -> List<Beat> {
-  changes = Mixer.new(motor).preview([Event.play(pattern, 0s)], 0s).changes
-  var beats = List<Beat>()
-  for index, change in changes {
-    if change.strength > 0 {
-      beats.push(Beat { from: change.at, until: changes[index + 1].at })
-    }
-  }
-
-  beats
-}
-
-fn show(beats: [Beat]) -> Text {
-  beats.map(beat => "{beat.from.ms()}-{beat.until.ms()}").join(" ")
-}
+import ./support/schedules { alone }
 
 fn on_buzzer(steps: [Step], length: Duration) -> Text {
-  show(beats_of(Pattern.texture("throb", steps, length), buzzer))
+  show_pulses(steady(buzzer, steps, length).pulses())
 }
 
 test "a throb's pulses last for its strength's share of their step" {
@@ -57,14 +40,14 @@ test "the next pulse may be the first of the next round" {
 test "a step of many pulses spreads its odd milliseconds among them and their gaps" {
   (strength, count, beats) =
     each((91, 11, "0-12 13-25 26-38 39-50 51-63 "), (90, 14, "0-10 11-20 21-30 "))
-  throb = Pattern.texture("throb", [Step.on(strength, 142ms), Step.off(58ms)], 200ms)
-  felt = beats_of(throb, Motor { ..buzzer, min_pulse: 9ms, min_gap: 1ms })
-  expect felt.size == count and show(felt).starts_with(beats)
+  motor = Motor { ..buzzer, min_pulse: 9ms, min_gap: 1ms }
+  pulses = steady(motor, [Step.on(strength, 142ms), Step.off(58ms)], 200ms).pulses()
+  expect pulses.size == count and show_pulses(pulses).starts_with(beats)
 }
 
 test "a faint alert keeps its whole pulses" {
   alert = Pattern.alert("alert", [Step.on(10, 100ms), Step.off(100ms), Step.on(10, 100ms)])
-  expect show(beats_of(alert, buzzer)) == "0-100 200-300"
+  expect show_pulses(Felt.of(alone(alert, buzzer)).pulses()) == "0-100 200-300"
 }
 
 test "a throb that's too fine for the motor is played at its mean strength" {
@@ -72,21 +55,17 @@ test "a throb that's too fine for the motor is played at its mean strength" {
 }
 
 test "a texture with no silent step loses its beat if a point takes it to its mean" {
-  textures = [94, 95].map(strength => {
-    Pattern.texture("hum", [Step.on(strength, 500ms), Step.on(30, 300ms)], 1600ms)
-  })
-
-  in_rhythm = beats_of(textures[0], buzzer)
-  expect show(in_rhythm.filter(beat => beat.until - beat.from > 100ms)) == "0-470 800-1270"
-  expect time_on(in_rhythm) == 1120ms
-  expect show(beats_of(textures[1], buzzer))
+  in_rhythm = steady(buzzer, [Step.on(94, 500ms), Step.on(30, 300ms)], 1600ms)
+  long = in_rhythm.pulses().filter(pulse => pulse.until - pulse.from > 100ms)
+  expect show_pulses(long) == "0-470 800-1270" and in_rhythm.time_on() == 1120ms
+  expect on_buzzer([Step.on(95, 500ms), Step.on(30, 300ms)], 1600ms)
     == List.filled_by(15, k => "{104 * k}-{104 * k + 73} ").join("") + "1560-1600"
 }
 
 test "a variable motor plays a faint throb faintly, for the whole of its step" {
   motor = Motor { ..buzzer, drive: :variable, min_pulse: 5ms, min_gap: 10ms }
   throb = Pattern.texture("throb", [Step.on(10, 100ms), Step.off(100ms)], 400ms)
-  changes = Mixer.new(motor).preview([Event.play(throb, 0s)], 0s).changes
+  changes = alone(throb, motor).changes
   expect changes.map(change => (change.at, change.strength))
     == [(0ms, 10), (100ms, 0), (200ms, 10), (300ms, 0)]
 }
@@ -117,38 +96,18 @@ fn random_throb(edit rng: Rng, motor: Motor, unit: Duration) -> List<Step> {
   })
 }
 
-fn length_of(steps: [Step]) -> Duration { steps.sum(step => step.length.micros()) * 1us }
-
-// Returns the parts of these beats that are between two times.
-fn between(beats: [Beat], from: Duration, until: Duration) -> List<Beat> {
-  parts = beats.map(beat => Beat { from: max(beat.from, from), until: min(beat.until, until) })
-  parts.filter(part => part.from < part.until)
-}
-
-fn time_on(beats: [Beat]) -> Duration { beats.sum(beat => (beat.until - beat.from).micros()) * 1us }
-
-fn rounds_of(steps: [Step], motor: Motor, count: Int) -> List<Beat> {
-  beats_of(Pattern.texture("throb", steps, length_of(steps) * count), motor)
-}
-
-// Returns the pulses that each step has in the first round.
-fn pulses_by_step(steps: [Step], motor: Motor) -> List<List<Beat>> {
-  beats = rounds_of(steps, motor, 2)
-  List.filled_by(steps.size, i => between(beats, length_of(steps[..i]), length_of(steps[..=i])))
-}
-
 test "turning down a throb's pulses never gives it more time on" (seed: u64) {
   var rng = random.new(seed)
   unit = each(1ms, 1us)
   motor = random_buzzer(edit rng, unit)
   var steps = random_throb(edit rng, motor, unit), least = 1h
   loop {
-    by_step = pulses_by_step(steps, motor)
-    total = time_on(by_step.flat_map(pulses => pulses))
+    by_step = steady_steps(motor, steps)
+    total = by_step.sum(felt => felt.time_on().micros()) * 1us
     expect total <= least
 
     // A step of several pulses is rounded down, unless that would make them shorter than min_pulse.
-    rounding = if unit == 1ms { 0 } else { by_step.count(pulses => not pulses.is_empty()) }
+    rounding = if unit == 1ms { 0 } else { by_step.count(felt => felt.time_on() > 0s) }
     least = min(least, total + rounding * 1ms)
 
     if steps.all(step => step.strength <= 1) { break }
@@ -163,8 +122,8 @@ test "each step of a throb is on for its share of the time, from its start" (see
   unit = each(1ms, 1us)
   motor = random_buzzer(edit rng, unit)
   steps = random_throb(edit rng, motor, unit)
-  for index, pulses in pulses_by_step(steps, motor) {
-    step = steps[index]
+  for index, felt in steady_steps(motor, steps) {
+    (step, pulses) = (steps[index], felt.pulses())
     if step.strength == 0 {
       expect pulses.is_empty()
       continue
@@ -174,14 +133,14 @@ test "each step of a throb is on for its share of the time, from its start" (see
     share = step.length * step.strength / 100
     wanted = max(share.round_down(1ms), motor.min_pulse)
     if step.strength == 100 {
-      expect time_on(pulses) == step.length
+      expect felt.time_on() == step.length
     } else if steps[(index + 1) % steps.size].strength > 0
         and step.length - wanted < motor.min_gap {
-      expect time_on(pulses) == step.length
+      expect felt.time_on() == step.length
     } else if share < motor.min_pulse or step.length - share < motor.min_gap {
-      expect pulses.size == 1 and time_on(pulses) == wanted
+      expect pulses.size == 1 and felt.time_on() == wanted
     } else {
-      expect share.round_down(1ms) <= time_on(pulses) <= share
+      expect share.round_down(1ms) <= felt.time_on() <= share
     }
   }
 }
@@ -191,11 +150,7 @@ test "a throb keeps the motor's minimums, and none of it is left out" (seed: u64
   unit = each(1ms, 1us)
   motor = random_buzzer(edit rng, unit)
   steps = random_throb(edit rng, motor, unit)
-  beats = rounds_of(steps, motor, 3)
-  for index, beat in beats {
-    expect beat.until - beat.from >= motor.min_pulse
-    expect index == 0 or beat.from - beats[index - 1].until >= motor.min_gap
-  }
-
-  expect time_on(beats) == time_on(rounds_of(steps, motor, 1)) * 3
+  felt = steady(motor, steps, length_of(steps) * 3)
+  expect felt.keeps_minimums(motor)
+  expect felt.time_on() == steady(motor, steps, length_of(steps)).time_on() * 3
 }

@@ -1,51 +1,26 @@
 // A throb on an on-off motor that's asked for on each frame, with steps that waver.
-import haptics { Change, Event, Mixer, Motor, Pattern, Step }
+import haptics { Event, Motor, Pattern, Step }
 import random { Rng }
+import ./support/felt { Felt, drag, felt_of, length_of, show_pulses, steady_steps }
 import ./support/samples { buzzer }
 
-// A stretch in which the motor is on.
-data Pulse { from: Duration, until: Duration }
-
-fn pulses_of(changes: [Change]) -> List<Pulse> {
-  List.filled_by(changes.size / 2, k => Pulse {
-    from: changes[2 * k].at,
-    until: changes[2 * k + 1].at,
-  })
-}
-
-// Asks for a texture of 100 ms on each frame until the end. Its first step mustn't be silent.
-fn throb(
+// Asks for a texture of 100 ms on each frame until the end, and returns all that's felt of it.
+fn wavering_until(
   motor: Motor,
   end: Duration,
   steps_at: fn(Int) -> List<Step>,
   pace: Duration = 16ms,
-) -> List<Pulse> {
-  events = List.filled_by(end / pace + 1, k => {
-    Event.play(Pattern.texture("throb", steps_at(k), length: 100ms), pace * k)
-  })
-
-  pulses_of(Mixer.new(motor).preview(events, 0s).changes)
+) -> Felt {
+  drag(motor, end / pace + 1, steps_at, pace).between(0s, end + 100ms)
 }
 
-fn time_on(pulses: [Pulse], from: Duration, length: Duration) -> Duration {
-  pulses.sum(pulse => max(min(pulse.until, from + length) - max(pulse.from, from), 0s).micros())
-    * 1us
-}
-
-fn expect_minimums(pulses: [Pulse], motor: Motor) {
-  for index, pulse in pulses {
-    expect pulse.until - pulse.from >= motor.min_pulse
-    expect index == 0 or pulse.from - pulses[index - 1].until >= motor.min_gap
-  }
-}
-
-fn expect_minute(pulses: [Pulse], beat: Duration, on_for: Duration, percent: Int) {
+fn expect_minute(felt: Felt, beat: Duration, on_for: Duration, percent: Int) {
   for k in 0..1m / beat {
-    expect (time_on(pulses, beat * k, beat) - on_for).abs() <= 50ms
+    expect (felt.between(beat * k, beat * (k + 1)).time_on() - on_for).abs() <= 50ms
   }
 
-  expect (time_on(pulses, 0s, 1m) - 1m * percent / 100).abs() <= 1m * 3 / 100
-  expect_minimums(pulses, buzzer)
+  expect (felt.between(0s, 1m).time_on() - 1m * percent / 100).abs() <= 1m * 3 / 100
+  expect felt.keeps_minimums(buzzer)
 }
 
 test "a throb that wavers at random by a point keeps its beat and its strength" {
@@ -58,23 +33,20 @@ test "a throb that wavers at random by a point keeps its beat and its strength" 
   )
 
   motor = if second.strength == 0 { buzzer } else { Motor { ..buzzer, max_run: 1h } }
-  pulses = throb(motor, 1m, _ => [Step.on(lowest + rng.below(2), length), second])
-  expect_minute(pulses, length + second.length, on_for, percent)
+  felt = wavering_until(motor, 1m, _ => [Step.on(lowest + rng.below(2), length), second])
+  expect_minute(felt, length + second.length, on_for, percent)
 }
 
 test "so does one that goes through a few strengths in turn" {
   (lowest, count, on_for) = each((88, 2, 442ms), (86, 5, 440ms))
-  pulses = throb(buzzer, 1m, k => [Step.on(lowest + k % count, 500ms), Step.off(300ms)])
-  expect_minute(pulses, beat: 800ms, on_for, percent: 55)
+  felt = wavering_until(buzzer, 1m, k => [Step.on(lowest + k % count, 500ms), Step.off(300ms)])
+  expect_minute(felt, beat: 800ms, on_for, percent: 55)
 }
 
 test "a large change doesn't wait for the old steps" {
-  pulses = throb(buzzer, 1s, k => [Step.on(if k < 6 { 88 } else { 10 }, 500ms), Step.off(300ms)])
-  expect 96ms <= pulses[0].until <= 116ms
-}
-
-fn show(pulses: [Pulse]) -> Text {
-  pulses.map(pulse => "{pulse.from.ms()}-{pulse.until.ms()}").join(" ")
+  felt =
+    wavering_until(buzzer, 1s, k => [Step.on(if k < 6 { 88 } else { 10 }, 500ms), Step.off(300ms)])
+  expect 96ms <= felt.pulses()[0].until <= 116ms
 }
 
 test "a small change is felt from the next step on, even if no call follows" {
@@ -82,7 +54,7 @@ test "a small change is felt from the next step on, even if no call follows" {
     Event.play(Pattern.texture("throb", [Step.on(strength, 500ms), Step.off(300ms)], 1400ms), at)
   })
 
-  expect show(pulses_of(Mixer.new(buzzer).preview(events, 0s).changes)) == "0-220 250-470 800-1260"
+  expect show_pulses(felt_of(events, buzzer).pulses()) == "0-220 250-470 800-1260"
 }
 
 test "a change of length is small up to 4%, and a larger one doesn't wait" {
@@ -92,21 +64,21 @@ test "a change of length is small up to 4%, and a larger one doesn't wait" {
     Event.play(Pattern.texture("throb", [Step.on(88, length), Step.off(300ms)], 2s), at)
   })
 
-  expect show(pulses_of(Mixer.new(buzzer).preview(events, 0s).changes)[..3]) == first_three
+  expect show_pulses(felt_of(events, buzzer).pulses()[..3]) == first_three
 }
 
 test "small changes that add up to a large one don't wait" {
-  pulses = throb(buzzer, 1s, k => [Step.on(max(88 - k, 83), 500ms), Step.off(300ms)])
-  expect 80ms < pulses[0].until < 220ms
+  felt = wavering_until(buzzer, 1s, k => [Step.on(max(88 - k, 83), 500ms), Step.off(300ms)])
+  expect 80ms < felt.pulses()[0].until < 220ms
 }
 
 test "a step isn't finished as it began if its last gap counted on a silence that has gone" {
-  pulses = throb(buzzer, 300ms, k => {
+  felt = wavering_until(buzzer, 300ms, k => {
     [Step.on(90 + min(k, 1), 100ms), Step.on(100 * min(k, 1), 100ms), Step.off(100ms)]
   })
 
   // It's 16 ms into a pulse of 90, so it goes on from 17 ms into a solid step.
-  expect show(pulses[..1]) == "0-199"
+  expect show_pulses(felt.pulses()[..1]) == "0-199"
 }
 
 // The rest draw their motors, steps and paces at random.
@@ -119,15 +91,6 @@ fn random_buzzer(edit rng: Rng) -> Motor {
 // Half of these are like a real clock's, which doesn't count in whole milliseconds.
 fn random_pace(edit rng: Rng) -> Duration {
   if rng.chance(0.5) { rng.between(4, 40) * 1ms } else { rng.between(4000, 40_000) * 1us }
-}
-
-fn length_of(steps: [Step]) -> Duration { steps.sum(step => step.length.micros()) * 1us }
-
-// Returns the time on that each of these steps has if they never change.
-fn steady(steps: [Step], motor: Motor) -> List<Duration> {
-  texture = Pattern.texture("throb", steps, length_of(steps) * 2)
-  pulses = pulses_of(Mixer.new(motor).preview([Event.play(texture, 0s)], 0s).changes)
-  List.filled_by(steps.size, i => time_on(pulses, length_of(steps[..i]), steps[i].length))
 }
 
 fn is_among(length: Duration, examples: [Duration]) -> Bool {
@@ -163,23 +126,26 @@ test "each step is on the beat, with a steady one's time on, however strengths w
   })
 
   (beat, is_random) = (length_of(steps), each(true, false))
-  pulses = throb(
+  felt = wavering_until(
     motor,
     beat * 5,
     k => choices[if is_random { rng.below(choices.size) } else { k % choices.size }],
     pace,
   )
 
-  examples = choices.map(choice => steady(choice, motor))
+  examples = choices.map(choice => steady_steps(motor, choice).map(each => each.time_on()))
   for k in 0..5 {
     for i, step in steps {
       start = beat * k + length_of(steps[..i])
-      expect is_among(time_on(pulses, start, step.length), examples.map(each => each[i]))
-      expect (time_on(pulses, start, 1ms) == 1ms) == (step.strength > 0)
+      expect is_among(
+        felt.between(start, start + step.length).time_on(),
+        examples.map(each => each[i]),
+      )
+      expect (felt.between(start, start + 1ms).time_on() == 1ms) == (step.strength > 0)
     }
   }
 
-  expect_minimums(pulses.filter(pulse => pulse.from < beat * 5), motor)
+  expect Felt { ..felt, all: felt.all.filter(pulse => pulse.from < beat * 5) }.keeps_minimums(motor)
 }
 
 test "each beat has a steady one's length and time on while a length wavers too" (seed: u64) {
@@ -190,13 +156,12 @@ test "each beat has a steady one's length and time on while a length wavers too"
     [Step.on(strength + i % 2, length + i / 2 * 1ms), Step.off(400ms)]
   })
 
-  pulses = throb(motor, (length + 400ms) * 8, _ => choices[rng.below(8)], pace)
-  starts =
-    pulses.map(pulse => pulse.from).filter(start => time_on(pulses, start - 400ms, 400ms) == 0s)
-  examples = choices.map(choice => steady(choice, motor)[0])
+  felt = wavering_until(motor, (length + 400ms) * 8, _ => choices[rng.below(8)], pace)
+  starts = felt.starts().filter(start => felt.between(start - 400ms, start).time_on() == 0s)
+  examples = choices.map(choice => steady_steps(motor, choice)[0].time_on())
   for k in 0..7 {
     beat = starts[k + 1] - starts[k]
     expect is_among(beat, choices.map(length_of))
-    expect is_among(time_on(pulses, starts[k], beat), examples)
+    expect is_among(felt.between(starts[k], starts[k + 1]).time_on(), examples)
   }
 }
