@@ -1,10 +1,12 @@
 // Rings among other feedback on random motors, against their rules and a plain model.
-import haptics { Event, Motor, Pattern, Play, Request, Step }
+import haptics { Event, Motor, Pattern, Request, Step }
 import random
-import ./harness {
-  Call, could_follow, deadline_of, is_ring, is_texture, once, played_alone, random_calls,
-  random_motor, random_ring, random_session, random_steps, requests_of, run,
+import ./support/drawing { random_calls, random_motor, random_ring, random_session, random_steps }
+import ./support/motor_model { could_follow, played_alone }
+import ./support/ring_model {
+  deadline_of, is_ring, merges_in, modeled, once, requests_of, without_last_silence,
 }
+import ./support/sessions { Call, is_texture, run }
 
 test "lower feedback never cuts a round, and holds it up for a gap or a rest at most" (seed: u64) {
   var rng = random.new(seed)
@@ -50,7 +52,7 @@ test "nothing lower starts from a gap before a round is due until it has ended" 
 
 test "a ring is merged just if one of its name goes on, with a round not omitted" (seed: u64) {
   session = random_session(seed)
-  for index, merges in session.merges() {
+  for index, merges in merges_in(session) {
     var expected = List<Request>()
     for k, event in session.calls[index].events {
       if merges[k] { expected.push(requests_of(event)[0]) }
@@ -84,10 +86,6 @@ test "a warning that's asked for until the motor is free has been felt by then" 
         each => each.request == play.request and each.start == play.start
       )
   })
-}
-
-fn without_last_silence(strengths: [Int]) -> [Int] {
-  strengths[..(strengths.find_last_where(strength => strength > 0) else strengths.size - 1) + 1]
 }
 
 test "a ring that's alone is on its beat if its pulses end a gap before the next" (seed: u64) {
@@ -142,62 +140,6 @@ test "the reserve that README.md advises keeps a whole ring from waiting for a r
 
   plays = run(motor, calls).plays.filter(play => play.request.pattern == ring)
   expect plays.size == rounds and plays.all(play => play.start <= play.request.at + motor.min_gap)
-}
-
-// Returns what an alert or a round plays from this start. asked has all the rounds of its ring.
-fn played_from(start: Duration, request: Request, asked: [Request], motor: Motor) -> List<Int> {
-  var strengths = played_alone(request.pattern, motor)
-  next = asked.first_where(each => each.pattern == request.pattern and each.at > request.at)
-    else return strengths
-  while start + strengths.size * 1ms > next.at - motor.min_gap
-      and without_last_silence(strengths).size < strengths.size {
-    _ = strengths.pop()
-  }
-
-  strengths
-}
-
-// Returns the plays of these alerts and rounds, which are in the order in which they were asked
-// for. It goes on from the strengths that have been felt, a millisecond at a time, and takes those
-// of textures when nothing waits. Any that isn't known to be patient tries its wait out first.
-fn modeled(
-  take requests: List<Request>,
-  take felt: List<Int>,
-  textures: [Int],
-  take patient: List<Request>,
-  asked: [Request],
-  motor: Motor,
-) -> List<Play> {
-  var plays = List<Play>()
-  loop {
-    now = felt.size * 1ms
-    index = requests.find_min_by(each => (each.at > now, -each.pattern.priority, each.at))
-      else return plays
-    first = copy requests[index]
-    if first.at > now {
-      felt.push(textures.get(felt.size) else 0)
-      continue
-    }
-
-    higher = requests.filter(each => each.pattern.priority > first.pattern.priority)
-    strengths = played_from(now, first, asked, motor)
-    end = now + strengths.size * 1ms
-    if now > deadline_of(first) {
-      _ = requests.remove(index)
-    } else if higher.all(each => end + motor.min_gap <= each.at)
-        and could_follow(first.pattern, felt, motor) {
-      plays.push(Play { request: requests.remove(index), start: now, end })
-      felt.extend(strengths)
-      felt.grow_by(motor.min_gap.ms(), 0)
-    } else if patient.has(first) {
-      felt.push(0)
-    } else if modeled(higher + [first], felt, [], [first], asked, motor)
-        .any(play => play.request == first) {
-      patient.push(first)
-    } else {
-      _ = requests.remove(index)
-    }
-  }
 }
 
 test "rings and alerts start when a plain model says" (seed: u64) {

@@ -1,12 +1,13 @@
 // What the mixer chooses in random sessions, where the claims would allow it more than one answer.
 import haptics { Event, Mixer, Motor, Pattern, Request, Step }
 import random
+import ./support/drawing { each_kind_of_calls, random_calls, random_motor, random_session }
 import ./support/felt { strength_at }
-import ./harness {
-  Call, Session, Texture, apply, could_follow, deadline_of, each_kind_of_calls, follow,
-  is_canceled_by, is_renewed_by, is_texture, played_alone, random_calls, random_motor,
-  random_session, requests_of, run, run_time_after, scaled,
-}
+import ./support/motor_model { could_follow, played_alone, run_time_after, scaled, unreserved }
+import ./support/ring_model { deadline_of, merges_in, requests_of }
+import ./support/schedules { cancel }
+import ./support/sessions { Call, Session, is_texture, run }
+import ./support/texture_model { Texture, apply, follow, is_renewed_by }
 
 // Returns the strength in each millisecond before until, if no call came after this one.
 fn Session.planned(self, index: Int, until: Duration) -> List<Int> {
@@ -57,13 +58,6 @@ test "a tick or an alert only waits for its turn, a gap or a rest that it needs"
   }
 }
 
-fn unreserved(motor: Motor) -> Duration { motor.max_run - motor.alert_reserve - motor.tick_reserve }
-
-// Whether a tick or an alert had the motor in this millisecond.
-fn Session.is_taken(self, ms: Int) -> Bool {
-  @plays.any(play => not is_texture(play) and play.start <= ms * 1ms < play.end)
-}
-
 test "a texture never runs the motor into either reserve" (seed: u64) {
   session = random_session(seed)
   for ms, strength in session.strengths {
@@ -111,10 +105,14 @@ test "a tick that fits in what's left of its reserve waits for no rest" (seed: u
   }
 }
 
+fn is_canceled_by(event: Event, pattern: Pattern) -> Bool {
+  event.action is :cancel_all or event.action == :cancel(pattern.name)
+}
+
 test "a cancel ends just the requests that it names and that came before it" (seed: u64) {
   session = random_session(seed)
   var held = List<Request>(), textures = List<Texture>()
-  merges = session.merges()
+  merges = merges_in(session)
   for index, call in session.calls {
     var canceled = List<Request>()
     for k, event in call.events {

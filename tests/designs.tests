@@ -1,8 +1,8 @@
 // One pattern on a motor that has nothing else to play, compared with how it was designed.
 import haptics { Motor, Pattern, Step }
 import random
+import ./support/drawing { random_steps }
 import ./support/felt { strength_at }
-import ./harness { random_steps }
 import ./support/schedules { alone }
 
 // Returns the strength that these steps ask for in each millisecond.

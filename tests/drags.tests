@@ -1,6 +1,7 @@
 // A texture that's asked for again on each frame, judged by what the motor would feel.
 import haptics { Drive, Event, Mixer, Motor, Pattern, Step }
-import random { Rng }
+import random
+import ./support/drawing { random_extreme_steps, random_pace, random_tireless_motor }
 import ./support/felt { Felt, are_within, drag, felt_of, is_whole, steady }
 import ./support/samples { buzzer, linear }
 
@@ -149,16 +150,6 @@ test "a throb that reaches 100% just after a pulse keeps its beat" {
 
 // The rest draw their motors, steps and paces at random.
 
-fn random_motor(edit rng: Rng, drive: Drive) -> Motor {
-  (min_pulse, min_gap) = (rng.between(2, 20) * 1ms, rng.between(2, 30) * 1ms)
-  Motor { drive, min_pulse, min_gap, max_run: 1h, rest: 100ms }
-}
-
-// Half of these are like a real clock's, which doesn't count in whole milliseconds.
-fn random_pace(edit rng: Rng) -> Duration {
-  if rng.chance(0.5) { rng.between(1, 40) * 1ms } else { rng.between(500, 40_000) * 1us }
-}
-
 // Returns the start of a texture that's asked for once, and goes on for longer.
 fn unchanging(motor: Motor, steps: [Step], length: Duration) -> Felt {
   steady(motor, steps, length + 1s).between(0s, length)
@@ -171,7 +162,7 @@ fn are_like(lengths: [Duration], examples: [Duration]) -> Bool {
 
 test "each pulse and gap keeps its turn and its length while the steps waver" (seed: u64) {
   var rng = random.new(seed)
-  (motor, pace) = (random_motor(edit rng, :variable), random_pace(edit rng))
+  (motor, pace) = (random_tireless_motor(edit rng, :variable), random_pace(edit rng))
   count = rng.between(1, 3)
   pulses = List.filled_by(count, _ => motor.min_pulse + rng.below(40) * 1ms)
   gaps = List.filled_by(count, _ => motor.min_gap + rng.below(40) * 1ms)
@@ -197,7 +188,7 @@ test "each pulse and gap keeps its turn and its length while the steps waver" (s
 
 test "no pulse is lost while the lengths of its steps waver" (seed: u64) {
   var rng = random.new(seed)
-  (motor, pace) = (random_motor(edit rng, :variable), rng.between(1, 8) * 500us)
+  (motor, pace) = (random_tireless_motor(edit rng, :variable), rng.between(1, 8) * 500us)
   unit = each(1ms, 700us)
   strengths = List.filled_by(rng.between(2, 4), _ => rng.between(1, 100)) + [0]
   lengths = strengths.map(_ => rng.between(2, 8))
@@ -214,7 +205,7 @@ test "no pulse is lost while the lengths of its steps waver" (seed: u64) {
 
 test "an on-off motor plays a wavering strength like the strengths that it's between" (seed: u64) {
   var rng = random.new(seed)
-  (motor, pace) = (random_motor(edit rng, :on_off), random_pace(edit rng))
+  (motor, pace) = (random_tireless_motor(edit rng, :on_off), random_pace(edit rng))
   (lowest, length) = (rng.between(1, 95), rng.between(1, each(60, 1000)) * 1ms)
   choices: List<List<Step>> = List.filled_by(5, i => [Step.on(lowest + i, length)])
   examples = choices.map(steps => unchanging(motor, steps, 7s))
@@ -228,7 +219,7 @@ test "an on-off motor plays a wavering strength like the strengths that it's bet
 
 test "no pace of changes slows a texture, in whatever unit the clock counts" (seed: u64) {
   var rng = random.new(seed)
-  motor = random_motor(edit rng, each(Drive.all))
+  motor = random_tireless_motor(edit rng, each(Drive.all))
   pace = rng.between(1, 6) * [100us, 250us, 500us, 1ms][rng.below(4)]
   (strength, length) = (rng.between(20, 80), rng.between(1, 60) * 1ms)
   choices: List<List<Step>> = List.filled_by(2, i => {
@@ -276,7 +267,7 @@ test "a throb keeps its beat and its share at any strength that wavers" (seed: u
 
 test "one small change, at any moment, moves a throb's beat no more than its pulse" (seed: u64) {
   var rng = random.new(seed)
-  motor = random_motor(edit rng, :on_off)
+  motor = random_tireless_motor(edit rng, :on_off)
 
   // The step is too short to hold two pulses at any strength.
   length = rng.between(motor.min_pulse.ms(), 2 * (motor.min_pulse + motor.min_gap).ms() - 1) * 1ms
@@ -306,7 +297,7 @@ test "no beat of a throb that's fading out is longer than an earlier one" (seed:
 
 test "a large change is felt within a shortest gap and one round of the new steps" (seed: u64) {
   var rng = random.new(seed)
-  motor = random_motor(edit rng, each(Drive.all))
+  motor = random_tireless_motor(edit rng, each(Drive.all))
   slow = List.filled_by(rng.between(1, 3), _ => Step {
     strength: [0, 1, 50, 99, 100][rng.below(5)],
     length: rng.between(1, 3000) * 1ms,
@@ -324,7 +315,7 @@ test "a large change is felt within a shortest gap and one round of the new step
 
 test "renewing with the same steps is the same as one long request" (seed: u64) {
   var rng = random.new(seed)
-  (motor, pace) = (random_motor(edit rng, each(Drive.all)), random_pace(edit rng))
+  (motor, pace) = (random_tireless_motor(edit rng, each(Drive.all)), random_pace(edit rng))
   steps = List.filled_by(rng.between(1, 4), _ => Step {
     strength: rng.below(2) * rng.between(1, 100),
     length: rng.between(1000, 90_000) * 1us,
@@ -338,16 +329,10 @@ test "renewing with the same steps is the same as one long request" (seed: u64) 
   expect renewed.whole_pulses() == long.whole_pulses() and renewed.whole_gaps() == long.whole_gaps()
 }
 
-fn random_steps(edit rng: Rng) -> List<Step> {
-  List.filled_by(rng.between(1, 3), _ => Step {
-    strength: [0, 100, rng.between(1, 99)][rng.below(3)],
-    length: rng.between(1, [5, 40, 300][rng.below(3)]) * 1ms,
-  })
-}
-
 test "changing the number of steps never leaves a texture stuck on or off" (seed: u64) {
   var rng = random.new(seed)
-  (motor, pace) = (random_motor(edit rng, each(Drive.all)), rng.between(2000, 40_000) * 1us)
+  (motor, pace) =
+    (random_tireless_motor(edit rng, each(Drive.all)), rng.between(2000, 40_000) * 1us)
   choices = [2, rng.between(3, 5)].map(count => {
     var steps = List.filled_by(count, i => {
       Step.on(if i % 2 == 0 { rng.between(60, 90) } else { 0 }, rng.between(20, 90) * 1ms)
@@ -370,18 +355,30 @@ test "changing the number of steps never leaves a texture stuck on or off" (seed
 
 test "no renewal leaves a pulse or a gap too short, or overworks the motor" (seed: u64) {
   var rng = random.new(seed)
-  motor = Motor { ..random_motor(edit rng, each(Drive.all)), max_run: rng.between(20, 400) * 1ms }
+  motor = Motor {
+    ..random_tireless_motor(edit rng, each(Drive.all)),
+    max_run: rng.between(20, 400) * 1ms,
+  }
+
   unit = each(1ms, 333us)
 
   // Renewals come at any pace, even several at once, and may be too short to last until the next.
   // Only such an end, or other feedback, is an excuse for a short pulse.
-  var events = List<Event>(), excuses = List<Duration>(), now = 0s, steps = random_steps(edit rng)
+  var events = List<Event>()
+  var excuses = List<Duration>()
+  var now = 0s
+  var steps = random_extreme_steps(edit rng)
   for _ in 0..200 {
-    if rng.chance(0.7) { steps = random_steps(edit rng) }
+    if rng.chance(0.7) { steps = random_extreme_steps(edit rng) }
     length = rng.between(1, if rng.chance(0.1) { 20 } else { 200 }) * 1ms
     events.push(Event.play(Pattern.texture("drag", steps, length), now))
     if rng.chance(0.03) {
-      rumble = Pattern.texture("rumble", random_steps(edit rng), 90ms, priority: rng.between(-1, 1))
+      rumble = Pattern.texture(
+        "rumble",
+        random_extreme_steps(edit rng),
+        90ms,
+        priority: rng.between(-1, 1),
+      )
       events.push(Event.play(if rng.chance(0.5) { rumble } else { Pattern.click("click") }, now))
       excuses.push(now)
     }
@@ -401,14 +398,14 @@ test "no renewal leaves a pulse or a gap too short, or overworks the motor" (see
 
 test "a texture that changes during an alert goes on as it would after a silent one" (seed: u64) {
   var rng = random.new(seed)
-  round = random_motor(edit rng, each(Drive.all))
+  round = random_tireless_motor(edit rng, each(Drive.all))
   motor = Motor { ..round, min_gap: each(0ms, round.min_gap) }
   rhythm: List<Step> = [Step.on(70, 20ms), Step.off(30ms), Step.on(70, 20ms), Step.off(30ms)]
 
   var now = 0s
   renewals = List.filled_by(rng.between(2, 10), _ => {
     now += rng.between(1, 9) * 1ms
-    Event.play(Pattern.texture("drag", random_steps(edit rng), 1s), now)
+    Event.play(Pattern.texture("drag", random_extreme_steps(edit rng), 1s), now)
   })
 
   afterward = [rhythm, [Step.off(100ms)]].map(steps => {

@@ -1,11 +1,11 @@
 // Fades in random sessions, judged against their rules and a plain model.
 import haptics { Event, Mixer, Motor, Pattern, Schedule }
 import random
+import ./support/drawing { random_calls, random_motor, random_session, random_steps, with_fades }
 import ./support/felt { strength_at }
-import ./harness {
-  Call, Session, Texture, faded, follow, is_texture, random_calls, random_motor, random_session,
-  random_steps, run, scaled, with_fades,
-}
+import ./support/motor_model { scaled }
+import ./support/sessions { Call, Session, is_texture, run }
+import ./support/texture_model { Texture, faded, follow }
 
 fn strongest(pattern: Pattern) -> Int { pattern.steps.map(step => step.strength).max() else 0 }
 

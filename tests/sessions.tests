@@ -1,12 +1,14 @@
 // Random sessions, judged from outside by what the motor would feel.
-import haptics { Change, Event, Mixer, Motor, Pattern, Pause, Schedule, Step }
+import haptics { Change, Event, Mixer, Motor, Pattern, Pause, Request, Schedule, Step }
 import random
-import ./support/felt { strength_at }
-import ./harness {
-  Call, Session, Texture, deadline_of, each_kind_of_calls, follow, is_texture, once, random_calls,
-  random_motor, random_session, random_steps, run,
+import ./support/drawing {
+  each_kind_of_calls, random_calls, random_motor, random_session, random_steps,
 }
+import ./support/felt { strength_at }
+import ./support/ring_model { deadline_of, merges_in, once, requests_of }
 import ./support/schedules { alone }
+import ./support/sessions { Call, Session, is_texture, run }
+import ./support/texture_model { Texture, apply, follow }
 
 test "the motor keeps to its strengths and its running time" (seed: u64) {
   session = random_session(seed)
@@ -54,9 +56,25 @@ test "no gap is too short, and nor is a pulse unless an event came during it" (s
   }
 }
 
+// Returns all that a session asks for, with a request for each fade, and for each round of a ring
+// that isn't merged.
+fn requests_in(session: Session) -> List<Request> {
+  var requests = List<Request>(), textures = List<Texture>()
+  merges = merges_in(session)
+  for index, call in session.calls {
+    for k, event in call.events {
+      asked = requests_of(event)
+      requests.extend(if merges[index][k] { asked[..1] } else { asked[..] })
+      if apply(edit textures, event, call.now, session.motor) is some(fade) { requests.push(fade) }
+    }
+  }
+
+  requests
+}
+
 test "each request is played to its end or omitted, exactly once, and starts in time" (seed: u64) {
   session = random_session(seed)
-  var open = session.requests()
+  var open = requests_in(session)
   never_started =
     session.omissions.filter(omission => omission.start is none).map(each => each.request)
   skipped = session.schedules[session.schedules.size - 1].skips.map(skip => skip.request)
@@ -240,7 +258,8 @@ test "a preview is what the same events give one call at a time" (seed: u64) {
   expect preview.plays == session.plays.filter(play => preview.plays.has(play))
   expect preview.omissions == session.omissions
   expect preview.skips == session.schedules[session.schedules.size - 1].skips
-  expect preview.plays.size + preview.omissions.size + preview.skips.size == session.requests().size
+  expect preview.plays.size + preview.omissions.size + preview.skips.size
+    == requests_in(session).size
   for ms, strength in session.strengths {
     expect strength_at(preview.changes, ms * 1ms) == strength
   }

@@ -1,6 +1,7 @@
 // The share of the time for which an on-off motor plays a texture's strength.
 import haptics { Motor, Step }
 import random { Rng }
+import ./support/drawing { random_buzzer, random_length }
 import ./support/felt { Pulse, is_whole, length_of, steady }
 import ./support/samples { buzzer }
 
@@ -61,14 +62,11 @@ test "one whose shortest cycle is near enough keeps that cycle" {
 
 // The rest draw quick motors at random. Half of them don't count in whole milliseconds.
 
-fn random_length(edit rng: Rng, most: Duration, unit: Duration) -> Duration {
-  rng.between(0, most / unit) * unit
-}
-
-fn random_motor(edit rng: Rng, unit: Duration) -> Motor {
+// Half of these need no gap.
+fn random_quick_buzzer(edit rng: Rng, unit: Duration) -> Motor {
   most = [2ms, 6ms, 30ms][rng.below(3)]
-  min_pulse = 1ms + random_length(edit rng, most, unit)
-  on_off(min_pulse, min_gap: rng.below(2) * random_length(edit rng, most, unit))
+  longest_gap = rng.below(2) * most
+  Motor { ..random_buzzer(edit rng, unit, extra_pulse: most, longest_gap), max_run: 60s }
 }
 
 // Returns the fewest whole milliseconds that have room for a pulse and a gap at this strength.
@@ -89,7 +87,7 @@ fn are_even(lengths: [Duration], least: Duration) -> Bool {
 test "each step that has room gets its share, in even pulses and gaps" (seed: u64) {
   var rng = random.new(seed)
   unit = each(1ms, 1us)
-  motor = random_motor(edit rng, unit)
+  motor = random_quick_buzzer(edit rng, unit)
   steps = List.filled_by(rng.between(1, 3), _ => {
     strength = rng.between(1, 99)
     extra = random_length(edit rng, [3ms, 60ms, 600ms][rng.below(3)], unit)
@@ -122,7 +120,7 @@ test "each step that has room gets its share, in even pulses and gaps" (seed: u6
 test "a texture at its mean has the shortest cycle that comes within 2 points" (seed: u64) {
   var rng = random.new(seed)
   unit = each(1ms, 1us)
-  motor = random_motor(edit rng, unit)
+  motor = random_quick_buzzer(edit rng, unit)
 
   // The first step is too fine for any motor, unless a silent step lets it be one shortest pulse.
   weakest = if motor.min_pulse > 1ms { 0 } else { 1 }

@@ -1,6 +1,7 @@
 // A texture with silences between its pulses, such as a heartbeat, that's asked for once.
 import haptics { Motor, Pattern, Step }
 import random { Rng }
+import ./support/drawing { random_buzzer, random_length }
 import ./support/felt { Felt, length_of, show_pulses, steady, steady_steps }
 import ./support/samples { buzzer }
 import ./support/schedules { alone }
@@ -72,25 +73,12 @@ test "a variable motor plays a faint throb faintly, for the whole of its step" {
 
 // The rest draw their motors and steps at random. Half of them don't count in whole milliseconds.
 
-fn random_length(edit rng: Rng, most_ms: Int, unit: Duration) -> Duration {
-  rng.between(0, most_ms * 1ms / unit) * unit
-}
-
-fn random_buzzer(edit rng: Rng, unit: Duration) -> Motor {
-  Motor {
-    ..buzzer,
-    min_pulse: 1ms + random_length(edit rng, 30, unit),
-    min_gap: random_length(edit rng, 40, unit),
-    max_run: 1h,
-  }
-}
-
 // Returns steps whose rhythm the motor can keep. At least one of them is silent.
 fn random_throb(edit rng: Rng, motor: Motor, unit: Duration) -> List<Step> {
   count = rng.between(2, 6)
   silent = rng.below(count)
   List.filled_by(count, index => {
-    extra = random_length(edit rng, [5, 80, 500][rng.below(3)], unit)
+    extra = random_length(edit rng, [5ms, 80ms, 500ms][rng.below(3)], unit)
     if index == silent or rng.chance(0.2) { return Step.off(max(motor.min_gap, 1ms) + extra) }
     Step.on([100, rng.between(1, 10), rng.between(1, 99)][rng.below(3)], motor.min_pulse + extra)
   })

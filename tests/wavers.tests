@@ -1,6 +1,7 @@
 // A throb on an on-off motor that's asked for on each frame, with steps that waver.
 import haptics { Event, Motor, Pattern, Step }
 import random { Rng }
+import ./support/drawing { random_pace, random_tireless_motor }
 import ./support/felt { Felt, drag, felt_of, length_of, show_pulses, steady_steps }
 import ./support/samples { buzzer }
 
@@ -83,22 +84,12 @@ test "a step isn't finished as it began if its last gap counted on a silence tha
 
 // The rest draw their motors, steps and paces at random.
 
-fn random_buzzer(edit rng: Rng) -> Motor {
-  (min_pulse, min_gap) = (rng.between(2, 20) * 1ms, rng.between(2, 30) * 1ms)
-  Motor { ..buzzer, min_pulse, min_gap, max_run: 1h }
-}
-
-// Half of these are like a real clock's, which doesn't count in whole milliseconds.
-fn random_pace(edit rng: Rng) -> Duration {
-  if rng.chance(0.5) { rng.between(4, 40) * 1ms } else { rng.between(4000, 40_000) * 1us }
-}
-
 fn is_among(length: Duration, examples: [Duration]) -> Bool {
   examples.any(each => each <= length) and examples.any(each => each >= length)
 }
 
 // Returns steps whose rhythm the motor can keep, even if they're turned up by 4 points.
-fn random_throb(edit rng: Rng, has_silence: Bool) -> List<Step> {
+fn random_roomy_steps(edit rng: Rng, has_silence: Bool) -> List<Step> {
   var steps = List.filled_by(rng.between(if has_silence { 1 } else { 2 }, 3), _ => {
     if has_silence {
       return Step.on(rng.between(1, 96), rng.between(20, 900) * 1ms)
@@ -116,8 +107,8 @@ fn random_throb(edit rng: Rng, has_silence: Bool) -> List<Step> {
 
 test "each step is on the beat, with a steady one's time on, however strengths waver" (seed: u64) {
   var rng = random.new(seed)
-  (motor, pace) = (random_buzzer(edit rng), random_pace(edit rng))
-  steps = random_throb(edit rng, has_silence: each(true, false))
+  (motor, pace) = (random_tireless_motor(edit rng, :on_off), random_pace(edit rng, shortest: 4ms))
+  steps = random_roomy_steps(edit rng, has_silence: each(true, false))
   wavers = steps.map(step => step.strength > 0 and rng.chance(0.8))
   choices = List.filled_by(each(2, 5), points => {
     List.filled_by(steps.size, i => {
@@ -150,7 +141,7 @@ test "each step is on the beat, with a steady one's time on, however strengths w
 
 test "each beat has a steady one's length and time on while a length wavers too" (seed: u64) {
   var rng = random.new(seed)
-  (motor, pace) = (random_buzzer(edit rng), random_pace(edit rng))
+  (motor, pace) = (random_tireless_motor(edit rng, :on_off), random_pace(edit rng, shortest: 4ms))
   (strength, length) = (rng.between(10, 99), rng.between(100, 900) * 1ms)
   choices: List<List<Step>> = List.filled_by(8, i => {
     [Step.on(strength + i % 2, length + i / 2 * 1ms), Step.off(400ms)]
