@@ -20,14 +20,14 @@ test "a texture with no silence has no short pulse, so its steps keep their leng
   expect show(ask(edit mixer, [grain], 0ms).changes) == "0:100 2:10 4:100 6:10 8:100 10:10 12:0"
 }
 
-test "a gap that runs on into the next round is stretched as a whole, if at all" {
+test "a gap that runs on into the next repeat is stretched as a whole, if at all" {
   (half, changes) = each((3ms, "0:0 3:60 23:0 29:60 49:0"), (2ms, "0:0 2:60 22:0 27:60 47:0"))
   var mixer = Mixer.new(crisp)
   texture = Pattern.texture("texture", [Step.off(half), Step.on(60, 20ms), Step.off(half)], 50ms)
   expect show(ask(edit mixer, [texture], 0ms).changes) == changes
 }
 
-test "a pulse that runs on into the next round is only stretched for its part in the first" {
+test "a pulse that runs on into the next repeat is only stretched for its part in the first" {
   var mixer = Mixer.new(crisp)
   texture = Pattern.texture("texture", [Step.on(60, 2ms), Step.off(9ms), Step.on(30, 1ms)], 25ms)
   expect show(ask(edit mixer, [texture], 0ms).changes) == "0:60 5:0 14:30 15:60 20:0"

@@ -195,7 +195,7 @@ fn Playhead.shortfall(self, shape: Shape, is_on: Bool, until: Duration) -> Durat
 }
 
 // An offset in a shape, with the step that it's in, and the pulse or the gap of that step. It's
-// before 0 in a run that leads from one round into the next.
+// before 0 in a run that leads from one repeat of the steps into the next.
 type Place { offset: Duration, step: Span, run: Span, is_on: Bool }
   claim @run.has(@offset)
 
@@ -209,8 +209,8 @@ fn Place.of(shape: Shape, step: Span, offset: Duration) -> Place {
   Place { offset, step, run, is_on }
 }
 
-// Returns the pulses or the gaps of a step. If that's a whole round, one that runs on from its end
-// into its start counts once, and begins before 0.
+// Returns the pulses or the gaps of a step. If that's the whole shape, one that runs on from its
+// end into its start counts once, and begins before 0.
 fn joined_runs(shape: Shape, step: Span, is_on: Bool) -> List<Span> {
   proved require step.is_within(shape.whole())
 

@@ -42,13 +42,13 @@ test "a tick or an alert that the motor can play as designed is played just so" 
   expect is_felt_as(pattern, motor, design)
 }
 
-test "so is a texture, in every round" (seed: u64) {
+test "so is a texture, in every repeat" (seed: u64) {
   var rng = random.new(seed)
   steps = random_steps(edit rng, 6, 20)
 
-  // The last round runs on into a part of another, so that its last pulse isn't a part of one.
-  round = sampled(steps)
-  design = round + round + round + round.chunks_by(strength => strength > 0)[0]
+  // The last repeat runs on into a part of another, so that its last pulse isn't a part of one.
+  repeat = sampled(steps)
+  design = repeat + repeat + repeat + repeat.chunks_by(strength => strength > 0)[0]
   texture = Pattern.texture("texture", steps, design.size * 1ms)
   expect is_felt_as(texture, slowest_motor_for(design), design)
 }

@@ -1,11 +1,10 @@
-// A texture that's asked for again on each frame, judged by what the motor would feel.
+// A texture that's asked for again on each frame, judged by what the motor would feel. Throbs,
+// which also have a beat to keep, are in changing_throbs.tests.
 import haptics { Drive, Event, Mixer, Motor, Pattern, Step }
 import random
 import ./support/drawing { random_extreme_steps, random_pace, random_tireless_motor }
 import ./support/felt { Felt, are_within, drag, felt_of, is_whole, steady }
-import ./support/samples { buzzer, linear }
-
-const cool_linear = Motor { ..linear, max_run: 10s, alert_reserve: 0s }
+import ./support/samples { buzzer, cool_linear }
 
 // Returns the most that the motor was on between two rests.
 fn longest_run(felt: Felt, motor: Motor) -> Duration {
@@ -20,10 +19,10 @@ fn longest_run(felt: Felt, motor: Motor) -> Duration {
   longest
 }
 
-fn wavering(k: Int) -> List<Step> { [Step.on(28 + k % 5, 50ms)] }
+fn wavering_strength(k: Int) -> List<Step> { [Step.on(28 + k % 5, 50ms)] }
 
 test "a strength that wavers is felt as one steady texture" {
-  felt = drag(buzzer, 300, wavering)
+  felt = drag(buzzer, 300, wavering_strength)
   expect 27.0 <= felt.percent_on() <= 33.0
   expect are_within(felt.whole_pulses(), 20ms) and are_within(felt.whole_gaps(), 30ms, 60ms)
 }
@@ -47,13 +46,13 @@ test "a strength that wavers twice in each millisecond is felt the same" {
   expect 25.0 <= felt.percent_on() <= 28.0
 }
 
-fn engine(k: Int) -> List<Step> {
+fn wavering_lengths(k: Int) -> List<Step> {
   length = (24 + k % 3) * 1ms
   [Step.on(60, length), Step.off(length)]
 }
 
 test "lengths that waver keep their rhythm" {
-  felt = drag(cool_linear, 300, engine)
+  felt = drag(cool_linear, 300, wavering_lengths)
   expect are_within(felt.whole_pulses(), 23ms, 27ms) and are_within(felt.whole_gaps(), 23ms, 27ms)
 }
 
@@ -78,7 +77,7 @@ test "steps that never change keep an exact rhythm" {
 
 test "a strength that wavers still lets the motor rest" {
   motor = Motor { ..buzzer, max_run: 400ms }
-  felt = drag(motor, 300, wavering)
+  felt = drag(motor, 300, wavering_strength)
   expect are_within(felt.whole_pulses(), 20ms) and felt.percent_on() >= 24.0
   expect longest_run(felt, motor) <= 400ms
 }
@@ -100,52 +99,6 @@ test "the share of time on follows the strength while the number of steps change
 test "steps that are now and then too fine for the motor still make one rhythm" {
   felt = drag(buzzer, 300, k => [Step.on(60, (29 + k % 3) * 1ms), Step.off((29 + k % 3) * 1ms)])
   expect are_within(felt.whole_pulses(), 20ms, 31ms) and are_within(felt.whole_gaps(), 30ms, 47ms)
-}
-
-test "a throb that starts with its silence is felt while that wavers between 0% and 1%" {
-  felt = drag(buzzer, 300, k => [Step.on(k % 2, 170ms), Step.on(89, 55ms)])
-  expect felt.starts().size >= 20 and are_within(felt.whole_gaps(), 30ms, 180ms)
-}
-
-test "a step that wavers between faint and silent keeps the beat" {
-  (motor, pace) = (Motor { ..cool_linear, min_gap: each(10ms, 30ms) }, each(1ms, 16ms))
-  felt =
-    drag(motor, 4s / pace, k => [Step.on(k % 2, 100ms), Step.on(60, 50ms), Step.off(100ms)], pace)
-  rests = felt.whole_gaps().filter(gap => gap >= 60ms)
-  expect 15 <= rests.size <= 16
-}
-
-fn throb(strength: Int) -> List<Step> { [Step.on(strength, 100ms), Step.off(100ms)] }
-
-test "a throb that fades out gets weaker to the end" {
-  // The milliseconds of time on so far, at the end of each stretch of 800 ms.
-  totals = List.filled_by(6, i => {
-    frames = 50 * (i + 1)
-    (drag(buzzer, frames, k => throb(60 - k / 5)).percent_on() * F64(16 * frames) / 100.0).round()
-  })
-
-  stretches = List.filled_by(6, i => totals[i] - (totals.get(i - 1) else 0.0))
-  for i, ms in [226.0, 186.0, 146.0, 106.0] { expect (stretches[i] - ms).abs() <= 10.0 }
-  expect stretches[4..].all(ms => 75.0 <= ms <= 90.0)
-}
-
-test "a faint throb that wavers has one pulse to each beat" {
-  felt = drag(buzzer, 300, k => throb(18 + k % 5))
-  expect felt.starts().size >= 24 and are_within(felt.whole_pulses(), 20ms, 23ms)
-  for i in 1..felt.starts().size {
-    expect 194ms <= felt.starts()[i] - felt.starts()[i - 1] <= 206ms
-  }
-}
-
-test "a throb that reaches 100% just after a pulse keeps its beat" {
-  length = each(23ms, 100ms, 100_500us)
-  events = [(96, 0ms), (100, length - 500us)].map(((strength, at)) => {
-    Event.play(Pattern.texture("drag", [Step.on(strength, length), Step.off(200ms)], 1s), at)
-  })
-
-  felt = felt_of(events, buzzer).between(0s, 420ms)
-  expect felt.starts().size == 2 and (felt.starts()[1] - length - 200ms).abs() <= 1ms
-  expect felt.whole_pulses()[1] == length
 }
 
 // The rest draw their motors, steps and paces at random.
@@ -234,68 +187,7 @@ test "no pace of changes slows a texture, in whatever unit the clock counts" (se
   expect are_like(felt.whole_gaps(), examples.flat_map(example => example.whole_gaps()))
 }
 
-test "bursts keep their beat on an on-off motor while their strength wavers" (seed: u64) {
-  var rng = random.new(seed)
-  pace = random_pace(edit rng)
-  (lowest, length) = (rng.between(20, 70), rng.between(50, 600) * 1ms)
-  felt =
-    drag(buzzer, 12s / pace, _ => [Step.on(lowest + rng.below(5), length), Step.off(400ms)], pace)
-
-  starts = felt.starts()
-  beats = starts.filter(start => not starts.any(other => 0s < start - other < 300ms))
-  beat = length + 400ms
-  expect beats.size >= 12
-  for i in 1..beats.size {
-    expect (beats[i] - beats[i - 1] - beat).abs() <= beat * 3 / 100
-  }
-}
-
-test "a throb keeps its beat and its share at any strength that wavers" (seed: u64) {
-  var rng = random.new(seed)
-  pace = random_pace(edit rng)
-  (lowest, length) = (each(1, rng.between(1, 96), 96), rng.between(20, 99) * 1ms)
-  felt =
-    drag(buzzer, 6s / pace, _ => [Step.on(lowest + rng.below(5), length), Step.off(200ms)], pace)
-
-  shares = [lowest, lowest + 4].map(strength => max(length * strength / 100, buzzer.min_pulse))
-  expect are_within(felt.whole_pulses(), shares[0] - 2ms, shares[1] + 2ms)
-  expect felt.starts().size >= 19
-  for i in 1..felt.starts().size {
-    expect (felt.starts()[i] - felt.starts()[i - 1] - length - 200ms).abs() <= 6ms
-  }
-}
-
-test "one small change, at any moment, moves a throb's beat no more than its pulse" (seed: u64) {
-  var rng = random.new(seed)
-  motor = random_tireless_motor(edit rng, :on_off)
-
-  // The step is too short to hold two pulses at any strength.
-  length = rng.between(motor.min_pulse.ms(), 2 * (motor.min_pulse + motor.min_gap).ms() - 1) * 1ms
-  weaker = each(1, rng.between(1, 96), 96)
-  (before, after) = each((weaker, weaker + 4), (weaker + 4, weaker))
-  for ms in 0..=length.ms() {
-    events = [(before, 0ms), (after, ms * 1ms)].map(((strength, at)) => {
-      Event.play(Pattern.texture("drag", [Step.on(strength, length), Step.off(200ms)], 1s), at)
-    })
-
-    starts = felt_of(events, motor).between(0s, length + 250ms).starts()
-    expect starts.size == 2 and (starts[1] - length - 200ms).abs() <= length * 4 / 100 + 1ms
-  }
-}
-
-test "no beat of a throb that's fading out is longer than an earlier one" (seed: u64) {
-  var rng = random.new(seed)
-  pace = random_pace(edit rng)
-  (frames, length) = (rng.between(1, 6) * 1s / pace, rng.between(20, 99) * 1ms)
-  felt = drag(buzzer, frames, k => [Step.on(100 - 100 * k / frames, length), Step.off(200ms)], pace)
-
-  expect felt.whole_pulses().size >= 3
-  for i, pulse in felt.whole_pulses() {
-    expect felt.whole_pulses()[..i].all(earlier => pulse <= earlier + 1ms)
-  }
-}
-
-test "a large change is felt within a shortest gap and one round of the new steps" (seed: u64) {
+test "a large change is felt within a shortest gap and one repeat of the new steps" (seed: u64) {
   var rng = random.new(seed)
   motor = random_tireless_motor(edit rng, each(Drive.all))
   slow = List.filled_by(rng.between(1, 3), _ => Step {
@@ -398,8 +290,8 @@ test "no renewal leaves a pulse or a gap too short, or overworks the motor" (see
 
 test "a texture that changes during an alert goes on as it would after a silent one" (seed: u64) {
   var rng = random.new(seed)
-  round = random_tireless_motor(edit rng, each(Drive.all))
-  motor = Motor { ..round, min_gap: each(0ms, round.min_gap) }
+  base = random_tireless_motor(edit rng, each(Drive.all))
+  motor = Motor { ..base, min_gap: each(0ms, base.min_gap) }
   rhythm: List<Step> = [Step.on(70, 20ms), Step.off(30ms), Step.on(70, 20ms), Step.off(30ms)]
 
   var now = 0s

@@ -1,9 +1,13 @@
-// Ticks over a rumble, on a motor that keeps some of its running time for them.
+// Ticks, alerts and rings over a rumble, on a motor that keeps some of its running time for them.
 import haptics { Event, Mixer, Motor, Pattern, Schedule, Step }
+import random
 import sim
 import tasks
-import ./support/samples { hot_buzzer, linear }
-import ./support/schedules { show }
+import ./support/drawing { random_calls, random_motor, random_session, random_steps }
+import ./support/motor_model { played_alone, run_time_after, unreserved }
+import ./support/samples { hot_buzzer, linear, ringtone }
+import ./support/schedules { ask, show, times_of }
+import ./support/sessions { Call, Session, run }
 
 const keyboard = Motor { ..linear, tick_reserve: 100ms }
 
@@ -83,4 +87,121 @@ test "a tick still waits for min_gap after a texture's pulse" {
 
   patient = Pattern { ..detent, max_delay: 40ms }
   expect starts_of(over_engine(motor, [Event.play(patient, 100ms)]), "detent") == [140]
+}
+
+test "rounds that are less than a rest apart need a reserve that they all fit in" {
+  (alert_reserve, played, skipped) = each(
+    (300ms, "9710-10010 13010-13310", "10700 11700"),
+    (800ms, "9700-10000 10700-11000 11700-12000 12700-13000", ""),
+  )
+  var mixer = Mixer.new(Motor { ..linear, max_run: 10s, rest: 3s, alert_reserve })
+  _ = ask(edit mixer, [Pattern.texture("engine", [Step.on(60, 200ms)], 1m)], 0s)
+  schedule = ask(edit mixer, [ringtone], 9700ms)
+  expect times_of(schedule, "call") == played
+  expect schedule.skips.map(skip => "{skip.request.at.ms()}").join(" ") == skipped
+}
+
+// The rest draw their motors and sessions at random.
+
+test "a texture never runs the motor into either reserve" (seed: u64) {
+  session = random_session(seed)
+  for ms, strength in session.strengths {
+    if strength == 0 or session.is_taken(ms) { continue }
+    expect run_time_after(session.strengths[..=ms], session.motor) <= unreserved(session.motor)
+  }
+}
+
+// Returns for how long ticks and alerts had run the motor since its last rest, at the given time.
+fn Session.reserve_used(self, now: Duration) -> Duration {
+  var used = 0s, silence = 0s
+  for ms in reverse 0..now.ms() {
+    silence = if @strengths[ms] == 0 { silence + 1ms } else { 0s }
+    if silence >= @motor.rest { break }
+    if @strengths[ms] > 0 and @is_taken(ms) { used += 1ms }
+  }
+
+  used
+}
+
+test "a tick that fits in what's left of its reserve waits for no rest" (seed: u64) {
+  var rng = random.new(seed)
+  base = random_motor(edit rng)
+  reserve = base.min_pulse + rng.below(60) * 1ms
+  motor = Motor {
+    ..base,
+    max_run: base.max_run - base.tick_reserve + reserve,
+    tick_reserve: reserve,
+  }
+
+  // Beneath it all is a rumble that takes whatever running time it can get.
+  rumble = Pattern.texture("rumble", [Step.on(100, 50ms)], 2s, priority: -1)
+  calls = [Call { events: [Event.play(rumble, 0s)], now: 0s }] + random_calls(edit rng)
+  session = run(motor, calls)
+
+  var mixer = Mixer.new(motor)
+  for call in calls {
+    _ = mixer.mix(call.events, call.now)
+    left = reserve - session.reserve_used(call.now)
+    if left < motor.min_pulse { continue }
+
+    tick = Pattern { ..Pattern.click("tick"), max_delay: motor.min_gap, steps: [Step.on(80, left)] }
+    preview = mixer.preview([Event.play(tick, call.now)], call.now)
+    expect preview.plays.any(play => play.request.pattern == tick)
+  }
+}
+
+test "a warning that fits in the reserve waits for no rest from ticks and textures" (seed: u64) {
+  var rng = random.new(seed)
+  base = random_motor(edit rng)
+  reserve = base.min_pulse + rng.below(40) * 1ms
+  motor = Motor {
+    ..base,
+    max_run: base.max_run - base.alert_reserve + reserve,
+    alert_reserve: reserve,
+  }
+
+  warning = Pattern.alert("warning", [Step.on(70, reserve)])
+  var mixer = Mixer.new(motor)
+  for call in random_calls(edit rng) {
+    lower =
+      call.events.filter(event => not (event.action is :play(pattern) and pattern.kind is :alert))
+    _ = mixer.mix(lower, call.now)
+    now = call.now + rng.below(20) * 1ms
+    play = mixer.preview([Event.play(warning, now)], now).plays[0]
+    expect play.request.pattern == warning and play.start - now <= motor.min_gap
+  }
+}
+
+test "the reserve that README.md advises keeps a whole ring from waiting for a rest" (seed: u64) {
+  var rng = random.new(seed)
+  base = random_motor(edit rng)
+  (steps, rounds) = (random_steps(edit rng, 3, 20) + [Step.on(80, 5ms)], rng.between(1, 6))
+  design = played_alone(Pattern.alert("call", steps), Motor { ..base, max_run: 1h })
+  time_on = design.count(strength => strength > 0) * 1ms
+
+  // Half a period has to allow for the min_gap that the first round may wait for.
+  (space, reserve) = each(
+    (base.min_gap * 2 + rng.below(60) * 1ms, time_on * rounds),
+    (base.min_gap + base.rest, time_on),
+  )
+
+  motor = Motor {
+    ..base,
+    max_run: base.max_run - base.alert_reserve + reserve,
+    alert_reserve: reserve,
+  }
+
+  // Beneath the ticks and textures is a rumble that takes whatever running time it can get.
+  rumble = Pattern.texture("rumble", [Step.on(100, 50ms)], 4s, priority: -1)
+  var calls = [Call { events: [Event.play(rumble, 0s)], now: 0s }] + random_calls(edit rng)
+  for edit call in calls {
+    call.events.retain(event => event.action is :play(pattern) and pattern.kind is not :alert)
+  }
+
+  ring = Pattern.ring("call", steps, period: design.size * 1ms + space, rounds)
+  edit call = calls[rng.below(calls.size)]
+  call.events.push(Event.play(ring, call.now))
+
+  plays = run(motor, calls).plays.filter(play => play.request.pattern == ring)
+  expect plays.size == rounds and plays.all(play => play.start <= play.request.at + motor.min_gap)
 }

@@ -29,7 +29,7 @@ fn least_in_loop(steps: [Step], first: Int, end: Int, motor: Motor) -> Duration 
   if not ends_are_alike { return least }
 
   // The last steps run on into the first, so only the two together have to be long enough. But in
-  // the first round, an opening pulse stands alone.
+  // the first repeat, an opening pulse stands alone.
   match (first == 0, end == steps.size) {
     (true, true) => 0s
     (true, false) => if is_on { least } else { 0s }

@@ -1,7 +1,6 @@
 // Plain models of rings: which rounds they ask for, which of them are merged, and when each starts.
 import haptics { Event, Motor, Pattern, Play, Request }
 import ./motor_model { could_follow, played_alone }
-import ./schedules { cancel }
 import ./sessions { Session }
 
 pub fn is_ring(pattern: Pattern) -> Bool { pattern.kind is :ring(_, _) }

@@ -11,6 +11,9 @@ pub const linear = Motor {
   alert_reserve: 300ms,
 }
 
+// It runs for ten seconds before it has to rest, as the buzzer does.
+pub const cool_linear = Motor { ..linear, max_run: 10s, alert_reserve: 0s }
+
 pub const buzzer = Motor {
   drive: :on_off,
   min_pulse: 20ms,
@@ -39,3 +42,10 @@ pub const click = Pattern.click("click")
 
 pub const warning =
   Pattern.alert("warning", [Step.on(70, 100ms), Step.off(50ms), Step.on(70, 100ms)])
+
+pub const ringtone = Pattern.ring(
+  "call",
+  [Step.on(80, 100ms), Step.off(100ms), Step.on(80, 100ms)],
+  period: 1s,
+  rounds: 4,
+)

@@ -1,7 +1,9 @@
 // Runs a series of calls, and records what the motor would feel. Every length in them is a whole
 // number of milliseconds, so the motor is simply sampled once in each.
-import haptics { Event, Mixer, Motor, Omission, Play, Schedule }
+import haptics { Event, Mixer, Motor, Omission, Play, Request, Schedule }
 import ./felt { strength_at }
+import ./ring_model { merges_in, requests_of }
+import ./texture_model { Texture, apply }
 
 pub data Call { events: List<Event>, now: Duration }
 
@@ -49,4 +51,20 @@ pub fn is_texture(play: Play) -> Bool { play.request.pattern.kind is :texture(_)
 // Whether a tick or an alert had the motor in this millisecond.
 pub fn Session.is_taken(self, ms: Int) -> Bool {
   @plays.any(play => not is_texture(play) and play.start <= ms * 1ms < play.end)
+}
+
+// Returns all that a session asks for, with a request for each fade, and for each round of a ring
+// that isn't merged.
+pub fn requests_in(session: Session) -> List<Request> {
+  var requests = List<Request>(), textures = List<Texture>()
+  merges = merges_in(session)
+  for index, call in session.calls {
+    for k, event in call.events {
+      asked = requests_of(event)
+      requests.extend(if merges[index][k] { asked[..1] } else { asked[..] })
+      if apply(edit textures, event, call.now, session.motor) is some(fade) { requests.push(fade) }
+    }
+  }
+
+  requests
 }

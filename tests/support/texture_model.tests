@@ -1,6 +1,5 @@
 // A plain model of which textures are wanted, and of how they fade.
 import haptics { Event, Motor, Pattern, Request }
-import ./schedules { cancel }
 import ./sessions { Call }
 
 // A texture that's wanted, in a plain model of which ones are.

@@ -1,9 +1,9 @@
-// A throb on an on-off motor that's asked for on each frame, with steps that waver.
+// A throb that's asked for again with steps that waver or fade, mostly on an on-off motor.
 import haptics { Event, Motor, Pattern, Step }
 import random { Rng }
 import ./support/drawing { random_pace, random_tireless_motor }
-import ./support/felt { Felt, drag, felt_of, length_of, show_pulses, steady_steps }
-import ./support/samples { buzzer }
+import ./support/felt { Felt, are_within, drag, felt_of, length_of, show_pulses, steady_steps }
+import ./support/samples { buzzer, cool_linear }
 
 // Asks for a texture of 100 ms on each frame until the end, and returns all that's felt of it.
 fn wavering_until(
@@ -82,6 +82,52 @@ test "a step isn't finished as it began if its last gap counted on a silence tha
   expect show_pulses(felt.pulses()[..1]) == "0-199"
 }
 
+test "a throb that starts with its silence is felt while that wavers between 0% and 1%" {
+  felt = drag(buzzer, 300, k => [Step.on(k % 2, 170ms), Step.on(89, 55ms)])
+  expect felt.starts().size >= 20 and are_within(felt.whole_gaps(), 30ms, 180ms)
+}
+
+test "a step that wavers between faint and silent keeps the beat" {
+  (motor, pace) = (Motor { ..cool_linear, min_gap: each(10ms, 30ms) }, each(1ms, 16ms))
+  felt =
+    drag(motor, 4s / pace, k => [Step.on(k % 2, 100ms), Step.on(60, 50ms), Step.off(100ms)], pace)
+  rests = felt.whole_gaps().filter(gap => gap >= 60ms)
+  expect 15 <= rests.size <= 16
+}
+
+fn throb(strength: Int) -> List<Step> { [Step.on(strength, 100ms), Step.off(100ms)] }
+
+test "a throb that fades out gets weaker to the end" {
+  // The milliseconds of time on so far, at the end of each stretch of 800 ms.
+  totals = List.filled_by(6, i => {
+    frames = 50 * (i + 1)
+    (drag(buzzer, frames, k => throb(60 - k / 5)).percent_on() * F64(16 * frames) / 100.0).round()
+  })
+
+  stretches = List.filled_by(6, i => totals[i] - (totals.get(i - 1) else 0.0))
+  for i, ms in [226.0, 186.0, 146.0, 106.0] { expect (stretches[i] - ms).abs() <= 10.0 }
+  expect stretches[4..].all(ms => 75.0 <= ms <= 90.0)
+}
+
+test "a faint throb that wavers has one pulse to each beat" {
+  felt = drag(buzzer, 300, k => throb(18 + k % 5))
+  expect felt.starts().size >= 24 and are_within(felt.whole_pulses(), 20ms, 23ms)
+  for i in 1..felt.starts().size {
+    expect 194ms <= felt.starts()[i] - felt.starts()[i - 1] <= 206ms
+  }
+}
+
+test "a throb that reaches 100% just after a pulse keeps its beat" {
+  length = each(23ms, 100ms, 100_500us)
+  events = [(96, 0ms), (100, length - 500us)].map(((strength, at)) => {
+    Event.play(Pattern.texture("drag", [Step.on(strength, length), Step.off(200ms)], 1s), at)
+  })
+
+  felt = felt_of(events, buzzer).between(0s, 420ms)
+  expect felt.starts().size == 2 and (felt.starts()[1] - length - 200ms).abs() <= 1ms
+  expect felt.whole_pulses()[1] == length
+}
+
 // The rest draw their motors, steps and paces at random.
 
 fn is_among(length: Duration, examples: [Duration]) -> Bool {
@@ -154,5 +200,66 @@ test "each beat has a steady one's length and time on while a length wavers too"
     beat = starts[k + 1] - starts[k]
     expect is_among(beat, choices.map(length_of))
     expect is_among(felt.between(starts[k], starts[k + 1]).time_on(), examples)
+  }
+}
+
+test "bursts keep their beat on an on-off motor while their strength wavers" (seed: u64) {
+  var rng = random.new(seed)
+  pace = random_pace(edit rng)
+  (lowest, length) = (rng.between(20, 70), rng.between(50, 600) * 1ms)
+  felt =
+    drag(buzzer, 12s / pace, _ => [Step.on(lowest + rng.below(5), length), Step.off(400ms)], pace)
+
+  starts = felt.starts()
+  beats = starts.filter(start => not starts.any(other => 0s < start - other < 300ms))
+  beat = length + 400ms
+  expect beats.size >= 12
+  for i in 1..beats.size {
+    expect (beats[i] - beats[i - 1] - beat).abs() <= beat * 3 / 100
+  }
+}
+
+test "a throb keeps its beat and its share at any strength that wavers" (seed: u64) {
+  var rng = random.new(seed)
+  pace = random_pace(edit rng)
+  (lowest, length) = (each(1, rng.between(1, 96), 96), rng.between(20, 99) * 1ms)
+  felt =
+    drag(buzzer, 6s / pace, _ => [Step.on(lowest + rng.below(5), length), Step.off(200ms)], pace)
+
+  shares = [lowest, lowest + 4].map(strength => max(length * strength / 100, buzzer.min_pulse))
+  expect are_within(felt.whole_pulses(), shares[0] - 2ms, shares[1] + 2ms)
+  expect felt.starts().size >= 19
+  for i in 1..felt.starts().size {
+    expect (felt.starts()[i] - felt.starts()[i - 1] - length - 200ms).abs() <= 6ms
+  }
+}
+
+test "one small change, at any moment, moves a throb's beat no more than its pulse" (seed: u64) {
+  var rng = random.new(seed)
+  motor = random_tireless_motor(edit rng, :on_off)
+
+  // The step is too short to hold two pulses at any strength.
+  length = rng.between(motor.min_pulse.ms(), 2 * (motor.min_pulse + motor.min_gap).ms() - 1) * 1ms
+  weaker = each(1, rng.between(1, 96), 96)
+  (before, after) = each((weaker, weaker + 4), (weaker + 4, weaker))
+  for ms in 0..=length.ms() {
+    events = [(before, 0ms), (after, ms * 1ms)].map(((strength, at)) => {
+      Event.play(Pattern.texture("drag", [Step.on(strength, length), Step.off(200ms)], 1s), at)
+    })
+
+    starts = felt_of(events, motor).between(0s, length + 250ms).starts()
+    expect starts.size == 2 and (starts[1] - length - 200ms).abs() <= length * 4 / 100 + 1ms
+  }
+}
+
+test "no beat of a throb that's fading out is longer than an earlier one" (seed: u64) {
+  var rng = random.new(seed)
+  pace = random_pace(edit rng)
+  (frames, length) = (rng.between(1, 6) * 1s / pace, rng.between(20, 99) * 1ms)
+  felt = drag(buzzer, frames, k => [Step.on(100 - 100 * k / frames, length), Step.off(200ms)], pace)
+
+  expect felt.whole_pulses().size >= 3
+  for i, pulse in felt.whole_pulses() {
+    expect felt.whole_pulses()[..i].all(earlier => pulse <= earlier + 1ms)
   }
 }

@@ -33,7 +33,7 @@ test "a pulse runs on into the next if the gap between them would be too short" 
     == "0-120 300-420 600-720"
 }
 
-test "the next pulse may be the first of the next round" {
+test "the next pulse may be the first of the next repeat" {
   (strength, beats) = each((80, "0-20 200-320"), (70, "0-20 200-270 300-320"))
   expect on_buzzer([Step.on(10, 100ms), Step.off(100ms), Step.on(strength, 100ms)], 400ms) == beats
 }

@@ -1,12 +1,11 @@
 // What the mixer chooses in random sessions, where the claims would allow it more than one answer.
-import haptics { Event, Mixer, Motor, Pattern, Request, Step }
+import haptics { Event, Motor, Pattern, Request, Step }
 import random
-import ./support/drawing { each_kind_of_calls, random_calls, random_motor, random_session }
+import ./support/drawing { each_kind_of_calls, random_motor, random_session }
 import ./support/felt { strength_at }
 import ./support/motor_model { could_follow, played_alone, run_time_after, scaled, unreserved }
 import ./support/ring_model { deadline_of, merges_in, requests_of }
-import ./support/schedules { cancel }
-import ./support/sessions { Call, Session, is_texture, run }
+import ./support/sessions { Session, is_texture, run }
 import ./support/texture_model { Texture, apply, follow, is_renewed_by }
 
 // Returns the strength in each millisecond before until, if no call came after this one.
@@ -55,53 +54,6 @@ test "a tick or an alert only waits for its turn, a gap or a rest that it needs"
 
       turn = play.end + motor.min_gap
     }
-  }
-}
-
-test "a texture never runs the motor into either reserve" (seed: u64) {
-  session = random_session(seed)
-  for ms, strength in session.strengths {
-    if strength == 0 or session.is_taken(ms) { continue }
-    expect run_time_after(session.strengths[..=ms], session.motor) <= unreserved(session.motor)
-  }
-}
-
-// Returns for how long ticks and alerts had run the motor since its last rest, at the given time.
-fn Session.reserve_used(self, now: Duration) -> Duration {
-  var used = 0s, silence = 0s
-  for ms in reverse 0..now.ms() {
-    silence = if @strengths[ms] == 0 { silence + 1ms } else { 0s }
-    if silence >= @motor.rest { break }
-    if @strengths[ms] > 0 and @is_taken(ms) { used += 1ms }
-  }
-
-  used
-}
-
-test "a tick that fits in what's left of its reserve waits for no rest" (seed: u64) {
-  var rng = random.new(seed)
-  round = random_motor(edit rng)
-  reserve = round.min_pulse + rng.below(60) * 1ms
-  motor = Motor {
-    ..round,
-    max_run: round.max_run - round.tick_reserve + reserve,
-    tick_reserve: reserve,
-  }
-
-  // Beneath it all is a rumble that takes whatever running time it can get.
-  rumble = Pattern.texture("rumble", [Step.on(100, 50ms)], 2s, priority: -1)
-  calls = [Call { events: [Event.play(rumble, 0s)], now: 0s }] + random_calls(edit rng)
-  session = run(motor, calls)
-
-  var mixer = Mixer.new(motor)
-  for call in calls {
-    _ = mixer.mix(call.events, call.now)
-    left = reserve - session.reserve_used(call.now)
-    if left < motor.min_pulse { continue }
-
-    tick = Pattern { ..Pattern.click("tick"), max_delay: motor.min_gap, steps: [Step.on(80, left)] }
-    preview = mixer.preview([Event.play(tick, call.now)], call.now)
-    expect preview.plays.any(play => play.request.pattern == tick)
   }
 }
 

@@ -1,14 +1,12 @@
-// Random sessions, judged from outside by what the motor would feel.
-import haptics { Change, Event, Mixer, Motor, Pattern, Pause, Request, Schedule, Step }
+// The rules that any session has to keep, judged from outside by what the motor would feel.
+import haptics { Change, Event, Mixer, Motor, Pattern, Schedule }
 import random
-import ./support/drawing {
-  each_kind_of_calls, random_calls, random_motor, random_session, random_steps,
-}
+import ./support/drawing { each_kind_of_calls, random_motor, random_session, random_steps }
 import ./support/felt { strength_at }
-import ./support/ring_model { deadline_of, merges_in, once, requests_of }
+import ./support/ring_model { deadline_of, once }
 import ./support/schedules { alone }
-import ./support/sessions { Call, Session, is_texture, run }
-import ./support/texture_model { Texture, apply, follow }
+import ./support/sessions { Call, is_texture, requests_in, run }
+import ./support/texture_model { Texture, follow }
 
 test "the motor keeps to its strengths and its running time" (seed: u64) {
   session = random_session(seed)
@@ -54,22 +52,6 @@ test "no gap is too short, and nor is a pulse unless an event came during it" (s
       expect end - start >= session.motor.min_gap
     }
   }
-}
-
-// Returns all that a session asks for, with a request for each fade, and for each round of a ring
-// that isn't merged.
-fn requests_in(session: Session) -> List<Request> {
-  var requests = List<Request>(), textures = List<Texture>()
-  merges = merges_in(session)
-  for index, call in session.calls {
-    for k, event in call.events {
-      asked = requests_of(event)
-      requests.extend(if merges[index][k] { asked[..1] } else { asked[..] })
-      if apply(edit textures, event, call.now, session.motor) is some(fade) { requests.push(fade) }
-    }
-  }
-
-  requests
 }
 
 test "each request is played to its end or omitted, exactly once, and starts in time" (seed: u64) {
@@ -207,95 +189,16 @@ test "lower feedback holds up a warning for a rest at most, and never cuts it" (
   expect play.start - play.request.at <= motor.rest
 }
 
-test "a warning that fits in the reserve waits for no rest from ticks and textures" (seed: u64) {
-  var rng = random.new(seed)
-  round = random_motor(edit rng)
-  reserve = round.min_pulse + rng.below(40) * 1ms
-  motor = Motor {
-    ..round,
-    max_run: round.max_run - round.alert_reserve + reserve,
-    alert_reserve: reserve,
-  }
-
-  warning = Pattern.alert("warning", [Step.on(70, reserve)])
-  var mixer = Mixer.new(motor)
-  for call in random_calls(edit rng) {
-    lower =
-      call.events.filter(event => not (event.action is :play(pattern) and pattern.kind is :alert))
-    _ = mixer.mix(lower, call.now)
-    now = call.now + rng.below(20) * 1ms
-    play = mixer.preview([Event.play(warning, now)], now).plays[0]
-    expect play.request.pattern == warning and play.start - now <= motor.min_gap
-  }
-}
-
-// Returns a session that has a call for the events that are due at first, in the order given, and
-// one for each later time at which there are events. It returns their preview too.
-fn previewed_session(seed: u64) -> (Session, Schedule) {
-  var rng = random.new(seed)
-  motor = random_motor(edit rng)
-  events = each_kind_of_calls(edit rng).flat_map(call => call.events)
-  now = each(0, rng.below(400)) * 1ms
-  later = events.filter(event => event.at > now).sorted_by(event => event.at)
-  calls = [Call { events: events.filter(event => event.at <= now), now }]
-    + later.chunks_by(event => event.at).map(batch => Call { events: batch, now: batch[0].at })
-  (run(motor, calls), Mixer.new(motor).preview(events, now))
-}
-
-test "a preview of a call's events is the schedule that the call returns" (seed: u64) {
-  var rng = random.new(seed), mixer = Mixer.new(random_motor(edit rng))
-  for call in each_kind_of_calls(edit rng) {
-    preview = mixer.preview(call.events, call.now)
-    schedule = mixer.mix(call.events, call.now)
-
-    // A preview joins a pause to the one that it carries on, and that has a test of its own.
-    expect Schedule { ..preview, pauses: schedule.pauses } == schedule
-  }
-}
-
-test "a preview is what the same events give one call at a time" (seed: u64) {
-  (session, preview) = previewed_session(seed)
-  expect preview.plays == session.plays.filter(play => preview.plays.has(play))
-  expect preview.omissions == session.omissions
-  expect preview.skips == session.schedules[session.schedules.size - 1].skips
-  expect preview.plays.size + preview.omissions.size + preview.skips.size
-    == requests_in(session).size
-  for ms, strength in session.strengths {
-    expect strength_at(preview.changes, ms * 1ms) == strength
-  }
-}
-
-fn paused_at(pauses: [Pause], time: Duration) -> List<Text> {
-  current = pauses.filter(pause => pause.from <= time < pause.until)
-  current.map(pause => "{pause.texture} {pause.reason.name}").sorted()
-}
-
-test "a preview has the pauses of those calls, each in one piece" (seed: u64) {
-  (session, preview) = previewed_session(seed)
-  for index, schedule in session.schedules {
-    (from, until) = session.span_of(index)
-    for ms in from.ms()..until.ms() {
-      expect paused_at(preview.pauses, ms * 1ms) == paused_at(schedule.pauses, ms * 1ms)
-    }
-  }
-
-  for pause in preview.pauses {
-    expect not preview.pauses.any(next => {
-      next.texture == pause.texture and next.reason == pause.reason and next.from == pause.until
-    })
-  }
-}
-
 // A real clock doesn't count in whole milliseconds, and a motor's figures needn't either.
 test "odd microseconds neither stop the mixer nor unsettle its plan" (seed: u64) {
   var rng = random.new(seed)
-  round = random_motor(edit rng)
+  base = random_motor(edit rng)
   var mixer = Mixer.new(Motor {
-    ..round,
-    min_pulse: round.min_pulse + rng.below(500) * 1us,
-    min_gap: round.min_gap + rng.below(500) * 1us,
-    max_run: round.max_run + rng.between(500, 999) * 1us,
-    rest: round.rest + rng.below(500) * 1us,
+    ..base,
+    min_pulse: base.min_pulse + rng.below(500) * 1us,
+    min_gap: base.min_gap + rng.below(500) * 1us,
+    max_run: base.max_run + rng.between(500, 999) * 1us,
+    rest: base.rest + rng.below(500) * 1us,
   })
 
   var now = 0s

@@ -2,15 +2,8 @@
 import haptics { Event, Mixer, Motor, Pattern, Schedule, Step }
 import sim
 import tasks
-import ./support/samples { hot_buzzer, linear }
+import ./support/samples { hot_buzzer, linear, ringtone }
 import ./support/schedules { alone, ask, omissions_of, show, show_pauses, skips_of, times_of }
-
-const call = Pattern.ring(
-  "call",
-  [Step.on(80, 100ms), Step.off(100ms), Step.on(80, 100ms)],
-  period: 1s,
-  rounds: 4,
-)
 
 const on_the_beat = "0-300 1000-1300 2000-2300 3000-3300"
 
@@ -29,15 +22,15 @@ fn ring(
 }
 
 fn with_call(events: [Event], motor: Motor = linear) -> Schedule {
-  Mixer.new(motor).preview([Event.play(call, 0s)] + events, 0s)
+  Mixer.new(motor).preview([Event.play(ringtone, 0s)] + events, 0s)
 }
 
 test "one schedule plays every round, each as a request of its own" {
   var mixer = Mixer.new(linear)
-  schedule = ask(edit mixer, [call], 0s)
+  schedule = ask(edit mixer, [ringtone], 0s)
   expect times_of(schedule, "call") == on_the_beat
   expect schedule.plays.map(play => play.request.at) == [0s, 1s, 2s, 3s]
-  expect schedule.plays.all(play => play.request.pattern == call)
+  expect schedule.plays.all(play => play.request.pattern == ringtone)
   expect show(schedule.changes).ends_with(" 2300:0 3000:80 3100:0 3200:80 3300:0")
   expect with_call([]) == schedule
 }
@@ -50,7 +43,7 @@ test "a ring that's mixed late keeps the beat of its event" {
   )
 
   var mixer = Mixer.new(linear)
-  schedule = mixer.mix([Event.play(call, 0s)], now)
+  schedule = mixer.mix([Event.play(ringtone, 0s)], now)
   expect times_of(schedule, "call") == "{first}1000-1300 2000-2300 3000-3300"
   expect omissions_of(schedule) == omissions
 }
@@ -109,7 +102,7 @@ test "a round waits for half a period or its max_delay, whichever is less" {
   (max_delay, length, second) =
     each((2s, 590ms, "1500-1800 "), (2s, 591ms, ""), (50ms, 140ms, "1050-1350 "), (50ms, 141ms, ""))
   events = [
-    Event.play(Pattern { ..call, max_delay }, 0s),
+    Event.play(Pattern { ..ringtone, max_delay }, 0s),
     Event.play(alert("alarm", length, priority: 200), 900ms),
   ]
 
@@ -129,29 +122,29 @@ test "a ring interrupts a lower alert, even if its first round is too late to pl
   (now, first) = each((100ms, "110-410 "), (600ms, ""))
   var mixer = Mixer.new(linear)
   _ = ask(edit mixer, [alert("notice", 1s, priority: 50)], 50ms)
-  schedule = mixer.mix([Event.play(call, 0s)], now)
+  schedule = mixer.mix([Event.play(ringtone, 0s)], now)
   expect omissions_of(schedule).has("notice 50: interrupted by call")
   expect times_of(schedule, "call") == "{first}1000-1300 2000-2300 3000-3300"
 }
 
 test "canceling a ring ends it at once, and it can be asked for afresh" {
   var mixer = Mixer.new(linear)
-  _ = ask(edit mixer, [call], 0s)
+  _ = ask(edit mixer, [ringtone], 0s)
   schedule = mixer.mix([each(Event.cancel("call", 1050ms), Event.cancel_all(1050ms))], 1050ms)
   expect show(schedule.changes) == "1050:0"
   expect omissions_of(schedule)
     == ["call 1000: canceled", "call 2000: canceled", "call 3000: canceled"]
   expect schedule.omissions.map(omission => omission.start) == [some(1s), none, none]
-  expect times_of(ask(edit mixer, [call], 1500ms), "call")
+  expect times_of(ask(edit mixer, [ringtone], 1500ms), "call")
     == "1500-1800 2500-2800 3500-3800 4500-4800"
 }
 
-fn engine(strength: Int = 60, at: Duration = 0s) -> Event {
+fn play_engine(strength: Int = 60, at: Duration = 0s) -> Event {
   Event.play(Pattern.texture("engine", [Step.on(strength, 200ms)], 2500ms), at)
 }
 
 test "an engine plays between the rounds, and beneath their pulses" {
-  schedule = with_call([engine()])
+  schedule = with_call([play_engine()])
   expect show(schedule.changes)
     == [
       "0:95 100:0 200:95 300:0 310:60 910:0",
@@ -169,33 +162,21 @@ test "an engine plays between the rounds, and beneath their pulses" {
 }
 
 test "an engine stops a gap before a round is due" {
-  schedule = with_call([engine()], Motor { ..linear, alert_reserve: 0s })
+  schedule = with_call([play_engine()], Motor { ..linear, alert_reserve: 0s })
   expect show(schedule.changes).contains(" 310:60 990:0 1000:95 ")
   expect show(schedule.changes).contains(" 1310:60 1990:0 2000:95 ")
   expect times_of(schedule, "call") == on_the_beat
 }
 
 test "a round waits for the rest that an engine has made it need" {
-  long = Pattern { ..call, steps: [Step.on(80, 400ms)] }
+  long = Pattern { ..ringtone, steps: [Step.on(80, 400ms)] }
   mixer = Mixer.new(Motor { ..linear, alert_reserve: 0s })
-  schedule = mixer.preview([Event.play(long, 0s), engine()], 0s)
+  schedule = mixer.preview([Event.play(long, 0s), play_engine()], 0s)
   expect times_of(schedule, "call") == "0-400 1090-1490 2090-2490 3000-3400"
 }
 
-test "rounds that are less than a rest apart need a reserve that they all fit in" {
-  (alert_reserve, played, skipped) = each(
-    (300ms, "9710-10010 13010-13310", "10700 11700"),
-    (800ms, "9700-10000 10700-11000 11700-12000 12700-13000", ""),
-  )
-  var mixer = Mixer.new(Motor { ..linear, max_run: 10s, rest: 3s, alert_reserve })
-  _ = ask(edit mixer, [Pattern.texture("engine", [Step.on(60, 200ms)], 1m)], 0s)
-  schedule = ask(edit mixer, [call], 9700ms)
-  expect times_of(schedule, "call") == played
-  expect schedule.skips.map(skip => "{skip.request.at.ms()}").join(" ") == skipped
-}
-
 test "an engine keeps its rests between rounds on an on-off motor" {
-  schedule = with_call([engine(strength: 100)], hot_buzzer)
+  schedule = with_call([play_engine(strength: 100)], hot_buzzer)
   expect show(schedule.changes)
     .contains(" 300:0 330:100 430:0 530:100 730:0 830:100 970:0 1000:100 ")
   expect times_of(schedule, "call") == on_the_beat
@@ -207,7 +188,7 @@ test "a texture starts no pulse that a round would leave too short" {
     (986ms, " 300:0 1000:95 ", "engine too_short 986-990, engine lowered 990-1310"),
   )
 
-  schedule = with_call([engine(at: at)])
+  schedule = with_call([play_engine(at: at)])
   expect show(schedule.changes).contains(changes)
     and show_pauses(schedule.pauses).starts_with(pauses)
 }
@@ -215,7 +196,7 @@ test "a texture starts no pulse that a round would leave too short" {
 test "a texture that's outranked over several rounds has one pause for that" {
   hum = Pattern.texture("hum", [Step.on(20, 50ms)], 3100ms, priority: -1)
   var mixer = Mixer.new(linear)
-  schedule = mixer.mix([Event.play(call, 0s), engine(), Event.play(hum, 0s)], 0s)
+  schedule = mixer.mix([Event.play(ringtone, 0s), play_engine(), Event.play(hum, 0s)], 0s)
   expect show_pauses(schedule.pauses.filter(pause => pause.texture == "hum"))
     == "hum outranked 0-2500, hum motor_not_ready 2910-2990, hum lowered 2990-3100"
 }
@@ -223,7 +204,7 @@ test "a texture that's outranked over several rounds has one pause for that" {
 test "nothing lower is played while an alert waits for a space, unless it will find none" {
   (length, clicks) = each((680ms, ""), (681ms, "500-515"))
   var mixer = Mixer.new(linear)
-  _ = ask(edit mixer, [call], 0s)
+  _ = ask(edit mixer, [ringtone], 0s)
   notice = Event.play(Pattern { ..alert("notice", length, priority: 50), max_delay: 1s }, 500ms)
   schedule = mixer.mix([notice, Event.play(Pattern.click("click"), 500ms)], 500ms)
   expect times_of(schedule, "click") == clicks
@@ -232,9 +213,9 @@ test "nothing lower is played while an alert waits for a space, unless it will f
 test "a round that will find no space doesn't keep an engine from playing" {
   timer = Event.play(ring("timer", 800ms, 2s, 1, priority: 50), 0s)
   var mixer = Mixer.new(linear)
-  schedule = mixer.mix([Event.play(call, 0s), timer, engine()], 0s)
+  schedule = mixer.mix([Event.play(ringtone, 0s), timer, play_engine()], 0s)
   expect times_of(schedule, "timer") == ""
-    and show(schedule.changes) == show(with_call([engine()]).changes)
+    and show(schedule.changes) == show(with_call([play_engine()]).changes)
 }
 
 test "an alert that waits for a space is the one that interrupts a lower one" {
@@ -259,7 +240,7 @@ test "many rings that crowd each other out are planned quickly" {
 fn under_alarm() -> (Mixer, Schedule) {
   steps = List.filled_by(16, k => if k % 2 == 0 { Step.on(100, 100ms) } else { Step.off(400ms) })
   var mixer = Mixer.new(linear)
-  _ = ask(edit mixer, [call], 0s)
+  _ = ask(edit mixer, [ringtone], 0s)
   schedule = ask(edit mixer, [Pattern.alert("alarm", steps, priority: 200)], 500ms)
   (mixer, schedule)
 }
@@ -301,7 +282,7 @@ test "a cancel ends the rounds that are left out for now too" {
 test "a round that was left out keeps its place ahead of a ring that was asked for later" {
   var mixer = Mixer.new(linear)
   hasty = Pattern { ..ring("hasty", 100ms, 1s, 2), max_delay: 0s }
-  _ = mixer.mix([Event.play(hasty, 0s), Event.play(call, 0s)], 0s)
+  _ = mixer.mix([Event.play(hasty, 0s), Event.play(ringtone, 0s)], 0s)
   expect ask(edit mixer, [alert("alarm", 200ms, priority: 200)], 900ms).skips.size == 1
   schedule = mixer.mix([Event.cancel("alarm", 950ms)], 950ms)
   expect times_of(schedule, "hasty") == "1000-1100"
@@ -325,7 +306,7 @@ test "asking again changes nothing until the last period is over, however late t
   )
 
   var mixer = Mixer.new(linear)
-  _ = ask(edit mixer, [call], 0s)
+  _ = ask(edit mixer, [ringtone], 0s)
   unasked = mixer.preview([], now)
   schedule = mixer.mix([Event.play(ring("call", 50ms, 200ms, 2, priority: 300), at)], now)
   if is_merged {
@@ -343,19 +324,19 @@ test "a ring is forgotten once it has been over for as long as it lasted" {
   )
 
   var mixer = Mixer.new(linear)
-  _ = ask(edit mixer, [call], 0s)
-  expect omissions_of(mixer.mix([Event.play(call, 3999ms)], now)) == omissions
+  _ = ask(edit mixer, [ringtone], 0s)
+  expect omissions_of(mixer.mix([Event.play(ringtone, 3999ms)], now)) == omissions
 }
 
 test "a ring isn't merged into one of another name, or into an alert" {
   var mixer = Mixer.new(linear)
-  patterns = [alert("call", 50ms, priority: 100), call, ring("timer", 50ms, 1s, 1)]
+  patterns = [alert("call", 50ms, priority: 100), ringtone, ring("timer", 50ms, 1s, 1)]
   schedule = mixer.mix((patterns[..] + [patterns[0]]).map(pattern => Event.play(pattern, 0s)), 0s)
   expect schedule.plays.size == 7 and schedule.omissions.is_empty()
 }
 
 test "a ring whose rounds are over can be canceled, and then asked for afresh" {
-  schedule = with_call([Event.cancel("call", 3400ms), Event.play(call, 3500ms)])
+  schedule = with_call([Event.cancel("call", 3400ms), Event.play(ringtone, 3500ms)])
   expect times_of(schedule, "call").starts_with("{on_the_beat} 3500-3800 ")
   expect schedule.omissions.is_empty()
 }
@@ -408,8 +389,11 @@ test "a call can merge a ring, and also omit the last round of its name" {
 
 test "a ring that has lost just some of its rounds isn't over" {
   var mixer = Mixer.new(linear)
-  _ = mixer.mix([Event.play(alert("alarm", 600ms, priority: 200), 0s), Event.play(call, 0s)], 0s)
-  schedule = ask(edit mixer, [call], 700ms)
+  _ = mixer.mix(
+    [Event.play(alert("alarm", 600ms, priority: 200), 0s), Event.play(ringtone, 0s)],
+    0s,
+  )
+  schedule = ask(edit mixer, [ringtone], 700ms)
   expect omissions_of(schedule)
     == ["call 0: couldn't wait for alarm", "call 700: merged into another"]
   expect times_of(schedule, "call") == "1000-1300 2000-2300 3000-3300"
@@ -435,7 +419,7 @@ test "nor is one whose name an earlier ring's last round has, though that round 
 test "a drag that's renewed on every frame doesn't move any of 1,000 rounds" {
   set_time_limit(120s)
   var mixer = Mixer.new(linear)
-  _ = ask(edit mixer, [Pattern { ..call, kind: :ring(1s, 1000) }], 0s)
+  _ = ask(edit mixer, [Pattern { ..ringtone, kind: :ring(1s, 1000) }], 0s)
   drag = Pattern.texture("drag", [Step.on(40, 50ms)], 100ms)
   for frame in 0..600 {
     now = frame * 16ms
@@ -447,7 +431,7 @@ test "a drag that's renewed on every frame doesn't move any of 1,000 rounds" {
 
 test "a round that can't wait at all is told that an alarm is in its way, up to its due time" {
   var mixer = Mixer.new(linear)
-  _ = ask(edit mixer, [Pattern { ..call, max_delay: 0s }], 0s)
+  _ = ask(edit mixer, [Pattern { ..ringtone, max_delay: 0s }], 0s)
   _ = ask(edit mixer, [alert("alarm", 500ms, priority: 200)], 900ms)
   expect skips_of(mixer.mix([], each(990ms, 995ms, 1s))) == behind_alarm[..1]
 }

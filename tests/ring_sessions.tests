@@ -108,40 +108,6 @@ test "a ring that's alone is on its beat if its pulses end a gap before the next
   }
 }
 
-test "the reserve that README.md advises keeps a whole ring from waiting for a rest" (seed: u64) {
-  var rng = random.new(seed)
-  base = random_motor(edit rng)
-  (steps, rounds) = (random_steps(edit rng, 3, 20) + [Step.on(80, 5ms)], rng.between(1, 6))
-  design = played_alone(Pattern.alert("call", steps), Motor { ..base, max_run: 1h })
-  time_on = design.count(strength => strength > 0) * 1ms
-
-  // Half a period has to allow for the min_gap that the first round may wait for.
-  (space, reserve) = each(
-    (base.min_gap * 2 + rng.below(60) * 1ms, time_on * rounds),
-    (base.min_gap + base.rest, time_on),
-  )
-
-  motor = Motor {
-    ..base,
-    max_run: base.max_run - base.alert_reserve + reserve,
-    alert_reserve: reserve,
-  }
-
-  // Beneath the ticks and textures is a rumble that takes whatever running time it can get.
-  rumble = Pattern.texture("rumble", [Step.on(100, 50ms)], 4s, priority: -1)
-  var calls = [Call { events: [Event.play(rumble, 0s)], now: 0s }] + random_calls(edit rng)
-  for edit call in calls {
-    call.events.retain(event => event.action is :play(pattern) and pattern.kind is not :alert)
-  }
-
-  ring = Pattern.ring("call", steps, period: design.size * 1ms + space, rounds)
-  edit call = calls[rng.below(calls.size)]
-  call.events.push(Event.play(ring, call.now))
-
-  plays = run(motor, calls).plays.filter(play => play.request.pattern == ring)
-  expect plays.size == rounds and plays.all(play => play.start <= play.request.at + motor.min_gap)
-}
-
 test "rings and alerts start when a plain model says" (seed: u64) {
   var rng = random.new(seed)
   motor = random_motor(edit rng)

@@ -1,4 +1,4 @@
-// Textures that die away when they're canceled. Times in the expected answers are in milliseconds.
+// Fades, by example. Times in the expected answers are in milliseconds.
 import haptics { Event, Mixer, Motor, Pattern, Step }
 import sim
 import tasks
