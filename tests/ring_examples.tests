@@ -436,7 +436,7 @@ test "a round that can't wait at all is told that an alarm is in its way, up to 
   expect skips_of(mixer.mix([], each(990ms, 995ms, 1s))) == behind_alarm[..1]
 }
 
-test "README.md's call is answered in its third round" {
+test "a call that's answered in its third round has played two" {
   schedule = with_call([Event.play(Pattern.click("key"), 500ms), Event.cancel("call", 2050ms)])
   expect schedule.plays.map(play => "{play.start}: {play.request.pattern.name}")
     == ["0s: call", "500ms: key", "1s: call"]

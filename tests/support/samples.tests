@@ -1,7 +1,6 @@
 // The motors and patterns that the examples use. A test that needs another says how it differs.
 import haptics { Motor, Pattern, Step }
 
-// This is README.md's motor.
 pub const linear = Motor {
   drive: :variable,
   min_pulse: 5ms,
