@@ -126,7 +126,7 @@ fn Queue.add(edit self, take request: Request, round: Round?, track: Track) -> B
 
   proved require @is_sound(track) and event.at <= track.now
   proved require is_round_for(round, request, track.motor)
-  claim @follows(old self, [event], track) by { changes_one_slot(old self, self, event, track) }
+  claim @follows(old self, [event], track)
   claim @adds_only_for(old self, [event], track.now)
   claim every other: Request {
     @tally(other) == (old self).tally(other) + if other == old request { 1 } else { 0 }
@@ -135,6 +135,7 @@ fn Queue.add(edit self, take request: Request, round: Round?, track: Track) -> B
   start = max(track.now, request.at)
   if not allows_start(request, start) {
     @omissions.push(Omission { request, reason: :too_late, at: track.now, start: none })
+    proof changes_one_slot(old self, self, event, track)
     return false
   }
 
@@ -143,27 +144,13 @@ fn Queue.add(edit self, take request: Request, round: Round?, track: Track) -> B
       and @voices.first_where(each => is_renewed_by(each, voice)) is some(earlier) {
     voice.renew(earlier, track, is_felt: @felt == earlier.name())
     @omit_where(each => is_renewed_by(each, voice), :renewed, track.now)
-    prove every omission in @omissions {
-      (old @omissions).has(omission) or rules.is_called_for(omission, event, track.now)
-    }
+    prove every each in old @voices { is_renewed_by(each, voice) == rules.disturbs(event, each) }
+    prove @has_omitted_for(old self, event, :renewed, track.now)
   }
 
-  spec added = voice
+  spec (rest, added) = (self, voice)
   @voices.push(voice)
-  prove @is_sound(track)
-  prove rules.keeps_textures(@voices, old @voices, texture_name(event))
-  prove if added.is_texture() {
-    @slot(added.name(), track) == (old self).slot(added.name(), track).after(event)
-  } by {
-    finds_texture(@voices, added.name())
-    finds_texture(old @voices, added.name())
-  }
-
-  prove @comes_from(old @voices, track)
-  prove @accounts_for(old self, track.now)
-  prove rules.count_started(@voices, track.now) <= rules.count_started(old @voices, track.now)
-  prove rules.leaves_alone(@voices, old @voices, [event])
-  prove if (old self).finishes_pulse(track) { @finishes_pulse(track) }
+  proof adds_a_voice(old self, rest, self, added, event, track)
   true
 }
 
@@ -187,35 +174,11 @@ fn Queue.cancel(edit self, name: Str, at: ProofOnly<Duration>, track: Track) {
   }
 
   fade = @fade_of(name, track)
-  spec new_fade = fade
-  proof finds_texture(@voices, name)
-  prove @slot(name, track).fade_for(event) == fade?.request
   @omit_where(voice => voice.name() == name and not voice.is_fading(), :canceled, track.now)
-  prove every omission in @omissions {
-    (old @omissions).has(omission) or rules.is_called_for(omission, event, track.now)
-  }
-
-  prove @accounts_for(old self, track.now)
-  prove rules.count_started(@voices, track.now) <= rules.count_started(old @voices, track.now)
-  prove rules.has_one_texture_per_name(@voices)
-  prove if (old self).finishes_pulse(track) and not rules.cancels(event, @felt) {
-    @finishes_pulse(track)
-  }
-
-  prove every voice in @voices {
-    if fade is not none { not voice.is_texture() or voice.name() != name }
-  }
-
+  spec (rest, added) = (self, fade)
   if take fade is some(voice) { @voices.push(voice) }
   @rings.forget(name)
-  prove @is_sound(track)
-  prove rules.keeps_textures(@voices, old @voices, name)
-  prove @slot(name, track) == (old self).slot(name, track).after(event) by {
-    finds_texture(@voices, name)
-  }
-
-  proof changes_one_slot(old self, self, event, track)
-  prove @follows(old self, [event], track)
+  proof cancels_a_name(old self, rest, self, added, name, at, track)
 }
 
 // Returns the fade that canceling this name would start.

@@ -143,3 +143,124 @@ proof fn obeys_in_turn(
   require middle.obeys(first, events[..index], track), last.obeys(middle, [events[index]], track)
   claim last.obeys(first, events[..index + 1], track)
 }
+
+// Whether this is the earlier queue, once all that an event is for has been omitted.
+spec fn Queue.has_omitted_for(
+  self,
+  earlier: Queue,
+  event: Event,
+  reason: Reason,
+  now: Duration,
+) -> Bool {
+  @felt == earlier.felt
+    and rules.has_one_texture_per_name(@voices)
+    and rules.count_started(@voices, now) <= rules.count_started(earlier.voices, now)
+    and (every voice in @voices {
+      earlier.voices.has(voice) and not rules.disturbs(event, voice)
+    })
+    and (every voice in earlier.voices { rules.disturbs(event, voice) or @voices.has(voice) })
+    and @accounts_for(earlier, now)
+    and every omission in @omissions {
+      earlier.omissions.has(omission) or any voice in earlier.voices {
+        rules.disturbs(event, voice) and omission == voice.omit(reason, now)
+      }
+    }
+}
+
+// What follows if a queue omits what a request renews, which leaves rest, and then adds its voice.
+proof fn adds_a_voice(
+  earlier: Queue,
+  rest: Queue,
+  later: Queue,
+  added: Voice,
+  event: Event,
+  track: Track,
+) {
+  spec now = track.now
+
+  require earlier.is_sound(track), rest.has_omitted_for(earlier, event, :renewed, now)
+  require later.voices == rest.voices + [added], later.omissions == rest.omissions
+  require later.felt == rest.felt, event.action == :play(added.request.pattern), event.at <= now
+  require added.suits(track.motor), rules.is_of_ring_in(added, [event]), not added.is_fading()
+  require added.start >= now,
+    added.is_round() or (added.start == now and added.request.at == event.at)
+  require added.role is not :texture(texture)
+    or if earlier.voices.any(voice => rules.disturbs(event, voice)) {
+      any voice in earlier.voices {
+        rules.disturbs(event, voice) and voice.texture().began == texture.began
+      }
+    } else {
+      texture.began == now
+    }
+
+  require not earlier.finishes_pulse(track)
+    or not later.is_felt(added)
+    or added.finishes_pulse(track)
+
+  claim later.follows(earlier, [event], track) and later.adds_only_for(earlier, [event], now)
+
+  prove every omission in later.omissions {
+    earlier.omissions.has(omission) or rules.is_called_for(omission, event, now)
+  }
+
+  prove later.is_sound(track)
+  prove rules.keeps_textures(later.voices, earlier.voices, texture_name(event))
+  prove if added.is_texture() {
+    later.slot(added.name(), track) == earlier.slot(added.name(), track).after(event)
+  } by {
+    finds_texture(later.voices, added.name())
+    finds_texture(earlier.voices, added.name())
+  }
+
+  changes_one_slot(earlier, later, event, track)
+  prove later.comes_from(earlier.voices, track)
+  prove later.accounts_for(earlier, now)
+  prove rules.count_started(later.voices, now) <= rules.count_started(earlier.voices, now)
+  prove rules.leaves_alone(later.voices, earlier.voices, [event])
+  prove if earlier.finishes_pulse(track) { later.finishes_pulse(track) }
+}
+
+// The same if it omits what a cancel ends, and then adds any fade.
+proof fn cancels_a_name(
+  earlier: Queue,
+  rest: Queue,
+  later: Queue,
+  fade: Voice?,
+  name: Text,
+  at: Duration,
+  track: Track,
+) {
+  spec (now, event, slot) = (track.now, Event.cancel(name, at), earlier.slot(name, track))
+
+  require earlier.is_sound(track), rest.has_omitted_for(earlier, event, :canceled, now), at <= now
+  require later.voices == if fade is some(voice) { rest.voices + [voice] } else { rest.voices }
+  require later.omissions == rest.omissions, later.felt == rest.felt
+  require fade?.request == slot.fade_for(event)
+  require fade is not some(voice)
+    or (voice.name() == name
+      and voice.suits(track.motor)
+      and texture_of(voice) == slot.texture_after(event))
+
+  claim later.follows(earlier, [event], track) and later.adds_only_for(earlier, [event], now)
+
+  finds_texture(earlier.voices, name)
+  prove every omission in later.omissions {
+    earlier.omissions.has(omission) or rules.is_called_for(omission, event, now)
+  }
+
+  prove rest.accounts_for(earlier, now)
+  prove rules.count_started(rest.voices, now) <= rules.count_started(earlier.voices, now)
+  prove rules.has_one_texture_per_name(rest.voices)
+  prove if earlier.finishes_pulse(track) and not rules.cancels(event, earlier.felt) {
+    rest.finishes_pulse(track)
+  }
+
+  prove every voice in rest.voices {
+    if fade is not none { not voice.is_texture() or voice.name() != name }
+  }
+
+  prove later.is_sound(track)
+  prove rules.keeps_textures(later.voices, earlier.voices, name)
+  prove later.slot(name, track) == slot.after(event) by { finds_texture(later.voices, name) }
+  changes_one_slot(earlier, later, event, track)
+}
