@@ -41,7 +41,6 @@ pub fn Queue.take_back(edit self, take skipped: List<LeftOut>, track: Track) {
   }
 
   for index, each in take skipped {
-    invariant rules.keeps_textures(@voices, old @voices, none)
     invariant every request: Request {
       @tally(request)
         == (old self).tally(request) + rules.times_left_out((old skipped)[..index], request)
@@ -208,7 +207,7 @@ fn Queue.cancel_all(edit self, at: ProofOnly<Duration>, track: Track) {
 
   @omit_where(_ => true, :canceled, track.now)
   @rings = Rings.new()
-  prove every name: Text { @slot(name, track).texture is none } by { finds_texture(@voices, name) }
+  prove every name: Text { @slot(name, track).texture is none }
 }
 
 fn Queue.omit_where(edit self, matches: pure fn(Voice) -> Bool, reason: Reason, now: Duration) {

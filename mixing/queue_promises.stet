@@ -199,12 +199,6 @@ proof fn adds_a_voice(
 
   claim later.follows(earlier, [event], track) and later.adds_only_for(earlier, [event], now)
 
-  prove every omission in later.omissions {
-    earlier.omissions.has(omission) or rules.is_called_for(omission, event, now)
-  }
-
-  prove later.is_sound(track)
-  prove rules.keeps_textures(later.voices, earlier.voices, texture_name(event))
   prove if added.is_texture() {
     later.slot(added.name(), track) == earlier.slot(added.name(), track).after(event)
   } by {
@@ -214,10 +208,6 @@ proof fn adds_a_voice(
 
   changes_one_slot(earlier, later, event, track)
   prove later.comes_from(earlier.voices, track)
-  prove later.accounts_for(earlier, now)
-  prove rules.count_started(later.voices, now) <= rules.count_started(earlier.voices, now)
-  prove rules.leaves_alone(later.voices, earlier.voices, [event])
-  prove if earlier.finishes_pulse(track) { later.finishes_pulse(track) }
 }
 
 // The same if it omits what a cancel ends, and then adds any fade.

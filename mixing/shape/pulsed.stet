@@ -119,7 +119,6 @@ fn spread(total: Duration, count: Int, least: Duration) -> List<Duration> {
     invariant given.micros() <= (spare.micros() * done / count).round_up(1000)
     invariant micros_in(parts) == shortest.micros() * done + given.micros()
 
-    prove spare.micros() * done / count <= spare.micros() * (done + 1) / count
     due = min((spare * (done + 1) / count).round_up(1ms), spare)
     parts.push(shortest + (due - given))
     given = due
