@@ -52,7 +52,7 @@ pub type Mixer {
   played: Spacing = Spacing.new(),
   planned: Spacing = Spacing.new(),
 
-  // The number of the latest request.
+  // The number of the latest voice or ring.
   serial: u64 = 0,
   rings: Rings = Rings.new(),
 

@@ -17,7 +17,7 @@ pub data Queue {
   // The name of the texture that had the motor when the call came, if one did.
   felt: Text?,
 
-  // The number of the latest request.
+  // The number of the latest voice or ring.
   serial: u64,
   rings: Rings,
 }

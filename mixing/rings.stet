@@ -1,8 +1,8 @@
 // The rings that have been asked for, which others of the same name are merged into.
 //
 // A ring lasts for all of its periods, unless every one of its rounds is omitted. So it counts the
-// rounds that were accepted, which leaves out any that came too late. Only a texture is renewed, so
-// there are two ways in which one of those can then be omitted:
+// rounds that were accepted, which leaves out any that came too late. After that, a round can be
+// omitted in two ways:
 // - It's canceled, and then its whole ring is forgotten.
 // - A plan leaves it out, and it's given up once its due time has passed. That's in the same call,
 //   or else at the start of a later one, so the mixer calls Rings.give_up at both points.
@@ -49,6 +49,7 @@ pub spec fn Round.suits(self, request: Request, motor: Motor) -> Bool {
       == if @index + 1 < rounds { rules.gap_before_next_round(request, motor) } else { none }
 }
 
+// rounds_left counts those that haven't been omitted, even if they've been played.
 pub data Ring { serial: u64, span: Span, rounds_left: Int }
 
 pub type Rings { latest: Map<Text, Ring> = Map() }

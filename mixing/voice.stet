@@ -83,6 +83,8 @@ pub fn Voice.can_start_at(self, start: Duration) -> Bool { allows_start(@request
 
 pub fn Voice.moved_to(take self, start: Duration) -> Voice {
   proved require start >= 0s and rules.starts_in_time(@request, start)
+
+  // Without these, Mixer.place_all isn't proved to return.
   claim never panics
   claim result.request == old @request and result.role == old @role
 
